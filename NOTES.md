@@ -1,0 +1,28 @@
+# Notes
+
+## Open questions
+The brief is silent on these. Each has the answer that the app gives today.
+
+- **Can a professor's funds move between years?** No. Funds are entered for each academic year, and what's left of one year doesn't carry into the next. The administrator can re-enter them.
+- **How many years is "several"?** From two to eight, chosen for each applicant. Each year has a cost of its own, since tuition differs between applicants and rises over time.
+- **Does an offer still stand once its reply date has passed?** Yes. It's marked overdue, and its money stays locked until the administrator records a reply or takes it back.
+- **May a pledge be raised while its offer stands?** No. Every year is covered already, so more money would only be locked away.
+- **Who sees a professor's funds?** Only that professor and the administrators. Pledges are open to the whole department.
+- **What happens to the pledges of a professor who leaves?** They still count, and are marked. An administrator can release any that no offer rests on.
+
+## Rules that always hold
+
+### Who may see and do what
+- Someone who isn't signed in sees nothing. Nobody joins without an invitation.
+- A **professor** sees every applicant, pledge and comment, and their own funds. They pledge, and they comment.
+- An **administrator** sees all of that, and everyone's funds and email addresses. They comment too, but don't pledge.
+- Only an administrator enters applicants and their costs, sets funds, and records offers and replies.
+
+### Money
+- No offer is made unless every one of its years is fully covered. A surplus in one year never fills another.
+- While an offer stands, its years, its costs and its pledges don't change. An offer stands until it's declined or taken back, so an accepted one stands too.
+- Nobody pledges in someone else's name, or changes someone else's pledge. Pledges are only released for others when their applicant is out of the running, or their professor has left.
+- A professor's pledges for a year never come to more than their funds for that year. So funds can't be cut below what's pledged.
+- Money is only pledged to an applicant who is still in the running, for one of that applicant's years.
+- A reply is only recorded for an offer that was made.
+- An applicant's history is never rewritten.
