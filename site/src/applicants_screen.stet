@@ -1,0 +1,17 @@
+// The first screen, which lists the applicants.
+import ../../share/money { dollars }
+import ../../src/applicants
+import ./layout { Layout }
+
+view ApplicantsScreen() at "/" in Layout {
+  live everyone = await Server.applicants.list()
+
+  <header>
+    <h1>"Applicants"</h1>
+    <button on.click={Server.sign_out("/")}>"Sign out"</button>
+  </header>
+  if @everyone.is_empty() { <p class="empty">"No applicants have been entered yet."</p> }
+  <ul class="list">
+    for listed in @everyone { <li>"{listed.name}, {dollars(listed.cost)}"</li> }
+  </ul>
+}

@@ -1,0 +1,19 @@
+// What's saved about an applicant. A form shows the message that follows each `where`.
+import ../share/money { Dollars }
+
+pub type Name = Text
+  where not it.is_blank() and it.char_count() <= 100, "Enter a name of up to 100 characters."
+
+pub type Line = Text where it.char_count() <= 200, "Keep this to 200 characters."
+pub type Paragraph = Text where it.char_count() <= 2_000, "Keep this to 2,000 characters."
+
+pub data Profile { name: Name, research: Line = "", background: Line = "", summary: Paragraph = "" }
+
+pub type FirstYear = Int where 2_000 <= it <= 2_200, "Choose a year from 2000 to 2200."
+pub type Cost = Dollars where it > 0, "Enter what this year costs."
+
+// The years of support that an offer would promise. `costs` has one entry for each, in order.
+pub data Terms { first_year: FirstYear, costs: List<Cost> }
+  where 2 <= costs.size <= 8, "A studentship runs for two to eight years."
+
+pub data Applicant { profile: Profile, terms: Terms }
