@@ -3,16 +3,12 @@
 import server/members
 import server/saved_state
 import server/store
-import ./applicant { Applicant }
+import ./applicant { Applicant, Name }
 import ./roles { Role }
-
-// A form shows the message that follows each `where`.
-pub type UserName = Text
-  where not it.is_blank() and it.char_count() <= 100, "Enter a name of up to 100 characters."
 
 pub type State {
   // By user id. Show these to others, and not email addresses.
-  pub names: store.Table<Text, UserName> = store.Table(),
+  pub names: store.Table<Text, Name> = store.Table(),
   pub applicants: store.Table<Text, Applicant> = store.Table(),  // by id
 }
 
@@ -25,32 +21,32 @@ pub const store_options: saved_state.Options = saved_state.Options {
   members: members.Options {
     token_transport: :cookie,
     names: :confirmed_emails,
-    // So that an admin who leaves can be removed by another. Any admin can then demote or disable
-    // the rest, so say that in your README.
-    top_role: Role.admin.rank(),
+    // This lets an administrator who leaves be removed by another.
+    top_role: Role.administrator.rank,
   },
 }
 
 pub State is saved_state.Stored {
   keeps_members = true
   keeps_jobs = true
-  staff_role = Role.staff.rank()  // The lowest rank for an export that takes `Staff`.
+  staff_role = Role.administrator.rank  // The lowest rank for an export that takes `Staff`.
 
-  // This runs after every change, whichever mutation, job or sign-up made it. If a rule is broken,
-  // nothing is saved. To add a rule, copy one of these, and test it in state.tests.
+  // This runs after every change, whichever mutation or job made it. If a rule is broken,
+  // nothing is saved. state.tests breaks each one on purpose.
   fn rules(before: State, after: State, edit tx: saved_state.Tx) {
     // A new table won't compile until it's listed here. Give it a rule, or write `name: _`.
     State { names, applicants } = after
 
     only_own_name = names.all_changes(before.names, (member_id, _, _) => member_id == tx.user_id)
     tx.guard_rule(
-      "only staff can set someone else's name",
-      only_own_name or tx.role >= Role.staff.rank(),
+      "only an administrator can set someone else's name",
+      only_own_name or tx.role >= Role.administrator.rank,
     )
 
     tx.guard_rule(
       "only an administrator changes an applicant",
-      tx.role >= Role.admin.rank() or applicants.all_changes(before.applicants, (_, _, _) => false),
+      tx.role >= Role.administrator.rank
+        or applicants.all_changes(before.applicants, (_, _, _) => false),
     )
   }
 }

@@ -1,14 +1,13 @@
 // The first screen, which lists the applicants.
 import ../../share/money { dollars }
 import ../../src/applicants
-import ./layout { Layout }
+import ./layout { Shell }
 
-view ApplicantsScreen() at "/" in Layout {
+view ApplicantsScreen() at "/" in Shell {
   live everyone = await Server.applicants.list()
 
   <header>
     <h1>"Applicants"</h1>
-    <button on.click={Server.sign_out("/")}>"Sign out"</button>
   </header>
   if @everyone.is_empty() { <p class="empty">"No applicants have been entered yet."</p> }
   <ul class="list">

@@ -1,4 +1,10 @@
 // What the screens share.
+import avatar { Avatar }
+import icons { Icon }
+import router
+import widgets/dialog
+import widgets/toasts
+import ../../src/account
 import ./sign_in { SignInAgain }
 
 // Goes around every screen.
@@ -6,15 +12,64 @@ pub view Layout(children: view()) {
   <title>"Studentships"</title>
   if Server.session_ended { <SignInAgain/> }
 
-  // Put any header in here too. An invisible screen keeps its typing and its scroll position.
-  <div class.signed-out={Server.session_ended}>
-    <main class="flow narrow">children()</main>
-  </div>
+  // An invisible screen keeps its typing and its scroll position.
+  <div class.signed-out={Server.session_ended}>children()</div>
+  <dialog.ConfirmDialog/>
+  <toasts.ToastList/>
 
   // The last title wins, and the screen's may be private.
   if Server.session_ended { <title>"Sign in again"</title> }
 }
 
+// Goes around the screens that need no account.
+pub view Doorway(children: view()) in Layout {
+  <div class="doorway">
+    <aside>
+      <Icon name={icons.waves}/>
+      <p class="name">"Studentships"</p>
+      <p>"Piece together every year of a promising student's support, one pledge at a time."</p>
+    </aside>
+    <main class="stack">children()</main>
+  </div>
+}
+
+// Goes around the screens of someone who is signed in.
+pub view Shell(children: view()) in Layout {
+  live me = await Server.account.me()
+  live section = Text(router.segments().first() else "applicants")
+
+  task live { await Server.follow_changes() }
+
+  <div class="shell">
+    <header>
+      <a class="brand" href="/"><Icon name={icons.waves}/>"Studentships"</a>
+      <nav>
+        <a href="/" aria-current={if @section == "applicants" { "page" }}>
+          <Icon name={icons.graduation_cap}/>"Applicants"
+        </a>
+        if @me.role is :administrator {
+          <a href="/people" aria-current={if @section == "people" { "page" }}>
+            <Icon name={icons.users}/>"People"
+          </a>
+        }
+      </nav>
+      <div class="row">
+        <a class="person" href="/account" aria-label="Your account">
+          <Avatar name={@me.name}/><span class="wide-only">{@me.name}</span>
+        </a>
+        <button class="ghost" on.click={Server.sign_out("/")}>"Sign out"</button>
+      </div>
+    </header>
+    <main class="flow">children()</main>
+  </div>
+}
+
 // An input and its label. If what's typed is refused, Stet puts the reason after the label, inside
 // the div.
 pub view Field(label: Str, ...input) {<div><label>{label} <input .../></label></div>}
+
+pub view PersonName(name: Str) {
+  <span class="person">
+    <Avatar name={name} aria-hidden="true"/><span class="name">{name}</span>
+  </span>
+}
