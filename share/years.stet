@@ -1,6 +1,10 @@
 // An academic year runs from September to August, and goes by the year in which it begins.
 import time
 
+// How long a studentship may be.
+pub const min_years = 2
+pub const max_years = 8
+
 pub fn year_name(year: Int) -> Text { "{year}–{(year + 1).floor_mod(100).zero_pad(2)}" }
 
 pub fn academic_year(now: Moment) -> Int {

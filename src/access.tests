@@ -40,7 +40,13 @@ fn set_up_users(name: Str) -> Customer {
   Customer {
     people: [professor],
     staff: [admin],
-    staff_only: ["/_calls/people/*"],
+    staff_only: [
+      "/_calls/people/*",
+      "/_calls/applicants/add",
+      "/_calls/applicants/details",
+      "/_calls/applicants/latest_terms",
+      "/_calls/applicants/update",
+    ],
     refused: [(signed_out, all_but_signing_in), (leaver, all_but_signing_in)],
   }
 }

@@ -1,5 +1,6 @@
 // What's saved about an applicant. A form shows the message that follows each `where`.
 import ../share/money { Dollars }
+import ../share/years { max_years, min_years }
 
 pub type Name = Text
   where not it.is_blank() and it.char_count() <= 100, "Enter a name of up to 100 characters."
@@ -10,10 +11,10 @@ pub type Paragraph = Text where it.char_count() <= 2_000, "Keep this to 2,000 ch
 pub data Profile { name: Name, research: Line = "", background: Line = "", summary: Paragraph = "" }
 
 pub type FirstYear = Int where 2_000 <= it <= 2_200, "Choose a year from 2000 to 2200."
-pub type Cost = Dollars where it > 0, "Enter what this year costs."
+pub type Cost = Dollars where it > 0
 
 // The years of support that an offer would promise. `costs` has one entry for each, in order.
 pub data Terms { first_year: FirstYear, costs: List<Cost> }
-  where 2 <= costs.size <= 8, "A studentship runs for two to eight years."
+  where min_years <= costs.size <= max_years
 
 pub data Applicant { profile: Profile, terms: Terms }

@@ -1,9 +1,31 @@
-// The applicant list.
-import server/backend { User }
+// The applicant list, and the administrator's changes to it.
+import calls { Edit }
+import server/backend { Staff, Tx, User }
+import ../share/money { Typed }
+import ../share/years { max_years, min_years }
 import ./access
+import ./applicant { Applicant, Cost, FirstYear, Profile, Terms }
 import ./state { State }
 
 pub data Listed { key id: Text, name: Text, cost: Int }
+
+// What the administrator enters.
+pub data Details { profile: Profile, terms: TypedTerms }
+
+pub type TypedCost = Typed where it.dollars > 0, "Enter what this year costs."
+
+pub data TypedTerms { first_year: FirstYear, costs: List<TypedCost> }
+  where min_years <= costs.size <= max_years, "A studentship runs for two to eight years."
+
+fn Details.new(saved: Applicant) -> Details {
+  Terms { first_year, costs } = saved.terms
+  typed = costs.map(cost => TypedCost(Typed { dollars: cost }))
+  Details { profile: saved.profile, terms: TypedTerms { first_year, costs: typed } }
+}
+
+fn TypedTerms.to_terms(self) -> Terms {
+  Terms { first_year: @first_year, costs: @costs.map(cost => Cost(cost.dollars)) }
+}
 
 export query list(user: User, db: State) -> List<Listed> {
   access.applicants(db, user).map(((id, saved)) => Listed {
@@ -11,4 +33,25 @@ export query list(user: User, db: State) -> List<Listed> {
     name: saved.profile.name,
     cost: saved.terms.costs.sum(cost => Int(cost)),
   })
+}
+
+export query details(_: Staff, db: State, id: Text) -> Details { Details(access.applicant(db, id)) }
+
+// Most applicants cost the same, so a new one's form starts from the one who was entered last.
+export query latest_terms(_: Staff, db: State) -> TypedTerms? {
+  db.applicants.all().reversed().limit(1).values().first().map(latest => Details(latest).terms)
+}
+
+export mutation add(_: Staff, edit db: State, edit tx: Tx, details: Details) -> Text {
+  id = tx.new_id()
+  db.applicants.insert(id, Applicant { profile: details.profile, terms: details.terms.to_terms() })
+  id
+}
+
+export mutation update(_: Staff, edit db: State, id: Text, change: Edit<Details>) -> Details {
+  saved = access.applicant(db, id)
+  Details { profile, terms } = change.over(Details(saved))
+  updated = Applicant { ..saved, profile, terms: terms.to_terms() }
+  db.applicants.put(id, updated)
+  Details(updated)
 }

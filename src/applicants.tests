@@ -1,13 +1,81 @@
-import test_tabs
-import server/scenarios { anonymous }
+import test_tabs { css }
+import server/scenarios { TestClient, anonymous }
 import ./account { signed_in }
+import ./applicant { Name }
 import ./main { play }
+import ./people { invited }
 
 with scenarios
+
+pub fn details_for(name: Name, costs: List<Cost>, first_year: Int = 2027) -> Details {
+  Details(Applicant { profile: Profile { name }, terms: Terms { first_year, costs } })
+}
+
+// Returns the new applicant's id.
+pub fn enter(admin: TestClient, name: Name, costs: List<Cost>, first_year: Int = 2027) -> Text {
+  admin.send(Server.applicants.add(details_for(name, costs, first_year: first_year)))
+}
 
 test "a new department has no applicants, and a visitor can't ask for them" with test_tabs {
   play(() => {
     expect signed_in("admin").open_tab("/").is_visible("No applicants have been entered yet.")
     expect anonymous().send(Server.applicants.list()) fails e and e.kind is :signed_out
+  })
+}
+
+test "the administrator enters an applicant, and the next form starts from their costs"
+    with test_tabs {
+  play(() => {
+    admin = signed_in("admin")
+    tab = admin.open_tab("/")
+    tab.click("Add an applicant")
+    tab.type("Name", "Ines Duarte")
+    tab.type("2027–28", "48,000")
+    tab.click("Copy the first year to the rest")
+    tab.click("Remove the last year")
+    tab.type("2030–31", "51000")
+    expect tab.texts(css("output")) == ["$195,000 over 4 years"]
+    tab.click("Add to the list")
+    id = copy admin.send(Server.applicants.list())[0].id
+    expect admin.send(Server.applicants.details(id))
+      == details_for("Ines Duarte", [48_000, 48_000, 48_000, 51_000])
+
+    tab.visit("/applicants/new")
+    expect tab.value("Name") == "" and tab.value("2030–31") == "51,000"
+  })
+}
+
+test "a missing cost is pointed out, and nothing is saved" with test_tabs {
+  play(() => {
+    admin = signed_in("admin")
+    tab = admin.open_tab("/applicants/new")
+    tab.type("Name", "Ines Duarte")
+    tab.type("2027–28", "0")
+    tab.click("Copy the first year to the rest")
+    tab.click("Add to the list")
+    expect tab.has_text(css("form"), "Enter what this year costs")
+    expect admin.send(Server.applicants.list()).is_empty()
+  })
+}
+
+test "an edit from a screen that's out of date doesn't undo another" {
+  play(() => {
+    (admin, first) = (signed_in("admin"), details_for("Ines", [100, 100]))
+    id = admin.send(Server.applicants.add(first))
+    _ = admin.send(Server.applicants.update(id, Edit.of(first, details_for("Ines", [100, 120]))))
+    late = Server.applicants.update(id, Edit.of(first, details_for("Inês", [100, 100])))
+    expect admin.send(late) fails e and e.code == "changed_elsewhere"
+    expect admin.send(Server.applicants.details(id)) == details_for("Ines", [100, 120])
+  })
+}
+
+test "a professor can't enter an applicant or change their costs" with test_tabs {
+  play(() => {
+    ((ann, _), first) = (invited("ann"), details_for("Ines", [100, 100]))
+    id = signed_in("admin").send(Server.applicants.add(first))
+    expect not ann.open_tab("/").is_visible("Add an applicant")
+    expect ann.send(Server.applicants.add(first)) fails e and e.kind is :forbidden
+    cheaper = Edit.of(first, details_for("Ines", [1, 1]))
+    expect ann.send(Server.applicants.update(id, cheaper)) fails e and e.kind is :forbidden
   })
 }

@@ -4,6 +4,7 @@ import icons { Icon }
 import router
 import widgets/dialog
 import widgets/toasts
+import ../../share/years { year_name }
 import ../../src/account
 import ./sign_in { SignInAgain }
 
@@ -72,4 +73,18 @@ pub view PersonName(name: Str) {
   <span class="person">
     <Avatar name={name} aria-hidden="true"/><span class="name">{name}</span>
   </span>
+}
+
+// A field for one year's amount of money. Its children are a hint.
+pub view DollarField(year: Int, children: view(), ...input) {
+  <div>
+    <label>
+      {year_name(year)}
+      <span class="input">
+        <span aria-hidden="true">"$"</span>
+        <input inputmode="numeric" autocomplete="off" aria-label={year_name(year)} .../>
+      </span>
+      children()
+    </label>
+  </div>
 }
