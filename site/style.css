@@ -13,6 +13,7 @@
 .person { display: inline-flex; align-items: center; gap: 0.5rem; color: inherit; text-decoration: none }
 
 /* Forms */
+dialog.roomy { width: 40rem }
 .long-form { max-width: 46rem }
 .pair { display: grid; grid-template-columns: repeat(auto-fit, minmax(14rem, 1fr)); gap: 1rem }
 .by-year { display: grid; grid-template-columns: repeat(auto-fill, minmax(7.5rem, 1fr)); gap: 0.75rem; align-items: start }

@@ -1,9 +1,22 @@
 // Who may see and do what. Queries and mutations get their rows from these functions, and don't
 // test the user themselves.
 import calls
-import server/backend { User }
+import server/backend { Staff, User }
+import server/private_rows
+import ../share/money { Dollars }
 import ./applicant { Applicant }
+import ./roles
+import ./roles { Role }
 import ./state { State }
+
+// Who is asking. Only this module can make one, so a query can't ask as someone else.
+pub check Viewer { pub readonly id: Text, pub readonly role: Role }
+
+pub fn Viewer.of(user: User) -> Viewer { Viewer { id: user.id, role: roles.with_rank(user.role) } }
+
+pub fn Viewer.of_staff(staff: Staff) -> Viewer {
+  Viewer { id: staff.id, role: roles.with_rank(staff.role) }
+}
 
 // Everyone who can sign in is in the department, and may read about every applicant.
 pub fn applicants(db: State, _user: User) -> List<(Text, Applicant)> {
@@ -12,4 +25,21 @@ pub fn applicants(db: State, _user: User) -> List<(Text, Applicant)> {
 
 pub fn applicant(db: State, id: Str) -> Applicant {
   db.applicants.get(id) else fail calls.not_found("That applicant isn't on the list.")
+}
+
+// A professor's funds for one year, which are only for them and the administrators to see.
+pub fn funds(db: State, viewer: Viewer, professor_id: Str, year: Int) -> Dollars {
+  claim succeeds == (viewer.id == professor_id or viewer.role is :administrator)
+
+  if viewer.id != professor_id and viewer.role is not :administrator {
+    fail calls.forbidden("A professor's funds are private.")
+  }
+
+  stored = db.funds.get((professor_id, year)) else return 0
+  stored.read(private_rows.read_as(professor_id)) else 0
+}
+
+pub fn check_is_professor(db: State, id: Str) {
+  person = db.people.get(id) else fail calls.not_found("That person no longer has an account.")
+  if person.role is not :professor { fail calls.invalid("Only a professor has funds.") }
 }

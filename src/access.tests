@@ -46,6 +46,8 @@ fn set_up_users(name: Str) -> Customer {
       "/_calls/applicants/details",
       "/_calls/applicants/latest_terms",
       "/_calls/applicants/update",
+      "/_calls/funds/list",
+      "/_calls/funds/set",
     ],
     refused: [(signed_out, all_but_signing_in), (leaver, all_but_signing_in)],
   }

@@ -5,7 +5,7 @@ import ./roles
 import ./roles { Role }
 import ./state { database, State }
 
-pub fn name_of(db: State, user_id: Str) -> Text { db.names.get(user_id) else "" }
+pub fn name_of(db: State, user_id: Str) -> Text { db.people.get(user_id)?.name else "" }
 
 pub data Me { id: Text, name: Text, role: Role }
 

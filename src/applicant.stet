@@ -17,4 +17,6 @@ pub type Cost = Dollars where it > 0
 pub data Terms { first_year: FirstYear, costs: List<Cost> }
   where min_years <= costs.size <= max_years
 
+pub fn Terms.years(self) -> List<Int> { List.filled_by(@costs.size, i => @first_year + i) }
+
 pub data Applicant { profile: Profile, terms: Terms }

@@ -22,7 +22,12 @@ pub fn add_first_admin() {
     "ADMIN_PASSWORD",
     database,
     Role.administrator.rank,
-    (draft, admin) => { draft.state.names.insert(admin.id, "Department office") },
+    (draft, admin) => {
+      draft.state.people.insert(admin.id, state.Person {
+        name: "Department office",
+        role: :administrator,
+      })
+    },
   )
 }
 
@@ -64,24 +69,26 @@ Invitation is backend.Change {
   fn save(self, staff: Staff, edit db: State, edit tx: Tx) {
     member = password_reset.invite(edit tx, @email, members.as_staff(staff), database)
     members.set_role(edit tx, member.id, @role.rank, members.as_staff(staff), database)
-    db.names.put(member.id, @name)
+    db.people.put(member.id, state.Person { name: @name, role: @role })
   }
 }
 
 // Removes someone who hasn't accepted, which ends their link and frees their address.
 export mutation withdraw(staff: Staff, edit db: State, edit tx: Tx, id: Text) {
   members.withdraw_invitation(edit tx, id, members.as_staff(staff), database)
-  db.names.remove(id)
+  db.people.remove(id)
+  for key in db.funds.keys_in(:under(id)) { db.funds.remove(key) }
 }
 
-export mutation set_role(staff: Staff, edit _db: State, edit tx: Tx, id: Text, role: Role) {
+export mutation set_role(staff: Staff, edit db: State, edit tx: Tx, id: Text, role: Role) {
   members.set_role(edit tx, id, role.rank, members.as_staff(staff), database)
+  _ = db.people.update(id, person => { person.role = role })
 }
 
 // For someone who has left. They're signed out and can't sign in, and their rows stay.
 export mutation set_disabled(
   staff: Staff,
-  edit _db: State,
+  edit db: State,
   edit tx: Tx,
   id: Text,
   is_disabled: Bool,
@@ -91,4 +98,6 @@ export mutation set_disabled(
   } else {
     members.enable(edit tx, id, members.as_staff(staff), database)
   }
+
+  _ = db.people.update(id, person => { person.has_left = is_disabled })
 }

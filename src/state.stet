@@ -1,15 +1,23 @@
 // What the server saves, and the rules that it follows. Rows are held in memory, and each change is
 // synced to a log on disk before the reply is sent.
 import server/members
+import server/private_rows { Private }
 import server/saved_state
 import server/store
+import ../share/money { Dollars }
 import ./applicant { Applicant, Name }
 import ./roles { Role }
 
+// `role` and `has_left` follow the person's account, which a query can't read. people.stet changes
+// the two together.
+pub data Person { name: Name, role: Role, has_left: Bool = false }
+
 pub type State {
-  // By user id. Show these to others, and not email addresses.
-  pub names: store.Table<Text, Name> = store.Table(),
+  pub people: store.Table<Text, Person> = store.Table(),         // by account id
   pub applicants: store.Table<Text, Applicant> = store.Table(),  // by id
+
+  // By professor and year. Each row belongs to its professor.
+  pub funds: store.Table<(Text, Int), Private<Dollars>> = store.Table(),
 }
 
 pub State is store.Tables
@@ -35,18 +43,20 @@ pub State is saved_state.Stored {
   // nothing is saved. state.tests breaks each one on purpose.
   fn rules(before: State, after: State, edit tx: saved_state.Tx) {
     // A new table won't compile until it's listed here. Give it a rule, or write `name: _`.
-    State { names, applicants } = after
+    State { people, applicants, funds } = after
 
-    only_own_name = names.all_changes(before.names, (member_id, _, _) => member_id == tx.user_id)
+    is_administrator = tx.role >= Role.administrator.rank
+    leaves_people = people.all_changes(before.people, (_, _, _) => false)
     tx.guard_rule(
-      "only an administrator can set someone else's name",
-      only_own_name or tx.role >= Role.administrator.rank,
+      "only an administrator changes who is in the department",
+      is_administrator or leaves_people,
     )
 
+    leaves_records = applicants.all_changes(before.applicants, (_, _, _) => false)
+      and funds.all_changes(before.funds, (_, _, _) => false)
     tx.guard_rule(
-      "only an administrator changes an applicant",
-      tx.role >= Role.administrator.rank
-        or applicants.all_changes(before.applicants, (_, _, _) => false),
+      "only an administrator changes applicants or funds",
+      is_administrator or leaves_records,
     )
   }
 }

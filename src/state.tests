@@ -10,10 +10,10 @@ fn is_allowed(user_id: Str, role: Int = 0, make_edit: fn(edit State)) -> Bool {
   tx.broken_rule is none  // It's an Error, whose text() is the rule's message, or else its name.
 }
 
-test "only an administrator can set someone else's name" {
-  expect is_allowed("ann", current => current.names.put("ann", "Ann"))
-  expect not is_allowed("bo", current => current.names.put("ann", "Ann"))
-  expect is_allowed("bo", Role.administrator.rank, current => current.names.put("ann", "Ann"))
+test "only an administrator changes who is in the department" {
+  bo = Person { name: "Bo", role: :administrator }
+  expect is_allowed("ann", Role.administrator.rank, current => current.people.put("bo", bo))
+  expect not is_allowed("bo", current => current.people.put("bo", bo))
 }
 
 test "only an administrator changes an applicant" {
@@ -24,4 +24,14 @@ test "only an administrator changes an applicant" {
 
   expect is_allowed("ann", Role.administrator.rank, current => current.applicants.put("ines", ines))
   expect not is_allowed("bo", current => current.applicants.put("ines", ines))
+}
+
+test "only an administrator changes funds" {
+  more = Private("bo", Dollars(500))
+  expect is_allowed(
+    "ann",
+    Role.administrator.rank,
+    current => current.funds.put(("bo", 2027), more),
+  )
+  expect not is_allowed("bo", current => current.funds.put(("bo", 2027), more))
 }

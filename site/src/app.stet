@@ -6,6 +6,7 @@ import ./layout { Doorway }
 import ./account_screen
 import ./applicant_editor
 import ./applicants_screen
+import ./funds_screen
 import ./people_screen
 import ./reset_screens
 import ./sign_in { SignInForm }

@@ -49,6 +49,9 @@ pub view Shell(children: view()) in Layout {
           <Icon name={icons.graduation_cap}/>"Applicants"
         </a>
         if @me.role is :administrator {
+          <a href="/funds" aria-current={if @section == "funds" { "page" }}>
+            <Icon name={icons.wallet}/>"Funds"
+          </a>
           <a href="/people" aria-current={if @section == "people" { "page" }}>
             <Icon name={icons.users}/>"People"
           </a>

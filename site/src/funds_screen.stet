@@ -1,0 +1,96 @@
+// The administrator's table of every professor's funds.
+import editing { Draft }
+import icons { Icon }
+import extra/data_table
+import widgets/dialog
+import ../../share/money { dollars }
+import ../../share/years { year_name }
+import ../../src/funds { Budget, BudgetYear }
+import ./layout { DollarField, PersonName, Shell }
+
+view FundsScreen() at "/funds" in Shell {
+  live budgets = await Server.funds.list()
+  live columns = [data_table.column("name", "Professor")]
+    + @budgets.years.map(year_column)
+    + [data_table.actions_column("Changes")]
+  live table = data_table.table(
+    @budgets.professors,
+    budget => budget.professor_id,
+    @columns,
+    default_sort: "name",
+    is_paged: false,
+  )
+  var editing_id: Text? = none
+
+  <title>"Funds"</title>
+  <header>
+    <hgroup>
+      <h1>"Funds"</h1>
+      <p>"What each professor can pledge in each year. Professors see only their own."</p>
+    </hgroup>
+  </header>
+  <data_table.Table
+    table={@table}
+    label="Funds by year"
+    empty="Invite the professors on the People screen first."
+  >
+    view cell(budget, field) {
+      match field {
+        "name" => <PersonName name={budget.name}/>
+        "actions" => <button
+          class="ghost icon"
+          aria-label="Edit funds of {budget.name}"
+          on.click={@editing_id = budget.professor_id}
+        >
+          <Icon name={icons.pencil}/>
+        </button>
+        else => for year in budget.years if "{year.year}" == field { <FundsCell year={year}/> }
+      }
+    }
+  </data_table.Table>
+  for budget in @budgets.professors if budget.professor_id == @editing_id {
+    <FundsEditor budget={budget} on.close={@editing_id = none}/>
+  }
+}
+
+pub fn year_column(year: Int) -> data_table.Column {
+  data_table.column("{year}", year_name(year), numeric: true, has_data: false)
+}
+
+view FundsCell(year: BudgetYear) {
+  if year.funds == 0 {
+    <span class="muted">"–"</span>
+  } else {
+    <span class="funds">{dollars(year.funds)}</span>
+  }
+}
+
+view FundsEditor(budget: Budget, on.close) {
+  var draft = Draft.of(budget.entries)
+
+  <dialog.Dialog class="roomy" aria-label="Funds of {budget.name}" on.close={on.close()}>
+    <h2>"Funds of {budget.name}"</h2>
+    <form
+      edits={edit @draft}
+      key={budget.professor_id}
+      on.submit={
+        await Server.funds.set(budget.professor_id, form)
+        on.close()
+      }
+    >
+      <p class="muted">
+        "Enter all that they have for students in each year, whether or not it's pledged."
+      </p>
+      <div class="by-year">
+        for i, entry in @draft {
+          year = entry.year.value() else continue
+          <DollarField year={year} value={edit @draft[i].typed}/>
+        }
+      </div>
+      <footer>
+        <button type="button" on.click={on.close()}>"Cancel"</button>
+        <button class="primary">"Save funds"</button>
+      </footer>
+    </form>
+  </dialog.Dialog>
+}

@@ -1,0 +1,76 @@
+// What each professor has to pledge in each year.
+import calls { Edit }
+import fields
+import server/backend { Now, Staff, Tx, User }
+import server/private_rows { Private }
+import ../share/year_entry { YearEntry, amount_in }
+import ../share/years { academic_year }
+import ./access
+import ./account
+import ./state { State }
+
+pub data BudgetYear { key year: Int, funds: Int }
+
+// `entries` is what the administrator's form edits.
+pub data Budget {
+  key professor_id: Text,
+  name: Text,
+  years: List<BudgetYear>,
+  entries: List<YearEntry>,
+}
+
+pub Budget is fields.Fields
+
+pub data Budgets { years: List<Int>, professors: List<Budget> }
+
+const years_ahead = 6
+
+// Funds are shown from this year on, and for every year that an applicant needs.
+fn planning_years(db: State, now: Moment) -> List<Int> {
+  this_year = academic_year(now)
+  var years = Set.of(List.filled_by(years_ahead + 1, i => this_year + i))
+  for saved in db.applicants.all().values() {
+    for year in saved.terms.years() { years.add(year) }
+  }
+
+  years.keys().sorted()
+}
+
+fn budget(db: State, viewer: access.Viewer, professor_id: Str, years: [Int]) -> Budget {
+  Budget {
+    professor_id,
+    name: account.name_of(db, professor_id),
+    years: years.map(year => BudgetYear {
+      year,
+      funds: access.funds(db, viewer, professor_id, year),
+    }),
+    entries: years.map(year => YearEntry(year, access.funds(db, viewer, professor_id, year))),
+  }
+}
+
+export query list(staff: Staff, db: State, now: Now) -> Budgets {
+  (viewer, years) = (access.Viewer.of_staff(staff), planning_years(db, now))
+  professors = db.people.all().to_list().filter(((_, person)) => person.role is :professor)
+  Budgets { years, professors: professors.map(((id, _)) => budget(db, viewer, id, years)) }
+}
+
+export query mine(user: User, db: State, now: Now) -> Budget {
+  budget(db, access.Viewer.of(user), user.id, planning_years(db, now))
+}
+
+export mutation set(
+  staff: Staff,
+  edit db: State,
+  edit tx: Tx,
+  professor_id: Text,
+  change: Edit<List<YearEntry>>,
+) -> List<YearEntry> {
+  access.check_is_professor(db, professor_id)
+  (viewer, years) = (access.Viewer.of_staff(staff), planning_years(db, tx.now))
+  entries = change.over(budget(db, viewer, professor_id, years).entries)
+  for year in years {
+    db.funds.put((professor_id, year), Private(professor_id, amount_in(entries, year)))
+  }
+
+  budget(db, viewer, professor_id, years).entries
+}

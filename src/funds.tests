@@ -1,0 +1,70 @@
+import test_tabs { css }
+import server/scenarios { TestClient, anonymous }
+import server/two_worlds
+import ../share/money { Dollars }
+import ./account { signed_in }
+import ./main { play }
+import ./people { invited }
+
+with scenarios
+
+// Scenes begin in the year 2026–27, so `amounts` are for 2027–28 and the years that follow.
+pub fn from_2027(entries: [YearEntry], amounts: [Dollars]) -> List<YearEntry> {
+  entries.map(entry => YearEntry(entry.year, amounts.get(entry.year - 2027) else 0))
+}
+
+pub fn funds_edit(
+  admin: TestClient,
+  professor_id: Str,
+  amounts: [Dollars],
+) -> Edit<List<YearEntry>> {
+  everyone = admin.send(Server.funds.list()).professors
+  theirs = everyone.first_where(it => it.professor_id == professor_id) else panic("not listed")
+  Edit.of(theirs.entries, from_2027(theirs.entries, amounts))
+}
+
+pub fn set_funds(admin: TestClient, professor_id: Str, amounts: [Dollars]) {
+  _ = admin.send(Server.funds.set(professor_id, funds_edit(admin, professor_id, amounts)))
+}
+
+test "the administrator enters a professor's funds for each year" with test_tabs {
+  play(() => {
+    ((ann, _), _) = (invited("ann"), invited("bo"))
+    tab = signed_in("admin").open_tab("/funds")
+    tab.click("Edit funds of ann")
+    tab.type("2027–28", "30,000")
+    tab.type("2029–30", "12.5")
+    tab.click("Save funds")
+    expect tab.has_text(css("dialog"), "whole dollars")
+    tab.type("2029–30", "12500")
+    tab.click("Save funds")
+    expect tab.texts(css("tbody .name")) == ["ann", "bo"]
+    expect tab.texts(css("tbody .funds")) == ["$30,000", "$12,500"]
+    expect ann.send(Server.funds.mine()).years.map(it => it.funds)
+      == [0, 30_000, 0, 12_500, 0, 0, 0]
+  })
+}
+
+test "a professor can't set their own funds, and an administrator has none" {
+  play(() => {
+    (admin, (ann, ann_id), (_, cy_id)) =
+      (signed_in("admin"), invited("ann"), invited("cy", :administrator))
+    change = funds_edit(admin, ann_id, [500])
+    expect ann.send(Server.funds.set(ann_id, change)) fails e and e.kind is :forbidden
+    expect admin.send(Server.funds.set(cy_id, change)) fails e
+      and e.message == "Only a professor has funds."
+  })
+}
+
+test "a professor can't tell what another's funds are" {
+  set_time_limit(5m)
+  two_worlds.run(play, worlds => {
+    (admin, (_, ann_id), (bo, _)) = (signed_in("admin"), invited("ann"), invited("bo"))
+    _ = worlds.secretly_either(
+      owner: admin,
+      outsiders: [bo, anonymous()],
+      () => admin.post_call(Server.funds.set(ann_id, funds_edit(admin, ann_id, [500]))),
+      () => admin.post_call(Server.funds.set(ann_id, funds_edit(admin, ann_id, [900, 900]))),
+    )
+  })
+}
