@@ -1,7 +1,7 @@
 // Who may see and do what. Queries and mutations get their rows from these functions, and don't
 // test the user themselves.
 import calls
-import server/backend { Staff, User }
+import server/backend { Staff, Tx, User }
 import server/private_rows
 import ../share/money { Dollars }
 import ./applicant { Applicant }
@@ -18,6 +18,9 @@ pub fn Viewer.of_staff(staff: Staff) -> Viewer {
   Viewer { id: staff.id, role: roles.with_rank(staff.role) }
 }
 
+// Whoever is making a change, as `State.rules` knows them.
+pub fn Viewer.making(tx: Tx) -> Viewer { Viewer { id: tx.user_id, role: roles.with_rank(tx.role) } }
+
 // Everyone who can sign in is in the department, and may read about every applicant.
 pub fn applicants(db: State, _user: User) -> List<(Text, Applicant)> {
   db.applicants.all().to_list()
@@ -25,6 +28,12 @@ pub fn applicants(db: State, _user: User) -> List<(Text, Applicant)> {
 
 pub fn applicant(db: State, id: Str) -> Applicant {
   db.applicants.get(id) else fail calls.not_found("That applicant isn't on the list.")
+}
+
+// Returns the applicant if the viewer may change their own pledge to them.
+pub fn applicant_to_back(db: State, viewer: Viewer, id: Str) -> Applicant {
+  if viewer.role is not :professor { fail calls.forbidden("Only professors can pledge.") }
+  applicant(db, id)
 }
 
 // A professor's funds for one year, which are only for them and the administrators to see.

@@ -19,4 +19,6 @@ pub data Terms { first_year: FirstYear, costs: List<Cost> }
 
 pub fn Terms.years(self) -> List<Int> { List.filled_by(@costs.size, i => @first_year + i) }
 
+pub fn Terms.has_year(self, year: Int) -> Bool { @first_year <= year < @first_year + @costs.size }
+
 pub data Applicant { profile: Profile, terms: Terms }

@@ -1,8 +1,8 @@
 // The applicant list, and the administrator's changes to it.
 import calls { Edit }
 import server/backend { Staff, Tx, User }
-import ../share/money { Typed }
-import ../share/years { max_years, min_years }
+import ../share/money { Typed, dollars }
+import ../share/years { max_years, min_years, year_name }
 import ./access
 import ./applicant { Applicant, Cost, FirstYear, Profile, Terms }
 import ./state { State }
@@ -52,6 +52,17 @@ export mutation update(_: Staff, edit db: State, id: Text, change: Edit<Details>
   saved = access.applicant(db, id)
   Details { profile, terms } = change.over(Details(saved))
   updated = Applicant { ..saved, profile, terms: terms.to_terms() }
+  check_keeps_pledged_years(db, id, saved.terms, updated.terms)
   db.applicants.put(id, updated)
   Details(updated)
+}
+
+fn check_keeps_pledged_years(db: State, id: Str, saved: Terms, wanted: Terms) {
+  for year in saved.years() {
+    raised = db.raised(id, year)
+    if raised > 0 and not wanted.has_year(year) {
+      pledged = "{dollars(raised)} is pledged for {year_name(year)}"
+      fail calls.invalid("{pledged}. That has to be withdrawn before the year can be dropped.")
+    }
+  }
 }

@@ -3,8 +3,9 @@ import calls { Edit }
 import fields
 import server/backend { Now, Staff, Tx, User }
 import server/private_rows { Private }
+import ../share/money { Dollars, dollars }
 import ../share/year_entry { YearEntry, amount_in }
-import ../share/years { academic_year }
+import ../share/years { academic_year, year_name }
 import ./access
 import ./account
 import ./state { State }
@@ -69,8 +70,30 @@ export mutation set(
   (viewer, years) = (access.Viewer.of_staff(staff), planning_years(db, tx.now))
   entries = change.over(budget(db, viewer, professor_id, years).entries)
   for year in years {
-    db.funds.put((professor_id, year), Private(professor_id, amount_in(entries, year)))
+    amount = amount_in(entries, year)
+    check_covers_pledges(db, professor_id, year, amount)
+    db.funds.put((professor_id, year), Private(professor_id, amount))
   }
 
   budget(db, viewer, professor_id, years).entries
+}
+
+fn check_covers_pledges(db: State, professor_id: Str, year: Int, amount: Dollars) {
+  spent = db.spent(professor_id, year)
+  if amount >= spent { return }
+  pledged = "{account.name_of(db, professor_id)} has pledged {dollars(spent)} for {year_name(year)}"
+  fail calls.invalid("{pledged}, so their funds can't be less than that.")
+}
+
+// For someone who is no longer a professor.
+pub fn remove_all(edit db: State, professor_id: Str) {
+  for (_, year) in db.funds.keys_in(:under(professor_id)) {
+    if db.spent(professor_id, year) > 0 {
+      fail calls.invalid(
+        "{account.name_of(db, professor_id)} has pledges, so has to stay a professor."
+      )
+    }
+
+    db.funds.remove((professor_id, year))
+  }
 }

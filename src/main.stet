@@ -17,8 +17,8 @@ import ./people
 import ./routes
 import ./state { database }
 
-// Only access.funds can look inside a professor's saved funds.
-claim never uses private_rows.read_as except [access.funds]
+// Only access.funds and the invariants, which show nothing, can look inside a professor's funds.
+claim never uses private_rows.read_as except [access.funds, state.State.invariants]
 
 fn main() {
   system.private_file_modes()  // so that this machine's other users can't read what it saves

@@ -10,6 +10,7 @@ import server/password_reset
 import ./account
 import ./account_mail
 import ./applicant { Name }
+import ./funds
 import ./roles
 import ./roles { Role }
 import ./state { database, State }
@@ -77,12 +78,13 @@ Invitation is backend.Change {
 export mutation withdraw(staff: Staff, edit db: State, edit tx: Tx, id: Text) {
   members.withdraw_invitation(edit tx, id, members.as_staff(staff), database)
   db.people.remove(id)
-  for key in db.funds.keys_in(:under(id)) { db.funds.remove(key) }
+  funds.remove_all(edit db, id)
 }
 
 export mutation set_role(staff: Staff, edit db: State, edit tx: Tx, id: Text, role: Role) {
   members.set_role(edit tx, id, role.rank, members.as_staff(staff), database)
   _ = db.people.update(id, person => { person.role = role })
+  if role is not :professor { funds.remove_all(edit db, id) }
 }
 
 // For someone who has left. They're signed out and can't sign in, and their rows stay.

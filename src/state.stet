@@ -1,5 +1,8 @@
 // What the server saves, and the rules that it follows. Rows are held in memory, and each change is
 // synced to a log on disk before the reply is sent.
+part ledger
+part rules
+
 import server/members
 import server/private_rows { Private }
 import server/saved_state
@@ -18,6 +21,11 @@ pub type State {
 
   // By professor and year. Each row belongs to its professor.
   pub funds: store.Table<(Text, Int), Private<Dollars>> = store.Table(),
+
+  // By applicant, professor and year.
+  pub readonly pledges: store.Table<PledgeKey, Pledge> = store.Table(),
+  raised_totals: store.Table<(Text, Int), Size> = store.Table(),  // by applicant and year
+  spent_totals: store.Table<(Text, Int), Size> = store.Table(),   // by professor and year
 }
 
 pub State is store.Tables
@@ -42,21 +50,42 @@ pub State is saved_state.Stored {
   // This runs after every change, whichever mutation or job made it. If a rule is broken,
   // nothing is saved. state.tests breaks each one on purpose.
   fn rules(before: State, after: State, edit tx: saved_state.Tx) {
-    // A new table won't compile until it's listed here. Give it a rule, or write `name: _`.
-    State { people, applicants, funds } = after
-
+    // A new table won't compile until it's listed here, so that it isn't left without a rule.
+    State { people, applicants: _, funds: _, pledges: _, raised_totals: _, spent_totals: _ } = after
     is_administrator = tx.role >= Role.administrator.rank
-    leaves_people = people.all_changes(before.people, (_, _, _) => false)
+
     tx.guard_rule(
       "only an administrator changes who is in the department",
-      is_administrator or leaves_people,
+      is_administrator or people.all_changes(before.people, (_, _, _) => false),
     )
 
-    leaves_records = applicants.all_changes(before.applicants, (_, _, _) => false)
-      and funds.all_changes(before.funds, (_, _, _) => false)
-    tx.guard_rule(
+    kept_records = tx.keeps_rule(
       "only an administrator changes applicants or funds",
-      is_administrator or leaves_records,
+      is_administrator or leaves_records_alone(before, after),
     )
+    proved require kept_records
+
+    kept_own_pledges = tx.keeps_rule(
+      "professors change only their own pledges",
+      changes_only_own_pledges(before, after, tx),
+    )
+    proved require kept_own_pledges
+  }
+
+  // These run after every change too, and a new release tests them on the rows that it starts with.
+  fn invariants(before: State, after: State, edit checks: saved_state.Checks) {
+    kept_totals =
+      checks.keeps_rule("each total is the sum of its pledges", totals_add_up(before, after))
+    proved require kept_totals
+
+    kept_funds =
+      checks.keeps_rule("nobody's pledges exceed their funds", stays_within_funds(before, after))
+    proved require kept_funds
+
+    kept_years = checks.keeps_rule(
+      "a pledge is for one of its applicant's years",
+      pledges_fit_their_years(before, after),
+    )
+    proved require kept_years
   }
 }

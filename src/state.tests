@@ -1,37 +1,72 @@
-// These tests break each rule in `State.rules` on purpose. The mutations never do, so nothing else
-// would notice if a rule were weakened or removed. The same works for a rule that you add.
+// These tests break each rule on purpose. The mutations never do, so nothing else would notice if a
+// rule were weakened or removed.
+import ./applicant { Profile, Terms }
 
-// Returns whether the rules let `user_id` make this edit.
-fn is_allowed(user_id: Str, role: Int = 0, make_edit: fn(edit State)) -> Bool {
-  var before = State {}
-  var after = copy before, tx = saved_state.fake_tx(user_id, Moment.epoch(), role)
+fn costing(cost: applicant.Cost, first_year: Int = 2027) -> Applicant {
+  Applicant { profile: Profile { name: "Ines" }, terms: Terms { first_year, costs: [cost, cost] } }
+}
+
+// Ines costs 100 in each of two years. Ann and Bo have 150 a year, and Ann has pledged 60 of
+// 2027's.
+fn department() -> State {
+  var db = State {}
+  db.applicants.put("ines", costing(100))
+  for id in ["ann", "bo"] {
+    db.people.put(id, Person { name: "A professor", role: :professor })
+    for year in 2027..=2029 { db.funds.put((id, year), Private(id, Dollars(150))) }
+  }
+
+  db.set_pledge("ines", "ann", 2027, 60)
+  db
+}
+
+// Returns the name of the rule that stops `user_id` from making this edit, or else "allowed".
+fn verdict(user_id: Str, before: State = department(), make_edit: fn(edit State)) -> Text {
+  role = if user_id == "admin" { Role.administrator } else { Role.professor }
+  var after = copy before, tx = saved_state.fake_tx(user_id, Moment.epoch(), role.rank)
   make_edit(edit after)
   saved_state.run_rules(before, after, edit tx)
-  tx.broken_rule is none  // It's an Error, whose text() is the rule's message, or else its name.
+  tx.broken_rule.map(broken => Text("{broken.text()}")) else "allowed"
 }
 
 test "only an administrator changes who is in the department" {
   bo = Person { name: "Bo", role: :administrator }
-  expect is_allowed("ann", Role.administrator.rank, current => current.people.put("bo", bo))
-  expect not is_allowed("bo", current => current.people.put("bo", bo))
+  expect verdict("admin", db => db.people.put("bo", bo)) == "allowed"
+  expect verdict("bo", db => db.people.put("bo", bo)).contains("who is in the department")
 }
 
-test "only an administrator changes an applicant" {
-  ines = Applicant {
-    profile: applicant.Profile { name: "Ines" },
-    terms: applicant.Terms { first_year: 2027, costs: [100, 100] },
-  }
-
-  expect is_allowed("ann", Role.administrator.rank, current => current.applicants.put("ines", ines))
-  expect not is_allowed("bo", current => current.applicants.put("ines", ines))
-}
-
-test "only an administrator changes funds" {
+test "only an administrator changes applicants or funds" {
   more = Private("bo", Dollars(500))
-  expect is_allowed(
-    "ann",
-    Role.administrator.rank,
-    current => current.funds.put(("bo", 2027), more),
-  )
-  expect not is_allowed("bo", current => current.funds.put(("bo", 2027), more))
+  expect verdict("admin", db => db.applicants.put("ines", costing(5))) == "allowed"
+  expect verdict("admin", db => db.funds.put(("bo", 2027), more)) == "allowed"
+  expect verdict("bo", db => db.applicants.put("ines", costing(5))).contains("applicants or funds")
+  expect verdict("bo", db => db.funds.put(("bo", 2027), more)).contains("applicants or funds")
+}
+
+test "professors change only their own pledges" {
+  amount: Dollars = each(0, 10, 90)
+  expect verdict("ann", db => db.set_pledge("ines", "ann", 2027, amount)) == "allowed"
+  expect verdict(each("bo", "admin"), db => db.set_pledge("ines", "ann", 2027, amount))
+    .contains("their own pledges")
+}
+
+test "each total is the sum of its pledges" {
+  expect verdict("ann", db => db.raised_totals.put(("ines", 2027), 100)).contains("each total")
+  expect verdict("ann", db => db.spent_totals.put(("ann", 2027), 0)).contains("each total")
+}
+
+test "nobody's pledges exceed their funds" {
+  expect verdict("ann", db => db.set_pledge("ines", "ann", 2027, 150)) == "allowed"
+  expect verdict("ann", db => db.set_pledge("ines", "ann", 2027, 151)).contains("exceed")
+  expect verdict("admin", db => db.funds.put(("ann", 2027), Private("ann", Dollars(59))))
+    .contains("exceed")
+  expect verdict("admin", db => db.funds.remove(("ann", 2027))).contains("exceed")
+}
+
+test "a pledge is for one of its applicant's years" {
+  expect verdict("ann", db => db.set_pledge("ines", "ann", 2029, 1)).contains("applicant's years")
+  expect verdict("ann", db => db.set_pledge("nobody", "ann", 2027, 1)).contains("applicant's years")
+  expect verdict("admin", db => db.applicants.put("ines", costing(100, first_year: 2028)))
+    .contains("applicant's years")
+  expect verdict("admin", db => db.applicants.remove("ines")).contains("applicant's years")
 }

@@ -1,0 +1,120 @@
+import tasks
+import server/scenarios { TestClient, anonymous, kill, start }
+import ./account { signed_in }
+import ./applicant { Name }
+import ./applicants { details_for, enter }
+import ./funds { from_2027, funds_edit, set_funds }
+import ./main { play }
+import ./people { invited }
+
+with scenarios
+
+// Returns a professor who has these funds from 2027–28 on, and their id.
+pub fn professor(name: Str, funds: [Dollars]) -> (TestClient, Text) {
+  (client, id) = invited(name)
+  set_funds(signed_in("admin"), id, funds)
+  (client, id)
+}
+
+pub fn pledge_edit(who: TestClient, id: Str, amounts: [Dollars]) -> Edit<List<YearEntry>> {
+  entries = who.send(Server.pledges.mine(id)).entries
+  Edit.of(entries, from_2027(entries, amounts))
+}
+
+pub fn pledge(who: TestClient, id: Str, amounts: [Dollars]) {
+  _ = who.send(Server.pledges.set(id, pledge_edit(who, id, amounts)))
+}
+
+pub fn pledged(who: TestClient, id: Str) -> List<Int> {
+  who.send(Server.pledges.mine(id)).entries.map(entry => Int(entry.amount()))
+}
+
+test "a professor can pledge all of a year's funds, over several applicants, and no more" {
+  play(() => {
+    (admin, (ann, _)) = (signed_in("admin"), professor("ann", [100, 500]))
+    (ines, kai) = (enter(admin, "Ines", [90, 90]), enter(admin, "Kai", [90, 90]))
+    pledge(ann, ines, [70, 10])
+    expect ann.send(Server.pledges.mine(kai)).limits == [30, 490]
+    expect pledge(ann, kai, [31]) fails e
+      and e.message == "You have $30 to give in 2027–28, so you can't pledge $31."
+    pledge(ann, kai, [30])
+
+    // What's pledged to an applicant already doesn't count against a new amount for them.
+    pledge(ann, ines, [69, 500])
+    expect pledged(ann, ines) == [69, 500]
+  })
+}
+
+test "if one year is too much, no year is saved" {
+  play(() => {
+    ((ann, _), ines) = (professor("ann", [100, 50]), enter(signed_in("admin"), "Ines", [90, 90]))
+    expect pledge(ann, ines, [90, 90]) fails _
+    expect pledged(ann, ines) == [0, 0]
+  })
+}
+
+test "a pledge doesn't touch another professor's, and only professors pledge" {
+  play(() => {
+    (admin, (ann, _), (bo, _)) = (signed_in("admin"), professor("ann", [99]), professor("bo", [99]))
+    ines = enter(admin, "Ines", [90, 90])
+    pledge(ann, ines, [40])
+    pledge(bo, ines, [50])
+    pledge(bo, ines, [])
+    expect pledged(ann, ines) == [40, 0] and pledged(bo, ines) == [0, 0]
+
+    call = Server.pledges.set(ines, pledge_edit(bo, ines, [1]))
+    expect admin.send(call) fails e and e.message == "Only professors can pledge."
+    expect anonymous().send(call) fails e and e.kind is :signed_out
+  })
+}
+
+test "funds can't be cut below what's pledged, and a pledged year can't be dropped" {
+  play(() => {
+    (admin, (ann, ann_id)) = (signed_in("admin"), professor("ann", [100]))
+    ines = enter(admin, "Ines", [90, 90])
+    pledge(ann, ines, [60])
+    expect set_funds(admin, ann_id, [59]) fails e
+      and e.message == "ann has pledged $60 for 2027–28, so their funds can't be less than that."
+    set_funds(admin, ann_id, [60])
+
+    deferred =
+      Edit.of(details_for("Ines", [90, 90]), details_for("Ines", [90, 90], first_year: 2028))
+    expect admin.send(Server.applicants.update(ines, deferred)) fails e
+      and e.message.starts_with("$60 is pledged for 2027–28")
+    expect admin.send(Server.people.set_role(ann_id, :administrator)) fails e
+      and e.message.starts_with("ann has pledges")
+  })
+}
+
+test "when pledges and a cut in funds race, the funds still cover what's pledged" {
+  play(() => {
+    simulate(only: [], () => {
+      (admin, (ann, ann_id)) = (signed_in("admin"), professor("ann", [100]))
+      ids = ["Ines", "Kai", "Noor"].map(name => enter(admin, Name(name), [90, 90]))
+      pledging = ids.map(id => Server.pledges.set(id, pledge_edit(ann, id, [40])))
+      cutting = Server.funds.set(ann_id, funds_edit(admin, ann_id, [50]))
+      replies = tasks.map_index(4, i => if i < 3 {
+        ann.post_call(pledging[i])
+      } else {
+        admin.post_call(cutting)
+      })
+
+      was_cut = replies[3].status() == 200
+      expect ids.sum(id => pledged(ann, id)[0]) == if was_cut { 40 } else { 80 }
+    })
+  })
+}
+
+test "a pledge survives a crash, and one that's sent again isn't refused as out of date" {
+  play(() => {
+    ((ann, _), ines) = (professor("ann", [100]), enter(signed_in("admin"), "Ines", [90, 90]))
+    call = Server.pledges.set(ines, pledge_edit(ann, ines, [60]))
+    same_call = ann.with_header("idempotency-key", "k1")
+    _ = same_call.send(call)
+    kill()
+    start([])
+    _ = same_call.send(call)
+    expect pledged(ann, ines) == [60, 0]
+    expect ann.send(call) fails e and e.code == "changed_elsewhere"
+  })
+}
