@@ -5,6 +5,7 @@
 :root {
   --font-heading: "Iowan Old Style", Charter, Georgia, serif;
   --deep-water: linear-gradient(165deg, #0b6584, #062f45);
+  --hatching: repeating-linear-gradient(135deg, var(--warning-soft) 0 5px, transparent 5px 10px);
 }
 
 .brand { font-family: var(--font-heading); font-size: 1.15rem }
@@ -12,11 +13,23 @@
 
 .person { display: inline-flex; align-items: center; gap: 0.5rem; color: inherit; text-decoration: none }
 
+.summary { max-width: 46rem; white-space: pre-line; overflow-wrap: anywhere }
+
+/* Each of an applicant's backers has a color. */
+.backer-1 { --tint: var(--tint-1); --ink: var(--ink-1) }
+.backer-2 { --tint: var(--tint-2); --ink: var(--ink-2) }
+.backer-3 { --tint: var(--tint-3); --ink: var(--ink-3) }
+.backer-4 { --tint: var(--tint-4); --ink: var(--ink-4) }
+.backer-5 { --tint: var(--tint-5); --ink: var(--ink-5) }
+.backer-6 { --tint: var(--tint-6); --ink: var(--ink-6) }
+.swatch { width: 0.8rem; height: 0.8rem; border-radius: 3px; background: var(--ink) }
+
 /* Forms */
 dialog.roomy { width: 40rem }
 .long-form { max-width: 46rem }
 .pair { display: grid; grid-template-columns: repeat(auto-fit, minmax(14rem, 1fr)); gap: 1rem }
 .by-year { display: grid; grid-template-columns: repeat(auto-fill, minmax(7.5rem, 1fr)); gap: 0.75rem; align-items: start }
+.hint { display: grid }
 .by-year input { min-width: 0; font-variant-numeric: tabular-nums }
 
 /* Signing in */

@@ -6,6 +6,7 @@ import ../share/years { max_years, min_years, year_name }
 import ./access
 import ./applicant { Applicant, Cost, FirstYear, Profile, Terms }
 import ./state { State }
+import ./studentship { Studentship }
 
 pub data Listed { key id: Text, name: Text, cost: Int }
 
@@ -33,6 +34,13 @@ export query list(user: User, db: State) -> List<Listed> {
     name: saved.profile.name,
     cost: saved.terms.costs.sum(cost => Int(cost)),
   })
+}
+
+pub data Dossier { profile: Profile, studentship: Studentship }
+
+export query one(_user: User, db: State, id: Text) -> Dossier {
+  saved = access.applicant(db, id)
+  Dossier { profile: saved.profile, studentship: Studentship(db, id, saved) }
 }
 
 export query details(_: Staff, db: State, id: Text) -> Details { Details(access.applicant(db, id)) }

@@ -26,6 +26,18 @@ pub fn State.spent(self, professor_id: Str, year: Int) -> Size {
   @spent_totals.get((professor_id, year)) else 0
 }
 
+pub fn State.covers(self, applicant_id: Str, terms: Terms) -> List<Cover> {
+  List.filled_by(terms.costs.size, i => {
+    year = terms.first_year + i
+    Cover { year, cost: terms.costs[i], pledged: @raised(applicant_id, year) }
+  })
+}
+
+// The professors who have a pledge to an applicant.
+pub fn State.backer_ids(self, applicant_id: Str) -> List<Text> {
+  Set.of(@pledges.keys_in(:under(applicant_id)).map(key => copy key.1)).keys()
+}
+
 // This checks nothing. Its callers refuse in their own words, and `State.rules` has the last say.
 pub fn State.set_pledge(
   edit self,

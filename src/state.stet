@@ -7,8 +7,9 @@ import server/members
 import server/private_rows { Private }
 import server/saved_state
 import server/store
+import ../share/cover { Cover }
 import ../share/money { Dollars }
-import ./applicant { Applicant, Name }
+import ./applicant { Applicant, Name, Terms }
 import ./roles { Role }
 
 // `role` and `has_left` follow the person's account, which a query can't read. people.stet changes

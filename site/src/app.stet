@@ -5,6 +5,7 @@ import site
 import ./layout { Doorway }
 import ./account_screen
 import ./applicant_editor
+import ./applicant_screen
 import ./applicants_screen
 import ./funds_screen
 import ./people_screen

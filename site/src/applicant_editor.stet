@@ -22,8 +22,8 @@ view NewApplicant() at "/applicants/new" in Shell {
     edits={edit @draft}
     key={1}
     on.submit={
-      _ = await Server.applicants.add(form)
-      router.push("/")
+      id = await Server.applicants.add(form)
+      router.push("/applicants/{id}")
     }
   >
     <ProfileFields profile={edit @draft.profile}/>
@@ -53,13 +53,13 @@ view EditApplicant(id: Text) at "/applicants/{id}/edit" in Shell {
     key={id}
     on.submit={
       await Server.applicants.update(id, form)
-      router.push("/")
+      router.push("/applicants/{id}")
     }
   >
     <ProfileFields profile={edit @draft.profile}/>
     <TermsFields terms={edit @draft.terms}/>
     <footer>
-      <button type="button" on.click={router.push("/")}>"Cancel"</button>
+      <button type="button" on.click={router.push("/applicants/{id}")}>"Cancel"</button>
       <button class="primary">"Save"</button>
     </footer>
   </form>

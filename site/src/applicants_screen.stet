@@ -16,6 +16,8 @@ view ApplicantsScreen() at "/" in Shell {
   </header>
   if @everyone.is_empty() { <p class="empty">"No applicants have been entered yet."</p> }
   <ul class="list">
-    for listed in @everyone { <li>"{listed.name}, {dollars(listed.cost)}"</li> }
+    for listed in @everyone {
+      <li><a href="/applicants/{listed.id}">{listed.name}</a>{dollars(listed.cost)}</li>
+    }
   </ul>
 }

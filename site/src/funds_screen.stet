@@ -4,9 +4,8 @@ import icons { Icon }
 import extra/data_table
 import widgets/dialog
 import ../../share/money { dollars }
-import ../../share/years { year_name }
 import ../../src/funds { Budget, BudgetYear }
-import ./layout { DollarField, PersonName, Shell }
+import ./layout { DollarField, PersonName, Shell, year_column }
 
 view FundsScreen() at "/funds" in Shell {
   live budgets = await Server.funds.list()
@@ -51,10 +50,6 @@ view FundsScreen() at "/funds" in Shell {
   for budget in @budgets.professors if budget.professor_id == @editing_id {
     <FundsEditor budget={budget} on.close={@editing_id = none}/>
   }
-}
-
-pub fn year_column(year: Int) -> data_table.Column {
-  data_table.column("{year}", year_name(year), numeric: true, has_data: false)
 }
 
 view FundsCell(year: BudgetYear) {

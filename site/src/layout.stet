@@ -2,8 +2,11 @@
 import avatar { Avatar }
 import icons { Icon }
 import router
+import extra/data_table
 import widgets/dialog
 import widgets/toasts
+import widgets/tooltips
+import ../../share/money { dollars }
 import ../../share/years { year_name }
 import ../../src/account
 import ./sign_in { SignInAgain }
@@ -17,6 +20,7 @@ pub view Layout(children: view()) {
   <div class.signed-out={Server.session_ended}>children()</div>
   <dialog.ConfirmDialog/>
   <toasts.ToastList/>
+  <tooltips.Tooltips/>
 
   // The last title wins, and the screen's may be private.
   if Server.session_ended { <title>"Sign in again"</title> }
@@ -90,4 +94,16 @@ pub view DollarField(year: Int, children: view(), ...input) {
       children()
     </label>
   </div>
+}
+
+// A table's column for one year. Its field is the year's number.
+pub fn year_column(year: Int) -> data_table.Column {
+  data_table.column("{year}", year_name(year), numeric: true, has_data: false)
+}
+
+// An amount in a table, where a dash is easier to skip than "$0".
+pub view Amount(amount: Int) {
+  <span class="amount" class.muted={amount == 0}>
+    if amount == 0 { "–" } else { "{dollars(amount)}" }
+  </span>
 }

@@ -1,0 +1,49 @@
+// One applicant, with their gaps and who is backing them.
+import icons { Icon }
+import ../../src/account
+import ../../src/applicants
+import ../../src/pledges
+import ./layout { Shell }
+import ./pledge_form { PledgeDialog }
+import ./pledge_table { PledgeTable }
+import ./year_bars { YearBars }
+
+view ApplicantScreen(id: Text) at "/applicants/{id}" in Shell {
+  live me = await Server.account.me()
+  live dossier = await Server.applicants.one(id)
+  live own = await Server.pledges.mine(id)
+  live studentship = @dossier.studentship
+  live profile = @dossier.profile
+  live is_backer = @studentship.backers.any(backer => backer.professor_id == @me.id)
+  var is_pledging = false
+
+  <title>{@profile.name}</title>
+  <header>
+    <hgroup>
+      <h1>{@profile.name}</h1>
+      <p>{[@profile.research, @profile.background].filter(it => not it.is_blank()).join(" · ")}</p>
+    </hgroup>
+    if @me.role is :administrator {
+      <a class="button" href="/applicants/{id}/edit"><Icon name={icons.pencil}/>"Edit"</a>
+    } else {
+      <button class="primary" on.click={@is_pledging = true}>
+        <Icon name={icons.hand_coins}/>
+        if @is_backer { "Change my pledge" } else { "Make a pledge" }
+      </button>
+    }
+  </header>
+  if not @profile.summary.is_blank() { <p class="summary">{@profile.summary}</p> }
+  <section>
+    <h2>"Year by year"</h2>
+    <YearBars studentship={@studentship}/>
+  </section>
+  if not @studentship.backers.is_empty() {
+    <section>
+      <h2>"Pledges"</h2>
+      <PledgeTable studentship={@studentship}/>
+    </section>
+  }
+  if @is_pledging {
+    <PledgeDialog studentship={@studentship} own={@own} on.close={@is_pledging = false}/>
+  }
+}

@@ -1,0 +1,34 @@
+// Who has pledged what to one applicant.
+import extra/data_table
+import ../../share/money { dollars }
+import ../../src/studentship { Backer, Studentship }
+import ./layout { Amount, year_column }
+import ./year_bars { hue_of }
+
+pub view PledgeTable(studentship: Studentship) {
+  live columns = [data_table.column("name", "Professor", sortable: false)]
+    + studentship.covers.map(cover => year_column(cover.year))
+    + [data_table.column("total", "Total", numeric: true, has_data: false)]
+  live table = data_table.table(studentship.backers, backer => backer.professor_id, @columns)
+
+  <data_table.Table table={@table} label="Pledges" class="pledges">
+    view cell(backer, field) {
+      match field {
+        "name" => <BackerName backer={backer} studentship={studentship}/>
+        "total" => <b>{dollars(backer.amounts.sum(amount => Int(amount)))}</b>
+        else => for i, cover in studentship.covers if "{cover.year}" == field {
+          <Amount amount={backer.amounts.get(i) else 0}/>
+        }
+      }
+    }
+  </data_table.Table>
+}
+
+view BackerName(backer: Backer, studentship: Studentship) {
+  live position = studentship.backers.find_where(it => it.professor_id == backer.professor_id)
+
+  <span class="person">
+    <span class="swatch backer-{hue_of(@position else 0)}"></span>
+    {backer.name}
+  </span>
+}

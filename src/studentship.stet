@@ -1,0 +1,28 @@
+// An applicant's funding, as the screens show it.
+import fields
+import ../share/cover { Cover }
+import ./applicant { Applicant }
+import ./state { State }
+
+// `amounts` has one entry for each of the studentship's years.
+pub data Backer { key professor_id: Text, name: Text, amounts: List<Size> }
+
+pub Backer is fields.Fields
+
+pub data Studentship { key id: Text, name: Text, covers: List<Cover>, backers: List<Backer> }
+
+pub fn Studentship.new(db: State, id: Str, saved: Applicant) -> Studentship {
+  backers = db.backer_ids(id).map(professor_id => backer(db, id, saved, professor_id))
+  Studentship {
+    id,
+    name: saved.profile.name,
+    covers: db.covers(id, saved.terms),
+    backers: backers.sorted_by(it => it.name[..]),
+  }
+}
+
+fn backer(db: State, id: Str, saved: Applicant, professor_id: Str) -> Backer {
+  person = db.people.get(professor_id) else panic("someone who has pledged is never removed")
+  amounts = saved.terms.years().map(year => Size(db.pledged(id, professor_id, year)))
+  Backer { professor_id, name: person.name, amounts }
+}
