@@ -3,6 +3,7 @@
 @palette { color: #0b6584; gray: cool }
 
 :root {
+  --font-size: 15px;
   --font-heading: "Iowan Old Style", Charter, Georgia, serif;
   --deep-water: linear-gradient(165deg, #0b6584, #062f45);
   --hatching: repeating-linear-gradient(135deg, var(--warning-soft) 0 5px, transparent 5px 10px);
@@ -25,7 +26,7 @@
 .swatch { width: 0.8rem; height: 0.8rem; border-radius: 3px; background: var(--ink) }
 
 /* Forms */
-dialog.roomy { width: 40rem }
+dialog.roomy { width: 47rem }
 .long-form { max-width: 46rem }
 .pair { display: grid; grid-template-columns: repeat(auto-fit, minmax(14rem, 1fr)); gap: 1rem }
 .by-year { display: grid; grid-template-columns: repeat(auto-fill, minmax(7.5rem, 1fr)); gap: 0.75rem; align-items: start }

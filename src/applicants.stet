@@ -18,7 +18,7 @@ pub type TypedCost = Typed where it.dollars > 0, "Enter what this year costs."
 pub data TypedTerms { first_year: FirstYear, costs: List<TypedCost> }
   where min_years <= costs.size <= max_years, "A studentship runs for two to eight years."
 
-fn Details.new(saved: Applicant) -> Details {
+pub fn Details.new(saved: Applicant) -> Details {
   Terms { first_year, costs } = saved.terms
   typed = costs.map(cost => TypedCost(Typed { dollars: cost }))
   Details { profile: saved.profile, terms: TypedTerms { first_year, costs: typed } }

@@ -1,0 +1,50 @@
+// A department partway through admissions, for scenes and for screenshots with `stet eval`.
+import server/scenarios { TestClient }
+import ./account { signed_in }
+import ./applicant { Applicant, Cost, Profile, Terms }
+import ./applicants { Details }
+import ./pledges { pledge, professor }
+
+pub data Department {
+  admin: TestClient,
+  okafor: TestClient,
+  lindqvist: TestClient,
+  tanaka: TestClient,
+  ines: Text,
+  kai: Text,
+  noor: Text,
+  tomas: Text,
+}
+
+fn enter(admin: TestClient, profile: Profile, costs: List<Cost>) -> Text {
+  terms = Terms { first_year: 2027, costs }
+  admin.send(Server.applicants.add(Details(Applicant { profile, terms })))
+}
+
+// Ines is $18,000 short in her last year, Kai is far from funded, Noor is ready for an offer, and
+// nobody has pledged to Tomás.
+pub fn marine_science() -> Department {
+  admin = signed_in("admin")
+  (okafor, _) = professor("Ada Okafor", [80_000, 80_000, 70_000, 60_000, 40_000])
+  (lindqvist, _) = professor("Erik Lindqvist", [50_000, 50_000, 50_000, 50_000, 60_000])
+  (tanaka, _) = professor("Mei Tanaka", [40_000, 40_000, 45_000, 45_000, 30_000])
+  costs: List<Cost> = [48_000, 49_000, 50_000, 51_000, 52_000]
+
+  ines = enter(admin, Profile {
+    name: "Ines Duarte",
+    research: "Kelp forest recovery",
+    background: "MSc, University of the Algarve",
+    summary: "Two seasons of dive surveys, and a first-author paper on urchin barrens.",
+  }, costs)
+  kai = enter(admin, Profile { name: "Kai Mahoe", research: "Coral larval dispersal" }, costs)
+  noor = enter(admin, Profile { name: "Noor Rahman", research: "Mangrove carbon" }, [42_000, 43_000])
+  tomas = enter(admin, Profile { name: "Tomás Vega", research: "Deep-sea acoustics" }, costs)
+
+  pledge(okafor, ines, [30_000, 30_000, 30_000, 20_000, 10_000])
+  pledge(lindqvist, ines, [24_000, 19_000, 20_000, 31_000, 24_000])
+  pledge(lindqvist, kai, [10_000, 0, 0, 0, 25_000])
+  pledge(tanaka, kai, [20_000, 20_000, 20_000])
+  pledge(okafor, noor, [27_000, 28_000])
+  pledge(tanaka, noor, [15_000, 15_000])
+  Department { admin, okafor, lindqvist, tanaka, ines, kai, noor, tomas }
+}
