@@ -33,7 +33,14 @@ pub fn applicant(db: State, id: Str) -> Applicant {
 // Returns the applicant if the viewer may change their own pledge to them.
 pub fn applicant_to_back(db: State, viewer: Viewer, id: Str) -> Applicant {
   if viewer.role is not :professor { fail calls.forbidden("Only professors can pledge.") }
-  applicant(db, id)
+  saved = applicant(db, id)
+  name = saved.profile.name
+  if saved.stage.is_out() { fail calls.invalid("{name} is out of the running.") }
+  if saved.stage.has_standing_offer() {
+    fail calls.invalid("{name} has an offer, so their pledges can't change while it stands.")
+  }
+
+  saved
 }
 
 // A professor's funds for one year, which are only for them and the administrators to see.

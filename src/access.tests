@@ -48,6 +48,7 @@ fn set_up_users(name: Str) -> Customer {
       "/_calls/applicants/update",
       "/_calls/funds/list",
       "/_calls/funds/set",
+      "/_calls/offers/*",
     ],
     refused: [(signed_out, all_but_signing_in), (leaver, all_but_signing_in)],
   }

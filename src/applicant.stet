@@ -1,5 +1,6 @@
 // What's saved about an applicant. A form shows the message that follows each `where`.
 import ../share/money { Dollars }
+import ../share/stage { Stage }
 import ../share/years { max_years, min_years }
 
 pub type Name = Text
@@ -21,4 +22,4 @@ pub fn Terms.years(self) -> List<Int> { List.filled_by(@costs.size, i => @first_
 
 pub fn Terms.has_year(self, year: Int) -> Bool { @first_year <= year < @first_year + @costs.size }
 
-pub data Applicant { profile: Profile, terms: Terms }
+pub data Applicant { profile: Profile, terms: Terms, stage: Stage = :open }

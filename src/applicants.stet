@@ -60,6 +60,10 @@ export mutation update(_: Staff, edit db: State, id: Text, change: Edit<Details>
   saved = access.applicant(db, id)
   Details { profile, terms } = change.over(Details(saved))
   updated = Applicant { ..saved, profile, terms: terms.to_terms() }
+  if saved.stage.has_standing_offer() and updated.terms != saved.terms {
+    fail calls.invalid("The years and costs can't change while their offer stands.")
+  }
+
   check_keeps_pledged_years(db, id, saved.terms, updated.terms)
   db.applicants.put(id, updated)
   Details(updated)

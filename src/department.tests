@@ -30,14 +30,19 @@ pub fn marine_science() -> Department {
   (tanaka, _) = professor("Mei Tanaka", [40_000, 40_000, 45_000, 45_000, 30_000])
   costs: List<Cost> = [48_000, 49_000, 50_000, 51_000, 52_000]
 
-  ines = enter(admin, Profile {
-    name: "Ines Duarte",
-    research: "Kelp forest recovery",
-    background: "MSc, University of the Algarve",
-    summary: "Two seasons of dive surveys, and a first-author paper on urchin barrens.",
-  }, costs)
+  ines = enter(
+    admin,
+    Profile {
+      name: "Ines Duarte",
+      research: "Kelp forest recovery",
+      background: "MSc, University of the Algarve",
+      summary: "Two seasons of dive surveys, and a first-author paper on urchin barrens.",
+    },
+    costs,
+  )
   kai = enter(admin, Profile { name: "Kai Mahoe", research: "Coral larval dispersal" }, costs)
-  noor = enter(admin, Profile { name: "Noor Rahman", research: "Mangrove carbon" }, [42_000, 43_000])
+  noor =
+    enter(admin, Profile { name: "Noor Rahman", research: "Mangrove carbon" }, [42_000, 43_000])
   tomas = enter(admin, Profile { name: "Tomás Vega", research: "Deep-sea acoustics" }, costs)
 
   pledge(okafor, ines, [30_000, 30_000, 30_000, 20_000, 10_000])

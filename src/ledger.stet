@@ -59,3 +59,10 @@ pub fn State.set_pledge(
   @raised_totals.put((applicant_id, year), @raised(applicant_id, year) + increase)
   @spent_totals.put((professor_id, year), @spent(professor_id, year) + increase)
 }
+
+// Gives every pledge to an applicant back to its professor.
+pub fn State.release_pledges(edit self, applicant_id: Str) {
+  for (_, professor_id, year) in @pledges.keys_in(:under(applicant_id)) {
+    @set_pledge(applicant_id, professor_id, year, 0)
+  }
+}

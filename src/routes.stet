@@ -5,6 +5,7 @@ import ./account
 import ./account_mail
 import ./applicants
 import ./funds
+import ./offers
 import ./people
 import ./pledges
 import ./reset
@@ -22,6 +23,7 @@ pub fn add(edit router: backend.Router) {
   account.add_routes(edit router)
   applicants.add_routes(edit router)
   funds.add_routes(edit router)
+  offers.add_routes(edit router)
   people.add_routes(edit router)
   pledges.add_routes(edit router)
   reset.add_routes(edit router)

@@ -6,13 +6,65 @@ fn leaves_records_alone(before: State, after: State) -> Bool {
     and after.funds.all_changes(before.funds, (_, _, _) => false)
 }
 
+fn stage_of(db: State, applicant_id: Str) -> Stage {
+  db.applicants.get(applicant_id)?.stage else :closed
+}
+
 fn changes_only_own_pledges(before: State, after: State, tx: saved_state.Tx) -> Bool {
-  is_professor = tx.role < Role.administrator.rank
-  after.pledges.all_changes(before.pledges, ((_, professor_id, _), _, pledge) => {
-    is_professor
-      and professor_id == tx.user_id
-      and (pledge?.professor_id else tx.user_id) == tx.user_id
+  after.pledges.all_changes(before.pledges, ((applicant_id, professor_id, _), _, pledge) => {
+    if tx.role >= Role.administrator.rank {
+      pledge is none and stage_of(after, applicant_id).is_out()
+    } else {
+      professor_id == tx.user_id and (pledge?.professor_id else tx.user_id) == tx.user_id
+    }
   })
+}
+
+fn leaves_offers_alone(before: State, after: State) -> Bool {
+  after.pledges.all_changes(before.pledges, ((applicant_id, _, _), _, _) => {
+    not stage_of(after, applicant_id).has_standing_offer()
+  })
+    and after.applicants.all_changes(before.applicants, (_, old_row, row) => {
+      previous = old_row else return true
+      not previous.stage.has_standing_offer() or row?.terms == previous.terms
+    })
+}
+
+fn replies_follow_offers(before: State, after: State) -> Bool {
+  after.applicants.all_changes(before.applicants, (id, _, _) => {
+    (previous, stage) = (stage_of(before, id), stage_of(after, id))
+    stage is not :accepted | :declined or stage == previous or previous.has_standing_offer()
+  })
+}
+
+// This could be broken by a new offer, by raising a cost, or by lowering a pledge. It works the
+// answer out for itself, so that it doesn't share a mistake with the code that makes offers.
+fn offers_are_covered(before: State, after: State) -> Bool {
+  after.applicants.all_changes(before.applicants, (id, old_row, row) => {
+    Applicant { terms, stage, .. } = row else return true
+    stood_already = old_row is some(it) and it.stage.has_standing_offer() and it.terms == terms
+    not stage.has_standing_offer() or stood_already or has_every_year(after, id, terms)
+  })
+    and after.raised_totals.all_changes(before.raised_totals, ((id, _), old_total, total) => {
+      (total else 0) >= (old_total else 0) or not stage_of(after, id).has_standing_offer()
+    })
+}
+
+fn has_every_year(db: State, id: Str, terms: Terms) -> Bool {
+  for i, cost in terms.costs {
+    if db.raised(id, terms.first_year + i) < cost { return false }
+  }
+
+  true
+}
+
+fn frees_money_of_those_out(before: State, after: State) -> Bool {
+  after.pledges.all_changes(before.pledges, ((id, _, _), _, pledge) => {
+    pledge is none or not stage_of(after, id).is_out()
+  })
+    and after.applicants.all_changes(before.applicants, (id, _, _) => {
+      not stage_of(after, id).is_out() or after.pledges.count_under(id) == 0
+    })
 }
 
 fn totals_add_up(before: State, after: State) -> Bool {

@@ -9,6 +9,7 @@ import server/saved_state
 import server/store
 import ../share/cover { Cover }
 import ../share/money { Dollars }
+import ../share/stage { Stage }
 import ./applicant { Applicant, Name, Terms }
 import ./roles { Role }
 
@@ -71,6 +72,15 @@ pub State is saved_state.Stored {
       changes_only_own_pledges(before, after, tx),
     )
     proved require kept_own_pledges
+
+    kept_offers = tx.keeps_rule(
+      "an offer's pledges and costs don't change while it stands",
+      leaves_offers_alone(before, after),
+    )
+    proved require kept_offers
+
+    kept_replies = tx.keeps_rule("a reply follows an offer", replies_follow_offers(before, after))
+    proved require kept_replies
   }
 
   // These run after every change too, and a new release tests them on the rows that it starts with.
@@ -88,5 +98,14 @@ pub State is saved_state.Stored {
       pledges_fit_their_years(before, after),
     )
     proved require kept_years
+
+    kept_cover =
+      checks.keeps_rule("every year of an offer is covered", offers_are_covered(before, after))
+    proved require kept_cover
+
+    checks.guard_rule(
+      "someone who is out of the running holds no money",
+      frees_money_of_those_out(before, after),
+    )
   }
 }

@@ -1,5 +1,6 @@
 // These tests break each rule on purpose. The mutations never do, so nothing else would notice if a
 // rule were weakened or removed.
+import time
 import ./applicant { Profile, Terms }
 
 fn costing(cost: applicant.Cost, first_year: Int = 2027) -> Applicant {
@@ -69,4 +70,48 @@ test "a pledge is for one of its applicant's years" {
   expect verdict("admin", db => db.applicants.put("ines", costing(100, first_year: 2028)))
     .contains("applicant's years")
   expect verdict("admin", db => db.applicants.remove("ines")).contains("applicant's years")
+}
+
+fn move_to(edit db: State, stage: Stage) {
+  _ = db.applicants.update("ines", row => { row.stage = stage })
+}
+
+fn offered() -> Stage { :offered(time.date(Moment.epoch())) }
+
+// Ann has pledged all of it, which is `second_year` in 2028.
+fn backed(second_year: Dollars, stage: Stage = :open) -> State {
+  var db = department()
+  db.set_pledge("ines", "ann", 2027, 150)
+  db.set_pledge("ines", "ann", 2028, second_year)
+  move_to(edit db, stage)
+  db
+}
+
+test "every year of an offer is covered" {
+  expect verdict("admin", before: backed(100), db => move_to(edit db, offered())) == "allowed"
+  expect verdict("admin", before: backed(99), db => move_to(edit db, offered())).contains("covered")
+}
+
+test "an offer's pledges and costs don't change while it stands" {
+  before = backed(100, stage: each(offered(), :accepted))
+  expect verdict("ann", before: before, db => db.set_pledge("ines", "ann", 2027, each(0, 149)))
+    .contains("while it stands")
+  cheaper = Applicant { ..costing(99), stage: offered() }
+  expect verdict("admin", before: before, db => db.applicants.put("ines", cheaper))
+    .contains("while it stands")
+}
+
+test "a reply follows an offer" {
+  expect verdict("admin", before: backed(100), db => move_to(edit db, each(:accepted, :declined)))
+    .contains("follows an offer")
+}
+
+test "someone who is out of the running holds no money" {
+  expect verdict("admin", db => move_to(edit db, :closed)).contains("holds no money")
+  var closed = department()
+  move_to(edit closed, :closed)
+  closed.release_pledges("ines")
+  expect verdict("admin", db => { db = copy closed }) == "allowed"
+  expect verdict("ann", before: closed, db => db.set_pledge("ines", "ann", 2027, 1))
+    .contains("holds no money")
 }

@@ -1,6 +1,7 @@
 // An applicant's funding, as the screens show it.
 import fields
 import ../share/cover { Cover }
+import ../share/stage { Stage }
 import ./applicant { Applicant }
 import ./state { State }
 
@@ -9,13 +10,20 @@ pub data Backer { key professor_id: Text, name: Text, amounts: List<Size> }
 
 pub Backer is fields.Fields
 
-pub data Studentship { key id: Text, name: Text, covers: List<Cover>, backers: List<Backer> }
+pub data Studentship {
+  key id: Text,
+  name: Text,
+  stage: Stage,
+  covers: List<Cover>,
+  backers: List<Backer>,
+}
 
 pub fn Studentship.new(db: State, id: Str, saved: Applicant) -> Studentship {
   backers = db.backer_ids(id).map(professor_id => backer(db, id, saved, professor_id))
   Studentship {
     id,
     name: saved.profile.name,
+    stage: saved.stage,
     covers: db.covers(id, saved.terms),
     backers: backers.sorted_by(it => it.name[..]),
   }

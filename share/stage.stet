@@ -1,0 +1,44 @@
+// Where an applicant is on the way to an offer, and what the administrator can record next.
+import time { Date }
+
+// `closed` is for someone who withdrew, or whom the department passed over, with no offer out.
+pub type Stage = open | offered(reply_by: Date) | accepted | declined | closed
+
+pub fn Stage.has_standing_offer(self) -> Bool { self is :offered(_) | :accepted }
+pub fn Stage.is_out(self) -> Bool { self is :declined | :closed }
+
+pub type Decision =
+  | offer(reply_by: Date)
+  | move_date(reply_by: Date)
+  | accept
+  | decline
+  | take_back
+  | close
+  | reopen
+
+// Returns none if the decision makes no sense at this stage.
+pub fn Stage.after(self, decision: Decision) -> Stage? {
+  // No other decision starts an offer, so none gets round the test that every year is covered.
+  claim if result is some(next) and next.has_standing_offer() and not @has_standing_offer() {
+    decision is :offer(_)
+  }
+
+  match (self, decision) {
+    (:open, :offer(day)) | (:offered(_), :move_date(day)) => some(:offered(day))
+    (:offered(_), :accept) => some(:accepted)
+    (:offered(_) | :accepted, :decline) => some(:declined)
+    (:offered(_) | :accepted, :take_back) => some(:open)
+    (:open, :close) => some(:closed)
+    (:declined | :closed, :reopen) => some(:open)
+    else => none
+  }
+}
+
+// Applicants live all over the world, so a day is over only when it has ended everywhere on Earth.
+pub fn has_passed(day: Date, now: Moment) -> Bool { day < time.date(now - 12h) }
+
+test "a day has passed at noon UTC on the next" {
+  day = Date.parse("2027-04-15") else never
+  expect time.parse("2027-04-16T11:59:59Z").map(now => has_passed(day, now)) == false
+  expect time.parse("2027-04-16T12:00:00Z").map(now => has_passed(day, now)) == true
+}

@@ -1,0 +1,53 @@
+// The administrator's record of offers and replies.
+import calls { Seen }
+import server/backend { Staff, Tx }
+import ../share/cover { Cover }
+import ../share/money { dollars }
+import ../share/stage { Decision, has_passed }
+import ../share/years { year_name }
+import ./access
+import ./applicant { Applicant }
+import ./state { State }
+import ./studentship { Studentship }
+
+// `seen` has the costs and pledges that the administrator was looking at, so nothing is decided on
+// a screen that's out of date.
+export mutation decide(
+  _: Staff,
+  edit db: State,
+  edit tx: Tx,
+  seen: Seen<Studentship>,
+  decision: Decision,
+) {
+  id = seen.value.id
+  saved = access.applicant(db, id)
+  seen.check_unchanged(Studentship(db, id, saved))
+  stage = saved.stage.after(decision) else fail calls.invalid(why_not(saved))
+  if stage is :offered(day) and has_passed(day, tx.now) {
+    fail calls.invalid("That date has already passed.", field: "reply_by")
+  }
+
+  if decision is :offer(_) { check_covered(db.covers(id, saved.terms)) }
+  db.applicants.put(id, Applicant { ..saved, stage })
+  if stage.is_out() { db.release_pledges(id) }
+}
+
+fn check_covered(covers: [Cover]) {
+  claim succeeds == every cover in covers { cover.pledged >= cover.cost }
+
+  short = covers.first_where(cover => cover.gap() > 0) else return
+  fail calls.invalid(
+    "An offer needs every year covered, and {year_name(short.year)} is {dollars(short.gap())} short."
+  )
+}
+
+fn why_not(saved: Applicant) -> Text {
+  reason = match saved.stage {
+    :open => "has no offer yet"
+    :offered(_) => "has an offer that's waiting for a reply"
+    :accepted => "has already accepted"
+    :declined | :closed => "is out of the running"
+  }
+
+  "That can't be recorded, since {saved.profile.name} {reason}."
+}

@@ -1,0 +1,137 @@
+import tasks
+import time { Date }
+import server/scenarios { TestClient, kill, start, wait }
+import ../share/money { Dollars }
+import ./account { signed_in }
+import ./applicants { details_for, enter }
+import ./main { play }
+import ./pledges { pledge, pledge_edit, pledged, professor }
+
+with scenarios
+
+pub fn day(text: Str) -> Date { Date.parse(text) else panic("not a date") }
+pub fn offer() -> Decision { :offer(day("2027-04-15")) }
+
+pub fn shown(who: TestClient, id: Str) -> Studentship {
+  copy who.send(Server.applicants.one(id)).studentship
+}
+
+pub fn record(who: TestClient, id: Str, decision: Decision) {
+  who.send(Server.offers.decide(Seen.of(shown(who, id)), decision))
+}
+
+// Returns the administrator, Ann, and Ines, whose two years take all of Ann's funds.
+fn fully_funded() -> (TestClient, TestClient, Text) {
+  (admin, (ann, _)) = (signed_in("admin"), professor("ann", [100, 100]))
+  ines = enter(admin, "Ines", [100, 100])
+  pledge(ann, ines, [100, 100])
+  (admin, ann, ines)
+}
+
+test "one dollar short in one year stops an offer, whatever the surplus in another" {
+  play(() => {
+    (admin, (ann, _)) = (signed_in("admin"), professor("ann", [900, 900]))
+    ines = enter(admin, "Ines", [100, 100])
+    pledge(ann, ines, [900, 99])
+    expect record(admin, ines, offer()) fails e
+      and e.message == "An offer needs every year covered, and 2028–29 is $1 short."
+    pledge(ann, ines, [100, 100])
+    record(admin, ines, offer())
+    expect shown(ann, ines).stage == :offered(day("2027-04-15"))
+  })
+}
+
+test "an offer locks its pledges and costs, past its date, a restart and its acceptance" {
+  play(() => {
+    (admin, ann, ines) = fully_funded()
+    record(admin, ines, :offer(day("2027-03-01")))
+    wait(72h)
+    kill()
+    start([])
+    if each(false, true) { record(admin, ines, :accept) }
+
+    for amounts in [[0, 0], [100, 99]] {
+      expect pledge(ann, ines, amounts.map(it => Dollars(it))) fails e
+        and e.message == "Ines has an offer, so their pledges can't change while it stands."
+    }
+
+    first = details_for("Ines", [100, 100])
+    dearer = Server.applicants.update(ines, calls.Edit.of(first, details_for("Ines", [100, 101])))
+    expect admin.send(dearer) fails e and e.message.contains("while their offer stands")
+    _ = admin.send(Server.applicants.update(ines, calls.Edit.of(first, details_for("Inês", [
+      100, 100,
+    ]))))
+  })
+}
+
+test "taking an offer back keeps the pledges, and unlocks them" {
+  play(() => {
+    (admin, ann, ines) = fully_funded()
+    record(admin, ines, offer())
+    record(admin, ines, :take_back)
+    expect pledged(ann, ines) == [100, 100]
+    pledge(ann, ines, [])
+  })
+}
+
+test "declining or closing gives the money back, and reopening doesn't spend it twice" {
+  play(() => {
+    (admin, ann, ines) = fully_funded()
+    for decision in each<List<Decision>>(
+      [offer(), :decline],
+      [offer(), :accept, :decline],
+      [:close],
+    ) {
+      record(admin, ines, decision)
+    }
+
+    expect pledge(ann, ines, [1]) fails e and e.message == "Ines is out of the running."
+    pledge(ann, enter(admin, "Kai", [100, 100]), [100, 100])
+    record(admin, ines, :reopen)
+    expect pledged(ann, ines) == [0, 0]
+    expect record(admin, ines, offer()) fails _
+  })
+}
+
+test "a reply needs an offer, an offer needs a date to come, and only an administrator decides" {
+  play(() => {
+    (admin, ann, ines) = fully_funded()
+    for decision in [Decision.accept, :decline, :take_back, :move_date(day("2027-04-15"))] {
+      expect record(admin, ines, decision) fails e and e.message.ends_with("Ines has no offer yet.")
+    }
+
+    expect record(admin, ines, :offer(day("2027-02-27"))) fails e
+      and e.message == "That date has already passed."
+    expect record(ann, ines, offer()) fails e and e.kind is :forbidden
+    record(admin, ines, offer())
+    expect record(ann, ines, :take_back) fails e and e.kind is :forbidden
+    expect record(admin, ines, :close) fails e and e.message.contains("waiting for a reply")
+  })
+}
+
+test "an offer isn't made on figures that have changed" {
+  play(() => {
+    (admin, ann, ines) = fully_funded()
+    seen = Seen.of(shown(admin, ines))
+    pledge(ann, ines, [100, 0])
+    expect admin.send(Server.offers.decide(seen, offer())) fails e and e.code == "changed_elsewhere"
+  })
+}
+
+test "when an offer and a withdrawal race, exactly one of them is saved" {
+  play(() => {
+    simulate(only: [], () => {
+      (admin, ann, ines) = fully_funded()
+      offering = Server.offers.decide(Seen.of(shown(admin, ines)), offer())
+      withdrawing = Server.pledges.set(ines, pledge_edit(ann, ines, []))
+      replies = tasks.map_index(2, i => if i == 0 {
+        admin.post_call(offering)
+      } else {
+        ann.post_call(withdrawing)
+      })
+
+      expect replies.count(reply => reply.status() == 200) == 1
+      expect shown(ann, ines).stage.has_standing_offer() == (pledged(ann, ines) == [100, 100])
+    })
+  })
+}
