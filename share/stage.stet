@@ -37,6 +37,10 @@ pub fn Stage.after(self, decision: Decision) -> Stage? {
 // Applicants live all over the world, so a day is over only when it has ended everywhere on Earth.
 pub fn has_passed(day: Date, now: Moment) -> Bool { day < time.date(now - 12h) }
 
+pub fn Stage.is_overdue(self, now: Moment) -> Bool {
+  self is :offered(day) and has_passed(day, now)
+}
+
 test "a day has passed at noon UTC on the next" {
   day = Date.parse("2027-04-15") else never
   expect time.parse("2027-04-16T11:59:59Z").map(now => has_passed(day, now)) == false

@@ -16,6 +16,9 @@
 
 .summary { max-width: 46rem; white-space: pre-line; overflow-wrap: anywhere }
 
+.standing { display: flex; flex-wrap: wrap; align-items: center; justify-content: space-between; gap: 0.75rem 1.5rem }
+.standing > div:first-child { display: flex; flex-wrap: wrap; align-items: center; gap: 0.5rem 0.75rem }
+
 /* Each of an applicant's backers has a color. */
 .backer-1 { --tint: var(--tint-1); --ink: var(--ink-1) }
 .backer-2 { --tint: var(--tint-2); --ink: var(--ink-2) }

@@ -1,6 +1,6 @@
 // The applicant list, and the administrator's changes to it.
 import calls { Edit }
-import server/backend { Staff, Tx, User }
+import server/backend { Now, Staff, Tx, User }
 import ../share/money { Typed, dollars }
 import ../share/years { max_years, min_years, year_name }
 import ./access
@@ -36,11 +36,15 @@ export query list(user: User, db: State) -> List<Listed> {
   })
 }
 
-pub data Dossier { profile: Profile, studentship: Studentship }
+pub data Dossier { profile: Profile, studentship: Studentship, is_overdue: Bool }
 
-export query one(_user: User, db: State, id: Text) -> Dossier {
+export query one(_user: User, db: State, now: Now, id: Text) -> Dossier {
   saved = access.applicant(db, id)
-  Dossier { profile: saved.profile, studentship: Studentship(db, id, saved) }
+  Dossier {
+    profile: saved.profile,
+    studentship: Studentship(db, id, saved),
+    is_overdue: saved.stage.is_overdue(now),
+  }
 }
 
 export query details(_: Staff, db: State, id: Text) -> Details { Details(access.applicant(db, id)) }

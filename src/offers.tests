@@ -1,4 +1,5 @@
 import tasks
+import test_tabs { css }
 import time { Date }
 import server/scenarios { TestClient, kill, start, wait }
 import ../share/money { Dollars }
@@ -133,5 +134,67 @@ test "when an offer and a withdrawal race, exactly one of them is saved" {
       expect replies.count(reply => reply.status() == 200) == 1
       expect shown(ann, ines).stage.has_standing_offer() == (pledged(ann, ines) == [100, 100])
     })
+  })
+}
+
+// ## Through the page
+
+test "the administrator makes an offer, extends it when it's overdue, and records the reply"
+    with test_tabs {
+  play(() => {
+    (admin, ann, ines) = fully_funded()
+    tab = admin.open_tab("/applicants/{ines}")
+    expect tab.texts(css(".standing .badge, .standing p"))
+      == ["Ready for an offer", "All 2 years are covered."]
+    tab.click("Make an offer")
+    tab.type("Reply by", "2027-02-01")
+    tab.click("Record offer")
+    expect tab.is_visible("That date has already passed.")
+    tab.type("Reply by", "2027-03-02")
+    tab.click("Record offer")
+    expect tab.is_visible("Their reply is due by Mar 2, 2027. The pledges are locked.")
+    tab.close()
+
+    wait(72h)
+    later = admin.open_tab("/applicants/{ines}")
+    expect later.texts(css(".standing .badge")) == ["Offer out", "Reply overdue"]
+    later.click("Change reply date")
+    later.type("Reply by", "2027-04-15")
+    later.click("Save date")
+    expect later.texts(css(".standing .badge")) == ["Offer out"]
+    later.click("Record acceptance")
+    later.click("Yes, accepted")
+    expect later.is_visible("$200 is promised over 2 years. The pledges are locked.")
+    expect ann.open_tab("/applicants/{ines}").count(css(".standing button")) == 0
+  })
+}
+
+test "an applicant with a gap can't be offered a place, but can be closed and reopened"
+    with test_tabs {
+  play(() => {
+    (admin, ann, ines) = fully_funded()
+    pledge(ann, ines, [100, 70])
+    tab = admin.open_tab("/applicants/{ines}")
+    expect tab.is_visible("$30 is still needed, in 1 of 2 years.")
+      and tab.is_disabled("Make an offer")
+    tab.click("Close application")
+    expect tab.has_text(css("dialog"), "The $170 that's pledged goes back")
+    tab.click("Close it")
+    tab.click("Reopen application")
+    expect tab.texts(css(".standing .badge, .standing p"))
+      == ["No pledges", "$200 is still needed, in 2 of 2 years."]
+  })
+}
+
+test "a professor who is withdrawing as the offer is made is told that it's too late"
+    with test_tabs {
+  play(() => {
+    (admin, ann, ines) = fully_funded()
+    tab = ann.open_tab("/applicants/{ines}")
+    tab.click("Change my pledge")
+    tab.click("Clear every year")
+    record(admin, ines, offer())
+    tab.click("Save pledge")
+    expect tab.is_visible("Ines has an offer, so their pledges can't change while it stands.")
   })
 }

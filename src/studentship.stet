@@ -2,6 +2,7 @@
 import fields
 import ../share/cover { Cover }
 import ../share/stage { Stage }
+import ../share/status { Status, status_of }
 import ./applicant { Applicant }
 import ./state { State }
 
@@ -14,17 +15,20 @@ pub data Studentship {
   key id: Text,
   name: Text,
   stage: Stage,
+  status: Status,
   covers: List<Cover>,
   backers: List<Backer>,
 }
 
 pub fn Studentship.new(db: State, id: Str, saved: Applicant) -> Studentship {
+  covers = db.covers(id, saved.terms)
   backers = db.backer_ids(id).map(professor_id => backer(db, id, saved, professor_id))
   Studentship {
     id,
     name: saved.profile.name,
     stage: saved.stage,
-    covers: db.covers(id, saved.terms),
+    status: status_of(saved.stage, covers),
+    covers,
     backers: backers.sorted_by(it => it.name[..]),
   }
 }

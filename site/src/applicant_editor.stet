@@ -43,6 +43,8 @@ fn suggest(edit draft: Draft<TypedTerms>, latest: TypedTerms?, next_intake: Int)
 
 view EditApplicant(id: Text) at "/applicants/{id}/edit" in Shell {
   live details = await Server.applicants.details(id)
+  live dossier = await Server.applicants.one(id)
+  live is_locked = @dossier.studentship.stage.has_standing_offer()
   var draft = Draft.of(@details)
 
   <title>"Edit {@details.profile.name}"</title>
@@ -58,6 +60,9 @@ view EditApplicant(id: Text) at "/applicants/{id}/edit" in Shell {
   >
     <ProfileFields profile={edit @draft.profile}/>
     <TermsFields terms={edit @draft.terms}/>
+    if @is_locked {
+      <p class="alert">"The years and costs can't change while their offer stands."</p>
+    }
     <footer>
       <button type="button" on.click={router.push("/applicants/{id}")}>"Cancel"</button>
       <button class="primary">"Save"</button>
@@ -84,7 +89,7 @@ view ProfileFields(edit profile: Draft<Profile>) {
   </label>
 }
 
-view TermsFields(edit terms: Draft<TypedTerms>, ...fieldset) {
+view TermsFields(edit terms: Draft<TypedTerms>) {
   var this_year = academic_year(Clock.now())
   live first_year = @terms.first_year.value() else @this_year
   live total = @terms.costs.sum(cost => Int(cost.value()?.dollars else 0))
@@ -99,7 +104,7 @@ view TermsFields(edit terms: Draft<TypedTerms>, ...fieldset) {
     editing.enter(edit @terms.costs.add(), last)
   }
 
-  <fieldset class="card stack" ...>
+  <fieldset class="card stack">
     <hgroup>
       <h2>"Yearly cost"</h2>
       <p>"Stipend, tuition and fees. An offer needs every one of these years covered."</p>

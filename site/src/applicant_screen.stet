@@ -3,9 +3,11 @@ import icons { Icon }
 import ../../src/account
 import ../../src/applicants
 import ../../src/pledges
+import ./decisions { DecisionButtons }
 import ./layout { Shell }
 import ./pledge_form { PledgeDialog }
 import ./pledge_table { PledgeTable }
+import ./standing { Standing }
 import ./year_bars { YearBars }
 
 view ApplicantScreen(id: Text) at "/applicants/{id}" in Shell {
@@ -25,18 +27,25 @@ view ApplicantScreen(id: Text) at "/applicants/{id}" in Shell {
     </hgroup>
     if @me.role is :administrator {
       <a class="button" href="/applicants/{id}/edit"><Icon name={icons.pencil}/>"Edit"</a>
-    } else {
+    }
+  </header>
+  if not @profile.summary.is_blank() { <p class="summary">{@profile.summary}</p> }
+  <Standing studentship={@studentship} is_overdue={@dossier.is_overdue}>
+    if @me.role is :administrator {
+      <DecisionButtons studentship={@studentship}/>
+    } else if @studentship.stage is :open {
       <button class="primary" on.click={@is_pledging = true}>
         <Icon name={icons.hand_coins}/>
         if @is_backer { "Change my pledge" } else { "Make a pledge" }
       </button>
     }
-  </header>
-  if not @profile.summary.is_blank() { <p class="summary">{@profile.summary}</p> }
-  <section>
-    <h2>"Year by year"</h2>
-    <YearBars studentship={@studentship}/>
-  </section>
+  </Standing>
+  if not @studentship.stage.is_out() {
+    <section>
+      <h2>"Year by year"</h2>
+      <YearBars studentship={@studentship}/>
+    </section>
+  }
   if not @studentship.backers.is_empty() {
     <section>
       <h2>"Pledges"</h2>
