@@ -14,6 +14,9 @@
 
 .person { display: inline-flex; align-items: center; gap: 0.5rem; color: inherit; text-decoration: none }
 
+.two-lines { display: grid; justify-items: start; line-height: 1.35 }
+.two-lines > a { font-weight: 600 }
+.two-lines > small:not(.danger) { color: var(--muted-foreground) }
 .summary { max-width: 46rem; white-space: pre-line; overflow-wrap: anywhere }
 
 .standing { display: flex; flex-wrap: wrap; align-items: center; justify-content: space-between; gap: 0.75rem 1.5rem }

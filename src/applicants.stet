@@ -1,4 +1,4 @@
-// The applicant list, and the administrator's changes to it.
+// One applicant's details, and the administrator's changes to them.
 import calls { Edit }
 import server/backend { Now, Staff, Tx, User }
 import ../share/money { Typed, dollars }
@@ -7,8 +7,6 @@ import ./access
 import ./applicant { Applicant, Cost, FirstYear, Profile, Terms }
 import ./state { State }
 import ./studentship { Studentship }
-
-pub data Listed { key id: Text, name: Text, cost: Int }
 
 // What the administrator enters.
 pub data Details { profile: Profile, terms: TypedTerms }
@@ -26,14 +24,6 @@ pub fn Details.new(saved: Applicant) -> Details {
 
 fn TypedTerms.to_terms(self) -> Terms {
   Terms { first_year: @first_year, costs: @costs.map(cost => Cost(cost.dollars)) }
-}
-
-export query list(user: User, db: State) -> List<Listed> {
-  access.applicants(db, user).map(((id, saved)) => Listed {
-    id,
-    name: saved.profile.name,
-    cost: saved.terms.costs.sum(cost => Int(cost)),
-  })
 }
 
 pub data Dossier { profile: Profile, studentship: Studentship, is_overdue: Bool }

@@ -4,6 +4,7 @@ import ./account { signed_in }
 import ./applicant { Name }
 import ./main { play }
 import ./people { invited }
+import ./board
 
 with scenarios
 
@@ -14,13 +15,6 @@ pub fn details_for(name: Name, costs: List<Cost>, first_year: Int = 2027) -> Det
 // Returns the new applicant's id.
 pub fn enter(admin: TestClient, name: Name, costs: List<Cost>, first_year: Int = 2027) -> Text {
   admin.send(Server.applicants.add(details_for(name, costs, first_year: first_year)))
-}
-
-test "a new department has no applicants, and a visitor can't ask for them" with test_tabs {
-  play(() => {
-    expect signed_in("admin").open_tab("/").is_visible("No applicants have been entered yet.")
-    expect anonymous().send(Server.applicants.list()) fails e and e.kind is :signed_out
-  })
 }
 
 test "the administrator enters an applicant, and the next form starts from their costs"
@@ -36,7 +30,7 @@ test "the administrator enters an applicant, and the next form starts from their
     tab.type("2030–31", "51000")
     expect tab.texts(css("output")) == ["$195,000 over 4 years"]
     tab.click("Add to the list")
-    id = copy admin.send(Server.applicants.list())[0].id
+    id = copy admin.send(Server.board.list())[0].id
     expect admin.send(Server.applicants.details(id))
       == details_for("Ines Duarte", [48_000, 48_000, 48_000, 51_000])
 
@@ -54,7 +48,7 @@ test "a missing cost is pointed out, and nothing is saved" with test_tabs {
     tab.click("Copy the first year to the rest")
     tab.click("Add to the list")
     expect tab.has_text(css("form"), "Enter what this year costs")
-    expect admin.send(Server.applicants.list()).is_empty()
+    expect admin.send(Server.board.list()).is_empty()
   })
 }
 

@@ -4,6 +4,7 @@ import server/http
 import ./account
 import ./account_mail
 import ./applicants
+import ./board
 import ./funds
 import ./offers
 import ./people
@@ -22,6 +23,7 @@ pub fn config() -> http.Config {
 pub fn add(edit router: backend.Router) {
   account.add_routes(edit router)
   applicants.add_routes(edit router)
+  board.add_routes(edit router)
   funds.add_routes(edit router)
   offers.add_routes(edit router)
   people.add_routes(edit router)

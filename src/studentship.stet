@@ -11,6 +11,8 @@ pub data Backer { key professor_id: Text, name: Text, amounts: List<Size> }
 
 pub Backer is fields.Fields
 
+pub fn Backer.total(self) -> Int { @amounts.sum(amount => Int(amount)) }
+
 pub data Studentship {
   key id: Text,
   name: Text,

@@ -6,7 +6,7 @@ import ./layout { Doorway }
 import ./account_screen
 import ./applicant_editor
 import ./applicant_screen
-import ./applicants_screen
+import ./board_screen
 import ./funds_screen
 import ./people_screen
 import ./reset_screens

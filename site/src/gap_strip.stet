@@ -1,0 +1,33 @@
+// A small gauge for each of an applicant's years, with what it lacks.
+import locale
+import ../../share/cover { Cover }
+import ../../share/money { dollars }
+import ../../share/years { year_name }
+import ./year_bars { percent }
+
+pub view GapStrip(covers: [Cover]) {
+  <div class="gap-strip">
+    for cover in covers {
+      <div
+        class="gauge"
+        class.short={cover.gap() > 0}
+        role="img"
+        aria-label={describe(cover)}
+        data-tip={describe(cover)}
+      >
+        <small>"{cover.year}"</small>
+        <span class="track">
+          <span style.width="{percent(min(cover.pledged, cover.cost), cover.cost)}%"></span>
+        </span>
+        <span class="lack">
+          if cover.gap() > 0 { "{locale.money(cover.gap(), "USD", compact: true)}" } else { "✓" }
+        </span>
+      </div>
+    }
+  </div>
+}
+
+fn describe(cover: Cover) -> Text {
+  state = if cover.gap() > 0 { "{dollars(cover.gap())} short" } else { "covered" }
+  "{year_name(cover.year)} is {state}"
+}
