@@ -1,0 +1,117 @@
+import ../share/cover { Cover }
+import ../share/stage { Stage }
+import ../share/status { status_of }
+
+// Every year costs 100, and there are three.
+fn applicant(
+  id: Str,
+  pledges: [(Str, [Size; 3])],
+  first_year: Int = 2027,
+  stage: Stage = :open,
+) -> Studentship {
+  backers = pledges.map(((name, amounts)) => Backer {
+    professor_id: name,
+    name,
+    amounts: amounts.map(it => it),
+  })
+
+  covers = List.filled_by(3, i => Cover {
+    year: first_year + i,
+    cost: 100,
+    pledged: backers.sum(backer => backer.amounts[i]),
+  })
+
+  Studentship { id, name: id, stage, status: status_of(stage, covers), covers, backers }
+}
+
+// Describes the moves that would complete the first applicant.
+fn advice(everyone: [Studentship]) -> Text {
+  moves = moves_to_complete(everyone[0], everyone) else return "none"
+  moves
+    .map(move => {
+      parts = move.parts.map(part => Text("{part.amount} in {part.year}")).join(", ")
+      Text("{move.professor} from {move.from}: {parts}")
+    })
+    .join("; ")
+}
+
+// Ann backs her, and she lacks 30 in 2028 and 50 in 2029.
+fn ines() -> Studentship { applicant("ines", [("ann", [100, 70, 50])]) }
+
+test "several pledges are pieced together, and only what's lacking is moved" {
+  expect advice([ines(), applicant("kai", [("bo", [90, 90, 10]), ("cy", [0, 0, 60])])])
+    == "bo from kai: 30 in 2028, 10 in 2029; cy from kai: 40 in 2029"
+}
+
+test "money stays in its year, even if the two start in different ones" {
+  expect advice([ines(), applicant("kai", [("bo", [99, 99, 49])])]) == "none"
+  expect advice([ines(), applicant("kai", [("bo", [30, 50, 0])], first_year: 2028)])
+    == "bo from kai: 30 in 2028, 50 in 2029"
+}
+
+test "nothing is taken from someone who is fully covered, and they need no advice" {
+  kai = applicant("kai", [("bo", [100, 100, 100])], stage: each(:open, :accepted))
+  expect advice([ines(), kai]) == "none" and advice([kai, ines()]) == "none"
+}
+
+test "one pledge that's enough comes first, then a backer's, then the furthest from an offer" {
+  (small, enough) =
+    (applicant("kai", [("ann", [0, 20, 20])]), applicant("noor", [("bo", [90, 90, 90])]))
+  expect advice([ines(), small, enough]) == "bo from noor: 30 in 2028, 50 in 2029"
+
+  (backers, furthest) =
+    (applicant("kai", [("ann", [99, 99, 99])]), applicant("uma", [("cy", [0, 30, 50])]))
+  expect advice([ines(), furthest, backers]).starts_with("ann from kai")
+  expect advice([ines(), enough, furthest]).starts_with("cy from uma")
+}
+
+type Small = Size where it <= 90
+data Drawn { starts_late: Bool, is_offered: Bool, ann: [Small; 3], bo: [Small; 3] }
+
+test "moves are found whenever the money is there, and they close every gap exactly" (
+  drawn: List<Drawn>,
+) {
+  everyone = List.filled_by(drawn.size, i => {
+    Drawn { starts_late, is_offered, ann, bo } = drawn[i]
+    applicant(
+      "{i}",
+      [("ann", [ann[0], ann[1], ann[2]]), ("bo", [bo[0], bo[1], bo[2]])],
+      first_year: if starts_late { 2028 } else { 2027 },
+      stage: if is_offered { :accepted } else { :open },
+    )
+  })
+
+  for target in everyone {
+    others = everyone.filter(it => it.id != target.id and is_short(it))
+    is_possible = is_short(target) and target.covers.all(cover => {
+      cover.pledged + others.sum(other => pledged_in(other, cover.year)) >= cover.cost
+    })
+
+    found = moves_to_complete(target, everyone)
+    expect (found is not none) == is_possible
+    if found is some(moves) { expect_sound(moves, target, others) }
+  }
+}
+
+fn is_short(it: Studentship) -> Bool {
+  it.stage is :open and it.covers.any(cover => cover.pledged < cover.cost)
+}
+
+fn pledged_in(it: Studentship, year: Int) -> Int {
+  it.covers.filter(cover => cover.year == year).sum(cover => Int(cover.pledged))
+}
+
+fn expect_sound(moves: [Move], target: Studentship, others: [Studentship]) {
+  parts = moves.flat_map(move => copy move.parts)
+  for cover in target.covers {
+    arriving = parts.filter(part => part.year == cover.year).sum(part => Int(part.amount))
+    expect cover.pledged + arriving == max(cover.cost, cover.pledged)
+  }
+
+  expect Set.of(moves.map(move => (copy move.professor_id, copy move.from_id))).size == moves.size
+  for move in moves {
+    holder = others.first_where(it => it.id == move.from_id) else panic("it isn't half-funded")
+    backer = holder.backers.first_where(it => it.professor_id == move.professor_id) else never
+    expect move.parts.all(part => part.amount <= backer.amounts[part.year - holder.covers[0].year])
+  }
+}
