@@ -22,6 +22,9 @@
 .standing { display: flex; flex-wrap: wrap; align-items: center; justify-content: space-between; gap: 0.75rem 1.5rem }
 .standing > div:first-child { display: flex; flex-wrap: wrap; align-items: center; gap: 0.5rem 0.75rem }
 
+.callout { display: flex; flex-wrap: wrap; align-items: center; gap: 0.75rem; padding: 0.9rem 1.25rem; border-radius: var(--radius); background: var(--deep-water); color: white }
+.callout > p { flex: 1 1 14rem }
+
 /* Each of an applicant's backers has a color. */
 .backer-1 { --tint: var(--tint-1); --ink: var(--ink-1) }
 .backer-2 { --tint: var(--tint-2); --ink: var(--ink-2) }

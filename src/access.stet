@@ -43,6 +43,12 @@ pub fn applicant_to_back(db: State, viewer: Viewer, id: Str) -> Applicant {
   saved
 }
 
+pub fn check_owns_pledge(viewer: Viewer, professor_id: Str) {
+  if viewer.id != professor_id {
+    fail calls.forbidden("Only its own professor can move a pledge.")
+  }
+}
+
 // A professor's funds for one year, which are only for them and the administrators to see.
 pub fn funds(db: State, viewer: Viewer, professor_id: Str, year: Int) -> Dollars {
   claim succeeds == (viewer.id == professor_id or viewer.role is :administrator)

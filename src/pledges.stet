@@ -42,12 +42,21 @@ export mutation set(
   terms = access.applicant_to_back(db, viewer, applicant_id).terms
   entries = change.over(entries_of(db, viewer.id, applicant_id, terms))
   for year in terms.years() {
-    amount = amount_in(entries, year)
-    check_affordable(db, viewer, applicant_id, year, amount)
-    db.set_pledge(applicant_id, viewer.id, year, amount)
+    set_year(edit db, viewer, applicant_id, year, amount_in(entries, year))
   }
 
   entries_of(db, viewer.id, applicant_id, terms)
+}
+
+// Every change that a professor makes to a pledge comes through here.
+pub fn set_year(edit db: State, viewer: Viewer, applicant_id: Str, year: Int, amount: Dollars) {
+  terms = access.applicant_to_back(db, viewer, applicant_id).terms
+  if not terms.has_year(year) {
+    fail calls.invalid("{year_name(year)} isn't one of their years.")
+  }
+
+  check_affordable(db, viewer, applicant_id, year, amount)
+  db.set_pledge(applicant_id, viewer.id, year, amount)
 }
 
 fn check_affordable(db: State, viewer: Viewer, applicant_id: Str, year: Int, amount: Dollars) {

@@ -15,8 +15,6 @@ pub data Move {
   parts: List<Part>,
 }
 
-pub fn Move.total(self) -> Int { @parts.sum(part => Int(part.amount)) }
-
 // A pledge that could be moved. `amounts` has one entry for each of the target's years.
 type Source { backer: read Backer, holder: read Studentship, amounts: List<Size> }
 

@@ -11,6 +11,7 @@ import ./funds_screen
 import ./people_screen
 import ./reset_screens
 import ./sign_in { SignInForm }
+import ./tied_up_screen
 
 const config = site.Config {}
 

@@ -3,17 +3,20 @@ import icons { Icon }
 import ../../src/account
 import ../../src/applicants
 import ../../src/pledges
+import ../../src/suggestions
 import ./decisions { DecisionButtons }
 import ./layout { Shell }
 import ./pledge_form { PledgeDialog }
 import ./pledge_table { PledgeTable }
 import ./standing { Standing }
+import ./suggestion_card { SuggestionCard }
 import ./year_bars { YearBars }
 
 view ApplicantScreen(id: Text) at "/applicants/{id}" in Shell {
   live me = await Server.account.me()
   live dossier = await Server.applicants.one(id)
   live own = await Server.pledges.mine(id)
+  live suggestion = await Server.suggestions.one(id)
   live studentship = @dossier.studentship
   live profile = @dossier.profile
   live is_backer = @studentship.backers.any(backer => backer.professor_id == @me.id)
@@ -46,6 +49,7 @@ view ApplicantScreen(id: Text) at "/applicants/{id}" in Shell {
       <YearBars studentship={@studentship}/>
     </section>
   }
+  if @suggestion is some(suggestion) { <SuggestionCard suggestion={suggestion}/> }
   if not @studentship.backers.is_empty() {
     <section>
       <h2>"Pledges"</h2>

@@ -7,6 +7,7 @@ import ../../share/money { dollars }
 import ../../share/status { Status }
 import ../../src/account
 import ../../src/board { Listed }
+import ../../src/suggestions { Suggestion }
 import ./gap_strip { GapStrip }
 import ./layout { Amount, Shell }
 import ./standing { StatusBadge }
@@ -26,6 +27,7 @@ table group_of(status: Status) -> Group {
 view BoardScreen(edit show: Group = :running) at "/" in Shell {
   live me = await Server.account.me()
   live everyone = await Server.board.list()
+  live within_reach = await Server.suggestions.list(false)
 
   <title>"Applicants"</title>
   <header>
@@ -40,6 +42,7 @@ view BoardScreen(edit show: Group = :running) at "/" in Shell {
     }
   </header>
   <Totals everyone={@everyone}/>
+  <Callout found={@within_reach}/>
   <tabs.Tabs
     id="groups"
     aria-label="Applicants"
@@ -78,6 +81,21 @@ view Totals(everyone: [Listed]) {
       <dd>{dollars(@half_funded.sum(it => total_pledged(it.covers)))}</dd>
     </div>
   </dl>
+}
+
+view Callout(found: [Suggestion]) {
+  best = found.first() else return
+
+  <div class="callout">
+    <Icon name={icons.puzzle}/>
+    <p>
+      "Moving {dollars(best.gap)} that's tied up elsewhere would complete "<b>{best.name}</b>"."
+      if found.size > 1 {
+        " There are moves for {(found.size - 1).with_noun("other", "others")} too."
+      }
+    </p>
+    <a class="button" href="/tied-up">"See how"</a>
+  </div>
 }
 
 fn columns_for(is_professor: Bool) -> List<data_table.Column> {

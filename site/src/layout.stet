@@ -52,6 +52,9 @@ pub view Shell(children: view()) in Layout {
         <a href="/" aria-current={if @section == "applicants" { "page" }}>
           <Icon name={icons.graduation_cap}/>"Applicants"
         </a>
+        <a href="/tied-up" aria-current={if @section == "tied-up" { "page" }}>
+          <Icon name={icons.puzzle}/>"Tied-up money"
+        </a>
         if @me.role is :administrator {
           <a href="/funds" aria-current={if @section == "funds" { "page" }}>
             <Icon name={icons.wallet}/>"Funds"

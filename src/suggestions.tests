@@ -1,0 +1,103 @@
+import tasks
+import test_tabs { css }
+import server/scenarios { TestClient }
+import ./account { signed_in }
+import ./applicants { enter }
+import ./department { marine_science }
+import ./main { play }
+import ./offers { offer, record, shown }
+import ./pledges { pledge, pledged, professor }
+
+with scenarios
+
+pub fn first_move(who: TestClient, id: Str) -> Seen<Move> {
+  suggestion = who.send(Server.suggestions.one(id)) else panic("nothing is suggested")
+  Seen.of(suggestion.steps[0].move)
+}
+
+test "a professor is shown their tied-up money, moves it, and completes an applicant"
+    with test_tabs {
+  play(() => {
+    dept = marine_science()
+    tab = dept.lindqvist.open_tab("/")
+    expect tab.texts(css(".callout p")) == [
+      "Moving $18,000 that's tied up elsewhere would complete Ines Duarte. There are moves for 1 other too.",
+    ]
+    tab.click("See how")
+    expect tab.texts(css(".suggestion h3"))
+      == ["Moving $18,000 would complete Ines Duarte", "Moving $155,000 would complete Kai Mahoe"]
+    expect tab.texts(css(".move")) == [
+      "You could move $18,000 from Kai Mahoe, who is $155,000 short",
+      "You could move $112,000 from Ines Duarte, who is $18,000 short",
+      "Ada Okafor could move $43,000 from Ines Duarte, who is $18,000 short",
+    ]
+    parts = tab.texts(css(".parts .badge"))
+    expect parts[0] == "$18,000 in 2031–32"
+      and parts[6..].join(", ")
+        == "$10,000 in 2028–29, $10,000 in 2029–30, $20,000 in 2030–31, $3,000 in 2031–32"
+
+    // Ines and Kai together have enough for Tomás in every year.
+    tab.click("Include applicants with no pledges")
+    expect tab.texts(css(".suggestion h3")).last() == "Moving $250,000 would complete Tomás Vega"
+
+    tab.click("Move my pledge from Kai Mahoe to Ines Duarte")
+    tab.click("Move it")
+    expect pledged(dept.lindqvist, dept.ines) == [24_000, 19_000, 20_000, 31_000, 42_000]
+    expect pledged(dept.lindqvist, dept.kai) == [10_000, 0, 0, 0, 7_000]
+    expect tab.count(css(".suggestion")) == 0
+    record(dept.admin, dept.ines, offer())
+  })
+}
+
+test "everyone sees a suggestion, but only its professor can follow it" with test_tabs {
+  play(() => {
+    dept = marine_science()
+    for who in [copy dept.okafor, copy dept.admin] {
+      tab = who.open_tab("/applicants/{dept.ines}")
+      expect tab.texts(css(".move b")) == ["Erik Lindqvist"]
+        and tab.count(css(".suggestion button")) == 0
+      expect who.send(Server.suggestions.make_move(first_move(who, dept.ines))) fails e
+        and e.message == "Only its own professor can move a pledge."
+    }
+  })
+}
+
+// Ann backs both Ines and Kai, and could complete either from the other.
+fn rivals() -> (TestClient, Text, Text) {
+  (admin, (ann, _)) = (signed_in("admin"), professor("ann", [120, 120]))
+  (ines, kai) = (enter(admin, "Ines", [100, 100]), enter(admin, "Kai", [100, 100]))
+  pledge(ann, ines, [70, 60])
+  pledge(ann, kai, [50, 60])
+  (ann, ines, kai)
+}
+
+test "a move from an old screen doesn't raid someone who has since been completed" {
+  play(() => {
+    (ann, ines, kai) = rivals()
+    to_ines = first_move(ann, ines)
+    pledge(professor("bo", [50, 40]).0, kai, [50, 40])
+    expect ann.send(Server.suggestions.make_move(to_ines)) fails e
+      and e.message == "The pledges have changed, and that move is no longer suggested."
+  })
+}
+
+test "a move from an old screen doesn't overfill a gap that has since shrunk" {
+  play(() => {
+    (ann, ines, _) = rivals()
+    to_ines = first_move(ann, ines)
+    pledge(professor("bo", [10]).0, ines, [10])
+    expect ann.send(Server.suggestions.make_move(to_ines)) fails e and e.code == "changed_elsewhere"
+  })
+}
+
+test "of two opposite moves at once, one is made, and no money appears or goes" {
+  play(() => {
+    simulate(only: [], () => {
+      (ann, ines, kai) = rivals()
+      moves = [first_move(ann, ines), first_move(ann, kai)]
+      replies = tasks.map_index(2, i => ann.post_call(Server.suggestions.make_move(moves[i])))
+      expect replies.count(reply => reply.status() == 200) == 1
+      expect [pledged(ann, ines), pledged(ann, kai)].sorted() == [[20, 20], [100, 100]]
+    })
+  })
+}
