@@ -15,6 +15,7 @@
 .person { display: inline-flex; align-items: center; gap: 0.5rem; color: inherit; text-decoration: none }
 
 .two-lines { display: grid; justify-items: start; line-height: 1.35 }
+.two-lines.figures { justify-items: end }
 .two-lines > a { font-weight: 600 }
 .two-lines > small:not(.danger) { color: var(--muted-foreground) }
 .summary { max-width: 46rem; white-space: pre-line; overflow-wrap: anywhere }

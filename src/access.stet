@@ -8,6 +8,7 @@ import ./applicant { Applicant }
 import ./roles
 import ./roles { Role }
 import ./state { State }
+import ./studentship { Studentship }
 
 // Who is asking. Only this module can make one, so a query can't ask as someone else.
 pub check Viewer { pub readonly id: Text, pub readonly role: Role }
@@ -24,6 +25,10 @@ pub fn Viewer.making(tx: Tx) -> Viewer { Viewer { id: tx.user_id, role: roles.wi
 // Everyone who can sign in is in the department, and may read about every applicant.
 pub fn applicants(db: State, _user: User) -> List<(Text, Applicant)> {
   db.applicants.all().to_list()
+}
+
+pub fn studentships(db: State, user: User) -> List<Studentship> {
+  applicants(db, user).map(((id, saved)) => Studentship(db, id, saved))
 }
 
 pub fn applicant(db: State, id: Str) -> Applicant {

@@ -19,6 +19,7 @@ test "each route keeps users apart" with scenarios {
     :shared("/_calls/applicants/one"),
     :shared("/_calls/pledges/mine"),
     :shared("/_calls/pledges/set"),
+    :shared_reply("/_calls/portfolio/chances"),
     :shared("/_calls/suggestions/list"),
     :shared("/_calls/suggestions/one"),
   ])

@@ -1,7 +1,7 @@
 // What each professor has to pledge in each year.
 import calls { Edit }
 import fields
-import server/backend { Now, Staff, Tx, User }
+import server/backend { Now, Staff, Tx }
 import server/private_rows { Private }
 import ../share/money { Dollars, dollars }
 import ../share/year_entry { YearEntry, amount_in }
@@ -10,7 +10,7 @@ import ./access
 import ./account
 import ./state { State }
 
-pub data BudgetYear { key year: Int, funds: Int }
+pub data BudgetYear { key year: Int, funds: Int, spent: Int }
 
 // `entries` is what the administrator's form edits.
 pub data Budget {
@@ -26,12 +26,16 @@ pub data Budgets { years: List<Int>, professors: List<Budget> }
 
 const years_ahead = 6
 
-// Funds are shown from this year on, and for every year that an applicant needs.
-fn planning_years(db: State, now: Moment) -> List<Int> {
+// Funds are shown from this year on, and for every year that an applicant needs, apart from
+// those that a student has already completed.
+pub fn planning_years(db: State, now: Moment) -> List<Int> {
   this_year = academic_year(now)
   var years = Set.of(List.filled_by(years_ahead + 1, i => this_year + i))
   for saved in db.applicants.all().values() {
-    for year in saved.terms.years() { years.add(year) }
+    if saved.stage.is_out() { continue }
+    for year in saved.terms.years() {
+      if year >= this_year or saved.stage is not :accepted { years.add(year) }
+    }
   }
 
   years.keys().sorted()
@@ -44,6 +48,7 @@ fn budget(db: State, viewer: access.Viewer, professor_id: Str, years: [Int]) -> 
     years: years.map(year => BudgetYear {
       year,
       funds: access.funds(db, viewer, professor_id, year),
+      spent: db.spent(professor_id, year),
     }),
     entries: years.map(year => YearEntry(year, access.funds(db, viewer, professor_id, year))),
   }
@@ -53,10 +58,6 @@ export query list(staff: Staff, db: State, now: Now) -> Budgets {
   (viewer, years) = (access.Viewer.of_staff(staff), planning_years(db, now))
   professors = db.people.all().to_list().filter(((_, person)) => person.role is :professor)
   Budgets { years, professors: professors.map(((id, _)) => budget(db, viewer, id, years)) }
-}
-
-export query mine(user: User, db: State, now: Now) -> Budget {
-  budget(db, access.Viewer.of(user), user.id, planning_years(db, now))
 }
 
 export mutation set(

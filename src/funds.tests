@@ -5,6 +5,7 @@ import ../share/money { Dollars }
 import ./account { signed_in }
 import ./main { play }
 import ./people { invited }
+import ./portfolio
 
 with scenarios
 
@@ -40,8 +41,8 @@ test "the administrator enters a professor's funds for each year" with test_tabs
     tab.click("Save funds")
     expect tab.texts(css("tbody .name")) == ["ann", "bo"]
     expect tab.texts(css("tbody .funds")) == ["$30,000", "$12,500"]
-    expect ann.send(Server.funds.mine()).years.map(it => it.funds)
-      == [0, 30_000, 0, 12_500, 0, 0, 0]
+    expect ann.send(Server.portfolio.mine()).years.map(it => (it.year, it.funds))
+      == [(2027, 30_000), (2029, 12_500)]
   })
 }
 

@@ -9,6 +9,7 @@ import ./funds
 import ./offers
 import ./people
 import ./pledges
+import ./portfolio
 import ./reset
 import ./state { database }
 import ./suggestions
@@ -29,6 +30,7 @@ pub fn add(edit router: backend.Router) {
   offers.add_routes(edit router)
   people.add_routes(edit router)
   pledges.add_routes(edit router)
+  portfolio.add_routes(edit router)
   reset.add_routes(edit router)
   suggestions.add_routes(edit router)
   backend.add_sign_out(edit router, database)

@@ -21,11 +21,6 @@ pub data Suggestion {
   steps: List<Step>,
 }
 
-fn studentships(db: State, user: User) -> List<Studentship> {
-  still_open = access.applicants(db, user).filter(((_, saved)) => saved.stage is :open)
-  still_open.map(((id, saved)) => Studentship(db, id, saved))
-}
-
 fn suggest(target: Studentship, everyone: [Studentship], user: User) -> Suggestion? {
   moves = try moves_to_complete(target, everyone)
   Suggestion {
@@ -43,13 +38,13 @@ fn suggest(target: Studentship, everyone: [Studentship], user: User) -> Suggesti
 // Those that need the least money moved come first. Each is worked out from today's pledges, so two
 // may want the same money. `with_unbacked` adds the applicants that nobody has pledged to.
 export query list(user: User, db: State, with_unbacked: Bool) -> List<Suggestion> {
-  everyone = studentships(db, user)
+  everyone = access.studentships(db, user)
   targets = everyone.filter(it => with_unbacked or not it.backers.is_empty())
   targets.filter_map(target => suggest(target, everyone, user)).sorted_by(it => it.gap)
 }
 
 export query one(user: User, db: State, applicant_id: Text) -> Suggestion? {
-  everyone = studentships(db, user)
+  everyone = access.studentships(db, user)
   suggest(try everyone.first_where(it => it.id == applicant_id), everyone, user)
 }
 
@@ -71,7 +66,7 @@ export mutation make_move(user: User, edit db: State, edit tx: Tx, seen: Seen<Mo
 }
 
 fn current_move(db: State, user: User, seen: Move) -> Move? {
-  everyone = studentships(db, user)
+  everyone = access.studentships(db, user)
   moves = try moves_to_complete(try everyone.first_where(it => it.id == seen.to_id), everyone)
   copy try moves.first_where(
     it => it.from_id == seen.from_id and it.professor_id == seen.professor_id

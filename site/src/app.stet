@@ -9,6 +9,7 @@ import ./applicant_screen
 import ./board_screen
 import ./funds_screen
 import ./people_screen
+import ./portfolio_screen
 import ./reset_screens
 import ./sign_in { SignInForm }
 import ./tied_up_screen

@@ -56,7 +56,10 @@ view FundsCell(year: BudgetYear) {
   if year.funds == 0 {
     <span class="muted">"–"</span>
   } else {
-    <span class="funds">{dollars(year.funds)}</span>
+    <div class="two-lines figures">
+      <span class="funds">{dollars(year.funds)}</span>
+      <small>"{dollars(year.funds - year.spent)} free"</small>
+    </div>
   }
 }
 
@@ -79,7 +82,10 @@ view FundsEditor(budget: Budget, on.close) {
       <div class="by-year">
         for i, entry in @draft {
           year = entry.year.value() else continue
-          <DollarField year={year} value={edit @draft[i].typed}/>
+          spent = budget.years.first_where(it => it.year == year)?.spent else 0
+          <DollarField year={year} value={edit @draft[i].typed}>
+            if spent > 0 { <small>"{dollars(spent)} pledged"</small> }
+          </DollarField>
         }
       </div>
       <footer>

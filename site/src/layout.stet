@@ -49,19 +49,23 @@ pub view Shell(children: view()) in Layout {
     <header>
       <a class="brand" href="/"><Icon name={icons.waves}/>"Studentships"</a>
       <nav>
-        <a href="/" aria-current={if @section == "applicants" { "page" }}>
+        <NavLink href="/" is_current={@section == "applicants"}>
           <Icon name={icons.graduation_cap}/>"Applicants"
-        </a>
-        <a href="/tied-up" aria-current={if @section == "tied-up" { "page" }}>
+        </NavLink>
+        <NavLink href="/tied-up" is_current={@section == "tied-up"}>
           <Icon name={icons.puzzle}/>"Tied-up money"
-        </a>
+        </NavLink>
         if @me.role is :administrator {
-          <a href="/funds" aria-current={if @section == "funds" { "page" }}>
+          <NavLink href="/funds" is_current={@section == "funds"}>
             <Icon name={icons.wallet}/>"Funds"
-          </a>
-          <a href="/people" aria-current={if @section == "people" { "page" }}>
+          </NavLink>
+          <NavLink href="/people" is_current={@section == "people"}>
             <Icon name={icons.users}/>"People"
-          </a>
+          </NavLink>
+        } else {
+          <NavLink href="/my-funds" is_current={@section == "my-funds"}>
+            <Icon name={icons.wallet}/>"My funds"
+          </NavLink>
         }
       </nav>
       <div class="row">
@@ -73,6 +77,12 @@ pub view Shell(children: view()) in Layout {
     </header>
     <main class="flow">children()</main>
   </div>
+}
+
+view NavLink(is_current: Bool, children: view(), ...a) {
+  <a aria-current={if is_current { "page" }} ...>
+    children()
+  </a>
 }
 
 // An input and its label. If what's typed is refused, Stet puts the reason after the label, inside

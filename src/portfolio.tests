@@ -1,0 +1,46 @@
+import test_tabs { css }
+import server/scenarios
+import ./department { marine_science }
+import ./main { play }
+import ./offers { offer, record }
+import ./people { invited }
+
+with scenarios, test_tabs
+
+test "a professor sees how much of each year is in offers, pledged and free" {
+  play(() => {
+    dept = marine_science()
+    record(dept.admin, dept.noor, offer())
+    tab = dept.okafor.open_tab("/my-funds")
+    expect tab.texts(css(".year-card h2"))
+      == ["2027–28", "2028–29", "2029–30", "2030–31", "2031–32"]
+    expect tab.texts(css(".free b")) == ["$23,000", "$22,000", "$40,000", "$40,000", "$30,000"]
+    expect tab.texts(css(".year-card dd"))[..3].join(" ") == "$27,000 $30,000 $80,000"
+    expect tab.texts(css(".row-link")) == ["Ines Duarte", "Noor Rahman"]
+    expect tab.texts(css(".amount")).join(" ")
+      == "$30,000 $30,000 $30,000 $20,000 $10,000 $27,000 $28,000 – – –"
+
+    // Her free funds come to the $155,000 that Kai lacks, but not in the right years.
+    expect tab.texts(css(".chances a, .chances span")) == ["Ines Duarte", "$18,000 short"]
+
+    record(dept.admin, dept.noor, :decline)
+    tab.reload()
+    expect tab.texts(css(".free b"))[..2].join(" ") == "$50,000 $50,000"
+  })
+}
+
+test "the administrator sees what's free of each professor's funds" {
+  play(() => {
+    tab = marine_science().admin.open_tab("/funds")
+    expect tab.texts(css("tbody .name")) == ["Ada Okafor", "Erik Lindqvist", "Mei Tanaka"]
+    expect tab.texts(css("tbody small"))[5..10].join(", ")
+      == "$16,000 free, $31,000 free, $30,000 free, $19,000 free, $11,000 free"
+  })
+}
+
+test "a professor with no funds is told who enters them" {
+  play(() => {
+    tab = invited("ann").0.open_tab("/my-funds")
+    expect tab.is_visible("You have no funds on record. The administrator enters them.")
+  })
+}
