@@ -1,7 +1,9 @@
-// One field of a form that has an amount for each year, as a pledge and a professor's funds do.
+// Amounts of money that each belong to one year.
 import ./money { Dollars, Typed }
 
-// A blank field means nothing for that year.
+pub data Part { key year: Int, amount: Size }
+
+// One field of a form for a pledge or for funds. A blank one means nothing for that year.
 pub data YearEntry { key year: Int, typed: Typed? }
 
 pub fn YearEntry.new(year: Int, amount: Dollars) -> YearEntry {

@@ -18,6 +18,7 @@
 .two-lines.figures { justify-items: end }
 .two-lines > a { font-weight: 600 }
 .two-lines > small:not(.danger) { color: var(--muted-foreground) }
+.parts { display: flex; flex-wrap: wrap; gap: 0.3rem }
 .summary { max-width: 46rem; white-space: pre-line; overflow-wrap: anywhere }
 
 .standing { display: flex; flex-wrap: wrap; align-items: center; justify-content: space-between; gap: 0.75rem 1.5rem }

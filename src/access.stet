@@ -5,6 +5,7 @@ import server/backend { Staff, Tx, User }
 import server/private_rows
 import ../share/money { Dollars }
 import ./applicant { Applicant }
+import ./event { Entry }
 import ./roles
 import ./roles { Role }
 import ./state { State }
@@ -33,6 +34,11 @@ pub fn studentships(db: State, user: User) -> List<Studentship> {
 
 pub fn applicant(db: State, id: Str) -> Applicant {
   db.applicants.get(id) else fail calls.not_found("That applicant isn't on the list.")
+}
+
+// The newest entry comes first.
+pub fn history(db: State, _user: User, applicant_id: Str) -> List<((Text, Text), Entry)> {
+  db.history.all().under(applicant_id).reversed().to_list()
 }
 
 // Returns the applicant if the viewer may change their own pledge to them.

@@ -17,6 +17,7 @@ test "each route keeps users apart" with scenarios {
     :shared("/_calls/reset/*"),
     :shared("/_calls/board/list"),
     :shared("/_calls/applicants/one"),
+    :shared("/_calls/history/*"),
     :shared("/_calls/pledges/mine"),
     :shared("/_calls/pledges/set"),
     :shared_reply("/_calls/portfolio/chances"),

@@ -1,6 +1,7 @@
 // What's saved about an applicant. A form shows the message that follows each `where`.
 import ../share/money { Dollars }
 import ../share/stage { Stage }
+import ../share/year_entry { Part }
 import ../share/years { max_years, min_years }
 
 pub type Name = Text
@@ -19,6 +20,10 @@ pub data Terms { first_year: FirstYear, costs: List<Cost> }
   where min_years <= costs.size <= max_years
 
 pub fn Terms.years(self) -> List<Int> { List.filled_by(@costs.size, i => @first_year + i) }
+
+pub fn Terms.parts(self) -> List<Part> {
+  List.filled_by(@costs.size, i => Part { year: @first_year + i, amount: @costs[i] })
+}
 
 pub fn Terms.has_year(self, year: Int) -> Bool { @first_year <= year < @first_year + @costs.size }
 

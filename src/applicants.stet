@@ -5,6 +5,7 @@ import ../share/money { Typed, dollars }
 import ../share/years { max_years, min_years, year_name }
 import ./access
 import ./applicant { Applicant, Cost, FirstYear, Profile, Terms }
+import ./history
 import ./state { State }
 import ./studentship { Studentship }
 
@@ -47,10 +48,17 @@ export query latest_terms(_: Staff, db: State) -> TypedTerms? {
 export mutation add(_: Staff, edit db: State, edit tx: Tx, details: Details) -> Text {
   id = tx.new_id()
   db.applicants.insert(id, Applicant { profile: details.profile, terms: details.terms.to_terms() })
+  history.note(edit db, edit tx, id, :entered)
   id
 }
 
-export mutation update(_: Staff, edit db: State, id: Text, change: Edit<Details>) -> Details {
+export mutation update(
+  _: Staff,
+  edit db: State,
+  edit tx: Tx,
+  id: Text,
+  change: Edit<Details>,
+) -> Details {
   saved = access.applicant(db, id)
   Details { profile, terms } = change.over(Details(saved))
   updated = Applicant { ..saved, profile, terms: terms.to_terms() }
@@ -60,6 +68,10 @@ export mutation update(_: Staff, edit db: State, id: Text, change: Edit<Details>
 
   check_keeps_pledged_years(db, id, saved.terms, updated.terms)
   db.applicants.put(id, updated)
+  if updated.terms != saved.terms {
+    history.note(edit db, edit tx, id, :costed(updated.terms.parts()))
+  }
+
   Details(updated)
 }
 

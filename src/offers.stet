@@ -7,6 +7,7 @@ import ../share/stage { Decision, has_passed }
 import ../share/years { year_name }
 import ./access
 import ./applicant { Applicant }
+import ./history
 import ./state { State }
 import ./studentship { Studentship }
 
@@ -30,6 +31,7 @@ export mutation decide(
   if decision is :offer(_) { check_covered(db.covers(id, saved.terms)) }
   db.applicants.put(id, Applicant { ..saved, stage })
   if stage.is_out() { db.release_pledges(id) }
+  history.note(edit db, edit tx, id, :decided(decision))
 }
 
 fn check_covered(covers: [Cover]) {

@@ -2,11 +2,12 @@
 import calls { Edit }
 import server/backend { Tx, User }
 import ../share/money { Dollars, dollars }
-import ../share/year_entry { YearEntry, amount_in }
+import ../share/year_entry { Part, YearEntry, amount_in }
 import ../share/years { year_name }
 import ./access
 import ./access { Viewer }
 import ./applicant { Terms }
+import ./history
 import ./state { State }
 
 // `limits` has the most that the professor could pledge to this applicant in each year.
@@ -40,12 +41,19 @@ export mutation set(
 ) -> List<YearEntry> {
   viewer = Viewer.making(tx)
   terms = access.applicant_to_back(db, viewer, applicant_id).terms
-  entries = change.over(entries_of(db, viewer.id, applicant_id, terms))
+  previous = entries_of(db, viewer.id, applicant_id, terms)
+  entries = change.over(previous)
   for year in terms.years() {
     set_year(edit db, viewer, applicant_id, year, amount_in(entries, year))
   }
 
-  entries_of(db, viewer.id, applicant_id, terms)
+  saved = entries_of(db, viewer.id, applicant_id, terms)
+  if saved != previous {
+    parts = saved.map(entry => Part { year: entry.year, amount: entry.amount() })
+    history.note(edit db, edit tx, applicant_id, :pledged(parts.filter(part => part.amount > 0)))
+  }
+
+  saved
 }
 
 // Every change that a professor makes to a pledge comes through here.

@@ -6,6 +6,7 @@ import ./account_mail
 import ./applicants
 import ./board
 import ./funds
+import ./history
 import ./offers
 import ./people
 import ./pledges
@@ -27,6 +28,7 @@ pub fn add(edit router: backend.Router) {
   applicants.add_routes(edit router)
   board.add_routes(edit router)
   funds.add_routes(edit router)
+  history.add_routes(edit router)
   offers.add_routes(edit router)
   people.add_routes(edit router)
   pledges.add_routes(edit router)

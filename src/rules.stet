@@ -37,6 +37,12 @@ fn replies_follow_offers(before: State, after: State) -> Bool {
   })
 }
 
+fn only_adds_to_history(before: State, after: State, tx: saved_state.Tx) -> Bool {
+  after.history.all_changes(before.history, (_, old_entry, entry) => {
+    old_entry is none and entry?.author_id == tx.user_id
+  })
+}
+
 // This could be broken by a new offer, by raising a cost, or by lowering a pledge. It works the
 // answer out for itself, so that it doesn't share a mistake with the code that makes offers.
 fn offers_are_covered(before: State, after: State) -> Bool {

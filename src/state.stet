@@ -11,6 +11,7 @@ import ../share/cover { Cover }
 import ../share/money { Dollars }
 import ../share/stage { Stage }
 import ./applicant { Applicant, Name, Terms }
+import ./event { Entry }
 import ./roles { Role }
 
 // `role` and `has_left` follow the person's account, which a query can't read. people.stet changes
@@ -28,6 +29,9 @@ pub type State {
   pub readonly pledges: store.Table<PledgeKey, Pledge> = store.Table(),
   raised_totals: store.Table<(Text, Int), Size> = store.Table(),  // by applicant and year
   spent_totals: store.Table<(Text, Int), Size> = store.Table(),   // by professor and year
+
+  // By applicant, and then in the order that things happened.
+  pub history: store.Table<(Text, Text), Entry> = store.Table(),
 }
 
 pub State is store.Tables
@@ -53,7 +57,16 @@ pub State is saved_state.Stored {
   // nothing is saved. state.tests breaks each one on purpose.
   fn rules(before: State, after: State, edit tx: saved_state.Tx) {
     // A new table won't compile until it's listed here, so that it isn't left without a rule.
-    State { people, applicants: _, funds: _, pledges: _, raised_totals: _, spent_totals: _ } = after
+    State {
+      people,
+      applicants: _,
+      funds: _,
+      pledges: _,
+      raised_totals: _,
+      spent_totals: _,
+      history: _,
+    } = after
+
     is_administrator = tx.role >= Role.administrator.rank
 
     tx.guard_rule(
@@ -81,6 +94,12 @@ pub State is saved_state.Stored {
 
     kept_replies = tx.keeps_rule("a reply follows an offer", replies_follow_offers(before, after))
     proved require kept_replies
+
+    kept_history = tx.keeps_rule(
+      "history is never rewritten, or written in another's name",
+      only_adds_to_history(before, after, tx),
+    )
+    proved require kept_history
   }
 
   // These run after every change too, and a new release tests them on the rows that it starts with.

@@ -115,3 +115,16 @@ test "someone who is out of the running holds no money" {
   expect verdict("ann", before: closed, db => db.set_pledge("ines", "ann", 2027, 1))
     .contains("holds no money")
 }
+
+test "history is never rewritten, or written in another's name" {
+  entry = Entry { at: Moment.epoch(), author_id: "ann", event: :commented("Hello") }
+  expect verdict("ann", db => db.history.put(("ines", "1"), entry)) == "allowed"
+  expect verdict("bo", db => db.history.put(("ines", "1"), entry)).contains("history")
+
+  var before = department()
+  before.history.put(("ines", "1"), Entry { ..entry, event: :entered })
+  expect verdict("ann", before: before, db => db.history.put(("ines", "1"), entry))
+    .contains("history")
+  expect verdict("admin", before: before, db => db.history.remove(("ines", "1")))
+    .contains("history")
+}

@@ -5,6 +5,7 @@ import ../share/cover { total_gap }
 import ../share/money { Dollars }
 import ./access
 import ./access { Viewer }
+import ./history
 import ./pledges
 import ./state { State }
 import ./studentship { Studentship }
@@ -63,6 +64,9 @@ export mutation make_move(user: User, edit db: State, edit tx: Tx, seen: Seen<Mo
     raised = db.pledged(move.to_id, viewer.id, part.year) + part.amount
     pledges.set_year(edit db, viewer, move.to_id, part.year, Dollars(raised))
   }
+
+  history.note(edit db, edit tx, move.from_id, :moved_away(move.to_id, move.parts))
+  history.note(edit db, edit tx, move.to_id, :moved_here(move.from_id, move.parts))
 }
 
 fn current_move(db: State, user: User, seen: Move) -> Move? {

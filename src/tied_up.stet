@@ -1,9 +1,8 @@
 // Finds money that's tied up in half-funded applicants, and that would complete another.
 import ../share/cover { total_gap }
+import ../share/year_entry { Part }
 import ./gap_filling { Shortfall, fill_every_year }
 import ./studentship { Backer, Studentship }
-
-pub data Part { key year: Int, amount: Size }
 
 // What one professor would move from one applicant to another. Money stays in its own year.
 pub data Move {

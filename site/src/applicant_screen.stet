@@ -2,9 +2,11 @@
 import icons { Icon }
 import ../../src/account
 import ../../src/applicants
+import ../../src/history
 import ../../src/pledges
 import ../../src/suggestions
 import ./decisions { DecisionButtons }
+import ./history_feed { HistoryFeed }
 import ./layout { Shell }
 import ./pledge_form { PledgeDialog }
 import ./pledge_table { PledgeTable }
@@ -17,6 +19,7 @@ view ApplicantScreen(id: Text) at "/applicants/{id}" in Shell {
   live dossier = await Server.applicants.one(id)
   live own = await Server.pledges.mine(id)
   live suggestion = await Server.suggestions.one(id)
+  live happenings = await Server.history.list(id)
   live studentship = @dossier.studentship
   live profile = @dossier.profile
   live is_backer = @studentship.backers.any(backer => backer.professor_id == @me.id)
@@ -56,6 +59,10 @@ view ApplicantScreen(id: Text) at "/applicants/{id}" in Shell {
       <PledgeTable studentship={@studentship}/>
     </section>
   }
+  <section>
+    <h2>"Discussion and history"</h2>
+    <HistoryFeed applicant_id={id} happenings={@happenings}/>
+  </section>
   if @is_pledging {
     <PledgeDialog studentship={@studentship} own={@own} on.close={@is_pledging = false}/>
   }

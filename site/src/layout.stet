@@ -7,6 +7,7 @@ import widgets/dialog
 import widgets/toasts
 import widgets/tooltips
 import ../../share/money { dollars }
+import ../../share/year_entry { Part }
 import ../../share/years { year_name }
 import ../../src/account
 import ./sign_in { SignInAgain }
@@ -119,4 +120,12 @@ pub view Amount(amount: Int) {
   <span class="amount" class.muted={amount == 0}>
     if amount == 0 { "–" } else { "{dollars(amount)}" }
   </span>
+}
+
+pub view Parts(parts: [Part]) {
+  <div class="parts">
+    for part in parts {
+      <span class="badge">"{dollars(part.amount)} in {year_name(part.year)}"</span>
+    }
+  </div>
 }

@@ -5,4 +5,4 @@ li { flex-wrap: wrap }
 li:last-child { border-bottom: 0 }
 li > div { flex: 1 1 18rem }
 b { font-weight: 600 }
-.parts { display: flex; flex-wrap: wrap; gap: 0.3rem; margin-top: 0.35rem }
+.move { max-width: none; margin-bottom: 0.35rem }

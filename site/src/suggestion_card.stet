@@ -4,9 +4,9 @@ import icons { Icon }
 import widgets/dialog
 import widgets/toasts
 import ../../share/money { dollars }
-import ../../share/years { year_name }
 import ../../src/suggestions { Step, Suggestion }
 import ../../src/tied_up { Move }
+import ./layout { Parts }
 
 pub fn total_of(move: Move) -> Int { move.parts.sum(part => Int(part.amount)) }
 
@@ -53,11 +53,7 @@ view StepRow(step: Step, to: Str) {
         <a href="/applicants/{@move.from_id}">{@move.from}</a>
         <span class="muted">", who is {dollars(step.from_gap)} short"</span>
       </p>
-      <p class="parts">
-        for part in @move.parts {
-          <span class="badge">"{dollars(part.amount)} in {year_name(part.year)}"</span>
-        }
-      </p>
+      <Parts parts={@move.parts}/>
     </div>
     if step.is_own {
       <button aria-label="Move my pledge from {@move.from} to {to}" on.click={make_move()}>

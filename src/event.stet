@@ -1,0 +1,18 @@
+// What's saved in an applicant's history.
+import ../share/stage { Decision }
+import ../share/year_entry { Part }
+
+pub type Comment = Text
+  where not it.is_blank() and it.char_count() <= 2_000, "Write a comment of up to 2,000 characters."
+
+// `pledged` has the whole of the new pledge, so it's empty for one that was withdrawn.
+pub type Event =
+  | entered
+  | costed(parts: List<Part>)
+  | pledged(parts: List<Part>)
+  | moved_here(from_id: Text, parts: List<Part>)
+  | moved_away(to_id: Text, parts: List<Part>)
+  | decided(Decision)
+  | commented(Comment)
+
+pub data Entry { at: Moment, author_id: Text, event: Event }

@@ -1,0 +1,76 @@
+// What has happened to an applicant, and what the department has said about them.
+import time { Date }
+import server/backend { Tx, User }
+import ../share/stage { Decision }
+import ../share/year_entry { Part }
+import ./access
+import ./account
+import ./event { Comment, Entry, Event }
+import ./state { State }
+
+// `deed` goes on from the author's name, as in "withdrew their pledge".
+pub data Happening {
+  key id: Text = "",
+  at: Moment = Moment.epoch(),
+  author: Text = "",
+  deed: Text,
+  parts: List<Part> = [],
+  reply_by: Date? = none,
+  comment: Text? = none,
+}
+
+pub fn note(edit db: State, edit tx: Tx, applicant_id: Str, take event: Event) {
+  db.history.insert((applicant_id, tx.new_id()), Entry { at: tx.now, author_id: tx.user_id, event })
+}
+
+// The newest comes first.
+export query list(user: User, db: State, applicant_id: Text) -> List<Happening> {
+  access.history(db, user, applicant_id).map((((_, id), entry)) => Happening {
+    ..describe(db, entry.event),
+    id,
+    at: entry.at,
+    author: account.name_of(db, entry.author_id),
+  })
+}
+
+export mutation comment(
+  _user: User,
+  edit db: State,
+  edit tx: Tx,
+  applicant_id: Text,
+  text: Comment,
+) {
+  _ = access.applicant(db, applicant_id)
+  note(edit db, edit tx, applicant_id, :commented(text))
+}
+
+fn describe(db: State, event: Event) -> Happening {
+  match event {
+    :entered => Happening { deed: "entered this applicant" }
+    :costed(parts) => Happening { deed: "changed the costs", parts }
+    :pledged(parts) if parts.is_empty() => Happening { deed: "withdrew their pledge" }
+    :pledged(parts) => Happening { deed: "set their pledge", parts }
+    :moved_here(id, parts) => Happening { deed: "moved money here from {name_of(db, id)}", parts }
+    :moved_away(id, parts) => Happening { deed: "moved money to {name_of(db, id)}", parts }
+    :decided(decision) => describe_decision(decision)
+    :commented(comment) => Happening { deed: "commented", comment }
+  }
+}
+
+fn describe_decision(decision: Decision) -> Happening {
+  match decision {
+    :offer(reply_by) => Happening { deed: "recorded an offer", reply_by }
+    :move_date(reply_by) => Happening { deed: "changed the reply date", reply_by }
+    :accept => Happening { deed: "recorded that the offer was accepted" }
+    :decline => Happening {
+      deed: "recorded that the offer was declined, which released its pledges",
+    }
+    :take_back => Happening { deed: "took back the offer" }
+    :close => Happening { deed: "closed the application, which released any pledges" }
+    :reopen => Happening { deed: "reopened the application" }
+  }
+}
+
+fn name_of(db: State, applicant_id: Str) -> Text {
+  db.applicants.get(applicant_id)?.profile.name else "another applicant"
+}

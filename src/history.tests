@@ -1,0 +1,48 @@
+import test_tabs { css }
+import server/scenarios
+import ./account { signed_in }
+import ./applicants { enter }
+import ./department { marine_science }
+import ./main { play }
+import ./offers { offer, record }
+import ./pledges { pledge, professor }
+import ./suggestions { first_move }
+
+with scenarios
+
+test "the history says who did what, newest first" with test_tabs {
+  play(() => {
+    dept = marine_science()
+    dept.lindqvist.send(Server.suggestions.make_move(first_move(dept.lindqvist, dept.ines)))
+    record(dept.admin, dept.ines, offer())
+    tab = dept.tanaka.open_tab("/applicants/{dept.ines}")
+    tab.type("Your comment", "Congratulations, both.")
+    tab.click("Comment")
+
+    expect tab.texts(css(".deed")) == [
+      "Mei Tanaka commented",
+      "Department office recorded an offer, with a reply due by Apr 15, 2027",
+      "Erik Lindqvist moved money here from Kai Mahoe",
+      "Erik Lindqvist set their pledge",
+      "Ada Okafor set their pledge",
+      "Department office entered this applicant",
+    ]
+    expect tab.texts(css("blockquote")) == ["Congratulations, both."]
+      and tab.value("Your comment") == ""
+    expect tab.texts(css(".parts .badge"))[..2].join(", ")
+      == "$18,000 in 2031–32, $24,000 in 2027–28"
+    expect dept.admin.send(Server.history.list(dept.kai))[0].deed == "moved money to Ines Duarte"
+  })
+}
+
+test "saving a pledge as it was adds nothing, and a withdrawal is named as one" {
+  play(() => {
+    ((ann, _), ines) = (professor("ann", [100]), enter(signed_in("admin"), "Ines", [90, 90]))
+    pledge(ann, ines, [50])
+    pledge(ann, ines, [50])
+    pledge(ann, ines, [])
+    expect ann.send(Server.history.list(ines)).map(it => copy it.deed)
+      == ["withdrew their pledge", "set their pledge", "entered this applicant"]
+    expect ann.send(Server.history.comment("nobody", "Hello")) fails e and e.kind is :not_found
+  })
+}
