@@ -44,6 +44,19 @@ pub fn history(db: State, _user: User, applicant_id: Str) -> List<((Text, Text),
 // Returns the applicant if the viewer may change their own pledge to them.
 pub fn applicant_to_back(db: State, viewer: Viewer, id: Str) -> Applicant {
   if viewer.role is not :professor { fail calls.forbidden("Only professors can pledge.") }
+  open_applicant(db, id)
+}
+
+// Returns the applicant if an administrator may release this professor's pledge to them.
+pub fn applicant_to_release(db: State, id: Str, professor_id: Str) -> Applicant {
+  if db.people.get(professor_id)?.has_left != true {
+    fail calls.forbidden("Only its own professor can withdraw a pledge, unless they have left.")
+  }
+
+  open_applicant(db, id)
+}
+
+fn open_applicant(db: State, id: Str) -> Applicant {
   saved = applicant(db, id)
   name = saved.profile.name
   if saved.stage.is_out() { fail calls.invalid("{name} is out of the running.") }

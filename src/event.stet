@@ -12,6 +12,7 @@ pub type Event =
   | pledged(parts: List<Part>)
   | moved_here(from_id: Text, parts: List<Part>)
   | moved_away(to_id: Text, parts: List<Part>)
+  | released(professor_id: Text)
   | decided(Decision)
   | commented(Comment)
 

@@ -52,6 +52,9 @@ fn describe(db: State, event: Event) -> Happening {
     :pledged(parts) => Happening { deed: "set their pledge", parts }
     :moved_here(id, parts) => Happening { deed: "moved money here from {name_of(db, id)}", parts }
     :moved_away(id, parts) => Happening { deed: "moved money to {name_of(db, id)}", parts }
+    :released(id) => Happening {
+      deed: "released the pledge of {account.name_of(db, id)}, who had left",
+    }
     :decided(decision) => describe_decision(decision)
     :commented(comment) => Happening { deed: "commented", comment }
   }

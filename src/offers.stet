@@ -34,6 +34,23 @@ export mutation decide(
   history.note(edit db, edit tx, id, :decided(decision))
 }
 
+// Someone who has left can't withdraw their own pledge, and an offer shouldn't have to rest on it.
+export mutation release_pledge(
+  _: Staff,
+  edit db: State,
+  edit tx: Tx,
+  seen: Seen<Studentship>,
+  professor_id: Text,
+) {
+  id = seen.value.id
+  saved = access.applicant_to_release(db, id, professor_id)
+  seen.check_unchanged(Studentship(db, id, saved))
+  if not db.backer_ids(id).has(professor_id) { fail calls.not_found("There's no such pledge.") }
+  for year in saved.terms.years() { db.set_pledge(id, professor_id, year, 0) }
+
+  history.note(edit db, edit tx, id, :released(professor_id))
+}
+
 fn check_covered(covers: [Cover]) {
   claim succeeds == every cover in covers { cover.pledged >= cover.cost }
 

@@ -7,6 +7,7 @@ import ./account { signed_in }
 import ./applicants { details_for, enter }
 import ./main { play }
 import ./pledges { pledge, pledge_edit, pledged, professor }
+import ./people
 
 with scenarios
 
@@ -196,5 +197,30 @@ test "a professor who is withdrawing as the offer is made is told that it's too 
     record(admin, ines, offer())
     tab.click("Save pledge")
     expect tab.is_visible("Ines has an offer, so their pledges can't change while it stands.")
+  })
+}
+
+test "only once a professor has left can the administrator release their pledge" with test_tabs {
+  play(() => {
+    (admin, _, ines) = fully_funded()
+    ann_id = copy shown(admin, ines).backers[0].professor_id
+    expect admin.send(Server.offers.release_pledge(Seen.of(shown(admin, ines)), ann_id)) fails e
+      and e.kind is :forbidden
+
+    record(admin, ines, offer())
+    admin.send(Server.people.set_disabled(ann_id, true))
+    expect admin.send(Server.offers.release_pledge(Seen.of(shown(admin, ines)), ann_id)) fails e
+      and e.message.contains("while it stands")
+
+    record(admin, ines, :take_back)
+    tab = admin.open_tab("/applicants/{ines}")
+    tab.click("Make an offer")
+    expect tab.is_visible("It rests on a pledge from ann, who has left.")
+    tab.click("Cancel")
+    tab.click("Release ann's pledge")
+    tab.click("Release it")
+    expect tab.is_visible("$200 is still needed, in 2 of 2 years.")
+    expect tab.texts(css(".deed"))[0]
+      == "Department office released the pledge of ann, who had left"
   })
 }

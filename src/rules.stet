@@ -13,7 +13,8 @@ fn stage_of(db: State, applicant_id: Str) -> Stage {
 fn changes_only_own_pledges(before: State, after: State, tx: saved_state.Tx) -> Bool {
   after.pledges.all_changes(before.pledges, ((applicant_id, professor_id, _), _, pledge) => {
     if tx.role >= Role.administrator.rank {
-      pledge is none and stage_of(after, applicant_id).is_out()
+      has_left = after.people.get(professor_id)?.has_left == true
+      pledge is none and (has_left or stage_of(after, applicant_id).is_out())
     } else {
       professor_id == tx.user_id and (pledge?.professor_id else tx.user_id) == tx.user_id
     }

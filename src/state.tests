@@ -51,6 +51,15 @@ test "professors change only their own pledges" {
     .contains("their own pledges")
 }
 
+test "an administrator can release the pledge of someone who has left, but not change it" {
+  var before = department()
+  _ = before.people.update("ann", person => { person.has_left = true })
+  expect verdict("admin", before: before, db => db.release_pledges("ines")) == "allowed"
+  expect verdict("bo", before: before, db => db.release_pledges("ines")).contains("their own")
+  expect verdict("admin", before: before, db => db.set_pledge("ines", "ann", 2027, 90))
+    .contains("their own")
+}
+
 test "each total is the sum of its pledges" {
   expect verdict("ann", db => db.raised_totals.put(("ines", 2027), 100)).contains("each total")
   expect verdict("ann", db => db.spent_totals.put(("ann", 2027), 0)).contains("each total")

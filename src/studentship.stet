@@ -7,7 +7,7 @@ import ./applicant { Applicant }
 import ./state { State }
 
 // `amounts` has one entry for each of the studentship's years.
-pub data Backer { key professor_id: Text, name: Text, amounts: List<Size> }
+pub data Backer { key professor_id: Text, name: Text, amounts: List<Size>, has_left: Bool = false }
 
 pub Backer is fields.Fields
 
@@ -38,5 +38,5 @@ pub fn Studentship.new(db: State, id: Str, saved: Applicant) -> Studentship {
 fn backer(db: State, id: Str, saved: Applicant, professor_id: Str) -> Backer {
   person = db.people.get(professor_id) else panic("someone who has pledged is never removed")
   amounts = saved.terms.years().map(year => Size(db.pledged(id, professor_id, year)))
-  Backer { professor_id, name: person.name, amounts }
+  Backer { professor_id, name: person.name, amounts, has_left: person.has_left }
 }

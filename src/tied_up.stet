@@ -53,6 +53,7 @@ fn sources_for(target: Studentship, everyone: [Studentship]) -> List<Source> {
   for holder in everyone {
     if holder.status is not :half_funded or holder.id == target.id { continue }
     for backer in holder.backers {
+      if backer.has_left { continue }  // They couldn't sign in to move it.
       amounts = target.covers.map(cover => amount_in(holder, backer, cover.year))
       sources.push(Source { backer, holder, amounts })
     }

@@ -54,6 +54,12 @@ test "nothing is taken from someone who is fully covered, and they need no advic
   expect advice([ines(), kai]) == "none" and advice([kai, ines()]) == "none"
 }
 
+test "a professor who has left isn't asked to move anything" {
+  var kai = applicant("kai", [("bo", [90, 90, 90])])
+  kai.backers[0].has_left = true
+  expect advice([ines(), kai]) == "none"
+}
+
 test "one pledge that's enough comes first, then a backer's, then the furthest from an offer" {
   (small, enough) =
     (applicant("kai", [("ann", [0, 20, 20])]), applicant("noor", [("bo", [90, 90, 90])]))

@@ -5,7 +5,7 @@ import ../../src/applicants
 import ../../src/history
 import ../../src/pledges
 import ../../src/suggestions
-import ./decisions { DecisionButtons }
+import ./decisions { DecisionButtons, LeaverNotice }
 import ./history_feed { HistoryFeed }
 import ./layout { Shell }
 import ./pledge_form { PledgeDialog }
@@ -46,6 +46,13 @@ view ApplicantScreen(id: Text) at "/applicants/{id}" in Shell {
       </button>
     }
   </Standing>
+  for backer in @studentship.backers if backer.has_left and @studentship.stage is :open {
+    <LeaverNotice
+      studentship={@studentship}
+      backer={backer}
+      may_release={@me.role is :administrator}
+    />
+  }
   if not @studentship.stage.is_out() {
     <section>
       <h2>"Year by year"</h2>

@@ -6,7 +6,7 @@ import ../../share/cover { is_fully_covered, total_cost, total_pledged }
 import ../../share/money { dollars }
 import ../../share/stage { Decision }
 import ../../src/offers
-import ../../src/studentship { Studentship }
+import ../../src/studentship { Backer, Studentship }
 import ./layout { Field }
 
 pub view DecisionButtons(studentship: Studentship) {
@@ -95,6 +95,9 @@ pub view DecisionButtons(studentship: Studentship) {
         <p>
           "It promises {dollars(total_cost(studentship.covers))} over {studentship.covers.size} years. The pledges are locked for as long as it stands."
         </p>
+        for backer in studentship.backers if backer.has_left {
+          <p class="alert danger">"It rests on a pledge from {backer.name}, who has left."</p>
+        }
         <Field label="Reply by" name="reply_by" type="date" required/>
         <footer>
           <button type="button" on.click={@is_asking_date = false}>"Cancel"</button>
@@ -105,4 +108,26 @@ pub view DecisionButtons(studentship: Studentship) {
       </form>
     </dialog.Dialog>
   }
+}
+
+pub view LeaverNotice(studentship: Studentship, backer: Backer, may_release: Bool) {
+  live shown = calls.deciding_on(studentship)
+
+  action release() {
+    skip if running
+
+    question = "Release {backer.name}'s pledge to {studentship.name}?"
+    if await dialog.confirm(question, accept: "Release it", is_destructive: true) {
+      await Server.offers.release_pledge(@shown.seen, backer.professor_id)
+    }
+  }
+
+  <div class="alert warning row leaver">
+    <span>"{backer.name} has left, and their pledge still counts."</span>
+    if may_release {
+      <button class="end" aria-label="Release {backer.name}'s pledge" on.click={release()}>
+        "Release pledge"
+      </button>
+    }
+  </div>
 }

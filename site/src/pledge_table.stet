@@ -30,5 +30,6 @@ view BackerName(backer: Backer, studentship: Studentship) {
   <span class="person">
     <span class="swatch backer-{hue_of(@position else 0)}"></span>
     {backer.name}
+    if backer.has_left { <span class="badge danger">"Has left"</span> }
   </span>
 }
