@@ -55,6 +55,7 @@ fn set_up_users(name: Str) -> Customer {
     staff_only: [
       "/_calls/people/*",
       "/_calls/applicants/add",
+      "/_calls/applicants/delete",
       "/_calls/applicants/details",
       "/_calls/applicants/latest_terms",
       "/_calls/applicants/update",

@@ -1,5 +1,5 @@
 // One applicant's details, and the administrator's changes to them.
-import calls { Edit }
+import calls { Edit, Seen }
 import server/backend { Now, Staff, Tx, User }
 import ../share/money { Typed, dollars }
 import ../share/years { max_years, min_years, year_name }
@@ -83,4 +83,19 @@ fn check_keeps_pledged_years(db: State, id: Str, saved: Terms, wanted: Terms) {
       fail calls.invalid("{pledged}. That has to be withdrawn before the year can be dropped.")
     }
   }
+}
+
+// Erases someone who is out of the running, with their history, so that it isn't kept for ever.
+export mutation delete(_: Staff, edit db: State, seen: Seen<Studentship>) {
+  id = seen.value.id
+  saved = access.applicant(db, id)
+  seen.check_unchanged(Studentship(db, id, saved))
+  if not saved.stage.is_out() or saved.terms.years().any(year => db.raised(id, year) > 0) {
+    fail calls.invalid(
+      "Only someone who has declined, or whose application is closed, can be deleted."
+    )
+  }
+
+  db.applicants.remove(id)
+  for (_, entry_id) in db.history.keys_in(:under(id)) { db.history.remove((id, entry_id)) }
 }

@@ -3,6 +3,7 @@ import server/scenarios { TestClient, anonymous }
 import ./account { signed_in }
 import ./applicant { Name }
 import ./main { play }
+import ./offers { record, shown }
 import ./people { invited }
 import ./board
 
@@ -71,5 +72,26 @@ test "a professor can't enter an applicant or change their costs" with test_tabs
     expect ann.send(Server.applicants.add(first)) fails e and e.kind is :forbidden
     cheaper = Edit.of(first, details_for("Ines", [1, 1]))
     expect ann.send(Server.applicants.update(id, cheaper)) fails e and e.kind is :forbidden
+  })
+}
+
+test "an applicant can be deleted, with their history, only once they're out of the running"
+    with test_tabs {
+  play(() => {
+    (admin, (ann, _)) = (signed_in("admin"), invited("ann"))
+    (ines, kai) = (enter(admin, "Ines", [100, 100]), enter(admin, "Kai", [100, 100]))
+    expect admin.send(Server.applicants.delete(Seen.of(shown(admin, ines)))) fails e
+      and e.message.starts_with("Only someone who has declined")
+    record(admin, ines, :close)
+    expect ann.send(Server.applicants.delete(Seen.of(shown(ann, ines)))) fails e
+      and e.kind is :forbidden
+
+    tab = admin.open_tab("/applicants/{ines}")
+    tab.click("Delete")
+    tab.click("Delete for good")
+    expect tab.is_visible("Declined or closed (0)") and tab.is_visible("In the running (1)")
+    expect ann.send(Server.history.list(ines)).is_empty()
+    expect ann.send(Server.history.list(kai)).size == 1
+    expect ann.open_tab("/applicants/{ines}").is_visible("That applicant isn't on the list.")
   })
 }

@@ -39,8 +39,9 @@ fn replies_follow_offers(before: State, after: State) -> Bool {
 }
 
 fn only_adds_to_history(before: State, after: State, tx: saved_state.Tx) -> Bool {
-  after.history.all_changes(before.history, (_, old_entry, entry) => {
-    old_entry is none and entry?.author_id == tx.user_id
+  after.history.all_changes(before.history, ((applicant_id, _), old_entry, entry) => {
+    written = entry else return not after.applicants.has(applicant_id)
+    old_entry is none and written.author_id == tx.user_id
   })
 }
 

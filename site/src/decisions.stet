@@ -1,10 +1,12 @@
 // The administrator's buttons for offers and replies. Each sends the studentship as it was shown.
 import calls
+import router
 import time { Date }
 import widgets/dialog
 import ../../share/cover { is_fully_covered, total_cost, total_pledged }
 import ../../share/money { dollars }
 import ../../share/stage { Decision }
+import ../../src/applicants
 import ../../src/offers
 import ../../src/studentship { Backer, Studentship }
 import ./layout { Field }
@@ -25,6 +27,21 @@ pub view DecisionButtons(studentship: Studentship) {
       is_destructive: is_destructive,
     ) {
       await Server.offers.decide(@shown.seen, decision)
+    }
+  }
+
+  action delete() {
+    skip if running
+
+    detail = "Their details, history and comments are erased for good."
+    if await dialog.confirm(
+      "Delete {studentship.name}?",
+      detail: detail,
+      accept: "Delete for good",
+      is_destructive: true,
+    ) {
+      await Server.applicants.delete(@shown.seen)
+      router.replace("/?show=out")
     }
   }
 
@@ -86,6 +103,7 @@ pub view DecisionButtons(studentship: Studentship) {
       <button on.click={await Server.offers.decide(@shown.seen, :reopen)}>
         "Reopen application"
       </button>
+      <button class="ghost danger" on.click={delete()}>"Delete"</button>
     }
   </div>
   if @is_asking_date {
