@@ -1,17 +1,22 @@
+import calls { Edit, Seen }
 import server/access_test { Customer }
 import server/scenarios { TestClient, anonymous }
 import server/two_worlds
 import ./account { signed_in }
-import ./applicants { enter }
+import ./applicants { details_for, enter }
+import ./funds { set_funds }
 import ./main { play }
+import ./offers { offer, record, shown }
 import ./people { invited }
 import ./pledges { pledge, professor }
 import ./suggestions { first_move }
 
+with scenarios
+
 // This finds each export by itself, and fails if a professor can see or change what's another's, or
 // use what's only for administrators. What the whole department shares is listed, and the other
 // tests check that one professor's pledge leaves another's alone.
-test "each route keeps users apart" with scenarios {
+test "each route keeps users apart" {
   set_time_limit(5m)
   access_test.run(play, set_up_users, [
     :shared("/_calls/reset/*"),
@@ -28,27 +33,32 @@ test "each route keeps users apart" with scenarios {
 
 // This plays a scene twice, changing only a secret, and fails if any route then sends an outsider
 // something different.
-test "only an administrator can tell what someone's email address is" with scenarios {
+test "only an administrator can tell what someone's email address is" {
   set_time_limit(5m)
   two_worlds.run(play, worlds => {
-    (admin, (bo, _)) = (signed_in("admin"), invited("bo"))
+    (admin, (bo, _)) = (signed_in("admin"), professor("bo", [200, 200]))
     _ = worlds.secretly_either(
       owner: admin,
       outsiders: [bo, anonymous()],
       () => admin.post_call(Server.people.invite("Ann", "ann@example.com", :professor)),
       () => admin.post_call(Server.people.invite("Ann", "amy@example.com", :professor)),
     )
+    _ = pledge_and_move(admin, bo)
   })
 }
 
-// This is called for each of two professors, on one server.
+// This is called for each of two professors, on one server. It also sends each call that the tests
+// above couldn't make up.
 fn set_up_users(name: Str) -> Customer {
-  (admin, (backer, _), (signed_out, _)) =
-    (signed_in("admin"), professor(name, [200, 200]), invited("old-{name}"))
+  (admin, (backer, backer_id), (signed_out, _)) =
+    (signed_in("admin"), invited(name), invited("old-{name}"))
   expect signed_out.post("/_calls/sign_out", "").status() == 204
   (leaver, leaver_id) = invited("left-{name}", :administrator)
   admin.send(Server.people.set_disabled(leaver_id, true))
-  pledge_and_move(admin, backer)
+
+  release_and_delete(admin, "gone-{name}")
+  set_funds(admin, backer_id, [200, 200])
+  record(admin, pledge_and_move(admin, backer), offer())
   Customer {
     people: [backer],
     staff: [admin],
@@ -59,20 +69,31 @@ fn set_up_users(name: Str) -> Customer {
       "/_calls/applicants/details",
       "/_calls/applicants/latest_terms",
       "/_calls/applicants/update",
-      "/_calls/funds/list",
-      "/_calls/funds/set",
+      "/_calls/funds/*",
       "/_calls/offers/*",
     ],
     refused: [(signed_out, all_but_signing_in), (leaver, all_but_signing_in)],
   }
 }
 
-// The test can't make up these calls, so it's given some that work.
-fn pledge_and_move(admin: TestClient, backer: TestClient) {
+// Returns the applicant whom the move completes.
+pub fn pledge_and_move(admin: TestClient, backer: TestClient) -> Text {
   (ines, kai) = (enter(admin, "Ines", [100, 100]), enter(admin, "Kai", [100, 100]))
   pledge(backer, ines, [70, 60])
   pledge(backer, kai, [50, 60])
   backer.send(Server.suggestions.make_move(first_move(backer, ines)))
+  ines
+}
+
+fn release_and_delete(admin: TestClient, name: Str) {
+  ((backer, backer_id), noor) = (professor(name, [50]), enter(admin, "Noor", [90, 90]))
+  dearer = Edit.of(details_for("Noor", [90, 90]), details_for("Noor", [90, 95]))
+  _ = admin.send(Server.applicants.update(noor, dearer))
+  pledge(backer, noor, [50])
+  admin.send(Server.people.set_disabled(backer_id, true))
+  admin.send(Server.offers.release_pledge(Seen.of(shown(admin, noor)), backer_id))
+  record(admin, noor, :close)
+  admin.send(Server.applicants.delete(Seen.of(shown(admin, noor))))
 }
 
 const all_but_signing_in =

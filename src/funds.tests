@@ -2,9 +2,12 @@ import test_tabs { css }
 import server/scenarios { TestClient, anonymous }
 import server/two_worlds
 import ../share/money { Dollars }
+import ./access { pledge_and_move }
 import ./account { signed_in }
+import ./applicants { enter }
 import ./main { play }
 import ./people { invited }
+import ./pledges { pledge }
 import ./portfolio
 
 with scenarios
@@ -60,12 +63,17 @@ test "a professor can't set their own funds, and an administrator has none" {
 test "a professor can't tell what another's funds are" {
   set_time_limit(5m)
   two_worlds.run(play, worlds => {
-    (admin, (_, ann_id), (bo, _)) = (signed_in("admin"), invited("ann"), invited("bo"))
+    (admin, (ann, ann_id), (bo, bo_id)) = (signed_in("admin"), invited("ann"), invited("bo"))
+    set_funds(admin, bo_id, [200, 200])
     _ = worlds.secretly_either(
       owner: admin,
       outsiders: [bo, anonymous()],
-      () => admin.post_call(Server.funds.set(ann_id, funds_edit(admin, ann_id, [500]))),
+      () => admin.post_call(Server.funds.set(ann_id, funds_edit(admin, ann_id, [50]))),
       () => admin.post_call(Server.funds.set(ann_id, funds_edit(admin, ann_id, [900, 900]))),
     )
+
+    // In only one of the two worlds could Ann complete Noor.
+    pledge(ann, enter(admin, "Noor", [90, 90]), [50])
+    _ = pledge_and_move(admin, bo)
   })
 }
