@@ -71,6 +71,10 @@ export mutation set(
   (viewer, years) = (access.Viewer.of_staff(staff), planning_years(db, tx.now))
   entries = change.over(budget(db, viewer, professor_id, years).entries)
   for year in years {
+    invariant every key: (Text, Int) {
+      identical(db.funds.row(key), (old db).funds.row(key)) or db.covers_pledges_at(key)
+    }
+
     amount = amount_in(entries, year)
     check_covers_pledges(db, professor_id, year, amount)
     db.funds.put((professor_id, year), Private(professor_id, amount))

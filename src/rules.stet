@@ -94,21 +94,29 @@ fn totals_add_up(before: State, after: State) -> Bool {
     )
 }
 
-// This could be broken by pledging more, or by cutting funds.
-fn stays_within_funds(before: State, after: State) -> Bool {
-  after.spent_totals.all_changes(before.spent_totals, ((id, year), old_total, total) => {
-    (total else 0) <= (old_total else 0) or is_within_funds(after, id, year)
+fn pledges_rise_within_funds(before: State, after: State) -> Bool {
+  after.spent_totals.all_changes(before.spent_totals, (key, old_total, total) => {
+    (total else 0) <= (old_total else 0) or (total else 0) <= amount_of(after.funds.get(key), key.0)
   })
-    and after.funds.all_changes(
-      before.funds,
-      ((id, year), _, _) => is_within_funds(after, id, year),
-    )
 }
 
-fn is_within_funds(db: State, professor_id: Str, year: Int) -> Bool {
-  spent = db.spent(professor_id, year)
-  stored = db.funds.get((professor_id, year)) else return spent == 0
-  spent <= (stored.read(private_rows.read_as(professor_id)) else 0)
+fn funds_still_cover_pledges(before: State, after: State) -> Bool {
+  after.funds.all_changes(before.funds, (key, _, stored) => {
+    (after.spent_totals.get(key) else 0) <= amount_of(stored, key.0)
+  })
+}
+
+// This is for the proof of a loop that sets funds.
+pub spec fn State.covers_pledges_at(self, key: (Text, Int)) -> Bool {
+  (@spent_totals.row(key) else 0) <= amount_of(@funds.row(key), key.0)
+}
+
+fn amount_of(stored: Private<Dollars>?, professor_id: Str) -> Dollars {
+  if stored is some(row) and row.read(private_rows.read_as(professor_id)) is some(amount) {
+    amount
+  } else {
+    0
+  }
 }
 
 // This could be broken by a new pledge, or by changing an applicant's years.

@@ -108,8 +108,16 @@ pub State is saved_state.Stored {
       checks.keeps_rule("each total is the sum of its pledges", totals_add_up(before, after))
     proved require kept_totals
 
-    kept_funds =
-      checks.keeps_rule("nobody's pledges exceed their funds", stays_within_funds(before, after))
+    kept_limits = checks.keeps_rule(
+      "nobody's pledges exceed their funds",
+      pledges_rise_within_funds(before, after),
+    )
+    proved require kept_limits
+
+    kept_funds = checks.keeps_rule(
+      "funds aren't cut below what's pledged",
+      funds_still_cover_pledges(before, after),
+    )
     proved require kept_funds
 
     kept_years = checks.keeps_rule(

@@ -68,9 +68,14 @@ test "each total is the sum of its pledges" {
 test "nobody's pledges exceed their funds" {
   expect verdict("ann", db => db.set_pledge("ines", "ann", 2027, 150)) == "allowed"
   expect verdict("ann", db => db.set_pledge("ines", "ann", 2027, 151)).contains("exceed")
+}
+
+test "funds aren't cut below what's pledged" {
+  expect verdict("admin", db => db.funds.put(("ann", 2027), Private("ann", Dollars(60))))
+    == "allowed"
   expect verdict("admin", db => db.funds.put(("ann", 2027), Private("ann", Dollars(59))))
-    .contains("exceed")
-  expect verdict("admin", db => db.funds.remove(("ann", 2027))).contains("exceed")
+    .contains("aren't cut")
+  expect verdict("admin", db => db.funds.remove(("ann", 2027))).contains("aren't cut")
 }
 
 test "a pledge is for one of its applicant's years" {
