@@ -7,10 +7,10 @@ pub table Status | title: Str           | tone: Literal {
   ready          | "Ready for an offer" | "success"
   half_funded    | "Half-funded"        | "warning"
   offered        | "Offer out"          | "primary"
-  unfunded       | "No pledges"         | "plain-status"
+  unfunded       | "No pledges"         | "muted"
   accepted       | "Accepted"           | "hue-4"
-  declined       | "Declined"           | "plain-status"
-  closed         | "Closed"             | "plain-status"
+  declined       | "Declined"           | "muted"
+  closed         | "Closed"             | "muted"
 }
 
 pub fn status_of(stage: Stage, covers: [Cover]) -> Status {

@@ -12,6 +12,7 @@
 .brand { font-family: var(--font-heading); font-size: 1.15rem }
 .short-form { max-width: 26rem }
 
+td .person { padding-block: 0.15rem }
 .person { display: inline-flex; align-items: center; gap: 0.5rem; color: inherit; text-decoration: none }
 
 .two-lines { display: grid; justify-items: start; line-height: 1.35 }
@@ -22,10 +23,11 @@
 .summary { max-width: 46rem; white-space: pre-line; overflow-wrap: anywhere }
 
 .standing { display: flex; flex-wrap: wrap; align-items: center; justify-content: space-between; gap: 0.75rem 1.5rem }
+.standing p { margin: 0 }
 .standing > div:first-child { display: flex; flex-wrap: wrap; align-items: center; gap: 0.5rem 0.75rem }
 
 .callout { display: flex; flex-wrap: wrap; align-items: center; gap: 0.75rem; padding: 0.9rem 1.25rem; border-radius: var(--radius); background: var(--deep-water); color: white }
-.callout > p { flex: 1 1 14rem }
+.callout > p { flex: 1 1 14rem; max-width: none; margin: 0 }
 
 /* Each of an applicant's backers has a color. */
 .backer-1 { --tint: var(--tint-1); --ink: var(--ink-1) }
@@ -49,7 +51,7 @@ dialog.roomy { width: 47rem }
 .doorway > aside { display: grid; align-content: center; gap: 1rem; padding: clamp(1.5rem, 6vw, 5rem); background: var(--deep-water); color: #d9eef5; font-size: 1.15rem }
 .doorway > aside svg { width: 3rem; height: 3rem }
 .doorway > aside .name { font: 600 clamp(2rem, 4vw, 3rem) / 1.1 var(--font-heading); color: white }
-.doorway > aside p { max-width: 26rem }
+.doorway > aside p { max-width: 26rem; margin: 0 }
 .doorway > main { width: min(100%, 27rem); margin: auto; padding: 1.5rem }
 
 .signed-out { visibility: hidden }

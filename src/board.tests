@@ -50,7 +50,7 @@ test "replies move applicants to their own tabs, and a late one is pointed out" 
     expect tab.texts(css(".row-link")) == ["Ines Duarte", "Tomás Vega"]
     tab.click("Accepted (1)")
     expect tab.texts(css(".row-link")) == ["Noor Rahman"]
-    tab.click("Declined or closed (1)")
+    tab.click("Closed (1)")
     expect tab.texts(css(".row-link")) == ["Kai Mahoe"] and tab.texts(css(".gap")) == ["–"]
   })
 }

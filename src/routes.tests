@@ -2,10 +2,7 @@
 // two have to agree on which steps are refused, and on every pledge and stage after each step.
 import calls { Edit }
 import server/scenarios { TestClient }
-import ../share/money { Dollars }
-import ../share/stage { Decision }
 import ./account { signed_in }
-import ./applicant { Cost }
 import ./applicants { details_for, enter }
 import ./funds { set_funds }
 import ./main { play }

@@ -5,9 +5,10 @@ import ../../src/applicants
 import ../../src/history
 import ../../src/pledges
 import ../../src/suggestions
-import ./decisions { DecisionButtons, LeaverNotice }
+import ./decisions { DecisionButtons }
 import ./history_feed { HistoryFeed }
 import ./layout { Shell }
+import ./leaver_notice { LeaverNotice }
 import ./pledge_form { PledgeDialog }
 import ./pledge_table { PledgeTable }
 import ./standing { Standing }

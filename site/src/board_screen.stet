@@ -12,10 +12,10 @@ import ./gap_strip { GapStrip }
 import ./layout { Amount, Shell }
 import ./standing { StatusBadge }
 
-table Group | title: Str           | empty: Str {
-  running   | "In the running"     | "Nobody is in the running. The administrator enters the applicants."
-  accepted  | "Accepted"           | "Nobody has accepted an offer yet."
-  out       | "Declined or closed" | "Nobody has declined, and no application has been closed."
+table Group | title: Str       | empty: Str {
+  running   | "In the running" | "Nobody is in the running. The administrator enters the applicants."
+  accepted  | "Accepted"       | "Nobody has accepted an offer yet."
+  out       | "Closed"         | "Nobody has declined, and no application has been closed."
 }
 
 table group_of(status: Status) -> Group {
@@ -102,7 +102,7 @@ fn columns_for(is_professor: Bool) -> List<data_table.Column> {
   var columns: List<data_table.Column> = [
     data_table.column("name", "Applicant", cell_class: "wrap", also_shows: ["research"]),
     data_table.column("status", "Status", cell_class: "card-top", searchable: false),
-    data_table.column("years", "Gap in each year", has_data: false),
+    data_table.column("years", "Yearly gaps", has_data: false),
     data_table.column("gap", "Still needed"),
     data_table.column("backers", "Backed by", cell_class: "wrap"),
   ]
@@ -112,10 +112,11 @@ fn columns_for(is_professor: Bool) -> List<data_table.Column> {
 
 view ApplicantTable(rows: List<Listed>, empty: Str, is_professor: Bool) {
   live columns = columns_for(is_professor)
-  live table = data_table.table(rows, row => row.id, @columns, default_sort: "status,gap")
+  live table =
+    data_table.table(rows.sorted_by(it => it.gap), row => row.id, @columns, default_sort: "status")
 
   if not rows.is_empty() {
-    <data_table.Search table={@table} label="Search applicants"/>
+    <div><data_table.Search table={@table} label="Search applicants"/></div>
   }
   <data_table.Table table={@table} label="Applicants" empty={empty} class="board">
     view cell(row, field) {
@@ -130,7 +131,9 @@ view ApplicantTable(rows: List<Listed>, empty: Str, is_professor: Bool) {
         </div>
         "years" => if group_of(row.status) is not :out { <GapStrip covers={row.covers}/> }
         "gap" => <b class="gap"><Amount amount={row.gap}/></b>
-        "backers" => <span class="backers">{row.backers}</span>
+        "backers" => <span class="backers">
+          if row.backers.is_empty() { "–" } else { "{row.backers}" }
+        </span>
         else => <span class="own"><Amount amount={row.own_pledge}/></span>
       }
     }

@@ -11,13 +11,12 @@ view FundsScreen() at "/funds" in Shell {
   live budgets = await Server.funds.list()
   live columns = [data_table.column("name", "Professor")]
     + @budgets.years.map(year_column)
-    + [data_table.actions_column("Changes")]
+    + [data_table.column("actions", "Edit", has_data: false)]
   live table = data_table.table(
     @budgets.professors,
     budget => budget.professor_id,
     @columns,
     default_sort: "name",
-    is_paged: false,
   )
   var editing_id: Text? = none
 
@@ -31,6 +30,7 @@ view FundsScreen() at "/funds" in Shell {
   <data_table.Table
     table={@table}
     label="Funds by year"
+    class="pin-first"
     empty="Invite the professors on the People screen first."
   >
     view cell(budget, field) {
@@ -47,6 +47,7 @@ view FundsScreen() at "/funds" in Shell {
       }
     }
   </data_table.Table>
+  if @table.page_count > 1 { <data_table.Footer table={@table}/> }
   for budget in @budgets.professors if budget.professor_id == @editing_id {
     <FundsEditor budget={budget} on.close={@editing_id = none}/>
   }

@@ -1,7 +1,7 @@
-/* This is above the link that covers its row, so that the pointer reaches its tooltips. */
-.gap-strip { position: relative; z-index: 1; display: flex; flex-wrap: wrap; gap: 3px; width: max-content; max-width: 100% }
+.gap-strip { display: grid; grid-auto-flow: column; grid-auto-columns: 2.9rem; gap: 3px }
+@media (max-width: 48rem) { .gap-strip { grid-auto-flow: row; grid-template-columns: repeat(5, 2.6rem) } }
 
-.gauge { display: grid; gap: 2px; width: 2.9rem; font-size: 0.78rem; line-height: 1.2; text-align: center }
+.gauge { display: grid; gap: 2px; font-size: 0.78rem; line-height: 1.2; text-align: center }
 small { font-size: 0.7rem; color: var(--muted-foreground) }
 .track { display: flex; height: 0.55rem; overflow: hidden; border-radius: 3px; background: var(--accent) }
 .track > span { background: var(--success-mark) }

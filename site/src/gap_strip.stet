@@ -8,13 +8,7 @@ import ./year_bars { percent }
 pub view GapStrip(covers: [Cover]) {
   <div class="gap-strip">
     for cover in covers {
-      <div
-        class="gauge"
-        class.short={cover.gap() > 0}
-        role="img"
-        aria-label={describe(cover)}
-        data-tip={describe(cover)}
-      >
+      <div class="gauge" class.short={cover.gap() > 0} role="img" aria-label={describe(cover)}>
         <small>"{cover.year}"</small>
         <span class="track">
           <span style.width="{percent(min(cover.pledged, cover.cost), cover.cost)}%"></span>

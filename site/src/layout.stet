@@ -28,7 +28,7 @@ pub view Layout(children: view()) {
 }
 
 // Goes around the screens that need no account.
-pub view Doorway(children: view()) in Layout {
+pub view Doorway(children: view()) {
   <div class="doorway">
     <aside>
       <Icon name={icons.waves}/>

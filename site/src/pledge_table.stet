@@ -22,6 +22,7 @@ pub view PledgeTable(studentship: Studentship) {
       }
     }
   </data_table.Table>
+  if @table.page_count > 1 { <data_table.Footer table={@table}/> }
 }
 
 view BackerName(backer: Backer, studentship: Studentship) {

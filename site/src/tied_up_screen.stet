@@ -23,10 +23,12 @@ view TiedUpScreen(edit unbacked: Bool = false) at "/tied-up" in Shell {
     for suggestion in @found { <SuggestionCard suggestion={suggestion}/> }
   </div>
   if @found.is_empty() {
-    <p class="empty">"Right now, no money that's tied up would cover every year of anyone here."</p>
+    <p class="empty">
+      "Right now, no money that's tied up would cover every year of an applicant."
+    </p>
   } else {
     <p class="muted">
-      "These are alternatives, so following one may rule out another. Only a pledge's own professor can move it."
+      "Following one of these may rule out another. Only its own professor can move a pledge."
     </p>
   }
 }

@@ -1,4 +1,4 @@
-.year-bars { display: grid; gap: 0.6rem; margin: 0; padding: 0; list-style: none }
+.year-bars { display: grid; gap: 0.6rem; margin: 1rem 0 0; padding: 0; list-style: none }
 li { display: grid; grid-template-columns: 6.5rem 1fr 8rem; align-items: center; gap: 0.25rem 1rem; margin: 0 }
 .year, .outcome { display: grid; line-height: 1.3; font-variant-numeric: tabular-nums }
 .outcome { justify-items: end }
@@ -19,6 +19,6 @@ small { color: var(--muted-foreground); white-space: nowrap }
 
 @media (max-width: 40rem) {
   li { grid-template-columns: 1fr auto }
-  .year, .outcome { display: flex; align-items: baseline; gap: 0.5rem }
+  .year, .outcome { display: flex; align-items: center; gap: 0.5rem }
   .bar { grid-area: 2 / 1 / auto / -1; height: 2rem }
 }
