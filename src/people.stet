@@ -3,11 +3,11 @@
 //
 // Nothing here sets a password or an address, since whoever can do that can sign in as anyone, and
 // read what's private to them. People choose their own passwords, by a link that's mailed to them.
+import calls { Edit }
 import fields
 import server/backend { After, Staff, Tx }
 import server/members
 import server/password_reset
-import ./account
 import ./account_mail
 import ./applicant { Name }
 import ./funds
@@ -34,7 +34,7 @@ pub fn add_first_admin() {
 
 pub data Person {
   key id: Text,
-  name: Text,
+  name: Name,
   email: Text,
   role: Role,
   is_invited: Bool,
@@ -47,7 +47,7 @@ pub Person is fields.Fields
 export query list(staff: Staff) -> List<Person> {
   database.members().list().items.map(member => Person {
     id: member.id,
-    name: account.name_of(database.state(), member.id),
+    name: database.state().people.get(member.id)?.name else panic("each account has a name"),
     email: member.name,
     role: roles.with_rank(member.role),
     is_invited: member.invited,
@@ -70,7 +70,8 @@ Invitation is backend.Change {
   fn save(self, staff: Staff, edit db: State, edit tx: Tx) {
     member = password_reset.invite(edit tx, @email, members.as_staff(staff), database)
     members.set_role(edit tx, member.id, @role.rank, members.as_staff(staff), database)
-    db.people.put(member.id, state.Person { name: @name, role: @role })
+    db.people.put(member.id, state.Person { name: @name, role: @role, has_left: member.disabled })
+    if @role is not :professor { funds.remove_all(edit db, member.id) }
   }
 }
 
@@ -79,6 +80,13 @@ export mutation withdraw(staff: Staff, edit db: State, edit tx: Tx, id: Text) {
   members.withdraw_invitation(edit tx, id, members.as_staff(staff), database)
   db.people.remove(id)
   funds.remove_all(edit db, id)
+}
+
+export mutation rename(_: Staff, edit db: State, id: Text, change: Edit<Name>) -> Name {
+  person = db.people.get(id) else fail calls.not_found("That person no longer has an account.")
+  name = change.over(person.name)
+  db.people.put(id, state.Person { ..person, name })
+  name
 }
 
 export mutation set_role(staff: Staff, edit db: State, edit tx: Tx, id: Text, role: Role) {

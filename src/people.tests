@@ -1,10 +1,12 @@
-import test_tabs { open_tab }
+import test_tabs { css }
 import server/scenarios { TestClient, anonymous, checkpoint }
 import ./account { address_of, mailed_code, signed_in }
+import ./funds { set_funds }
 import ./main { play }
 import ./people
 import ./reset
 import ./roles { Role }
+import ./portfolio
 
 // Returns someone whom the admin has invited, and their account's id.
 pub fn invited(name: Str, role: Role = :professor) -> (TestClient, Text) {
@@ -57,5 +59,44 @@ test "an administrator can disable another, even the first, but not themselves" 
     ann.send(Server.people.set_disabled(id_of(ann, "admin"), true))
     expect first.send(Server.people.list()) fails e and e.kind is :signed_out
     expect ann.send(Server.people.set_disabled(ann_id, true)) fails e and e.kind is :forbidden
+  })
+}
+
+test "an invitee can be renamed, given funds and invited again, before they accept"
+    with scenarios, test_tabs {
+  play(() => {
+    admin = signed_in("admin")
+    admin.send(Server.people.invite("Anne", address_of("ann"), :professor))
+    set_funds(admin, id_of(admin, "ann"), [500])
+    test_tabs.wait(200h)
+
+    (office, since) = (admin.open_tab("/people"), checkpoint())
+    office.click("Change Anne")
+    office.click("Rename")
+    office.type("Their name", "Ann")
+    office.click("Save")
+    office.click("Change Ann")
+    office.click("Invite again")
+    anonymous().send(Server.reset.set_password(mailed_code("ann", since), "a-password"))
+    expect signed_in("ann").send(Server.account.me()).name == "Ann"
+    expect signed_in("ann").send(Server.portfolio.mine()).years[0].free == 500
+  })
+}
+
+test "a withdrawn invitation, or a promotion, takes someone off the table of funds"
+    with scenarios, test_tabs {
+  play(() => {
+    (admin, (_, bo_id)) = (signed_in("admin"), invited("bo"))
+    admin.send(Server.people.invite("ann", address_of("ann"), :professor))
+    for id in [id_of(admin, "ann"), bo_id] { set_funds(admin, id, [500]) }
+
+    office = admin.open_tab("/people")
+    office.click("Change ann")
+    office.click("Withdraw invitation")
+    office.click("Change bo")
+    office.click("Make administrator")
+    office.click("OK")
+    expect office.texts(css("tbody .name")) == ["bo", "Department office"]
+    expect admin.send(Server.funds.list()).professors.is_empty()
   })
 }

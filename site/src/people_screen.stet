@@ -6,7 +6,8 @@ import widgets/menus
 import widgets/toasts
 import ../../src/people { Person }
 import ../../src/roles { Role }
-import ./layout { Field, PersonName, Shell }
+import ./layout { PersonName, Shell }
+import ./people_dialogs { InviteDialog, RenameDialog }
 
 view PeopleScreen() at "/people" in Shell {
   live everyone = await Server.people.list()
@@ -25,6 +26,7 @@ view PeopleScreen() at "/people" in Shell {
     is_paged: false,
   )
   var is_inviting = false
+  var renaming_id: Text? = none
 
   <title>"People"</title>
   <header>
@@ -40,11 +42,14 @@ view PeopleScreen() at "/people" in Shell {
         "email" => "{person.email}"
         "role" => "{person.role.title}"
         "account" => <AccountStatus person={person}/>
-        else => if person.may_change { <PersonMenu person={person}/> }
+        else => <PersonMenu person={person} on.rename={@renaming_id = person.id}/>
       }
     }
   </data_table.Table>
   if @is_inviting { <InviteDialog on.close={@is_inviting = false}/> }
+  for person in @everyone if person.id == @renaming_id {
+    <RenameDialog person={person} on.close={@renaming_id = none}/>
+  }
 }
 
 view AccountStatus(person: Person) {
@@ -57,50 +62,42 @@ view AccountStatus(person: Person) {
   }
 }
 
-view PersonMenu(person: Person) {
+view PersonMenu(person: Person, on.rename) {
+  action give_role(role: Role) {
+    skip if running
+
+    detail = "Only professors pledge and have funds, so any funds on record are erased."
+    if role is :professor
+        or await dialog.confirm("Make {person.name} an administrator?", detail: detail) {
+      await Server.people.set_role(person.id, role)
+    }
+  }
+
+  action invite_again() {
+    skip if running
+
+    await Server.people.invite(person.name, person.email, person.role)
+    toasts.show("A new link is on its way.", kind: :success)
+  }
+
   <menus.Menu class="ghost icon" aria-label="Change {person.name}">
     view label() { <Icon name={icons.ellipsis}/> }
-    for role in Role.all.filter(it => it != person.role) key role {
-      <menus.MenuItem on.click={await Server.people.set_role(person.id, role)}>
-        "Make {role.name}"
+    <menus.MenuItem on.click={on.rename()}>"Rename"</menus.MenuItem>
+    if person.may_change {
+      for role in Role.all.filter(it => it != person.role) key role {
+        <menus.MenuItem on.click={give_role(role)}>"Make {role.name}"</menus.MenuItem>
+      }
+      <menus.MenuItem
+        on.click={await Server.people.set_disabled(person.id, not person.is_disabled)}
+      >
+        if person.is_disabled { "Enable account" } else { "Disable account" }
       </menus.MenuItem>
     }
-    <menus.MenuItem on.click={await Server.people.set_disabled(person.id, not person.is_disabled)}>
-      if person.is_disabled { "Enable account" } else { "Disable account" }
-    </menus.MenuItem>
     if person.is_invited {
+      <menus.MenuItem on.click={invite_again()}>"Invite again"</menus.MenuItem>
       <menus.MenuItem on.click={await Server.people.withdraw(person.id)}>
         "Withdraw invitation"
       </menus.MenuItem>
     }
   </menus.Menu>
-}
-
-view InviteDialog(on.close) {
-  <dialog.Dialog aria-label="Invitation" on.close={on.close()}>
-    <h2>"Invitation"</h2>
-    <form
-      on.submit={
-        await Server.people.invite(form)
-        toasts.show("The invitation is on its way.", kind: :success)
-        on.close()
-      }
-    >
-      <Field label="Their name" name="name" required autocomplete="off"/>
-      <Field label="Their email" name="email" type="email" required autocomplete="off"/>
-      <label>
-        "Their role"
-        <select name="role">
-          for role in Role.all key role { <option value={role}>{role.title}</option> }
-        </select>
-      </label>
-      <small class="muted">
-        "An administrator can demote or disable any other, including you."
-      </small>
-      <footer>
-        <button type="button" on.click={on.close()}>"Cancel"</button>
-        <button class="primary">"Send invitation"</button>
-      </footer>
-    </form>
-  </dialog.Dialog>
 }
