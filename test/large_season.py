@@ -1,0 +1,106 @@
+#!/usr/bin/env python3
+"""Runs a very large department's season through the built server, and then restarts it."""
+import contextlib
+import http.cookiejar
+import json
+import os
+import re
+import subprocess
+import time
+import urllib.request
+import uuid
+
+PROFESSORS, APPLICANTS, COST = 20, 600, 50_000
+PASSWORD = "a-long-test-password"
+FIRST_YEAR = time.gmtime().tm_year + 1
+YEARS = range(FIRST_YEAR, FIRST_YEAR + 5)
+URL = os.environ["URL"]
+
+
+class Person:
+    def __init__(self):
+        cookies = urllib.request.HTTPCookieProcessor(http.cookiejar.CookieJar())
+        self.opener = urllib.request.build_opener(cookies, urllib.request.ProxyHandler({}))
+
+    def call(self, route, **arguments):
+        headers = {"content-type": "application/json", "origin": URL, "idempotency-key": str(uuid.uuid4())}
+        request = urllib.request.Request(f"{URL}/_calls/{route}", json.dumps(arguments).encode(), headers)
+        return json.load(self.opener.open(request, timeout=60))
+
+
+def signed_in(email):
+    person = Person()
+    person.call("account/sign_in", email=email, password=PASSWORD)
+    return person
+
+
+def logged(pattern, count):
+    """Waits until the server's log has that many matches, and returns the last."""
+    for _ in range(1200):
+        with open("log") as log:
+            found = re.findall(pattern, log.read())
+        if len(found) >= count:
+            return found[-1]
+        time.sleep(0.05)
+    raise TimeoutError(pattern)
+
+
+@contextlib.contextmanager
+def server():
+    settings = {"ADMIN_EMAIL": "admin@example.com", "ADMIN_PASSWORD": PASSWORD, "SMTP": "log"}
+    with open("log", "w") as log:
+        process = subprocess.Popen([os.environ["PROGRAM"]], env=os.environ | settings, stdout=log, stderr=log)
+    try:
+        logged("ready ", 1)
+        yield
+    finally:
+        process.kill()
+        process.wait()
+
+
+def setting(entries, amount):
+    typed = [{"year": it["year"], "typed": str(amount) if it["year"] in YEARS else None} for it in entries]
+    return {"was": entries, "now": typed}
+
+
+def add_professors(admin):
+    professors = []
+    for number in range(PROFESSORS):
+        email = f"professor{number}@example.com"
+        admin.call("people/invite", name=f"Professor {number}", email=email, role="professor")
+        Person().call("reset/set_password", code=logged(r"/reset#([\w.-]+)", number + 1), password=PASSWORD)
+        professors.append(signed_in(email))
+    for budget in admin.call("funds/list")["professors"]:
+        admin.call("funds/set", professor_id=budget["professor_id"], change=setting(budget["entries"], 900_000))
+    return professors
+
+
+def add_applicants(admin, professors):
+    """Every second applicant gets two pledges, which leave them half of each year short."""
+    terms = {"first_year": FIRST_YEAR, "costs": [str(COST)] * len(YEARS)}
+    for number in range(APPLICANTS):
+        profile = {"name": f"Applicant {number}", "research": "", "background": "", "summary": ""}
+        applicant = admin.call("applicants/add", details={"profile": profile, "terms": terms})
+        for backer in (number, number + 1) if number % 2 == 0 else ():
+            professor = professors[backer % PROFESSORS]
+            entries = professor.call("pledges/mine", applicant_id=applicant)["entries"]
+            professor.call("pledges/set", applicant_id=applicant, change=setting(entries, COST // 4))
+
+
+def timed(person, route, **arguments):
+    start = time.monotonic()
+    result = person.call(route, **arguments)
+    print(f"{route} took {time.monotonic() - start:.3f} s")
+    return result
+
+
+with server():
+    office = signed_in("admin@example.com")
+    add_applicants(office, add_professors(office))
+
+with server():
+    reader = signed_in("professor0@example.com")
+    gaps = [COST * len(YEARS) // 2] * (APPLICANTS // 2) + [COST * len(YEARS)] * (APPLICANTS // 2)
+    assert sorted(it["gap"] for it in timed(reader, "board/list")) == gaps
+    assert [it["gap"] for it in timed(reader, "suggestions/list", with_unbacked=True)] == gaps
+    assert len(timed(reader, "portfolio/mine")["backed"]) == APPLICANTS // PROFESSORS
