@@ -34,7 +34,8 @@ export query mine(user: User, db: State, now: Now) -> Portfolio {
     amounts: years.map(year => Int(db.pledged(it.id, viewer.id, year.year))),
   })
 
-  Portfolio { years, backed }
+  // A student who has finished has nothing in any year that's shown.
+  Portfolio { years, backed: backed.filter(it => it.amounts.sum() > 0) }
 }
 
 fn funds_year(db: State, viewer: Viewer, own: [Studentship], year: Int) -> FundsYear {

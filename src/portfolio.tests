@@ -1,5 +1,6 @@
 import test_tabs { css }
-import server/scenarios
+import server/scenarios { wait }
+import ./account { signed_in }
 import ./department { marine_science }
 import ./main { play }
 import ./offers { offer, record }
@@ -42,5 +43,20 @@ test "a professor with no funds is told who enters them" {
   play(() => {
     tab = invited("ann").0.open_tab("/my-funds")
     expect tab.is_visible("You have no funds on record. The administrator enters them.")
+  })
+}
+
+test "as the years pass, a finished student drops off, and a new applicant starts in the next intake" {
+  play(() => {
+    dept = marine_science()
+    record(dept.admin, dept.noor, offer())
+    record(dept.admin, dept.noor, :accept)
+    for id in [dept.ines, dept.kai, dept.tomas] { record(dept.admin, id, :close) }
+
+    wait(24h * 365 * 3)
+    portfolio = signed_in("Ada Okafor").send(Server.portfolio.mine())
+    expect portfolio.years.map(it => it.year) == [2029, 2030, 2031] and portfolio.backed.is_empty()
+    form = signed_in("admin").open_tab("/applicants/new")
+    expect form.value("First year") == "2030" and form.value("2030–31") == "48,000"
   })
 }

@@ -36,9 +36,14 @@ view NewApplicant() at "/applicants/new" in Shell {
 }
 
 fn suggest(edit draft: Draft<TypedTerms>, latest: TypedTerms?, next_intake: Int) {
-  if latest is some(terms) { return draft.set(terms) }
-  draft.first_year.set(next_intake)
-  for _ in 0..usual_years { _ = draft.costs.add() }
+  if latest is some(terms) {
+    draft.set(terms)
+  } else {
+    for _ in 0..usual_years { _ = draft.costs.add() }
+  }
+
+  // The last applicant may be from last year's admissions.
+  draft.first_year.set(max(next_intake, latest?.first_year else next_intake))
 }
 
 view EditApplicant(id: Text) at "/applicants/{id}/edit" in Shell {
