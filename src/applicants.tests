@@ -40,6 +40,20 @@ test "the administrator enters an applicant, and the next form starts from their
   })
 }
 
+test "the administrator defers an applicant, and adds a year" with test_tabs {
+  play(() => {
+    admin = signed_in("admin")
+    tab = admin.open_tab("/applicants/{enter(admin, "Ines", [100, 120])}")
+    tab.click("Edit")
+    tab.type("First year", "Starts in 2028–29")
+    tab.click("Add a year")
+    tab.click("Save")
+    expect tab.texts(css(".year > *")).join(" ")
+      == "2028–29 costs $100 2029–30 costs $120 2030–31 costs $120"
+    expect tab.texts(css(".deed"))[0] == "Department office changed the costs"
+  })
+}
+
 test "a missing cost is pointed out, and nothing is saved" with test_tabs {
   play(() => {
     admin = signed_in("admin")

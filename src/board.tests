@@ -1,4 +1,4 @@
-import test_tabs { css }
+import test_tabs { BrowserTab, css }
 import server/scenarios { anonymous, wait }
 import ./account { signed_in }
 import ./department { marine_science }
@@ -6,6 +6,12 @@ import ./main { play }
 import ./offers { day, offer, record }
 
 with scenarios, test_tabs
+
+// How much of the bar at a position is filled, in percent.
+pub fn fullness(tab: BrowserTab, bars: Str, fills: Str, position: Int) -> Int {
+  (bar, fill) = (tab.bounding_boxes(css(bars))[position], tab.bounding_boxes(css(fills))[position])
+  (fill.width / bar.width * 100.0).round().to_int_clamped(0, 1_000)
+}
 
 test "a new department has no applicants, and a visitor can't ask for them" {
   play(() => {
@@ -30,6 +36,10 @@ test "the list shows each applicant's gaps, with the closest to an offer first" 
       == "Ada Okafor, Erik Lindqvist; Erik Lindqvist, Mei Tanaka"
     expect tab.texts(css(".own")) == ["–", "$118,000", "$35,000", "–"]
     expect tab.texts(css(".stats dd")) == ["1", "0", "2", "$333,000"]
+
+    // These are the gauges of Ines's first year, which has a surplus, and her last.
+    expect fullness(tab, ".track", ".track > span", 2) == 100
+    expect fullness(tab, ".track", ".track > span", 6) == 65
 
     tab.type("Search applicants", "coral")
     expect tab.texts(css(".row-link")) == ["Kai Mahoe"]

@@ -213,6 +213,8 @@ test "only once a professor has left can the administrator release their pledge"
       and e.message.contains("while it stands")
 
     record(admin, ines, :take_back)
+    releasing = Server.offers.release_pledge(Seen.of(shown(admin, ines)), ann_id)
+    expect professor("bo", []).0.send(releasing) fails e and e.kind is :forbidden
     tab = admin.open_tab("/applicants/{ines}")
     tab.click("Make an offer")
     expect tab.is_visible("It rests on a pledge from ann, who has left.")

@@ -1,6 +1,7 @@
 import test_tabs { css }
 import server/scenarios { wait }
 import ./account { signed_in }
+import ./board { fullness }
 import ./department { marine_science }
 import ./main { play }
 import ./offers { offer, record }
@@ -17,6 +18,8 @@ test "a professor sees how much of each year is in offers, pledged and free" {
       == ["2027–28", "2028–29", "2029–30", "2030–31", "2031–32"]
     expect tab.texts(css(".free b")) == ["$23,000", "$22,000", "$40,000", "$40,000", "$30,000"]
     expect tab.texts(css(".year-card dd"))[..3].join(" ") == "$27,000 $30,000 $80,000"
+    expect fullness(tab, ".split-bar", ".split-bar .locked", 1) == 35
+    expect fullness(tab, ".split-bar", ".split-bar .open", 3) == 33
     expect tab.texts(css(".row-link")) == ["Ines Duarte", "Noor Rahman"]
     expect tab.texts(css(".amount")).join(" ")
       == "$30,000 $30,000 $30,000 $20,000 $10,000 $27,000 $28,000 – – –"

@@ -14,13 +14,7 @@ import ./tied_up { Move, moves_to_complete }
 // `from_gap` is what the applicant who would lose the money lacks now.
 pub data Step { move: Move, from_gap: Int, is_own: Bool }
 
-pub data Suggestion {
-  key applicant_id: Text,
-  name: Text,
-  gap: Int,
-  has_backers: Bool,
-  steps: List<Step>,
-}
+pub data Suggestion { key applicant_id: Text, name: Text, gap: Int, steps: List<Step> }
 
 fn suggest(target: Studentship, everyone: [Studentship], user: User) -> Suggestion? {
   moves = try moves_to_complete(target, everyone)
@@ -28,7 +22,6 @@ fn suggest(target: Studentship, everyone: [Studentship], user: User) -> Suggesti
     applicant_id: target.id,
     name: target.name,
     gap: total_gap(target.covers),
-    has_backers: not target.backers.is_empty(),
     steps: moves.map(move => {
       holder = everyone.first_where(it => it.id == move.from_id) else panic("moves come from these")
       Step { move, from_gap: total_gap(holder.covers), is_own: move.professor_id == user.id }

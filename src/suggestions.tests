@@ -45,6 +45,7 @@ test "a professor is shown their tied-up money, moves it, and completes an appli
     expect pledged(dept.lindqvist, dept.ines) == [24_000, 19_000, 20_000, 31_000, 42_000]
     expect pledged(dept.lindqvist, dept.kai) == [10_000, 0, 0, 0, 7_000]
     expect tab.count(css(".suggestion")) == 0
+    expect tab.is_visible("Right now, no money that's tied up would complete anyone.")
     record(dept.admin, dept.ines, offer())
   })
 }

@@ -8,7 +8,7 @@ import ../../src/suggestions { Step, Suggestion }
 import ../../src/tied_up { Move }
 import ./layout { Parts }
 
-pub fn total_of(move: Move) -> Int { move.parts.sum(part => Int(part.amount)) }
+fn total_of(move: Move) -> Int { move.parts.sum(part => Int(part.amount)) }
 
 pub view SuggestionCard(suggestion: Suggestion) {
   <article class="card suggestion">

@@ -23,9 +23,8 @@ view TiedUpScreen(edit unbacked: Bool = false) at "/tied-up" in Shell {
     for suggestion in @found { <SuggestionCard suggestion={suggestion}/> }
   </div>
   if @found.is_empty() {
-    <p class="empty">
-      "Right now, no money that's tied up would cover every year of an applicant."
-    </p>
+    whom = if @unbacked { "anyone" } else { "anyone who has a pledge" }
+    <p class="empty">"Right now, no money that's tied up would complete {whom}."</p>
   } else {
     <p class="muted">
       "Following one of these may rule out another. Only its own professor can move a pledge."
