@@ -170,6 +170,32 @@ test "the administrator makes an offer, extends it when it's overdue, and record
   })
 }
 
+test "an offer promises the cost and not the surplus, and can be taken back or declined"
+    with test_tabs {
+  play(() => {
+    (admin, _, ines) = fully_funded()
+    pledge(professor("bo", [30]).0, ines, [30])
+    tab = admin.open_tab("/applicants/{ines}")
+    tab.click("Make an offer")
+    expect tab.is_visible("It promises $200 over 2 years, and locks the pledges.")
+    tab.type("Reply by", "2027-04-15")
+    tab.click("Record offer")
+    if each(false, true) {
+      tab.click("Record acceptance")
+      tab.click("Yes, accepted")
+      expect tab.is_visible("$200 is promised over 2 years. The pledges are locked.")
+    }
+
+    (button, answer, status) = each(
+      ("Take back offer", "Take it back", "Ready for an offer"),
+      ("Record decline", "Yes, declined", "Declined"),
+    )
+    tab.click(button)
+    tab.click(answer)
+    expect tab.texts(css(".standing .badge")) == [status]
+  })
+}
+
 test "an applicant with a gap can't be offered a place, but can be closed and reopened"
     with test_tabs {
   play(() => {

@@ -39,6 +39,9 @@ test "the administrator sees what's free of each professor's funds" {
     expect tab.texts(css("tbody .name")) == ["Ada Okafor", "Erik Lindqvist", "Mei Tanaka"]
     expect tab.texts(css("tbody small"))[5..10].join(", ")
       == "$16,000 free, $31,000 free, $30,000 free, $19,000 free, $11,000 free"
+    tab.click("Edit funds of Mei Tanaka")
+    expect tab.texts(css("dialog small"))
+      == ["$35,000 pledged", "$35,000 pledged", "$20,000 pledged"]
   })
 }
 

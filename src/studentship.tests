@@ -47,6 +47,9 @@ test "a professor fills what gaps they can, and a colleague's screen follows" {
     expect test_tabs.becomes_true(15s, () => watching.is_visible("$300 short"))
 
     tab.click("Change my pledge")
+    tab.type("2027–28", "300")
+    expect tab.texts(css(".hint > *"))[..4].join(", ")
+      == "You have $999, $50 too much, You have $200, $300 short"
     tab.click("Clear every year")
     tab.click("Save pledge")
     expect pledged(ann, ines) == [0, 0, 0] and tab.is_visible("Make a pledge")
