@@ -5,7 +5,8 @@ import ../../share/money { dollars }
 import ../../share/years { academic_year, max_years, min_years, year_name }
 import ../../src/applicant { Profile }
 import ../../src/applicants { Details, TypedTerms }
-import ./layout { DollarField, Field, Shell }
+import ./layout { Field, Shell }
+import ./amounts { DollarField }
 
 const usual_years = 5
 

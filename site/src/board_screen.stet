@@ -9,8 +9,9 @@ import ../../src/account
 import ../../src/board { Listed }
 import ../../src/suggestions { Suggestion }
 import ./gap_strip { GapStrip }
-import ./layout { Amount, Shell }
+import ./layout { Shell }
 import ./standing { StatusBadge }
+import ./amounts { Amount }
 
 table Group | title: Str       | empty: Str {
   running   | "In the running" | "Nobody is in the running. The administrator enters the applicants."

@@ -5,7 +5,8 @@ import extra/data_table
 import widgets/dialog
 import ../../share/money { dollars }
 import ../../src/funds { Budget, BudgetYear }
-import ./layout { DollarField, PersonName, Shell, year_column }
+import ./layout { PersonName, Shell }
+import ./amounts { DollarField, year_column }
 
 view FundsScreen() at "/funds" in Shell {
   live budgets = await Server.funds.list()

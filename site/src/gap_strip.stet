@@ -3,7 +3,7 @@ import locale
 import ../../share/cover { Cover }
 import ../../share/money { dollars }
 import ../../share/years { year_name }
-import ./year_bars { percent }
+import ./amounts { percent }
 
 pub view GapStrip(covers: [Cover]) {
   <div class="gap-strip">

@@ -3,7 +3,7 @@ import avatar { Avatar }
 import locale
 import widgets/relative_time { RelativeTime }
 import ../../src/history { Happening }
-import ./layout { Parts }
+import ./amounts { Parts }
 
 pub view HistoryFeed(applicant_id: Str, happenings: [Happening]) {
   <form

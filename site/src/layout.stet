@@ -2,13 +2,9 @@
 import avatar { Avatar }
 import icons { Icon }
 import router
-import extra/data_table
 import widgets/dialog
 import widgets/toasts
 import widgets/tooltips
-import ../../share/money { dollars }
-import ../../share/year_entry { Part }
-import ../../share/years { year_name }
 import ../../src/account
 import ./sign_in { SignInAgain }
 
@@ -94,38 +90,4 @@ pub view PersonName(name: Str) {
   <span class="person">
     <Avatar name={name} aria-hidden="true"/><span class="name">{name}</span>
   </span>
-}
-
-// A field for one year's amount of money. Its children are a hint.
-pub view DollarField(year: Int, children: view(), ...input) {
-  <div>
-    <label>
-      {year_name(year)}
-      <span class="input">
-        <span aria-hidden="true">"$"</span>
-        <input inputmode="numeric" autocomplete="off" aria-label={year_name(year)} .../>
-      </span>
-      children()
-    </label>
-  </div>
-}
-
-// A table's column for one year. Its field is the year's number.
-pub fn year_column(year: Int) -> data_table.Column {
-  data_table.column("{year}", year_name(year), numeric: true, has_data: false)
-}
-
-// An amount in a table, where a dash is easier to skip than "$0".
-pub view Amount(amount: Int) {
-  <span class="amount" class.muted={amount == 0}>
-    if amount == 0 { "–" } else { "{dollars(amount)}" }
-  </span>
-}
-
-pub view Parts(parts: [Part]) {
-  <div class="parts">
-    for part in parts {
-      <span class="badge">"{dollars(part.amount)} in {year_name(part.year)}"</span>
-    }
-  </div>
 }

@@ -6,7 +6,7 @@ import ../../share/money { Dollars, dollars }
 import ../../share/year_entry { YearEntry }
 import ../../src/pledges { OwnPledge }
 import ../../src/studentship { Studentship }
-import ./layout { DollarField }
+import ./amounts { DollarField }
 
 pub view PledgeDialog(studentship: Studentship, own: OwnPledge, on.close) {
   var draft = Draft.of(own.entries)

@@ -2,8 +2,8 @@
 import extra/data_table
 import ../../share/money { dollars }
 import ../../src/studentship { Backer, Studentship }
-import ./layout { Amount, year_column }
 import ./year_bars { hue_of }
+import ./amounts { Amount, year_column }
 
 pub view PledgeTable(studentship: Studentship) {
   live columns = [data_table.column("name", "Professor", sortable: false)]

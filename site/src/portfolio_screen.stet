@@ -3,9 +3,9 @@ import extra/data_table
 import ../../share/money { dollars }
 import ../../share/years { year_name }
 import ../../src/portfolio { Chance, FundsYear, Portfolio }
-import ./layout { Amount, Shell, year_column }
+import ./layout { Shell }
 import ./standing { StatusBadge }
-import ./year_bars { percent }
+import ./amounts { Amount, year_column, percent }
 
 view PortfolioScreen() at "/my-funds" in Shell {
   live portfolio = await Server.portfolio.mine()

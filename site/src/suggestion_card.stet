@@ -6,7 +6,7 @@ import widgets/toasts
 import ../../share/money { dollars }
 import ../../src/suggestions { Step, Suggestion }
 import ../../src/tied_up { Move }
-import ./layout { Parts }
+import ./amounts { Parts }
 
 fn total_of(move: Move) -> Int { move.parts.sum(part => Int(part.amount)) }
 

@@ -4,11 +4,10 @@ import ../../share/cover { Cover }
 import ../../share/money { dollars }
 import ../../share/years { year_name }
 import ../../src/studentship { Backer, Studentship }
+import ./amounts { percent }
 
 // The look has six hues, so a seventh backer shares the first one's.
 pub fn hue_of(position: Int) -> Int { position % 6 + 1 }
-
-pub fn percent(part: Int, whole: Int) -> F64 { F64(part) * 100.0 / F64(max(whole, 1)) }
 
 pub view YearBars(studentship: Studentship) {
   // All of the bars have one scale, so that a dearer year is longer.
