@@ -25,4 +25,19 @@ The brief is silent on these. Each has the answer that the app gives today.
 - A professor's pledges for a year never come to more than their funds for that year. So funds can't be cut below what's pledged.
 - Money is only pledged to an applicant who is still in the running, for one of that applicant's years.
 - A reply is only recorded for an offer that was made.
-- An applicant's history is never rewritten.
+- An applicant's history, with its comments, is never rewritten.
+
+## Other rules
+- An applicant is *half-funded* if they have some pledge, some gap and no offer, whatever the fraction.
+- A year may be pledged more than it costs. The surplus is shown, still counts against the professor's funds, and is locked with the rest by an offer.
+- A suggestion draws only on half-funded applicants, and only appears if their pledges would close every gap. It leaves out unpledged funds, which are private, and the pledges of professors who have left. Each professor is told separately whom their own free funds would complete.
+- A suggestion prefers one pledge that's enough by itself, then professors who already back the applicant, and then the money of whoever is furthest from an offer.
+- Suggestions for applicants with no pledges are left out of the list until they're asked for. They always show on that applicant's own screen.
+- A decline, even after an acceptance, or closing an application, releases its pledges. Reopening it doesn't bring them back. Taking an offer back keeps them.
+- A reply date can't be set in the past. It has passed once that day has ended everywhere on Earth, which is at noon UTC on the next.
+- A year that has pledges can't be dropped from a studentship, so a deferral waits for those to be withdrawn.
+- Only an applicant who has declined, or whose application is closed, can be deleted. Their history and comments go with them.
+- A professor whose account is disabled counts as having left. One who has pledges can't be made an administrator, and making anyone else one erases their funds.
+- Amounts are whole US dollars, up to $10,000,000 each. An academic year begins on September 1.
+- Funds can be entered for this academic year, the next six, and any other that an applicant in the running needs.
+- The app records offers and doesn't send them. Its only mail is invitations and password resets.
