@@ -19,6 +19,7 @@ td .person { padding-block: 0.15rem }
 .two-lines.figures { justify-items: end }
 .two-lines > a { font-weight: 600 }
 .two-lines > small:not(.danger) { color: var(--muted-foreground) }
+.with-button { display: flex; align-items: center; justify-content: space-between; gap: 0.5rem }
 .parts { display: flex; flex-wrap: wrap; gap: 0.3rem }
 .summary { max-width: 46rem; white-space: pre-line; overflow-wrap: anywhere }
 

@@ -10,9 +10,7 @@ import ./amounts { DollarField, year_column }
 
 view FundsScreen() at "/funds" in Shell {
   live budgets = await Server.funds.list()
-  live columns = [data_table.column("name", "Professor")]
-    + @budgets.years.map(year_column)
-    + [data_table.column("actions", "Edit", has_data: false)]
+  live columns = [data_table.column("name", "Professor")] + @budgets.years.map(year_column)
   live table = data_table.table(
     @budgets.professors,
     budget => budget.professor_id,
@@ -36,14 +34,18 @@ view FundsScreen() at "/funds" in Shell {
   >
     view cell(budget, field) {
       match field {
-        "name" => <PersonName name={budget.name}/>
-        "actions" => <button
-          class="ghost icon"
-          aria-label="Edit funds of {budget.name}"
-          on.click={@editing_id = budget.professor_id}
-        >
-          <Icon name={icons.pencil}/>
-        </button>
+        // The button is in the pinned column, so that it stays in view however many years there
+        // are.
+        "name" => <div class="with-button">
+          <PersonName name={budget.name}/>
+          <button
+            class="ghost icon"
+            aria-label="Edit funds of {budget.name}"
+            on.click={@editing_id = budget.professor_id}
+          >
+            <Icon name={icons.pencil}/>
+          </button>
+        </div>
         else => for year in budget.years if "{year.year}" == field { <FundsCell year={year}/> }
       }
     }

@@ -1,5 +1,5 @@
 .gap-strip { display: grid; grid-auto-flow: column; grid-auto-columns: 2.9rem; gap: 3px }
-@media (max-width: 48rem) { .gap-strip { grid-auto-flow: row; grid-template-columns: repeat(5, 2.6rem) } }
+@media (max-width: 79rem) { .gap-strip { grid-auto-flow: row; grid-template-columns: repeat(5, 2.6rem) } }
 
 .gauge { display: grid; gap: 2px; font-size: 0.78rem; line-height: 1.2; text-align: center }
 small { font-size: 0.7rem; color: var(--muted-foreground) }
