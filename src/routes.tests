@@ -1,134 +1,187 @@
-// Plays generated admissions seasons against the server and against a plain model of the brief. The
-// two have to agree on which steps are refused, and on every pledge and stage after each step.
-import calls { Edit }
+// Plays admissions seasons against the server and against the model in model.tests. The two have to
+// agree on which steps are refused and how, and on every applicant and all funds after each step.
+import calls { Edit, Seen }
 import server/scenarios { TestClient }
+import ../share/cover { Cover }
+import ../share/money { Dollars }
+import ../share/stage { Decision, Stage }
+import ../share/status { Status }
+import ../share/year_entry { YearEntry }
 import ./account { signed_in }
-import ./applicants { details_for, enter }
+import ./applicant { Cost }
+import ./applicants { Details, details_for }
 import ./funds { set_funds }
 import ./main { play }
-import ./offers { offer, record, shown }
+import ./model { Candidate, Course, Model, News, Step }
+import ./offers { day, offer, shown }
 import ./pledges { pledge, pledged, professor }
+import ./studentship { Backer, Studentship }
 
-// There are two professors, two applicants and two years. Amounts are tiny, so that limits are hit.
-type Either = Int where 0 <= it <= 1
-type Tiny = Int where 0 <= it <= 3
+with scenarios
 
-type Step =
-  | pledge(who: Either, to: Either, first: Tiny, second: Tiny)
-  | fund(who: Either, first: Tiny, second: Tiny)
-  | raise_cost(of: Either)
-  | offer(Either)
-  | accept(Either)
-  | decline(Either)
-  | take_back(Either)
-  | reopen(Either)
-
-type ModelStage = open | offered | accepted | declined
-
-// `pledges` goes by applicant, professor and year.
-data Model {
-  funds: [[Int; 2]; 2] = [[3, 3], [3, 3]],
-  costs: [[Int; 2]; 2] = [[1, 1], [1, 2]],
-  pledges: [[[Int; 2]; 2]; 2] = [[[1, 1], [0, 0]], [[0, 0], [1, 1]]],
-  stages: [ModelStage; 2] = [:open, :open],
-}
-
-// Returns the model after the step, or none if the brief forbids it.
-fn Model.after(self, step: Step) -> Model? {
-  var next = copy self
-  match step {
-    :pledge(who, to, first, second) if @stages[to] is :open =>
-      next.pledges[to][who] = [first, second]
-    :fund(who, first, second) => next.funds[who] = [first, second]
-    :raise_cost(of) if @stages[of] is :open | :declined => next.costs[of][0] += 1
-    :offer(to) if @stages[to] is :open => next.stages[to] = :offered
-    :accept(to) if @stages[to] is :offered => next.stages[to] = :accepted
-    :take_back(to) if @stages[to] is :offered | :accepted => next.stages[to] = :open
-    :reopen(to) if @stages[to] is :declined => next.stages[to] = :open
-    :decline(to) if @stages[to] is :offered | :accepted => {
-      next.stages[to] = :declined
-      next.pledges[to] = [[0, 0], [0, 0]]
-    }
-    else => return none
-  }
-
-  if next.is_lawful() { next } else { none }
-}
-
-fn Model.is_lawful(self) -> Bool {
-  for year in 0..2 {
-    for i in 0..2 {
-      if @pledges[0][i][year] + @pledges[1][i][year] > @funds[i][year] { return false }
-      is_short = @pledges[i][0][year] + @pledges[i][1][year] < @costs[i][year]
-      if is_short and @stages[i] is :offered | :accepted { return false }
-    }
-  }
-
-  true
-}
-
-data Season { admin: TestClient, professors: List<(TestClient, Text)>, ids: List<Text> }
-
-fn Season.send(self, step: Step, model: Model) {
-  match step {
-    :pledge(who, to, first, second) => pledge(@professors[who].0, @ids[to], [first, second])
-    :fund(who, first, second) => set_funds(@admin, @professors[who].1, [first, second])
-    :raise_cost(of) => {
-      [first, second] = model.costs[of]
-      change = Edit.of(details_for("A", [first, second]), details_for("A", [first + 1, second]))
-      _ = @admin.send(Server.applicants.update(@ids[of], change))
-    }
-    :offer(to) => record(@admin, @ids[to], offer())
-    :accept(to) => record(@admin, @ids[to], :accept)
-    :decline(to) => record(@admin, @ids[to], :decline)
-    :take_back(to) => record(@admin, @ids[to], :take_back)
-    :reopen(to) => record(@admin, @ids[to], :reopen)
-  }
-}
-
-// A broken rule is refused too, but with no explanation, so that doesn't count.
-fn Season.accepts(self, step: Step, model: Model) -> Bool {
-  @send(step, model) catch calls.CallError(refusal) {
-    expect refusal.kind is :invalid
-    return false
-  }
-
-  true
-}
-
-fn Season.expect_like(self, model: Model) {
-  for i, id in @ids {
-    studentship = shown(@admin, id)
-    expect studentship.stage.has_standing_offer() == (model.stages[i] is :offered | :accepted)
-    for who in 0..2 {
-      expect pledged(@professors[who].0, id) == model.pledges[i][who]
-    }
-
-    for year, cover in studentship.covers {
-      raised = model.pledges[i][0][year] + model.pledges[i][1][year]
-      expect cover.gap() == max(0, model.costs[i][year] - raised)
-    }
-  }
-}
-
-test "the server allows just what the brief does" (steps: List<Step>) with scenarios {
+test "the server allows just what the brief does" (steps: List<Step>) {
   set_time_limit(5m)
   play(() => {
-    admin = signed_in("admin")
-    season = Season {
-      admin,
-      professors: [professor("ann", [3, 3]), professor("bo", [3, 3])],
-      ids: [enter(admin, "A", [1, 1]), enter(admin, "A", [1, 2])],
-    }
-
-    for i in 0..2 { pledge(season.professors[i].0, season.ids[i], [1, 1]) }
-
-    var model = Model {}
-    for step in steps {
-      expected = model.after(step)
-      expect season.accepts(step, model) == (expected is not none)
-      model = expected else model
-      season.expect_like(model)
-    }
+    var season = Season()
+    for step in steps { _ = season.play(step) }
   })
+}
+
+// A generated season may get few of its steps accepted, so these make sure of each kind.
+test "a season in which applicants are deferred, closed and deleted" {
+  (deferred, longer) = (Course { start: 1, costs: [2, 2] }, Course { start: 0, costs: [1, 1, 1] })
+  expect_season([
+    (:set_course(1, deferred), "invalid"),
+    (:pledge(1, 1, [0, 1, 2]), "saved"),
+    (:set_course(1, deferred), "saved"),
+    (:record(1, :offer), "saved"),
+    (:set_course(1, longer), "invalid"),
+    (:record(1, :close), "invalid"),
+    (:fund(1, [0, 2, 2, 0]), "invalid"),
+    (:delete(2), "invalid"),
+    (:record(2, :close), "saved"),
+    (:fund(1, [0, 2, 2, 0]), "saved"),
+    (:delete(2), "saved"),
+    (:record(2, :reopen), "not_found"),
+    (:pledge(0, 2, [1, 1, 0]), "not_found"),
+    (:set_course(0, longer), "saved"),
+    (:record(0, :offer), "invalid"),
+  ])
+}
+
+fn expect_season(script: [(Step, Str)]) {
+  play(() => {
+    var season = Season()
+    for (step, outcome) in script { expect (step, season.play(step)) == (step, Text(outcome)) }
+  })
+}
+
+// ## Playing a season
+
+const year_zero = 2027
+const professor_names: List<Text> = ["ann", "bo"]
+
+// `model` is what the server should be holding now.
+data Season {
+  admin: TestClient,
+  professors: List<(TestClient, Text)>,
+  ids: List<Text>,
+  model: Model,
+}
+
+fn Season.new() -> Season {
+  (admin, start) = (signed_in("admin"), Model())
+  professors = professor_names.map(name => professor(name, [4, 4, 4, 4]))
+  ids = start.candidates.map(it => admin.send(Server.applicants.add(details_of(it.course))))
+  for to, candidate in start.candidates {
+    for who, amounts in candidate.pledges {
+      pledge(professors[who].0, ids[to], amounts.map(it => Dollars(it)))
+    }
+  }
+
+  Season { admin, professors, ids, model: start }
+}
+
+// Takes a step in both, and returns "saved" or the kind of refusal. A broken rule is refused too,
+// but as the server's own fault, which the model never expects.
+fn Season.play(edit self, step: Step) -> Text {
+  var outcome: Text = "saved", expected: Text = "saved"
+  @send(step) catch calls.CallError(refusal) { outcome = refusal.kind.name }
+  @model = @model.after(step) catch refusal {
+    expected = refusal.name
+    copy @model
+  }
+
+  expect outcome == expected
+  @expect_like_model()
+  outcome
+}
+
+// Each call is made up from the model, so it's the mutation that refuses, and not a query before
+// it.
+fn Season.send(edit self, step: Step) {
+  match step {
+    :pledge(who, to, amounts) => {
+      Candidate { course, pledges: held, .. } = @model.candidates[to]
+      was = course.years().map(year => YearEntry(year_zero + year, held[who][year]))
+      now = course.years().map(year => YearEntry(year_zero + year, amounts[year - course.start]))
+      _ = @professors[who].0.send(Server.pledges.set(@ids[to], Edit.of(was, now)))
+    }
+    :fund(who, amounts) => set_funds(@admin, @professors[who].1, amounts.map(it => Dollars(it)))
+    :set_course(of, course) => {
+      change = Edit.of(details_of(@model.candidates[of].course), details_of(course))
+      _ = @admin.send(Server.applicants.update(@ids[of], change))
+    }
+    :record(of, news) => @admin.send(Server.offers.decide(Seen.of(@expected(of)), decision(news)))
+    :delete(of) => @admin.send(Server.applicants.delete(Seen.of(@expected(of))))
+  }
+}
+
+fn Season.expect_like_model(self) {
+  for of, candidate in @model.candidates {
+    if candidate.standing is :deleted {
+      expect shown(@admin, @ids[of]) fails e and e.kind is :not_found
+      continue
+    }
+
+    expect shown(@admin, @ids[of]) == @expected(of)
+    for who, amounts in candidate.pledges {
+      expect pledged(@professors[who].0, @ids[of])
+        == candidate.course.years().map(year => amounts[year])
+    }
+  }
+
+  budgets = @admin.send(Server.funds.list()).professors
+  for who, modeled in @model.professors {
+    theirs = budgets.filter(it => it.professor_id == @professors[who].1)
+    years = theirs.flat_map(it => it.years.filter(one => 0 <= one.year - year_zero < 4))
+    expect years.map(it => (it.funds, it.spent))
+      == List.filled_by(4, year => (modeled.funds[year], @model.spent(who, year)))
+  }
+}
+
+// ## The model's values, as the server writes them
+
+fn Season.expected(self, of: Int) -> Studentship {
+  candidate = @model.candidates[of]
+  years = candidate.course.years()
+  covers = years.map(year => Cover {
+    year: year_zero + year,
+    cost: candidate.course.cost(year),
+    pledged: candidate.raised(year),
+  })
+
+  backers = [0, 1].filter(who => candidate.pledges[who].sum() > 0).map(who => Backer {
+    professor_id: @professors[who].1,
+    name: professor_names[who],
+    amounts: years.map(year => Size(candidate.pledges[who][year])),
+  })
+
+  (stage, status) = stage_and_status(candidate)
+  Studentship { id: @ids[of], name: "A", stage, status, covers, backers }
+}
+
+fn stage_and_status(candidate: Candidate) -> (Stage, Status) {
+  match candidate.standing {
+    :open if candidate.whole_gap() == 0 => (:open, :ready)
+    :open if candidate.pledges == [[0; 4]; 2] => (:open, :unfunded)
+    :open => (:open, :half_funded)
+    :offered => (:offered(day("2027-04-15")), :offered)
+    :accepted => (:accepted, :accepted)
+    :declined => (:declined, :declined)
+    :closed | :deleted => (:closed, :closed)
+  }
+}
+
+fn details_of(course: Course) -> Details {
+  details_for("A", course.costs.map(it => Cost(it)), first_year: year_zero + course.start)
+}
+
+table decision(news: News) -> Decision {
+  :offer     => offer()
+  :accept    => :accept
+  :decline   => :decline
+  :take_back => :take_back
+  :close     => :close
+  :reopen    => :reopen
 }

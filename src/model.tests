@@ -1,0 +1,121 @@
+// A plain model of SPEC.md and NOTES.md, for routes.tests to compare the server with. It calls none
+// of the server's code, so that the two can't share a mistake.
+
+// There are two professors, three applicants and four years, which are counted from 0. Amounts are
+// tiny, so that limits are hit.
+pub type Who = Int where 0 <= it <= 1
+pub type Whom = Int where 0 <= it <= 2
+pub type Tiny = Int where 0 <= it <= 3
+pub type Plenty = Int where 0 <= it <= 6
+pub type Price = Int where 1 <= it <= 3
+pub type Start = Int where 0 <= it <= 1
+
+pub data Course { start: Start, costs: List<Price> } where 2 <= costs.size <= 3
+
+pub fn Course.years(self) -> List<Int> { List.filled_by(@costs.size, i => @start + i) }
+
+// A year that isn't one of theirs costs nothing.
+pub fn Course.cost(self, year: Int) -> Int { @costs.get(year - @start).map(it => Int(it)) else 0 }
+
+pub type News = offer | accept | decline | take_back | close | reopen
+
+// A pledge's amounts begin with its applicant's first year, and any beyond their last are ignored.
+pub type Step =
+  | pledge(who: Who, to: Whom, amounts: [Tiny; 3])
+  | fund(who: Who, amounts: [Plenty; 4])
+  | set_course(of: Whom, course: Course)
+  | record(of: Whom, news: News)
+  | delete(Whom)
+
+pub type Refusal = invalid | not_found
+pub type Standing = open | offered | accepted | declined | closed | deleted
+
+pub data Professor { funds: [Int; 4] = [4, 4, 4, 4] }
+
+// `pledges` goes by professor and year.
+pub data Candidate { course: Course, pledges: [[Int; 4]; 2], standing: Standing = :open }
+
+pub fn Candidate.raised(self, year: Int) -> Int { @pledges[0][year] + @pledges[1][year] }
+pub fn Candidate.gap(self, year: Int) -> Int { max(0, @course.cost(year) - @raised(year)) }
+pub fn Candidate.whole_gap(self) -> Int { @course.years().sum(year => @gap(year)) }
+
+pub data Model { professors: List<Professor>, candidates: List<Candidate> }
+
+// The first applicant is ready for an offer. The others are half-funded, and start a year apart.
+pub fn Model.new() -> Model {
+  Model {
+    professors: [Professor {}, Professor {}],
+    candidates: [
+      Candidate { course: Course { start: 0, costs: [1, 1] }, pledges: [[1, 1, 0, 0], [0; 4]] },
+      Candidate {
+        course: Course { start: 0, costs: [1, 2, 2] },
+        pledges: [[0, 1, 0, 0], [1, 0, 1, 0]],
+      },
+      Candidate { course: Course { start: 1, costs: [2, 2] }, pledges: [[0; 4], [0, 1, 1, 0]] },
+    ],
+  }
+}
+
+// Returns the model after the step, or fails if the brief forbids it.
+pub fn Model.after(self, step: Step) -> Model {
+  var next = copy self
+  match step {
+    :pledge(who, to, amounts) => next.candidates[to].pledge(who, amounts)
+    :fund(who, amounts) => for year in 0..4 { next.professors[who].funds[year] = amounts[year] }
+    :set_course(of, course) => next.candidates[of].set_course(course)
+    :record(of, news) => next.candidates[of].record(news)
+    :delete(of) => next.candidates[of].delete()
+  }
+
+  if not next.is_lawful() { fail Refusal.invalid }
+  next
+}
+
+fn Model.is_lawful(self) -> Bool {
+  for year in 0..4 {
+    for who, professor in @professors {
+      if @spent(who, year) > professor.funds[year] { return false }
+    }
+
+    for it in @candidates {
+      if it.gap(year) > 0 and it.standing is :offered | :accepted { return false }
+      if it.raised(year) > 0 and it.course.cost(year) == 0 { return false }
+    }
+  }
+
+  true
+}
+
+pub fn Model.spent(self, who: Int, year: Int) -> Int { @candidates.sum(it => it.pledges[who][year]) }
+
+fn Candidate.refusal(self) -> Refusal { if @standing is :deleted { :not_found } else { :invalid } }
+
+fn Candidate.pledge(edit self, who: Who, amounts: [Tiny; 3]) {
+  if @standing is not :open { fail @refusal() }
+  for i, year in @course.years() { @pledges[who][year] = amounts[i] }
+}
+
+fn Candidate.set_course(edit self, course: Course) {
+  is_locked = @standing is :offered | :accepted and course != @course
+  if is_locked or @standing is :deleted { fail @refusal() }
+  @course = course
+}
+
+fn Candidate.record(edit self, news: News) {
+  @standing = match news {
+    :offer if @standing is :open => :offered
+    :accept if @standing is :offered => :accepted
+    :decline if @standing is :offered | :accepted => :declined
+    :take_back if @standing is :offered | :accepted => :open
+    :close if @standing is :open => :closed
+    :reopen if @standing is :declined | :closed => :open
+    else => fail @refusal()
+  }
+
+  if news is :decline | :close { @pledges = [[0; 4]; 2] }
+}
+
+fn Candidate.delete(edit self) {
+  if @standing is not :declined | :closed { fail @refusal() }
+  @standing = :deleted
+}
