@@ -26,11 +26,15 @@ pub type Step =
   | set_course(of: Whom, course: Course)
   | record(of: Whom, news: News)
   | delete(Whom)
+  | set_left(who: Who, has_left: Bool)
+  | set_promoted(who: Who, is_promoted: Bool)
+  | release(who: Who, from: Whom)
 
-pub type Refusal = invalid | not_found
+pub type Refusal = invalid | not_found | forbidden | signed_out
 pub type Standing = open | offered | accepted | declined | closed | deleted
 
-pub data Professor { funds: [Int; 4] = [4, 4, 4, 4] }
+// One who is promoted has become an administrator.
+pub data Professor { funds: [Int; 4] = [4, 4, 4, 4], has_left: Bool = false, is_promoted: Bool = false }
 
 // `pledges` goes by professor and year.
 pub data Candidate { course: Course, pledges: [[Int; 4]; 2], standing: Standing = :open }
@@ -60,11 +64,27 @@ pub fn Model.new() -> Model {
 pub fn Model.after(self, step: Step) -> Model {
   var next = copy self
   match step {
-    :pledge(who, to, amounts) => next.candidates[to].pledge(who, amounts)
-    :fund(who, amounts) => for year in 0..4 { next.professors[who].funds[year] = amounts[year] }
+    :pledge(who, to, amounts) => {
+      if @professors[who].has_left { fail Refusal.signed_out }
+      if @professors[who].is_promoted { fail Refusal.forbidden }
+      next.candidates[to].pledge(who, amounts)
+    }
+    :fund(who, amounts) => {
+      if @professors[who].is_promoted { fail Refusal.invalid }
+      for year in 0..4 { next.professors[who].funds[year] = amounts[year] }
+    }
     :set_course(of, course) => next.candidates[of].set_course(course)
     :record(of, news) => next.candidates[of].record(news)
     :delete(of) => next.candidates[of].delete()
+    :set_left(who, has_left) => next.professors[who].has_left = has_left
+    :set_promoted(who, is_promoted) => {
+      next.professors[who].is_promoted = is_promoted
+      if is_promoted { next.professors[who].funds = [0; 4] }
+    }
+    :release(who, from) => {
+      if not @professors[who].has_left { fail Refusal.forbidden }
+      next.candidates[from].release(who)
+    }
   }
 
   if not next.is_lawful() { fail Refusal.invalid }
@@ -93,6 +113,12 @@ fn Candidate.refusal(self) -> Refusal { if @standing is :deleted { :not_found } 
 fn Candidate.pledge(edit self, who: Who, amounts: [Tiny; 3]) {
   if @standing is not :open { fail @refusal() }
   for i, year in @course.years() { @pledges[who][year] = amounts[i] }
+}
+
+fn Candidate.release(edit self, who: Who) {
+  if @standing is not :open { fail @refusal() }
+  if @pledges[who].sum() == 0 { fail Refusal.not_found }
+  @pledges[who] = [0; 4]
 }
 
 fn Candidate.set_course(edit self, course: Course) {

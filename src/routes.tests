@@ -10,11 +10,11 @@ import ../share/year_entry { YearEntry }
 import ./account { signed_in }
 import ./applicant { Cost }
 import ./applicants { Details, details_for }
-import ./funds { set_funds }
 import ./main { play }
 import ./model { Candidate, Course, Model, News, Step }
 import ./offers { day, offer, shown }
 import ./pledges { pledge, pledged, professor }
+import ./roles { Role }
 import ./studentship { Backer, Studentship }
 
 with scenarios
@@ -46,6 +46,29 @@ test "a season in which applicants are deferred, closed and deleted" {
     (:pledge(0, 2, [1, 1, 0]), "not_found"),
     (:set_course(0, longer), "saved"),
     (:record(0, :offer), "invalid"),
+  ])
+}
+
+test "a season in which one professor leaves and returns, and another is promoted" {
+  expect_season([
+    (:release(0, 1), "forbidden"),
+    (:record(0, :offer), "saved"),
+    (:set_left(0, true), "saved"),
+    (:pledge(0, 1, [0, 0, 0]), "signed_out"),
+    (:release(0, 0), "invalid"),
+    (:release(1, 1), "forbidden"),
+    (:release(0, 1), "saved"),
+    (:release(0, 1), "not_found"),
+    (:record(0, :take_back), "saved"),
+    (:set_left(0, false), "saved"),
+    (:release(0, 0), "forbidden"),
+    (:set_promoted(0, true), "invalid"),
+    (:pledge(0, 0, [0, 0, 0]), "saved"),
+    (:set_promoted(0, true), "saved"),
+    (:fund(0, [1, 1, 1, 1]), "invalid"),
+    (:pledge(0, 0, [1, 0, 0]), "forbidden"),
+    (:set_promoted(0, false), "saved"),
+    (:pledge(0, 0, [1, 0, 0]), "invalid"),
   ])
 }
 
@@ -107,13 +130,27 @@ fn Season.send(edit self, step: Step) {
       now = course.years().map(year => YearEntry(year_zero + year, amounts[year - course.start]))
       _ = @professors[who].0.send(Server.pledges.set(@ids[to], Edit.of(was, now)))
     }
-    :fund(who, amounts) => set_funds(@admin, @professors[who].1, amounts.map(it => Dollars(it)))
+    :fund(who, amounts) => {
+      was = funds_form(@model.professors[who].funds)
+      now = funds_form(amounts.map(it => Int(it)))
+      _ = @admin.send(Server.funds.set(@professors[who].1, Edit.of(was, now)))
+    }
     :set_course(of, course) => {
       change = Edit.of(details_of(@model.candidates[of].course), details_of(course))
       _ = @admin.send(Server.applicants.update(@ids[of], change))
     }
     :record(of, news) => @admin.send(Server.offers.decide(Seen.of(@expected(of)), decision(news)))
     :delete(of) => @admin.send(Server.applicants.delete(Seen.of(@expected(of))))
+    :set_left(who, has_left) => {
+      @admin.send(Server.people.set_disabled(@professors[who].1, has_left))
+      if not has_left { @professors[who].0 = signed_in(professor_names[who]) }
+    }
+    :set_promoted(who, is_promoted) => {
+      role: Role = if is_promoted { :administrator } else { :professor }
+      @admin.send(Server.people.set_role(@professors[who].1, role))
+    }
+    :release(who, from) =>
+      @admin.send(Server.offers.release_pledge(Seen.of(@expected(from)), @professors[who].1))
   }
 }
 
@@ -126,6 +163,7 @@ fn Season.expect_like_model(self) {
 
     expect shown(@admin, @ids[of]) == @expected(of)
     for who, amounts in candidate.pledges {
+      if @model.professors[who].has_left { continue }
       expect pledged(@professors[who].0, @ids[of])
         == candidate.course.years().map(year => amounts[year])
     }
@@ -134,6 +172,8 @@ fn Season.expect_like_model(self) {
   budgets = @admin.send(Server.funds.list()).professors
   for who, modeled in @model.professors {
     theirs = budgets.filter(it => it.professor_id == @professors[who].1)
+    expect theirs.is_empty() == modeled.is_promoted
+    if modeled.is_promoted { continue }
     years = theirs.flat_map(it => it.years.filter(one => 0 <= one.year - year_zero < 4))
     expect years.map(it => (it.funds, it.spent))
       == List.filled_by(4, year => (modeled.funds[year], @model.spent(who, year)))
@@ -155,6 +195,7 @@ fn Season.expected(self, of: Int) -> Studentship {
     professor_id: @professors[who].1,
     name: professor_names[who],
     amounts: years.map(year => Size(candidate.pledges[who][year])),
+    has_left: @model.professors[who].has_left,
   })
 
   (stage, status) = stage_and_status(candidate)
@@ -171,6 +212,11 @@ fn stage_and_status(candidate: Candidate) -> (Stage, Status) {
     :declined => (:declined, :declined)
     :closed | :deleted => (:closed, :closed)
   }
+}
+
+// The form has seven years, and begins with the one before the model's first.
+fn funds_form(amounts: [Int]) -> List<YearEntry> {
+  List.filled_by(7, i => YearEntry(year_zero + i - 1, amounts.get(i - 1) else 0))
 }
 
 fn details_of(course: Course) -> Details {
