@@ -31,7 +31,7 @@ The brief is silent on these. Each has the answer that the app gives today.
 - An applicant is *half-funded* if they have some pledge, some gap and no offer, whatever the fraction.
 - A year may be pledged more than it costs. The surplus is shown, still counts against the professor's funds, and is locked with the rest by an offer.
 - A suggestion draws only on half-funded applicants, and only appears if their pledges would close every gap. It leaves out unpledged funds, which are private, and the pledges of professors who have left. Each professor is told separately whom their own free funds would complete.
-- A suggestion prefers one pledge that's enough by itself, then professors who already back the applicant, and then the money of whoever is furthest from an offer.
+- A suggestion prefers one pledge that's enough by itself, then professors who already back the applicant, and then the money of whoever is furthest from an offer. A tie goes to the applicant who was entered first, and then by the professor's name.
 - Suggestions for applicants with no pledges are left out of the list until they're asked for. They always show on that applicant's own screen.
 - A decline, even after an acceptance, or closing an application, releases its pledges. Reopening it doesn't bring them back. Taking an offer back keeps them.
 - A reply date can't be set in the past. It has passed once that day has ended everywhere on Earth, which is at noon UTC on the next.

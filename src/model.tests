@@ -19,6 +19,9 @@ pub fn Course.cost(self, year: Int) -> Int { @costs.get(year - @start).map(it =>
 
 pub type News = offer | accept | decline | take_back | close | reopen
 
+// A move of one professor's money, with an amount for each year.
+pub data Shift { who: Who, from: Whom, to: Whom, amounts: [Tiny; 4] }
+
 // A pledge's amounts begin with its applicant's first year, and any beyond their last are ignored.
 pub type Step =
   | pledge(who: Who, to: Whom, amounts: [Tiny; 3])
@@ -29,8 +32,9 @@ pub type Step =
   | set_left(who: Who, has_left: Bool)
   | set_promoted(who: Who, is_promoted: Bool)
   | release(who: Who, from: Whom)
+  | move(Shift)
 
-pub type Refusal = invalid | not_found | forbidden | signed_out
+pub type Refusal = invalid | not_found | forbidden | signed_out | changed_elsewhere
 pub type Standing = open | offered | accepted | declined | closed | deleted
 
 // One who is promoted has become an administrator.
@@ -85,6 +89,7 @@ pub fn Model.after(self, step: Step) -> Model {
       if not @professors[who].has_left { fail Refusal.forbidden }
       next.candidates[from].release(who)
     }
+    :move(shift) => next.move(shift)
   }
 
   if not next.is_lawful() { fail Refusal.invalid }
@@ -107,6 +112,53 @@ fn Model.is_lawful(self) -> Bool {
 }
 
 pub fn Model.spent(self, who: Int, year: Int) -> Int { @candidates.sum(it => it.pledges[who][year]) }
+
+fn Model.move(edit self, shift: Shift) {
+  Shift { who, from, to, amounts } = shift
+  if @professors[who].has_left { fail Refusal.signed_out }
+  suggested = @advice(to).filter(it => it.who == who and it.from == from)
+  if suggested.is_empty() { fail Refusal.invalid }
+  if not suggested.has(shift) { fail Refusal.changed_elsewhere }
+  for year, amount in amounts {
+    @candidates[from].pledges[who][year] -= amount
+    @candidates[to].pledges[who][year] += amount
+  }
+}
+
+// The moves that would complete an applicant, if there are any.
+pub fn Model.advice(self, to: Whom) -> List<Shift> {
+  var target = copy @candidates[to], shifts = List<Shift>()
+  if target.standing is not :open { return [] }
+  for (from, who) in @movable(to) {
+    var amounts: [Tiny; 4] = [0; 4]
+    for year in 0..4 {
+      amounts[year] = min(target.gap(year), @candidates[from].pledges[who][year])
+      target.pledges[who][year] += amounts[year]
+    }
+
+    if amounts != [0; 4] { shifts.push(Shift { who, from, to, amounts }) }
+  }
+
+  if target.whole_gap() == 0 { shifts } else { [] }
+}
+
+// The pledges that may be drawn on, with those that NOTES.md prefers first.
+fn Model.movable(self, to: Whom) -> List<(Whom, Who)> {
+  var found = List<(Whom, Who)>()
+  for from, holder in @candidates {
+    if from == to or holder.standing is not :open or holder.whole_gap() == 0 { continue }
+    for who, professor in @professors {
+      if not professor.has_left { found.push((from, who)) }
+    }
+  }
+
+  target = @candidates[to]
+  found.sorted_by(((from, who)) => {
+    holder = @candidates[from]
+    is_enough = target.course.years().all(year => holder.pledges[who][year] >= target.gap(year))
+    (not is_enough, target.pledges[who].sum() == 0, -holder.whole_gap())
+  })
+}
 
 fn Candidate.refusal(self) -> Refusal { if @standing is :deleted { :not_found } else { :invalid } }
 

@@ -1,30 +1,50 @@
 // Plays admissions seasons against the server and against the model in model.tests. The two have to
-// agree on which steps are refused and how, and on every applicant and all funds after each step.
+// agree on which steps are refused and how, and after each step on every applicant, every
+// suggestion and all funds.
 import calls { Edit, Seen }
 import server/scenarios { TestClient }
 import ../share/cover { Cover }
 import ../share/money { Dollars }
 import ../share/stage { Decision, Stage }
 import ../share/status { Status }
-import ../share/year_entry { YearEntry }
+import ../share/year_entry { Part, YearEntry }
 import ./account { signed_in }
 import ./applicant { Cost }
 import ./applicants { Details, details_for }
 import ./main { play }
-import ./model { Candidate, Course, Model, News, Step }
+import ./model { Candidate, Course, Model, News, Shift, Step, Who, Whom }
 import ./offers { day, offer, shown }
 import ./pledges { pledge, pledged, professor }
 import ./roles { Role }
 import ./studentship { Backer, Studentship }
+import ./tied_up { Move }
 
 with scenarios
 
-test "the server allows just what the brief does" (steps: List<Step>) {
+// A made-up move is seldom one that's suggested, and a made-up release seldom follows its
+// professor's leaving, so two kinds of turn aim at those.
+type Turn = take_steps([Step; 3]) | follow_advice(choice: u8) | retire(who: Who, from: Whom)
+type Turns = List<Turn> where it.size <= 24
+
+test "the server allows just what the brief does" (turns: Turns) {
   set_time_limit(5m)
   play(() => {
     var season = Season()
-    for step in steps { _ = season.play(step) }
+    for turn in turns {
+      for step in steps_of(turn, season.model) { _ = season.play(step) }
+    }
   })
+}
+
+fn steps_of(turn: Turn, now: Model) -> List<Step> {
+  match turn {
+    :take_steps(steps) => steps.map(step => copy step)
+    :follow_advice(choice) => {
+      shifts = [0, 1, 2].flat_map(to => now.advice(to))
+      if shifts.is_empty() { [] } else { [:move(shifts[Int(choice) % shifts.size])] }
+    }
+    :retire(who, from) => [:set_left(who, true), :release(who, from), :set_left(who, false)]
+  }
 }
 
 // A generated season may get few of its steps accepted, so these make sure of each kind.
@@ -72,6 +92,23 @@ test "a season in which one professor leaves and returns, and another is promote
   ])
 }
 
+test "a season in which money is moved between applicants who start in different years" {
+  to_third = Shift { who: 1, from: 1, to: 2, amounts: [0, 0, 1, 0] }
+  expect_season([
+    (:move(Shift { who: 0, from: 0, to: 2, amounts: [0, 1, 0, 0] }), "invalid"),
+    (:move(Shift { ..to_third, amounts: [1, 0, 0, 0] }), "changed_elsewhere"),
+    (:set_left(0, true), "saved"),
+    (:move(to_third), "invalid"),
+    (:set_left(0, false), "saved"),
+    (:fund(1, [1, 1, 2, 0]), "saved"),
+    (:move(to_third), "saved"),
+    (:move(to_third), "invalid"),
+    (:record(2, :offer), "invalid"),
+    (:move(Shift { who: 0, from: 1, to: 2, amounts: [0, 1, 0, 0] }), "saved"),
+    (:record(2, :offer), "saved"),
+  ])
+}
+
 fn expect_season(script: [(Step, Str)]) {
   play(() => {
     var season = Season()
@@ -109,7 +146,14 @@ fn Season.new() -> Season {
 // but as the server's own fault, which the model never expects.
 fn Season.play(edit self, step: Step) -> Text {
   var outcome: Text = "saved", expected: Text = "saved"
-  @send(step) catch calls.CallError(refusal) { outcome = refusal.kind.name }
+  @send(step) catch calls.CallError(refusal) {
+    outcome = if refusal.code == "changed_elsewhere" {
+      "changed_elsewhere"
+    } else {
+      refusal.kind.name
+    }
+  }
+
   @model = @model.after(step) catch refusal {
     expected = refusal.name
     copy @model
@@ -151,6 +195,8 @@ fn Season.send(edit self, step: Step) {
     }
     :release(who, from) =>
       @admin.send(Server.offers.release_pledge(Seen.of(@expected(from)), @professors[who].1))
+    :move(shift) =>
+      @professors[shift.who].0.send(Server.suggestions.make_move(Seen.of(@move(shift))))
   }
 }
 
@@ -162,6 +208,8 @@ fn Season.expect_like_model(self) {
     }
 
     expect shown(@admin, @ids[of]) == @expected(of)
+    suggested = @admin.send(Server.suggestions.one(@ids[of]))?.steps else []
+    expect suggested.map(it => copy it.move) == @model.advice(of).map(shift => @move(shift))
     for who, amounts in candidate.pledges {
       if @model.professors[who].has_left { continue }
       expect pledged(@professors[who].0, @ids[of])
@@ -200,6 +248,18 @@ fn Season.expected(self, of: Int) -> Studentship {
 
   (stage, status) = stage_and_status(candidate)
   Studentship { id: @ids[of], name: "A", stage, status, covers, backers }
+}
+
+fn Season.move(self, shift: Shift) -> Move {
+  parts = List.filled_by(4, year => Part { year: year_zero + year, amount: shift.amounts[year] })
+  Move {
+    professor_id: @professors[shift.who].1,
+    professor: professor_names[shift.who],
+    from_id: @ids[shift.from],
+    from: "A",
+    to_id: @ids[shift.to],
+    parts: parts.filter(part => part.amount > 0),
+  }
 }
 
 fn stage_and_status(candidate: Candidate) -> (Stage, Status) {
