@@ -62,7 +62,14 @@ pub fn State.set_pledge(
 
 // Gives every pledge to an applicant back to its professor.
 pub fn State.release_pledges(edit self, applicant_id: Str) {
-  for (_, professor_id, year) in @pledges.keys_in(:under(applicant_id)) {
+  claim @pledges.count_in(:under(applicant_id)) == 0
+
+  keys = @pledges.keys_in(:under(applicant_id))
+  for done, (_, professor_id, year) in keys {
+    invariant every key: PledgeKey {
+      if key.0 == applicant_id and @pledges.row(key) is not none { keys[done..].has(key) }
+    }
+
     @set_pledge(applicant_id, professor_id, year, 0)
   }
 }

@@ -38,7 +38,11 @@ pub type Refusal = invalid | not_found | forbidden | signed_out | changed_elsewh
 pub type Standing = open | offered | accepted | declined | closed | deleted
 
 // One who is promoted has become an administrator.
-pub data Professor { funds: [Int; 4] = [4, 4, 4, 4], has_left: Bool = false, is_promoted: Bool = false }
+pub data Professor {
+  funds: [Int; 4] = [4, 4, 4, 4],
+  has_left: Bool = false,
+  is_promoted: Bool = false,
+}
 
 // `pledges` goes by professor and year.
 pub data Candidate { course: Course, pledges: [[Int; 4]; 2], standing: Standing = :open }
@@ -111,7 +115,9 @@ fn Model.is_lawful(self) -> Bool {
   true
 }
 
-pub fn Model.spent(self, who: Int, year: Int) -> Int { @candidates.sum(it => it.pledges[who][year]) }
+pub fn Model.spent(self, who: Int, year: Int) -> Int {
+  @candidates.sum(it => it.pledges[who][year])
+}
 
 fn Model.move(edit self, shift: Shift) {
   Shift { who, from, to, amounts } = shift
@@ -160,7 +166,9 @@ fn Model.movable(self, to: Whom) -> List<(Whom, Who)> {
   })
 }
 
-fn Candidate.refusal(self) -> Refusal { if @standing is :deleted { :not_found } else { :invalid } }
+fn Candidate.refusal(self) -> Refusal {
+  if @standing is :deleted { :not_found } else { :invalid }
+}
 
 fn Candidate.pledge(edit self, who: Who, amounts: [Tiny; 3]) {
   if @standing is not :open { fail @refusal() }

@@ -66,12 +66,14 @@ fn has_every_year(db: State, id: Str, terms: Terms) -> Bool {
   true
 }
 
+// This could be broken by a pledge to someone who is out, or by going out while holding one.
 fn frees_money_of_those_out(before: State, after: State) -> Bool {
   after.pledges.all_changes(before.pledges, ((id, _, _), _, pledge) => {
     pledge is none or not stage_of(after, id).is_out()
   })
-    and after.applicants.all_changes(before.applicants, (id, _, _) => {
-      not stage_of(after, id).is_out() or after.pledges.count_under(id) == 0
+    and after.applicants.all_changes(before.applicants, (id, old_row, _) => {
+      was_out = old_row?.stage.is_out() == true
+      was_out or not stage_of(after, id).is_out() or after.pledges.count_under(id) == 0
     })
 }
 

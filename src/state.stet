@@ -130,9 +130,10 @@ pub State is saved_state.Stored {
       checks.keeps_rule("every year of an offer is covered", offers_are_covered(before, after))
     proved require kept_cover
 
-    checks.guard_rule(
+    kept_releases = checks.keeps_rule(
       "someone who is out of the running holds no money",
       frees_money_of_those_out(before, after),
     )
+    proved require kept_releases
   }
 }

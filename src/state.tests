@@ -122,6 +122,9 @@ test "a reply follows an offer" {
 
 test "someone who is out of the running holds no money" {
   expect verdict("admin", db => move_to(edit db, :closed)).contains("holds no money")
+  expect verdict("admin", before: backed(100, stage: offered()), db => move_to(edit db, :declined))
+    .contains("holds no money")
+
   var closed = department()
   move_to(edit closed, :closed)
   closed.release_pledges("ines")
