@@ -20,7 +20,7 @@ These are proved for every change that the server can make, and are checked agai
 - While an offer stands, its years, costs and pledges don't change.
 - A professor's pledges for a year never exceed their funds for it, whether a pledge rises or the funds are cut.
 - A professor changes only their own pledges. An administrator can only release one, and only if its applicant is out of the running or its professor has left.
-- Only an administrator changes applicants, offers or funds, and a reply is only recorded for an offer that stands.
+- Only an administrator changes applicants, offers, funds or the list of people, and a reply is only recorded for an offer that stands.
 - Money is only pledged for one of its applicant's years, and an applicant who is out of the running holds none.
 - An applicant's history is only added to, in the author's own name, until that applicant is deleted.
 
@@ -30,8 +30,6 @@ Two more things are proved of single functions:
 - The one function that can read out a professor's funds refuses everyone but them and the administrators. That no reply gives the funds away by some other path is only tested.
 
 ## What's only checked or tested
-Each change is checked for one more rule: that only an administrator changes who is in the department.
-
 The rest is tested. That includes that the server accepts what it should, which is compared with a plain model on generated seasons. It also includes who can call what, the figures and bars on the screens, races, stale screens, lost replies, restarts, and a season of 600 applicants on the built server.
 
 ## The code

@@ -24,6 +24,8 @@ pub fn add_first_admin() {
     database,
     Role.administrator.rank,
     (draft, admin) => {
+      // The library promises this, but the proof of `State.rules` can't see that.
+      if draft.tx.role < Role.administrator.rank { panic("this change is the new administrator's") }
       draft.state.people.insert(admin.id, state.Person {
         name: "Department office",
         role: :administrator,

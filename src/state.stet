@@ -69,10 +69,11 @@ pub State is saved_state.Stored {
 
     is_administrator = tx.role >= Role.administrator.rank
 
-    tx.guard_rule(
+    kept_people = tx.keeps_rule(
       "only an administrator changes who is in the department",
       is_administrator or people.all_changes(before.people, (_, _, _) => false),
     )
+    proved require kept_people
 
     kept_records = tx.keeps_rule(
       "only an administrator changes applicants or funds",
