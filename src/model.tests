@@ -10,12 +10,17 @@ pub type Plenty = Int where 0 <= it <= 6
 pub type Price = Int where 1 <= it <= 3
 pub type Start = Int where 0 <= it <= 1
 
-pub data Course { start: Start, costs: List<Price> } where 2 <= costs.size <= 3
+// If the third price is 0, it runs for two years.
+pub data Course { start: Start, prices: (Price, Price, Tiny) }
 
-pub fn Course.years(self) -> List<Int> { List.filled_by(@costs.size, i => @start + i) }
+pub fn Course.costs(self) -> List<Int> {
+  [Int(@prices.0), Int(@prices.1), Int(@prices.2)].filter(price => price > 0)
+}
+
+pub fn Course.years(self) -> List<Int> { List.filled_by(@costs().size, i => @start + i) }
 
 // A year that isn't one of theirs costs nothing.
-pub fn Course.cost(self, year: Int) -> Int { @costs.get(year - @start).map(it => Int(it)) else 0 }
+pub fn Course.cost(self, year: Int) -> Int { @costs().get(year - @start) else 0 }
 
 pub type News = offer | accept | decline | take_back | close | reopen
 
@@ -58,12 +63,12 @@ pub fn Model.new() -> Model {
   Model {
     professors: [Professor {}, Professor {}],
     candidates: [
-      Candidate { course: Course { start: 0, costs: [1, 1] }, pledges: [[1, 1, 0, 0], [0; 4]] },
+      Candidate { course: Course { start: 0, prices: (1, 1, 0) }, pledges: [[1, 1, 0, 0], [0; 4]] },
       Candidate {
-        course: Course { start: 0, costs: [1, 2, 2] },
+        course: Course { start: 0, prices: (1, 2, 2) },
         pledges: [[0, 1, 0, 0], [1, 0, 1, 0]],
       },
-      Candidate { course: Course { start: 1, costs: [2, 2] }, pledges: [[0; 4], [0, 1, 1, 0]] },
+      Candidate { course: Course { start: 1, prices: (2, 2, 0) }, pledges: [[0; 4], [0, 1, 1, 0]] },
     ],
   }
 }

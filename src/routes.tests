@@ -49,7 +49,8 @@ fn steps_of(turn: Turn, now: Model) -> List<Step> {
 
 // A generated season may get few of its steps accepted, so these make sure of each kind.
 test "a season in which applicants are deferred, closed and deleted" {
-  (deferred, longer) = (Course { start: 1, costs: [2, 2] }, Course { start: 0, costs: [1, 1, 1] })
+  (deferred, longer) =
+    (Course { start: 1, prices: (2, 2, 0) }, Course { start: 0, prices: (1, 1, 1) })
   expect_season([
     (:set_course(1, deferred), "invalid"),
     (:pledge(1, 1, [0, 1, 2]), "saved"),
@@ -280,7 +281,7 @@ fn funds_form(amounts: [Int]) -> List<YearEntry> {
 }
 
 fn details_of(course: Course) -> Details {
-  details_for("A", course.costs.map(it => Cost(it)), first_year: year_zero + course.start)
+  details_for("A", course.costs().map(it => Cost(it)), first_year: year_zero + course.start)
 }
 
 table decision(news: News) -> Decision {
