@@ -17,6 +17,7 @@ The brief is silent on these. Each has the answer that the app gives today.
 - A **professor** sees every applicant, pledge and comment, and their own funds. They pledge, and they comment.
 - An **administrator** sees all of that, and everyone's funds and email addresses. They comment too, but don't pledge.
 - Only an administrator enters applicants and their costs, sets funds, and records offers and replies.
+- Only an administrator changes who is in the department. Each person has the role of their account, and has left just when it's disabled.
 
 ### Money
 - No offer is made unless every one of its years is fully covered. A surplus in one year never fills another.

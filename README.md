@@ -30,6 +30,8 @@ Two more things are proved of single functions:
 - The one function that can read out a professor's funds refuses everyone but them and the administrators. That no reply gives the funds away by some other path is only tested.
 
 ## What's only checked or tested
+Each change is checked for one more rule, which isn't proved: that the list of people matches the accounts, in who is on it, their roles and who has left.
+
 The rest is tested. That includes that the server accepts what it should, which is compared with a plain model on generated seasons. It also includes who can call what, the figures and bars on the screens, races, stale screens, lost replies, restarts, and a season of 600 applicants on the built server.
 
 ## The code

@@ -1,9 +1,19 @@
-// The tests behind `State.rules` and `State.invariants`. Each reads only the rows that changed.
+// The tests behind `State.rules` and `State.invariants`. All but one read only the rows that
+// changed.
 part of state
 
 fn leaves_records_alone(before: State, after: State) -> Bool {
   after.applicants.all_changes(before.applicants, (_, _, _) => false)
     and after.funds.all_changes(before.funds, (_, _, _) => false)
+}
+
+// Nothing says which accounts a change has disabled, so this reads them all. A department is small.
+fn people_match_accounts(db: State, tx: saved_state.Tx) -> Bool {
+  accounts = tx.members.list().items
+  accounts.size == db.people.size() and accounts.all(account => {
+    person = db.people.get(account.id) else return false
+    person.role.rank == account.role and person.has_left == account.disabled
+  })
 }
 
 fn stage_of(db: State, applicant_id: Str) -> Stage {

@@ -15,7 +15,7 @@ import ./event { Entry }
 import ./roles { Role }
 
 // `role` and `has_left` follow the person's account, which a query can't read. people.stet changes
-// the two together.
+// the two together, and `State.rules` refuses a change that leaves them apart.
 pub data Person { name: Name, role: Role, has_left: Bool = false }
 
 pub type State {
@@ -74,6 +74,9 @@ pub State is saved_state.Stored {
       is_administrator or people.all_changes(before.people, (_, _, _) => false),
     )
     proved require kept_people
+
+    // This one can't be proved, since the prover doesn't know what the library does to an account.
+    tx.guard_rule("each person matches their account", people_match_accounts(after, tx))
 
     kept_records = tx.keeps_rule(
       "only an administrator changes applicants or funds",

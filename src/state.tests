@@ -1,5 +1,6 @@
 // These tests break each rule on purpose. The mutations never do, so nothing else would notice if a
 // rule were weakened or removed.
+import clock
 import time
 import ./applicant { Profile, Terms }
 
@@ -12,78 +13,134 @@ fn costing(cost: applicant.Cost, first_year: Int = 2027) -> Applicant {
 fn department() -> State {
   var db = State {}
   db.applicants.put("ines", costing(100))
-  for id in ["ann", "bo"] {
+  db.people.put(admin(), Person { name: "The office", role: :administrator })
+  for id in [ann(), bo()] {
     db.people.put(id, Person { name: "A professor", role: :professor })
     for year in 2027..=2029 { db.funds.put((id, year), Private(id, Dollars(150))) }
   }
 
-  db.set_pledge("ines", "ann", 2027, 60)
+  db.set_pledge("ines", ann(), 2027, 60)
   db
 }
 
-// Returns the name of the rule that stops `user_id` from making this edit, or else "allowed".
-fn verdict(user_id: Str, before: State = department(), make_edit: fn(edit State)) -> Text {
-  role = if user_id == "admin" { Role.administrator } else { Role.professor }
-  var after = copy before, tx = saved_state.fake_tx(user_id, Moment.epoch(), role.rank)
+// Returns the name of the rule that stops `user_id` from making this edit, or else "allowed". The
+// accounts are made to match the people afterward.
+fn verdict_from(before: State, user_id: Str, make_edit: fn(edit State)) -> Text {
+  var after = copy before
   make_edit(edit after)
+  judge(user_id, before, after, accounts_like(after))
+}
+
+fn verdict(user_id: Str, make_edit: fn(edit State)) -> Text {
+  verdict_from(department(), user_id, make_edit)
+}
+
+fn judge(user_id: Str, before: State, after: State, take accounts: members.Members) -> Text {
+  role = if user_id == admin() { Role.administrator } else { Role.professor }
+  var tx = saved_state.fake_tx(user_id, Moment.epoch(), role.rank)
+  tx.members = accounts
   saved_state.run_rules(before, after, edit tx)
   tx.broken_rule.map(broken => Text("{broken.text()}")) else "allowed"
 }
 
+// Three accounts, with the roles that `db` gives them. Their ids are the same each time.
+fn accounts_like(db: State) -> members.Members {
+  with Random = clock.FakeRandom() {
+    var tx = saved_state.fake_tx("", Moment.epoch())
+    for name in ["admin", "ann", "bo"] {
+      id = copy members.add_account(edit tx, name, members.no_password(), database).id
+      person = db.people.get(id) else continue
+      members.set_role(edit tx, id, person.role.rank, members.allowed_by_app(), database)
+      if person.has_left {
+        members.disable(edit tx, id, members.allowed_by_app(), database)
+      }
+    }
+
+    tx.members
+  }
+}
+
+fn id_of(name: Str) -> Text { accounts_like(State {}).by_name(name)?.id else never }
+fn admin() -> Text { id_of("admin") }
+fn ann() -> Text { id_of("ann") }
+fn bo() -> Text { id_of("bo") }
+
 test "only an administrator changes who is in the department" {
-  bo = Person { name: "Bo", role: :administrator }
-  expect verdict("admin", db => db.people.put("bo", bo)) == "allowed"
-  expect verdict("bo", db => db.people.put("bo", bo)).contains("who is in the department")
+  promoted = Person { name: "Bo", role: :administrator }
+  expect verdict(admin(), db => db.people.put(bo(), promoted)) == "allowed"
+  expect verdict(bo(), db => db.people.put(bo(), promoted)).contains("who is in the department")
+}
+
+test "each person matches their account" {
+  before = department()
+  var after = copy before
+  after.people.put(
+    bo(),
+    each(
+      Person { name: "Bo", role: :professor, has_left: true },
+      Person { name: "Bo", role: :administrator },
+    ),
+  )
+
+  expect judge(admin(), before, after, accounts_like(after)) == "allowed"
+  expect judge(admin(), before, after, accounts_like(before)).contains("their account")
+  expect judge(each(admin(), bo()), before, before, accounts_like(after)).contains("their account")
+}
+
+test "nobody has an account without being listed, or is listed without one" {
+  expect verdict(admin(), db => db.people.remove(bo())).contains("their account")
+  expect verdict(admin(), db => db.people.put("cy", Person { name: "Cy", role: :professor }))
+    .contains("their account")
 }
 
 test "only an administrator changes applicants or funds" {
-  more = Private("bo", Dollars(500))
-  expect verdict("admin", db => db.applicants.put("ines", costing(5))) == "allowed"
-  expect verdict("admin", db => db.funds.put(("bo", 2027), more)) == "allowed"
-  expect verdict("bo", db => db.applicants.put("ines", costing(5))).contains("applicants or funds")
-  expect verdict("bo", db => db.funds.put(("bo", 2027), more)).contains("applicants or funds")
+  more = Private(bo(), Dollars(500))
+  expect verdict(admin(), db => db.applicants.put("ines", costing(5))) == "allowed"
+  expect verdict(admin(), db => db.funds.put((bo(), 2027), more)) == "allowed"
+  expect verdict(bo(), db => db.applicants.put("ines", costing(5))).contains("applicants or funds")
+  expect verdict(bo(), db => db.funds.put((bo(), 2027), more)).contains("applicants or funds")
 }
 
 test "professors change only their own pledges" {
   amount: Dollars = each(0, 10, 90)
-  expect verdict("ann", db => db.set_pledge("ines", "ann", 2027, amount)) == "allowed"
-  expect verdict(each("bo", "admin"), db => db.set_pledge("ines", "ann", 2027, amount))
+  expect verdict(ann(), db => db.set_pledge("ines", ann(), 2027, amount)) == "allowed"
+  expect verdict(each(bo(), admin()), db => db.set_pledge("ines", ann(), 2027, amount))
     .contains("their own pledges")
 }
 
 test "an administrator can release the pledge of someone who has left, but not change it" {
   var before = department()
-  _ = before.people.update("ann", person => { person.has_left = true })
-  expect verdict("admin", before: before, db => db.release_pledges("ines")) == "allowed"
-  expect verdict("bo", before: before, db => db.release_pledges("ines")).contains("their own")
-  expect verdict("admin", before: before, db => db.set_pledge("ines", "ann", 2027, 90))
+  _ = before.people.update(ann(), person => { person.has_left = true })
+  expect verdict_from(before, admin(), db => db.release_pledges("ines")) == "allowed"
+  expect verdict_from(before, bo(), db => db.release_pledges("ines")).contains("their own")
+  expect verdict_from(before, admin(), db => db.set_pledge("ines", ann(), 2027, 90))
     .contains("their own")
 }
 
 test "each total is the sum of its pledges" {
-  expect verdict("ann", db => db.raised_totals.put(("ines", 2027), 100)).contains("each total")
-  expect verdict("ann", db => db.spent_totals.put(("ann", 2027), 0)).contains("each total")
+  expect verdict(ann(), db => db.raised_totals.put(("ines", 2027), 100)).contains("each total")
+  expect verdict(ann(), db => db.spent_totals.put((ann(), 2027), 0)).contains("each total")
 }
 
 test "nobody's pledges exceed their funds" {
-  expect verdict("ann", db => db.set_pledge("ines", "ann", 2027, 150)) == "allowed"
-  expect verdict("ann", db => db.set_pledge("ines", "ann", 2027, 151)).contains("exceed")
+  expect verdict(ann(), db => db.set_pledge("ines", ann(), 2027, 150)) == "allowed"
+  expect verdict(ann(), db => db.set_pledge("ines", ann(), 2027, 151)).contains("exceed")
 }
 
 test "funds aren't cut below what's pledged" {
-  expect verdict("admin", db => db.funds.put(("ann", 2027), Private("ann", Dollars(60))))
+  expect verdict(admin(), db => db.funds.put((ann(), 2027), Private(ann(), Dollars(60))))
     == "allowed"
-  expect verdict("admin", db => db.funds.put(("ann", 2027), Private("ann", Dollars(59))))
+  expect verdict(admin(), db => db.funds.put((ann(), 2027), Private(ann(), Dollars(59))))
     .contains("aren't cut")
-  expect verdict("admin", db => db.funds.remove(("ann", 2027))).contains("aren't cut")
+  expect verdict(admin(), db => db.funds.remove((ann(), 2027))).contains("aren't cut")
 }
 
 test "a pledge is for one of its applicant's years" {
-  expect verdict("ann", db => db.set_pledge("ines", "ann", 2029, 1)).contains("applicant's years")
-  expect verdict("ann", db => db.set_pledge("nobody", "ann", 2027, 1)).contains("applicant's years")
-  expect verdict("admin", db => db.applicants.put("ines", costing(100, first_year: 2028)))
+  expect verdict(ann(), db => db.set_pledge("ines", ann(), 2029, 1)).contains("applicant's years")
+  expect verdict(ann(), db => db.set_pledge("nobody", ann(), 2027, 1)).contains("applicant's years")
+  expect verdict(admin(), db => db.applicants.put("ines", costing(100, first_year: 2028)))
     .contains("applicant's years")
-  expect verdict("admin", db => db.applicants.remove("ines")).contains("applicant's years")
+  expect verdict(admin(), db => db.applicants.remove("ines")).contains("applicant's years")
 }
 
 fn move_to(edit db: State, stage: Stage) {
@@ -95,53 +152,51 @@ fn offered() -> Stage { :offered(time.date(Moment.epoch())) }
 // Ann has pledged all of it, which is `second_year` in 2028.
 fn backed(second_year: Dollars, stage: Stage = :open) -> State {
   var db = department()
-  db.set_pledge("ines", "ann", 2027, 150)
-  db.set_pledge("ines", "ann", 2028, second_year)
+  db.set_pledge("ines", ann(), 2027, 150)
+  db.set_pledge("ines", ann(), 2028, second_year)
   move_to(edit db, stage)
   db
 }
 
 test "every year of an offer is covered" {
-  expect verdict("admin", before: backed(100), db => move_to(edit db, offered())) == "allowed"
-  expect verdict("admin", before: backed(99), db => move_to(edit db, offered())).contains("covered")
+  expect verdict_from(backed(100), admin(), db => move_to(edit db, offered())) == "allowed"
+  expect verdict_from(backed(99), admin(), db => move_to(edit db, offered())).contains("covered")
 }
 
 test "an offer's pledges and costs don't change while it stands" {
   before = backed(100, stage: each(offered(), :accepted))
-  expect verdict("ann", before: before, db => db.set_pledge("ines", "ann", 2027, each(0, 149)))
+  expect verdict_from(before, ann(), db => db.set_pledge("ines", ann(), 2027, each(0, 149)))
     .contains("while it stands")
   cheaper = Applicant { ..costing(99), stage: offered() }
-  expect verdict("admin", before: before, db => db.applicants.put("ines", cheaper))
+  expect verdict_from(before, admin(), db => db.applicants.put("ines", cheaper))
     .contains("while it stands")
 }
 
 test "a reply follows an offer" {
-  expect verdict("admin", before: backed(100), db => move_to(edit db, each(:accepted, :declined)))
+  expect verdict_from(backed(100), admin(), db => move_to(edit db, each(:accepted, :declined)))
     .contains("follows an offer")
 }
 
 test "someone who is out of the running holds no money" {
-  expect verdict("admin", db => move_to(edit db, :closed)).contains("holds no money")
-  expect verdict("admin", before: backed(100, stage: offered()), db => move_to(edit db, :declined))
+  expect verdict(admin(), db => move_to(edit db, :closed)).contains("holds no money")
+  expect verdict_from(backed(100, stage: offered()), admin(), db => move_to(edit db, :declined))
     .contains("holds no money")
 
   var closed = department()
   move_to(edit closed, :closed)
   closed.release_pledges("ines")
-  expect verdict("admin", db => { db = copy closed }) == "allowed"
-  expect verdict("ann", before: closed, db => db.set_pledge("ines", "ann", 2027, 1))
+  expect verdict(admin(), db => { db = copy closed }) == "allowed"
+  expect verdict_from(closed, ann(), db => db.set_pledge("ines", ann(), 2027, 1))
     .contains("holds no money")
 }
 
 test "history is never rewritten, or written in another's name" {
-  entry = Entry { at: Moment.epoch(), author_id: "ann", event: :commented("Hello") }
-  expect verdict("ann", db => db.history.put(("ines", "1"), entry)) == "allowed"
-  expect verdict("bo", db => db.history.put(("ines", "1"), entry)).contains("history")
+  entry = Entry { at: Moment.epoch(), author_id: ann(), event: :commented("Hello") }
+  expect verdict(ann(), db => db.history.put(("ines", "1"), entry)) == "allowed"
+  expect verdict(bo(), db => db.history.put(("ines", "1"), entry)).contains("history")
 
   var before = department()
   before.history.put(("ines", "1"), Entry { ..entry, event: :entered })
-  expect verdict("ann", before: before, db => db.history.put(("ines", "1"), entry))
-    .contains("history")
-  expect verdict("admin", before: before, db => db.history.remove(("ines", "1")))
-    .contains("history")
+  expect verdict_from(before, ann(), db => db.history.put(("ines", "1"), entry)).contains("history")
+  expect verdict_from(before, admin(), db => db.history.remove(("ines", "1"))).contains("history")
 }
