@@ -18,11 +18,11 @@ These are proved for every change that the server can make, and are checked agai
 
 - An offer that stands has every one of its years covered by that year's pledges.
 - While an offer stands, its years, costs and pledges don't change.
-- A professor's pledges for a year never exceed their funds for it, whether a pledge rises or the funds are cut.
+- A professor's pledges for a year never exceed their funds for it, whether a pledge rises or the funds are cut. Only a professor has funds, so one who has pledges can't be promoted or removed.
 - A professor changes only their own pledges. An administrator can only release one, and only if its applicant is out of the running or its professor has left.
 - Only an administrator changes applicants, offers, funds or the list of people, and a reply is only recorded for an offer that stands.
 - Money is only pledged for one of its applicant's years, and an applicant who is out of the running holds none.
-- An applicant's history is only added to, in the author's own name, until that applicant is deleted.
+- An applicant's history is only added to, in the author's own name, until that applicant is deleted. Only one who is out of the running can be deleted.
 
 Two more things are proved of single functions:
 

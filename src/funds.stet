@@ -92,7 +92,14 @@ fn check_covers_pledges(db: State, professor_id: Str, year: Int, amount: Dollars
 
 // For someone who is no longer a professor.
 pub fn remove_all(edit db: State, professor_id: Str) {
-  for (_, year) in db.funds.keys_in(:under(professor_id)) {
+  claim if succeeds { db.funds.count_in(:under(professor_id)) == 0 }
+
+  keys = db.funds.keys_in(:under(professor_id))
+  for done, (_, year) in keys {
+    invariant every key: (Text, Int) {
+      if key.0 == professor_id and db.funds.row(key) is not none { keys[done..].has(key) }
+    }
+
     if db.spent(professor_id, year) > 0 {
       fail calls.invalid(
         "{account.name_of(db, professor_id)} has pledges, so has to stay a professor."

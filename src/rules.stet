@@ -48,6 +48,12 @@ fn replies_follow_offers(before: State, after: State) -> Bool {
   })
 }
 
+fn deletes_only_those_out(before: State, after: State) -> Bool {
+  after.applicants.all_changes(before.applicants, (_, old_row, row) => {
+    row is not none or old_row?.stage is some(:declined | :closed)
+  })
+}
+
 fn only_adds_to_history(before: State, after: State, tx: saved_state.Tx) -> Bool {
   after.history.all_changes(before.history, ((applicant_id, _), old_entry, entry) => {
     written = entry else return not after.applicants.has(applicant_id)
@@ -117,6 +123,19 @@ fn funds_still_cover_pledges(before: State, after: State) -> Bool {
     (after.spent_totals.get(key) else 0) <= amount_of(stored, key.0)
   })
 }
+
+// Pledges never exceed funds, so this also keeps anyone who has one from being promoted or removed.
+fn only_professors_have_funds(before: State, after: State) -> Bool {
+  after.funds.all_changes(
+    before.funds,
+    ((id, _), _, stored) => stored is none or is_professor(after, id),
+  )
+    and after.people.all_changes(before.people, (id, _, _) => {
+      is_professor(after, id) or not is_professor(before, id) or after.funds.count_under(id) == 0
+    })
+}
+
+fn is_professor(db: State, id: Str) -> Bool { db.people.get(id)?.role is some(:professor) }
 
 // This is for the proof of a loop that sets funds.
 pub spec fn State.covers_pledges_at(self, key: (Text, Int)) -> Bool {

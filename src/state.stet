@@ -99,6 +99,12 @@ pub State is saved_state.Stored {
     kept_replies = tx.keeps_rule("a reply follows an offer", replies_follow_offers(before, after))
     proved require kept_replies
 
+    kept_applicants = tx.keeps_rule(
+      "only someone who is out of the running is deleted",
+      deletes_only_those_out(before, after),
+    )
+    proved require kept_applicants
+
     kept_history = tx.keeps_rule(
       "history is never rewritten, or written in another's name",
       only_adds_to_history(before, after, tx),
@@ -123,6 +129,10 @@ pub State is saved_state.Stored {
       funds_still_cover_pledges(before, after),
     )
     proved require kept_funds
+
+    kept_professors =
+      checks.keeps_rule("only a professor has funds", only_professors_have_funds(before, after))
+    proved require kept_professors
 
     kept_years = checks.keeps_rule(
       "a pledge is for one of its applicant's years",

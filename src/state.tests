@@ -65,14 +65,19 @@ fn admin() -> Text { id_of("admin") }
 fn ann() -> Text { id_of("ann") }
 fn bo() -> Text { id_of("bo") }
 
+fn promote(edit db: State, id: Str) {
+  _ = db.people.update(id, person => { person.role = :administrator })
+  _ = db.funds.remove_range(:under(id))
+}
+
 test "only an administrator changes who is in the department" {
-  promoted = Person { name: "Bo", role: :administrator }
-  expect verdict(admin(), db => db.people.put(bo(), promoted)) == "allowed"
-  expect verdict(bo(), db => db.people.put(bo(), promoted)).contains("who is in the department")
+  expect verdict(admin(), db => promote(edit db, bo())) == "allowed"
+  expect verdict(bo(), db => promote(edit db, bo())).contains("who is in the department")
 }
 
 test "each person matches their account" {
-  before = department()
+  var before = department()
+  _ = before.funds.remove_range(:under(bo()))
   var after = copy before
   after.people.put(
     bo(),
@@ -135,12 +140,21 @@ test "funds aren't cut below what's pledged" {
   expect verdict(admin(), db => db.funds.remove((ann(), 2027))).contains("aren't cut")
 }
 
+test "only a professor has funds" {
+  expect verdict(admin(), db => db.funds.put((admin(), 2027), Private(admin(), Dollars(1))))
+    .contains("only a professor")
+  expect verdict(admin(), db => db.people.put(bo(), Person { name: "Bo", role: :administrator }))
+    .contains("only a professor")
+  expect verdict(admin(), db => promote(edit db, ann())).contains("aren't cut")
+}
+
 test "a pledge is for one of its applicant's years" {
   expect verdict(ann(), db => db.set_pledge("ines", ann(), 2029, 1)).contains("applicant's years")
   expect verdict(ann(), db => db.set_pledge("nobody", ann(), 2027, 1)).contains("applicant's years")
   expect verdict(admin(), db => db.applicants.put("ines", costing(100, first_year: 2028)))
     .contains("applicant's years")
-  expect verdict(admin(), db => db.applicants.remove("ines")).contains("applicant's years")
+  expect verdict_from(backed(100, stage: :closed), admin(), db => db.applicants.remove("ines"))
+    .contains("applicant's years")
 }
 
 fn move_to(edit db: State, stage: Stage) {
@@ -188,6 +202,14 @@ test "someone who is out of the running holds no money" {
   expect verdict(admin(), db => { db = copy closed }) == "allowed"
   expect verdict_from(closed, ann(), db => db.set_pledge("ines", ann(), 2027, 1))
     .contains("holds no money")
+}
+
+test "only someone who is out of the running is deleted" {
+  var before = department()
+  before.release_pledges("ines")
+  expect verdict_from(before, admin(), db => db.applicants.remove("ines")).contains("is deleted")
+  move_to(edit before, each(:closed, :declined))
+  expect verdict_from(before, admin(), db => db.applicants.remove("ines")) == "allowed"
 }
 
 test "history is never rewritten, or written in another's name" {
