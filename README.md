@@ -24,9 +24,10 @@ These are proved for every change that the server can make, and are checked agai
 - Money is only pledged for one of its applicant's years, and an applicant who is out of the running holds none.
 - An applicant's history is only added to, in the author's own name, until that applicant is deleted. Only one who is out of the running can be deleted.
 
-Two more things are proved of single functions:
+These are proved of single functions:
 
-- Given each year's gap and the pledges that could be moved, the planner finds amounts just when every year has enough. They close each gap exactly, and take no more than any pledge holds. Choosing those pledges, and turning the amounts into moves, are only tested.
+- Given each year's gap and the pledges that could be moved, the planner finds amounts just when every year has enough. That it's given every pledge that could be moved, and which it prefers, are only tested.
+- A suggestion draws only on other applicants who are half-funded, and on professors who haven't left. What a move takes for a year is no more than its professor pledged to that applicant for that same year. Together, the moves close each gap exactly.
 - The one function that can read out a professor's funds refuses everyone but them and the administrators. That no reply gives the funds away by some other path is only tested.
 
 ## What's only checked or tested

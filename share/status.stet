@@ -16,7 +16,15 @@ pub table Status | title: Str           | tone: Literal {
 pub fn status_of(stage: Stage, covers: [Cover]) -> Status {
   claim (result is :ready)
     == (stage is :open and every cover in covers { cover.pledged >= cover.cost })
-  claim if result is :half_funded | :unfunded { stage is :open }
+  claim (result is :half_funded | :unfunded)
+    == (stage is :open and any cover in covers { cover.pledged < cover.cost })
+  claim if result is :half_funded {
+    any cover in covers { cover.pledged > 0 }
+  }
+
+  claim if result is :unfunded {
+    every cover in covers { cover.pledged == 0 }
+  }
 
   match stage {
     :open if is_fully_covered(covers) => :ready

@@ -9,7 +9,7 @@ import ./history
 import ./pledges
 import ./state { State }
 import ./studentship { Studentship }
-import ./tied_up { Move, moves_to_complete }
+import ./tied_up { Move, is_tied_up, moves_to_complete }
 
 // `from_gap` is what the applicant who would lose the money lacks now.
 pub data Step { move: Move, from_gap: Int, is_own: Bool }
@@ -17,6 +17,12 @@ pub data Step { move: Move, from_gap: Int, is_own: Bool }
 pub data Suggestion { key applicant_id: Text, name: Text, gap: Int, steps: List<Step> }
 
 fn suggest(target: Studentship, everyone: [Studentship], user: User) -> Suggestion? {
+  claim if result is some(suggestion) {
+    every step in suggestion.steps {
+      step.move.to_id == suggestion.applicant_id and is_tied_up(step.move, everyone)
+    }
+  }
+
   moves = try moves_to_complete(target, everyone)
   Suggestion {
     applicant_id: target.id,

@@ -19,6 +19,24 @@ type Source { backer: read Backer, holder: read Studentship, amounts: List<Size>
 
 // Returns moves that together close every one of the target's gaps, or none if there aren't any.
 pub fn moves_to_complete(target: Studentship, everyone: [Studentship]) -> List<Move>? {
+  require every i in 0..target.covers.size { target.covers[i].year == target.covers[0].year + i }
+
+  claim if result is some(moves) {
+    every move in moves { move.to_id == target.id and move.from_id != target.id }
+  }
+
+  claim if result is some(moves) {
+    every move in moves { is_tied_up(move, everyone) }
+  }
+
+  // Each year is left covered, and gets not a dollar more than it lacked.
+  claim if result is some(moves) {
+    every cover in target.covers {
+      cover.pledged + moves.sum(move => move.amount_in(cover.year))
+        == max(cover.cost, cover.pledged)
+    }
+  }
+
   if target.status is not :half_funded | :unfunded { return none }
   sources = sources_for(target, everyone).sorted_by(source => rank(source, target))
   moved = try fill_every_year(List.filled_by(target.covers.size, i => Shortfall {
@@ -28,27 +46,53 @@ pub fn moves_to_complete(target: Studentship, everyone: [Studentship]) -> List<M
 
   var moves = List<Move>()
   for position, source in sources {
+    invariant every move in moves { is_tied_up(move, everyone) }
+    invariant every i in 0..moved.size {
+      moves.sum(move => move.amount_in(target.covers[i].year)) == moved[i][..position].sum()
+    }
+
     parts = List.filled_by(moved.size, i => Part {
       year: target.covers[i].year,
       amount: moved[i][position],
     })
 
+    prove every i in 0..parts.size { parts[i].amount <= source.amounts[i] }
+    prove every i in 0..parts.size { total_in(parts, parts[i].year) == parts[i].amount } by {
+      total_of_one_year(parts, i)
+    }
+
+    prove every i in 0..moved.size {
+      moved[i][..position + 1].sum() == moved[i][..position].sum() + parts[i].amount
+    }
+
     if parts.all(part => part.amount == 0) { continue }
-    moves.push(Move {
-      professor_id: source.backer.professor_id,
-      professor: source.backer.name,
-      from_id: source.holder.id,
-      from: source.holder.name,
-      to_id: target.id,
-      parts: parts.filter(part => part.amount > 0),
-    })
+    move = source.move_to(target.id, parts)
+    proof draws_on_its_source(move, source, target, everyone)
+    prove every i in 0..moved.size { move.amount_in(target.covers[i].year) == parts[i].amount }
+    moves.push(move)
   }
 
   moves
 }
 
+fn Source.move_to(self, to_id: Str, parts: [Part]) -> Move {
+  claim every year: Int { result.amount_in(year) == total_in(parts, year) }
+  claim every part in result.parts { parts.has(part) }
+
+  Move {
+    professor_id: @backer.professor_id,
+    professor: @backer.name,
+    from_id: @holder.id,
+    from: @holder.name,
+    to_id,
+    parts: parts.filter(part => part.amount > 0),
+  }
+}
+
 // An applicant who is fully covered or has an offer is never drawn on.
 fn sources_for(target: Studentship, everyone: [Studentship]) -> List<Source> {
+  claim every source in result { is_sound(source, target, everyone) }
+
   var sources = List<Source>()
   for holder in everyone {
     if holder.status is not :half_funded or holder.id == target.id { continue }
@@ -64,6 +108,8 @@ fn sources_for(target: Studentship, everyone: [Studentship]) -> List<Source> {
 
 // Two applicants may start in different years, so this goes by the year and not by its position.
 fn amount_in(holder: Studentship, backer: Backer, year: Int) -> Size {
+  claim has_pledged(holder, backer, year, result)
+
   position = holder.covers.find_where(cover => cover.year == year) else return 0
   backer.amounts[position]
 }
@@ -76,4 +122,66 @@ fn rank(source: Source, target: Studentship) -> (Bool, Bool, Int) {
     List.filled_by(target.covers.size, i => source.amounts[i] < target.covers[i].gap()).has(true)
   is_new_backer = target.backers.all(it => it.professor_id != source.backer.professor_id)
   (needs_others, is_new_backer, -total_gap(source.holder.covers))
+}
+
+// ## For the claims
+
+pub spec fn Move.amount_in(self, year: Int) -> Int { total_in(@parts, year) }
+
+spec fn total_in(parts: [Part], year: Int) -> Int {
+  parts.sum(part => if part.year == year { part.amount } else { 0 })
+}
+
+proof fn total_of_one_year(parts: [Part], at: Int) {
+  require 0 <= at < parts.size
+  require every i in 0..parts.size { i == at or parts[i].year != parts[at].year }
+  claim total_in(parts, parts[at].year) == parts[at].amount
+}
+
+// The move draws on a half-funded applicant, and on a professor who hasn't left. For each year, it
+// takes no more than they've pledged to that applicant for that same year.
+pub spec fn is_tied_up(move: Move, everyone: [Studentship]) -> Bool {
+  opaque
+
+  any holder in everyone {
+    holder.id == move.from_id and holder.status is :half_funded and any backer in holder.backers {
+      backer.professor_id == move.professor_id
+        and not backer.has_left
+        and every part in move.parts { has_pledged(holder, backer, part.year, part.amount) }
+    }
+  }
+}
+
+spec fn has_pledged(holder: Studentship, backer: Backer, year: Int, amount: Int) -> Bool {
+  amount == 0 or any i in 0..min(holder.covers.size, backer.amounts.size) {
+    holder.covers[i].year == year and amount <= backer.amounts[i]
+  }
+}
+
+spec fn is_sound(source: Source, target: Studentship, everyone: [Studentship]) -> Bool {
+  Source { backer, holder, amounts } = source
+  everyone.has(holder)
+    and holder.backers.has(backer)
+    and holder.status is :half_funded
+    and holder.id != target.id
+    and not backer.has_left
+    and amounts.size == target.covers.size
+    and every i in 0..amounts.size {
+      has_pledged(holder, backer, target.covers[i].year, amounts[i])
+    }
+}
+
+proof fn draws_on_its_source(
+  move: Move,
+  source: Source,
+  target: Studentship,
+  everyone: [Studentship],
+) {
+  require is_sound(source, target, everyone)
+  require move.from_id == source.holder.id and move.professor_id == source.backer.professor_id
+  require every part in move.parts {
+    has_pledged(source.holder, source.backer, part.year, part.amount)
+  }
+
+  claim is_tied_up(move, everyone)
 }
