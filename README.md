@@ -28,6 +28,7 @@ These are proved of single functions:
 
 - Given each year's gap and the pledges that could be moved, the planner finds amounts just when every year has enough. That it's given every pledge that could be moved, and which it prefers, are only tested.
 - A suggestion draws only on other applicants who are half-funded, and on professors who haven't left. What a move takes for a year is no more than its professor pledged to that applicant for that same year. Together, the moves close each gap exactly.
+- Following a move leaves every professor's total for every year as it was. It shifts just the amounts that were shown, changes no other pledge, and only takes from an applicant who has a gap and no offer at that moment.
 - The one function that can read out a professor's funds refuses everyone but them and the administrators. That no reply gives the funds away by some other path is only tested.
 
 ## What's only checked or tested

@@ -9,7 +9,7 @@ import ./event { Entry }
 import ./roles
 import ./roles { Role }
 import ./state { State }
-import ./studentship { Studentship }
+import ./studentship { Studentship, is_short }
 
 // Who is asking. Only this module can make one, so a query can't ask as someone else.
 pub check Viewer { pub readonly id: Text, pub readonly role: Role }
@@ -29,6 +29,10 @@ pub fn applicants(db: State, _user: User) -> List<(Text, Applicant)> {
 }
 
 pub fn studentships(db: State, user: User) -> List<Studentship> {
+  claim every it in result {
+    if it.status is :half_funded { is_short(db, it.id) }
+  }
+
   applicants(db, user).map(((id, saved)) => Studentship(db, id, saved))
 }
 

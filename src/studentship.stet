@@ -3,7 +3,7 @@ import fields
 import ../share/cover { Cover }
 import ../share/stage { Stage }
 import ../share/status { Status, status_of }
-import ./applicant { Applicant }
+import ./applicant { Applicant, Terms }
 import ./state { State }
 
 // `amounts` has one entry for each of the studentship's years.
@@ -23,6 +23,10 @@ pub data Studentship {
 }
 
 pub fn Studentship.new(db: State, id: Str, saved: Applicant) -> Studentship {
+  claim result.id == id
+  claim (result.status is :half_funded | :unfunded)
+    == (saved.stage is :open and has_gap(db, id, saved.terms))
+
   covers = db.covers(id, saved.terms)
   backers = db.backer_ids(id).map(professor_id => backer(db, id, saved, professor_id))
   Studentship {
@@ -39,4 +43,13 @@ fn backer(db: State, id: Str, saved: Applicant, professor_id: Str) -> Backer {
   person = db.people.get(professor_id) else panic("someone who has pledged is never removed")
   amounts = saved.terms.years().map(year => Size(db.pledged(id, professor_id, year)))
   Backer { professor_id, name: person.name, amounts, has_left: person.has_left }
+}
+
+// By the saved rows, this applicant is in the running with no offer, and some year has a gap.
+pub spec fn is_short(db: State, id: Str) -> Bool {
+  db.applicants.row(id) is some(saved) and saved.stage is :open and has_gap(db, id, saved.terms)
+}
+
+spec fn has_gap(db: State, id: Str, terms: Terms) -> Bool {
+  any i in 0..terms.costs.size { db.raised(id, terms.first_year + i) < terms.costs[i] }
 }

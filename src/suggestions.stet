@@ -3,13 +3,14 @@ import calls { Seen }
 import server/backend { Tx, User }
 import ../share/cover { total_gap }
 import ../share/money { Dollars }
+import ../share/year_entry { Part }
 import ./access
 import ./access { Viewer }
 import ./history
 import ./pledges
-import ./state { State }
-import ./studentship { Studentship }
-import ./tied_up { Move, is_tied_up, moves_to_complete }
+import ./state { PledgeKey, State }
+import ./studentship { Studentship, is_short }
+import ./tied_up { Move, is_tied_up, moves_to_complete, total_in }
 
 // `from_gap` is what the applicant who would lose the money lacks now.
 pub data Step { move: Move, from_gap: Int, is_own: Bool }
@@ -51,13 +52,30 @@ export query one(user: User, db: State, applicant_id: Text) -> Suggestion? {
 // Lowers one of the caller's pledges and raises another, in one change. The move is worked out
 // afresh, so money never leaves an applicant who has been completed in the meantime.
 export mutation make_move(user: User, edit db: State, edit tx: Tx, seen: Seen<Move>) {
+  claim if succeeds { has_same_totals(db, old db) }
+
+  // The two pledges change by just what the professor was shown, and no other changes at all.
+  claim if succeeds {
+    every key: PledgeKey {
+      pledge_at(db, key) == pledge_at(old db, key) + gain_at(key, seen.value, seen.value.parts)
+    }
+  }
+
+  // Nobody who was ready for an offer loses money.
+  claim if succeeds { is_short(old db, seen.value.from_id) }
+
   viewer = Viewer.making(tx)
   access.check_owns_pledge(viewer, seen.value.professor_id)
   move = current_move(db, user, seen.value)
     else fail calls.invalid("The pledges have changed, and that move is no longer suggested.")
   seen.check_unchanged(move)
 
-  for part in move.parts {
+  for done, part in move.parts {
+    invariant has_same_totals(db, old db)
+    invariant every key: PledgeKey {
+      pledge_at(db, key) == pledge_at(old db, key) + gain_at(key, move, move.parts[..done])
+    }
+
     left = db.pledged(move.from_id, viewer.id, part.year) - part.amount
     pledges.set_year(edit db, viewer, move.from_id, part.year, Dollars(left))
     raised = db.pledged(move.to_id, viewer.id, part.year) + part.amount
@@ -69,9 +87,28 @@ export mutation make_move(user: User, edit db: State, edit tx: Tx, seen: Seen<Mo
 }
 
 fn current_move(db: State, user: User, seen: Move) -> Move? {
+  claim if result is some(move) { move.from_id != move.to_id and is_short(db, move.from_id) }
+
   everyone = access.studentships(db, user)
   moves = try moves_to_complete(try everyone.first_where(it => it.id == seen.to_id), everyone)
   copy try moves.first_where(
     it => it.from_id == seen.from_id and it.professor_id == seen.professor_id
   )
+}
+
+// No money has appeared or gone, or passed to another year or another professor.
+spec fn has_same_totals(db: State, before: State) -> Bool {
+  every id: Text {
+    every year: Int { db.spent(id, year) == before.spent(id, year) }
+  }
+}
+
+spec fn pledge_at(db: State, key: PledgeKey) -> Int { db.pledges.row(key)?.amount else 0 }
+
+// How much these parts of a move add to one pledge.
+spec fn gain_at(key: PledgeKey, move: Move, parts: [Part]) -> Int {
+  (applicant_id, professor_id, year) = key
+  if professor_id != move.professor_id { return 0 }
+  if applicant_id == move.from_id { return -total_in(parts, year) }
+  if applicant_id == move.to_id { total_in(parts, year) } else { 0 }
 }

@@ -128,7 +128,7 @@ fn rank(source: Source, target: Studentship) -> (Bool, Bool, Int) {
 
 pub spec fn Move.amount_in(self, year: Int) -> Int { total_in(@parts, year) }
 
-spec fn total_in(parts: [Part], year: Int) -> Int {
+pub spec fn total_in(parts: [Part], year: Int) -> Int {
   parts.sum(part => if part.year == year { part.amount } else { 0 })
 }
 
