@@ -29,7 +29,7 @@ These are proved of single functions:
 - Given each year's gap and the pledges that could be moved, the planner finds amounts just when every year has enough. That it's given every pledge that could be moved, and which it prefers, are only tested.
 - A suggestion draws only on other applicants who are half-funded, and on professors who haven't left. What a move takes for a year is no more than its professor pledged to that applicant for that same year. Together, the moves close each gap exactly.
 - Following a move leaves every professor's total for every year as it was. It shifts just the amounts that were shown, changes no other pledge, and only takes from an applicant who has a gap and no offer at that moment.
-- The one function that can read out a professor's funds refuses everyone but them and the administrators. That no reply gives the funds away by some other path is only tested.
+- Another professor's funds make no difference to what any query sends a professor, even as a refusal. Nor do they affect whether one year of a pledge is refused, in what words, or what it saves.
 
 ## What's only checked or tested
 Each change is checked for one more rule, which isn't proved: that the list of people matches the accounts, in who is on it, their roles and who has left.

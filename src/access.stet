@@ -85,6 +85,14 @@ pub fn funds(db: State, viewer: Viewer, professor_id: Str, year: Int) -> Dollars
     fail calls.forbidden("A professor's funds are private.")
   }
 
+  unchecked_funds(db, professor_id, year)
+}
+
+pub fn own_funds(db: State, viewer: Viewer, year: Int) -> Dollars {
+  unchecked_funds(db, viewer.id, year)
+}
+
+fn unchecked_funds(db: State, professor_id: Str, year: Int) -> Dollars {
   stored = db.funds.get((professor_id, year)) else return 0
   stored.read(private_rows.read_as(professor_id)) else 0
 }

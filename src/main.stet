@@ -14,11 +14,16 @@ import server/private_rows
 import server/saved_state
 import ./access
 import ./people
+import ./privacy
 import ./routes
 import ./state { database }
 
-// Only access.funds and the invariants, which show nothing, can look inside a professor's funds.
-claim never uses private_rows.read_as except [access.funds, state.State.invariants]
+// Only access.stet and the invariants, which show nothing, can look inside a professor's funds.
+claim never uses private_rows.read_as except [
+  access.funds,
+  access.own_funds,
+  state.State.invariants,
+]
 
 fn main() {
   system.private_file_modes()  // so that this machine's other users can't read what it saves

@@ -20,7 +20,7 @@ fn entries_of(db: State, professor_id: Str, applicant_id: Str, terms: Terms) -> 
 // The viewer's funds for a year, less what they've pledged to other applicants.
 fn limit(db: State, viewer: Viewer, applicant_id: Str, year: Int) -> Int {
   elsewhere = db.spent(viewer.id, year) - db.pledged(applicant_id, viewer.id, year)
-  access.funds(db, viewer, viewer.id, year) - elsewhere
+  access.own_funds(db, viewer, year) - elsewhere
 }
 
 export query mine(user: User, db: State, applicant_id: Text) -> OwnPledge {

@@ -161,3 +161,8 @@ fn pledges_fit_their_years(before: State, after: State) -> Bool {
         .all(year => row?.terms.has_year(year) == true or after.raised(id, year) == 0)
     })
 }
+
+// This is for privacy.stet.
+pub spec fn State.differs_only_in_funds(self, other: State) -> Bool {
+  identical(self, State { ..other, funds: @funds })
+}

@@ -39,13 +39,19 @@ fn suggest(target: Studentship, everyone: [Studentship], user: User) -> Suggesti
 // Those that need the least money moved come first. Each is worked out from today's pledges, so two
 // may want the same money. `with_unbacked` adds the applicants that nobody has pledged to.
 export query list(user: User, db: State, with_unbacked: Bool) -> List<Suggestion> {
-  everyone = access.studentships(db, user)
+  suggest_for_all(access.studentships(db, user), user, with_unbacked)
+}
+
+fn suggest_for_all(everyone: [Studentship], user: User, with_unbacked: Bool) -> List<Suggestion> {
   targets = everyone.filter(it => with_unbacked or not it.backers.is_empty())
   targets.filter_map(target => suggest(target, everyone, user)).sorted_by(it => it.gap)
 }
 
 export query one(user: User, db: State, applicant_id: Text) -> Suggestion? {
-  everyone = access.studentships(db, user)
+  suggest_for_one(access.studentships(db, user), user, applicant_id)
+}
+
+fn suggest_for_one(everyone: [Studentship], user: User, applicant_id: Str) -> Suggestion? {
   suggest(try everyone.first_where(it => it.id == applicant_id), everyone, user)
 }
 
