@@ -2,7 +2,6 @@
 // test the user themselves.
 import calls
 import server/backend { Staff, Tx, User }
-import server/private_rows
 import ../share/money { Dollars }
 import ./applicant { Applicant }
 import ./event { Entry }
@@ -85,17 +84,10 @@ pub fn funds(db: State, viewer: Viewer, professor_id: Str, year: Int) -> Dollars
     fail calls.forbidden("A professor's funds are private.")
   }
 
-  unchecked_funds(db, professor_id, year)
+  db.funds_of(professor_id, year)
 }
 
-pub fn own_funds(db: State, viewer: Viewer, year: Int) -> Dollars {
-  unchecked_funds(db, viewer.id, year)
-}
-
-fn unchecked_funds(db: State, professor_id: Str, year: Int) -> Dollars {
-  stored = db.funds.get((professor_id, year)) else return 0
-  stored.read(private_rows.read_as(professor_id)) else 0
-}
+pub fn own_funds(db: State, viewer: Viewer, year: Int) -> Dollars { db.funds_of(viewer.id, year) }
 
 pub fn check_is_professor(db: State, id: Str) {
   person = db.people.get(id) else fail calls.not_found("That person no longer has an account.")

@@ -2,7 +2,6 @@
 import calls { Edit }
 import fields
 import server/backend { Now, Staff, Tx }
-import server/private_rows { Private }
 import ../share/money { Dollars, dollars }
 import ../share/year_entry { YearEntry, amount_in }
 import ../share/years { academic_year, year_name }
@@ -71,13 +70,11 @@ export mutation set(
   (viewer, years) = (access.Viewer.of_staff(staff), planning_years(db, tx.now))
   entries = change.over(budget(db, viewer, professor_id, years).entries)
   for year in years {
-    invariant every key: (Text, Int) {
-      identical(db.funds.row(key), (old db).funds.row(key)) or db.covers_pledges_at(key)
-    }
+    invariant db.new_funds_cover_pledges(old db)
 
     amount = amount_in(entries, year)
     check_covers_pledges(db, professor_id, year, amount)
-    db.funds.put((professor_id, year), Private(professor_id, amount))
+    db.set_funds(professor_id, year, amount)
   }
 
   budget(db, viewer, professor_id, years).entries
@@ -92,20 +89,9 @@ fn check_covers_pledges(db: State, professor_id: Str, year: Int, amount: Dollars
 
 // For someone who is no longer a professor.
 pub fn remove_all(edit db: State, professor_id: Str) {
-  claim if succeeds { db.funds.count_in(:under(professor_id)) == 0 }
-
-  keys = db.funds.keys_in(:under(professor_id))
-  for done, (_, year) in keys {
-    invariant every key: (Text, Int) {
-      if key.0 == professor_id and db.funds.row(key) is not none { keys[done..].has(key) }
-    }
-
-    if db.spent(professor_id, year) > 0 {
-      fail calls.invalid(
-        "{account.name_of(db, professor_id)} has pledges, so has to stay a professor."
-      )
-    }
-
-    db.funds.remove((professor_id, year))
+  db.erase_funds(professor_id) catch state.StillPledged(_) {
+    fail calls.invalid(
+      "{account.name_of(db, professor_id)} has pledges, so has to stay a professor."
+    )
   }
 }

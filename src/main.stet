@@ -13,16 +13,27 @@ import server/http
 import server/private_rows
 import server/saved_state
 import ./access
+import ./funds
 import ./people
+import ./pledges
+import ./portfolio
 import ./privacy
 import ./routes
 import ./state { database }
 
 // Only access.stet and the invariants, which show nothing, can look inside a professor's funds.
-claim never uses private_rows.read_as except [
-  access.funds,
-  access.own_funds,
-  state.State.invariants,
+claim never uses private_rows.read_as except [state.State.funds_of, state.State.invariants]
+claim never uses state.State.funds_of except [access.funds, access.own_funds]
+
+// The first two of these are for administrators, and privacy.stet has a proof for each of the other
+// four. So add a proof there for anything that you add here.
+claim never uses access.funds except [funds.list, funds.set]
+
+claim never uses access.own_funds except [
+  pledges.mine,
+  pledges.set_year,
+  portfolio.mine,
+  portfolio.chances,
 ]
 
 fn main() {

@@ -1,7 +1,6 @@
 // Proves that what a professor is sent doesn't depend on anyone else's funds. Each proof makes a
 // call, changes those funds, and makes it again. Nothing calls this code.
 import server/backend { Now, Tx, User }
-import server/private_rows { Private }
 import ../share/money { Dollars }
 import ./access
 import ./access { Viewer }
@@ -18,13 +17,7 @@ import ./suggestions
 // Other funds that a professor might have had for a year, or none if they had never been entered.
 pub data Secret { professor_id: Text, year: Int, amount: Dollars? }
 
-fn Secret.put_in(self, edit db: State) {
-  if @amount is some(amount) {
-    db.funds.put((@professor_id, @year), Private(@professor_id, amount))
-  } else {
-    db.funds.remove((@professor_id, @year))
-  }
-}
+fn Secret.put_in(self, edit db: State) { db.set_funds(@professor_id, @year, @amount) }
 
 // This doesn't ask access.stet, or a mistake there would change the rule along with the code.
 fn Secret.is_open_to(self, user: User) -> Bool {

@@ -137,11 +137,6 @@ fn only_professors_have_funds(before: State, after: State) -> Bool {
 
 fn is_professor(db: State, id: Str) -> Bool { db.people.get(id)?.role is some(:professor) }
 
-// This is for the proof of a loop that sets funds.
-pub spec fn State.covers_pledges_at(self, key: (Text, Int)) -> Bool {
-  (@spent_totals.row(key) else 0) <= amount_of(@funds.row(key), key.0)
-}
-
 fn amount_of(stored: Private<Dollars>?, professor_id: Str) -> Dollars {
   if stored is some(row) and row.read(private_rows.read_as(professor_id)) is some(amount) {
     amount
@@ -160,9 +155,4 @@ fn pledges_fit_their_years(before: State, after: State) -> Bool {
       previous.terms.years()
         .all(year => row?.terms.has_year(year) == true or after.raised(id, year) == 0)
     })
-}
-
-// This is for privacy.stet.
-pub spec fn State.differs_only_in_funds(self, other: State) -> Bool {
-  identical(self, State { ..other, funds: @funds })
 }

@@ -1,5 +1,6 @@
 // What the server saves, and the rules that it follows. Rows are held in memory, and each change is
 // synced to a log on disk before the reply is sent.
+part grants
 part ledger
 part rules
 
@@ -23,7 +24,7 @@ pub type State {
   pub applicants: store.Table<Text, Applicant> = store.Table(),  // by id
 
   // By professor and year. Each row belongs to its professor.
-  pub funds: store.Table<(Text, Int), Private<Dollars>> = store.Table(),
+  funds: store.Table<(Text, Int), Private<Dollars>> = store.Table(),
 
   // By applicant, professor and year.
   pub readonly pledges: store.Table<PledgeKey, Pledge> = store.Table(),

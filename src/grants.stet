@@ -1,0 +1,47 @@
+// The professors' funds. That table is private, so no other module can test a guess at a row, or
+// see which years have one. main.stet lists the code that may read them.
+part of state
+
+// This checks nothing. access.stet says who may see whose.
+pub fn State.funds_of(self, professor_id: Str, year: Int) -> Dollars {
+  stored = @funds.get((professor_id, year)) else return 0
+  stored.read(private_rows.read_as(professor_id)) else 0
+}
+
+// With none, it's as if nothing had been entered for that year.
+pub fn State.set_funds(edit self, professor_id: Str, year: Int, amount: Dollars?) {
+  if amount is some(dollars) {
+    @funds.put((professor_id, year), Private(professor_id, dollars))
+  } else {
+    @funds.remove((professor_id, year))
+  }
+}
+
+pub data StillPledged {}
+
+pub fn State.erase_funds(edit self, professor_id: Str) {
+  claim if succeeds { @funds.count_in(:under(professor_id)) == 0 }
+
+  keys = @funds.keys_in(:under(professor_id))
+  for done, (_, year) in keys {
+    invariant every key: (Text, Int) {
+      if key.0 == professor_id and @funds.row(key) is not none { keys[done..].has(key) }
+    }
+
+    if @spent(professor_id, year) > 0 { fail StillPledged {} }
+    @funds.remove((professor_id, year))
+  }
+}
+
+// This is for the proof of a loop that sets funds.
+pub spec fn State.new_funds_cover_pledges(self, before: State) -> Bool {
+  every key: (Text, Int) {
+    identical(@funds.row(key), before.funds.row(key))
+      or (@spent_totals.row(key) else 0) <= amount_of(@funds.row(key), key.0)
+  }
+}
+
+// This is for privacy.stet.
+pub spec fn State.differs_only_in_funds(self, other: State) -> Bool {
+  identical(self, State { ..other, funds: @funds })
+}
