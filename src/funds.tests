@@ -6,8 +6,9 @@ import ./access { pledge_and_move }
 import ./account { signed_in }
 import ./applicants { enter }
 import ./main { play }
+import ./offers { offer, record }
 import ./people { invited }
-import ./pledges { pledge }
+import ./pledges { pledge, pledge_edit, professor }
 import ./portfolio
 
 with scenarios
@@ -62,6 +63,10 @@ test "a professor can't set their own funds, and an administrator has none" {
 
 test "a professor can't tell what another's funds are" {
   set_time_limit(5m)
+
+  // Ann's funds differ in whether she could complete Noor, by a dollar, or in a year that nobody
+  // needs.
+  other_funds = each<List<Dollars>>([900, 900], [51], [50, 0, 0, 0, 7])
   two_worlds.run(play, worlds => {
     (admin, (ann, ann_id), (bo, bo_id)) = (signed_in("admin"), invited("ann"), invited("bo"))
     set_funds(admin, bo_id, [200, 200])
@@ -69,11 +74,30 @@ test "a professor can't tell what another's funds are" {
       owner: admin,
       outsiders: [bo, anonymous()],
       () => admin.post_call(Server.funds.set(ann_id, funds_edit(admin, ann_id, [50]))),
-      () => admin.post_call(Server.funds.set(ann_id, funds_edit(admin, ann_id, [900, 900]))),
+      () => admin.post_call(Server.funds.set(ann_id, funds_edit(admin, ann_id, other_funds))),
     )
 
-    // In only one of the two worlds could Ann complete Noor.
     pledge(ann, enter(admin, "Noor", [90, 90]), [50])
     _ = pledge_and_move(admin, bo)
+  })
+}
+
+test "a professor can't tell whether another has any funds, even from a refusal or once they've left" {
+  set_time_limit(5m)
+  has_left = each(false, true)
+  two_worlds.run(play, worlds => {
+    (admin, (_, ann_id), (bo, _)) =
+      (signed_in("admin"), invited("ann"), professor("bo", [200, 200]))
+    change = funds_edit(admin, ann_id, [900, 900])
+    _ = worlds.secretly(
+      owner: admin,
+      outsiders: [bo, anonymous()],
+      () => admin.post_call(Server.funds.set(ann_id, change)),
+    )
+
+    admin.send(Server.people.set_disabled(ann_id, has_left))
+    noor = enter(admin, "Noor", [300, 300], first_year: 2028)
+    expect bo.post_call(Server.pledges.set(noor, pledge_edit(bo, noor, [0, 201]))).status() == 400
+    record(admin, pledge_and_move(admin, bo), offer())
   })
 }
