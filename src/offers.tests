@@ -138,6 +138,26 @@ test "when an offer and a withdrawal race, exactly one of them is saved" {
   })
 }
 
+test "when a pledge races with closing the application, no money is left with someone who is out" {
+  play(() => {
+    simulate(only: [], () => {
+      (admin, (ann, _)) = (signed_in("admin"), professor("ann", [100]))
+      ines = enter(admin, "Ines", [100, 100])
+      closing = Server.offers.decide(Seen.of(shown(admin, ines)), :close)
+      pledging = Server.pledges.set(ines, pledge_edit(ann, ines, [60]))
+      replies = tasks.map_index(2, i => if i == 0 {
+        admin.post_call(closing)
+      } else {
+        ann.post_call(pledging)
+      })
+
+      is_closed = shown(ann, ines).stage is :closed
+      expect replies.map(reply => reply.status()) == if is_closed { [200, 400] } else { [400, 200] }
+      expect pledged(ann, ines) == if is_closed { [0, 0] } else { [60, 0] }
+    })
+  })
+}
+
 // ## Through the page
 
 test "the administrator makes an offer, extends it when it's overdue, and records the reply"
