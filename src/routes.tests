@@ -21,9 +21,19 @@ import ./tied_up { Move }
 
 with scenarios
 
-// A made-up move is seldom one that's suggested, and a made-up release seldom follows its
-// professor's leaving, so two kinds of turn aim at those.
-type Turn = take_steps([Step; 3]) | follow_advice(choice: u8) | retire(who: Who, from: Whom)
+// Random steps seldom hit on a suggested move, a release just after its professor has left, or a
+// reply to an offer. So the other kinds of turn aim at those.
+type Turn =
+  | take_steps([Step; 3])
+  | follow_advice(choice: u8)
+  | retire(who: Who, from: Whom)
+  | advance(of: Whom, path: PathNumber)
+
+type PathNumber = Int where 0 <= it < paths.size
+
+// The ways from open to each stage.
+const paths: List<List<News>> = [[], [:offer], [:offer, :accept], [:offer, :decline], [:close]]
+
 type Turns = List<Turn> where it.size <= 24
 
 test "the server allows just what the brief does" (turns: Turns) {
@@ -44,7 +54,32 @@ fn steps_of(turn: Turn, now: Model) -> List<Step> {
       if shifts.is_empty() { [] } else { [:move(shifts[Int(choice) % shifts.size])] }
     }
     :retire(who, from) => [:set_left(who, true), :release(who, from), :set_left(who, false)]
+    :advance(of, path) => paths[path].map(news => Step.record(of, news))
   }
+}
+
+test "each step that an applicant's stage decides is tried at every stage" {
+  path = paths[each(0..paths.size)]
+  step = each<Step>(
+    :record(0, :offer),
+    :record(0, :accept),
+    :record(0, :decline),
+    :record(0, :take_back),
+    :record(0, :close),
+    :record(0, :reopen),
+    :pledge(1, 0, [1, 0, 0]),
+    :set_course(0, Course { start: 0, prices: (1, 1, 1) }),
+    :release(0, 0),
+    :delete(0),
+  )
+
+  play(() => {
+    var season = Season()
+    for news in path { expect season.play(:record(0, news)) == "saved" }
+
+    expect season.play(:set_left(0, true)) == "saved"
+    _ = season.play(step)
+  })
 }
 
 // A generated season may get few of its steps accepted, so these make sure of each kind.
