@@ -6,7 +6,7 @@ import ./access { pledge_and_move }
 import ./account { signed_in }
 import ./applicants { enter }
 import ./main { play }
-import ./offers { offer, record }
+import ./offers { offer, record, shown }
 import ./people { invited }
 import ./pledges { pledge, pledge_edit, professor }
 import ./portfolio
@@ -98,6 +98,7 @@ test "a professor can't tell whether another has any funds, even from a refusal 
     admin.send(Server.people.set_disabled(ann_id, has_left))
     noor = enter(admin, "Noor", [300, 300], first_year: 2028)
     expect bo.post_call(Server.pledges.set(noor, pledge_edit(bo, noor, [0, 201]))).status() == 400
+    expect bo.post_call(Server.applicants.delete(calls.Seen.of(shown(bo, noor)))).status() == 403
     record(admin, pledge_and_move(admin, bo), offer())
   })
 }
