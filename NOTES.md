@@ -9,6 +9,7 @@ The brief is silent on these. Each has the answer that the app gives today.
 - **May a pledge be raised while its offer stands?** No. Every year is covered already, so more money would only be locked away.
 - **Who sees a professor's funds?** Only that professor and the administrators. Pledges are open to the whole department.
 - **What happens to the pledges of a professor who leaves?** They still count, and are marked. An administrator can release any that no offer rests on.
+- **Should leaving be harder to undo?** Today it's just a disabled account. So an administrator can disable a professor, release a pledge that no offer rests on, and enable them again. The release stays in the applicant's history.
 
 ## Rules that always hold
 
@@ -25,6 +26,7 @@ The brief is silent on these. Each has the answer that the app gives today.
 - Nobody pledges in someone else's name, or changes someone else's pledge. Pledges are only released for others when their applicant is out of the running, or their professor has left.
 - A professor's pledges for a year never come to more than their funds for that year. So funds can't be cut below what's pledged.
 - Money is only pledged to an applicant who is still in the running, for one of that applicant's years.
+- A suggested move takes only from a half-funded applicant, and leaves its professor's total for each year as it was.
 - A reply is only recorded for an offer that was made.
 - An applicant's history, with its comments, is never rewritten.
 
