@@ -10,6 +10,9 @@ pub fn State.funds_of(self, professor_id: Str, year: Int) -> Dollars {
 
 // With none, it's as if nothing had been entered for that year.
 pub fn State.set_funds(edit self, professor_id: Str, year: Int, amount: Dollars?) {
+  // privacy.stet varies the funds with this, and would prove nothing if it didn't set them.
+  claim @funds_of(professor_id, year) == (amount else 0)
+
   if amount is some(dollars) {
     @funds.put((professor_id, year), Private(professor_id, dollars))
   } else {
