@@ -100,3 +100,36 @@ test "a withdrawn invitation, or a promotion, takes someone off the table of fun
     expect admin.send(Server.funds.list()).professors.is_empty()
   })
 }
+
+test "inviting an address a second time doesn't rename or promote its invitee, or erase their funds"
+    with scenarios {
+  play(() => {
+    admin = signed_in("admin")
+    admin.send(Server.people.invite("ann", address_of("ann"), :professor))
+    set_funds(admin, id_of(admin, "ann"), [500])
+    (everyone, budgets) = (admin.send(Server.people.list()), admin.send(Server.funds.list()))
+
+    inviting =
+      Server.people.invite("Annie", each("ann@example.com", "Ann@Example.com"), :administrator)
+    expect admin.send(inviting) fails e and e.message.contains("already been invited")
+    expect admin.send(Server.people.list()) == everyone
+    expect admin.send(Server.funds.list()) == budgets
+  })
+}
+
+test "a new link that's asked for late doesn't undo a demotion" with scenarios, test_tabs {
+  play(() => {
+    admin = signed_in("admin")
+    admin.send(Server.people.invite("ann", address_of("ann"), :administrator))
+    office = admin.open_tab("/people")
+    office.set_network(:late_request(5s))
+    office.click("Change ann")
+    office.click("Invite again")
+
+    admin.send(Server.people.set_role(id_of(admin, "ann"), :professor))
+    set_funds(admin, id_of(admin, "ann"), [500])
+    test_tabs.wait(1m)
+    expect admin.send(Server.people.list()).map(it => it.role) == [Role.administrator, :professor]
+    expect admin.send(Server.funds.list()).professors[0].years[1].funds == 500
+  })
+}
