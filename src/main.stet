@@ -36,6 +36,9 @@ claim never uses access.own_funds except [
   portfolio.chances,
 ]
 
+// Funds are only erased when an administrator has asked to promote or remove that very person.
+claim never uses state.State.erase_funds except [people.set_role, people.withdraw]
+
 fn main() {
   system.private_file_modes()  // so that this machine's other users can't read what it saves
   host = settings.host("HOST") else "127.0.0.1"

@@ -70,6 +70,11 @@ data Invitation { name: Name, email: Text, role: Role }
 
 Invitation is backend.Change {
   fn save(self, staff: Staff, edit db: State, edit tx: Tx) {
+    // Everyone who was listed already is left as they were.
+    claim every id: Text {
+      (old db).people.row(id) is none or identical(db.people.row(id), (old db).people.row(id))
+    }
+
     member = password_reset.invite(edit tx, @email, members.as_staff(staff), database)
     members.set_role(edit tx, member.id, @role.rank, members.as_staff(staff), database)
     db.people.put(member.id, state.Person { name: @name, role: @role, has_left: member.disabled })
