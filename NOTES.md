@@ -41,6 +41,7 @@ The brief is silent on these. Each has the answer that the app gives today.
 - A year that has pledges can't be dropped from a studentship, so a deferral waits for those to be withdrawn.
 - Only an applicant who has declined, or whose application is closed, can be deleted. Their history and comments go with them.
 - A professor whose account is disabled counts as having left. One who has pledges can't be made an administrator, and making anyone else one erases their funds.
+- An address can't be invited twice. "Invite again" only sends a new link, and not to a disabled account. Withdrawing an invitation erases any funds that were entered for it.
 - Amounts are whole US dollars, up to $10,000,000 each. An academic year begins on September 1.
 - Funds can be entered for this academic year, the next six, and any other that an applicant in the running needs.
 - The app records offers and doesn't send them. Its only mail is invitations and password resets.

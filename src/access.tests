@@ -7,7 +7,7 @@ import ./applicants { details_for, enter }
 import ./funds { set_funds }
 import ./main { play }
 import ./offers { offer, record, shown }
-import ./people { invited }
+import ./people { invited, meddle_with_an_invitee }
 import ./pledges { pledge, professor }
 import ./suggestions { first_move }
 
@@ -43,6 +43,8 @@ test "only an administrator can tell what someone's email address is" {
       () => admin.post_call(Server.people.invite("Ann", "ann@example.com", :professor)),
       () => admin.post_call(Server.people.invite("Ann", "amy@example.com", :professor)),
     )
+
+    meddle_with_an_invitee(admin, bo)
     _ = pledge_and_move(admin, bo)
   })
 }

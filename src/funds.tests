@@ -7,7 +7,7 @@ import ./account { signed_in }
 import ./applicants { enter }
 import ./main { play }
 import ./offers { offer, record, shown }
-import ./people { invited }
+import ./people { invited, meddle_with_an_invitee }
 import ./pledges { pledge, pledge_edit, professor }
 import ./portfolio
 
@@ -77,6 +77,7 @@ test "a professor can't tell what another's funds are" {
       () => admin.post_call(Server.funds.set(ann_id, funds_edit(admin, ann_id, other_funds))),
     )
 
+    meddle_with_an_invitee(admin, bo)
     pledge(ann, enter(admin, "Noor", [90, 90]), [50])
     _ = pledge_and_move(admin, bo)
   })
@@ -95,6 +96,7 @@ test "a professor can't tell whether another has any funds, even from a refusal 
       () => admin.post_call(Server.funds.set(ann_id, change)),
     )
 
+    meddle_with_an_invitee(admin, bo)
     admin.send(Server.people.set_disabled(ann_id, has_left))
     noor = enter(admin, "Noor", [300, 300], first_year: 2028)
     expect bo.post_call(Server.pledges.set(noor, pledge_edit(bo, noor, [0, 201]))).status() == 400

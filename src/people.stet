@@ -58,9 +58,8 @@ export query list(staff: Staff) -> List<Person> {
   })
 }
 
-// Adds a member, and mails them a link. Until they've used it, inviting them again sends a new one.
-// Checking the mail settings needs a port, which a transaction can't use. So this returns `After`,
-// and Invitation's `save` is the transaction.
+// Adds a member, and mails them a link. Checking the mail settings needs a port, which a
+// transaction can't use. So this returns `After`, and Invitation's `save` is the transaction.
 export mutation invite(_: Staff, name: Name, email: Text, role: Role) -> After<Invitation, ()> {
   account_mail.check_can_send()
   After(Invitation { name, email, role })
@@ -76,9 +75,30 @@ Invitation is backend.Change {
     }
 
     member = password_reset.invite(edit tx, @email, members.as_staff(staff), database)
+    if db.people.has(member.id) {
+      fail calls.invalid(
+        "They've already been invited. For a new link, choose Invite again in their menu.",
+        field: "email",
+      )
+    }
+
     members.set_role(edit tx, member.id, @role.rank, members.as_staff(staff), database)
-    db.people.put(member.id, state.Person { name: @name, role: @role, has_left: member.disabled })
-    if @role is not :professor { funds.remove_all(edit db, member.id) }
+    db.people.insert(member.id, state.Person { name: @name, role: @role })
+  }
+}
+
+// Mails a new link to someone who hasn't accepted, which ends their old one.
+export mutation invite_again(_: Staff, id: Text) -> After<NewLink, ()> {
+  account_mail.check_can_send()
+  After(NewLink { id })
+}
+
+data NewLink { id: Text }
+
+NewLink is backend.Change {
+  fn save(self, staff: Staff, edit _db: State, edit tx: Tx) {
+    member = tx.members.get(@id) else fail calls.not_found("That person no longer has an account.")
+    _ = password_reset.invite(edit tx, member.name, members.as_staff(staff), database)
   }
 }
 

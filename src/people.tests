@@ -21,6 +21,12 @@ fn id_of(staff: TestClient, name: Str) -> Text {
   copy (everyone.first_where(it => it.email == address_of(name)) else panic("not listed")).id
 }
 
+// Has a professor send the calls about a person that the tests for leaks can't make up.
+pub fn meddle_with_an_invitee(admin: TestClient, professor: TestClient) {
+  admin.send(Server.people.invite("cy", address_of("cy"), :professor))
+  expect professor.post_call(Server.people.invite_again(id_of(admin, "cy"))).status() == 403
+}
+
 test "an administrator invites another, demotes them, and disables them" with scenarios, test_tabs {
   play(() => {
     (office, since) = (signed_in("admin").open_tab("/"), checkpoint())
@@ -131,5 +137,21 @@ test "a new link that's asked for late doesn't undo a demotion" with scenarios, 
     test_tabs.wait(1m)
     expect admin.send(Server.people.list()).map(it => it.role) == [Role.administrator, :professor]
     expect admin.send(Server.funds.list()).professors[0].years[1].funds == 500
+  })
+}
+
+test "a new link is only for an invitee whose account is enabled" with scenarios, test_tabs {
+  play(() => {
+    (admin, (_, bo_id)) = (signed_in("admin"), invited("bo"))
+    admin.send(Server.people.invite("ann", address_of("ann"), :professor))
+    admin.send(Server.people.set_disabled(id_of(admin, "ann"), true))
+    for id in [id_of(admin, "ann"), bo_id] {
+      expect admin.send(Server.people.invite_again(id)) fails e and e.code == "taken"
+    }
+
+    expect admin.send(Server.people.invite_again("nobody")) fails e and e.kind is :not_found
+    office = admin.open_tab("/people")
+    office.click("Change ann")
+    expect office.is_visible("Withdraw invitation") and not office.is_visible("Invite again")
   })
 }

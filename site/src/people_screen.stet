@@ -76,7 +76,7 @@ view PersonMenu(person: Person, on.rename) {
   action invite_again() {
     skip if running
 
-    await Server.people.invite(person.name, person.email, person.role)
+    await Server.people.invite_again(person.id)
     toasts.show("A new link is on its way.", kind: :success)
   }
 
@@ -94,7 +94,9 @@ view PersonMenu(person: Person, on.rename) {
       </menus.MenuItem>
     }
     if person.is_invited {
-      <menus.MenuItem on.click={invite_again()}>"Invite again"</menus.MenuItem>
+      if not person.is_disabled {
+        <menus.MenuItem on.click={invite_again()}>"Invite again"</menus.MenuItem>
+      }
       <menus.MenuItem on.click={await Server.people.withdraw(person.id)}>
         "Withdraw invitation"
       </menus.MenuItem>
