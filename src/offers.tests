@@ -272,3 +272,19 @@ test "only once a professor has left can the administrator release their pledge"
       == "Department office released the pledge of ann, who had left"
   })
 }
+
+test "an offer that arrives late doesn't bring back one that has been taken back" with test_tabs {
+  play(() => {
+    (admin, _, ines) = fully_funded()
+    tab = admin.open_tab("/applicants/{ines}")
+    tab.click("Make an offer")
+    tab.type("Reply by", "2027-04-15")
+    tab.set_network(:late_request(5s))
+    tab.click("Record offer")
+
+    record(admin, ines, offer())
+    record(admin, ines, :take_back)
+    test_tabs.wait(1m)
+    expect shown(admin, ines).stage is :open
+  })
+}

@@ -155,3 +155,20 @@ test "a new link is only for an invitee whose account is enabled" with scenarios
     expect office.is_visible("Withdraw invitation") and not office.is_visible("Invite again")
   })
 }
+
+test "a press that arrives late doesn't undo a newer change to an account"
+    with scenarios, test_tabs {
+  play(() => {
+    (admin, (_, ann_id)) = (signed_in("admin"), invited("ann"))
+    admin.send(Server.people.set_disabled(ann_id, true))
+    office = admin.open_tab("/people")
+    office.set_network(:late_request(5s))
+    office.click("Change ann")
+    office.click("Enable account")
+
+    admin.send(Server.people.set_disabled(ann_id, false))
+    admin.send(Server.people.set_disabled(ann_id, true))
+    test_tabs.wait(1m)
+    expect admin.send(Server.people.list())[1].is_disabled
+  })
+}
