@@ -120,6 +120,38 @@ test "an offer isn't made on figures that have changed" {
   })
 }
 
+type Few = List<Decision> where it.size <= 8
+
+test "no screen from before the latest decision can decide or delete" (decisions: Few) {
+  set_time_limit(5m)
+  play(() => {
+    (admin, _, ines) = fully_funded()
+    var old_screens = List<Studentship>()
+    for decision in decisions {
+      screen = shown(admin, ines)
+      record(admin, ines, with_usual_date(decision)) catch _ { continue }
+      old_screens.push(screen)
+    }
+
+    for screen in old_screens {
+      for decision in [offer(), :accept, :decline, :take_back, :close, :reopen] {
+        expect admin.send(Server.offers.decide(Seen.of(screen), decision)) fails e
+          and e.code == "changed_elsewhere"
+      }
+
+      expect admin.send(Server.applicants.delete(Seen.of(screen))) fails e
+        and e.code == "changed_elsewhere"
+    }
+  })
+}
+
+// With one date for all, a second offer looks just like the first.
+table with_usual_date(decision: Decision) -> Decision {
+  :offer(_)     => offer()
+  :move_date(_) => :move_date(day("2027-04-15"))
+  else          => decision
+}
+
 test "when an offer and a withdrawal race, exactly one of them is saved" {
   play(() => {
     simulate(only: [], () => {

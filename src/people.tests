@@ -158,17 +158,38 @@ test "a new link is only for an invitee whose account is enabled" with scenarios
 
 test "a press that arrives late doesn't undo a newer change to an account"
     with scenarios, test_tabs {
+  (item, role, is_disabled) = each<(Str, Role, Bool)>(
+    ("Enable account", :professor, true),
+    ("Disable account", :professor, false),
+    ("Make administrator", :professor, false),
+    ("Make professor", :administrator, false),
+    ("Withdraw invitation", :professor, false),
+  )
+
   play(() => {
-    (admin, (_, ann_id)) = (signed_in("admin"), invited("ann"))
-    admin.send(Server.people.set_disabled(ann_id, true))
+    admin = signed_in("admin")
+    admin.send(Server.people.invite("ann", address_of("ann"), role))
+    ann_id = id_of(admin, "ann")
+    admin.send(Server.people.set_disabled(ann_id, is_disabled))
     office = admin.open_tab("/people")
     office.set_network(:late_request(5s))
     office.click("Change ann")
-    office.click("Enable account")
+    office.click(item)
+    if item == "Make administrator" { office.click("OK") }
 
-    admin.send(Server.people.set_disabled(ann_id, false))
-    admin.send(Server.people.set_disabled(ann_id, true))
+    // Meanwhile the account is changed, and changed back.
+    if item.starts_with("Make") {
+      for it in Role.all.filter(it => it != role) + [role] {
+        admin.send(Server.people.set_role(ann_id, it))
+      }
+    } else {
+      for it in [not is_disabled, is_disabled] {
+        admin.send(Server.people.set_disabled(ann_id, it))
+      }
+    }
+
+    everyone = admin.send(Server.people.list())
     test_tabs.wait(1m)
-    expect admin.send(Server.people.list())[1].is_disabled
+    expect admin.send(Server.people.list()) == everyone
   })
 }
