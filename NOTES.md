@@ -37,6 +37,7 @@ The brief is silent on these. Each has the answer that the app gives today.
 - A suggestion prefers one pledge that's enough by itself, then professors who already back the applicant, and then the money of whoever is furthest from an offer. A tie goes to the applicant who was entered first, and then by the professor's name.
 - Suggestions for applicants with no pledges are left out of the list until they're asked for. They always show on that applicant's own screen.
 - A decline, even after an acceptance, or closing an application, releases its pledges. Reopening it doesn't bring them back. Taking an offer back keeps them.
+- A decision about an applicant or an account is refused if another has been recorded since it was shown, even one that was then undone. Forms and suggested moves only compare their values, so they don't notice a change that was undone.
 - A reply date can't be set in the past. It has passed once that day has ended everywhere on Earth, which is at noon UTC on the next.
 - A year that has pledges can't be dropped from a studentship, so a deferral waits for those to be withdrawn.
 - Only an applicant who has declined, or whose application is closed, can be deleted. Their history and comments go with them.

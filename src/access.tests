@@ -7,7 +7,7 @@ import ./applicants { details_for, enter }
 import ./funds { set_funds }
 import ./main { play }
 import ./offers { offer, record, shown }
-import ./people { invited, meddle_with_an_invitee }
+import ./people { change_disabled, invited, meddle_with_an_invitee }
 import ./pledges { pledge, professor }
 import ./suggestions { first_move }
 
@@ -56,7 +56,7 @@ fn set_up_users(name: Str) -> Customer {
     (signed_in("admin"), invited(name), invited("old-{name}"))
   expect signed_out.post("/_calls/sign_out", "").status() == 204
   (leaver, leaver_id) = invited("left-{name}", :administrator)
-  admin.send(Server.people.set_disabled(leaver_id, true))
+  change_disabled(admin, leaver_id, true)
 
   release_and_delete(admin, "gone-{name}")
   set_funds(admin, backer_id, [200, 200])
@@ -92,7 +92,7 @@ fn release_and_delete(admin: TestClient, name: Str) {
   dearer = Edit.of(details_for("Noor", [90, 90]), details_for("Noor", [90, 95]))
   _ = admin.send(Server.applicants.update(noor, dearer))
   pledge(backer, noor, [50])
-  admin.send(Server.people.set_disabled(backer_id, true))
+  change_disabled(admin, backer_id, true)
   admin.send(Server.offers.release_pledge(Seen.of(shown(admin, noor)), backer_id))
   record(admin, noor, :close)
   admin.send(Server.applicants.delete(Seen.of(shown(admin, noor))))

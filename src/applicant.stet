@@ -27,4 +27,5 @@ pub fn Terms.parts(self) -> List<Part> {
 
 pub fn Terms.has_year(self, year: Int) -> Bool { @first_year <= year < @first_year + @costs.size }
 
-pub data Applicant { profile: Profile, terms: Terms, stage: Stage = :open }
+// `revision` counts the decisions, so that a stage that's returned to doesn't pass for the old one.
+pub data Applicant { profile: Profile, terms: Terms, stage: Stage = :open, revision: Int = 0 }

@@ -7,7 +7,7 @@ import ./account { signed_in }
 import ./applicants { enter }
 import ./main { play }
 import ./offers { offer, record, shown }
-import ./people { invited, meddle_with_an_invitee }
+import ./people { change_disabled, invited, meddle_with_an_invitee }
 import ./pledges { pledge, pledge_edit, professor }
 import ./portfolio
 
@@ -97,7 +97,7 @@ test "a professor can't tell whether another has any funds, even from a refusal 
     )
 
     meddle_with_an_invitee(admin, bo)
-    admin.send(Server.people.set_disabled(ann_id, has_left))
+    change_disabled(admin, ann_id, has_left)
     noor = enter(admin, "Noor", [300, 300], first_year: 2028)
     expect bo.post_call(Server.pledges.set(noor, pledge_edit(bo, noor, [0, 201]))).status() == 400
     expect bo.post_call(Server.applicants.delete(calls.Seen.of(shown(bo, noor)))).status() == 403

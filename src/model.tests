@@ -50,7 +50,12 @@ pub data Professor {
 }
 
 // `pledges` goes by professor and year.
-pub data Candidate { course: Course, pledges: [[Int; 4]; 2], standing: Standing = :open }
+pub data Candidate {
+  course: Course,
+  pledges: [[Int; 4]; 2],
+  standing: Standing = :open,
+  decisions: Int = 0,
+}
 
 pub fn Candidate.raised(self, year: Int) -> Int { @pledges[0][year] + @pledges[1][year] }
 pub fn Candidate.gap(self, year: Int) -> Int { max(0, @course.cost(year) - @raised(year)) }
@@ -203,6 +208,7 @@ fn Candidate.record(edit self, news: News) {
     else => fail @refusal()
   }
 
+  @decisions += 1
   if news is :decline | :close { @pledges = [[0; 4]; 2] }
 }
 

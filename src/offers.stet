@@ -29,7 +29,7 @@ export mutation decide(
   }
 
   if decision is :offer(_) { check_covered(db.covers(id, saved.terms)) }
-  db.applicants.put(id, Applicant { ..saved, stage })
+  db.applicants.put(id, Applicant { ..saved, stage, revision: saved.revision + 1 })
   if stage.is_out() { db.release_pledges(id) }
   history.note(edit db, edit tx, id, :decided(decision))
 }

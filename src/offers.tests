@@ -7,7 +7,7 @@ import ./account { signed_in }
 import ./applicants { details_for, enter }
 import ./main { play }
 import ./pledges { pledge, pledge_edit, pledged, professor }
-import ./people
+import ./people { change_disabled }
 
 with scenarios
 
@@ -286,7 +286,7 @@ test "only once a professor has left can the administrator release their pledge"
       and e.kind is :forbidden
 
     record(admin, ines, offer())
-    admin.send(Server.people.set_disabled(ann_id, true))
+    change_disabled(admin, ann_id, true)
     expect admin.send(Server.offers.release_pledge(Seen.of(shown(admin, ines)), ann_id)) fails e
       and e.message.contains("while it stands")
 

@@ -3,7 +3,7 @@
 //
 // Nothing here sets a password or an address, since whoever can do that can sign in as anyone, and
 // read what's private to them. People choose their own passwords, by a link that's mailed to them.
-import calls { Edit }
+import calls { Edit, Seen }
 import fields
 import server/backend { After, Staff, Tx }
 import server/members
@@ -11,7 +11,6 @@ import server/password_reset
 import ./account_mail
 import ./applicant { Name }
 import ./funds
-import ./roles
 import ./roles { Role }
 import ./state { database, State }
 
@@ -42,19 +41,24 @@ pub data Person {
   is_invited: Bool,
   is_disabled: Bool,
   may_change: Bool,
+  revision: Int,
 }
 
 pub Person is fields.Fields
 
 export query list(staff: Staff) -> List<Person> {
-  database.members().list().items.map(member => Person {
-    id: member.id,
-    name: database.state().people.get(member.id)?.name else panic("each account has a name"),
-    email: member.name,
-    role: roles.with_rank(member.role),
-    is_invited: member.invited,
-    is_disabled: member.disabled,
-    may_change: member.id != staff.id,
+  database.members().list().items.map(member => {
+    saved = database.state().people.get(member.id) else panic("each account has a name")
+    Person {
+      id: member.id,
+      name: saved.name,
+      email: member.name,
+      role: saved.role,
+      is_invited: member.invited,
+      is_disabled: saved.has_left,
+      may_change: member.id != staff.id,
+      revision: saved.revision,
+    }
   })
 }
 
@@ -97,28 +101,54 @@ data NewLink { id: Text }
 
 NewLink is backend.Change {
   fn save(self, staff: Staff, edit _db: State, edit tx: Tx) {
-    member = tx.members.get(@id) else fail calls.not_found("That person no longer has an account.")
+    member = tx.members.get(@id) else fail no_account()
     _ = password_reset.invite(edit tx, member.name, members.as_staff(staff), database)
   }
 }
 
+// What a change to someone's account is decided on. It leaves out their name and whether they've
+// accepted, which can change harmlessly.
+pub data Account { id: Text, revision: Int }
+
+// Returns the account's id, unless it has changed since the administrator saw it.
+fn unchanged_id(db: State, seen: Seen<Account>) -> Text {
+  id = seen.value.id
+  saved = db.people.get(id) else fail no_account()
+  seen.check_unchanged(Account { id, revision: saved.revision })
+  id
+}
+
+fn no_account() -> calls.CallError { calls.not_found("That person no longer has an account.") }
+
 // Removes someone who hasn't accepted, which ends their link and frees their address.
-export mutation withdraw(staff: Staff, edit db: State, edit tx: Tx, id: Text) {
+export mutation withdraw(staff: Staff, edit db: State, edit tx: Tx, seen: Seen<Account>) {
+  id = unchanged_id(db, seen)
   members.withdraw_invitation(edit tx, id, members.as_staff(staff), database)
   db.people.remove(id)
   funds.remove_all(edit db, id)
 }
 
 export mutation rename(_: Staff, edit db: State, id: Text, change: Edit<Name>) -> Name {
-  person = db.people.get(id) else fail calls.not_found("That person no longer has an account.")
+  person = db.people.get(id) else fail no_account()
   name = change.over(person.name)
   db.people.put(id, state.Person { ..person, name })
   name
 }
 
-export mutation set_role(staff: Staff, edit db: State, edit tx: Tx, id: Text, role: Role) {
+export mutation set_role(
+  staff: Staff,
+  edit db: State,
+  edit tx: Tx,
+  seen: Seen<Account>,
+  role: Role,
+) {
+  id = unchanged_id(db, seen)
   members.set_role(edit tx, id, role.rank, members.as_staff(staff), database)
-  _ = db.people.update(id, person => { person.role = role })
+  _ = db.people.update(id, person => {
+    person.role = role
+    person.revision += 1
+  })
+
   if role is not :professor { funds.remove_all(edit db, id) }
 }
 
@@ -127,14 +157,18 @@ export mutation set_disabled(
   staff: Staff,
   edit db: State,
   edit tx: Tx,
-  id: Text,
+  seen: Seen<Account>,
   is_disabled: Bool,
 ) {
+  id = unchanged_id(db, seen)
   if is_disabled {
     members.disable(edit tx, id, members.as_staff(staff), database)
   } else {
     members.enable(edit tx, id, members.as_staff(staff), database)
   }
 
-  _ = db.people.update(id, person => { person.has_left = is_disabled })
+  _ = db.people.update(id, person => {
+    person.has_left = is_disabled
+    person.revision += 1
+  })
 }

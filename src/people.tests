@@ -21,10 +21,28 @@ fn id_of(staff: TestClient, name: Str) -> Text {
   copy (everyone.first_where(it => it.email == address_of(name)) else panic("not listed")).id
 }
 
+fn listed(staff: TestClient, id: Str) -> Seen<Account> {
+  everyone = staff.send(Server.people.list())
+  person = everyone.first_where(it => it.id == id) else panic("not listed")
+  Seen.of(Account { id, revision: person.revision })
+}
+
+pub fn change_role(staff: TestClient, id: Str, role: Role) {
+  staff.send(Server.people.set_role(listed(staff, id), role))
+}
+
+pub fn change_disabled(staff: TestClient, id: Str, is_disabled: Bool) {
+  staff.send(Server.people.set_disabled(listed(staff, id), is_disabled))
+}
+
 // Has a professor send the calls about a person that the tests for leaks can't make up.
 pub fn meddle_with_an_invitee(admin: TestClient, professor: TestClient) {
   admin.send(Server.people.invite("cy", address_of("cy"), :professor))
-  expect professor.post_call(Server.people.invite_again(id_of(admin, "cy"))).status() == 403
+  cy = listed(admin, id_of(admin, "cy"))
+  expect professor.post_call(Server.people.invite_again(cy.value.id)).status() == 403
+  expect professor.post_call(Server.people.set_role(cy, :administrator)).status() == 403
+  expect professor.post_call(Server.people.set_disabled(cy, true)).status() == 403
+  expect professor.post_call(Server.people.withdraw(cy)).status() == 403
 }
 
 test "an administrator invites another, demotes them, and disables them" with scenarios, test_tabs {
@@ -54,17 +72,20 @@ test "a professor can't invite anyone, give a role or disable an account" with s
     ((ann, ann_id), (_, bo_id)) = (invited("ann"), invited("bo"))
     inviting = Server.people.invite("cy", "cy@example.com", :professor)
     expect ann.send(inviting) fails e and e.kind is :forbidden
-    expect ann.send(Server.people.set_role(ann_id, :administrator)) fails e and e.kind is :forbidden
-    expect ann.send(Server.people.set_disabled(bo_id, true)) fails e and e.kind is :forbidden
+    admin = signed_in("admin")
+    promoting = Server.people.set_role(listed(admin, ann_id), :administrator)
+    expect ann.send(promoting) fails e and e.kind is :forbidden
+    disabling = Server.people.set_disabled(listed(admin, bo_id), true)
+    expect ann.send(disabling) fails e and e.kind is :forbidden
   })
 }
 
 test "an administrator can disable another, even the first, but not themselves" with scenarios {
   play(() => {
     ((ann, ann_id), first) = (invited("ann", :administrator), signed_in("admin"))
-    ann.send(Server.people.set_disabled(id_of(ann, "admin"), true))
+    change_disabled(ann, id_of(ann, "admin"), true)
     expect first.send(Server.people.list()) fails e and e.kind is :signed_out
-    expect ann.send(Server.people.set_disabled(ann_id, true)) fails e and e.kind is :forbidden
+    expect change_disabled(ann, ann_id, true) fails e and e.kind is :forbidden
   })
 }
 
@@ -132,7 +153,7 @@ test "a new link that's asked for late doesn't undo a demotion" with scenarios, 
     office.click("Change ann")
     office.click("Invite again")
 
-    admin.send(Server.people.set_role(id_of(admin, "ann"), :professor))
+    change_role(admin, id_of(admin, "ann"), :professor)
     set_funds(admin, id_of(admin, "ann"), [500])
     test_tabs.wait(1m)
     expect admin.send(Server.people.list()).map(it => it.role) == [Role.administrator, :professor]
@@ -144,7 +165,7 @@ test "a new link is only for an invitee whose account is enabled" with scenarios
   play(() => {
     (admin, (_, bo_id)) = (signed_in("admin"), invited("bo"))
     admin.send(Server.people.invite("ann", address_of("ann"), :professor))
-    admin.send(Server.people.set_disabled(id_of(admin, "ann"), true))
+    change_disabled(admin, id_of(admin, "ann"), true)
     for id in [id_of(admin, "ann"), bo_id] {
       expect admin.send(Server.people.invite_again(id)) fails e and e.code == "taken"
     }
@@ -170,7 +191,7 @@ test "a press that arrives late doesn't undo a newer change to an account"
     admin = signed_in("admin")
     admin.send(Server.people.invite("ann", address_of("ann"), role))
     ann_id = id_of(admin, "ann")
-    admin.send(Server.people.set_disabled(ann_id, is_disabled))
+    change_disabled(admin, ann_id, is_disabled)
     office = admin.open_tab("/people")
     office.set_network(:late_request(5s))
     office.click("Change ann")
@@ -179,13 +200,9 @@ test "a press that arrives late doesn't undo a newer change to an account"
 
     // Meanwhile the account is changed, and changed back.
     if item.starts_with("Make") {
-      for it in Role.all.filter(it => it != role) + [role] {
-        admin.send(Server.people.set_role(ann_id, it))
-      }
+      for it in Role.all.filter(it => it != role) + [role] { change_role(admin, ann_id, it) }
     } else {
-      for it in [not is_disabled, is_disabled] {
-        admin.send(Server.people.set_disabled(ann_id, it))
-      }
+      for it in [not is_disabled, is_disabled] { change_disabled(admin, ann_id, it) }
     }
 
     everyone = admin.send(Server.people.list())

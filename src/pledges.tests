@@ -5,7 +5,7 @@ import ./applicant { Name }
 import ./applicants { details_for, enter }
 import ./funds { from_2027, funds_edit, set_funds }
 import ./main { play }
-import ./people { invited }
+import ./people { change_role, invited }
 
 with scenarios
 
@@ -81,7 +81,7 @@ test "funds can't be cut below what's pledged, and a pledged year can't be dropp
       Edit.of(details_for("Ines", [90, 90]), details_for("Ines", [90, 90], first_year: 2028))
     expect admin.send(Server.applicants.update(ines, deferred)) fails e
       and e.message.starts_with("$60 is pledged for 2027–28")
-    expect admin.send(Server.people.set_role(ann_id, :administrator)) fails e
+    expect change_role(admin, ann_id, :administrator) fails e
       and e.message.starts_with("ann has pledges")
   })
 }

@@ -14,6 +14,7 @@ import ./applicants { Details, details_for }
 import ./main { play }
 import ./model { Candidate, Course, Model, News, Shift, Step, Who, Whom }
 import ./offers { day, offer, shown }
+import ./people { change_disabled, change_role }
 import ./pledges { pledge, pledged, professor }
 import ./roles { Role }
 import ./studentship { Backer, Studentship }
@@ -222,12 +223,12 @@ fn Season.send(edit self, step: Step) {
     :record(of, news) => @admin.send(Server.offers.decide(Seen.of(@expected(of)), decision(news)))
     :delete(of) => @admin.send(Server.applicants.delete(Seen.of(@expected(of))))
     :set_left(who, has_left) => {
-      @admin.send(Server.people.set_disabled(@professors[who].1, has_left))
+      change_disabled(@admin, @professors[who].1, has_left)
       if not has_left { @professors[who].0 = signed_in(professor_names[who]) }
     }
     :set_promoted(who, is_promoted) => {
       role: Role = if is_promoted { :administrator } else { :professor }
-      @admin.send(Server.people.set_role(@professors[who].1, role))
+      change_role(@admin, @professors[who].1, role)
     }
     :release(who, from) =>
       @admin.send(Server.offers.release_pledge(Seen.of(@expected(from)), @professors[who].1))
@@ -283,7 +284,15 @@ fn Season.expected(self, of: Int) -> Studentship {
   })
 
   (stage, status) = stage_and_status(candidate)
-  Studentship { id: @ids[of], name: "A", stage, status, covers, backers }
+  Studentship {
+    id: @ids[of],
+    name: "A",
+    stage,
+    status,
+    covers,
+    backers,
+    revision: candidate.decisions,
+  }
 }
 
 fn Season.move(self, shift: Shift) -> Move {

@@ -16,8 +16,9 @@ import ./event { Entry }
 import ./roles { Role }
 
 // `role` and `has_left` follow the person's account, which a query can't read. people.stet changes
-// the two together, and `State.rules` refuses a change that leaves them apart.
-pub data Person { name: Name, role: Role, has_left: Bool = false }
+// the two together, and `State.rules` refuses a change that leaves them apart. `revision` counts
+// those changes, so that one that's undone still shows.
+pub data Person { name: Name, role: Role, has_left: Bool = false, revision: Int = 0 }
 
 pub type State {
   pub people: store.Table<Text, Person> = store.Table(),         // by account id

@@ -20,6 +20,7 @@ pub data Studentship {
   status: Status,
   covers: List<Cover>,
   backers: List<Backer>,
+  revision: Int,
 }
 
 pub fn Studentship.new(db: State, id: Str, saved: Applicant) -> Studentship {
@@ -36,6 +37,7 @@ pub fn Studentship.new(db: State, id: Str, saved: Applicant) -> Studentship {
     status: status_of(saved.stage, covers),
     covers,
     backers: backers.sorted_by(it => it.name[..]),
+    revision: saved.revision,
   }
 }
 

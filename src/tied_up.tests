@@ -21,7 +21,15 @@ fn applicant(
     pledged: backers.sum(backer => backer.amounts[i]),
   })
 
-  Studentship { id, name: id, stage, status: status_of(stage, covers), covers, backers }
+  Studentship {
+    id,
+    name: id,
+    stage,
+    status: status_of(stage, covers),
+    covers,
+    backers,
+    revision: 0,
+  }
 }
 
 // Describes the moves that would complete the first applicant.

@@ -1,10 +1,11 @@
 // The list of accounts. For a professor the query is refused, and they get the error page.
+import calls
 import icons { Icon }
 import extra/data_table
 import widgets/dialog
 import widgets/menus
 import widgets/toasts
-import ../../src/people { Person }
+import ../../src/people { Account, Person }
 import ../../src/roles { Role }
 import ./layout { PersonName, Shell }
 import ./people_dialogs { InviteDialog, RenameDialog }
@@ -63,13 +64,15 @@ view AccountStatus(person: Person) {
 }
 
 view PersonMenu(person: Person, on.rename) {
+  live shown = calls.deciding_on(Account { id: person.id, revision: person.revision })
+
   action give_role(role: Role) {
     skip if running
 
     detail = "Only professors pledge and have funds, so any funds on record are erased."
     if role is :professor
         or await dialog.confirm("Make {person.name} an administrator?", detail: detail) {
-      await Server.people.set_role(person.id, role)
+      await Server.people.set_role(@shown.seen, role)
     }
   }
 
@@ -88,7 +91,7 @@ view PersonMenu(person: Person, on.rename) {
         <menus.MenuItem on.click={give_role(role)}>"Make {role.name}"</menus.MenuItem>
       }
       <menus.MenuItem
-        on.click={await Server.people.set_disabled(person.id, not person.is_disabled)}
+        on.click={await Server.people.set_disabled(@shown.seen, not person.is_disabled)}
       >
         if person.is_disabled { "Enable account" } else { "Disable account" }
       </menus.MenuItem>
@@ -97,7 +100,7 @@ view PersonMenu(person: Person, on.rename) {
       if not person.is_disabled {
         <menus.MenuItem on.click={invite_again()}>"Invite again"</menus.MenuItem>
       }
-      <menus.MenuItem on.click={await Server.people.withdraw(person.id)}>
+      <menus.MenuItem on.click={await Server.people.withdraw(@shown.seen)}>
         "Withdraw invitation"
       </menus.MenuItem>
     }
