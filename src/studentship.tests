@@ -1,8 +1,9 @@
 // An applicant's screen, read back as a professor would.
+import calls
 import test_tabs { css }
 import server/scenarios
 import ./account { signed_in }
-import ./applicants { enter }
+import ./applicants { details_for, enter }
 import ./main { play }
 import ./pledges { pledge, pledged, professor }
 
@@ -70,5 +71,31 @@ test "a pledge that's too large is explained, and one whose reply is lost is sav
     tab.click("Save pledge")
     expect test_tabs.becomes_true(45s, () => tab.is_visible("Change my pledge"))
     expect pledged(ann, ines) == [60, 0] and tab.count(css("dialog")) == 0
+  })
+}
+
+test "a pledge for a year that has just been dropped isn't reported as saved" {
+  play(() => {
+    (admin, (ann, _)) = (signed_in("admin"), professor("ann", [100, 100]))
+    ines = enter(admin, "Ines", [100, 100])
+    tab = ann.open_tab("/applicants/{ines}")
+    tab.click("Make a pledge")
+    tab.type("2027–28", "60")
+    tab.type("2028–29", "70")
+
+    deferred = details_for("Ines", [100, 100], first_year: 2028)
+    _ = admin.send(
+      Server.applicants.update(ines, calls.Edit.of(details_for("Ines", [100, 100]), deferred))
+    )
+    test_tabs.wait(20s)
+    tab.click("Save pledge")
+    tab.click("Keep mine")
+    tab.click("Save pledge")
+    expect pledged(ann, ines) == [0, 0]
+    expect tab.is_visible("Nothing can be entered for 2027–28. Clear that year to save the rest.")
+
+    tab.type("2027–28", "")
+    tab.click("Save pledge")
+    expect pledged(ann, ines) == [70, 0]
   })
 }
