@@ -118,3 +118,41 @@ test "a pledge survives a crash, and one that's sent again isn't refused as out 
     expect ann.send(call) fails e and e.code == "changed_elsewhere"
   })
 }
+
+type NearYear = Int where 2025 <= it <= 2034
+type Amount = Dollars where it <= 3
+type Sent = List<(NearYear, Amount)> where it.size <= 4
+
+test "a form is saved just as it was sent, or refused if it can't be" (
+  sent: Sent,
+  is_for_funds: Bool,
+) {
+  set_time_limit(5m)
+  play(() => {
+    (admin, (ann, ann_id)) = (signed_in("admin"), professor("ann", [9, 9, 9, 9, 9]))
+    ines = enter(admin, "Ines", [90, 90, 90, 90, 90])
+    entries = sent.map(((year, amount)) => YearEntry(year, amount))
+    shown = if is_for_funds {
+      copy admin.send(Server.funds.list()).professors[0].entries
+    } else {
+      copy ann.send(Server.pledges.mine(ines)).entries
+    }
+
+    save = if is_for_funds {
+      Server.funds.set(ann_id, Edit.of(shown, entries))
+    } else {
+      Server.pledges.set(ines, Edit.of(shown, entries))
+    }
+
+    who = if is_for_funds { admin } else { ann }
+    amounts = entries.filter(it => it.amount() > 0).sorted_by(it => it.year)
+    if amounts.all(
+      it => shown.any(field => field.year == it.year)
+        and entries.count(other => other.year == it.year) == 1
+    ) {
+      expect who.send(save).filter(it => it.amount() > 0) == amounts
+    } else {
+      expect who.send(save) fails e and e.kind is :invalid
+    }
+  })
+}
