@@ -1,5 +1,7 @@
 // Amounts of money that each belong to one year.
+import calls
 import ./money { Dollars, Typed }
+import ./years { year_name }
 
 pub data Part { key year: Int, amount: Size }
 
@@ -12,7 +14,20 @@ pub fn YearEntry.new(year: Int, amount: Dollars) -> YearEntry {
 
 pub fn YearEntry.amount(self) -> Dollars { @typed?.dollars else 0 }
 
-// The browser may send any years at all, so this looks up the one that the server asks for.
-pub fn amount_in(entries: [YearEntry], year: Int) -> Dollars {
-  entries.first_where(entry => entry.year == year)?.amount() else 0
+// Returns the amount for each of the years. The browser may send any others, as when a year is
+// dropped while its form is open, so this refuses an amount that it would have to leave out.
+pub fn amounts_for(years: [Int], entries: [YearEntry]) -> List<Dollars> {
+  for entry in entries {
+    if entry.amount() == 0 { continue }
+    name = year_name(entry.year)
+    if not years.has(entry.year) {
+      fail calls.invalid("Nothing can be entered for {name}. Clear that year to save the rest.")
+    }
+
+    if entries.count(it => it.year == entry.year) > 1 {
+      fail calls.invalid("{name} is there twice.")
+    }
+  }
+
+  years.map(year => entries.first_where(entry => entry.year == year)?.amount() else 0)
 }

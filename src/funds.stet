@@ -3,7 +3,7 @@ import calls { Edit }
 import fields
 import server/backend { Now, Staff, Tx }
 import ../share/money { Dollars, dollars }
-import ../share/year_entry { YearEntry, amount_in }
+import ../share/year_entry { YearEntry, amounts_for }
 import ../share/years { academic_year, year_name }
 import ./access
 import ./account
@@ -69,12 +69,11 @@ export mutation set(
   access.check_is_professor(db, professor_id)
   (viewer, years) = (access.Viewer.of_staff(staff), planning_years(db, tx.now))
   entries = change.over(budget(db, viewer, professor_id, years).entries)
-  for year in years {
+  for i, amount in amounts_for(years, entries) {
     invariant db.new_funds_cover_pledges(old db)
 
-    amount = amount_in(entries, year)
-    check_covers_pledges(db, professor_id, year, amount)
-    db.set_funds(professor_id, year, amount)
+    check_covers_pledges(db, professor_id, years[i], amount)
+    db.set_funds(professor_id, years[i], amount)
   }
 
   budget(db, viewer, professor_id, years).entries

@@ -2,7 +2,7 @@
 import calls { Edit }
 import server/backend { Tx, User }
 import ../share/money { Dollars, dollars }
-import ../share/year_entry { Part, YearEntry, amount_in }
+import ../share/year_entry { Part, YearEntry, amounts_for }
 import ../share/years { year_name }
 import ./access
 import ./access { Viewer }
@@ -42,9 +42,9 @@ export mutation set(
   viewer = Viewer.making(tx)
   terms = access.applicant_to_back(db, viewer, applicant_id).terms
   previous = entries_of(db, viewer.id, applicant_id, terms)
-  entries = change.over(previous)
-  for year in terms.years() {
-    set_year(edit db, viewer, applicant_id, year, amount_in(entries, year))
+  years = terms.years()
+  for i, amount in amounts_for(years, change.over(previous)) {
+    set_year(edit db, viewer, applicant_id, years[i], amount)
   }
 
   saved = entries_of(db, viewer.id, applicant_id, terms)
