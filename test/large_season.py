@@ -11,6 +11,7 @@ import urllib.request
 import uuid
 
 PROFESSORS, APPLICANTS, COST = 20, 600, 50_000
+MAX_REPLY = 3_000_000  # An open screen asks again after every change that anyone makes.
 PASSWORD = "a-long-test-password"
 FIRST_YEAR = time.gmtime().tm_year + 1
 YEARS = range(FIRST_YEAR, FIRST_YEAR + 5)
@@ -90,7 +91,9 @@ def add_applicants(admin, professors):
 def timed(person, route, **arguments):
     start = time.monotonic()
     result = person.call(route, **arguments)
-    print(f"{route} took {time.monotonic() - start:.3f} s")
+    size = len(json.dumps(result, ensure_ascii=False))
+    print(f"{route} took {time.monotonic() - start:.3f} s, for {size:,} characters")
+    assert size < MAX_REPLY, f"{route} sent {size:,} characters"
     return result
 
 
@@ -104,3 +107,9 @@ with server():
     assert sorted(it["gap"] for it in timed(reader, "board/list")) == gaps
     assert [it["gap"] for it in timed(reader, "suggestions/list", with_unbacked=True)] == gaps
     assert len(timed(reader, "portfolio/mine")["backed"]) == APPLICANTS // PROFESSORS
+
+    # One professor can't make a screen too large for the others to load.
+    discussed = reader.call("board/list")[0]["id"]
+    for _ in range(2_000):
+        reader.call("history/comment", applicant_id=discussed, text="x" * 2_000)
+    timed(reader, "history/list", applicant_id=discussed)
