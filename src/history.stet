@@ -25,6 +25,9 @@ pub fn note(edit db: State, edit tx: Tx, applicant_id: Str, take event: Event) {
 
 // The newest comes first.
 export query list(user: User, db: State, applicant_id: Text) -> List<Happening> {
+  // However much has been written, the applicant's screen can still be loaded.
+  claim if succeeds { result.size <= 50 }
+
   access.history(db, user, applicant_id).map((((_, id), entry)) => Happening {
     ..describe(db, entry.event),
     id,
