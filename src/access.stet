@@ -2,6 +2,7 @@
 // test the user themselves.
 import calls
 import server/backend { Staff, Tx, User }
+import server/store
 import ../share/money { Dollars }
 import ./applicant { Applicant }
 import ./event { Entry }
@@ -39,9 +40,18 @@ pub fn applicant(db: State, id: Str) -> Applicant {
   db.applicants.get(id) else fail calls.not_found("That applicant isn't on the list.")
 }
 
-// The newest entry comes first.
-pub fn history(db: State, _user: User, applicant_id: Str) -> List<((Text, Text), Entry)> {
-  db.history.all().under(applicant_id).reversed().to_list()
+// A page of entries with their ids. The newest comes first.
+pub fn history(
+  db: State,
+  _user: User,
+  applicant_id: Str,
+  cursor: Str,
+  limit: Int,
+) -> store.Page<(Text, Entry)> {
+  claim if succeeds { result.items.size <= max(limit, 1) }
+
+  newest_first = db.history.all().under(applicant_id).reversed()
+  newest_first.page(cursor, limit, (key, entry) => some((copy key.1, copy entry)))
 }
 
 // Returns the applicant if the viewer may change their own pledge to them.

@@ -104,8 +104,8 @@ test "an applicant can be deleted, with their history, only once they're out of 
     tab.click("Delete")
     tab.click("Delete for good")
     expect tab.is_visible("Closed (0)") and tab.is_visible("In the running (1)")
-    expect ann.send(Server.history.list(ines)).is_empty()
-    expect ann.send(Server.history.list(kai)).size == 1
+    expect ann.send(Server.history.list(ines, "")).happenings.is_empty()
+    expect ann.send(Server.history.list(kai, "")).happenings.size == 1
     expect ann.open_tab("/applicants/{ines}").is_visible("That applicant isn't on the list.")
   })
 }

@@ -23,17 +23,25 @@ pub fn note(edit db: State, edit tx: Tx, applicant_id: Str, take event: Event) {
   db.history.insert((applicant_id, tx.new_id()), Entry { at: tx.now, author_id: tx.user_id, event })
 }
 
-// The newest comes first.
-export query list(user: User, db: State, applicant_id: Text) -> List<Happening> {
-  // However much has been written, the applicant's screen can still be loaded.
-  claim if succeeds { result.size <= 50 }
+// `older` is the cursor for the entries before these, if there are any.
+pub data HistoryPage { happenings: List<Happening>, older: Text? }
 
-  access.history(db, user, applicant_id).map((((_, id), entry)) => Happening {
+const page_size = 50
+
+// The newest comes first, and the first page's cursor is "".
+export query list(user: User, db: State, applicant_id: Text, cursor: Text) -> HistoryPage {
+  // However much has been written, the applicant's screen can still be loaded.
+  claim if succeeds { result.happenings.size <= 50 }
+
+  page = access.history(db, user, applicant_id, cursor, page_size)
+  happenings = page.items.map(((id, entry)) => Happening {
     ..describe(db, entry.event),
     id,
     at: entry.at,
     author: account.name_of(db, entry.author_id),
   })
+
+  HistoryPage { happenings, older: page.next }
 }
 
 export mutation comment(

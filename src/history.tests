@@ -31,7 +31,8 @@ test "the history says who did what, newest first" with test_tabs {
       and tab.value("Your comment") == ""
     expect tab.texts(css(".parts .badge"))[..2].join(", ")
       == "$18,000 in 2031–32, $24,000 in 2027–28"
-    expect dept.admin.send(Server.history.list(dept.kai))[0].deed == "moved money to Ines Duarte"
+    expect dept.admin.send(Server.history.list(dept.kai, "")).happenings[0].deed
+      == "moved money to Ines Duarte"
   })
 }
 
@@ -41,8 +42,35 @@ test "saving a pledge as it was adds nothing, and a withdrawal is named as one" 
     pledge(ann, ines, [50])
     pledge(ann, ines, [50])
     pledge(ann, ines, [])
-    expect ann.send(Server.history.list(ines)).map(it => copy it.deed)
+    expect ann.send(Server.history.list(ines, "")).happenings.map(it => copy it.deed)
       == ["withdrew their pledge", "set their pledge", "entered this applicant"]
     expect ann.send(Server.history.comment("nobody", "Hello")) fails e and e.kind is :not_found
+  })
+}
+
+test "a long history comes a page at a time, and a new comment goes back to the first"
+    with test_tabs {
+  play(() => {
+    admin = signed_in("admin")
+    ines = enter(admin, "Ines", [90, 90])
+    for number in 1..=60 {
+      admin.send(Server.history.comment(ines, Comment("No. {number}")))
+    }
+
+    tab = admin.open_tab("/applicants/{ines}")
+    expect tab.texts(css("blockquote")) == List.filled_by(50, i => Text("No. {60 - i}"))
+    tab.click("Older")
+    expect tab.texts(css("blockquote")) == List.filled_by(10, i => Text("No. {10 - i}"))
+    expect tab.texts(css(".deed")).last() == "Department office entered this applicant"
+    expect tab.is_disabled("Older")
+
+    if each(false, true) {
+      tab.click("Newest")
+      expect tab.texts(css("blockquote"))[0] == "No. 60"
+    } else {
+      tab.type("Your comment", "No. 61")
+      tab.click("Comment")
+      expect tab.texts(css("blockquote"))[0] == "No. 61"
+    }
   })
 }

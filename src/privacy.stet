@@ -69,14 +69,19 @@ pub fn hidden_from_board(secret: Secret, edit db: State, user: User, now: Now) -
   proof_only(identical(before, after))
 }
 
-pub fn hidden_from_history(secret: Secret, edit db: State, user: User, id: Text) -> Held
-    fails nothing {
+pub fn hidden_from_history(
+  secret: Secret,
+  edit db: State,
+  user: User,
+  id: Text,
+  cursor: Text,
+) -> Held fails nothing {
   claim result
 
   if secret.is_open_to(user) { return proof_only(true) }
-  before = outcome(() => history.list(user, db, id))
+  before = outcome(() => history.list(user, db, id, cursor))
   secret.put_in(edit db)
-  after = outcome(() => history.list(user, db, id))
+  after = outcome(() => history.list(user, db, id, cursor))
   proof_only(identical(before, after))
 }
 

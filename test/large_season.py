@@ -112,4 +112,4 @@ with server():
     discussed = reader.call("board/list")[0]["id"]
     for _ in range(2_000):
         reader.call("history/comment", applicant_id=discussed, text="x" * 2_000)
-    timed(reader, "history/list", applicant_id=discussed)
+    timed(reader, "history/list", applicant_id=discussed, cursor="")

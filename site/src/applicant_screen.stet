@@ -15,12 +15,12 @@ import ./standing { Standing }
 import ./suggestion_card { SuggestionCard }
 import ./year_bars { YearBars }
 
-view ApplicantScreen(id: Text) at "/applicants/{id}" in Shell {
+view ApplicantScreen(id: Text, edit cursor: Text = "") at "/applicants/{id}" in Shell {
   live me = await Server.account.me()
   live dossier = await Server.applicants.one(id)
   live own = await Server.pledges.mine(id)
   live suggestion = await Server.suggestions.one(id)
-  live happenings = await Server.history.list(id)
+  live history_page = await Server.history.list(id, @cursor)
   live studentship = @dossier.studentship
   live profile = @dossier.profile
   live is_backer = @studentship.backers.any(backer => backer.professor_id == @me.id)
@@ -69,7 +69,7 @@ view ApplicantScreen(id: Text) at "/applicants/{id}" in Shell {
   }
   <section>
     <h2>"Discussion and history"</h2>
-    <HistoryFeed applicant_id={id} happenings={@happenings}/>
+    <HistoryFeed applicant_id={id} page={@history_page} cursor={edit @cursor}/>
   </section>
   if @is_pledging {
     <PledgeDialog studentship={@studentship} own={@own} on.close={@is_pledging = false}/>

@@ -2,14 +2,15 @@
 import avatar { Avatar }
 import locale
 import widgets/relative_time { RelativeTime }
-import ../../src/history { Happening }
+import ../../src/history { Happening, HistoryPage }
 import ./amounts { Parts }
 
-pub view HistoryFeed(applicant_id: Str, happenings: [Happening]) {
+pub view HistoryFeed(applicant_id: Str, page: HistoryPage, edit cursor: Text) {
   <form
     on.submit={
       await Server.history.comment(applicant_id, form)
       form.reset()
+      @cursor = ""
     }
   >
     <div>
@@ -24,8 +25,14 @@ pub view HistoryFeed(applicant_id: Str, happenings: [Happening]) {
     <button>"Comment"</button>
   </form>
   <ol>
-    for happening in happenings { <HappeningRow happening={happening}/> }
+    for happening in page.happenings { <HappeningRow happening={happening}/> }
   </ol>
+  if page.older is not none or not @cursor.is_empty() {
+    <div class="row">
+      <button disabled={@cursor.is_empty()} on.click={@cursor = ""}>"Newest"</button>
+      <button disabled={page.older is none} on.click={@cursor = page.older else ""}>"Older"</button>
+    </div>
+  }
 }
 
 view HappeningRow(happening: Happening) {
