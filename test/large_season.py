@@ -113,3 +113,10 @@ with server():
     for _ in range(2_000):
         reader.call("history/comment", applicant_id=discussed, text="x" * 2_000)
     timed(reader, "history/list", applicant_id=discussed, cursor="")
+
+    # Nor can they with a token pledge to everyone, though every suggestion then draws on them all.
+    for it in reader.call("board/list"):
+        if it["own_pledge"] == 0:
+            entries = reader.call("pledges/mine", applicant_id=it["id"])["entries"]
+            reader.call("pledges/set", applicant_id=it["id"], change=setting(entries, 1))
+    timed(reader, "suggestions/list", with_unbacked=False)
