@@ -39,6 +39,9 @@ fn suggest(target: Studentship, everyone: [Studentship], user: User) -> Suggesti
 // Those that need the least money moved come first. Each is worked out from today's pledges, so two
 // may want the same money. `with_unbacked` adds the applicants that nobody has pledged to.
 export query list(user: User, db: State, with_unbacked: Bool) -> List<Suggestion> {
+  // Each may draw on every pledge, so a reply with them all would grow as the season's square.
+  claim if succeeds { result.size <= 10 }
+
   suggest_for_all(access.studentships(db, user), user, with_unbacked)
 }
 
