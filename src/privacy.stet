@@ -128,16 +128,17 @@ pub fn hidden_from_suggestions(
   edit db: State,
   user: User,
   with_unbacked: Bool,
+  page: Size,
 ) -> Held fails nothing {
   claim result
 
   if secret.is_open_to(user) { return proof_only(true) }
-  before = outcome(() => suggestions.list(user, db, with_unbacked))
+  before = outcome(() => suggestions.list(user, db, with_unbacked, page))
   list_before = access.studentships(db, user)
   secret.put_in(edit db)
   list_after = access.studentships(db, user)
   prove identical(list_before, list_after)
-  after = outcome(() => suggestions.list(user, db, with_unbacked))
+  after = outcome(() => suggestions.list(user, db, with_unbacked, page))
   proof_only(identical(before, after))
 }
 

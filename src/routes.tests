@@ -254,6 +254,11 @@ fn Season.expect_like_model(self) {
     }
   }
 
+  advised = [0, 1, 2].filter(of => not @model.advice(of).is_empty())
+  listed = @admin.send(Server.suggestions.list(true, 0)).suggestions
+  expect listed.map(it => copy it.applicant_id)
+    == advised.sorted_by(of => @model.candidates[of].whole_gap()).map(of => copy @ids[of])
+
   budgets = @admin.send(Server.funds.list()).professors
   for who, modeled in @model.professors {
     theirs = budgets.filter(it => it.professor_id == @professors[who].1)

@@ -10,7 +10,7 @@ import ./history
 import ./pledges
 import ./state { PledgeKey, State }
 import ./studentship { Studentship, is_short }
-import ./tied_up { Move, is_tied_up, moves_to_complete, total_in }
+import ./tied_up { Move, is_tied_up, moves_to_complete, total_in, within_reach }
 
 // `from_gap` is what the applicant who would lose the money lacks now.
 pub data Step { move: Move, from_gap: Int, is_own: Bool }
@@ -36,18 +36,41 @@ fn suggest(target: Studentship, everyone: [Studentship], user: User) -> Suggesti
   }
 }
 
-// Those that need the least money moved come first. Each is worked out from today's pledges, so two
-// may want the same money. `with_unbacked` adds the applicants that nobody has pledged to.
-export query list(user: User, db: State, with_unbacked: Bool) -> List<Suggestion> {
-  // Each may draw on every pledge, so a reply with them all would grow as the season's square.
-  claim if succeeds { result.size <= 10 }
+// `total` includes the suggestions on other pages.
+pub data SuggestionPage { suggestions: List<Suggestion>, total: Int, has_more: Bool }
 
-  suggest_for_all(access.studentships(db, user), user, with_unbacked)
+const page_size = 10
+
+// Those that need the least money moved come first. Each is worked out from today's pledges, so two
+// may want the same money. `with_unbacked` adds the applicants that nobody has pledged to, and the
+// first page is 0.
+export query list(user: User, db: State, with_unbacked: Bool, page: Size) -> SuggestionPage {
+  // Each may draw on every pledge, so a reply with them all would grow as the season's square.
+  claim if succeeds { result.suggestions.size <= 10 }
+
+  suggest_page(access.studentships(db, user), user, with_unbacked, page)
 }
 
-fn suggest_for_all(everyone: [Studentship], user: User, with_unbacked: Bool) -> List<Suggestion> {
-  targets = everyone.filter(it => with_unbacked or not it.backers.is_empty())
-  targets.filter_map(target => suggest(target, everyone, user)).sorted_by(it => it.gap)
+fn suggest_page(
+  everyone: [Studentship],
+  user: User,
+  with_unbacked: Bool,
+  page: Size,
+) -> SuggestionPage {
+  claim result.suggestions.size <= page_size
+
+  targets = within_reach(everyone)
+    .filter(it => with_unbacked or not it.backers.is_empty())
+    .sorted_by(it => total_gap(it.covers))
+  start = min(page * page_size, targets.size)
+  end = min(start + page_size, targets.size)
+  SuggestionPage {
+    suggestions: targets[start..end].map(
+      it => suggest(it, everyone, user) else panic("it's within reach")
+    ),
+    total: targets.size,
+    has_more: end < targets.size,
+  }
 }
 
 export query one(user: User, db: State, applicant_id: Text) -> Suggestion? {

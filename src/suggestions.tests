@@ -2,6 +2,7 @@ import tasks
 import test_tabs { css }
 import server/scenarios { TestClient }
 import ./account { signed_in }
+import ./applicant { Name }
 import ./applicants { enter }
 import ./department { marine_science }
 import ./main { play }
@@ -47,6 +48,25 @@ test "a professor is shown their tied-up money, moves it, and completes an appli
     expect tab.count(css(".suggestion")) == 0
     expect tab.is_visible("Right now, no money that's tied up would complete anyone.")
     record(dept.admin, dept.ines, offer())
+  })
+}
+
+test "suggestions come ten at a time, and the first screen counts them all" with test_tabs {
+  play(() => {
+    (admin, (ann, _)) = (signed_in("admin"), professor("ann", [999, 999]))
+    for number in 1..=12 {
+      pledge(ann, enter(admin, Name("No. {number}"), [30 - number, 10]), [10, 10])
+    }
+
+    tab = ann.open_tab("/")
+    expect tab.has_text(css(".callout p"), "No. 12. There are moves for 11 others too.")
+    tab.click("See how")
+    expect tab.texts(css(".suggestion h3 a")) == List.filled_by(10, i => Text("No. {12 - i}"))
+    expect tab.is_disabled("Previous")
+    tab.click("Next")
+    expect tab.texts(css(".suggestion h3 a")) == ["No. 2", "No. 1"] and tab.is_disabled("Next")
+    tab.click(each("Previous", "Include applicants with no pledges"))
+    expect tab.count(css(".suggestion")) == 10
   })
 }
 

@@ -106,6 +106,33 @@ fn sources_for(target: Studentship, everyone: [Studentship]) -> List<Source> {
   sources
 }
 
+// The applicants for whom `moves_to_complete` would find moves. This only adds up each year's
+// money, which is much quicker than planning for them all.
+pub fn within_reach(everyone: [Studentship]) -> List<Studentship> {
+  var movable = Map<Int, Int>()
+  for holder in everyone {
+    for cover in holder.covers {
+      movable.get_or_insert(cover.year, 0) += movable_from(holder, cover.year)
+    }
+  }
+
+  everyone.filter(
+    target => target.status is :half_funded | :unfunded and target.covers.all(cover => {
+      all_of_it = movable.get(cover.year) else panic("every year was added up")
+      cover.gap() <= all_of_it - movable_from(target, cover.year)
+    })
+  )
+}
+
+fn movable_from(holder: Studentship, year: Int) -> Int {
+  if holder.status is not :half_funded { return 0 }
+  holder.backers.sum(backer => if backer.has_left {
+    0
+  } else {
+    Int(amount_in(holder, backer, year))
+  })
+}
+
 // Two applicants may start in different years, so this goes by the year and not by its position.
 fn amount_in(holder: Studentship, backer: Backer, year: Int) -> Size {
   claim has_pledged(holder, backer, year, result)

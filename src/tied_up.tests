@@ -65,7 +65,7 @@ test "nothing is taken from someone who is fully covered, and they need no advic
 test "a professor who has left isn't asked to move anything" {
   var kai = applicant("kai", [("bo", [90, 90, 90])])
   kai.backers[0].has_left = true
-  expect advice([ines(), kai]) == "none"
+  expect advice([ines(), kai]) == "none" and not within_reach([ines(), kai]).has(ines())
 }
 
 test "one pledge that's enough comes first, then a backer's, then the furthest from an offer" {
@@ -103,6 +103,7 @@ test "moves are found whenever the money is there, and they close every gap exac
 
     found = moves_to_complete(target, everyone)
     expect (found is not none) == is_possible
+    expect within_reach(everyone).has(target) == is_possible
     if found is some(moves) { expect_sound(moves, target, others) }
   }
 }

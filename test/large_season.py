@@ -105,7 +105,8 @@ with server():
     reader = signed_in("professor0@example.com")
     gaps = [COST * len(YEARS) // 2] * (APPLICANTS // 2) + [COST * len(YEARS)] * (APPLICANTS // 2)
     assert sorted(it["gap"] for it in timed(reader, "board/list")) == gaps
-    assert [it["gap"] for it in timed(reader, "suggestions/list", with_unbacked=True)] == gaps
+    pages = [reader.call("suggestions/list", with_unbacked=True, page=it) for it in range(APPLICANTS // 10)]
+    assert [it["gap"] for page in pages for it in page["suggestions"]] == gaps
     assert len(timed(reader, "portfolio/mine")["backed"]) == APPLICANTS // PROFESSORS
 
     # One professor can't make a screen too large for the others to load.
@@ -119,4 +120,4 @@ with server():
         if it["own_pledge"] == 0:
             entries = reader.call("pledges/mine", applicant_id=it["id"])["entries"]
             reader.call("pledges/set", applicant_id=it["id"], change=setting(entries, 1))
-    timed(reader, "suggestions/list", with_unbacked=False)
+    assert timed(reader, "suggestions/list", with_unbacked=False, page=0)["total"] == APPLICANTS

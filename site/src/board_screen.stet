@@ -7,7 +7,7 @@ import ../../share/money { dollars }
 import ../../share/status { Status }
 import ../../src/account
 import ../../src/board { Listed }
-import ../../src/suggestions { Suggestion }
+import ../../src/suggestions { SuggestionPage }
 import ./gap_strip { GapStrip }
 import ./layout { Shell }
 import ./standing { StatusBadge }
@@ -28,7 +28,7 @@ table group_of(status: Status) -> Group {
 view BoardScreen(edit show: Group = :running) at "/" in Shell {
   live me = await Server.account.me()
   live everyone = await Server.board.list()
-  live within_reach = await Server.suggestions.list(false)
+  live within_reach = await Server.suggestions.list(false, 0)
 
   <title>"Applicants"</title>
   <header>
@@ -84,15 +84,15 @@ view Totals(everyone: [Listed]) {
   </dl>
 }
 
-view Callout(found: [Suggestion]) {
-  best = found.first() else return
+view Callout(found: SuggestionPage) {
+  best = found.suggestions.first() else return
 
   <div class="callout">
     <Icon name={icons.puzzle}/>
     <p>
       "Moving {dollars(best.gap)} that's tied up elsewhere would complete "<b>{best.name}</b>"."
-      if found.size > 1 {
-        " There are moves for {(found.size - 1).with_noun("other", "others")} too."
+      if found.total > 1 {
+        " There are moves for {(found.total - 1).with_noun("other", "others")} too."
       }
     </p>
     <a class="button" href="/tied-up">"See how"</a>

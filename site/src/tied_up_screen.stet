@@ -3,8 +3,8 @@ import ../../src/suggestions
 import ./layout { Shell }
 import ./suggestion_card { SuggestionCard }
 
-view TiedUpScreen(edit unbacked: Bool = false) at "/tied-up" in Shell {
-  live found = await Server.suggestions.list(@unbacked)
+view TiedUpScreen(edit unbacked: Bool = false, edit page: Size = 0) at "/tied-up" in Shell {
+  live found = await Server.suggestions.list(@unbacked, @page)
 
   <title>"Tied-up money"</title>
   <header>
@@ -15,14 +15,21 @@ view TiedUpScreen(edit unbacked: Bool = false) at "/tied-up" in Shell {
       </p>
     </hgroup>
     <label>
-      <input type="checkbox" role="switch" checked={edit @unbacked}/>
+      <input type="checkbox" role="switch" checked={edit @unbacked} on.change={@page = 0}/>
       "Include applicants with no pledges"
     </label>
   </header>
   <div class="stack">
-    for suggestion in @found { <SuggestionCard suggestion={suggestion}/> }
+    for suggestion in @found.suggestions { <SuggestionCard suggestion={suggestion}/> }
   </div>
-  if @found.is_empty() {
+  if @found.has_more or @page > 0 {
+    <div class="row">
+      <button disabled={@page == 0} on.click={@page = max(0, @page - 1)}>"Previous"</button>
+      <button disabled={not @found.has_more} on.click={@page += 1}>"Next"</button>
+      <span class="muted">"{@found.total.with_noun("suggestion", "suggestions")} in all"</span>
+    </div>
+  }
+  if @found.total == 0 {
     whom = if @unbacked { "anyone" } else { "anyone who has a pledge" }
     <p class="empty">"Right now, no money that's tied up would complete {whom}."</p>
   } else {
