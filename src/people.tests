@@ -1,3 +1,4 @@
+import tasks
 import test_tabs { css }
 import server/scenarios { TestClient, anonymous, checkpoint }
 import ./account { address_of, mailed_code, signed_in }
@@ -208,5 +209,22 @@ test "a press that arrives late doesn't undo a newer change to an account"
     everyone = admin.send(Server.people.list())
     test_tabs.wait(1m)
     expect admin.send(Server.people.list()) == everyone
+  })
+}
+
+test "the list of people can be read while an invitation is withdrawn" with scenarios {
+  play(() => {
+    admin = signed_in("admin")
+    admin.send(Server.people.invite("ann", address_of("ann"), :professor))
+    withdrawing = Server.people.withdraw(listed(admin, id_of(admin, "ann")))
+    simulate(only: [], () => {
+      replies = tasks.map_index(4, i => if i == 0 {
+        admin.post_call(withdrawing)
+      } else {
+        admin.post_call(Server.people.list())
+      })
+
+      expect replies.all(reply => reply.status() == 200)
+    })
   })
 }
