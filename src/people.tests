@@ -212,19 +212,26 @@ test "a press that arrives late doesn't undo a newer change to an account"
   })
 }
 
-test "the list of people can be read while an invitation is withdrawn" with scenarios {
+test "a list of people that's read during a change is the one from before it, or from after"
+    with scenarios {
   play(() => {
     admin = signed_in("admin")
     admin.send(Server.people.invite("ann", address_of("ann"), :professor))
-    withdrawing = Server.people.withdraw(listed(admin, id_of(admin, "ann")))
+    (before, ann) = (admin.send(Server.people.list()), listed(admin, id_of(admin, "ann")))
+    change = each(
+      Server.people.withdraw(ann),
+      Server.people.invite("bo", address_of("bo"), :administrator),
+      Server.people.set_role(ann, :administrator),
+      Server.people.set_disabled(ann, true),
+    )
+
     simulate(only: [], () => {
-      replies = tasks.map_index(4, i => if i == 0 {
-        admin.post_call(withdrawing)
-      } else {
-        admin.post_call(Server.people.list())
+      lists = tasks.map_index(4, i => {
+        if i == 0 { admin.send(change) }
+        admin.send(Server.people.list())
       })
 
-      expect replies.all(reply => reply.status() == 200)
+      expect lists[0] != before and lists.all(it => it == before or it == lists[0])
     })
   })
 }
