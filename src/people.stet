@@ -46,9 +46,13 @@ pub data Person {
 
 pub Person is fields.Fields
 
+// A change can come between these two reads, so an account may be that of an invitation which has
+// just been withdrawn.
 export query list(staff: Staff) -> List<Person> {
-  database.members().list().items.map(member => {
-    saved = database.state().people.get(member.id) else panic("each account has a name")
+  accounts = database.members().list().items
+  db = database.state()
+  accounts.filter_map(member => {
+    saved = try db.people.get(member.id)
     Person {
       id: member.id,
       name: saved.name,
