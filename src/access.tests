@@ -1,13 +1,13 @@
-import calls { Edit, Seen }
+import calls { Edit, ExportCall, Seen }
 import server/access_test { Customer }
 import server/scenarios { TestClient, anonymous }
 import server/two_worlds
 import ./account { signed_in }
 import ./applicants { details_for, enter }
-import ./funds { set_funds }
+import ./funds { funds_edit, set_funds }
 import ./main { play }
 import ./offers { offer, record, shown }
-import ./people { change_disabled, invited, meddle_with_an_invitee }
+import ./people { change_disabled, change_role, invited, meddle_with_an_invitee }
 import ./pledges { pledge, professor }
 import ./suggestions { first_move }
 
@@ -29,6 +29,39 @@ test "each route keeps users apart" {
     :shared("/_calls/suggestions/list"),
     :shared("/_calls/suggestions/one"),
   ])
+}
+
+// These only work once, so the test above can't send them again as someone else.
+test "only an administrator who is signed in sets funds, decides, releases or deletes" {
+  play(() => {
+    (admin, (ann, ann_id), (bo, _)) = (signed_in("admin"), professor("ann", [50]), invited("bo"))
+    (signed_out, _) = invited("cy", :administrator)
+    expect signed_out.post("/_calls/sign_out", "").status() == 204
+    (disabled, disabled_id) = invited("di", :administrator)
+    change_disabled(admin, disabled_id, true)
+    (demoted, demoted_id) = invited("ed", :administrator)
+    change_role(admin, demoted_id, :professor)
+    others = [bo, demoted, signed_out, disabled, anonymous()]
+
+    noor = enter(admin, "Noor", [90, 90])
+    pledge(ann, noor, [50])
+    expect_only_for(admin, others, Server.funds.set(ann_id, funds_edit(admin, ann_id, [60])))
+    change_disabled(admin, ann_id, true)
+    expect_only_for(
+      admin,
+      others,
+      Server.offers.release_pledge(Seen.of(shown(admin, noor)), ann_id),
+    )
+    expect_only_for(admin, others, Server.offers.decide(Seen.of(shown(admin, noor)), :close))
+    expect_only_for(admin, others, Server.applicants.delete(Seen.of(shown(admin, noor))))
+  })
+}
+
+// The administrator goes last, which shows that the call was good, and that nobody else's was
+// saved.
+fn expect_only_for<T: Owned>(admin: TestClient, others: [TestClient], call: ExportCall<T>) {
+  expect others.map(it => it.post_call(call).status()) == [403, 403, 401, 401, 401]
+  expect admin.post_call(call).status() == 200
 }
 
 // This plays a scene twice, changing only a secret, and fails if any route then sends an outsider
