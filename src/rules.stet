@@ -93,6 +93,16 @@ fn frees_money_of_those_out(before: State, after: State) -> Bool {
     })
 }
 
+// The totals go by a pledge's fields, and the other rules by its key, so the two have to agree.
+fn pledges_match_keys(before: State, after: State) -> Bool {
+  after.pledges.all_changes(before.pledges, ((applicant_id, professor_id, year), _, row) => {
+    pledge = row else return true
+    pledge.applicant_id == applicant_id
+      and pledge.professor_id == professor_id
+      and pledge.year == year
+  })
+}
+
 fn totals_add_up(before: State, after: State) -> Bool {
   after.pledges.totals_match(
     before.pledges,

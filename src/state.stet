@@ -116,6 +116,10 @@ pub State is saved_state.Stored {
 
   // These run after every change too, and a new release tests them on the rows that it starts with.
   fn invariants(before: State, after: State, edit checks: saved_state.Checks) {
+    kept_keys =
+      checks.keeps_rule("a pledge is saved under its own key", pledges_match_keys(before, after))
+    proved require kept_keys
+
     kept_totals =
       checks.keeps_rule("each total is the sum of its pledges", totals_add_up(before, after))
     proved require kept_totals

@@ -127,6 +127,18 @@ test "each total is the sum of its pledges" {
   expect verdict(ann(), db => db.spent_totals.put((ann(), 2027), 0)).contains("each total")
 }
 
+test "a pledge is saved under its own key" {
+  // The totals go by the row, so they still add up.
+  key: PledgeKey = each(("kai", ann(), 2027), ("ines", ann(), 2028))
+  var before = department()
+  before.applicants.put("kai", costing(100))
+  expect verdict_from(before, ann(), db => {
+    pledge = db.pledges.get(("ines", ann(), 2027)) else never
+    db.pledges.remove(("ines", ann(), 2027))
+    db.pledges.put(key, pledge)
+  }).contains("its own key")
+}
+
 test "nobody's pledges exceed their funds" {
   expect verdict(ann(), db => db.set_pledge("ines", ann(), 2027, 150)) == "allowed"
   expect verdict(ann(), db => db.set_pledge("ines", ann(), 2027, 151)).contains("exceed")
