@@ -9,7 +9,13 @@ The brief is silent on these. Each has the answer that the app gives today.
 - **May a pledge be raised while its offer stands?** No. Every year is covered already, so more money would only be locked away.
 - **Who sees a professor's funds?** Only that professor and the administrators. Pledges are open to the whole department.
 - **What happens to the pledges of a professor who leaves?** They still count, and are marked. An administrator can release any that no offer rests on.
-- **Should leaving be harder to undo?** Today it's just a disabled account. So an administrator can disable a professor, release a pledge that no offer rests on, and enable them again. The release stays in the applicant's history.
+- **Should leaving be harder to undo?** Today it's just a disabled account. So an administrator can disable a professor, release a pledge that no offer rests on, and enable them again. Closing an application and reopening it releases everyone's pledges to it too. Both stay in the applicant's history. The alternative is to hold a released pledge until its professor agrees, or for some days.
+- **Should money that a student has already been paid come back?** Today it does. A decline after an acceptance frees every year, and taking that offer back unlocks every year, even one that's under way or over. That year's money can then be pledged again, unless the administrator lowers the funds. The alternative is to keep years that have begun locked.
+- **May an offer be made for a year that's over?** Yes, so an application that's left from last season can be offered as it is. The alternative is to require a deferral first.
+- **May an applicant's name be changed under their pledges?** Yes, even while an offer stands, so that a misspelling can be mended. The history doesn't show it, so an administrator could hand the money to someone else that way. The alternative is to record the old name.
+- **Should a move be refused if the rest of its suggestion has changed?** No. It goes ahead if the professor's own part is as they saw it, even if others now have to move too, or the applicant who loses it has come close to an offer. The alternative would also stop a professor whenever a colleague had just made their part.
+- **Should a suggestion use as few moves as it can?** Today it goes by the order below, so it may list many token pledges before two large ones that would be enough.
+- **Should there be a limit on comments?** There's none, so a member could fill the server's memory, and it would then refuse everyone's saves. An administrator can disable them.
 
 ## Rules that always hold
 
@@ -35,12 +41,14 @@ The brief is silent on these. Each has the answer that the app gives today.
 - A year may be pledged more than it costs. The surplus is shown, still counts against the professor's funds, and is locked with the rest by an offer.
 - A suggestion draws only on half-funded applicants, and only appears if their pledges would close every gap. It leaves out unpledged funds, which are private, and the pledges of professors who have left. Each professor is told separately whom their own free funds would complete.
 - A suggestion prefers one pledge that's enough by itself, then professors who already back the applicant, and then the money of whoever is furthest from an offer. A tie goes to the applicant who was entered first, and then by the professor's name.
+- Suggestions are listed ten at a time, and a history fifty entries at a time.
 - Suggestions for applicants with no pledges are left out of the list until they're asked for. They always show on that applicant's own screen.
 - A decline, even after an acceptance, or closing an application, releases its pledges. Reopening it doesn't bring them back. Taking an offer back keeps them.
 - A decision about an applicant or an account is refused if another has been recorded since it was shown, even one that was then undone. Forms and suggested moves only compare their values, so they don't notice a change that was undone.
 - A reply date can't be set in the past. It has passed once that day has ended everywhere on Earth, which is at noon UTC on the next.
+- A pledge or a professor's funds is saved whole or not at all. An amount for a year that has been dropped since the form was opened has to be cleared first.
 - A year that has pledges can't be dropped from a studentship, so a deferral waits for those to be withdrawn.
-- Only an applicant who has declined, or whose application is closed, can be deleted. Their history and comments go with them.
+- Only an applicant who has declined, or whose application is closed, can be deleted. Their history and comments go with them. The server's files can hold those for another day, and backups keep them.
 - A professor whose account is disabled counts as having left. One who has pledges can't be made an administrator, and making anyone else one erases their funds.
 - An address can't be invited twice. "Invite again" only sends a new link, and not to a disabled account. Withdrawing an invitation erases any funds that were entered for it.
 - Amounts are whole US dollars, up to $10,000,000 each. An academic year begins on September 1.

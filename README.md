@@ -24,18 +24,20 @@ These are proved for every change that the server can make, and are checked agai
 - Money is only pledged for one of its applicant's years, and an applicant who is out of the running holds none.
 - An applicant's history is only added to, in the author's own name, until that applicant is deleted. Only one who is out of the running can be deleted.
 
-Those proofs are about changes. When a new release starts, the rows that are already saved are only checked, against the rules on totals, funds, years and offers.
+It's also proved that an invitation changes nobody who is already on the list of people, and that one reply has at most fifty entries of a history, or ten suggestions.
+
+The rules above are proved of changes. When a new release starts, the rows that are already saved are only checked, against the rules on totals, funds, years and offers.
 
 These are proved of suggestions and moves:
 
 - The planner draws only on other applicants who are half-funded, and on professors who haven't left. What a move takes for a year is no more than its professor pledged to that applicant for that same year. Together, its moves close each gap exactly. Reading each professor's amounts from the saved rows, and listing the moves on a screen, are only tested.
-- Given each year's gap and the pledges that could be moved, it finds amounts just when every year has enough. That it's given every such pledge, so that no suggestion is missed, is only tested, and so is which pledge it prefers.
+- Given each year's gap and the pledges that could be moved, it finds amounts just when every year has enough. That it's given every such pledge, and that the list leaves out nobody whom it could complete, are only tested, and so is which pledge it prefers.
 - Following a move leaves every professor's total for every year as it was. It shifts just the amounts that were shown, changes no other pledge, and only takes from an applicant who has a gap and no offer at that moment.
 
 These are proved of the privacy of funds:
 
-- Another professor's funds make no difference to what any query sends a professor, even as a refusal. Nor do they affect whether one year of a pledge is refused, in what words, or what it saves.
-- The compiler checks that the only code which reads funds is three of those queries, that step of a pledge, the administrator's table of funds, and the rules.
+- Another professor's funds make no difference to what a professor is sent by any of the nine queries that they can call, even as a refusal. Nothing checks that a new query is given such a proof. Nor do they affect whether one year of a pledge is refused, in what words, or what it saves.
+- The compiler checks that the only code which reads an amount of funds is three of those queries, that step of a pledge, the administrator's table of funds, and the rules.
 
 That leaves out how long a reply takes, and a call that panics. It trusts sign-in to say who is asking. A whole pledge or move, which takes that step for several years, is only tested for leaks. Pledges are open, so anyone can tell that a professor has at least what they've pledged.
 
@@ -45,8 +47,9 @@ Each change is checked for one more rule, which isn't proved: that the list of p
 The rest is tested:
 
 - **That the server accepts what it should.** It's compared with a plain model on generated seasons, with three applicants who start in different years. Those have pledges, funds, changes of years and costs, offers and replies, closing and deleting, suggested moves, promotions, and professors who leave and have their pledges released. Every gap, pledge and suggestion is compared after each step.
+- **That a form of yearly amounts is saved as it was sent,** or refused, and that no decision is taken from a screen that has missed another.
 - **That no route gives funds away,** on five pairs of scenes that differ only in one professor's funds.
-- Who can call what, reply dates, the figures and bars on the screens, races, stale screens, lost replies, restarts, and a season of 600 applicants on the built server.
+- Who can call what, reply dates, the figures and bars on the screens, races, stale screens, late and lost calls, restarts, and a season of 600 applicants on the built server, with a flood of comments and of token pledges.
 
 ## The code
 - src/ is the server. Start with state.stet and rules.stet for the data and its rules, access.stet for who may do what, tied_up.stet for the suggestions, and privacy.stet for the proofs about funds.
