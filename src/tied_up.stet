@@ -116,21 +116,17 @@ pub fn within_reach(everyone: [Studentship]) -> List<Studentship> {
     }
   }
 
-  everyone.filter(
-    target => target.status is :half_funded | :unfunded and target.covers.all(cover => {
-      all_of_it = movable.get(cover.year) else panic("every year was added up")
-      cover.gap() <= all_of_it - movable_from(target, cover.year)
-    })
-  )
+  short = everyone.filter(it => it.status is :half_funded | :unfunded)
+  short.filter(target => target.covers.all(cover => {
+    all_of_it = movable.get(cover.year) else panic("every year was added up")
+    cover.gap() <= all_of_it - movable_from(target, cover.year)
+  }))
 }
 
 fn movable_from(holder: Studentship, year: Int) -> Int {
   if holder.status is not :half_funded { return 0 }
-  holder.backers.sum(backer => if backer.has_left {
-    0
-  } else {
-    Int(amount_in(holder, backer, year))
-  })
+  present = holder.backers.filter(backer => not backer.has_left)
+  present.sum(backer => Int(amount_in(holder, backer, year)))
 }
 
 // Two applicants may start in different years, so this goes by the year and not by its position.
