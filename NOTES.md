@@ -3,19 +3,9 @@
 ## Open questions
 The brief is silent on these. Each has the answer that the app gives today.
 
-- **Can a professor's funds move between years?** No. Funds are entered for each academic year, and what's left of one year doesn't carry into the next. The administrator can re-enter them.
-- **How many years is "several"?** From two to eight, chosen for each applicant. Each year has a cost of its own, since tuition differs between applicants and rises over time.
-- **Does an offer still stand once its reply date has passed?** Yes. It's marked overdue, and its money stays locked until the administrator records a reply or takes it back.
-- **May a pledge be raised while its offer stands?** No. Every year is covered already, so more money would only be locked away.
-- **Who sees a professor's funds?** Only that professor and the administrators. Pledges are open to the whole department.
-- **What happens to the pledges of a professor who leaves?** They still count, and are marked. An administrator can release any that no offer rests on.
-- **Should leaving be harder to undo?** Today it's just a disabled account. So an administrator can disable a professor, release a pledge that no offer rests on, and enable them again. Closing an application and reopening it releases everyone's pledges to it too. Both stay in the applicant's history. The alternative is to hold a released pledge until its professor agrees, or for some days.
 - **Should money that a student has already been paid come back?** Today it does. A decline after an acceptance frees every year, and taking that offer back unlocks every year, even one that's under way or over. That year's money can then be pledged again, unless the administrator lowers the funds. The alternative is to keep years that have begun locked.
-- **May an offer be made for a year that's over?** Yes, so an application that's left from last season can be offered as it is. The alternative is to require a deferral first.
 - **May an applicant's name be changed under their pledges?** Yes, even while an offer stands, so that a misspelling can be mended. The history doesn't show it, so an administrator could hand the money to someone else that way. The alternative is to record the old name.
-- **Should a move be refused if the rest of its suggestion has changed?** No. It goes ahead if the professor's own part is as they saw it, even if others now have to move too, or the applicant who loses it has come close to an offer. The alternative would also stop a professor whenever a colleague had just made their part.
 - **Should a suggestion use as few moves as it can?** Today it goes by the order below, so it may list many token pledges before two large ones that would be enough.
-- **Should there be a limit on comments?** There's none, so a member could fill the server's memory, and it would then refuse everyone's saves. An administrator can disable them.
 
 ## Rules that always hold
 
@@ -23,12 +13,13 @@ The brief is silent on these. Each has the answer that the app gives today.
 - Someone who isn't signed in sees nothing. Nobody joins without an invitation.
 - A **professor** sees every applicant, pledge and comment, and their own funds. They pledge, and they comment.
 - An **administrator** sees all of that, and everyone's funds and email addresses. They comment too, but don't pledge.
+- Nobody else sees a professor's funds.
 - Only an administrator enters applicants and their costs, sets funds, and records offers and replies.
 - Only an administrator changes who is in the department. Each person has the role of their account, and has left just when it's disabled.
 
 ### Money
 - No offer is made unless every one of its years is fully covered. A surplus in one year never fills another.
-- While an offer stands, its years, its costs and its pledges don't change. An offer stands until it's declined or taken back, so an accepted one stands too.
+- While an offer stands, its years, its costs and its pledges don't change, so a pledge can't be raised either. An offer stands until it's declined or taken back. So an accepted one stands too, and so does one whose reply date has passed, which is marked overdue.
 - Nobody pledges in someone else's name, or changes someone else's pledge. Pledges are only released for others when their applicant is out of the running, or their professor has left.
 - A professor's pledges for a year never come to more than their funds for that year. So funds can't be cut below what's pledged.
 - Money is only pledged to an applicant who is still in the running, for one of that applicant's years.
@@ -37,10 +28,15 @@ The brief is silent on these. Each has the answer that the app gives today.
 - An applicant's history, with its comments, is never rewritten.
 
 ## Other rules
+- A studentship runs for two to eight years, chosen for each applicant, and each year has a cost of its own.
+- Funds are entered for each academic year, and what's left of one doesn't carry into the next.
+- An offer may have years that are over, since that's how current students are entered.
 - An applicant is *half-funded* if they have some pledge, some gap and no offer, whatever the fraction.
 - A year may be pledged more than it costs. The surplus is shown, still counts against the professor's funds, and is locked with the rest by an offer.
 - A suggestion draws only on half-funded applicants, and only appears if their pledges would close every gap. It leaves out unpledged funds, which are private, and the pledges of professors who have left. Each professor is told separately whom their own free funds would complete.
 - A suggestion prefers one pledge that's enough by itself, then professors who already back the applicant, and then the money of whoever is furthest from an offer. A tie goes to the applicant who was entered first, and then by the professor's name.
+- A move goes ahead if the professor's own part is as they saw it, even if the rest of its suggestion has changed.
+- Comments have no limit, since members are invited and can be disabled.
 - Suggestions are listed ten at a time, and a history fifty entries at a time.
 - Suggestions for applicants with no pledges are left out of the list until they're asked for. They always show on that applicant's own screen.
 - A decline, even after an acceptance, or closing an application, releases its pledges. Reopening it doesn't bring them back. Taking an offer back keeps them.
@@ -49,7 +45,9 @@ The brief is silent on these. Each has the answer that the app gives today.
 - A pledge or a professor's funds is saved whole or not at all. An amount for a year that has been dropped since the form was opened has to be cleared first.
 - A year that has pledges can't be dropped from a studentship, so a deferral waits for those to be withdrawn.
 - Only an applicant who has declined, or whose application is closed, can be deleted. Their history and comments go with them. The server's files can hold those for another day, and backups keep them.
-- A professor whose account is disabled counts as having left. One who has pledges can't be made an administrator, and making anyone else one erases their funds.
+- A professor whose account is disabled counts as having left. Their pledges still count, and are marked, and an administrator can release any that no offer rests on.
+- Leaving is easy to undo, since a mistaken click must be mendable. So an administrator can disable a professor, release such a pledge, and enable them again. The release stays in the applicant's history.
+- A professor who has pledges can't be made an administrator, and making anyone else one erases their funds.
 - An address can't be invited twice. "Invite again" only sends a new link, and not to a disabled account. Withdrawing an invitation erases any funds that were entered for it.
 - Amounts are whole US dollars, up to $10,000,000 each. An academic year begins on September 1.
 - Funds can be entered for this academic year, the next six, and any other that an applicant in the running needs.
