@@ -2,7 +2,9 @@
 import server/scenarios { TestClient }
 import ./account { signed_in }
 import ./applicant { Applicant, Cost, Profile, Terms }
+import ./applicants
 import ./applicants { Details }
+import ./offers { offer, record }
 import ./pledges { pledge, professor }
 
 pub data Department {
@@ -52,4 +54,20 @@ pub fn marine_science() -> Department {
   pledge(okafor, noor, [27_000, 28_000])
   pledge(tanaka, noor, [15_000, 15_000])
   Department { admin, okafor, lindqvist, tanaka, ines, kai, noor, tomas }
+}
+
+pub data Student { admin: TestClient, ann: TestClient, bob: TestClient, ines: Text }
+
+// Ines has accepted, and is in the second of her three years, which run from 2025–26. Ann and Bob
+// each have $50,000 a year, and Bob's pledge for this year includes a surplus.
+pub fn current_student() -> Student {
+  admin = signed_in("admin")
+  ines = applicants.enter(admin, "Ines", [40_000, 40_000, 40_000], first_year: 2025)
+  (ann, _) = professor("Ann", [50_000, 50_000, 50_000], first_year: 2025)
+  (bob, _) = professor("Bob", [50_000, 50_000, 50_000], first_year: 2025)
+  pledge(ann, ines, [30_000, 30_000, 30_000], first_year: 2025)
+  pledge(bob, ines, [10_000, 12_000, 10_000], first_year: 2025)
+  record(admin, ines, offer())
+  record(admin, ines, :accept)
+  Student { admin, ann, bob, ines }
 }

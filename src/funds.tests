@@ -13,23 +13,26 @@ import ./portfolio
 
 with scenarios
 
-// Scenes begin in the year 2026–27, so `amounts` are for 2027–28 and the years that follow.
-pub fn from_2027(entries: [YearEntry], amounts: [Dollars]) -> List<YearEntry> {
-  entries.map(entry => YearEntry(entry.year, amounts.get(entry.year - 2027) else 0))
+// `amounts` are for `first_year` and the years that follow. Scenes begin in the year 2026–27, so
+// the helpers start from 2027–28 unless they're told otherwise.
+pub fn from_year(first_year: Int, entries: [YearEntry], amounts: [Dollars]) -> List<YearEntry> {
+  entries.map(entry => YearEntry(entry.year, amounts.get(entry.year - first_year) else 0))
 }
 
 pub fn funds_edit(
   admin: TestClient,
   professor_id: Str,
   amounts: [Dollars],
+  first_year: Int = 2027,
 ) -> Edit<List<YearEntry>> {
   everyone = admin.send(Server.funds.list()).professors
   theirs = everyone.first_where(it => it.professor_id == professor_id) else panic("not listed")
-  Edit.of(theirs.entries, from_2027(theirs.entries, amounts))
+  Edit.of(theirs.entries, from_year(first_year, theirs.entries, amounts))
 }
 
-pub fn set_funds(admin: TestClient, professor_id: Str, amounts: [Dollars]) {
-  _ = admin.send(Server.funds.set(professor_id, funds_edit(admin, professor_id, amounts)))
+pub fn set_funds(admin: TestClient, professor_id: Str, amounts: [Dollars], first_year: Int = 2027) {
+  change = funds_edit(admin, professor_id, amounts, first_year: first_year)
+  _ = admin.send(Server.funds.set(professor_id, change))
 }
 
 test "the administrator enters a professor's funds for each year" with test_tabs {

@@ -5,6 +5,7 @@ import server/scenarios { TestClient, kill, start, wait }
 import ../share/money { Dollars }
 import ./account { signed_in }
 import ./applicants { details_for, enter }
+import ./department { Student, current_student }
 import ./main { play }
 import ./pledges { pledge, pledge_edit, pledged, professor }
 import ./people { change_disabled }
@@ -92,6 +93,17 @@ test "declining or closing gives the money back, and reopening doesn't spend it 
     record(admin, ines, :reopen)
     expect pledged(ann, ines) == [0, 0]
     expect record(admin, ines, offer()) fails _
+  })
+}
+
+test "a decline that doesn't say what a student was paid frees none of their money" {
+  play(() => {
+    Student { admin, ann, ines, .. } = current_student()
+    before = shown(admin, ines)
+    expect record(admin, ines, :decline) fails e and e.kind is :invalid
+    expect shown(admin, ines) == before
+    kai = enter(admin, "Kai", [40_000, 40_000], first_year: 2026)
+    expect ann.send(Server.pledges.mine(kai)).limits == [20_000, 20_000]
   })
 }
 

@@ -3,26 +3,26 @@ import server/scenarios { TestClient, anonymous, kill, start }
 import ./account { signed_in }
 import ./applicant { Name }
 import ./applicants { details_for, enter }
-import ./funds { from_2027, funds_edit, set_funds }
+import ./funds { from_year, funds_edit, set_funds }
 import ./main { play }
 import ./people { change_role, invited }
 
 with scenarios
 
-// Returns a professor who has these funds from 2027–28 on, and their id.
-pub fn professor(name: Str, funds: [Dollars]) -> (TestClient, Text) {
+// Returns a professor who has these funds from `first_year` on, and their id.
+pub fn professor(name: Str, funds: [Dollars], first_year: Int = 2027) -> (TestClient, Text) {
   (client, id) = invited(name)
-  set_funds(signed_in("admin"), id, funds)
+  set_funds(signed_in("admin"), id, funds, first_year: first_year)
   (client, id)
 }
 
-pub fn pledge_edit(who: TestClient, id: Str, amounts: [Dollars]) -> Edit<List<YearEntry>> {
+pub fn pledge_edit(who: TestClient, id: Str, amounts: [Dollars], first_year: Int = 2027) -> Edit<List<YearEntry>> {
   entries = who.send(Server.pledges.mine(id)).entries
-  Edit.of(entries, from_2027(entries, amounts))
+  Edit.of(entries, from_year(first_year, entries, amounts))
 }
 
-pub fn pledge(who: TestClient, id: Str, amounts: [Dollars]) {
-  _ = who.send(Server.pledges.set(id, pledge_edit(who, id, amounts)))
+pub fn pledge(who: TestClient, id: Str, amounts: [Dollars], first_year: Int = 2027) {
+  _ = who.send(Server.pledges.set(id, pledge_edit(who, id, amounts, first_year: first_year)))
 }
 
 pub fn pledged(who: TestClient, id: Str) -> List<Int> {
