@@ -7,11 +7,13 @@ pub type Stage = open | offered(reply_by: Date) | accepted | declined | closed
 pub fn Stage.has_standing_offer(self) -> Bool { self is :offered(_) | :accepted }
 pub fn Stage.is_out(self) -> Bool { self is :declined | :closed }
 
+// `drop_out` is a decline that gives the last year that was paid, or none if nothing was.
 pub type Decision =
   | offer(reply_by: Date)
   | move_date(reply_by: Date)
   | accept
   | decline
+  | drop_out(paid_through: Int?)
   | take_back
   | close
   | reopen
@@ -26,7 +28,7 @@ pub fn Stage.after(self, decision: Decision) -> Stage? {
   match (self, decision) {
     (:open, :offer(day)) | (:offered(_), :move_date(day)) => some(:offered(day))
     (:offered(_), :accept) => some(:accepted)
-    (:offered(_) | :accepted, :decline) => some(:declined)
+    (:offered(_) | :accepted, :decline | :drop_out(_)) => some(:declined)
     (:offered(_) | :accepted, :take_back) => some(:open)
     (:open, :close) => some(:closed)
     (:declined | :closed, :reopen) => some(:open)

@@ -76,7 +76,7 @@ fn describe_decision(decision: Decision) -> Happening {
     :offer(reply_by) => Happening { deed: "recorded an offer", reply_by }
     :move_date(reply_by) => Happening { deed: "changed the reply date", reply_by }
     :accept => Happening { deed: "recorded that the offer was accepted" }
-    :decline => Happening {
+    :decline | :drop_out(_) => Happening {
       deed: "recorded that the offer was declined, which released its pledges",
     }
     :take_back => Happening { deed: "took back the offer" }

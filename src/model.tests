@@ -2,7 +2,7 @@
 // of the server's code, so that the two can't share a mistake.
 
 // There are two professors, three applicants and four years, which are counted from 0. Amounts are
-// tiny, so that limits are hit.
+// tiny, so that limits are hit. Year 0 is under way, and the others haven't begun.
 pub type Who = Int where 0 <= it <= 1
 pub type Whom = Int where 0 <= it <= 2
 pub type Tiny = Int where 0 <= it <= 3
@@ -22,7 +22,8 @@ pub fn Course.years(self) -> List<Int> { List.filled_by(@costs().size, i => @sta
 // A year that isn't one of theirs costs nothing.
 pub fn Course.cost(self, year: Int) -> Int { @costs().get(year - @start) else 0 }
 
-pub type News = offer | accept | decline | take_back | close | reopen
+// A `drop_out` is a decline that comes with an answer, which is a year or "None".
+pub type News = offer | accept | decline | drop_out(paid_through: Start?) | take_back | close | reopen
 
 // A move of one professor's money, with an amount for each year.
 pub data Shift { who: Who, from: Whom, to: Whom, amounts: [Tiny; 4] }
@@ -92,7 +93,14 @@ pub fn Model.after(self, step: Step) -> Model {
       for year in 0..4 { next.professors[who].funds[year] = amounts[year] }
     }
     :set_course(of, course) => next.candidates[of].set_course(course)
-    :record(of, news) => next.candidates[of].record(news)
+    :record(of, news) => {
+      next.candidates[of].record(news)
+      if news is :drop_out(some(last)) {
+        for who, amounts in @candidates[of].pledges {
+          for year in 0..=last { next.professors[who].funds[year] -= amounts[year] }
+        }
+      }
+    }
     :delete(of) => next.candidates[of].delete()
     :set_left(who, has_left) => next.professors[who].has_left = has_left
     :set_promoted(who, is_promoted) => {
@@ -198,10 +206,13 @@ fn Candidate.set_course(edit self, course: Course) {
 }
 
 fn Candidate.record(edit self, news: News) {
+  is_student = @standing is :accepted and @course.start == 0
   @standing = match news {
     :offer if @standing is :open => :offered
     :accept if @standing is :offered => :accepted
-    :decline if @standing is :offered | :accepted => :declined
+    :decline if @standing is :offered | :accepted and not is_student => :declined
+    :drop_out(none) if @standing is :offered | :accepted => :declined
+    :drop_out(some(0)) if is_student => :declined
     :take_back if @standing is :offered | :accepted => :open
     :close if @standing is :open => :closed
     :reopen if @standing is :declined | :closed => :open
@@ -209,7 +220,7 @@ fn Candidate.record(edit self, news: News) {
   }
 
   @decisions += 1
-  if news is :decline | :close { @pledges = [[0; 4]; 2] }
+  if news is :decline | :drop_out(_) | :close { @pledges = [[0; 4]; 2] }
 }
 
 fn Candidate.delete(edit self) {

@@ -4,7 +4,7 @@ import server/backend { Staff, Tx }
 import ../share/cover { Cover }
 import ../share/money { dollars }
 import ../share/stage { Decision, has_passed }
-import ../share/years { year_name }
+import ../share/years { academic_year, year_name }
 import ./access
 import ./applicant { Applicant }
 import ./history
@@ -20,6 +20,31 @@ export mutation decide(
   seen: Seen<Studentship>,
   decision: Decision,
 ) {
+  // Money that has been paid never comes back as free, and nobody's other funds are touched.
+  claim if succeeds {
+    every professor_id: Text {
+      every year: Int {
+        if marks_as_paid(decision, year) {
+          free(db, professor_id, year) == free(old db, professor_id, year)
+        } else {
+          db.funds_of(professor_id, year) == (old db).funds_of(professor_id, year)
+        }
+      }
+    }
+  }
+
+  // Nobody who may have been paid goes out of the running without that being answered, and only a
+  // year that they may have been paid for is taken as the answer.
+  claim if succeeds and db.applicants.row(seen.value.id)?.stage.is_out() == true {
+    decision is :drop_out(_) or every year: Int {
+      not may_be_paid(old db, seen.value.id, year, old tx.now)
+    }
+  }
+
+  claim if succeeds and decision is :drop_out(some(year)) {
+    may_be_paid(old db, seen.value.id, year, old tx.now)
+  }
+
   id = seen.value.id
   saved = access.applicant(db, id)
   seen.check_unchanged(Studentship(db, id, saved))
@@ -69,4 +94,22 @@ fn why_not(saved: Applicant) -> Text {
   }
 
   "That can't be recorded, since {saved.profile.name} {reason}."
+}
+
+// ## For the claims
+
+spec fn marks_as_paid(decision: Decision, year: Int) -> Bool {
+  decision is :drop_out(some(last)) and year <= last
+}
+
+spec fn free(db: State, professor_id: Str, year: Int) -> Int {
+  db.funds_of(professor_id, year) - db.spent(professor_id, year)
+}
+
+// They have accepted, and this is one of their years that has begun.
+spec fn may_be_paid(db: State, id: Str, year: Int, now: Moment) -> Bool {
+  db.applicants.row(id) is some(saved)
+    and saved.stage is :accepted
+    and saved.terms.has_year(year)
+    and year <= academic_year(now)
 }

@@ -33,7 +33,14 @@ type Turn =
 type PathNumber = Int where 0 <= it < paths.size
 
 // The ways from open to each stage.
-const paths: List<List<News>> = [[], [:offer], [:offer, :accept], [:offer, :decline], [:close]]
+const paths: List<List<News>> = [
+  [],
+  [:offer],
+  [:offer, :accept],
+  [:offer, :decline],
+  [:offer, :accept, :drop_out(0)],
+  [:close],
+]
 
 type Turns = List<Turn> where it.size <= 24
 
@@ -65,6 +72,9 @@ test "each step that an applicant's stage decides is tried at every stage" {
     :record(0, :offer),
     :record(0, :accept),
     :record(0, :decline),
+    :record(0, :drop_out(none)),
+    :record(0, :drop_out(0)),
+    :record(0, :drop_out(1)),
     :record(0, :take_back),
     :record(0, :close),
     :record(0, :reopen),
@@ -146,6 +156,29 @@ test "a season in which money is moved between applicants who start in different
   ])
 }
 
+test "a season in which one student drops out, and another declines before their first year" {
+  expect_season([
+    (:pledge(1, 0, [2, 1, 0]), "saved"),
+    (:pledge(0, 2, [1, 1, 0]), "saved"),
+    (:record(0, :offer), "saved"),
+    (:record(0, :accept), "saved"),
+    (:record(2, :offer), "saved"),
+    (:record(2, :accept), "saved"),
+    (:record(2, :drop_out(1)), "invalid"),
+    (:record(2, :drop_out(0)), "invalid"),
+    (:record(2, :decline), "saved"),
+    (:set_left(1, true), "saved"),
+    (:record(0, :decline), "invalid"),
+    (:record(0, :drop_out(0)), "saved"),
+    (:set_left(1, false), "saved"),
+    (:record(0, :reopen), "saved"),
+    (:pledge(1, 0, [2, 0, 0]), "invalid"),
+    (:pledge(1, 0, [1, 3, 0]), "saved"),
+    (:fund(1, [4, 4, 4, 4]), "saved"),
+    (:pledge(1, 0, [3, 3, 0]), "saved"),
+  ])
+}
+
 fn expect_season(script: [(Step, Str)]) {
   play(() => {
     var season = Season()
@@ -155,7 +188,7 @@ fn expect_season(script: [(Step, Str)]) {
 
 // ## Playing a season
 
-const year_zero = 2027
+const year_zero = 2026
 const professor_names: List<Text> = ["ann", "bo"]
 
 // `model` is what the server should be holding now.
@@ -168,11 +201,11 @@ data Season {
 
 fn Season.new() -> Season {
   (admin, start) = (signed_in("admin"), Model())
-  professors = professor_names.map(name => professor(name, [4, 4, 4, 4]))
+  professors = professor_names.map(name => professor(name, [4, 4, 4, 4], first_year: year_zero))
   ids = start.candidates.map(it => admin.send(Server.applicants.add(details_of(it.course))))
   for to, candidate in start.candidates {
     for who, amounts in candidate.pledges {
-      pledge(professors[who].0, ids[to], amounts.map(it => Dollars(it)))
+      pledge(professors[who].0, ids[to], amounts.map(it => Dollars(it)), first_year: year_zero)
     }
   }
 
@@ -324,9 +357,9 @@ fn stage_and_status(candidate: Candidate) -> (Stage, Status) {
   }
 }
 
-// The form has seven years, and begins with the one before the model's first.
+// The form has seven years, and begins with the model's first.
 fn funds_form(amounts: [Int]) -> List<YearEntry> {
-  List.filled_by(7, i => YearEntry(year_zero + i - 1, amounts.get(i - 1) else 0))
+  List.filled_by(7, i => YearEntry(year_zero + i, amounts.get(i) else 0))
 }
 
 fn details_of(course: Course) -> Details {
@@ -334,10 +367,11 @@ fn details_of(course: Course) -> Details {
 }
 
 table decision(news: News) -> Decision {
-  :offer     => offer()
-  :accept    => :accept
-  :decline   => :decline
-  :take_back => :take_back
-  :close     => :close
-  :reopen    => :reopen
+  :offer          => offer()
+  :accept         => :accept
+  :decline        => :decline
+  :drop_out(year) => :drop_out(year.map(it => year_zero + it))
+  :take_back      => :take_back
+  :close          => :close
+  :reopen         => :reopen
 }

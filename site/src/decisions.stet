@@ -79,7 +79,7 @@ fn confirm(decision: Decision, studentship: Studentship) -> Bool {
       await dialog.confirm("Take back {name}'s offer?", detail: unlocked, accept: "Take it back")
     :decline => await confirm_loss("Has {name} declined?", freed, "Yes, declined")
     :close => await confirm_loss("Close {name}'s application?", freed, "Close it")
-    :offer(_) | :move_date(_) | :reopen => true
+    :offer(_) | :move_date(_) | :drop_out(_) | :reopen => true
   }
 }
 
