@@ -3,7 +3,6 @@
 ## Open questions
 The brief is silent on these. Each has the answer that the app gives today.
 
-- **Should money that a student has already been paid come back?** Today it does. A decline after an acceptance frees every year, and taking that offer back unlocks every year, even one that's under way or over. That year's money can then be pledged again, unless the administrator lowers the funds. The alternative is to keep years that have begun locked.
 - **May an applicant's name be changed under their pledges?** Yes, even while an offer stands, so that a misspelling can be mended. The history doesn't show it, so an administrator could hand the money to someone else that way. The alternative is to record the old name.
 - **Should a suggestion use as few moves as it can?** Today it goes by the order below, so it may list many token pledges before two large ones that would be enough.
 
@@ -25,6 +24,7 @@ The brief is silent on these. Each has the answer that the app gives today.
 - Money is only pledged to an applicant who is still in the running, for one of that applicant's years.
 - A suggested move takes only from a half-funded applicant, and leaves its professor's total for each year as it was.
 - A reply is only recorded for an offer that was made.
+- Recording a decline never changes anyone's free money for a year that was marked as paid, and never changes their funds for any other year.
 - An applicant's history, with its comments, is never rewritten.
 
 ## Other rules
@@ -40,6 +40,8 @@ The brief is silent on these. Each has the answer that the app gives today.
 - Suggestions are listed ten at a time, and a history fifty entries at a time.
 - Suggestions for applicants with no pledges are left out of the list until they're asked for. They always show on that applicant's own screen.
 - A decline, even after an acceptance, or closing an application, releases its pledges. Reopening it doesn't bring them back. Taking an offer back keeps them.
+- A decline for someone who has accepted, and whose first year has begun, has to give the last year that was paid. That's "None" or one of their years that has begun, and any other year is refused. No other decline needs an answer.
+- For each year up to and including that one, each backer's funds fall by their whole pledge, surplus included, even if they have left. A part-paid year counts as paid, and the administrator can correct the funds afterwards. Reopening doesn't restore them. The history gives the answer, and nobody's funds.
 - A decision about an applicant or an account is refused if another has been recorded since it was shown, even one that was then undone. Forms and suggested moves only compare their values, so they don't notice a change that was undone.
 - A reply date can't be set in the past. It has passed once that day has ended everywhere on Earth, which is at noon UTC on the next.
 - A pledge or a professor's funds is saved whole or not at all. An amount for a year that has been dropped since the form was opened has to be cleared first.
@@ -49,6 +51,6 @@ The brief is silent on these. Each has the answer that the app gives today.
 - Leaving is easy to undo, since a mistaken click must be mendable. So an administrator can disable a professor, release such a pledge, and enable them again. The release stays in the applicant's history.
 - A professor who has pledges can't be made an administrator, and making anyone else one erases their funds.
 - An address can't be invited twice. "Invite again" only sends a new link, and not to a disabled account. Withdrawing an invitation erases any funds that were entered for it.
-- Amounts are whole US dollars, up to $10,000,000 each. An academic year begins on September 1.
+- Amounts are whole US dollars, up to $10,000,000 each. An academic year begins on September 1, by UTC.
 - Funds can be entered for this academic year, the next six, and any other that an applicant in the running needs.
 - The app records offers and doesn't send them. Its only mail is invitations and password resets.

@@ -2,7 +2,7 @@
 import ../share/money { Dollars }
 import ../share/stage { Stage }
 import ../share/year_entry { Part }
-import ../share/years { max_years, min_years }
+import ../share/years { academic_year, max_years, min_years }
 
 pub type Name = Text
   where not it.is_blank() and it.char_count() <= 100, "Enter a name of up to 100 characters."
@@ -29,3 +29,9 @@ pub fn Terms.has_year(self, year: Int) -> Bool { @first_year <= year < @first_ye
 
 // `revision` counts the decisions, so that a stage that's returned to doesn't pass for the old one.
 pub data Applicant { profile: Profile, terms: Terms, stage: Stage = :open, revision: Int = 0 }
+
+// The years for which they may have been paid. Nobody is paid until they have accepted.
+pub fn Applicant.years_begun(self, now: Moment) -> List<Int> {
+  if @stage is not :accepted { return [] }
+  @terms.years().filter(year => year <= academic_year(now))
+}

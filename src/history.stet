@@ -3,6 +3,7 @@ import time { Date }
 import server/backend { Tx, User }
 import ../share/stage { Decision }
 import ../share/year_entry { Part }
+import ../share/years { year_name }
 import ./access
 import ./account
 import ./event { Comment, Entry, Event }
@@ -72,12 +73,15 @@ fn describe(db: State, event: Event) -> Happening {
 }
 
 fn describe_decision(decision: Decision) -> Happening {
+  declined = "recorded that the offer was declined, which released its pledges"
   match decision {
     :offer(reply_by) => Happening { deed: "recorded an offer", reply_by }
     :move_date(reply_by) => Happening { deed: "changed the reply date", reply_by }
     :accept => Happening { deed: "recorded that the offer was accepted" }
-    :decline | :drop_out(_) => Happening {
-      deed: "recorded that the offer was declined, which released its pledges",
+    :decline => Happening { deed: declined }
+    :drop_out(none) => Happening { deed: "{declined}, and that no year was paid" }
+    :drop_out(some(year)) => Happening {
+      deed: "{declined}, and that the student was paid through {year_name(year)}",
     }
     :take_back => Happening { deed: "took back the offer" }
     :close => Happening { deed: "closed the application, which released any pledges" }

@@ -14,6 +14,7 @@ import server/private_rows
 import server/saved_state
 import ./access
 import ./funds
+import ./offers
 import ./people
 import ./pledges
 import ./portfolio
@@ -25,9 +26,9 @@ import ./state { database }
 claim never uses private_rows.read_as except [state.State.funds_of, state.State.invariants]
 claim never uses state.State.funds_of except [access.funds, access.own_funds]
 
-// The first two of these are for administrators, and privacy.stet has a proof for each of the other
-// four. So add a proof there for anything that you add here.
-claim never uses access.funds except [funds.list, funds.set]
+// The first three of these are for administrators, and privacy.stet has a proof for each of the
+// other four. So add a proof there for anything that you add here.
+claim never uses access.funds except [funds.list, funds.set, offers.decide]
 
 claim never uses access.own_funds except [
   pledges.mine,

@@ -23,7 +23,14 @@ pub fn Course.years(self) -> List<Int> { List.filled_by(@costs().size, i => @sta
 pub fn Course.cost(self, year: Int) -> Int { @costs().get(year - @start) else 0 }
 
 // A `drop_out` is a decline that comes with an answer, which is a year or "None".
-pub type News = offer | accept | decline | drop_out(paid_through: Start?) | take_back | close | reopen
+pub type News =
+  | offer
+  | accept
+  | decline
+  | drop_out(paid_through: Start?)
+  | take_back
+  | close
+  | reopen
 
 // A move of one professor's money, with an amount for each year.
 pub data Shift { who: Who, from: Whom, to: Whom, amounts: [Tiny; 4] }

@@ -2,19 +2,20 @@
 import calls { Seen }
 import server/backend { Staff, Tx }
 import ../share/cover { Cover }
-import ../share/money { dollars }
+import ../share/money { Dollars, dollars }
 import ../share/stage { Decision, has_passed }
 import ../share/years { academic_year, year_name }
 import ./access
+import ./access { Viewer }
 import ./applicant { Applicant }
 import ./history
-import ./state { State }
+import ./state { PledgeKey, State }
 import ./studentship { Studentship }
 
 // `seen` has the costs and pledges that the administrator was looking at, so nothing is decided on
 // a screen that's out of date.
 export mutation decide(
-  _: Staff,
+  staff: Staff,
   edit db: State,
   edit tx: Tx,
   seen: Seen<Studentship>,
@@ -33,12 +34,23 @@ export mutation decide(
     }
   }
 
+  // Each backer's funds for a paid year fall by their whole pledge, surplus included.
+  claim if succeeds {
+    every professor_id: Text {
+      every year: Int {
+        if marks_as_paid(decision, year) {
+          db.funds_of(professor_id, year) + (old db).pledged(seen.value.id, professor_id, year)
+            == (old db).funds_of(professor_id, year)
+        }
+      }
+    }
+  }
+
   // Nobody who may have been paid goes out of the running without that being answered, and only a
   // year that they may have been paid for is taken as the answer.
   claim if succeeds and db.applicants.row(seen.value.id)?.stage.is_out() == true {
-    decision is :drop_out(_) or every year: Int {
-      not may_be_paid(old db, seen.value.id, year, old tx.now)
-    }
+    decision is :drop_out(_)
+      or every year: Int { not may_be_paid(old db, seen.value.id, year, old tx.now) }
   }
 
   claim if succeeds and decision is :drop_out(some(year)) {
@@ -54,8 +66,14 @@ export mutation decide(
   }
 
   if decision is :offer(_) { check_covered(db.covers(id, saved.terms)) }
+  check_paid_year(saved, decision, tx.now)
   db.applicants.put(id, Applicant { ..saved, stage, revision: saved.revision + 1 })
-  if stage.is_out() { db.release_pledges(id) }
+  if decision is :drop_out(some(last)) {
+    settle_pledges(edit db, Viewer.of_staff(staff), id, last)
+  } else if stage.is_out() {
+    db.release_pledges(id)
+  }
+
   history.note(edit db, edit tx, id, :decided(decision))
 }
 
@@ -83,6 +101,57 @@ fn check_covered(covers: [Cover]) {
   fail calls.invalid(
     "An offer needs every year covered, and {year_name(short.year)} is {dollars(short.gap())} short."
   )
+}
+
+fn check_paid_year(saved: Applicant, decision: Decision, now: Moment) {
+  (name, choices) = (saved.profile.name, saved.years_begun(now))
+  if decision is :decline and not choices.is_empty() {
+    fail calls.invalid("{name}'s first year has begun, so choose the last year that was paid.")
+  }
+
+  if decision is :drop_out(some(year)) and not choices.has(year) {
+    fail calls.invalid("{name} can't have been paid for {year_name(year)}.")
+  }
+}
+
+// Releases every pledge, and takes those for the years that were paid out of their professors'
+// funds.
+fn settle_pledges(edit db: State, viewer: Viewer, id: Str, paid_through: Int) {
+  claim if succeeds { db.pledges.count_in(:under(id)) == 0 }
+
+  keys = db.pledges.keys_in(:under(id))
+  for done, (_, professor_id, year) in keys {
+    invariant every key: PledgeKey {
+      if key.0 == id and db.pledges.row(key) is not none { keys[done..].has(key) }
+    }
+
+    invariant every who: Text {
+      every when: Int {
+        db.funds_of(who, when) - (old db).funds_of(who, when)
+          == if when > paid_through {
+            0
+          } else {
+            db.pledged(id, who, when) - (old db).pledged(id, who, when)
+          }
+      }
+    }
+
+    invariant every who: Text {
+      every when: Int {
+        db.spent(who, when) - (old db).spent(who, when)
+          == db.pledged(id, who, when) - (old db).pledged(id, who, when)
+      }
+    }
+
+    if year <= paid_through {
+      access.check_is_professor(db, professor_id)
+      funds = access.funds(db, viewer, professor_id, year)
+      if funds < db.spent(professor_id, year) { panic("pledges never exceed funds") }
+      db.set_funds(professor_id, year, Dollars(funds - db.pledged(id, professor_id, year)))
+    }
+
+    db.set_pledge(id, professor_id, year, 0)
+  }
 }
 
 fn why_not(saved: Applicant) -> Text {

@@ -2,13 +2,13 @@ import tasks
 import test_tabs { css }
 import time { Date }
 import server/scenarios { TestClient, kill, start, wait }
-import ../share/money { Dollars }
 import ./account { signed_in }
 import ./applicants { details_for, enter }
 import ./department { Student, current_student }
 import ./main { play }
 import ./pledges { pledge, pledge_edit, pledged, professor }
 import ./people { change_disabled }
+import ./portfolio
 
 with scenarios
 
@@ -104,6 +104,108 @@ test "a decline that doesn't say what a student was paid frees none of their mon
     expect shown(admin, ines) == before
     kai = enter(admin, "Kai", [40_000, 40_000], first_year: 2026)
     expect ann.send(Server.pledges.mine(kai)).limits == [20_000, 20_000]
+  })
+}
+
+// A professor's funds for each year that has any.
+fn own_funds(who: TestClient) -> List<Int> {
+  who.send(Server.portfolio.mine()).years.map(it => it.funds)
+}
+
+test "a drop-out lowers each backer's funds by their whole pledge for the years that were paid" {
+  (paid_through, of_ann, of_bob, said) = each<(Int?, List<Int>, List<Int>, Text)>(
+    (
+      2026,
+      [20_000, 20_000, 50_000],
+      [40_000, 38_000, 50_000],
+      "the student was paid through 2026–27",
+    ),
+    (
+      2025,
+      [20_000, 50_000, 50_000],
+      [40_000, 50_000, 50_000],
+      "the student was paid through 2025–26",
+    ),
+    (none, [50_000, 50_000, 50_000], [50_000, 50_000, 50_000], "no year was paid"),
+  )
+
+  play(() => {
+    Student { admin, ann, bob, ines } = current_student()
+
+    // A year that's over is only shown while an applicant needs it.
+    _ = enter(admin, "Kai", [1, 1], first_year: 2025)
+    record(admin, ines, :drop_out(paid_through))
+    expect own_funds(ann) == of_ann and own_funds(bob) == of_bob
+    expect shown(ann, ines).stage is :declined and shown(ann, ines).backers.is_empty()
+    entry = copy ann.send(Server.history.list(ines, "")).happenings[0]
+    expect entry.parts.is_empty()
+    expect entry.deed
+      == "recorded that the offer was declined, which released its pledges, and that {said}"
+
+    record(admin, ines, :reopen)
+    kill()
+    start([])
+    expect own_funds(ann) == of_ann and own_funds(bob) == of_bob
+  })
+}
+
+test "money that a student was paid can't be pledged again" {
+  play(() => {
+    Student { admin, ann, ines, .. } = current_student()
+    record(admin, ines, :drop_out(2026))
+    kai = enter(admin, "Kai", [40_000, 40_000], first_year: 2026)
+    expect pledge(ann, kai, [20_001], first_year: 2026) fails e
+      and e.message == "You have $20,000 to give in 2026–27, so you can't pledge $20,001."
+    pledge(ann, kai, [20_000, 50_000], first_year: 2026)
+  })
+}
+
+test "a year can't have been paid unless it's the student's and has begun" {
+  play(() => {
+    Student { admin, ann, ines, .. } = current_student()
+    before = shown(admin, ines)
+    for year in [2027, 2024, Int.max_value(), Int.min_value()] {
+      expect record(admin, ines, :drop_out(year)) fails e
+        and e.message == "Ines can't have been paid for {year_name(year)}."
+    }
+
+    expect shown(admin, ines) == before and own_funds(ann) == [50_000, 50_000]
+  })
+}
+
+test "a decline needs an answer from the day that the first year begins" {
+  play(() => {
+    (admin, _, ines) = fully_funded()
+    record(admin, ines, offer())
+    record(admin, ines, :accept)
+
+    // That's just after 09:00 UTC on August 31, and then on September 1.
+    wait(24h * 183)
+    expect record(signed_in("admin"), ines, :drop_out(2027)) fails e and e.kind is :invalid
+    wait(24h)
+    expect record(signed_in("admin"), ines, :decline) fails e
+      and e.message == "Ines's first year has begun, so choose the last year that was paid."
+    record(signed_in("admin"), ines, :drop_out(2027))
+    expect own_funds(signed_in("ann")) == [100]
+  })
+}
+
+test "when two drop-outs race with a pledge, the funds fall once and nothing that was paid is pledged" {
+  play(() => {
+    simulate(only: [], () => {
+      Student { admin, ann, ines, .. } = current_student()
+      kai = enter(admin, "Kai", [40_000, 40_000], first_year: 2026)
+      declining = Server.offers.decide(Seen.of(shown(admin, ines)), :drop_out(2026))
+      pledging = Server.pledges.set(kai, pledge_edit(ann, kai, [20_001], first_year: 2026))
+      statuses = tasks.map_index(3, i => if i < 2 {
+        admin.post_call(declining).status()
+      } else {
+        ann.post_call(pledging).status()
+      })
+
+      expect statuses[..2].count(it => it == 200) == 1 and statuses[2] == 400
+      expect own_funds(ann) == [20_000, 50_000] and pledged(ann, kai) == [0, 0]
+    })
   })
 }
 

@@ -16,7 +16,12 @@ pub fn professor(name: Str, funds: [Dollars], first_year: Int = 2027) -> (TestCl
   (client, id)
 }
 
-pub fn pledge_edit(who: TestClient, id: Str, amounts: [Dollars], first_year: Int = 2027) -> Edit<List<YearEntry>> {
+pub fn pledge_edit(
+  who: TestClient,
+  id: Str,
+  amounts: [Dollars],
+  first_year: Int = 2027,
+) -> Edit<List<YearEntry>> {
   entries = who.send(Server.pledges.mine(id)).entries
   Edit.of(entries, from_year(first_year, entries, amounts))
 }
