@@ -42,6 +42,7 @@ The brief is silent on these. Each has the answer that the app gives today.
 - A decline, even after an acceptance, or closing an application, releases its pledges. Reopening it doesn't bring them back. Taking an offer back keeps them.
 - A decline for someone who has accepted, and whose first year has begun, has to give the last year that was paid. That's "None" or one of their years that has begun, and any other year is refused. No other decline needs an answer.
 - For each year up to and including that one, each backer's funds fall by their whole pledge, surplus included, even if they have left. A part-paid year counts as paid, and the administrator can correct the funds afterwards. Reopening doesn't restore them. The history gives the answer, and nobody's funds.
+- An accepted offer can be taken back, since that's how a pledge is handed over. If any of its years has begun, the confirmation names them, and warns that money already paid will be unlocked.
 - A decision about an applicant or an account is refused if another has been recorded since it was shown, even one that was then undone. Forms and suggested moves only compare their values, so they don't notice a change that was undone.
 - A reply date can't be set in the past. It has passed once that day has ended everywhere on Earth, which is at noon UTC on the next.
 - A pledge or a professor's funds is saved whole or not at all. An amount for a year that has been dropped since the form was opened has to be cleared first.

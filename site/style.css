@@ -45,6 +45,7 @@ dialog.roomy { width: 47rem }
 .pair { display: grid; grid-template-columns: repeat(auto-fit, minmax(14rem, 1fr)); gap: 1rem }
 .by-year { display: grid; grid-template-columns: repeat(auto-fill, minmax(7.5rem, 1fr)); gap: 0.75rem; align-items: start }
 .hint { display: grid }
+.effects p { margin: 0 0 0.25rem }
 .by-year input { min-width: 0; font-variant-numeric: tabular-nums }
 
 /* Signing in */

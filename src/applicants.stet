@@ -27,7 +27,8 @@ fn TypedTerms.to_terms(self) -> Terms {
   Terms { first_year: @first_year, costs: @costs.map(cost => Cost(cost.dollars)) }
 }
 
-pub data Dossier { profile: Profile, studentship: Studentship, is_overdue: Bool }
+// `years_begun` has those for which they may have been paid.
+pub data Dossier { profile: Profile, studentship: Studentship, is_overdue: Bool, years_begun: List<Int> }
 
 export query one(_user: User, db: State, now: Now, id: Text) -> Dossier {
   saved = access.applicant(db, id)
@@ -35,6 +36,7 @@ export query one(_user: User, db: State, now: Now, id: Text) -> Dossier {
     profile: saved.profile,
     studentship: Studentship(db, id, saved),
     is_overdue: saved.stage.is_overdue(now),
+    years_begun: saved.years_begun(now),
   }
 }
 

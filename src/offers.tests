@@ -362,6 +362,99 @@ test "an offer promises the cost and not the surplus, and can be taken back or d
   })
 }
 
+test "a student's decline asks for the last year that was paid, and shows whose funds will fall"
+    with test_tabs {
+  play(() => {
+    Student { admin, ann, bob, ines } = current_student()
+    tab = admin.open_tab("/applicants/{ines}")
+    tab.click("Record decline")
+    tab.click("2025–26")
+    tab.click("Cancel")
+    tab.click("Record decline")
+    choices = tab.texts(css("dialog label"))
+    expect choices == ["None", "2025–26", "2026–27"] and not choices.any(it => tab.is_checked(it))
+    expect tab.is_disabled("Yes, declined") and tab.count(css(".effects")) == 0
+
+    tab.click("None")
+    expect tab.texts(css(".effects p")) == [
+      "Nobody's funds will fall.",
+      "Every pledge is released, and the $122,000 that wasn't paid goes back to the professors.",
+    ]
+    tab.click("2025–26")
+    expect tab.texts(css(".effects .badge")) == ["$30,000 in 2025–26", "$10,000 in 2025–26"]
+    tab.click("2026–27")
+    expect tab.texts(css(".effects p, .effects .badge")) == [
+      "Ann's funds will fall by $60,000.",
+      "$30,000 in 2025–26",
+      "$30,000 in 2026–27",
+      "Bob's funds will fall by $22,000.",
+      "$10,000 in 2025–26",
+      "$12,000 in 2026–27",
+      "Every pledge is released, and the $40,000 that wasn't paid goes back to the professors.",
+    ]
+
+    tab.set_network(each(:ok, :lost_reply(1)))
+    tab.click("Yes, declined")
+    expect test_tabs.becomes_true(45s, () => tab.count(css("dialog")) == 0)
+    expect tab.texts(css(".deed"))[0].ends_with("was paid through 2026–27")
+    tab.click("Reopen application")
+    expect own_funds(ann) == [20_000, 20_000, 50_000] and own_funds(bob) == [40_000, 38_000, 50_000]
+  })
+}
+
+test "taking back a student's offer warns of the years that have begun" with test_tabs {
+  play(() => {
+    Student { admin, ann, ines, .. } = current_student()
+    tab = admin.open_tab("/applicants/{ines}")
+    tab.click("Take back offer")
+    expect tab.has_text(
+      css("dialog"),
+      "Any money that has already been paid for 2025–26 and 2026–27 will be unlocked too.",
+    )
+    tab.click("Take it back")
+    expect pledged(ann, ines) == [30_000, 30_000, 30_000]
+    expect own_funds(ann) == [50_000, 50_000, 50_000]
+  })
+}
+
+test "nothing is said of payment before an acceptance, or before the first year" with test_tabs {
+  (first_year, has_accepted) = each((2027, true), (2026, false))
+  play(() => {
+    (admin, (ann, _)) = (signed_in("admin"), professor("ann", [100, 100], first_year: first_year))
+    noor = enter(admin, "Noor", [100, 100], first_year: first_year)
+    pledge(ann, noor, [100, 100], first_year: first_year)
+    record(admin, noor, offer())
+    if has_accepted { record(admin, noor, :accept) }
+
+    tab = admin.open_tab("/applicants/{noor}")
+    tab.click("Take back offer")
+    expect not tab.has_text(css("dialog"), "paid")
+    tab.click("Cancel")
+    tab.click("Record decline")
+    expect not tab.has_text(css("dialog"), "paid")
+    tab.click("Yes, declined")
+    expect shown(ann, noor).stage is :declined and own_funds(ann) == [100, 100]
+  })
+}
+
+test "a screen from before the first year began goes on to ask what was paid" with test_tabs {
+  play(() => {
+    (admin, _, ines) = fully_funded()
+    record(admin, ines, offer())
+    record(admin, ines, :accept)
+
+    // That's ten minutes before September 1.
+    wait(24h * 183 + 14h + 50m)
+    tab = signed_in("admin").open_tab("/applicants/{ines}")
+    tab.click("Record decline")
+    test_tabs.wait(11m)
+    tab.click("Yes, declined")
+    expect tab.is_visible("Ines's first year has begun, so choose the last year that was paid.")
+    tab.click("Record decline")
+    expect tab.texts(css("dialog label")) == ["None", "2027–28"]
+  })
+}
+
 test "an applicant with a gap can't be offered a place, but can be closed and reopened"
     with test_tabs {
   play(() => {

@@ -39,7 +39,7 @@ view ApplicantScreen(id: Text, edit cursor: Text = "") at "/applicants/{id}" in 
   if not @profile.summary.is_blank() { <p class="summary">{@profile.summary}</p> }
   <Standing studentship={@studentship} is_overdue={@dossier.is_overdue}>
     if @me.role is :administrator {
-      <DecisionButtons studentship={@studentship}/>
+      <DecisionButtons studentship={@studentship} years_begun={@dossier.years_begun}/>
     } else if @studentship.stage is :open {
       <button class="primary" on.click={@is_pledging = true}>
         <Icon name={icons.hand_coins}/>

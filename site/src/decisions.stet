@@ -1,24 +1,32 @@
 // The administrator's buttons for offers and replies. Each sends the studentship as it was shown.
 import calls
+import locale
 import router
 import time { Date }
 import widgets/dialog
 import ../../share/cover { total_cost, total_pledged }
 import ../../share/money { dollars }
 import ../../share/stage { Decision }
+import ../../share/years { year_name }
 import ../../src/applicants
 import ../../src/offers
 import ../../src/studentship { Studentship }
+import ./drop_out_dialog { DropOutDialog }
 import ./layout { Field }
 
-pub view DecisionButtons(studentship: Studentship) {
+pub view DecisionButtons(studentship: Studentship, years_begun: [Int]) {
   live shown = calls.deciding_on(studentship)
   var is_asking_date = false
+  var is_asking_paid_year = false
 
   action decide(decision: Decision) {
     skip if running
 
-    if await confirm(decision, studentship) { await Server.offers.decide(@shown.seen, decision) }
+    if decision is :decline and not years_begun.is_empty() {
+      @is_asking_paid_year = true
+    } else if await confirm(decision, studentship, years_begun) {
+      await Server.offers.decide(@shown.seen, decision)
+    }
   }
 
   action delete() {
@@ -67,12 +75,23 @@ pub view DecisionButtons(studentship: Studentship) {
       on.close={@is_asking_date = false}
     />
   }
+  if @is_asking_paid_year {
+    <DropOutDialog
+      studentship={studentship}
+      years_begun={years_begun}
+      on.decide={
+        await Server.offers.decide(@shown.seen, value)
+        @is_asking_paid_year = false
+      }
+      on.close={@is_asking_paid_year = false}
+    />
+  }
 }
 
-fn confirm(decision: Decision, studentship: Studentship) -> Bool {
+fn confirm(decision: Decision, studentship: Studentship, years_begun: [Int]) -> Bool {
   (name, pledged) = (studentship.name, dollars(total_pledged(studentship.covers)))
   freed = "The {pledged} that's pledged goes back to the professors, and only they can restore it."
-  (locked, unlocked) = ("The pledges stay locked.", "The pledges stay, and can be changed again.")
+  (locked, unlocked) = ("The pledges stay locked.", describe_unlocking(years_begun))
   match decision {
     :accept => await dialog.confirm("Has {name} accepted?", detail: locked, accept: "Yes, accepted")
     :take_back =>
@@ -81,6 +100,13 @@ fn confirm(decision: Decision, studentship: Studentship) -> Bool {
     :close => await confirm_loss("Close {name}'s application?", freed, "Close it")
     :offer(_) | :move_date(_) | :drop_out(_) | :reopen => true
   }
+}
+
+fn describe_unlocking(years_begun: [Int]) -> Text {
+  unlocked = "The pledges stay, and can be changed again."
+  if years_begun.is_empty() { return unlocked }
+  years = locale.list(years_begun.map(year_name))
+  "{unlocked} Any money that has already been paid for {years} will be unlocked too."
 }
 
 fn confirm_deletion(name: Str) -> Bool {
