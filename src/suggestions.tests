@@ -122,3 +122,40 @@ test "of two opposite moves at once, one is made, and no money appears or goes" 
     })
   })
 }
+
+// Ines lacks $10,000 in each of two years, and Ann, Bob and Cy back only Kai, with these amounts.
+// Returns those three, and Ines.
+fn kais_backers(amounts: [List<Dollars>]) -> (List<TestClient>, Text) {
+  admin = signed_in("admin")
+  (ines, kai) = (enter(admin, "Ines", [40_000, 40_000]), enter(admin, "Kai", [40_000, 40_000]))
+  pledge(professor("Dee", [30_000, 30_000]).0, ines, [30_000, 30_000])
+  backers = ["Ann", "Bob", "Cy"].map(name => professor(name, [10_000, 10_000]).0)
+  for i, backer in backers { pledge(backer, kai, amounts[i]) }
+
+  (backers, ines)
+}
+
+test "a suggestion leaves out a pledge that the others can do without, trying the last first" {
+  (amounts, asked) = each<(List<List<Dollars>>, Text)>(
+    ([[500, 500], [6_000, 6_000], [7_000, 7_000]], "Bob 6000 6000, Cy 4000 4000"),
+    ([[3_000, 3_000], [4_000, 4_000], [8_000, 8_000]], "Ann 3000 3000, Cy 7000 7000"),
+    ([[10_000, 0], [6_000, 6_000], [4_000, 4_000]], "Bob 6000 6000, Cy 4000 4000"),
+  )
+
+  play(() => {
+    (backers, ines) = kais_backers(amounts)
+    steps = backers[0].send(Server.suggestions.one(ines))?.steps else []
+    expect steps.map(it => describe(it.move)).join(", ") == asked
+
+    // Each goes by the screen from before either had moved.
+    for step in each(steps, steps.reversed()) {
+      signed_in(step.move.professor).send(Server.suggestions.make_move(Seen.of(step.move)))
+    }
+
+    expect shown(backers[0], ines).status is :ready
+  })
+}
+
+fn describe(move: Move) -> Text {
+  "{move.professor} {move.parts.map(part => Text("{part.amount}")).join(" ")}"
+}
