@@ -158,9 +158,21 @@ fn Model.move(edit self, shift: Shift) {
 
 // The moves that would complete an applicant, if there are any.
 pub fn Model.advice(self, to: Whom) -> List<Shift> {
+  var chosen = @draw_on(@movable(to), to).map(shift => (shift.from, shift.who))
+  for i in reverse 0..chosen.size {
+    var others = copy chosen
+    _ = others.remove(i)
+    if not @draw_on(others, to).is_empty() { chosen = others }
+  }
+
+  @draw_on(chosen, to)
+}
+
+// Takes what's lacking from each pledge in turn. There are no moves unless that closes every gap.
+fn Model.draw_on(self, pledges: [(Whom, Who)], to: Whom) -> List<Shift> {
   var target = copy @candidates[to], shifts = List<Shift>()
   if target.standing is not :open { return [] }
-  for (from, who) in @movable(to) {
+  for (from, who) in pledges {
     var amounts: [Tiny; 4] = [0; 4]
     for year in 0..4 {
       amounts[year] = min(target.gap(year), @candidates[from].pledges[who][year])

@@ -156,6 +156,19 @@ test "a season in which money is moved between applicants who start in different
   ])
 }
 
+test "a season in which a pledge that's drawn on first turns out not to be needed" {
+  expect_season([
+    (:pledge(0, 0, [0, 1, 0]), "saved"),
+    (:pledge(0, 1, [0, 0, 0]), "saved"),
+    (:pledge(1, 1, [0, 2, 1]), "saved"),
+    (:pledge(1, 2, [0, 0, 0]), "saved"),
+    (:pledge(0, 2, [0, 0, 0]), "saved"),
+    (:pledge(0, 1, [0, 0, 1]), "saved"),
+    (:move(Shift { who: 0, from: 0, to: 2, amounts: [0, 1, 0, 0] }), "invalid"),
+    (:move(Shift { who: 1, from: 1, to: 2, amounts: [0, 2, 1, 0] }), "saved"),
+  ])
+}
+
 test "a season in which one student drops out, and another declines before their first year" {
   expect_season([
     (:pledge(1, 0, [2, 1, 0]), "saved"),

@@ -82,7 +82,7 @@ test "one pledge that's enough comes first, then a backer's, then the furthest f
 type Small = Size where it <= 90
 data Drawn { starts_late: Bool, is_offered: Bool, ann: [Small; 3], bo: [Small; 3] }
 
-test "moves are found whenever the money is there, and they close every gap exactly" (
+test "moves are found whenever the money is there, close every gap exactly, and are all needed" (
   drawn: List<Drawn>,
 ) {
   everyone = List.filled_by(drawn.size, i => {
@@ -125,8 +125,17 @@ fn expect_sound(moves: [Move], target: Studentship, others: [Studentship]) {
 
   expect Set.of(moves.map(move => (copy move.professor_id, copy move.from_id))).size == moves.size
   for move in moves {
-    holder = others.first_where(it => it.id == move.from_id) else panic("it isn't half-funded")
-    backer = holder.backers.first_where(it => it.professor_id == move.professor_id) else never
-    expect move.parts.all(part => part.amount <= backer.amounts[part.year - holder.covers[0].year])
+    expect move.parts.all(part => part.amount <= whole_pledge(move, others, part.year))
+    rest = moves.filter(it => it != move)
+    expect target.covers.any(cover => {
+      cover.pledged + rest.sum(it => whole_pledge(it, others, cover.year)) < cover.cost
+    })
   }
+}
+
+// All of the pledge that a move draws on, for one year.
+fn whole_pledge(move: Move, others: [Studentship], year: Int) -> Int {
+  holder = others.first_where(it => it.id == move.from_id) else panic("it isn't half-funded")
+  backer = holder.backers.first_where(it => it.professor_id == move.professor_id) else never
+  backer.amounts.get(year - holder.covers[0].year) else 0
 }
