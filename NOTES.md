@@ -4,7 +4,6 @@
 The brief is silent on these. Each has the answer that the app gives today.
 
 - **May an applicant's name be changed under their pledges?** Yes, even while an offer stands, so that a misspelling can be mended. The history doesn't show it, so an administrator could hand the money to someone else that way. The alternative is to record the old name.
-- **Should a suggestion use as few moves as it can?** Today it goes by the order below, so it may list many token pledges before two large ones that would be enough.
 
 ## Rules that always hold
 
@@ -23,6 +22,7 @@ The brief is silent on these. Each has the answer that the app gives today.
 - A professor's pledges for a year never come to more than their funds for that year. So funds can't be cut below what's pledged.
 - Money is only pledged to an applicant who is still in the running, for one of that applicant's years.
 - A suggested move takes only from a half-funded applicant, and leaves its professor's total for each year as it was.
+- No suggestion lists a pledge that its other pledges could do without. A pledge here is one professor's to one applicant, over all years.
 - A reply is only recorded for an offer that was made.
 - Recording a decline never changes anyone's free money for a year that was marked as paid, and never changes their funds for any other year.
 - An applicant's history, with its comments, is never rewritten.
@@ -35,6 +35,7 @@ The brief is silent on these. Each has the answer that the app gives today.
 - A year may be pledged more than it costs. The surplus is shown, still counts against the professor's funds, and is locked with the rest by an offer.
 - A suggestion draws only on half-funded applicants, and only appears if their pledges would close every gap. It leaves out unpledged funds, which are private, and the pledges of professors who have left. Each professor is told separately whom their own free funds would complete.
 - A suggestion prefers one pledge that's enough by itself, then professors who already back the applicant, and then the money of whoever is furthest from an offer. A tie goes to the applicant who was entered first, and then by the professor's name.
+- Pledges are chosen in that order until every gap is closed. Then, from the last to the first, each is left out if the others still chosen, taken in full, would close every gap. The amounts come from those that remain, in the same order. That isn't always the fewest moves possible.
 - A move goes ahead if the professor's own part is as they saw it, even if the rest of its suggestion has changed.
 - Comments have no limit, since members are invited and can be disabled.
 - Suggestions are listed ten at a time, and a history fifty entries at a time.

@@ -28,7 +28,12 @@ fn TypedTerms.to_terms(self) -> Terms {
 }
 
 // `years_begun` has those for which they may have been paid.
-pub data Dossier { profile: Profile, studentship: Studentship, is_overdue: Bool, years_begun: List<Int> }
+pub data Dossier {
+  profile: Profile,
+  studentship: Studentship,
+  is_overdue: Bool,
+  years_begun: List<Int>,
+}
 
 export query one(_user: User, db: State, now: Now, id: Text) -> Dossier {
   saved = access.applicant(db, id)

@@ -115,9 +115,12 @@ with server():
         reader.call("history/comment", applicant_id=discussed, text="x" * 2_000)
     timed(reader, "history/list", applicant_id=discussed, cursor="")
 
-    # Nor can they with a token pledge to everyone, though every suggestion then draws on them all.
+    # Nor can they with a token pledge to everyone. Two of the large pledges still complete anyone
+    # who is half-funded, so no token is asked for.
     for it in reader.call("board/list"):
         if it["own_pledge"] == 0:
             entries = reader.call("pledges/mine", applicant_id=it["id"])["entries"]
             reader.call("pledges/set", applicant_id=it["id"], change=setting(entries, 1))
-    assert timed(reader, "suggestions/list", with_unbacked=False, page=0)["total"] == APPLICANTS
+    found = timed(reader, "suggestions/list", with_unbacked=False, page=0)
+    assert found["total"] == APPLICANTS
+    assert [len(it["steps"]) for it in found["suggestions"]] == [2] * 10

@@ -8,7 +8,12 @@ import ../../share/years { year_name }
 import ../../src/studentship { Backer, Studentship }
 import ./amounts { Parts }
 
-pub view DropOutDialog(studentship: Studentship, years_begun: [Int], on.decide: Decision, on.close) {
+pub view DropOutDialog(
+  studentship: Studentship,
+  years_begun: [Int],
+  on.decide: Decision,
+  on.close,
+) {
   var answer: Decision? = none
 
   <dialog.Dialog aria-label="Decline" on.close={on.close()}>
@@ -63,6 +68,7 @@ fn was_paid(year: Int, paid_through: Int?) -> Bool { paid_through is some(last) 
 
 fn paid_parts(studentship: Studentship, backer: Backer, paid_through: Int?) -> List<Part> {
   covers = studentship.covers
-  List.filled_by(covers.size, i => Part { year: covers[i].year, amount: backer.amounts[i] })
+  List
+    .filled_by(covers.size, i => Part { year: covers[i].year, amount: backer.amounts[i] })
     .filter(part => part.amount > 0 and was_paid(part.year, paid_through))
 }
