@@ -1,8 +1,8 @@
 import test_tabs { css }
-import server/scenarios
+import server/scenarios { wait }
 import ./account { signed_in }
 import ./applicants { enter }
-import ./department { marine_science }
+import ./department { Student, current_student, marine_science }
 import ./main { play }
 import ./offers { offer, record }
 import ./pledges { pledge, professor }
@@ -45,6 +45,26 @@ test "saving a pledge as it was adds nothing, and a withdrawal is named as one" 
     expect ann.send(Server.history.list(ines, "")).happenings.map(it => copy it.deed)
       == ["withdrew their pledge", "set their pledge", "entered this applicant"]
     expect ann.send(Server.history.comment("nobody", "Hello")) fails e and e.kind is :not_found
+  })
+}
+
+test "a new name is in the history with the old one, and new research isn't" with test_tabs {
+  play(() => {
+    Student { admin, ann, ines, .. } = current_student()
+    earlier = ann.send(Server.history.list(ines, "")).happenings
+    wait(2h)
+    form = admin.open_tab("/applicants/{ines}")
+    for (field, text) in [("Name", "Inês"), ("Research interest", "Kelp")] {
+      form.click("Edit")
+      form.type(field, text)
+      form.click("Save")
+    }
+
+    later = ann.send(Server.history.list(ines, "")).happenings
+    expect later[1..] == earlier and 2h <= later[0].at - earlier[0].at < 2h + 1m
+    tab = ann.open_tab("/applicants/{ines}")
+    expect tab.texts(css("hgroup > *")) == ["Inês", "Kelp"]
+    expect tab.texts(css(".deed"))[0] == "Department office changed the name from “Ines” to “Inês”"
   })
 }
 
