@@ -8,6 +8,7 @@ pub type Comment = Text
 // `pledged` has the whole of the new pledge, so it's empty for one that was withdrawn.
 pub type Event =
   | entered
+  | renamed(old_name: Text, new_name: Text)
   | costed(parts: List<Part>)
   | pledged(parts: List<Part>)
   | moved_here(from_id: Text, parts: List<Part>)

@@ -59,6 +59,7 @@ export mutation comment(
 fn describe(db: State, event: Event) -> Happening {
   match event {
     :entered => Happening { deed: "entered this applicant" }
+    :renamed(old_name, new_name) => Happening { deed: "changed the name from “{old_name}” to “{new_name}”" }
     :costed(parts) => Happening { deed: "changed the costs", parts }
     :pledged(parts) if parts.is_empty() => Happening { deed: "withdrew their pledge" }
     :pledged(parts) => Happening { deed: "set their pledge", parts }

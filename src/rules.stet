@@ -61,6 +61,20 @@ fn only_adds_to_history(before: State, after: State, tx: saved_state.Tx) -> Bool
   })
 }
 
+fn records_new_names(before: State, after: State) -> Bool {
+  after.applicants.all_changes(before.applicants, (id, old_row, row) => {
+    old_name = old_row?.profile.name else return true
+    new_name = row?.profile.name else return true
+    old_name == new_name or adds_event(before, after, id, :renamed(old_name, new_name))
+  })
+}
+
+fn adds_event(before: State, after: State, id: Str, event: Event) -> Bool {
+  not after.history.all_changes(before.history, ((applicant_id, _), _, entry) => {
+    applicant_id != id or entry?.event != event
+  })
+}
+
 // This could be broken by a new offer, by raising a cost, or by lowering a pledge. It works the
 // answer out for itself, so that it doesn't share a mistake with the code that makes offers.
 fn offers_are_covered(before: State, after: State) -> Bool {

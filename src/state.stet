@@ -12,7 +12,7 @@ import ../share/cover { Cover }
 import ../share/money { Dollars }
 import ../share/stage { Stage }
 import ./applicant { Applicant, Name, Terms }
-import ./event { Entry }
+import ./event { Entry, Event }
 import ./roles { Role }
 
 // `role` and `has_left` follow the person's account, which a query can't read. people.stet changes
@@ -112,6 +112,12 @@ pub State is saved_state.Stored {
       only_adds_to_history(before, after, tx),
     )
     proved require kept_history
+
+    kept_names = tx.keeps_rule(
+      "each change of an applicant's name is recorded",
+      records_new_names(before, after),
+    )
+    proved require kept_names
   }
 
   // These run after every change too, and a new release tests them on the rows that it starts with.

@@ -234,3 +234,25 @@ test "history is never rewritten, or written in another's name" {
   expect verdict_from(before, ann(), db => db.history.put(("ines", "1"), entry)).contains("history")
   expect verdict_from(before, admin(), db => db.history.remove(("ines", "1"))).contains("history")
 }
+
+fn rename_ines(edit db: State, noted_under: Str, event: Event) {
+  _ = db.applicants.update("ines", row => { row.profile.name = "Tomas" })
+  db.history.put((noted_under, "2"), Entry { at: Moment.epoch(), author_id: admin(), event })
+}
+
+test "each change of an applicant's name is recorded" {
+  // An entry from an earlier change doesn't do for this one.
+  var before = department()
+  event = Event.renamed("Ines", "Tomas")
+  before.history.put(("ines", "1"), Entry { at: Moment.epoch(), author_id: admin(), event })
+  expect verdict_from(before, admin(), db => rename_ines(edit db, "ines", event)) == "allowed"
+
+  (id, wrong) = each<(Text, Event)>(
+    ("kai", event),
+    ("ines", :entered),
+    ("ines", :renamed("Tom", "Tomas")),
+    ("ines", :renamed("Ines", "Inês")),
+  )
+  expect verdict_from(before, admin(), db => rename_ines(edit db, id, wrong))
+    .contains("name is recorded")
+}
