@@ -3,7 +3,9 @@
 ## Open questions
 The brief is silent on these. Each has the answer that the app gives today.
 
-- **May an applicant's name be changed under their pledges?** Yes, even while an offer stands, so that a misspelling can be mended. The history doesn't show it, so an administrator could hand the money to someone else that way. The alternative is to record the old name.
+- **Should the form offer a first year that's over?** It doesn't, unless the applicant already has one. The server takes any year from 2000, and an offer may have years that are over, but a student who began before this academic year can't be newly entered with their real first year.
+- **Should funds be editable for a past year that was marked as paid?** Only while an applicant in the running needs that year, as for any other past year. Nothing can be pledged from it otherwise. Reopening the student brings it back to the Funds screen.
+- **Is someone who accepted, had the offer taken back and then leaves asked about payment?** Only if they have accepted again. Otherwise the warning on taking it back is all there is, and the administrator has to lower the funds by hand.
 
 ## Rules that always hold
 
@@ -26,6 +28,7 @@ The brief is silent on these. Each has the answer that the app gives today.
 - A reply is only recorded for an offer that was made.
 - Recording a decline never changes anyone's free money for a year that was marked as paid, and never changes their funds for any other year.
 - An applicant's history, with its comments, is never rewritten.
+- Every change of an applicant's name is in their history, with the old name and the new. Renaming is allowed, even while an offer stands.
 
 ## Other rules
 - A studentship runs for two to eight years, chosen for each applicant, and each year has a cost of its own.

@@ -75,6 +75,10 @@ export mutation update(
 
   check_keeps_pledged_years(db, id, saved.terms, updated.terms)
   db.applicants.put(id, updated)
+  if profile.name != saved.profile.name {
+    history.note(edit db, edit tx, id, :renamed(saved.profile.name, profile.name))
+  }
+
   if updated.terms != saved.terms {
     history.note(edit db, edit tx, id, :costed(updated.terms.parts()))
   }

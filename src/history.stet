@@ -59,7 +59,9 @@ export mutation comment(
 fn describe(db: State, event: Event) -> Happening {
   match event {
     :entered => Happening { deed: "entered this applicant" }
-    :renamed(old_name, new_name) => Happening { deed: "changed the name from “{old_name}” to “{new_name}”" }
+    :renamed(old_name, new_name) => Happening {
+      deed: "changed the name from “{old_name}” to “{new_name}”",
+    }
     :costed(parts) => Happening { deed: "changed the costs", parts }
     :pledged(parts) if parts.is_empty() => Happening { deed: "withdrew their pledge" }
     :pledged(parts) => Happening { deed: "set their pledge", parts }

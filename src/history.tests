@@ -1,7 +1,8 @@
+import calls
 import test_tabs { css }
 import server/scenarios { wait }
 import ./account { signed_in }
-import ./applicants { enter }
+import ./applicants { details_for, enter }
 import ./department { Student, current_student, marine_science }
 import ./main { play }
 import ./offers { offer, record }
@@ -65,6 +66,20 @@ test "a new name is in the history with the old one, and new research isn't" wit
     tab = ann.open_tab("/applicants/{ines}")
     expect tab.texts(css("hgroup > *")) == ["Inês", "Kelp"]
     expect tab.texts(css(".deed"))[0] == "Department office changed the name from “Ines” to “Inês”"
+  })
+}
+
+test "an edit of both the name and the costs records both, and one that's refused records neither" {
+  play(() => {
+    admin = signed_in("admin")
+    ines = enter(admin, "Ines", [90, 90])
+    (first, second) = (details_for("Ines", [90, 90]), details_for("Tomas", [90, 95]))
+    _ = admin.send(Server.applicants.update(ines, calls.Edit.of(first, second)))
+    late = calls.Edit.of(first, details_for("Kai", [90, 99]))
+    expect admin.send(Server.applicants.update(ines, late)) fails e
+      and e.code == "changed_elsewhere"
+    expect admin.send(Server.history.list(ines, "")).happenings.map(it => copy it.deed)
+      == ["changed the costs", "changed the name from “Ines” to “Tomas”", "entered this applicant"]
   })
 }
 
