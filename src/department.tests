@@ -18,7 +18,7 @@ pub data Department {
   tomas: Text,
 }
 
-fn enter(admin: TestClient, profile: Profile, costs: List<Cost>) -> Text {
+pub fn enter(admin: TestClient, profile: Profile, costs: List<Cost>) -> Text {
   terms = Terms { first_year: 2027, costs }
   admin.send(Server.applicants.add(Details(Applicant { profile, terms })))
 }
