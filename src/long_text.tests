@@ -1,11 +1,15 @@
 // The screens, with entered text that's as long as it may be.
-import test_tabs { css }
-import server/scenarios
+import calls { Edit }
+import test_tabs { BrowserTab, css }
+import server/scenarios { TestClient }
 import ./account { signed_in }
 import ./applicant { Profile }
-import ./department { enter }
+import ./department { Student, current_student, enter }
+import ./applicants { Details }
 import ./main { play }
+import ./people { change_disabled }
 import ./pledges { pledge, professor }
+import ./history
 
 with scenarios, test_tabs
 
@@ -27,5 +31,124 @@ test "a long name or link hides nobody's years, and stays on a phone's screen" {
     tab.visit("/applicants/{first}")
     expect tab.texts(css("hgroup > *")) == [name, link] and tab.count(css(".suggestion")) == 1
     expect not tab.overflows_horizontally(css("html, hgroup, hgroup > *, .suggestion"))
+  })
+}
+
+// ## Every screen
+
+// Text of that length which starts with `start`, and goes on with the filler.
+fn long(start: Str, filler: Str, size: Int) -> Text {
+  "{start}{filler.repeat(size)}".first_bytes(size)
+}
+
+fn long_profile(name: Str, filler: Str) -> Profile {
+  Profile {
+    name: long(name, filler, 100),
+    research: long("", filler, 200),
+    background: long("", filler, 200),
+    summary: long("", filler, 2_000),
+  }
+}
+
+// Ines is a student, Kai and Noor could complete each other, Tomas is ready for an offer, and Bob
+// has left. Every name and text is as long as it may be.
+pub data Wordy { admin: TestClient, ann: TestClient, ines: Text, kai: Text, tomas: Text }
+
+pub fn wordy_department(filler: Str) -> Wordy {
+  Student { admin, ann, bob, ines } = current_student()
+  details = admin.send(Server.applicants.details(ines))
+  renamed = Details { ..details, profile: long_profile("Ines", filler) }
+  _ = admin.send(Server.applicants.update(ines, Edit.of(details, renamed)))
+
+  (cy, _) = professor("Cy", [900_000, 900_000, 900_000, 900_000, 900_000])
+  [kai, noor, tomas] = ["Kai", "Noor", "Tomas"].map(name => {
+    enter(admin, long_profile(name, filler), [48_000, 48_000, 48_000, 48_000, 48_000])
+  }) else never
+
+  for id in [kai, noor] {
+    pledge(cy, id, [30_000, 48_000, 48_000, 48_000, 48_000])
+    pledge(ann, id, [9_000])
+  }
+
+  pledge(cy, tomas, [48_000, 48_000, 48_000, 48_000, 48_000])
+  pledge(bob, tomas, [1_000])
+  ann.send(Server.history.comment(kai, long("", filler, 2_000)))
+
+  admin.send(
+    Server.people.invite("Dee", "{"d".repeat(64)}@{"e".repeat(60)}.example.com", :professor)
+  )
+  for person in admin.send(Server.people.list()) {
+    _ = admin.send(
+      Server.people.rename(person.id, Edit.of(person.name, long(person.name, filler, 100)))
+    )
+    if person.name == "Bob" { change_disabled(admin, person.id, true) }
+  }
+
+  Wordy { admin, ann, ines, kai, tomas }
+}
+
+// Nothing spills out of one of these boxes, is cut off by it, or has to be scrolled to.
+fn expect_fits(tab: BrowserTab) {
+  for boxes in [
+    "html", "header", "main", "div:has(> table)", "td", "article", "li", "dialog", "h1, h2, h3, p",
+  ] {
+    expect tab.texts(css(boxes)).is_empty() or not tab.overflows_horizontally(css(boxes))
+  }
+}
+
+fn expect_dialog_fits(tab: BrowserTab, buttons: [Str]) {
+  for button in buttons { tab.click(button) }
+
+  expect tab.count(css("dialog")) == 1
+  expect_fits(tab)
+  tab.click("Cancel")
+}
+
+test "every screen and dialog fits its window, whatever has been entered" {
+  set_time_limit(5m)
+  (filler, width) = (each("W", "Kelp beds "), each(390, 1280))
+  play(() => {
+    Wordy { admin, ann, ines, kai, tomas } = wordy_department(filler)
+    (office, professors) = (admin.open_tab("/"), ann.open_tab("/"))
+    for tab in [office, professors] {
+      tab.resize(width, 800)
+      for address in [
+        "/",
+        "/?show=accepted",
+        "/tied-up",
+        "/account",
+        "/applicants/{ines}",
+        "/applicants/{kai}",
+      ] {
+        tab.visit(address)
+        expect_fits(tab)
+      }
+
+      // The applicant's own screen has all of it.
+      Profile { name, research, background, summary } = long_profile("Kai", filler)
+      expect tab.texts(css("hgroup > *, .summary"))
+        == [name, "{research} · {background}", summary].map(it => Text(it.words().list().join(" ")))
+    }
+
+    expect_dialog_fits(professors, ["Change my pledge"])
+    expect_dialog_fits(professors, [css(".suggestion button")])
+    professors.click(css(".suggestion button"))
+    professors.click("Move it")
+    expect_fits(professors)
+    professors.visit("/my-funds")
+    expect_fits(professors)
+
+    office.visit("/applicants/{ines}")
+    expect_dialog_fits(office, ["Record decline", "2026–27"])
+    expect_dialog_fits(office, ["Take back offer"])
+    office.visit("/applicants/{tomas}")
+    expect_dialog_fits(office, ["Make an offer"])
+    expect_dialog_fits(office, [css(".leaver button")])
+    office.click("Edit")
+    expect_fits(office)
+    office.visit("/funds")
+    expect_dialog_fits(office, ["Edit funds of {long("Ann", filler, 100).trim()}"])
+    office.visit("/people")
+    expect_dialog_fits(office, ["Change {long("Dee", filler, 100).trim()}", "Rename"])
   })
 }
