@@ -56,6 +56,7 @@ The brief is silent on these. Each has the answer that the app gives today.
 - Leaving is easy to undo, since a mistaken click must be mendable. So an administrator can disable a professor, release such a pledge, and enable them again. The release stays in the applicant's history.
 - A professor who has pledges can't be made an administrator, and making anyone else one erases their funds.
 - An address can't be invited twice. "Invite again" only sends a new link, and not to a disabled account. Withdrawing an invitation erases any funds that were entered for it.
+- Entered text wraps on every screen, with or without spaces. Only a person's name is ever shortened, in the top bar and on a year's bar, and an applicant's own screen has all of their text.
 - Amounts are whole US dollars, up to $10,000,000 each. An academic year begins on September 1, by UTC.
 - Funds can be entered for this academic year, the next six, and any other that an applicant in the running needs.
 - The app records offers and doesn't send them. Its only mail is invitations and password resets.

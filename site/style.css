@@ -9,6 +9,14 @@
   --hatching: repeating-linear-gradient(135deg, var(--warning-soft) 0 5px, transparent 5px 10px);
 }
 
+/* Entered text may have no spaces, so it breaks anywhere, but buttons and figures stay whole.
+   A table's cell also needs the class "wrap" if it holds any. */
+body { overflow-wrap: anywhere }
+.brand, button, .button, .badge, dd, .gauge, .outcome, .chances span { overflow-wrap: normal }
+td .name { min-width: 6.5rem }
+.own-name { max-width: 12rem; overflow: hidden; white-space: nowrap; text-overflow: ellipsis }
+@media (max-width: 66rem) { .own-name { display: none } }
+
 .brand { font-family: var(--font-heading); font-size: 1.15rem }
 .short-form { max-width: 26rem }
 
@@ -21,7 +29,7 @@ td .person { padding-block: 0.15rem }
 .two-lines > small:not(.danger) { color: var(--muted-foreground) }
 .with-button { display: flex; align-items: center; justify-content: space-between; gap: 0.5rem }
 .parts { display: flex; flex-wrap: wrap; gap: 0.3rem }
-.summary { max-width: 46rem; white-space: pre-line; overflow-wrap: anywhere }
+.summary { max-width: 46rem; white-space: pre-line }
 
 .standing { display: flex; flex-wrap: wrap; align-items: center; justify-content: space-between; gap: 0.75rem 1.5rem }
 .standing p { margin: 0 }
@@ -37,7 +45,7 @@ td .person { padding-block: 0.15rem }
 .backer-4 { --tint: var(--tint-4); --ink: var(--ink-4) }
 .backer-5 { --tint: var(--tint-5); --ink: var(--ink-5) }
 .backer-6 { --tint: var(--tint-6); --ink: var(--ink-6) }
-.swatch { width: 0.8rem; height: 0.8rem; border-radius: 3px; background: var(--ink) }
+.swatch { flex: none; width: 0.8rem; height: 0.8rem; border-radius: 3px; background: var(--ink) }
 
 /* Forms */
 dialog.roomy { width: 47rem }

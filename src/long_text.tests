@@ -3,7 +3,7 @@ import calls { Edit }
 import test_tabs { BrowserTab, css }
 import server/scenarios { TestClient }
 import ./account { signed_in }
-import ./applicant { Profile }
+import ./applicant { Cost, Profile }
 import ./department { Student, current_student, enter }
 import ./applicants { Details }
 import ./main { play }
@@ -50,8 +50,8 @@ fn long_profile(name: Str, filler: Str) -> Profile {
   }
 }
 
-// Ines is a student, Kai and Noor could complete each other, Tomas is ready for an offer, and Bob
-// has left. Every name and text is as long as it may be.
+// Ines is a student, Kai and Noor could complete each other, Tomas is ready for an offer, Uma needs
+// eight years, and Bob has left. Every name and text is as long as it may be.
 pub data Wordy { admin: TestClient, ann: TestClient, ines: Text, kai: Text, tomas: Text }
 
 pub fn wordy_department(filler: Str) -> Wordy {
@@ -66,12 +66,13 @@ pub fn wordy_department(filler: Str) -> Wordy {
   }) else never
 
   for id in [kai, noor] {
-    pledge(cy, id, [30_000, 48_000, 48_000, 48_000, 48_000])
-    pledge(ann, id, [9_000])
+    pledge(cy, id, [40_000, 48_000, 48_000, 48_000, 48_000])
+    pledge(ann, id, [5_000])
   }
 
   pledge(cy, tomas, [48_000, 48_000, 48_000, 48_000, 48_000])
   pledge(bob, tomas, [1_000])
+  _ = enter(admin, long_profile("Uma", filler), List.filled(8, Cost(48_000)))
   ann.send(Server.history.comment(kai, long("", filler, 2_000)))
 
   admin.send(
@@ -89,8 +90,18 @@ pub fn wordy_department(filler: Str) -> Wordy {
 
 // Nothing spills out of one of these boxes, is cut off by it, or has to be scrolled to.
 fn expect_fits(tab: BrowserTab) {
+  // A row's menu button overhangs its cell on purpose.
+  cells = "td:not(:has([aria-haspopup]))"
   for boxes in [
-    "html", "header", "main", "div:has(> table)", "td", "article", "li", "dialog", "h1, h2, h3, p",
+    "html",
+    "header",
+    "main",
+    "div:has(> table)",
+    cells,
+    "article",
+    "li",
+    "dialog",
+    "h1, h2, h3, p",
   ] {
     expect tab.texts(css(boxes)).is_empty() or not tab.overflows_horizontally(css(boxes))
   }
@@ -136,6 +147,7 @@ test "every screen and dialog fits its window, whatever has been entered" {
     professors.click("Move it")
     expect_fits(professors)
     professors.visit("/my-funds")
+    expect professors.count(css(".chances li")) == 1
     expect_fits(professors)
 
     office.visit("/applicants/{ines}")

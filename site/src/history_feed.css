@@ -9,4 +9,4 @@ li { display: grid; grid-template-columns: auto minmax(0, 1fr); align-items: sta
 li > div { display: grid; justify-items: start; gap: 0.3rem; padding-top: 0.35rem }
 p { display: flex; flex-wrap: wrap; align-items: baseline; gap: 0 0.6rem; max-width: none; margin: 0 }
 b { font-weight: 600 }
-blockquote { max-width: 44rem; margin: 0; padding: 0.5rem 0.8rem; border: 0; border-radius: var(--radius); background: var(--selected); color: inherit; white-space: pre-line; overflow-wrap: anywhere }
+blockquote { max-width: 44rem; margin: 0; padding: 0.5rem 0.8rem; border: 0; border-radius: var(--radius); background: var(--selected); color: inherit; white-space: pre-line }

@@ -67,7 +67,7 @@ pub view Shell(children: view()) in Layout {
       </nav>
       <div class="row">
         <a class="person" href="/account" aria-label="Your account">
-          <Avatar name={@me.name}/><span class="wide-only">{@me.name}</span>
+          <Avatar name={@me.name}/><span class="own-name">{@me.name}</span>
         </a>
         <button class="ghost" on.click={Server.sign_out("/")}>"Sign out"</button>
       </div>

@@ -13,8 +13,8 @@ import ./people_dialogs { InviteDialog, RenameDialog }
 view PeopleScreen() at "/people" in Shell {
   live everyone = await Server.people.list()
   live columns = [
-    data_table.column("name", "Name"),
-    data_table.column("email", "Email"),
+    data_table.column("name", "Name", cell_class: "wrap"),
+    data_table.column("email", "Email", cell_class: "wrap"),
     data_table.column("role", "Role"),
     data_table.column("account", "Account", has_data: false),
     data_table.actions_column("Changes"),

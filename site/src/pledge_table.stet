@@ -6,7 +6,7 @@ import ./year_bars { hue_of }
 import ./amounts { Amount, year_column }
 
 pub view PledgeTable(studentship: Studentship) {
-  live columns = [data_table.column("name", "Professor", sortable: false)]
+  live columns = [data_table.column("name", "Professor", sortable: false, cell_class: "wrap")]
     + studentship.covers.map(cover => year_column(cover.year))
     + [data_table.column("total", "Total", numeric: true, has_data: false)]
   live table = data_table.table(studentship.backers, backer => backer.professor_id, @columns)

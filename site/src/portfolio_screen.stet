@@ -50,7 +50,7 @@ view YearCard(year: FundsYear) {
 
 view BackedTable(portfolio: Portfolio) {
   live columns = [
-    data_table.column("name", "Applicant"),
+    data_table.column("name", "Applicant", cell_class: "wrap"),
     data_table.column("status", "Status", cell_class: "card-top"),
   ] + portfolio.years.map(year => year_column(year.year))
   live table = data_table.table(
