@@ -23,21 +23,28 @@ These are proved for every change that the server can make, and are checked agai
 - Only an administrator changes applicants, offers, funds or the list of people, and a reply is only recorded for an offer that stands.
 - Money is only pledged for one of its applicant's years, and an applicant who is out of the running holds none.
 - An applicant's history is only added to, in the author's own name, until that applicant is deleted. Only one who is out of the running can be deleted.
+- A change of an applicant's name adds an entry to their history, with the old name and the new. Renames from before this rule aren't there.
 
 It's also proved that an invitation changes nobody who is already on the list of people, and that one reply has at most fifty entries of a history, or ten suggestions.
 
 The rules above are proved of changes. When a new release starts, the rows that are already saved are only checked, against the rules on totals, funds, years and offers.
 
+These are proved of the call that records a decision:
+
+- A decline never changes anyone's free money for a year that it marks as paid, and no decision changes anyone's funds for any other year. For a paid year, each backer's funds fall by just their pledge to that student.
+- Someone who has accepted, and whose first year has begun, can't be recorded as declining without an answer about what was paid. A year is only taken as that answer if it's one of theirs and has begun. Working out the academic year from the date is only tested, and so is what the dialogs and the history show.
+
 These are proved of suggestions and moves:
 
 - The planner draws only on other applicants who are half-funded, and on professors who haven't left. What a move takes for a year is no more than its professor pledged to that applicant for that same year. Together, its moves close each gap exactly. Reading each professor's amounts from the saved rows, and listing the moves on a screen, are only tested.
 - Given each year's gap and the pledges that could be moved, it finds amounts just when every year has enough. That it's given every such pledge, and that the list leaves out nobody whom it could complete, are only tested, and so is which pledge it prefers.
+- Those amounts never draw on a pledge that the others which are drawn on, taken in full, could do without. That a suggestion lists just those pledges is only tested, and so is which one is left out when there's a choice.
 - Following a move leaves every professor's total for every year as it was. It shifts just the amounts that were shown, changes no other pledge, and only takes from an applicant who has a gap and no offer at that moment.
 
 These are proved of the privacy of funds:
 
 - Another professor's funds make no difference to what a professor is sent by any of the nine queries that they can call, even as a refusal. Nothing checks that a new query is given such a proof. Nor do they affect whether one year of a pledge is refused, in what words, or what it saves.
-- The compiler checks that the only code which reads an amount of funds is three of those queries, that step of a pledge, the administrator's table of funds, and the rules.
+- The compiler checks that the only code which reads an amount of funds is three of those queries, that step of a pledge, the administrator's table of funds and record of a decision, and the rules.
 
 That leaves out how long a reply takes, and a call that panics. It trusts sign-in to say who is asking. A whole pledge or move, which takes that step for several years, is only tested for leaks. Pledges are open, so anyone can tell that a professor has at least what they've pledged.
 
@@ -46,9 +53,10 @@ Each change is checked for one more rule, which isn't proved: that the list of p
 
 The rest is tested:
 
-- **That the server accepts what it should.** It's compared with a plain model on generated seasons, with three applicants who start in different years. Those have pledges, funds, changes of years and costs, offers and replies, closing and deleting, suggested moves, promotions, and professors who leave and have their pledges released. Every gap, pledge and suggestion is compared after each step.
+- **That the server accepts what it should.** It's compared with a plain model on generated seasons, with three applicants who start in different years. Those have pledges, funds, changes of years and costs, offers and replies, declines in a year that was paid, closing and deleting, suggested moves, promotions, and professors who leave and have their pledges released. Every gap, pledge and suggestion is compared after each step.
 - **That a form of yearly amounts is saved as it was sent,** or refused, and that no decision is taken from a screen that has missed another.
 - **That no route gives funds away,** on five pairs of scenes that differ only in one professor's funds.
+- **That long text fits.** The signed-in screens and the dialogs that show entered text are measured in Chromium at 390 and 1,280 pixels, with the longest names and texts that are allowed.
 - Who can call what, reply dates, the figures and bars on the screens, races, stale screens, late and lost calls, restarts, and a season of 600 applicants on the built server, with a flood of comments and of token pledges.
 
 ## The code
