@@ -10,7 +10,8 @@ import ./amounts { DollarField, year_column }
 
 view FundsScreen() at "/funds" in Shell {
   live budgets = await Server.funds.list()
-  live columns = [data_table.column("name", "Professor", cell_class: "wrap")] + @budgets.years.map(year_column)
+  live columns =
+    [data_table.column("name", "Professor", cell_class: "wrap")] + @budgets.years.map(year_column)
   live table = data_table.table(
     @budgets.professors,
     budget => budget.professor_id,
