@@ -1,11 +1,10 @@
 # Notes
 
 ## Open questions
-The brief is silent on these. Each has the answer that the app gives today.
+The ticket on plans is silent on these. Each has the answer that the app gives today.
 
-- **Should the form offer a first year that's over?** It doesn't, unless the applicant already has one. The server takes any year from 2000, and an offer may have years that are over, but a student who began before this academic year can't be newly entered with their real first year.
-- **Should funds be editable for a past year that was marked as paid?** Only while an applicant in the running needs that year, as for any other past year. Nothing can be pledged from it otherwise. Reopening the student brings it back to the Funds screen.
-- **Is someone who accepted, had the offer taken back and then leaves asked about payment?** Only if they have accepted again. Otherwise the warning on taking it back is all there is, and the administrator has to lower the funds by hand.
+- **Should an agreement be refused if it has become the last one while it was on its way?** It isn't, so two professors who agree at the same moment carry the plan out. The dialog follows the others' answers while it's open, and warns that the money moves as soon as they have all agreed.
+- **Should an open plan offer "Move my pledge" too?** It doesn't, since it takes the suggestion's place. A professor can still pledge by hand, or follow a move from a screen that still shows the suggestion, and the plan then lapses.
 
 ## Rules that always hold
 
@@ -20,7 +19,7 @@ The brief is silent on these. Each has the answer that the app gives today.
 ### Money
 - No offer is made unless every one of its years is fully covered. A surplus in one year never fills another.
 - While an offer stands, its years, its costs and its pledges don't change, so a pledge can't be raised either. An offer stands until it's declined or taken back. So an accepted one stands too, and so does one whose reply date has passed, which is marked overdue.
-- Nobody pledges in someone else's name, or changes someone else's pledge. Pledges are only released for others when their applicant is out of the running, or their professor has left.
+- Nobody pledges in someone else's name, or changes someone else's pledge, except by giving the last agreement to a plan. Pledges are only released for others when their applicant is out of the running, or their professor has left.
 - A professor's pledges for a year never come to more than their funds for that year. So funds can't be cut below what's pledged.
 - Money is only pledged to an applicant who is still in the running, for one of that applicant's years.
 - A suggested move takes only from a half-funded applicant, and leaves its professor's total for each year as it was.
@@ -30,23 +29,36 @@ The brief is silent on these. Each has the answer that the app gives today.
 - An applicant's history, with its comments, is never rewritten.
 - Every change of an applicant's name is in their history, with the old name and the new. Renaming is allowed, even while an offer stands.
 
+### Plans, and saying no
+- A plan moves all of its money or none. It moves only while every one of its professors agrees to exactly those moves, leaves its applicant with no gap, and changes nobody's total for any year.
+- Every open plan could be carried out right now, just as it's shown.
+- No suggestion or open plan asks for a move that its professor has said no to.
+- Nobody agrees, withdraws, says no or takes a no back for anyone else.
+- An applicant has at most one open plan, and its moves never change. It moves and reserves nothing while it's open. Once it has ended it never reopens, and answers to it are refused.
+
 ## Other rules
 - A studentship runs for two to eight years, chosen for each applicant, and each year has a cost of its own.
 - Funds are entered for each academic year, and what's left of one doesn't carry into the next.
-- An offer may have years that are over, since that's how current students are entered.
+- An offer may have years that are over, since that's how current students are entered. So the applicant's form offers the seven years before this one as a first year.
 - An applicant is *half-funded* if they have some pledge, some gap and no offer, whatever the fraction.
 - A year may be pledged more than it costs. The surplus is shown, still counts against the professor's funds, and is locked with the rest by an offer.
-- A suggestion draws only on half-funded applicants, and only appears if their pledges would close every gap. It leaves out unpledged funds, which are private, and the pledges of professors who have left. Each professor is told separately whom their own free funds would complete.
+- A suggestion draws only on half-funded applicants, and only appears if their pledges would close every gap. It leaves out unpledged funds, which are private, the pledges of professors who have left, and any whose professor has said no to moving it to that applicant. Each professor is told separately whom their own free funds would complete.
 - A suggestion prefers one pledge that's enough by itself, then professors who already back the applicant, and then the money of whoever is furthest from an offer. A tie goes to the applicant who was entered first, and then by the professor's name.
 - Pledges are chosen in that order until every gap is closed. Then, from the last to the first, each is left out if the others still chosen, taken in full, would close every gap. The amounts come from those that remain, in the same order. That isn't always the fewest moves possible.
 - A move goes ahead if the professor's own part is as they saw it, even if the rest of its suggestion has changed.
+- A professor who is named in a suggestion, or an administrator, can propose it as a plan. That's refused if any of its moves has changed since it was shown. A professor who proposes has agreed, so a plan with only their moves is carried out at once.
+- A professor agrees to all of their moves at once, and can withdraw that while the plan is open. Their answer is refused if they have given another since the plan was shown, even one that was then undone. The proposer or an administrator can cancel a plan.
+- A plan lapses as soon as its applicant is out of the running, one of its professors has left, an applicant whom it draws on is no longer half-funded, a pledge holds less for some year than it would take, or some year's gap isn't exactly what it would move. Nothing else makes it lapse. The history gives the first of those reasons that's true, under the name of whoever made the change.
+- A professor can say no to a move of theirs that's suggested or planned at that moment, whatever its amounts have become. That ends the applicant's open plan if it draws on that pledge. The no lasts until they take it back or either applicant is deleted, and never stops them pledging by hand.
+- Proposals, answers, noes and endings are in the history of the applicant who would get the money. A plan's moves are in both applicants' histories, each under the name of the professor whose money it was.
+- An open plan takes the place of its applicant's suggestion, and is counted with the suggestions. Plans come first, even for applicants with no pledges. A professor is told on every screen how many await them, unless none does. No mail is sent.
 - Comments have no limit, since members are invited and can be disabled.
 - Suggestions are listed ten at a time, and a history fifty entries at a time.
 - Suggestions for applicants with no pledges are left out of the list until they're asked for. They always show on that applicant's own screen.
 - A decline, even after an acceptance, or closing an application, releases its pledges. Reopening it doesn't bring them back. Taking an offer back keeps them.
 - A decline for someone who has accepted, and whose first year has begun, has to give the last year that was paid. That's "None" or one of their years that has begun, and any other year is refused. No other decline needs an answer.
 - For each year up to and including that one, each backer's funds fall by their whole pledge, surplus included, even if they have left. A part-paid year counts as paid, and the administrator can correct the funds afterwards. Reopening doesn't restore them. The history gives the answer, and nobody's funds.
-- An accepted offer can be taken back, since that's how a pledge is handed over. If any of its years has begun, the confirmation names them, and warns that money already paid will be unlocked.
+- An accepted offer can be taken back, since that's how a pledge is handed over. If any of its years has begun, the confirmation names them, and warns that money already paid will be unlocked. If that student then leaves without accepting again, nothing asks what was paid, and the administrator lowers the funds by hand.
 - A decision about an applicant or an account is refused if another has been recorded since it was shown, even one that was then undone. Forms and suggested moves only compare their values, so they don't notice a change that was undone.
 - A reply date can't be set in the past. It has passed once that day has ended everywhere on Earth, which is at noon UTC on the next.
 - A pledge or a professor's funds is saved whole or not at all. An amount for a year that has been dropped since the form was opened has to be cleared first.
@@ -58,5 +70,5 @@ The brief is silent on these. Each has the answer that the app gives today.
 - An address can't be invited twice. "Invite again" only sends a new link, and not to a disabled account. Withdrawing an invitation erases any funds that were entered for it.
 - Entered text wraps on every screen, with or without spaces. Only a person's name is ever shortened, in the top bar and on a year's bar, and an applicant's own screen has all of their text.
 - Amounts are whole US dollars, up to $10,000,000 each. An academic year begins on September 1, by UTC.
-- Funds can be entered for this academic year, the next six, and any other that an applicant in the running needs.
+- Funds can be entered for this academic year, the next six, and any other that an applicant in the running needs. That goes for a past year that was marked as paid too, which reopening the student brings back.
 - The app records offers and doesn't send them. Its only mail is invitations and password resets.
