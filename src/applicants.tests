@@ -54,6 +54,26 @@ test "the administrator defers an applicant, and adds a year" with test_tabs {
   })
 }
 
+test "a student in their eighth year is entered, and the form offers no earlier start"
+    with test_tabs {
+  play(() => {
+    admin = signed_in("admin")
+    tab = admin.open_tab("/applicants/new")
+    tab.type("Name", "Ines")
+    tab.type("First year", "Starts in 2019–20")
+    offered = tab.texts(css("option"))
+    expect offered.size == 11 and offered[0] == "Starts in 2019–20"
+    for _ in 0..3 { tab.click("Add a year") }
+
+    tab.type("2019–20", "40,000")
+    tab.click("Copy the first year to the rest")
+    tab.click("Add to the list")
+    id = copy admin.send(Server.board.list())[0].id
+    expect admin.send(Server.applicants.details(id))
+      == details_for("Ines", List.filled(8, Cost(40_000)), first_year: 2019)
+  })
+}
+
 test "a missing cost is pointed out, and nothing is saved" with test_tabs {
   play(() => {
     admin = signed_in("admin")

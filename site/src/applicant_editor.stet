@@ -10,6 +10,9 @@ import ./amounts { DollarField }
 
 const usual_years = 5
 
+// A current student may be in the last year of the longest studentship.
+const years_back = max_years - 1
+
 view NewApplicant() at "/applicants/new" in Shell {
   live latest = await Server.applicants.latest_terms()
   var next_intake = academic_year(Clock.now()) + 1
@@ -98,6 +101,7 @@ view ProfileFields(edit profile: Draft<Profile>) {
 view TermsFields(edit terms: Draft<TypedTerms>) {
   var this_year = academic_year(Clock.now())
   live first_year = @terms.first_year.value() else @this_year
+  live earliest = min(@this_year - years_back, @first_year)
   live total = @terms.costs.sum(cost => Int(cost.value()?.dollars else 0))
 
   fn copy_first_year() {
@@ -118,7 +122,7 @@ view TermsFields(edit terms: Draft<TypedTerms>) {
     <label class="short-form">
       "First year"
       <select value={edit @terms.first_year}>
-        for year in min(@this_year, @first_year)..=max(@this_year + 3, @first_year) key year {
+        for year in @earliest..=max(@this_year + 3, @first_year) key year {
           <option value={year}>"Starts in {year_name(year)}"</option>
         }
       </select>
