@@ -8,7 +8,7 @@ import ./applicant { Applicant }
 import ./event { Entry }
 import ./roles
 import ./roles { Role }
-import ./state { State }
+import ./state { NoKey, State }
 import ./studentship { Studentship, is_short }
 
 // Who is asking. Only this module can make one, so a query can't ask as someone else.
@@ -38,6 +38,13 @@ pub fn studentships(db: State, user: User) -> List<Studentship> {
 
 pub fn applicant(db: State, id: Str) -> Applicant {
   db.applicants.get(id) else fail calls.not_found("That applicant isn't on the list.")
+}
+
+pub fn noes(db: State, _user: User) -> Set<NoKey> { Set.of(db.noes.keys_in(:all)) }
+
+// The noes to moving money to one applicant, with their ids.
+pub fn noes_to(db: State, _user: User, applicant_id: Str) -> List<(NoKey, Text)> {
+  db.noes.all().under(applicant_id).to_list()
 }
 
 // A page of entries with their ids. The newest comes first.
@@ -83,6 +90,12 @@ fn open_applicant(db: State, id: Str) -> Applicant {
 pub fn check_owns_pledge(viewer: Viewer, professor_id: Str) {
   if viewer.id != professor_id {
     fail calls.forbidden("Only its own professor can move a pledge.")
+  }
+}
+
+pub fn check_owns_no(viewer: Viewer, professor_id: Str) {
+  if viewer.id != professor_id {
+    fail calls.forbidden("Only the professor who said no can take it back.")
   }
 }
 

@@ -6,6 +6,7 @@ import ./account { signed_in }
 import ./applicants { details_for, enter }
 import ./funds { funds_edit, set_funds }
 import ./main { play }
+import ./noes { say_no, take_back_no }
 import ./offers { offer, record, shown }
 import ./people { change_disabled, change_role, invited, meddle_with_an_invitee }
 import ./pledges { pledge, professor }
@@ -23,6 +24,7 @@ test "each route keeps users apart" {
     :shared("/_calls/board/list"),
     :shared("/_calls/applicants/one"),
     :shared("/_calls/history/*"),
+    :shared("/_calls/noes/list"),
     :shared("/_calls/pledges/mine"),
     :shared("/_calls/pledges/set"),
     :shared_reply("/_calls/portfolio/chances"),
@@ -116,6 +118,8 @@ pub fn pledge_and_move(admin: TestClient, backer: TestClient) -> Text {
   (ines, kai) = (enter(admin, "Ines", [100, 100]), enter(admin, "Kai", [100, 100]))
   pledge(backer, ines, [70, 60])
   pledge(backer, kai, [50, 60])
+  say_no(backer, ines, kai)
+  take_back_no(backer, ines)
   backer.send(Server.suggestions.make_move(first_move(backer, ines)))
   ines
 }

@@ -108,5 +108,9 @@ export mutation delete(_: Staff, edit db: State, seen: Seen<Studentship>) {
   }
 
   db.applicants.remove(id)
+  for key in db.noes.keys_in(:all) {
+    if key.0 == id or key.2 == id { db.noes.remove(key) }
+  }
+
   for (_, entry_id) in db.history.keys_in(:under(id)) { db.history.remove((id, entry_id)) }
 }

@@ -71,3 +71,30 @@ pub fn current_student() -> Student {
   record(admin, ines, :accept)
   Student { admin, ann, bob, ines }
 }
+
+pub data Faculty {
+  admin: TestClient,
+  ann: TestClient,
+  bob: TestClient,
+  cy: TestClient,
+  dee: TestClient,
+  ines: Text,
+  kai: Text,
+}
+
+// Ines and Kai each cost $40,000 in each of two years. The suggestion for Ines asks Ann for $6,000
+// and Bob for $4,000, and the one for Kai asks Dee for $22,000.
+pub fn two_rivals() -> Faculty {
+  admin = signed_in("admin")
+  [ines, kai] =
+    ["Ines", "Kai"].map(name => { enter(admin, Profile { name }, [40_000, 40_000]) }) else never
+
+  [ann, bob, cy, dee] =
+    ["Ann", "Bob", "Cy", "Dee"].map(name => { professor(name, [90_000, 90_000]).0 }) else never
+
+  pledge(dee, ines, [30_000, 30_000])
+  pledge(ann, kai, [6_000, 6_000])
+  pledge(bob, kai, [7_000, 7_000])
+  pledge(cy, kai, [5_000, 5_000])
+  Faculty { admin, ann, bob, cy, dee, ines, kai }
+}

@@ -16,5 +16,7 @@ pub type Event =
   | released(professor_id: Text)
   | decided(Decision)
   | commented(Comment)
+  | said_no(from_id: Text)
+  | took_back_no(from_id: Text)
 
 pub data Entry { at: Moment, author_id: Text, event: Event }

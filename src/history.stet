@@ -72,6 +72,10 @@ fn describe(db: State, event: Event) -> Happening {
     }
     :decided(decision) => describe_decision(decision)
     :commented(comment) => Happening { deed: "commented", comment }
+    :said_no(id) => Happening { deed: "said no to moving their money here from {name_of(db, id)}" }
+    :took_back_no(id) => Happening {
+      deed: "took back their no to moving money here from {name_of(db, id)}",
+    }
   }
 }
 
@@ -92,6 +96,6 @@ fn describe_decision(decision: Decision) -> Happening {
   }
 }
 
-fn name_of(db: State, applicant_id: Str) -> Text {
+pub fn name_of(db: State, applicant_id: Str) -> Text {
   db.applicants.get(applicant_id)?.profile.name else "another applicant"
 }

@@ -7,6 +7,7 @@ import ./applicants
 import ./board
 import ./funds
 import ./history
+import ./noes
 import ./offers
 import ./people
 import ./pledges
@@ -29,6 +30,7 @@ pub fn add(edit router: backend.Router) {
   board.add_routes(edit router)
   funds.add_routes(edit router)
   history.add_routes(edit router)
+  noes.add_routes(edit router)
   offers.add_routes(edit router)
   people.add_routes(edit router)
   pledges.add_routes(edit router)

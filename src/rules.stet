@@ -31,6 +31,14 @@ fn changes_only_own_pledges(before: State, after: State, tx: saved_state.Tx) -> 
   })
 }
 
+// A no also goes when either of its applicants is deleted.
+fn changes_only_own_noes(before: State, after: State, tx: saved_state.Tx) -> Bool {
+  after.noes.all_changes(before.noes, ((to_id, professor_id, from_id), _, no) => {
+    has_both = after.applicants.has(to_id) and after.applicants.has(from_id)
+    professor_id == tx.user_id or (no is none and not has_both)
+  })
+}
+
 fn leaves_offers_alone(before: State, after: State) -> Bool {
   after.pledges.all_changes(before.pledges, ((applicant_id, _, _), _, _) => {
     not stage_of(after, applicant_id).has_standing_offer()

@@ -20,6 +20,9 @@ import ./roles { Role }
 // those changes, so that one that's undone still shows.
 pub data Person { name: Name, role: Role, has_left: Bool = false, revision: Int = 0 }
 
+// The applicant who would get the money, the professor, and the applicant who has it.
+pub type NoKey = (Text, Text, Text)
+
 pub type State {
   pub people: store.Table<Text, Person> = store.Table(),         // by account id
   pub applicants: store.Table<Text, Applicant> = store.Table(),  // by id
@@ -31,6 +34,9 @@ pub type State {
   pub readonly pledges: store.Table<PledgeKey, Pledge> = store.Table(),
   raised_totals: store.Table<(Text, Int), Size> = store.Table(),  // by applicant and year
   spent_totals: store.Table<(Text, Int), Size> = store.Table(),   // by professor and year
+
+  // The moves that professors have said no to, each with an id.
+  pub noes: store.Table<NoKey, Text> = store.Table(),
 
   // By applicant, and then in the order that things happened.
   pub history: store.Table<(Text, Text), Entry> = store.Table(),
@@ -66,6 +72,7 @@ pub State is saved_state.Stored {
       pledges: _,
       raised_totals: _,
       spent_totals: _,
+      noes: _,
       history: _,
     } = after
 
@@ -91,6 +98,12 @@ pub State is saved_state.Stored {
       changes_only_own_pledges(before, after, tx),
     )
     proved require kept_own_pledges
+
+    kept_noes = tx.keeps_rule(
+      "a no is only said or taken back by its professor",
+      changes_only_own_noes(before, after, tx),
+    )
+    proved require kept_noes
 
     kept_offers = tx.keeps_rule(
       "an offer's pledges and costs don't change while it stands",

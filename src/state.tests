@@ -122,6 +122,23 @@ test "an administrator can release the pledge of someone who has left, but not c
     .contains("their own")
 }
 
+test "a no is only said or taken back by its professor, or goes with an applicant" {
+  var before = department()
+  before.applicants.put("kai", Applicant { ..costing(100), stage: :closed })
+  key: NoKey = each(("kai", ann(), "ines"), ("ines", ann(), "kai"))
+  expect verdict_from(before, ann(), db => db.noes.put(key, "1")) == "allowed"
+  expect verdict_from(before, bo(), db => db.noes.put(key, "1")).contains("a no is only")
+
+  before.noes.put(key, "1")
+  expect verdict_from(before, ann(), db => db.noes.remove(key)) == "allowed"
+  expect verdict_from(before, each(bo(), admin()), db => db.noes.remove(key))
+    .contains("a no is only")
+  expect verdict_from(before, admin(), db => {
+    db.applicants.remove("kai")
+    db.noes.remove(key)
+  }) == "allowed"
+}
+
 test "each total is the sum of its pledges" {
   expect verdict(ann(), db => db.raised_totals.put(("ines", 2027), 100)).contains("each total")
   expect verdict(ann(), db => db.spent_totals.put((ann(), 2027), 0)).contains("each total")

@@ -8,7 +8,7 @@ import ./access
 import ./access { Viewer }
 import ./history
 import ./pledges
-import ./state { PledgeKey, State }
+import ./state { NoKey, PledgeKey, State }
 import ./studentship { Studentship, is_short }
 import ./tied_up { Move, is_tied_up, moves_to_complete, total_in, within_reach }
 
@@ -17,20 +17,29 @@ pub data Step { move: Move, from_gap: Int, is_own: Bool }
 
 pub data Suggestion { key applicant_id: Text, name: Text, gap: Int, steps: List<Step> }
 
-fn suggest(target: Studentship, everyone: [Studentship], user: User) -> Suggestion? {
+// All that suggestions are worked out from.
+pub data Outlook { everyone: List<Studentship>, noes: Set<NoKey> }
+
+pub fn Outlook.new(db: State, user: User) -> Outlook {
+  Outlook { everyone: access.studentships(db, user), noes: access.noes(db, user) }
+}
+
+fn Outlook.find(self, id: Str) -> read Studentship? { @everyone.first_where(it => it.id == id) }
+
+fn suggest(target: Studentship, outlook: Outlook, user: User) -> Suggestion? {
   claim if result is some(suggestion) {
     every step in suggestion.steps {
-      step.move.to_id == suggestion.applicant_id and is_tied_up(step.move, everyone)
+      step.move.to_id == suggestion.applicant_id and is_tied_up(step.move, outlook.everyone)
     }
   }
 
-  moves = try moves_to_complete(target, everyone)
+  moves = try moves_to_complete(target, outlook.everyone, outlook.noes)
   Suggestion {
     applicant_id: target.id,
     name: target.name,
     gap: total_gap(target.covers),
     steps: moves.map(move => {
-      holder = everyone.first_where(it => it.id == move.from_id) else panic("moves come from these")
+      holder = outlook.find(move.from_id) else panic("moves come from these")
       Step { move, from_gap: total_gap(holder.covers), is_own: move.professor_id == user.id }
     }),
   }
@@ -48,25 +57,20 @@ export query list(user: User, db: State, with_unbacked: Bool, page: Size) -> Sug
   // Each may draw on every pledge, so a reply with them all would grow as the season's square.
   claim if succeeds { result.suggestions.size <= 10 }
 
-  suggest_page(access.studentships(db, user), user, with_unbacked, page)
+  suggest_page(Outlook(db, user), user, with_unbacked, page)
 }
 
-fn suggest_page(
-  everyone: [Studentship],
-  user: User,
-  with_unbacked: Bool,
-  page: Size,
-) -> SuggestionPage {
+fn suggest_page(outlook: Outlook, user: User, with_unbacked: Bool, page: Size) -> SuggestionPage {
   claim result.suggestions.size <= page_size
 
-  targets = within_reach(everyone)
+  targets = within_reach(outlook.everyone, outlook.noes)
     .filter(it => with_unbacked or not it.backers.is_empty())
     .sorted_by(it => total_gap(it.covers))
   start = min(page * page_size, targets.size)
   end = min(start + page_size, targets.size)
   SuggestionPage {
     suggestions: targets[start..end].map(
-      it => suggest(it, everyone, user) else panic("it's within reach")
+      it => suggest(it, outlook, user) else panic("it's within reach")
     ),
     total: targets.size,
     has_more: end < targets.size,
@@ -74,11 +78,11 @@ fn suggest_page(
 }
 
 export query one(user: User, db: State, applicant_id: Text) -> Suggestion? {
-  suggest_for_one(access.studentships(db, user), user, applicant_id)
+  suggest_for_one(Outlook(db, user), user, applicant_id)
 }
 
-fn suggest_for_one(everyone: [Studentship], user: User, applicant_id: Str) -> Suggestion? {
-  suggest(try everyone.first_where(it => it.id == applicant_id), everyone, user)
+fn suggest_for_one(outlook: Outlook, user: User, applicant_id: Str) -> Suggestion? {
+  suggest(try outlook.find(applicant_id), outlook, user)
 }
 
 // Lowers one of the caller's pledges and raises another, in one change. The move is worked out
@@ -121,11 +125,16 @@ export mutation make_move(user: User, edit db: State, edit tx: Tx, seen: Seen<Mo
 fn current_move(db: State, user: User, seen: Move) -> Move? {
   claim if result is some(move) { move.from_id != move.to_id and is_short(db, move.from_id) }
 
-  everyone = access.studentships(db, user)
-  moves = try moves_to_complete(try everyone.first_where(it => it.id == seen.to_id), everyone)
+  moves = try current_moves(db, user, seen.to_id)
   copy try moves.first_where(
     it => it.from_id == seen.from_id and it.professor_id == seen.professor_id
   )
+}
+
+// The moves that would complete an applicant now.
+pub fn current_moves(db: State, user: User, to_id: Str) -> List<Move>? {
+  outlook = Outlook(db, user)
+  moves_to_complete(try outlook.find(to_id), outlook.everyone, outlook.noes)
 }
 
 // No money has appeared or gone, or passed to another year or another professor.

@@ -156,6 +156,12 @@ test "a suggestion leaves out a pledge that the others can do without, trying th
   })
 }
 
+// The moves that are shown for an applicant, as in "Ann 6000 6000, Bob 4000 4000".
+pub fn asked_for(who: TestClient, id: Str) -> Text {
+  steps = who.send(Server.suggestions.one(id))?.steps else []
+  steps.map(it => describe(it.move)).join(", ")
+}
+
 fn describe(move: Move) -> Text {
   "{move.professor} {move.parts.map(part => Text("{part.amount}")).join(" ")}"
 }

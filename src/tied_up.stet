@@ -2,6 +2,7 @@
 import ../share/cover { total_gap }
 import ../share/year_entry { Part }
 import ./gap_filling { Shortfall, fill_every_year }
+import ./state { NoKey }
 import ./studentship { Backer, Studentship }
 
 // What one professor would move from one applicant to another. Money stays in its own year.
@@ -18,7 +19,11 @@ pub data Move {
 type Source { backer: read Backer, holder: read Studentship, amounts: List<Size> }
 
 // Returns moves that together close every one of the target's gaps, or none if there aren't any.
-pub fn moves_to_complete(target: Studentship, everyone: [Studentship]) -> List<Move>? {
+pub fn moves_to_complete(
+  target: Studentship,
+  everyone: [Studentship],
+  noes: Set<NoKey>,
+) -> List<Move>? {
   require every i in 0..target.covers.size { target.covers[i].year == target.covers[0].year + i }
 
   claim if result is some(moves) {
@@ -38,7 +43,7 @@ pub fn moves_to_complete(target: Studentship, everyone: [Studentship]) -> List<M
   }
 
   if target.status is not :half_funded | :unfunded { return none }
-  sources = sources_for(target, everyone).sorted_by(source => rank(source, target))
+  sources = sources_for(target, everyone, noes).sorted_by(source => rank(source, target))
   moved = try fill_every_year(List.filled_by(target.covers.size, i => Shortfall {
     gap: target.covers[i].gap(),
     movable: sources.map(source => source.amounts[i]),
@@ -90,7 +95,7 @@ fn Source.move_to(self, to_id: Str, parts: [Part]) -> Move {
 }
 
 // An applicant who is fully covered or has an offer is never drawn on.
-fn sources_for(target: Studentship, everyone: [Studentship]) -> List<Source> {
+fn sources_for(target: Studentship, everyone: [Studentship], noes: Set<NoKey>) -> List<Source> {
   claim every source in result { is_sound(source, target, everyone) }
 
   var sources = List<Source>()
@@ -98,6 +103,7 @@ fn sources_for(target: Studentship, everyone: [Studentship]) -> List<Source> {
     if holder.status is not :half_funded or holder.id == target.id { continue }
     for backer in holder.backers {
       if backer.has_left { continue }  // They couldn't sign in to move it.
+      if noes.has((target.id, backer.professor_id, holder.id)) { continue }
       amounts = target.covers.map(cover => amount_in(holder, backer, cover.year))
       sources.push(Source { backer, holder, amounts })
     }
@@ -108,7 +114,7 @@ fn sources_for(target: Studentship, everyone: [Studentship]) -> List<Source> {
 
 // The applicants for whom `moves_to_complete` would find moves. This only adds up each year's
 // money, which is much quicker than planning for them all.
-pub fn within_reach(everyone: [Studentship]) -> List<Studentship> {
+pub fn within_reach(everyone: [Studentship], noes: Set<NoKey>) -> List<Studentship> {
   var movable = Map<Int, Int>()
   for holder in everyone {
     for cover in holder.covers {
@@ -116,11 +122,29 @@ pub fn within_reach(everyone: [Studentship]) -> List<Studentship> {
     }
   }
 
+  withheld = withheld_by(noes, everyone)
   short = everyone.filter(it => it.status is :half_funded | :unfunded)
   short.filter(target => target.covers.all(cover => {
     all_of_it = movable.get(cover.year) else panic("every year was added up")
-    cover.gap() <= all_of_it - movable_from(target, cover.year)
+    refused = withheld.get((target.id, cover.year)) else 0
+    cover.gap() <= all_of_it - movable_from(target, cover.year) - refused
   }))
+}
+
+// How much of the movable money is kept from each applicant in each year.
+fn withheld_by(noes: Set<NoKey>, everyone: [Studentship]) -> Map<(Text, Int), Int> {
+  positions = Map.of(List.filled_by(everyone.size, i => i), i => (copy everyone[i].id, i))
+  var withheld = Map<(Text, Int), Int>()
+  for (to_id, professor_id, from_id) in noes {
+    holder = everyone[positions.get(from_id) else panic("a no is deleted with its applicants")]
+    backer = holder.backers.first_where(it => it.professor_id == professor_id) else continue
+    if holder.status is not :half_funded or backer.has_left { continue }
+    for i, cover in holder.covers {
+      withheld.get_or_insert((to_id, cover.year), 0) += backer.amounts[i]
+    }
+  }
+
+  withheld
 }
 
 fn movable_from(holder: Studentship, year: Int) -> Int {

@@ -33,8 +33,8 @@ fn applicant(
 }
 
 // Describes the moves that would complete the first applicant.
-fn advice(everyone: [Studentship]) -> Text {
-  moves = moves_to_complete(everyone[0], everyone) else return "none"
+fn advice(everyone: [Studentship], noes: [NoKey] = []) -> Text {
+  moves = moves_to_complete(everyone[0], everyone, Set.of(noes)) else return "none"
   moves
     .map(move => {
       parts = move.parts.map(part => Text("{part.amount} in {part.year}")).join(", ")
@@ -65,7 +65,7 @@ test "nothing is taken from someone who is fully covered, and they need no advic
 test "a professor who has left isn't asked to move anything" {
   var kai = applicant("kai", [("bo", [90, 90, 90])])
   kai.backers[0].has_left = true
-  expect advice([ines(), kai]) == "none" and not within_reach([ines(), kai]).has(ines())
+  expect advice([ines(), kai]) == "none" and not within_reach([ines(), kai], Set()).has(ines())
 }
 
 test "one pledge that's enough comes first, then a backer's, then the furthest from an offer" {
@@ -79,11 +79,25 @@ test "one pledge that's enough comes first, then a backer's, then the furthest f
   expect advice([ines(), enough, furthest]).starts_with("cy from uma")
 }
 
+test "a no only keeps that professor's pledge to that applicant from the one that it names" {
+  everyone = [
+    ines(),
+    applicant("kai", [("bo", [0, 30, 50]), ("cy", [0, 30, 50])]),
+    applicant("noor", [("bo", [90, 90, 90])]),
+  ]
+  (bo, cy): (NoKey, NoKey) = (("ines", "bo", "kai"), ("ines", "cy", "kai"))
+  expect advice(everyone, noes: [("noor", "bo", "kai")]).starts_with("bo from kai")
+  expect advice(everyone, noes: [bo]).starts_with("cy from kai")
+  expect advice(everyone, noes: [bo, cy]).starts_with("bo from noor")
+  expect advice(everyone, noes: [bo, cy, ("ines", "bo", "noor")]) == "none"
+}
+
 type Small = Size where it <= 90
 data Drawn { starts_late: Bool, is_offered: Bool, ann: [Small; 3], bo: [Small; 3] }
 
 test "moves are found whenever the money is there, close every gap exactly, and are all needed" (
   drawn: List<Drawn>,
+  said: List<(u8, Bool, u8)>,
 ) {
   everyone = List.filled_by(drawn.size, i => {
     Drawn { starts_late, is_offered, ann, bo } = drawn[i]
@@ -95,16 +109,26 @@ test "moves are found whenever the money is there, close every gap exactly, and 
     )
   })
 
+  var noes = Set<NoKey>()
+  for (to, is_anns, from) in said {
+    if drawn.is_empty() or Int(to) % drawn.size == Int(from) % drawn.size { continue }
+    who: Text = if is_anns { "ann" } else { "bo" }
+    noes.add(("{Int(to) % drawn.size}", who, "{Int(from) % drawn.size}"))
+  }
+
   for target in everyone {
     others = everyone.filter(it => it.id != target.id and is_short(it))
     is_possible = is_short(target) and target.covers.all(cover => {
-      cover.pledged + others.sum(other => pledged_in(other, cover.year)) >= cover.cost
+      cover.pledged + others.sum(other => offered_in(other, cover.year, target.id, noes))
+        >= cover.cost
     })
 
-    found = moves_to_complete(target, everyone)
+    found = moves_to_complete(target, everyone, noes)
     expect (found is not none) == is_possible
-    expect within_reach(everyone).has(target) == is_possible
-    if found is some(moves) { expect_sound(moves, target, others) }
+    expect within_reach(everyone, noes).has(target) == is_possible
+    moves = found else continue
+    expect_sound(moves, target, others)
+    expect moves.all(move => not noes.has((target.id, move.professor_id, move.from_id)))
   }
 }
 
@@ -112,8 +136,10 @@ fn is_short(it: Studentship) -> Bool {
   it.stage is :open and it.covers.any(cover => cover.pledged < cover.cost)
 }
 
-fn pledged_in(it: Studentship, year: Int) -> Int {
-  it.covers.filter(cover => cover.year == year).sum(cover => Int(cover.pledged))
+// What's pledged to the holder for a year, by those who haven't said no to moving it.
+fn offered_in(holder: Studentship, year: Int, to_id: Str, noes: Set<NoKey>) -> Int {
+  willing = holder.backers.filter(it => not noes.has((to_id, it.professor_id, holder.id)))
+  willing.sum(it => Int(it.amounts.get(year - holder.covers[0].year) else 0))
 }
 
 fn expect_sound(moves: [Move], target: Studentship, others: [Studentship]) {
