@@ -6,10 +6,12 @@ import server/store
 import ../share/money { Dollars }
 import ./applicant { Applicant }
 import ./event { Entry }
+import ./plan { Plan }
 import ./roles
 import ./roles { Role }
 import ./state { NoKey, State }
 import ./studentship { Studentship, is_short }
+import ./tied_up { Move }
 
 // Who is asking. Only this module can make one, so a query can't ask as someone else.
 pub check Viewer { pub readonly id: Text, pub readonly role: Role }
@@ -38,6 +40,23 @@ pub fn studentships(db: State, user: User) -> List<Studentship> {
 
 pub fn applicant(db: State, id: Str) -> Applicant {
   db.applicants.get(id) else fail calls.not_found("That applicant isn't on the list.")
+}
+
+// The open plans, by applicant.
+pub fn plans(db: State, _user: User) -> Map<Text, Plan> { db.plans.all().to_map() }
+
+// A later plan for the same applicant doesn't pass for this one, even if it has the same moves.
+pub fn open_plan(db: State, applicant_id: Str, plan_id: Str) -> Plan {
+  if db.plans.get(applicant_id) is some(plan) and plan.id == plan_id { return plan }
+  fail calls.invalid("That plan has ended. The applicant's history says how.")
+}
+
+pub fn may_propose(viewer: Viewer, moves: [Move]) -> Bool {
+  viewer.role is :administrator or moves.any(move => move.professor_id == viewer.id)
+}
+
+pub fn may_cancel(viewer: Viewer, plan: Plan) -> Bool {
+  viewer.role is :administrator or plan.proposer_id == viewer.id
 }
 
 pub fn noes(db: State, _user: User) -> Set<NoKey> { Set.of(db.noes.keys_in(:all)) }

@@ -9,6 +9,7 @@ import ./main { play }
 import ./noes { say_no, take_back_no }
 import ./offers { offer, record, shown }
 import ./people { change_disabled, change_role, invited, meddle_with_an_invitee }
+import ./plans { cancel_plan, propose_for }
 import ./pledges { pledge, professor }
 import ./suggestions { first_move }
 
@@ -118,6 +119,8 @@ pub fn pledge_and_move(admin: TestClient, backer: TestClient) -> Text {
   (ines, kai) = (enter(admin, "Ines", [100, 100]), enter(admin, "Kai", [100, 100]))
   pledge(backer, ines, [70, 60])
   pledge(backer, kai, [50, 60])
+  propose_for(admin, ines)
+  cancel_plan(admin, ines)
   say_no(backer, ines, kai)
   take_back_no(backer, ines)
   backer.send(Server.suggestions.make_move(first_move(backer, ines)))

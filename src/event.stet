@@ -1,6 +1,7 @@
 // What's saved in an applicant's history.
 import ../share/stage { Decision }
 import ../share/year_entry { Part }
+import ./plan { Ending }
 
 pub type Comment = Text
   where not it.is_blank() and it.char_count() <= 2_000, "Write a comment of up to 2,000 characters."
@@ -18,5 +19,7 @@ pub type Event =
   | commented(Comment)
   | said_no(from_id: Text)
   | took_back_no(from_id: Text)
+  | proposed(professor_ids: List<Text>, parts: List<Part>)
+  | plan_ended(Ending)
 
 pub data Entry { at: Moment, author_id: Text, event: Event }

@@ -7,6 +7,7 @@ import ../share/years { year_name }
 import ./access
 import ./account
 import ./event { Comment, Entry, Event }
+import ./plan { Ending, Lapse }
 import ./state { State }
 
 // `deed` goes on from the author's name, as in "withdrew their pledge".
@@ -76,6 +77,31 @@ fn describe(db: State, event: Event) -> Happening {
     :took_back_no(id) => Happening {
       deed: "took back their no to moving money here from {name_of(db, id)}",
     }
+    :proposed(ids, parts) => {
+      names = ids.map(id => account.name_of(db, id)).join(", ")
+      Happening { deed: "proposed a plan to move money here, which asks {names}", parts }
+    }
+    :plan_ended(ending) => Happening { deed: describe_ending(db, ending) }
+  }
+}
+
+fn describe_ending(db: State, ending: Ending) -> Text {
+  match ending {
+    :canceled => "canceled the plan"
+    :lapsed(lapse) => "made a change, and the plan lapsed because {describe_lapse(db, lapse)}"
+  }
+}
+
+fn describe_lapse(db: State, lapse: Lapse) -> Text {
+  match lapse {
+    :out_of_the_running => "this applicant was out of the running"
+    :professor_left(id) => "{account.name_of(db, id)} had left"
+    :not_half_funded(id) => "{name_of(db, id)} was no longer half-funded"
+    :pledge_too_small(from_id, professor_id, year) => {
+      pledge = "{account.name_of(db, professor_id)}'s pledge to {name_of(db, from_id)}"
+      "{pledge} held too little for {year_name(year)}"
+    }
+    :gap_changed(year) => "the gap for {year_name(year)} had changed"
   }
 }
 

@@ -10,6 +10,7 @@ import ./history
 import ./noes
 import ./offers
 import ./people
+import ./plans
 import ./pledges
 import ./portfolio
 import ./reset
@@ -33,6 +34,7 @@ pub fn add(edit router: backend.Router) {
   noes.add_routes(edit router)
   offers.add_routes(edit router)
   people.add_routes(edit router)
+  plans.add_routes(edit router)
   pledges.add_routes(edit router)
   portfolio.add_routes(edit router)
   reset.add_routes(edit router)

@@ -1,4 +1,4 @@
-// The tests behind `State.rules` and `State.invariants`. All but one read only the rows that
+// The tests behind `State.rules` and `State.invariants`. All but two read only the rows that
 // changed.
 part of state
 
@@ -187,4 +187,19 @@ fn pledges_fit_their_years(before: State, after: State) -> Bool {
       previous.terms.years()
         .all(year => row?.terms.has_year(year) == true or after.raised(id, year) == 0)
     })
+}
+
+// A plan rests on many rows, so a change to any of their tables has every open plan looked at.
+fn plans_are_possible(before: State, after: State) -> Bool {
+  not could_spoil_a_plan(before, after)
+    or after.plans.all().to_list().all(((id, plan)) => lapses.lapse_of(after, id, plan) is none)
+}
+
+fn could_spoil_a_plan(before: State, after: State) -> Bool {
+  is_unchanged = after.plans.all_changes(before.plans, (_, _, _) => false)
+    and after.people.all_changes(before.people, (_, _, _) => false)
+    and after.applicants.all_changes(before.applicants, (_, _, _) => false)
+    and after.pledges.all_changes(before.pledges, (_, _, _) => false)
+    and after.raised_totals.all_changes(before.raised_totals, (_, _, _) => false)
+  not is_unchanged
 }

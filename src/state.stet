@@ -13,6 +13,8 @@ import ../share/money { Dollars }
 import ../share/stage { Stage }
 import ./applicant { Applicant, Name, Terms }
 import ./event { Entry, Event }
+import ./lapses
+import ./plan { Plan }
 import ./roles { Role }
 
 // `role` and `has_left` follow the person's account, which a query can't read. people.stet changes
@@ -34,6 +36,8 @@ pub type State {
   pub readonly pledges: store.Table<PledgeKey, Pledge> = store.Table(),
   raised_totals: store.Table<(Text, Int), Size> = store.Table(),  // by applicant and year
   spent_totals: store.Table<(Text, Int), Size> = store.Table(),   // by professor and year
+
+  pub plans: store.Table<Text, Plan> = store.Table(),  // by the applicant whom each would complete
 
   // The moves that professors have said no to, each with an id.
   pub noes: store.Table<NoKey, Text> = store.Table(),
@@ -61,6 +65,10 @@ pub State is saved_state.Stored {
   keeps_jobs = true
   staff_role = Role.administrator.rank  // The lowest rank for an export that takes `Staff`.
 
+  fn add_to_change(before: State, edit after: State, edit tx: saved_state.Tx) {
+    if could_spoil_a_plan(before, after) { lapses.end_stale_plans(edit after, edit tx) }
+  }
+
   // This runs after every change, whichever mutation or job made it. If a rule is broken,
   // nothing is saved. state.tests breaks each one on purpose.
   fn rules(before: State, after: State, edit tx: saved_state.Tx) {
@@ -72,6 +80,7 @@ pub State is saved_state.Stored {
       pledges: _,
       raised_totals: _,
       spent_totals: _,
+      plans: _,
       noes: _,
       history: _,
     } = after
@@ -174,5 +183,9 @@ pub State is saved_state.Stored {
       frees_money_of_those_out(before, after),
     )
     proved require kept_releases
+
+    kept_plans =
+      checks.keeps_rule("every open plan could be carried out", plans_are_possible(before, after))
+    proved require kept_plans
   }
 }

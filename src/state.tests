@@ -273,3 +273,34 @@ test "each change of an applicant's name is recorded" {
   expect verdict_from(before, admin(), db => rename_ines(edit db, id, wrong))
     .contains("name is recorded")
 }
+
+// Bo would move all 100 of his first year from Kai, which is all that Ines lacks.
+fn with_plan() -> State {
+  var db = department()
+  db.applicants.put("kai", costing(200))
+  db.set_pledge("ines", ann(), 2027, 0)
+  db.set_pledge("ines", ann(), 2028, 100)
+  db.set_pledge("kai", bo(), 2027, 100)
+  takes = Map.of([bo()], id => ((Text("kai"), copy id, 2027), Size(100)))
+  db.plans.put("ines", Plan { id: "1", proposer_id: admin(), takes })
+  db
+}
+
+// `verdict` ends a stale plan before the rules see it, as a real change does. So this asks the
+// rule.
+fn keeps_plan_possible(make_edit: fn(edit State)) -> Bool {
+  before = with_plan()
+  var after = copy before
+  make_edit(edit after)
+  plans_are_possible(before, after)
+}
+
+test "every open plan could be carried out" {
+  expect keeps_plan_possible(db => db.set_pledge("kai", bo(), 2027, 101))
+  expect not keeps_plan_possible(db => db.set_pledge("kai", bo(), 2027, 99))
+  expect not keeps_plan_possible(db => db.set_pledge("ines", ann(), 2027, 1))
+  expect not keeps_plan_possible(db => db.applicants.put("ines", costing(101)))
+  expect not keeps_plan_possible(db => {
+    _ = db.people.update(bo(), person => { person.has_left = true })
+  })
+}

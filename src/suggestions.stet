@@ -7,6 +7,7 @@ import ../share/year_entry { Part }
 import ./access
 import ./access { Viewer }
 import ./history
+import ./plan { Plan }
 import ./pledges
 import ./state { NoKey, PledgeKey, State }
 import ./studentship { Studentship, is_short }
@@ -15,25 +16,46 @@ import ./tied_up { Move, is_tied_up, moves_to_complete, total_in, within_reach }
 // `from_gap` is what the applicant who would lose the money lacks now.
 pub data Step { move: Move, from_gap: Int, is_own: Bool }
 
-pub data Suggestion { key applicant_id: Text, name: Text, gap: Int, steps: List<Step> }
+pub data OpenPlan { id: Text, may_cancel: Bool }
+
+// If the applicant has an open plan, `steps` has its moves in place of those that are suggested.
+pub data Suggestion {
+  key applicant_id: Text,
+  name: Text,
+  gap: Int,
+  steps: List<Step>,
+  may_propose: Bool,
+  plan: OpenPlan?,
+}
 
 // All that suggestions are worked out from.
-pub data Outlook { everyone: List<Studentship>, noes: Set<NoKey> }
+pub data Outlook { everyone: List<Studentship>, plans: Map<Text, Plan>, noes: Set<NoKey> }
 
 pub fn Outlook.new(db: State, user: User) -> Outlook {
-  Outlook { everyone: access.studentships(db, user), noes: access.noes(db, user) }
+  Outlook {
+    everyone: access.studentships(db, user),
+    plans: access.plans(db, user),
+    noes: access.noes(db, user),
+  }
 }
 
 fn Outlook.find(self, id: Str) -> read Studentship? { @everyone.first_where(it => it.id == id) }
 
 fn suggest(target: Studentship, outlook: Outlook, user: User) -> Suggestion? {
-  claim if result is some(suggestion) {
+  claim if result is some(suggestion) and suggestion.plan is none {
     every step in suggestion.steps {
       step.move.to_id == suggestion.applicant_id and is_tied_up(step.move, outlook.everyone)
     }
   }
 
-  moves = try moves_to_complete(target, outlook.everyone, outlook.noes)
+  viewer = Viewer.of(user)
+  plan = outlook.plans.get(target.id)
+  moves = if plan is some(fixed) {
+    moves_of(fixed, target.id, outlook)
+  } else {
+    try moves_to_complete(target, outlook.everyone, outlook.noes)
+  }
+
   Suggestion {
     applicant_id: target.id,
     name: target.name,
@@ -42,7 +64,18 @@ fn suggest(target: Studentship, outlook: Outlook, user: User) -> Suggestion? {
       holder = outlook.find(move.from_id) else panic("moves come from these")
       Step { move, from_gap: total_gap(holder.covers), is_own: move.professor_id == user.id }
     }),
+    may_propose: plan is none and access.may_propose(viewer, moves),
+    plan: plan.map(it => OpenPlan { id: it.id, may_cancel: access.may_cancel(viewer, it) }),
   }
+}
+
+fn moves_of(plan: Plan, to_id: Str, outlook: Outlook) -> List<Move> {
+  plan.parts_by_pledge().map(((from_id, professor_id), parts) => {
+    holder = outlook.find(from_id) else panic("an open plan only draws on the half-funded")
+    backer = holder.backers.first_where(it => it.professor_id == professor_id)
+      else panic("an open plan's pledges hold what it takes")
+    Move { professor_id, professor: backer.name, from_id, from: holder.name, to_id, parts }
+  })
 }
 
 // `total` includes the suggestions on other pages.
@@ -50,9 +83,9 @@ pub data SuggestionPage { suggestions: List<Suggestion>, total: Int, has_more: B
 
 const page_size = 10
 
-// Those that need the least money moved come first. Each is worked out from today's pledges, so two
-// may want the same money. `with_unbacked` adds the applicants that nobody has pledged to, and the
-// first page is 0.
+// Open plans come first, and then those that need the least money moved. Each is worked out from
+// today's pledges, so two may want the same money. `with_unbacked` adds the suggestions for
+// applicants that nobody has pledged to, and the first page is 0.
 export query list(user: User, db: State, with_unbacked: Bool, page: Size) -> SuggestionPage {
   // Each may draw on every pledge, so a reply with them all would grow as the season's square.
   claim if succeeds { result.suggestions.size <= 10 }
@@ -64,8 +97,8 @@ fn suggest_page(outlook: Outlook, user: User, with_unbacked: Bool, page: Size) -
   claim result.suggestions.size <= page_size
 
   targets = within_reach(outlook.everyone, outlook.noes)
-    .filter(it => with_unbacked or not it.backers.is_empty())
-    .sorted_by(it => total_gap(it.covers))
+    .filter(it => with_unbacked or not it.backers.is_empty() or outlook.plans.has(it.id))
+    .sorted_by(it => (not outlook.plans.has(it.id), total_gap(it.covers)))
   start = min(page * page_size, targets.size)
   end = min(start + page_size, targets.size)
   SuggestionPage {
@@ -131,7 +164,7 @@ fn current_move(db: State, user: User, seen: Move) -> Move? {
   )
 }
 
-// The moves that would complete an applicant now.
+// The moves that would complete an applicant now, whether or not a plan has taken their place.
 pub fn current_moves(db: State, user: User, to_id: Str) -> List<Move>? {
   outlook = Outlook(db, user)
   moves_to_complete(try outlook.find(to_id), outlook.everyone, outlook.noes)

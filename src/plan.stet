@@ -1,0 +1,40 @@
+// What's saved of an open plan. One that has ended is only in its applicant's history.
+import ../share/year_entry { Part }
+import ./state { PledgeKey }
+
+// `revision` counts a professor's answers, so that a late one can't undo a later one.
+pub data Answer { agrees: Bool = false, revision: Int = 0 }
+
+// `takes` has how much would move from each pledge, in the order that the moves were shown.
+pub data Plan {
+  id: Text,
+  proposer_id: Text,
+  takes: Map<PledgeKey, Size>,
+  answers: Map<Text, Answer> = Map(),  // by professor
+}
+
+pub fn Plan.professor_ids(self) -> List<Text> { Set.of(@takes.keys().map(key => copy key.1)).keys() }
+pub fn Plan.source_ids(self) -> List<Text> { Set.of(@takes.keys().map(key => copy key.0)).keys() }
+
+pub fn Plan.moved_in(self, year: Int) -> Int {
+  @takes.keys().sum(key => if key.2 == year { @takes[key] } else { 0 })
+}
+
+// Its moves, by the applicant who has the money and then its professor.
+pub fn Plan.parts_by_pledge(self) -> Map<(Text, Text), List<Part>> {
+  var moves = Map<(Text, Text), List<Part>>()
+  for (from_id, professor_id, year), amount in @takes {
+    moves.get_or_insert((from_id, professor_id), []).push(Part { year, amount })
+  }
+
+  moves
+}
+
+pub type Lapse =
+  | out_of_the_running
+  | professor_left(professor_id: Text)
+  | not_half_funded(from_id: Text)
+  | pledge_too_small(from_id: Text, professor_id: Text, year: Int)
+  | gap_changed(year: Int)
+
+pub type Ending = canceled | lapsed(Lapse)
