@@ -45,10 +45,28 @@ pub fn applicant(db: State, id: Str) -> Applicant {
 // The open plans, by applicant.
 pub fn plans(db: State, _user: User) -> Map<Text, Plan> { db.plans.all().to_map() }
 
+pub fn count_awaiting(db: State, user: User) -> Int {
+  db.plans.all().map(row => row.read(plan => plan.awaits(user.id))).count(it => it)
+}
+
 // A later plan for the same applicant doesn't pass for this one, even if it has the same moves.
 pub fn open_plan(db: State, applicant_id: Str, plan_id: Str) -> Plan {
   if db.plans.get(applicant_id) is some(plan) and plan.id == plan_id { return plan }
   fail calls.invalid("That plan has ended. The applicant's history says how.")
+}
+
+// Returns the plan if the viewer is one of its professors.
+pub fn plan_to_answer(db: State, viewer: Viewer, applicant_id: Str, plan_id: Str) -> Plan {
+  plan = open_plan(db, applicant_id, plan_id)
+  if not may_answer(viewer, plan) {
+    fail calls.forbidden("Only a professor whose money a plan moves can answer it.")
+  }
+
+  plan
+}
+
+pub fn may_answer(viewer: Viewer, plan: Plan) -> Bool {
+  viewer.role is :professor and plan.asks(viewer.id)
 }
 
 pub fn may_propose(viewer: Viewer, moves: [Move]) -> Bool {

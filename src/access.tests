@@ -5,11 +5,12 @@ import server/two_worlds
 import ./account { signed_in }
 import ./applicants { details_for, enter }
 import ./funds { funds_edit, set_funds }
+import ./history { latest }
 import ./main { play }
 import ./noes { say_no, take_back_no }
 import ./offers { offer, record, shown }
-import ./people { change_disabled, change_role, invited, meddle_with_an_invitee }
-import ./plans { cancel_plan, propose_for }
+import ./people { change_disabled, change_role, invited, listed, meddle_with_an_invitee }
+import ./plans { agree_to, cancel_plan, propose_for, withdraw_from }
 import ./pledges { pledge, professor }
 import ./suggestions { first_move }
 
@@ -26,6 +27,7 @@ test "each route keeps users apart" {
     :shared("/_calls/applicants/one"),
     :shared("/_calls/history/*"),
     :shared("/_calls/noes/list"),
+    :shared_reply("/_calls/plans/awaiting"),
     :shared("/_calls/pledges/mine"),
     :shared("/_calls/pledges/set"),
     :shared_reply("/_calls/portfolio/chances"),
@@ -35,7 +37,7 @@ test "each route keeps users apart" {
 }
 
 // These only work once, so the test above can't send them again as someone else.
-test "only an administrator who is signed in sets funds, decides, releases or deletes" {
+test "only an administrator who is signed in sets funds, disables, decides, releases or deletes" {
   play(() => {
     (admin, (ann, ann_id), (bo, _)) = (signed_in("admin"), professor("ann", [50]), invited("bo"))
     (signed_out, _) = invited("cy", :administrator)
@@ -49,7 +51,7 @@ test "only an administrator who is signed in sets funds, decides, releases or de
     noor = enter(admin, "Noor", [90, 90])
     pledge(ann, noor, [50])
     expect_only_for(admin, others, Server.funds.set(ann_id, funds_edit(admin, ann_id, [60])))
-    change_disabled(admin, ann_id, true)
+    expect_only_for(admin, others, Server.people.set_disabled(listed(admin, ann_id), true))
     expect_only_for(
       admin,
       others,
@@ -81,6 +83,7 @@ test "only an administrator can tell what someone's email address is" {
     )
 
     meddle_with_an_invitee(admin, bo)
+    _ = try_a_plan(admin, bo, professor("di", [10]).0)
     _ = pledge_and_move(admin, bo)
   })
 }
@@ -96,9 +99,11 @@ fn set_up_users(name: Str) -> Customer {
 
   release_and_delete(admin, "gone-{name}")
   set_funds(admin, backer_id, [200, 200])
+  (colleague, _) = professor("with-{name}", [10])
+  plan_together(admin, backer, colleague)
   record(admin, pledge_and_move(admin, backer), offer())
   Customer {
-    people: [backer],
+    people: [backer, colleague],
     staff: [admin],
     staff_only: [
       "/_calls/people/*",
@@ -119,12 +124,31 @@ pub fn pledge_and_move(admin: TestClient, backer: TestClient) -> Text {
   (ines, kai) = (enter(admin, "Ines", [100, 100]), enter(admin, "Kai", [100, 100]))
   pledge(backer, ines, [70, 60])
   pledge(backer, kai, [50, 60])
-  propose_for(admin, ines)
-  cancel_plan(admin, ines)
   say_no(backer, ines, kai)
   take_back_no(backer, ines)
   backer.send(Server.suggestions.make_move(first_move(backer, ines)))
   ines
+}
+
+// The backer sends each call about a plan that also has the colleague's money. Returns its
+// applicant, once it has been canceled.
+pub fn try_a_plan(admin: TestClient, backer: TestClient, colleague: TestClient) -> Text {
+  (uma, vik) = (enter(admin, "Uma", [30, 30]), enter(admin, "Vik", [900, 900]))
+  pledge(backer, vik, [20, 30])
+  pledge(colleague, vik, [10])
+  propose_for(backer, uma)
+  withdraw_from(backer, uma)
+  expect not agree_to(backer, uma)
+  cancel_plan(backer, uma)
+  expect latest(backer, uma, 1)[0].ends_with("canceled the plan")
+  uma
+}
+
+// The backer's agreement moves the colleague's money.
+pub fn plan_together(admin: TestClient, backer: TestClient, colleague: TestClient) {
+  uma = try_a_plan(admin, backer, colleague)
+  propose_for(colleague, uma)
+  expect agree_to(backer, uma) and latest(backer, uma, 1)[0].ends_with("carried out")
 }
 
 fn release_and_delete(admin: TestClient, name: Str) {

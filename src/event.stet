@@ -20,6 +20,10 @@ pub type Event =
   | said_no(from_id: Text)
   | took_back_no(from_id: Text)
   | proposed(professor_ids: List<Text>, parts: List<Part>)
+  | agreed
+  | withdrew_agreement
+  | plan_moved_here(professor_id: Text, from_id: Text, parts: List<Part>)
+  | plan_moved_away(professor_id: Text, to_id: Text, parts: List<Part>)
   | plan_ended(Ending)
 
 pub data Entry { at: Moment, author_id: Text, event: Event }

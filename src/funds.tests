@@ -2,7 +2,7 @@ import test_tabs { css }
 import server/scenarios { TestClient, anonymous }
 import server/two_worlds
 import ../share/money { Dollars }
-import ./access { pledge_and_move }
+import ./access { plan_together, pledge_and_move, try_a_plan }
 import ./account { signed_in }
 import ./applicants { enter }
 import ./main { play }
@@ -81,7 +81,8 @@ test "a professor can't tell what another's funds are" {
     )
 
     meddle_with_an_invitee(admin, bo)
-    pledge(ann, enter(admin, "Noor", [90, 90]), [50])
+    plan_together(admin, bo, ann)
+    pledge(ann, enter(admin, "Noor", [90, 90]), [40])
     _ = pledge_and_move(admin, bo)
   })
 }
@@ -100,6 +101,7 @@ test "a professor can't tell whether another has any funds, even from a refusal 
     )
 
     meddle_with_an_invitee(admin, bo)
+    _ = try_a_plan(admin, bo, professor("di", [10]).0)
     change_disabled(admin, ann_id, has_left)
     noor = enter(admin, "Noor", [300, 300], first_year: 2028)
     expect bo.post_call(Server.pledges.set(noor, pledge_edit(bo, noor, [0, 201]))).status() == 400

@@ -40,10 +40,18 @@ export query list(user: User, db: State, applicant_id: Text, cursor: Text) -> Hi
     ..describe(db, entry.event),
     id,
     at: entry.at,
-    author: account.name_of(db, entry.author_id),
+    author: account.name_of(db, shown_author(entry)),
   })
 
   HistoryPage { happenings, older: page.next }
+}
+
+// A plan's moves are saved by whoever agreed last, but each is the deed of its own professor.
+fn shown_author(entry: Entry) -> Text {
+  match entry.event {
+    :plan_moved_here(professor_id, _, _) | :plan_moved_away(professor_id, _, _) => professor_id
+    else => entry.author_id
+  }
 }
 
 export mutation comment(
@@ -81,12 +89,23 @@ fn describe(db: State, event: Event) -> Happening {
       names = ids.map(id => account.name_of(db, id)).join(", ")
       Happening { deed: "proposed a plan to move money here, which asks {names}", parts }
     }
+    :agreed => Happening { deed: "agreed to the plan" }
+    :withdrew_agreement => Happening { deed: "withdrew their agreement to the plan" }
+    :plan_moved_here(_, id, parts) => Happening {
+      deed: "moved their money here from {name_of(db, id)}, as part of a plan",
+      parts,
+    }
+    :plan_moved_away(_, id, parts) => Happening {
+      deed: "moved their money to {name_of(db, id)}, as part of a plan",
+      parts,
+    }
     :plan_ended(ending) => Happening { deed: describe_ending(db, ending) }
   }
 }
 
 fn describe_ending(db: State, ending: Ending) -> Text {
   match ending {
+    :carried_out => "gave the last agreement, so the plan was carried out"
     :canceled => "canceled the plan"
     :lapsed(lapse) => "made a change, and the plan lapsed because {describe_lapse(db, lapse)}"
   }

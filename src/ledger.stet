@@ -73,3 +73,14 @@ pub fn State.release_pledges(edit self, applicant_id: Str) {
     @set_pledge(applicant_id, professor_id, year, 0)
   }
 }
+
+// Makes all of a plan's moves. This is the only code that moves money for someone else.
+pub fn State.carry_out(edit self, to_id: Str, plan: Plan) {
+  for key in plan.takes.keys() {
+    (from_id, professor_id, year) = key
+    left = @pledged(from_id, professor_id, year) - plan.takes[key]
+    @set_pledge(from_id, professor_id, year, Dollars(left))
+    raised = @pledged(to_id, professor_id, year) + plan.takes[key]
+    @set_pledge(to_id, professor_id, year, Dollars(raised))
+  }
+}

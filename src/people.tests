@@ -22,7 +22,7 @@ pub fn id_of(staff: TestClient, name: Str) -> Text {
   copy (everyone.first_where(it => it.email == address_of(name)) else panic("not listed")).id
 }
 
-fn listed(staff: TestClient, id: Str) -> Seen<Account> {
+pub fn listed(staff: TestClient, id: Str) -> Seen<Account> {
   everyone = staff.send(Server.people.list())
   person = everyone.first_where(it => it.id == id) else panic("not listed")
   Seen.of(Account { id, revision: person.revision })

@@ -16,6 +16,20 @@ pub data Plan {
 pub fn Plan.professor_ids(self) -> List<Text> { Set.of(@takes.keys().map(key => copy key.1)).keys() }
 pub fn Plan.source_ids(self) -> List<Text> { Set.of(@takes.keys().map(key => copy key.0)).keys() }
 
+pub fn Plan.answer_of(self, professor_id: Str) -> Answer { @answers.get(professor_id) else Answer {} }
+
+pub fn Plan.asks(self, professor_id: Str) -> Bool { @takes.any((key, _) => key.1 == professor_id) }
+
+pub fn Plan.awaits(self, professor_id: Str) -> Bool {
+  not @answer_of(professor_id).agrees and @asks(professor_id)
+}
+
+pub fn Plan.is_agreed(self) -> Bool { @takes.all((key, _) => @answer_of(key.1).agrees) }
+
+pub fn Plan.set_answer(edit self, professor_id: Str, agrees: Bool) {
+  @answers[professor_id] = Answer { agrees, revision: @answer_of(professor_id).revision + 1 }
+}
+
 pub fn Plan.moved_in(self, year: Int) -> Int {
   @takes.keys().sum(key => if key.2 == year { @takes[key] } else { 0 })
 }
@@ -37,4 +51,4 @@ pub type Lapse =
   | pledge_too_small(from_id: Text, professor_id: Text, year: Int)
   | gap_changed(year: Int)
 
-pub type Ending = canceled | lapsed(Lapse)
+pub type Ending = carried_out | canceled | lapsed(Lapse)

@@ -1,15 +1,16 @@
-import calls { Edit }
-import server/scenarios { TestClient }
+import calls { Edit, ExportCall }
+import tasks
+import server/scenarios { TestClient, kill, start }
 import ./applicant { Cost }
 import ./applicants { details_for, enter }
 import ./department { Faculty, two_rivals }
 import ./funds { set_funds }
 import ./history { latest }
 import ./main { play }
-import ./offers { record }
+import ./offers { record, shown }
 import ./people { change_disabled, id_of }
-import ./pledges { pledge }
-import ./suggestions { OpenPlan, asked_for }
+import ./pledges { pledge, pledged }
+import ./suggestions { OpenPlan, asked_for, first_move }
 
 with scenarios
 
@@ -26,8 +27,117 @@ pub fn plan_for(who: TestClient, id: Str) -> OpenPlan? {
   who.send(Server.suggestions.one(id))?.plan
 }
 
+fn ballot(who: TestClient, id: Str) -> Seen<Ballot> {
+  Seen.of(plan_for(who, id)?.ballot else panic("there's no plan"))
+}
+
+// Returns whether that carried it out.
+pub fn agree_to(who: TestClient, id: Str) -> Bool { who.send(Server.plans.agree(ballot(who, id))) }
+
+pub fn withdraw_from(who: TestClient, id: Str) { who.send(Server.plans.withdraw(ballot(who, id))) }
+
 pub fn cancel_plan(who: TestClient, id: Str) {
-  who.send(Server.plans.cancel(id, plan_for(who, id)?.id else panic("there's no plan")))
+  who.send(Server.plans.cancel(id, ballot(who, id).value.plan_id))
+}
+
+// How many plans await Ann, Bob, Cy and Dee.
+fn awaited(faculty: Faculty) -> List<Int> {
+  Faculty { ann, bob, cy, dee, .. } = faculty
+  [ann, bob, cy, dee].map(who => who.send(Server.plans.awaiting()))
+}
+
+// The pledges to Ines and to Kai.
+fn ledger(faculty: Faculty) -> List<Text> {
+  [faculty.ines, faculty.kai].map(id => {
+    shown(faculty.admin, id).backers
+      .map(it => Text("{it.name} {it.amounts[0]} {it.amounts[1]}"))
+      .join(", ")
+  })
+}
+
+const at_first: List<Text> = ["Dee 30000 30000", "Ann 6000 6000, Bob 7000 7000, Cy 5000 5000"]
+
+const with_ines_ready: List<Text> = [
+  "Ann 6000 6000, Bob 4000 4000, Dee 30000 30000",
+  "Bob 3000 3000, Cy 5000 5000",
+]
+
+test "a plan moves nothing until its last agreement, even after a restart, and then moves it all" {
+  play(() => {
+    faculty = two_rivals()
+    Faculty { ann, bob, cy, ines, kai, .. } = faculty
+    propose_for(ann, ines)
+    expect ledger(faculty) == at_first and awaited(faculty) == [0, 1, 0, 0]
+
+    kill()
+    start([])
+    expect agree_to(bob, ines)
+    expect ledger(faculty) == with_ines_ready and awaited(faculty) == [0, 0, 0, 0]
+    expect shown(cy, ines).status is :ready and shown(cy, ines).stage is :open
+    expect latest(cy, ines, 6) == [
+      "Bob gave the last agreement, so the plan was carried out",
+      "Bob moved their money here from Kai, as part of a plan",
+      "Ann moved their money here from Kai, as part of a plan",
+      "Bob agreed to the plan",
+      "Ann agreed to the plan",
+      "Ann proposed a plan to move money here, which asks Ann, Bob",
+    ]
+    expect latest(cy, kai, 2) == [
+      "Bob moved their money to Ines, as part of a plan",
+      "Ann moved their money to Ines, as part of a plan",
+    ]
+    for id in [ines, kai] {
+      moves =
+        cy.send(Server.history.list(id, "")).happenings.filter(it => it.deed.starts_with("moved"))
+      expect moves.flat_map(it => it.parts.map(part => part.amount)) == [4_000, 4_000, 6_000, 6_000]
+    }
+  })
+}
+
+test "only its professors answer a plan, each can withdraw, and a new plan needs new answers" {
+  play(() => {
+    faculty = two_rivals()
+    Faculty { admin, ann, bob, cy, ines, .. } = faculty
+    propose_for(admin, ines)
+    expect awaited(faculty) == [1, 1, 0, 0]
+    expect propose_for(ann, ines) fails e and e.kind is :invalid
+    for who in [cy, admin] { expect agree_to(who, ines) fails e and e.kind is :forbidden }
+
+    expect cancel_plan(bob, ines) fails e and e.kind is :forbidden
+    expect withdraw_from(ann, ines) fails e and e.message == "You haven't agreed to this plan."
+
+    first_press = Server.plans.agree(ballot(ann, ines))
+    expect not ann.send(first_press)
+    expect agree_to(ann, ines) fails e and e.message == "You've already agreed to this plan."
+    withdraw_from(ann, ines)
+    expect latest(cy, ines, 1) == ["Ann withdrew their agreement to the plan"]
+    expect not agree_to(bob, ines)
+    expect ann.send(first_press) fails e and e.code == "changed_elsewhere"
+    expect ledger(faculty) == at_first and awaited(faculty) == [1, 0, 0, 0]
+
+    old_screen = Server.plans.agree(ballot(ann, ines))
+    cancel_plan(admin, ines)
+    propose_for(admin, ines)
+    for call in [old_screen, first_press] {
+      expect ann.send(call) fails e and e.message.starts_with("That plan has ended.")
+    }
+
+    expect ledger(faculty) == at_first and awaited(faculty) == [1, 1, 0, 0]
+  })
+}
+
+test "a plan with one professor is carried out as they propose it, and may make another lapse" {
+  cost: Cost = each(4_000, 4_001)
+  play(() => {
+    Faculty { admin, ann, bob, ines, kai, .. } = two_rivals()
+    propose_for(ann, ines)
+    noor = enter(admin, "Noor", [cost, cost])
+    pledge(bob, noor, [1_000, 1_000])
+    expect asked_for(bob, noor) == "Bob {cost - 1_000} {cost - 1_000}"
+    expect bob.send(Server.plans.propose(noor, seen_moves(bob, noor)))
+    expect shown(bob, noor).status is :ready and pledged(bob, kai) == [8_000 - cost, 8_000 - cost]
+    expect (plan_for(bob, ines) is not none) == (cost == 4_000)
+  })
 }
 
 test "a plan is proposed by someone it names or an administrator, and canceled by either" {
@@ -39,7 +149,7 @@ test "a plan is proposed by someone it names or an administrator, and canceled b
       and e.message == "There's already an open plan for Ines."
     expect cancel_plan(bob, ines) fails e and e.kind is :forbidden
 
-    late = Server.plans.cancel(ines, plan_for(ann, ines)?.id else never)
+    late = Server.plans.cancel(ines, ballot(ann, ines).value.plan_id)
     cancel_plan(each(ann, admin), ines)
     expect plan_for(ann, ines) is none
     propose_for(admin, ines)
@@ -127,11 +237,14 @@ test "a plan lapses as soon as it couldn't be carried out, says why, and doesn't
     faculty = two_rivals()
     Faculty { ann, bob, ines, .. } = faculty
     propose_for(ann, ines)
+    agreement = Server.plans.agree(ballot(bob, ines))
     upset(faculty, kind, false)
     expect latest(bob, ines, 1)[0].ends_with("the plan lapsed because {reason_for(kind)}")
-    expect plan_for(bob, ines) is none
-    upset(faculty, kind, true)
-    expect plan_for(bob, ines) is none
+    for is_undone in [false, true] {
+      if is_undone { upset(faculty, kind, true) }
+      expect plan_for(bob, ines) is none and bob.send(Server.plans.awaiting()) == 0
+      expect bob.send(agreement) fails e and e.message.starts_with("That plan has ended.")
+    }
   })
 }
 
@@ -159,5 +272,79 @@ test "a plan keeps its moves when a better suggestion comes, and when names chan
     change_disabled(admin, id_of(admin, "Cy"), true)
     expect plan_for(bob, ines) is not none
       and asked_for(bob, ines) == "Zoe 6000 6000, Bob 4000 4000"
+    expect agree_to(bob, ines) and shown(bob, ines).status is :ready
+    expect pledged(ann, ines) == [6_000, 6_000] and pledged(bob, ines) == [4_000, 4_000]
+  })
+}
+
+test "a suggested move can still be made alone, and the plan then lapses" {
+  play(() => {
+    Faculty { admin, ann, ines, .. } = two_rivals()
+    move = first_move(ann, ines)
+    propose_for(admin, ines)
+    ann.send(Server.suggestions.make_move(move))
+    expect plan_for(ann, ines) is none and asked_for(ann, ines) == "Bob 4000 4000"
+  })
+}
+
+// ## Races
+
+// Sends the calls at the same moment, and returns which were saved.
+fn race(calls: [(TestClient, ExportCall<Bool>)]) -> List<Bool> {
+  tasks.map_index(calls.size, i => calls[i].0.post_call(calls[i].1).status() == 200)
+}
+
+test "of two plans that draw on each other's applicants, one is carried out and the other lapses" {
+  play(() => {
+    simulate(only: [], () => {
+      faculty = two_rivals()
+      Faculty { admin, ann, bob, dee, ines, kai, .. } = faculty
+      propose_for(ann, ines)
+      propose_for(admin, kai)
+      saved = race([
+        (bob, Server.plans.agree(ballot(bob, ines))),
+        (dee, Server.plans.agree(ballot(dee, kai))),
+      ])
+
+      with_kai_ready: List<Text> = [
+        "Dee 8000 8000",
+        "Ann 6000 6000, Bob 7000 7000, Cy 5000 5000, Dee 22000 22000",
+      ]
+      expect saved[0] != saved[1] and awaited(faculty) == [0, 0, 0, 0]
+      expect ledger(faculty) == if saved[0] { with_ines_ready } else { with_kai_ready }
+      expect latest(admin, if saved[0] { kai } else { ines }, 1)[0].contains("the plan lapsed")
+    })
+  })
+}
+
+test "two professors who agree at the same moment carry out their plan once" {
+  play(() => {
+    simulate(only: [], () => {
+      faculty = two_rivals()
+      Faculty { admin, ann, bob, ines, .. } = faculty
+      propose_for(admin, ines)
+      expect race([ann, bob].map(who => (copy who, Server.plans.agree(ballot(who, ines)))))
+        == [true, true]
+      expect ledger(faculty) == with_ines_ready
+    })
+  })
+}
+
+test "a withdrawal that races the last agreement either stops the plan or is refused" {
+  play(() => {
+    simulate(only: [], () => {
+      faculty = two_rivals()
+      Faculty { ann, bob, ines, .. } = faculty
+      propose_for(ann, ines)
+      (hers, his) = (ballot(ann, ines), ballot(bob, ines))
+      replies = tasks.map_index(2, i => if i == 0 {
+        ann.post_call(Server.plans.withdraw(hers))
+      } else {
+        bob.post_call(Server.plans.agree(his))
+      })
+
+      expect replies[1].status() == 200
+      expect ledger(faculty) == if replies[0].status() == 200 { at_first } else { with_ines_ready }
+    })
   })
 }

@@ -31,6 +31,44 @@ fn changes_only_own_pledges(before: State, after: State, tx: saved_state.Tx) -> 
   })
 }
 
+// The change is by the one professor whom a plan awaited. It ends that plan, and makes just its
+// moves.
+fn carries_out_a_plan(before: State, after: State, tx: saved_state.Tx) -> Bool {
+  not after.plans.all_changes(before.plans, (id, old_plan, new_plan) => {
+    plan = old_plan else return true
+    is_last = plan.awaits(tx.user_id)
+      and plan.takes.all((key, _) => key.1 == tx.user_id or plan.answer_of(key.1).agrees)
+    not (new_plan is none and is_last and makes_just_its_moves(before, after, id, plan))
+  })
+}
+
+fn makes_just_its_moves(before: State, after: State, id: Str, plan: Plan) -> Bool {
+  takes_it_all =
+    plan.takes.all((key, amount) => { pledge_in(after, key) == pledge_in(before, key) - amount })
+
+  // Nothing else changes, so what a professor's total keeps has to be with this applicant.
+  touches_no_other =
+    after.pledges.all_changes(before.pledges, (key, _, _) => key.0 == id or plan.takes.has(key))
+  keeps_totals = after.spent_totals.all_changes(before.spent_totals, (_, old_total, total) => {
+    (total else 0) == (old_total else 0)
+  })
+
+  saved = after.applicants.get(id) else return false
+  takes_it_all and touches_no_other and keeps_totals and has_every_year(after, id, saved.terms)
+}
+
+fn pledge_in(db: State, key: PledgeKey) -> Int { db.pledges.get(key)?.amount else 0 }
+
+fn changes_only_own_answers(before: State, after: State, tx: saved_state.Tx) -> Bool {
+  after.plans.all_changes(before.plans, (_, old_plan, new_plan) => {
+    plan = new_plan else return true
+    earlier = old_plan else Plan { id: plan.id, proposer_id: tx.user_id, takes: plan.takes }
+    Plan { ..plan, answers: earlier.answers } == earlier and plan.takes.all((key, _) => {
+      key.1 == tx.user_id or plan.answer_of(key.1) == earlier.answer_of(key.1)
+    })
+  })
+}
+
 // A no also goes when either of its applicants is deleted.
 fn changes_only_own_noes(before: State, after: State, tx: saved_state.Tx) -> Bool {
   after.noes.all_changes(before.noes, ((to_id, professor_id, from_id), _, no) => {

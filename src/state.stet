@@ -103,10 +103,16 @@ pub State is saved_state.Stored {
     proved require kept_records
 
     kept_own_pledges = tx.keeps_rule(
-      "professors change only their own pledges",
-      changes_only_own_pledges(before, after, tx),
+      "professors change only their own pledges, except to carry out a plan",
+      changes_only_own_pledges(before, after, tx) or carries_out_a_plan(before, after, tx),
     )
     proved require kept_own_pledges
+
+    kept_answers = tx.keeps_rule(
+      "a plan's moves are fixed, and nobody answers for anyone else",
+      changes_only_own_answers(before, after, tx),
+    )
+    proved require kept_answers
 
     kept_noes = tx.keeps_rule(
       "a no is only said or taken back by its professor",

@@ -304,3 +304,68 @@ test "every open plan could be carried out" {
     _ = db.people.update(bo(), person => { person.has_left = true })
   })
 }
+
+// As `with_plan`, but the 100 is 60 of Bo's and 40 of Ann's, and Ann has agreed.
+fn with_shared_plan() -> State {
+  var db = with_plan()
+  db.set_pledge("kai", ann(), 2027, 50)
+  _ = db.plans.update("ines", plan => {
+    plan.takes[("kai", bo(), 2027)] = 60
+    plan.takes[("kai", ann(), 2027)] = 40
+    plan.set_answer(ann(), true)
+  })
+
+  db
+}
+
+fn finish_plan(edit db: State) {
+  db.carry_out("ines", db.plans.get("ines") else never)
+  db.plans.remove("ines")
+}
+
+test "another's pledge only changes when a plan's last professor makes just its moves" {
+  (before, rule) = (with_shared_plan(), "their own pledges")
+  expect verdict_from(before, bo(), db => finish_plan(edit db)) == "allowed"
+  expect verdict_from(before, each(ann(), admin()), db => finish_plan(edit db)).contains(rule)
+
+  // Each of these is one more pledge of Ann's that's left at the wrong amount.
+  (id, year, amount) =
+    each<(Text, Int, Dollars)>(("kai", 2027, 0), ("ines", 2027, 41), ("kai", 2028, 1))
+  expect verdict_from(before, bo(), db => {
+    finish_plan(edit db)
+    db.set_pledge(id, ann(), year, amount)
+  }).contains(rule)
+
+  // Bo moves Ann's money, and keeps his own where it was.
+  expect verdict_from(before, bo(), db => {
+    finish_plan(edit db)
+    db.set_pledge("ines", bo(), 2027, 0)
+    db.set_pledge("kai", bo(), 2027, 100)
+  }).contains(rule)
+
+  var withdrawn = copy before
+  _ = withdrawn.plans.update("ines", plan => plan.set_answer(ann(), false))
+  expect verdict_from(withdrawn, bo(), db => finish_plan(edit db)).contains(rule)
+}
+
+fn edit_plan(user_id: Str, make_edit: fn(edit Plan)) -> Text {
+  verdict_from(with_shared_plan(), user_id, db => { _ = db.plans.update("ines", make_edit) })
+}
+
+test "a plan's moves are fixed, and nobody answers for anyone else" {
+  rule = "nobody answers"
+  expect edit_plan(ann(), plan => plan.set_answer(ann(), false)) == "allowed"
+  expect edit_plan(bo(), plan => plan.set_answer(ann(), false)).contains(rule)
+  expect edit_plan(each(ann(), admin()), plan => plan.set_answer(bo(), true)).contains(rule)
+  expect edit_plan(bo(), plan => { plan.proposer_id = bo() }).contains(rule)
+  expect edit_plan(bo(), plan => {
+    plan.takes[("kai", bo(), 2027)] = 50
+    plan.takes[("kai", ann(), 2027)] = 50
+  }).contains(rule)
+
+  // A new plan can't come with Ann's agreement.
+  var before = with_shared_plan()
+  before.plans.remove("ines")
+  plan = with_shared_plan().plans.get("ines") else never
+  expect verdict_from(before, admin(), db => db.plans.put("ines", plan)).contains(rule)
+}
