@@ -107,6 +107,7 @@ fn describe_ending(db: State, ending: Ending) -> Text {
   match ending {
     :carried_out => "gave the last agreement, so the plan was carried out"
     :canceled => "canceled the plan"
+    :turned_down => "ended the plan by saying no"
     :lapsed(lapse) => "made a change, and the plan lapsed because {describe_lapse(db, lapse)}"
   }
 }

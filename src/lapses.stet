@@ -9,7 +9,7 @@ import ./state { State }
 pub fn end_stale_plans(edit db: State, edit tx: Tx) {
   for id in db.plans.keys_in(:all) {
     plan = db.plans.get(id) else continue
-    if lapse_of(db, id, plan) is some(lapse) { end_plan(edit db, edit tx, id, :lapsed(lapse)) }
+    if ending_of(db, id, plan) is some(ending) { end_plan(edit db, edit tx, id, ending) }
   }
 }
 
@@ -18,9 +18,15 @@ pub fn end_plan(edit db: State, edit tx: Tx, applicant_id: Str, take ending: End
   history.note(edit db, edit tx, applicant_id, :plan_ended(ending))
 }
 
+// Returns none if the plan may stay open.
+pub fn ending_of(db: State, id: Str, plan: Plan) -> Ending? {
+  if plan.takes.any((key, _) => db.noes.has((id, key.1, key.0))) { return :turned_down }
+  :lapsed(try lapse_of(db, id, plan))
+}
+
 // One change can give several reasons, as when closing an application releases its pledges. The
 // cause comes before its effects here.
-pub fn lapse_of(db: State, id: Str, plan: Plan) -> Lapse? {
+fn lapse_of(db: State, id: Str, plan: Plan) -> Lapse? {
   saved = db.applicants.get(id) else return :out_of_the_running
 
   // A plan has lapsed by the time of an offer, since the gaps had to be closed first.

@@ -33,17 +33,32 @@ export query list(user: User, db: State, applicant_id: Text) -> List<No> {
   })
 }
 
-// A no is about a pledge, whatever it holds, so the amounts that were shown don't matter.
-export mutation say(user: User, edit db: State, edit tx: Tx, to_id: Text, from_id: Text) {
+// A no is about a pledge, whatever it holds, so the amounts that were shown don't matter. `plan_id`
+// is the plan that it answers, or none for a suggestion. lapses.stet ends any plan that it spoils.
+export mutation say(
+  user: User,
+  edit db: State,
+  edit tx: Tx,
+  to_id: Text,
+  from_id: Text,
+  plan_id: Text?,
+) {
   viewer = Viewer.making(tx)
+  if plan_id is some(id) { _ = access.plan_to_answer(db, viewer, to_id, id) }
   _ = access.applicant_to_back(db, viewer, to_id)
-  suggested = suggestions.current_moves(db, user, to_id) else []
-  if not suggested.any(move => move.professor_id == viewer.id and move.from_id == from_id) {
+  if not is_asked(db, user, to_id, from_id) {
     fail calls.invalid("You're no longer asked for that move.")
   }
 
   db.noes.insert((to_id, viewer.id, from_id), tx.new_id())
   history.note(edit db, edit tx, to_id, :said_no(from_id))
+}
+
+// The screen may still show a suggestion whose place a plan has taken, so either will do.
+fn is_asked(db: State, user: User, to_id: Str, from_id: Str) -> Bool {
+  if db.plans.get(to_id)?.parts_by_pledge().has((from_id, user.id)) == true { return true }
+  suggested = suggestions.current_moves(db, user, to_id) else return false
+  suggested.any(move => move.professor_id == user.id and move.from_id == from_id)
 }
 
 export mutation take_back(_user: User, edit db: State, edit tx: Tx, seen: Seen<No>) {

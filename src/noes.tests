@@ -4,13 +4,14 @@ import ./department { Faculty, two_rivals }
 import ./history { latest }
 import ./main { play }
 import ./offers { record, shown }
+import ./plans { cancel_plan, plan_for, propose_for }
 import ./pledges { pledge, pledged }
 import ./suggestions { asked_for, first_move }
 
 with scenarios
 
 pub fn say_no(who: TestClient, to_id: Str, from_id: Str) {
-  who.send(Server.noes.say(to_id, from_id))
+  who.send(Server.noes.say(to_id, from_id, plan_for(who, to_id)?.ballot.plan_id))
 }
 
 fn own_no(who: TestClient, to_id: Str) -> Seen<No> {
@@ -80,5 +81,48 @@ test "a no outlasts closing either application, and goes when either is deleted"
     expect noes_to(ann, ines).is_empty() and noes_to(ann, kai).is_empty()
     expect noes_to(ann, noor) == ["Ann from Kai"] and asked_for(ann, noor) == "Bob 6000 6000"
     expect latest(ann, kai, 1) == ["Dee said no to moving their money here from another applicant"]
+  })
+}
+
+test "a no ends a plan, and other money is suggested until there's none" {
+  play(() => {
+    Faculty { admin, ann, bob, cy, ines, kai, .. } = two_rivals()
+    propose_for(ann, ines)
+    say_no(bob, ines, kai)
+    expect plan_for(ann, ines) is none and pledged(ann, kai) == [6_000, 6_000]
+    expect latest(ann, ines, 2)
+      == ["Bob ended the plan by saying no", "Bob said no to moving their money here from Kai"]
+    expect asked_for(ann, ines) == "Ann 6000 6000, Cy 4000 4000"
+
+    say_no(cy, ines, kai)
+    for amount in [7_000, 8_000] {
+      pledge(bob, kai, [amount, amount])
+      found = ann.send(Server.suggestions.list(true, 0))
+      expect asked_for(ann, ines) == "" and found.total == 1 and found.suggestions[0].name == "Kai"
+    }
+
+    expect noes_to(ann, ines) == ["Bob from Kai", "Cy from Kai"]
+    expect admin.send(Server.noes.take_back(own_no(bob, ines))) fails e and e.kind is :forbidden
+    take_back_no(bob, ines)
+    expect asked_for(ann, ines) == "Ann 6000 6000, Bob 4000 4000" and plan_for(ann, ines) is none
+  })
+}
+
+test "a no from an old screen only ends a plan that draws on that pledge" {
+  play(() => {
+    Faculty { admin, ann, bob, cy, ines, kai, .. } = two_rivals()
+    propose_for(admin, ines)
+    to_first_plan = Server.noes.say(ines, kai, plan_for(bob, ines)?.ballot.plan_id)
+    cancel_plan(admin, ines)
+    propose_for(admin, ines)
+    expect bob.send(to_first_plan) fails e and e.message.starts_with("That plan has ended.")
+
+    // The suggestion would now ask only Cy, and then only Ann.
+    pledge(cy, kai, [10_000, 10_000])
+    cy.send(Server.noes.say(ines, kai, none))
+    pledge(ann, kai, [10_000, 10_000])
+    expect plan_for(ann, ines) is not none
+    bob.send(Server.noes.say(ines, kai, none))
+    expect plan_for(ann, ines) is none and asked_for(ann, ines) == "Ann 10000 10000"
   })
 }

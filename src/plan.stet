@@ -51,4 +51,4 @@ pub type Lapse =
   | pledge_too_small(from_id: Text, professor_id: Text, year: Int)
   | gap_changed(year: Int)
 
-pub type Ending = carried_out | canceled | lapsed(Lapse)
+pub type Ending = carried_out | canceled | turned_down | lapsed(Lapse)

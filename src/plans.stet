@@ -5,7 +5,7 @@ import ../share/year_entry { Part }
 import ./access
 import ./access { Viewer }
 import ./history
-import ./lapses { end_plan, lapse_of }
+import ./lapses { end_plan, ending_of }
 import ./plan { Plan }
 import ./state { PledgeKey, State }
 import ./suggestions { Ballot }
@@ -85,7 +85,7 @@ fn add_agreement(edit db: State, edit tx: Tx, id: Str, take plan: Plan) -> Bool 
     return false
   }
 
-  if lapse_of(db, id, plan) is not none { panic("every open plan could be carried out") }
+  if ending_of(db, id, plan) is not none { panic("every open plan could be carried out") }
   db.carry_out(id, plan)
   note_moves(edit db, edit tx, id, plan)
   end_plan(edit db, edit tx, id, :carried_out)

@@ -230,11 +230,12 @@ fn pledges_fit_their_years(before: State, after: State) -> Bool {
 // A plan rests on many rows, so a change to any of their tables has every open plan looked at.
 fn plans_are_possible(before: State, after: State) -> Bool {
   not could_spoil_a_plan(before, after)
-    or after.plans.all().to_list().all(((id, plan)) => lapses.lapse_of(after, id, plan) is none)
+    or after.plans.all().to_list().all(((id, plan)) => lapses.ending_of(after, id, plan) is none)
 }
 
 fn could_spoil_a_plan(before: State, after: State) -> Bool {
   is_unchanged = after.plans.all_changes(before.plans, (_, _, _) => false)
+    and after.noes.all_changes(before.noes, (_, _, _) => false)
     and after.people.all_changes(before.people, (_, _, _) => false)
     and after.applicants.all_changes(before.applicants, (_, _, _) => false)
     and after.pledges.all_changes(before.pledges, (_, _, _) => false)

@@ -299,6 +299,8 @@ test "every open plan could be carried out" {
   expect keeps_plan_possible(db => db.set_pledge("kai", bo(), 2027, 101))
   expect not keeps_plan_possible(db => db.set_pledge("kai", bo(), 2027, 99))
   expect not keeps_plan_possible(db => db.set_pledge("ines", ann(), 2027, 1))
+  expect keeps_plan_possible(db => db.noes.put(("kai", bo(), "ines"), "1"))
+  expect not keeps_plan_possible(db => db.noes.put(("ines", bo(), "kai"), "1"))
   expect not keeps_plan_possible(db => db.applicants.put("ines", costing(101)))
   expect not keeps_plan_possible(db => {
     _ = db.people.update(bo(), person => { person.has_left = true })
