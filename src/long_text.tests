@@ -142,8 +142,9 @@ test "every screen and dialog fits its window, whatever has been entered" {
     }
 
     expect_dialog_fits(professors, ["Change my pledge"])
-    expect_dialog_fits(professors, [css(".suggestion button")])
-    professors.click(css(".suggestion button"))
+    expect_dialog_fits(professors, [css(".say-no")])
+    expect_dialog_fits(professors, [css(".move-alone")])
+    professors.click(css(".move-alone"))
     professors.click("Move it")
     expect_fits(professors)
     professors.visit("/my-funds")

@@ -1,3 +1,4 @@
+import test_tabs { css }
 import server/scenarios { TestClient }
 import ./applicants { enter }
 import ./department { Faculty, two_rivals }
@@ -124,5 +125,23 @@ test "a no from an old screen only ends a plan that draws on that pledge" {
     expect plan_for(ann, ines) is not none
     bob.send(Server.noes.say(ines, kai, none))
     expect plan_for(ann, ines) is none and asked_for(ann, ines) == "Ann 10000 10000"
+  })
+}
+
+test "a professor says no on the page, everyone sees that, and only they can take it back"
+    with test_tabs {
+  play(() => {
+    Faculty { admin, bob, ines, .. } = two_rivals()
+    tab = bob.open_tab("/applicants/{ines}")
+    expect tab.count(css(".say-no")) == 1 and not tab.is_visible("Who has said no")
+    tab.click("Say no to moving from Kai to Ines")
+    tab.click("Yes, say no")
+    expect tab.texts(css(".move b")) == ["Ann", "Cy"]
+    expect tab.texts(css(".noes li > div")) == ["You said no to moving money from Kai"]
+
+    office = admin.open_tab("/applicants/{ines}")
+    expect office.texts(css(".noes li")) == ["Bob said no to moving money from Kai"]
+    tab.click("Take back my no to moving from Kai")
+    expect tab.texts(css(".move b")) == ["Ann", "You"] and tab.count(css(".noes")) == 0
   })
 }

@@ -3,12 +3,14 @@ import icons { Icon }
 import ../../src/account
 import ../../src/applicants
 import ../../src/history
+import ../../src/noes
 import ../../src/pledges
 import ../../src/suggestions
 import ./decisions { DecisionButtons }
 import ./history_feed { HistoryFeed }
 import ./layout { Shell }
 import ./leaver_notice { LeaverNotice }
+import ./no_list { NoList }
 import ./pledge_form { PledgeDialog }
 import ./pledge_table { PledgeTable }
 import ./standing { Standing }
@@ -20,6 +22,7 @@ view ApplicantScreen(id: Text, edit cursor: Text = "") at "/applicants/{id}" in 
   live dossier = await Server.applicants.one(id)
   live own = await Server.pledges.mine(id)
   live suggestion = await Server.suggestions.one(id)
+  live said_no = await Server.noes.list(id)
   live history_page = await Server.history.list(id, @cursor)
   live studentship = @dossier.studentship
   live profile = @dossier.profile
@@ -61,6 +64,12 @@ view ApplicantScreen(id: Text, edit cursor: Text = "") at "/applicants/{id}" in 
     </section>
   }
   if @suggestion is some(suggestion) { <SuggestionCard suggestion={suggestion}/> }
+  if not @said_no.is_empty() {
+    <section>
+      <h2>"Who has said no"</h2>
+      <NoList noes={@said_no}/>
+    </section>
+  }
   if not @studentship.backers.is_empty() {
     <section>
       <h2>"Pledges"</h2>

@@ -5,10 +5,7 @@ import widgets/dialog
 import widgets/toasts
 import ../../share/money { dollars }
 import ../../src/suggestions { Step, Suggestion }
-import ../../src/tied_up { Move }
-import ./amounts { Parts }
-
-fn total_of(move: Move) -> Int { move.parts.sum(part => Int(part.amount)) }
+import ./move_row { MoveRow, total_of }
 
 pub view SuggestionCard(suggestion: Suggestion) {
   <article class="card suggestion">
@@ -43,22 +40,13 @@ view StepRow(step: Step, to: Str) {
     }
   }
 
-  <li>
-    <div>
-      <p class="move">
-        <b>
-          if step.is_own { "You" } else { "{@move.professor}" }
-        </b>
-        " could move {@total} from "
-        <a href="/applicants/{@move.from_id}">{@move.from}</a>
-        <span class="muted">", who is {dollars(step.from_gap)} short"</span>
-      </p>
-      <Parts parts={@move.parts}/>
-    </div>
-    if step.is_own {
-      <button aria-label="Move my pledge from {@move.from} to {to}" on.click={make_move()}>
-        "Move my pledge"<Icon name={icons.arrow_right}/>
-      </button>
-    }
-  </li>
+  <MoveRow step={step} to={to} plan_id={none}>
+    <button
+      class="move-alone"
+      aria-label="Move my pledge from {@move.from} to {to}"
+      on.click={make_move()}
+    >
+      "Move my pledge"<Icon name={icons.arrow_right}/>
+    </button>
+  </MoveRow>
 }
