@@ -38,6 +38,14 @@ td .person { padding-block: 0.15rem }
 .callout { display: flex; flex-wrap: wrap; align-items: center; gap: 0.75rem; padding: 0.9rem 1.25rem; border-radius: var(--radius); background: var(--deep-water); color: white }
 .callout > p { flex: 1 1 14rem; max-width: none; margin: 0 }
 
+/* A suggestion's card, and a plan's */
+.suggestion { display: grid; gap: 0.25rem; padding-bottom: 0.5rem; border-color: var(--ring) }
+.suggestion h3 { display: flex; align-items: center; gap: 0.5rem; margin: 0; font-size: 1.05rem }
+.suggestion h3 svg { flex: none; color: var(--primary-text) }
+.suggestion > footer { margin: 0; padding-block: 0.75rem 0.5rem; border-top: 1px solid var(--border) }
+.plan { border-color: var(--primary-text) }
+.parties .status { white-space: normal }
+
 /* Each of an applicant's backers has a color. */
 .backer-1 { --tint: var(--tint-1); --ink: var(--ink-1) }
 .backer-2 { --tint: var(--tint-2); --ink: var(--ink-2) }

@@ -76,7 +76,7 @@ test "everyone sees a suggestion, but only its professor can follow it" with tes
     for who in [copy dept.okafor, copy dept.admin] {
       tab = who.open_tab("/applicants/{dept.ines}")
       expect tab.texts(css(".move b")) == ["Erik Lindqvist"]
-        and tab.count(css(".suggestion button")) == 0
+        and tab.count(css(".suggestion li button")) == 0
       expect who.send(Server.suggestions.make_move(first_move(who, dept.ines))) fails e
         and e.message == "Only its own professor can move a pledge."
     }

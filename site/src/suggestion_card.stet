@@ -1,13 +1,44 @@
-// The moves that would complete one applicant, with a button on the viewer's own.
+// The moves that would complete one applicant, with buttons on the viewer's own.
 import calls
 import icons { Icon }
 import widgets/dialog
 import widgets/toasts
 import ../../share/money { dollars }
+import ../../src/plans
 import ../../src/suggestions { Step, Suggestion }
 import ./move_row { MoveRow, total_of }
+import ./plan_card { PlanCard, announce_agreement, what_agreeing_does }
 
 pub view SuggestionCard(suggestion: Suggestion) {
+  if suggestion.plan is some(plan) {
+    // A dialog that was opened on one plan mustn't go on to the next.
+    <PlanCard key={plan.ballot.plan_id} suggestion={suggestion} plan={plan}/>
+  } else {
+    <SuggestedMoves suggestion={suggestion}/>
+  }
+}
+
+view SuggestedMoves(suggestion: Suggestion) {
+  live shown = calls.deciding_on(suggestion.steps.map(step => copy step.move))
+
+  action propose() {
+    skip if running
+
+    (id, name) = (copy suggestion.applicant_id, copy suggestion.name)
+    question = "Propose these moves for {name} as a plan?"
+    is_named = suggestion.steps.any(step => step.is_own)
+    detail: Text = if is_named {
+      "That counts as agreeing to yours. {what_agreeing_does(colleagues_in(suggestion))}"
+    } else {
+      "Nothing moves until each of its professors has agreed."
+    }
+
+    if await dialog.confirm(question, detail: detail, accept: "Propose it") {
+      was_last = await Server.plans.propose(id, @shown.seen)
+      if is_named { announce_agreement(name, was_last) }
+    }
+  }
+
   <article class="card suggestion">
     <h3>
       <Icon name={icons.puzzle}/>
@@ -21,7 +52,19 @@ pub view SuggestionCard(suggestion: Suggestion) {
         <StepRow step={step} to={suggestion.name}/>
       }
     </ul>
+    if suggestion.may_propose {
+      <footer class="row">
+        <button class="end" aria-label="Propose as a plan for {suggestion.name}" on.click={propose()}>
+          <Icon name={icons.handshake}/>"Propose as a plan"
+        </button>
+      </footer>
+    }
   </article>
+}
+
+fn colleagues_in(suggestion: Suggestion) -> List<Text> {
+  theirs = suggestion.steps.filter(step => not step.is_own)
+  Map.of(theirs, step => (copy step.move.professor_id, copy step.move.professor)).values()
 }
 
 view StepRow(step: Step, to: Str) {

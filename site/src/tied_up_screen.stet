@@ -34,7 +34,7 @@ view TiedUpScreen(edit unbacked: Bool = false, edit page: Size = 0) at "/tied-up
     <p class="empty">"Right now, no money that's tied up would complete {whom}."</p>
   } else {
     <p class="muted">
-      "Following one of these may rule out another. Only its own professor can move a pledge."
+      "Following one of these may rule out another. A pledge only moves if its own professor agrees."
     </p>
   }
 }
