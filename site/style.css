@@ -42,8 +42,10 @@ td .person { padding-block: 0.15rem }
 .suggestion { display: grid; gap: 0.25rem; padding-bottom: 0.5rem; border-color: var(--ring) }
 .suggestion h3 { display: flex; align-items: center; gap: 0.5rem; margin: 0; font-size: 1.05rem }
 .suggestion h3 svg { flex: none; color: var(--primary-text) }
-.suggestion > footer { margin: 0; padding-block: 0.75rem 0.5rem; border-top: 1px solid var(--border) }
-.plan { border-color: var(--primary-text) }
+.suggestion > ul, .suggestion > footer { margin-bottom: 0 }
+.suggestion > footer { margin-top: 0; padding-block: 0.75rem 0.5rem; border-top: 1px solid var(--border) }
+.awaiting { display: flex; align-items: center; gap: 0.5rem; padding: 0.6rem 1rem; border-radius: var(--radius); background: var(--warning-soft); color: var(--warning); font-weight: 600; text-decoration: none }
+.parties { gap: 0.25rem 1.25rem }
 .parties .status { white-space: normal }
 
 /* Each of an applicant's backers has a color. */

@@ -27,10 +27,11 @@ test "each route keeps users apart" {
     :shared("/_calls/applicants/one"),
     :shared("/_calls/history/*"),
     :shared("/_calls/noes/list"),
-    :shared_reply("/_calls/plans/awaiting"),
+    :shared_reply("/_calls/plans/count_awaiting"),
     :shared("/_calls/pledges/mine"),
     :shared("/_calls/pledges/set"),
     :shared_reply("/_calls/portfolio/chances"),
+    :shared_reply("/_calls/suggestions/awaiting"),
     :shared("/_calls/suggestions/list"),
     :shared("/_calls/suggestions/one"),
   ])

@@ -4,10 +4,12 @@ import test_tabs { BrowserTab, css }
 import server/scenarios { TestClient }
 import ./account { signed_in }
 import ./applicant { Cost, Profile }
-import ./department { Student, current_student, enter }
+import ./department { Faculty, Student, current_student, enter, two_rivals }
 import ./applicants { Details }
 import ./main { play }
-import ./people { change_disabled }
+import ./noes { say_no }
+import ./people { change_disabled, id_of }
+import ./plans { agree_to, propose_for }
 import ./pledges { pledge, professor }
 import ./history
 
@@ -50,15 +52,19 @@ fn long_profile(name: Str, filler: Str) -> Profile {
   }
 }
 
+fn lengthen_profile(admin: TestClient, id: Str, filler: Str) {
+  details = admin.send(Server.applicants.details(id))
+  renamed = Details { ..details, profile: long_profile(details.profile.name, filler) }
+  _ = admin.send(Server.applicants.update(id, Edit.of(details, renamed)))
+}
+
 // Ines is a student, Kai and Noor could complete each other, Tomas is ready for an offer, Uma needs
 // eight years, and Bob has left. Every name and text is as long as it may be.
 pub data Wordy { admin: TestClient, ann: TestClient, ines: Text, kai: Text, tomas: Text }
 
 pub fn wordy_department(filler: Str) -> Wordy {
   Student { admin, ann, bob, ines } = current_student()
-  details = admin.send(Server.applicants.details(ines))
-  renamed = Details { ..details, profile: long_profile("Ines", filler) }
-  _ = admin.send(Server.applicants.update(ines, Edit.of(details, renamed)))
+  lengthen_profile(admin, ines, filler)
 
   (cy, _) = professor("Cy", [900_000, 900_000, 900_000, 900_000, 900_000])
   [kai, noor, tomas] = ["Kai", "Noor", "Tomas"].map(name => {
@@ -78,14 +84,17 @@ pub fn wordy_department(filler: Str) -> Wordy {
   admin.send(
     Server.people.invite("Dee", "{"d".repeat(64)}@{"e".repeat(60)}.example.com", :professor)
   )
+  change_disabled(admin, id_of(admin, "Bob"), true)
+  lengthen_peoples_names(admin, filler)
+  Wordy { admin, ann, ines, kai, tomas }
+}
+
+fn lengthen_peoples_names(admin: TestClient, filler: Str) {
   for person in admin.send(Server.people.list()) {
     _ = admin.send(
       Server.people.rename(person.id, Edit.of(person.name, long(person.name, filler, 100)))
     )
-    if person.name == "Bob" { change_disabled(admin, person.id, true) }
   }
-
-  Wordy { admin, ann, ines, kai, tomas }
 }
 
 // Nothing spills out of one of these boxes, is cut off by it, or has to be scrolled to.
@@ -163,5 +172,33 @@ test "every screen and dialog fits its window, whatever has been entered" {
     expect_dialog_fits(office, ["Edit funds of {long("Ann", filler, 100).trim()}"])
     office.visit("/people")
     expect_dialog_fits(office, ["Change {long("Dee", filler, 100).trim()}", "Rename"])
+  })
+}
+
+test "plans, noes and their dialogs fit their window too" {
+  set_time_limit(5m)
+  (filler, width) = (each("W", "Kelp beds "), each(390, 1280))
+  play(() => {
+    Faculty { admin, ann, bob, cy, ines, kai, .. } = two_rivals()
+    for id in [ines, kai] { lengthen_profile(admin, id, filler) }
+
+    say_no(bob, ines, kai)
+    lengthen_peoples_names(admin, filler)
+    tab = ann.open_tab("/applicants/{ines}")
+    tab.resize(width, 800)
+    expect_dialog_fits(tab, [css(".suggestion footer button")])
+    propose_for(admin, ines)
+    for address in ["/applicants/{ines}", "/tied-up", "/tied-up/awaiting"] {
+      tab.visit(address)
+      expect tab.count(css(".plan")) == 1 and tab.count(css(".awaiting")) == 1
+      expect_fits(tab)
+    }
+
+    expect_dialog_fits(tab, [css(".plan .primary")])
+    expect not agree_to(ann, ines) and agree_to(cy, ines)
+    own = bob.open_tab("/applicants/{ines}")
+    own.resize(width, 800)
+    expect own.count(css(".noes button")) == 1
+    expect_fits(own)
   })
 }

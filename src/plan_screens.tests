@@ -1,6 +1,8 @@
 // Plans, as they're read and answered on the page.
 import test_tabs { BrowserTab, becomes_true, css }
 import server/scenarios
+import ./applicant { Name }
+import ./applicants { enter }
 import ./department { Faculty, two_rivals }
 import ./main { play }
 import ./plans { agree_to, cancel_plan, plan_for, propose_for }
@@ -125,5 +127,47 @@ test "a last agreement whose reply is lost moves the money once, and is reported
       () => tab.is_visible("The money has moved, and Ines is ready for an offer."),
     )
     expect pledged(bob, ines) == [4_000, 4_000]
+  })
+}
+
+test "every screen counts the plans that await a professor, and leads to just those" {
+  play(() => {
+    Faculty { admin, ann, bob, cy, ines, kai, .. } = two_rivals()
+    tab = bob.open_tab("/")
+    tab.resize(390, 800)
+    expect tab.count(css(".awaiting")) == 0
+    propose_for(admin, kai)
+    propose_for(ann, ines)
+    expect becomes_true(15s, () => tab.is_visible("1 plan awaits your answer"))
+    for who in [admin, ann, cy] { expect who.open_tab("/").count(css(".awaiting")) == 0 }
+
+    for address in ["/tied-up", "/my-funds", "/account", "/applicants/{kai}"] {
+      tab.visit(address)
+      expect tab.is_visible("1 plan awaits your answer")
+    }
+
+    tab.click("1 plan awaits your answer")
+    expect tab.texts(css(".plan h3 a")) == ["Ines"]
+    tab.click("Agree to the plan for Ines")
+    tab.click("Yes, agree")
+    expect tab.is_visible("No plan awaits your answer.") and tab.count(css(".awaiting")) == 0
+  })
+}
+
+test "plans that await a professor come ten at a time" {
+  play(() => {
+    Faculty { admin, ann, .. } = two_rivals()
+    for number in 1..=12 {
+      id = enter(admin, Name("No. {number}"), [30 - number, 10])
+      pledge(ann, id, [1])
+      propose_for(admin, id)
+    }
+
+    tab = ann.open_tab("/")
+    expect tab.has_text(css(".callout p"), "No. 12. There are moves for 13 others too.")
+    tab.click("12 plans await your answer")
+    expect tab.texts(css(".plan h3 a")) == List.filled_by(10, i => Text("No. {12 - i}"))
+    tab.click("Next")
+    expect tab.texts(css(".plan h3 a")) == ["No. 2", "No. 1"] and tab.is_visible("12 in all")
   })
 }

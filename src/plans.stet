@@ -113,5 +113,5 @@ export mutation cancel(
   end_plan(edit db, edit tx, applicant_id, :canceled)
 }
 
-// How many plans await the caller.
-export query awaiting(user: User, db: State) -> Int { access.count_awaiting(db, user) }
+// How many plans await the caller, which every screen shows.
+export query count_awaiting(user: User, db: State) -> Int { access.count_awaiting(db, user) }

@@ -43,7 +43,7 @@ pub fn cancel_plan(who: TestClient, id: Str) {
 // How many plans await Ann, Bob, Cy and Dee.
 fn awaited(faculty: Faculty) -> List<Int> {
   Faculty { ann, bob, cy, dee, .. } = faculty
-  [ann, bob, cy, dee].map(who => who.send(Server.plans.awaiting()))
+  [ann, bob, cy, dee].map(who => who.send(Server.plans.count_awaiting()))
 }
 
 // The pledges to Ines and to Kai.
@@ -242,7 +242,7 @@ test "a plan lapses as soon as it couldn't be carried out, says why, and doesn't
     expect latest(bob, ines, 1)[0].ends_with("the plan lapsed because {reason_for(kind)}")
     for is_undone in [false, true] {
       if is_undone { upset(faculty, kind, true) }
-      expect plan_for(bob, ines) is none and bob.send(Server.plans.awaiting()) == 0
+      expect plan_for(bob, ines) is none and bob.send(Server.plans.count_awaiting()) == 0
       expect bob.send(agreement) fails e and e.message.starts_with("That plan has ended.")
     }
   })

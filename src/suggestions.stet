@@ -119,6 +119,24 @@ fn suggest_page(outlook: Outlook, user: User, with_unbacked: Bool, page: Size) -
   targets = within_reach(outlook.everyone, outlook.noes)
     .filter(it => with_unbacked or not it.backers.is_empty() or outlook.plans.has(it.id))
     .sorted_by(it => (not outlook.plans.has(it.id), total_gap(it.covers)))
+  page_of(targets, outlook, user, page)
+}
+
+// The open plans that await the caller, with those that move the least money first.
+export query awaiting(user: User, db: State, page: Size) -> SuggestionPage {
+  claim if succeeds { result.suggestions.size <= 10 }
+
+  awaiting_page(Outlook(db, user), user, page)
+}
+
+fn awaiting_page(outlook: Outlook, user: User, page: Size) -> SuggestionPage {
+  targets = outlook.everyone.filter(it => outlook.plans.get(it.id)?.awaits(user.id) == true)
+  page_of(targets.sorted_by(it => total_gap(it.covers)), outlook, user, page)
+}
+
+fn page_of(targets: [Studentship], outlook: Outlook, user: User, page: Size) -> SuggestionPage {
+  claim result.suggestions.size <= page_size
+
   start = min(page * page_size, targets.size)
   end = min(start + page_size, targets.size)
   SuggestionPage {

@@ -6,6 +6,7 @@ import widgets/dialog
 import widgets/toasts
 import widgets/tooltips
 import ../../src/account
+import ../../src/plans
 import ./sign_in { SignInAgain }
 
 // Goes around every screen.
@@ -38,6 +39,7 @@ pub view Doorway(children: view()) {
 // Goes around the screens of someone who is signed in.
 pub view Shell(children: view()) in Layout {
   live me = await Server.account.me()
+  live awaiting = await Server.plans.count_awaiting()
   live section = Text(router.segments().first() else "applicants")
 
   task live { await Server.follow_changes() }
@@ -72,7 +74,16 @@ pub view Shell(children: view()) in Layout {
         <button class="ghost" on.click={Server.sign_out("/")}>"Sign out"</button>
       </div>
     </header>
-    <main class="flow">children()</main>
+    <main class="flow">
+      if @awaiting > 0 {
+        <a class="awaiting" href="/tied-up/awaiting">
+          <Icon name={icons.handshake}/>
+          "{@awaiting.with_noun("plan awaits", "plans await")} your answer"
+          <Icon name={icons.arrow_right}/>
+        </a>
+      }
+      children()
+    </main>
   </div>
 }
 

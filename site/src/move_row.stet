@@ -42,7 +42,7 @@ pub view MoveRow(step: Step, to: Str, plan_id: Text?, children: view()) {
     if step.is_own {
       <span class="row">
         <button
-          class="ghost say-no"
+          class="say-no"
           aria-label="Say no to moving from {@move.from} to {to}"
           on.click={say_no()}
         >

@@ -1,5 +1,5 @@
-// Every applicant that tied-up money would complete.
-import ../../src/suggestions
+// Every applicant that tied-up money would complete, and the plans that await the viewer.
+import ../../src/suggestions { SuggestionPage }
 import ./layout { Shell }
 import ./suggestion_card { SuggestionCard }
 
@@ -19,16 +19,7 @@ view TiedUpScreen(edit unbacked: Bool = false, edit page: Size = 0) at "/tied-up
       "Include applicants with no pledges"
     </label>
   </header>
-  <div class="stack">
-    for suggestion in @found.suggestions { <SuggestionCard suggestion={suggestion}/> }
-  </div>
-  if @found.has_more or @page > 0 {
-    <div class="row">
-      <button disabled={@page == 0} on.click={@page = max(0, @page - 1)}>"Previous"</button>
-      <button disabled={not @found.has_more} on.click={@page += 1}>"Next"</button>
-      <span class="muted">"{@found.total.with_noun("suggestion", "suggestions")} in all"</span>
-    </div>
-  }
+  <Cards found={@found} page={edit @page}/>
   if @found.total == 0 {
     whom = if @unbacked { "anyone" } else { "anyone who has a pledge" }
     <p class="empty">"Right now, no money that's tied up would complete {whom}."</p>
@@ -36,5 +27,33 @@ view TiedUpScreen(edit unbacked: Bool = false, edit page: Size = 0) at "/tied-up
     <p class="muted">
       "Following one of these may rule out another. A pledge only moves if its own professor agrees."
     </p>
+  }
+}
+
+view AwaitingScreen(edit page: Size = 0) at "/tied-up/awaiting" in Shell {
+  live found = await Server.suggestions.awaiting(@page)
+
+  <title>"Plans that await you"</title>
+  <header>
+    <hgroup>
+      <h1>"Plans that await you"</h1>
+      <p>"Nothing moves until each of a plan's professors has agreed."</p>
+    </hgroup>
+    <a class="button" href="/tied-up">"All tied-up money"</a>
+  </header>
+  <Cards found={@found} page={edit @page}/>
+  if @found.total == 0 { <p class="empty">"No plan awaits your answer."</p> }
+}
+
+view Cards(found: SuggestionPage, edit page: Size) {
+  <div class="stack">
+    for suggestion in found.suggestions { <SuggestionCard suggestion={suggestion}/> }
+  </div>
+  if found.has_more or @page > 0 {
+    <div class="row">
+      <button disabled={@page == 0} on.click={@page = max(0, @page - 1)}>"Previous"</button>
+      <button disabled={not found.has_more} on.click={@page += 1}>"Next"</button>
+      <span class="muted">"{found.total} in all"</span>
+    </div>
   }
 }
