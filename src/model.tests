@@ -36,6 +36,7 @@ pub type News =
 pub data Shift { who: Who, from: Whom, to: Whom, amounts: [Tiny; 4] }
 
 // A pledge's amounts begin with its applicant's first year, and any beyond their last are ignored.
+// If `by` is none, it's the department's office.
 pub type Step =
   | pledge(who: Who, to: Whom, amounts: [Tiny; 3])
   | fund(who: Who, amounts: [Plenty; 4])
@@ -46,6 +47,11 @@ pub type Step =
   | set_promoted(who: Who, is_promoted: Bool)
   | release(who: Who, from: Whom)
   | move(Shift)
+  | propose(by: Who?, to: Whom)
+  | answer(who: Who, to: Whom, agrees: Bool)
+  | cancel(by: Who?, to: Whom)
+  | say_no(who: Who, from: Whom, to: Whom)
+  | take_back_no(who: Who, from: Whom, to: Whom)
 
 pub type Refusal = invalid | not_found | forbidden | signed_out | changed_elsewhere
 pub type Standing = open | offered | accepted | declined | closed | deleted
@@ -57,12 +63,20 @@ pub data Professor {
   is_promoted: Bool = false,
 }
 
-// `pledges` goes by professor and year.
+// An open plan.
+pub data Pact { proposer: Who?, shifts: List<Shift>, agreed: [Bool; 2] = [false; 2] }
+
+pub fn Pact.asks(self, who: Int) -> Bool { @shifts.any(shift => shift.who == who) }
+pub fn Pact.awaits(self, who: Int) -> Bool { @asks(who) and not @agreed[who] }
+
+// `pledges` goes by professor and year, and `noes` has who has said no, and to moving from whom.
 pub data Candidate {
   course: Course,
   pledges: [[Int; 4]; 2],
   standing: Standing = :open,
   decisions: Int = 0,
+  pact: Pact? = none,
+  noes: List<(Who, Whom)> = [],
 }
 
 pub fn Candidate.raised(self, year: Int) -> Int { @pledges[0][year] + @pledges[1][year] }
@@ -108,7 +122,10 @@ pub fn Model.after(self, step: Step) -> Model {
         }
       }
     }
-    :delete(of) => next.candidates[of].delete()
+    :delete(of) => {
+      next.candidates[of].delete()
+      for edit it in next.candidates { it.noes.retain(no => no.1 != of) }
+    }
     :set_left(who, has_left) => next.professors[who].has_left = has_left
     :set_promoted(who, is_promoted) => {
       next.professors[who].is_promoted = is_promoted
@@ -119,9 +136,22 @@ pub fn Model.after(self, step: Step) -> Model {
       next.candidates[from].release(who)
     }
     :move(shift) => next.move(shift)
+    :propose(by, to) => next.propose(by, to)
+    :answer(who, to, agrees) => next.answer(who, to, agrees)
+    :cancel(by, to) => next.cancel(by, to)
+    :say_no(who, from, to) => next.say_no(who, from, to)
+    :take_back_no(who, from, to) => {
+      @check_signed_in(who)
+      if not @candidates[to].noes.has((who, from)) { fail Refusal.invalid }
+      next.candidates[to].noes.retain(no => no != (who, from))
+    }
   }
 
   if not next.is_lawful() { fail Refusal.invalid }
+  for to in 0..3 {
+    if next.has_lapsed(to) { next.candidates[to].pact = none }
+  }
+
   next
 }
 
@@ -145,15 +175,92 @@ pub fn Model.spent(self, who: Int, year: Int) -> Int {
 }
 
 fn Model.move(edit self, shift: Shift) {
-  Shift { who, from, to, amounts } = shift
-  if @professors[who].has_left { fail Refusal.signed_out }
+  Shift { who, from, to, .. } = shift
+  @check_signed_in(who)
   suggested = @advice(to).filter(it => it.who == who and it.from == from)
   if suggested.is_empty() { fail Refusal.invalid }
   if not suggested.has(shift) { fail Refusal.changed_elsewhere }
+  @shift(shift)
+}
+
+fn Model.shift(edit self, shift: Shift) {
+  Shift { who, from, to, amounts } = shift
   for year, amount in amounts {
     @candidates[from].pledges[who][year] -= amount
     @candidates[to].pledges[who][year] += amount
   }
+}
+
+fn Model.check_signed_in(self, by: Who?) {
+  if by is some(who) and @professors[who].has_left { fail Refusal.signed_out }
+}
+
+fn Model.is_administrator(self, by: Who?) -> Bool {
+  @professors[by else return true].is_promoted
+}
+
+fn Model.propose(edit self, by: Who?, to: Whom) {
+  @check_signed_in(by)
+  shifts = @advice(to)
+  is_named = shifts.any(shift => shift.who == by)
+  if not is_named and not @is_administrator(by) { fail Refusal.forbidden }
+  if shifts.is_empty() or @candidates[to].pact is not none { fail @candidates[to].refusal() }
+  @candidates[to].pact = Pact { proposer: by, shifts }
+  if is_named and by is some(who) { @answer(who, to, true) }
+}
+
+fn Model.answer(edit self, who: Who, to: Whom, agrees: Bool) {
+  @check_signed_in(who)
+  var pact = @candidates[to].pact else fail Refusal.invalid
+  if not pact.asks(who) { fail Refusal.forbidden }
+  if pact.agreed[who] == agrees { fail Refusal.invalid }
+  pact.agreed[who] = agrees
+  @candidates[to].pact = pact
+  if pact.awaits(0) or pact.awaits(1) { return }
+  for shift in pact.shifts { @shift(shift) }
+
+  @candidates[to].pact = none
+}
+
+fn Model.cancel(edit self, by: Who?, to: Whom) {
+  @check_signed_in(by)
+  pact = @candidates[to].pact else fail Refusal.invalid
+  if pact.proposer != by and not @is_administrator(by) { fail Refusal.forbidden }
+  @candidates[to].pact = none
+}
+
+fn Model.say_no(edit self, who: Who, from: Whom, to: Whom) {
+  @check_signed_in(who)
+  if @professors[who].is_promoted { fail Refusal.forbidden }
+  is_planned = @candidates[to].pact?.shifts.any(it => it.who == who and it.from == from) == true
+  is_suggested = @advice(to).any(it => it.who == who and it.from == from)
+  if not is_planned and not is_suggested { fail @candidates[to].refusal() }
+  @candidates[to].noes.push((who, from))
+  if is_planned { @candidates[to].pact = none }
+}
+
+// The ticket's four reasons, in its order.
+fn Model.has_lapsed(self, to: Whom) -> Bool {
+  target = @candidates[to]
+  shifts = target.pact?.shifts else return false
+  years = [0, 1, 2, 3]
+  target.standing is :declined | :closed | :deleted
+    or years.any(year => target.gap(year) != shifts.sum(it => Int(it.amounts[year])))
+    or shifts.any(it => {
+      holder = @candidates[it.from]
+      years.any(year => holder.pledges[it.who][year] < it.amounts[year])
+        or not holder.is_half_funded()
+        or @professors[it.who].has_left
+    })
+}
+
+fn Candidate.is_half_funded(self) -> Bool {
+  @standing is :open and @whole_gap() > 0 and @pledges != [[0; 4]; 2]
+}
+
+// The moves that the screens show for an applicant.
+pub fn Model.shown_for(self, to: Whom) -> List<Shift> {
+  @candidates[to].pact?.shifts else @advice(to)
 }
 
 // The moves that would complete an applicant, if there are any.
@@ -191,7 +298,8 @@ fn Model.movable(self, to: Whom) -> List<(Whom, Who)> {
   for from, holder in @candidates {
     if from == to or holder.standing is not :open or holder.whole_gap() == 0 { continue }
     for who, professor in @professors {
-      if not professor.has_left { found.push((from, who)) }
+      has_said_no = @candidates[to].noes.has((who, from))
+      if not professor.has_left and not has_said_no { found.push((from, who)) }
     }
   }
 
@@ -245,4 +353,5 @@ fn Candidate.record(edit self, news: News) {
 fn Candidate.delete(edit self) {
   if @standing is not :declined | :closed { fail @refusal() }
   @standing = :deleted
+  @noes = []
 }

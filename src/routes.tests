@@ -1,6 +1,6 @@
 // Plays admissions seasons against the server and against the model in model.tests. The two have to
 // agree on which steps are refused and how, and after each step on every applicant, every
-// suggestion and all funds.
+// suggestion, plan and no, and all funds.
 import calls { Edit, Seen }
 import server/scenarios { TestClient }
 import ../share/cover { Cover }
@@ -13,22 +13,29 @@ import ./applicant { Cost }
 import ./applicants { Details, details_for }
 import ./main { play }
 import ./model { Candidate, Course, Model, News, Shift, Step, Who, Whom }
+import ./noes { No }
 import ./offers { day, offer, shown }
 import ./people { change_disabled, change_role }
+import ./plans { plan_for }
 import ./pledges { pledge, pledged, professor }
 import ./roles { Role }
 import ./studentship { Backer, Studentship }
+import ./suggestions { Ballot }
 import ./tied_up { Move }
 
 with scenarios
 
-// Random steps seldom hit on a suggested move, a release just after its professor has left, or a
-// reply to an offer. So the other kinds of turn aim at those.
+// Random steps seldom hit on a suggested move, a plan, a release just after its professor has left,
+// or a reply to an offer. So the other kinds of turn aim at those.
 type Turn =
   | take_steps([Step; 3])
   | follow_advice(choice: u8)
+  | propose_all(by: Who?)
+  | meet_a_move(choice: u8, reply: Reply)
   | retire(who: Who, from: Whom)
   | advance(of: Whom, path: PathNumber)
+
+type Reply = agree | withdraw | say_no | say_no_and_relent
 
 type PathNumber = Int where 0 <= it < paths.size
 
@@ -60,6 +67,18 @@ fn steps_of(turn: Turn, now: Model) -> List<Step> {
     :follow_advice(choice) => {
       shifts = [0, 1, 2].flat_map(to => now.advice(to))
       if shifts.is_empty() { [] } else { [:move(shifts[Int(choice) % shifts.size])] }
+    }
+    :propose_all(by) => [0, 1, 2].map(to => Step.propose(by, to))
+    :meet_a_move(choice, reply) => {
+      shifts = [0, 1, 2].flat_map(to => now.shown_for(to))
+      if shifts.is_empty() { return [] }
+      Shift { who, from, to, .. } = shifts[Int(choice) % shifts.size]
+      match reply {
+        :agree => [:answer(who, to, true)]
+        :withdraw => [:answer(who, to, true), :answer(who, to, false)]
+        :say_no => [:say_no(who, from, to)]
+        :say_no_and_relent => [:say_no(who, from, to), :take_back_no(who, from, to)]
+      }
     }
     :retire(who, from) => [:set_left(who, true), :release(who, from), :set_left(who, false)]
     :advance(of, path) => paths[path].map(news => Step.record(of, news))
@@ -192,6 +211,49 @@ test "a season in which one student drops out, and another declines before their
   ])
 }
 
+test "a season in which plans are proposed, answered, turned down and carried out" {
+  expect_season([
+    (:propose(none, 0), "invalid"),
+    (:propose(0, 1), "forbidden"),
+    (:propose(1, 2), "saved"),
+    (:propose(none, 2), "invalid"),
+    (:cancel(0, 2), "forbidden"),
+    (:answer(1, 2, false), "saved"),
+    (:answer(0, 2, true), "saved"),
+    (:say_no(1, 1, 2), "saved"),
+    (:answer(1, 2, true), "invalid"),
+    (:propose(none, 2), "invalid"),
+    (:take_back_no(0, 1, 2), "invalid"),
+    (:take_back_no(1, 1, 2), "saved"),
+    (:propose(none, 1), "saved"),
+    (:propose(0, 2), "saved"),
+    (:answer(0, 1, true), "forbidden"),
+    (:answer(1, 2, true), "saved"),
+    (:answer(1, 1, true), "invalid"),
+    (:record(2, :offer), "saved"),
+  ])
+}
+
+// The second applicant's plan is the second professor's alone, and the third's needs them both.
+test "two open plans meet any steps, and those that are left can be carried out" (
+  steps: [Step; 4],
+) {
+  set_time_limit(5m)
+  play(() => {
+    var season = Season()
+    for to in [1, 2] { expect season.play(:propose(none, to)) == "saved" }
+
+    for step in steps { _ = season.play(step) }
+
+    for to in [2, 1] {
+      for who in 0..2 {
+        is_awaited = season.model.candidates[to].pact?.awaits(who) == true
+        expect not is_awaited or season.play(:answer(who, to, true)) == "saved"
+      }
+    }
+  })
+}
+
 fn expect_season(script: [(Step, Str)]) {
   play(() => {
     var season = Season()
@@ -280,19 +342,59 @@ fn Season.send(edit self, step: Step) {
       @admin.send(Server.offers.release_pledge(Seen.of(@expected(from)), @professors[who].1))
     :move(shift) =>
       @professors[shift.who].0.send(Server.suggestions.make_move(Seen.of(@move(shift))))
+    :propose(by, to) => {
+      moves = Seen.of(@model.advice(to).map(shift => @move(shift)))
+      _ = @client(by).send(Server.plans.propose(@ids[to], moves))
+    }
+    :answer(who, to, true) => {
+      _ = @client(who).send(Server.plans.agree(Seen.of(@ballot(who, to))))
+    }
+    :answer(who, to, false) => @client(who).send(Server.plans.withdraw(Seen.of(@ballot(who, to))))
+    :cancel(by, to) => @client(by).send(Server.plans.cancel(@ids[to], @ballot(by, to).plan_id))
+    :say_no(who, from, to) => @client(who).send(Server.noes.say(@ids[to], @ids[from], none))
+    :take_back_no(who, from, to) =>
+      @client(who).send(Server.noes.take_back(Seen.of(@no(who, from, to))))
   }
+}
+
+fn Season.client(self, by: Who?) -> TestClient {
+  if by is some(who) { @professors[who].0 } else { @admin }
+}
+
+// The server chooses the ids of plans and noes, so these two ask it, and else make one up.
+fn Season.ballot(self, by: Who?, to: Whom) -> Ballot {
+  plan_for(@client(by), @ids[to])?.ballot
+    else Ballot { applicant_id: @ids[to], plan_id: "", revision: 0 }
+}
+
+fn Season.no(self, who: Who, from: Whom, to: Whom) -> No {
+  (professor_id, from_id, to_id) = (@professors[who].1, @ids[from], @ids[to])
+  said = @admin.send(Server.noes.list(to_id))
+  id = said.first_where(it => it.professor_id == professor_id and it.from_id == from_id)?.id else ""
+  No { id, professor_id, professor: professor_names[who], from_id, from: "A", to_id, is_own: true }
 }
 
 fn Season.expect_like_model(self) {
   for of, candidate in @model.candidates {
+    expect @admin.send(Server.noes.list(@ids[of]))
+        .map(it => (copy it.professor_id, copy it.from_id))
+      == candidate.noes.map(((who, from)) => (copy @professors[who].1, copy @ids[from]))
     if candidate.standing is :deleted {
       expect shown(@admin, @ids[of]) fails e and e.kind is :not_found
       continue
     }
 
     expect shown(@admin, @ids[of]) == @expected(of)
-    suggested = @admin.send(Server.suggestions.one(@ids[of]))?.steps else []
-    expect suggested.map(it => copy it.move) == @model.advice(of).map(shift => @move(shift))
+    suggestion = @admin.send(Server.suggestions.one(@ids[of]))
+    suggested = suggestion?.steps else []
+    expect suggested.map(it => copy it.move) == @model.shown_for(of).map(shift => @move(shift))
+    expect suggestion?.plan?.parties.map(it => (copy it.name, it.has_agreed)).sorted()
+      == candidate.pact.map(pact => {
+        [0, 1]
+          .filter(who => pact.asks(who))
+          .map(who => (copy professor_names[who], pact.agreed[who]))
+      })
+
     for who, amounts in candidate.pledges {
       if @model.professors[who].has_left { continue }
       expect pledged(@professors[who].0, @ids[of])
@@ -300,13 +402,18 @@ fn Season.expect_like_model(self) {
     }
   }
 
-  advised = [0, 1, 2].filter(of => not @model.advice(of).is_empty())
+  advised = [0, 1, 2].filter(of => not @model.shown_for(of).is_empty())
   listed = @admin.send(Server.suggestions.list(true, 0)).suggestions
   expect listed.map(it => copy it.applicant_id)
-    == advised.sorted_by(of => @model.candidates[of].whole_gap()).map(of => copy @ids[of])
+    == advised
+      .sorted_by(of => (@model.candidates[of].pact is none, @model.candidates[of].whole_gap()))
+      .map(of => copy @ids[of])
 
   budgets = @admin.send(Server.funds.list()).professors
   for who, modeled in @model.professors {
+    expect modeled.has_left
+      or @client(who).send(Server.plans.count_awaiting())
+        == @model.candidates.count(it => it.pact?.awaits(who) == true)
     theirs = budgets.filter(it => it.professor_id == @professors[who].1)
     expect theirs.is_empty() == modeled.is_promoted
     if modeled.is_promoted { continue }
