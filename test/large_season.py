@@ -124,3 +124,21 @@ with server():
     found = timed(reader, "suggestions/list", with_unbacked=False, page=0)
     assert found["total"] == APPLICANTS
     assert [len(it["steps"]) for it in found["suggestions"]] == [2] * 10
+
+    # Every applicant has an open plan, and most of them want the same money. Carrying one out makes
+    # hundreds lapse in the same change.
+    office = signed_in("admin@example.com")
+    for it in reader.call("board/list"):
+        steps = office.call("suggestions/one", applicant_id=it["id"])["steps"]
+        office.call("plans/propose", applicant_id=it["id"], seen=[step["move"] for step in steps])
+    found = timed(reader, "suggestions/list", with_unbacked=False, page=0)
+    assert found["total"] == APPLICANTS and all(it["plan"] for it in found["suggestions"])
+    awaited = timed(reader, "plans/count_awaiting")
+    assert awaited > APPLICANTS // 2 and timed(reader, "suggestions/awaiting", page=0)["total"] == awaited
+
+    first = found["suggestions"][0]
+    for party in first["plan"]["parties"]:
+        backer = signed_in(f"professor{party['name'].split()[1]}@example.com")
+        was_last = timed(backer, "plans/agree", seen=first["plan"]["ballot"])
+    assert was_last and reader.call("applicants/one", id=first["applicant_id"])["studentship"]["status"] == "ready"
+    assert reader.call("plans/count_awaiting") < awaited
