@@ -77,7 +77,11 @@ pub fn may_cancel(viewer: Viewer, plan: Plan) -> Bool {
   viewer.role is :administrator or plan.proposer_id == viewer.id
 }
 
-pub fn noes(db: State, _user: User) -> Set<NoKey> { Set.of(db.noes.keys_in(:all)) }
+pub fn noes(db: State, _user: User) -> Set<NoKey> {
+  claim every key: NoKey { result.has(key) == (db.noes.row(key) is not none) }
+
+  Set.of(db.noes.keys_in(:all))
+}
 
 // The noes to moving money to one applicant, with their ids.
 pub fn noes_to(db: State, _user: User, applicant_id: Str) -> List<(NoKey, Text)> {

@@ -108,9 +108,20 @@ export mutation delete(_: Staff, edit db: State, seen: Seen<Studentship>) {
   }
 
   db.applicants.remove(id)
+  if db.plans.has(id) {
+    panic("a plan lapses when its applicant is out of the running")
+  }
+
   for key in db.noes.keys_in(:all) {
     if key.0 == id or key.2 == id { db.noes.remove(key) }
   }
 
-  for (_, entry_id) in db.history.keys_in(:under(id)) { db.history.remove((id, entry_id)) }
+  for (_, entry_id) in db.history.keys_in(:under(id)) {
+    invariant every key: (Text, Text) {
+      identical(db.history.row(key), (old db).history.row(key))
+        or (key.0 == id and db.history.row(key) is none)
+    }
+
+    db.history.remove((id, entry_id))
+  }
 }

@@ -70,7 +70,7 @@ export mutation set(
   (viewer, years) = (access.Viewer.of_staff(staff), planning_years(db, tx.now))
   entries = change.over(budget(db, viewer, professor_id, years).entries)
   for i, amount in amounts_for(years, entries) {
-    invariant db.new_funds_cover_pledges(old db)
+    invariant db.new_funds_cover_pledges(old db, professor_id)
 
     check_covers_pledges(db, professor_id, years[i], amount)
     db.set_funds(professor_id, years[i], amount)

@@ -24,6 +24,7 @@ pub data StillPledged {}
 
 pub fn State.erase_funds(edit self, professor_id: Str) {
   claim if succeeds { @funds.count_in(:under(professor_id)) == 0 }
+  claim has_only_lost_funds(self, old self, professor_id)
 
   keys = @funds.keys_in(:under(professor_id))
   for done, (_, year) in keys {
@@ -31,16 +32,26 @@ pub fn State.erase_funds(edit self, professor_id: Str) {
       if key.0 == professor_id and @funds.row(key) is not none { keys[done..].has(key) }
     }
 
+    invariant has_only_lost_funds(self, old self, professor_id)
+
     if @spent(professor_id, year) > 0 { fail StillPledged {} }
     @funds.remove((professor_id, year))
   }
 }
 
+spec fn has_only_lost_funds(db: State, before: State, professor_id: Str) -> Bool {
+  every key: (Text, Int) {
+    identical(db.funds.row(key), before.funds.row(key))
+      or (key.0 == professor_id and db.funds.row(key) is none and before.spent(key.0, key.1) == 0)
+  }
+}
+
 // This is for the proof of a loop that sets funds.
-pub spec fn State.new_funds_cover_pledges(self, before: State) -> Bool {
+pub spec fn State.new_funds_cover_pledges(self, before: State, professor_id: Str) -> Bool {
   every key: (Text, Int) {
     identical(@funds.row(key), before.funds.row(key))
-      or (@spent_totals.row(key) else 0) <= amount_of(@funds.row(key), key.0)
+      or (key.0 == professor_id
+        and (@spent_totals.row(key) else 0) <= amount_of(@funds.row(key), key.0))
   }
 }
 

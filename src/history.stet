@@ -145,3 +145,11 @@ fn describe_decision(decision: Decision) -> Happening {
 pub fn name_of(db: State, applicant_id: Str) -> Text {
   db.applicants.get(applicant_id)?.profile.name else "another applicant"
 }
+
+// Every entry that was there still is, and any new one is in this author's name.
+pub spec fn only_adds(db: State, before: State, author_id: Str) -> Bool {
+  every key: (Text, Text) {
+    identical(db.history.row(key), before.history.row(key))
+      or (before.history.row(key) is none and db.history.row(key)?.author_id == author_id)
+  }
+}

@@ -75,12 +75,93 @@ pub fn State.release_pledges(edit self, applicant_id: Str) {
 }
 
 // Makes all of a plan's moves. This is the only code that moves money for someone else.
-pub fn State.carry_out(edit self, to_id: Str, plan: Plan) {
-  for key in plan.takes.keys() {
+pub inline fn State.carry_out(edit self, to_id: Str, plan: Plan) {
+  require plan.takes.all((key, _) => key.0 != to_id)
+
+  @last_carried_out = to_id
+  keys = plan.takes.keys()
+  for done, key in keys {
+    invariant has_same_totals(self, old self)
+    invariant every other: PledgeKey {
+      identical(@pledges.row(other), (old self).pledges.row(other))
+        or (is_own(self, other) and plan.takes.has(other))
+        or (is_own(self, other)
+          and other.0 == to_id
+          and any asked, _ in plan.takes { asked.1 == other.1 })
+    }
+
+    invariant has_made_moves(self, old self, to_id, plan, keys[..done])
+
     (from_id, professor_id, year) = key
-    left = @pledged(from_id, professor_id, year) - plan.takes[key]
+    left = @pledged(from_id, professor_id, year) - plan.taken(key)
     @set_pledge(from_id, professor_id, year, Dollars(left))
-    raised = @pledged(to_id, professor_id, year) + plan.takes[key]
+    raised = @pledged(to_id, professor_id, year) + plan.taken(key)
     @set_pledge(to_id, professor_id, year, Dollars(raised))
   }
+}
+
+// ## For the claims
+
+// No money has appeared or gone, or passed to another year or another professor.
+pub spec fn has_same_totals(db: State, before: State) -> Bool {
+  every id: Text {
+    every year: Int { db.spent(id, year) == before.spent(id, year) }
+  }
+}
+
+pub spec fn pledge_at(db: State, key: PledgeKey) -> Int { db.pledges.row(key)?.amount else 0 }
+
+// Only this professor's pledges to these two applicants have changed, and only their totals.
+pub spec fn State.differs_only_in_pledges(
+  self,
+  before: State,
+  professor_id: Str,
+  a: Str,
+  b: Str,
+) -> Bool {
+  every key: PledgeKey {
+    identical(@pledges.row(key), before.pledges.row(key))
+      or ((key.0 == a or key.0 == b) and key.1 == professor_id and is_own(self, key))
+  }
+    and every key: (Text, Int) {
+      key.0 == a or key.0 == b or identical(@raised_totals.row(key), before.raised_totals.row(key))
+    }
+}
+
+spec fn is_own(db: State, key: PledgeKey) -> Bool {
+  (db.pledges.row(key)?.professor_id else key.1) == key.1
+}
+
+// What the plan takes from these pledges has gone to its applicant, under the same professors and
+// years, and nothing else has changed.
+pub spec fn has_made_moves(
+  db: State,
+  before: State,
+  to_id: Str,
+  plan: Plan,
+  keys: [PledgeKey],
+) -> Bool {
+  every key: PledgeKey {
+    if key.0 == to_id {
+      pledge_at(db, key)
+        == pledge_at(before, key)
+          + keys.sum(it => if it.1 == key.1 and it.2 == key.2 { plan.taken(it) } else { 0 })
+    } else if keys.has(key) {
+      pledge_at(db, key) == pledge_at(before, key) - plan.taken(key)
+    } else {
+      identical(db.pledges.row(key), before.pledges.row(key))
+    }
+  }
+    and every year: Int {
+      db.raised(to_id, year)
+        == before.raised(to_id, year)
+          + keys.sum(it => if it.2 == year { plan.taken(it) } else { 0 })
+    }
+    and every id: Text {
+      every year: Int {
+        id == to_id
+          or db.raised(id, year) == before.raised(id, year)
+          or (db.raised(id, year) < before.raised(id, year) and keys.any(it => it.0 == id))
+      }
+    }
 }

@@ -16,6 +16,7 @@ import ./access
 import ./funds
 import ./offers
 import ./people
+import ./plans
 import ./pledges
 import ./portfolio
 import ./privacy
@@ -39,6 +40,9 @@ claim never uses access.own_funds except [
 
 // Funds are only erased when an administrator has asked to promote or remove that very person.
 claim never uses state.State.erase_funds except [people.set_role, people.withdraw]
+
+// Only an agreement moves someone else's money, and never a withdrawal, a no or a cancellation.
+claim never uses state.State.carry_out except [plans.agree, plans.propose]
 
 fn main() {
   system.private_file_modes()  // so that this machine's other users can't read what it saves

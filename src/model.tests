@@ -195,9 +195,7 @@ fn Model.check_signed_in(self, by: Who?) {
   if by is some(who) and @professors[who].has_left { fail Refusal.signed_out }
 }
 
-fn Model.is_administrator(self, by: Who?) -> Bool {
-  @professors[by else return true].is_promoted
-}
+fn Model.is_administrator(self, by: Who?) -> Bool { @professors[by else return true].is_promoted }
 
 fn Model.propose(edit self, by: Who?, to: Whom) {
   @check_signed_in(by)

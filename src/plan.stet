@@ -13,10 +13,28 @@ pub data Plan {
   answers: Map<Text, Answer> = Map(),  // by professor
 }
 
-pub fn Plan.professor_ids(self) -> List<Text> { Set.of(@takes.keys().map(key => copy key.1)).keys() }
-pub fn Plan.source_ids(self) -> List<Text> { Set.of(@takes.keys().map(key => copy key.0)).keys() }
+pub fn Plan.professor_ids(self) -> List<Text> {
+  claim every key, _ in @takes { result.has(key.1) }
+  claim every id in result {
+    any key, _ in @takes { key.1 == id }
+  }
 
-pub fn Plan.answer_of(self, professor_id: Str) -> Answer { @answers.get(professor_id) else Answer {} }
+  Set.of(@takes.keys().map(key => copy key.1)).keys()
+}
+
+// The applicants whom it draws on.
+pub fn Plan.source_ids(self) -> List<Text> {
+  claim every key, _ in @takes { result.has(key.0) }
+  claim every id in result {
+    any key, _ in @takes { key.0 == id }
+  }
+
+  Set.of(@takes.keys().map(key => copy key.0)).keys()
+}
+
+pub fn Plan.answer_of(self, professor_id: Str) -> Answer {
+  @answers.get(professor_id) else Answer {}
+}
 
 pub fn Plan.asks(self, professor_id: Str) -> Bool { @takes.any((key, _) => key.1 == professor_id) }
 
@@ -30,8 +48,10 @@ pub fn Plan.set_answer(edit self, professor_id: Str, agrees: Bool) {
   @answers[professor_id] = Answer { agrees, revision: @answer_of(professor_id).revision + 1 }
 }
 
+pub fn Plan.taken(self, key: PledgeKey) -> Size { @takes.get(key) else 0 }
+
 pub fn Plan.moved_in(self, year: Int) -> Int {
-  @takes.keys().sum(key => if key.2 == year { @takes[key] } else { 0 })
+  @takes.keys().sum(key => if key.2 == year { @taken(key) } else { 0 })
 }
 
 // Its moves, by the applicant who has the money and then its professor.

@@ -4,10 +4,11 @@ import server/backend { Tx, User }
 import ../share/year_entry { Part }
 import ./access
 import ./access { Viewer }
+import ./event { Event }
 import ./history
-import ./lapses { end_plan, ending_of }
-import ./plan { Plan }
-import ./state { PledgeKey, State }
+import ./lapses { ending_of }
+import ./plan { Ending, Plan }
+import ./state { PledgeKey, State, has_made_moves, has_same_totals }
 import ./suggestions { Ballot }
 import ./tied_up { Move }
 
@@ -21,27 +22,48 @@ export mutation propose(
   seen: Seen<List<Move>>,
 ) -> Bool {
   viewer = Viewer.making(tx)
+  takes = takes_as_seen(db, user, viewer, applicant_id, seen)
+  plan = Plan { id: tx.new_id(), proposer_id: viewer.id, takes }
+  history.note(edit db, edit tx, applicant_id, proposal_of(plan))
+  if access.may_answer(viewer, plan) { return add_agreement(edit db, edit tx, applicant_id, plan) }
+  db.plans.insert(applicant_id, plan)
+  false
+}
+
+fn takes_as_seen(
+  db: State,
+  user: User,
+  viewer: Viewer,
+  applicant_id: Str,
+  seen: Seen<List<Move>>,
+) -> Map<PledgeKey, Size> {
+  claim if succeeds { db.plans.row(applicant_id) is none }
+
   if not access.may_propose(viewer, seen.value) {
     fail calls.forbidden(
       "Only a professor who is named in it, or an administrator, can propose it."
     )
   }
 
-  saved = access.applicant(db, applicant_id)
+  name = access.applicant(db, applicant_id).profile.name
   if db.plans.has(applicant_id) {
-    fail calls.invalid("There's already an open plan for {saved.profile.name}.")
+    fail calls.invalid("There's already an open plan for {name}.")
   }
 
   moves = suggestions.current_moves(db, user, applicant_id)
     else fail calls.invalid("The pledges have changed, and that's no longer suggested.")
   seen.check_unchanged(moves)
+  takes_of(moves)
+}
 
-  plan = Plan { id: tx.new_id(), proposer_id: viewer.id, takes: takes_of(moves) }
-  parts = saved.terms.years().map(year => Part { year, amount: Size(plan.moved_in(year)) })
-  proposed = parts.filter(part => part.amount > 0)
-  history.note(edit db, edit tx, applicant_id, :proposed(plan.professor_ids(), proposed))
-  db.plans.insert(applicant_id, plan)
-  access.may_answer(viewer, plan) and add_agreement(edit db, edit tx, applicant_id, plan)
+fn proposal_of(plan: Plan) -> Event {
+  claim result is :proposed(_, _)
+
+  years = Set.of(plan.takes.keys().map(key => key.2)).keys().sorted()
+  :proposed(
+    plan.professor_ids(),
+    years.map(year => Part { year, amount: Size(plan.moved_in(year)) }),
+  )
 }
 
 fn takes_of(moves: [Move]) -> Map<PledgeKey, Size> {
@@ -71,13 +93,22 @@ export mutation withdraw(_user: User, edit db: State, edit tx: Tx, seen: Seen<Ba
 }
 
 fn plan_as_seen(db: State, viewer: Viewer, seen: Seen<Ballot>) -> Plan {
+  claim if succeeds {
+    db.plans.row(seen.value.applicant_id) is some(plan)
+      and identical(plan, result)
+      and plan.id == seen.value.plan_id
+      and viewer.role is :professor
+      and any key, _ in plan.takes { key.1 == viewer.id }
+  }
+
   plan = access.plan_to_answer(db, viewer, seen.value.applicant_id, seen.value.plan_id)
   seen.check_unchanged(Ballot { ..seen.value, revision: plan.answer_of(viewer.id).revision })
   plan
 }
 
-// Saves the caller's agreement, and carries out the plan if that's the last.
-fn add_agreement(edit db: State, edit tx: Tx, id: Str, take plan: Plan) -> Bool {
+// Saves the caller's agreement, and carries out the plan if that's the last. This and `carry_out`
+// are inline so that the proofs follow their edits.
+inline fn add_agreement(edit db: State, edit tx: Tx, id: Str, take plan: Plan) -> Bool {
   plan.set_answer(tx.user_id, true)
   history.note(edit db, edit tx, id, :agreed)
   if not plan.is_agreed() {
@@ -86,14 +117,18 @@ fn add_agreement(edit db: State, edit tx: Tx, id: Str, take plan: Plan) -> Bool 
   }
 
   if ending_of(db, id, plan) is not none { panic("every open plan could be carried out") }
-  db.carry_out(id, plan)
   note_moves(edit db, edit tx, id, plan)
   end_plan(edit db, edit tx, id, :carried_out)
+  db.carry_out(id, plan)
   true
 }
 
 fn note_moves(edit db: State, edit tx: Tx, to_id: Str, plan: Plan) {
+  claim history.only_adds(db, old db, old tx.user_id) and tx.user_id == old tx.user_id
+
   for (from_id, professor_id), parts in plan.parts_by_pledge() {
+    invariant history.only_adds(db, old db, old tx.user_id) and tx.user_id == old tx.user_id
+
     history.note(edit db, edit tx, from_id, :plan_moved_away(professor_id, to_id, parts))
     history.note(edit db, edit tx, to_id, :plan_moved_here(professor_id, from_id, parts))
   }
@@ -113,5 +148,42 @@ export mutation cancel(
   end_plan(edit db, edit tx, applicant_id, :canceled)
 }
 
+fn end_plan(edit db: State, edit tx: Tx, applicant_id: Str, take ending: Ending) {
+  db.plans.remove(applicant_id)
+  history.note(edit db, edit tx, applicant_id, :plan_ended(ending))
+}
+
 // How many plans await the caller, which every screen shows.
 export query count_awaiting(user: User, db: State) -> Int { access.count_awaiting(db, user) }
+
+// ## For the claims
+
+// Nothing calls this. If `add_agreement` had these claims itself, the proofs of `State.rules` would
+// go by them, and no longer follow its edits.
+pub fn moves_all_or_nothing(edit db: State, edit tx: Tx, id: Str, plan: Plan) -> Bool {
+  claim result == others_agree(plan, old tx.user_id)
+  claim if result {
+    is_carried_out(db, old db, id, plan)
+  } else {
+    identical(db.pledges, (old db).pledges)
+  }
+
+  add_agreement(edit db, edit tx, id, plan)
+}
+
+spec fn others_agree(plan: Plan, professor_id: Str) -> Bool {
+  every key, _ in plan.takes {
+    key.1 == professor_id or plan.answers.get(key.1)?.agrees == true
+  }
+}
+
+// The plan has ended with all of its moves made, which leave no gap and change nobody's totals.
+spec fn is_carried_out(db: State, before: State, id: Str, plan: Plan) -> Bool {
+  db.plans.row(id) is none
+    and has_made_moves(db, before, id, plan, plan.takes.keys())
+    and has_same_totals(db, before)
+    and db.applicants.row(id) is some(saved)
+    and every i in 0..saved.terms.costs.size {
+      db.raised(id, saved.terms.first_year + i) >= saved.terms.costs[i]
+    }
+}

@@ -44,6 +44,8 @@ export mutation set(
   previous = entries_of(db, viewer.id, applicant_id, terms)
   years = terms.years()
   for i, amount in amounts_for(years, change.over(previous)) {
+    invariant db.differs_only_in_pledges(old db, viewer.id, applicant_id, applicant_id)
+
     set_year(edit db, viewer, applicant_id, years[i], amount)
   }
 

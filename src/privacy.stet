@@ -8,6 +8,8 @@ import ./account
 import ./applicants
 import ./board
 import ./history
+import ./noes
+import ./plans
 import ./pledges
 import ./portfolio
 import ./roles { Role }
@@ -153,6 +155,41 @@ pub fn hidden_from_suggestion(secret: Secret, edit db: State, user: User, id: Te
   list_after = access.studentships(db, user)
   prove identical(list_before, list_after)
   after = outcome(() => suggestions.one(user, db, id))
+  proof_only(identical(before, after))
+}
+
+pub fn hidden_from_awaiting(secret: Secret, edit db: State, user: User, page: Size) -> Held
+    fails nothing {
+  claim result
+
+  if secret.is_open_to(user) { return proof_only(true) }
+  before = outcome(() => suggestions.awaiting(user, db, page))
+  list_before = access.studentships(db, user)
+  secret.put_in(edit db)
+  list_after = access.studentships(db, user)
+  prove identical(list_before, list_after)
+  after = outcome(() => suggestions.awaiting(user, db, page))
+  proof_only(identical(before, after))
+}
+
+pub fn hidden_from_count(secret: Secret, edit db: State, user: User) -> Held fails nothing {
+  claim result
+
+  if secret.is_open_to(user) { return proof_only(true) }
+  before = outcome(() => plans.count_awaiting(user, db))
+  secret.put_in(edit db)
+  after = outcome(() => plans.count_awaiting(user, db))
+  proof_only(identical(before, after))
+}
+
+pub fn hidden_from_noes(secret: Secret, edit db: State, user: User, id: Text) -> Held
+    fails nothing {
+  claim result
+
+  if secret.is_open_to(user) { return proof_only(true) }
+  before = outcome(() => noes.list(user, db, id))
+  secret.put_in(edit db)
+  after = outcome(() => noes.list(user, db, id))
   proof_only(identical(before, after))
 }
 

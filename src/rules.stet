@@ -1,4 +1,4 @@
-// The tests behind `State.rules` and `State.invariants`. All but two read only the rows that
+// The tests behind `State.rules` and `State.invariants`. All but one read only the rows that
 // changed.
 part of state
 
@@ -31,30 +31,35 @@ fn changes_only_own_pledges(before: State, after: State, tx: saved_state.Tx) -> 
   })
 }
 
-// The change is by the one professor whom a plan awaited. It ends that plan, and makes just its
-// moves.
-fn carries_out_a_plan(before: State, after: State, tx: saved_state.Tx) -> Bool {
-  not after.plans.all_changes(before.plans, (id, old_plan, new_plan) => {
-    plan = old_plan else return true
-    is_last = plan.awaits(tx.user_id)
-      and plan.takes.all((key, _) => key.1 == tx.user_id or plan.answer_of(key.1).agrees)
-    not (new_plan is none and is_last and makes_just_its_moves(before, after, id, plan))
+// The change ends a plan, and is by the one professor whom that awaited.
+fn gives_last_agreement(before: State, after: State, tx: saved_state.Tx) -> Bool {
+  plan = before.plans.get(after.last_carried_out) else return false
+  not after.plans.has(after.last_carried_out)
+    and plan.awaits(tx.user_id)
+    and plan.takes.all((key, _) => key.1 == tx.user_id or plan.answer_of(key.1).agrees)
+}
+
+fn takes_all_that_was_planned(before: State, after: State) -> Bool {
+  plan = before.plans.get(after.last_carried_out) else return false
+  plan.takes.all((key, amount) => pledge_in(after, key) == pledge_in(before, key) - amount)
+}
+
+fn moves_only_what_was_planned(before: State, after: State) -> Bool {
+  id = after.last_carried_out
+  plan = before.plans.get(id) else return false
+  after.pledges.all_changes(before.pledges, (key, _, _) => key.0 == id or plan.takes.has(key))
+}
+
+// So whatever a plan takes from a professor is with its applicant, in the same year.
+fn keeps_every_total(before: State, after: State) -> Bool {
+  after.spent_totals.all_changes(before.spent_totals, (_, old_total, total) => {
+    (total else 0) == (old_total else 0)
   })
 }
 
-fn makes_just_its_moves(before: State, after: State, id: Str, plan: Plan) -> Bool {
-  takes_it_all =
-    plan.takes.all((key, amount) => { pledge_in(after, key) == pledge_in(before, key) - amount })
-
-  // Nothing else changes, so what a professor's total keeps has to be with this applicant.
-  touches_no_other =
-    after.pledges.all_changes(before.pledges, (key, _, _) => key.0 == id or plan.takes.has(key))
-  keeps_totals = after.spent_totals.all_changes(before.spent_totals, (_, old_total, total) => {
-    (total else 0) == (old_total else 0)
-  })
-
-  saved = after.applicants.get(id) else return false
-  takes_it_all and touches_no_other and keeps_totals and has_every_year(after, id, saved.terms)
+fn completes_the_plans_applicant(db: State) -> Bool {
+  saved = db.applicants.get(db.last_carried_out) else return false
+  has_every_year(db, db.last_carried_out, saved.terms)
 }
 
 fn pledge_in(db: State, key: PledgeKey) -> Int { db.pledges.get(key)?.amount else 0 }
@@ -225,20 +230,4 @@ fn pledges_fit_their_years(before: State, after: State) -> Bool {
       previous.terms.years()
         .all(year => row?.terms.has_year(year) == true or after.raised(id, year) == 0)
     })
-}
-
-// A plan rests on many rows, so a change to any of their tables has every open plan looked at.
-fn plans_are_possible(before: State, after: State) -> Bool {
-  not could_spoil_a_plan(before, after)
-    or after.plans.all().to_list().all(((id, plan)) => lapses.ending_of(after, id, plan) is none)
-}
-
-fn could_spoil_a_plan(before: State, after: State) -> Bool {
-  is_unchanged = after.plans.all_changes(before.plans, (_, _, _) => false)
-    and after.noes.all_changes(before.noes, (_, _, _) => false)
-    and after.people.all_changes(before.people, (_, _, _) => false)
-    and after.applicants.all_changes(before.applicants, (_, _, _) => false)
-    and after.pledges.all_changes(before.pledges, (_, _, _) => false)
-    and after.raised_totals.all_changes(before.raised_totals, (_, _, _) => false)
-  not is_unchanged
 }

@@ -39,6 +39,9 @@ pub type State {
 
   pub plans: store.Table<Text, Plan> = store.Table(),  // by the applicant whom each would complete
 
+  // Whose plan was carried out last, so that the rules know which to compare a change with.
+  last_carried_out: Text = "",
+
   // The moves that professors have said no to, each with an id.
   pub noes: store.Table<NoKey, Text> = store.Table(),
 
@@ -65,8 +68,13 @@ pub State is saved_state.Stored {
   keeps_jobs = true
   staff_role = Role.administrator.rank  // The lowest rank for an export that takes `Staff`.
 
-  fn add_to_change(before: State, edit after: State, edit tx: saved_state.Tx) {
-    if could_spoil_a_plan(before, after) { lapses.end_stale_plans(edit after, edit tx) }
+  // Whatever the change was, each plan that it has spoiled ends with it.
+  fn add_to_change(_before: State, edit after: State, edit tx: saved_state.Tx) {
+    stale = lapses.stale_plans(after)
+    lapses.end_plans(edit after.plans, edit after.history, edit tx, stale)
+    prove every id: Text {
+      if after.plans.row(id) is some(plan) { lapses.may_stay_open(after, id, plan) }
+    }
   }
 
   // This runs after every change, whichever mutation or job made it. If a rule is broken,
@@ -81,6 +89,7 @@ pub State is saved_state.Stored {
       raised_totals: _,
       spent_totals: _,
       plans: _,
+      last_carried_out: _,
       noes: _,
       history: _,
     } = after
@@ -102,11 +111,34 @@ pub State is saved_state.Stored {
     )
     proved require kept_records
 
+    are_own_pledges = changes_only_own_pledges(before, after, tx)
     kept_own_pledges = tx.keeps_rule(
-      "professors change only their own pledges, except to carry out a plan",
-      changes_only_own_pledges(before, after, tx) or carries_out_a_plan(before, after, tx),
+      "professors change only their own pledges, except by a plan's last agreement",
+      are_own_pledges or gives_last_agreement(before, after, tx),
     )
     proved require kept_own_pledges
+
+    kept_whole_plans = tx.keeps_rule(
+      "a plan moves all of its money",
+      are_own_pledges or takes_all_that_was_planned(before, after),
+    )
+    proved require kept_whole_plans
+
+    kept_other_money = tx.keeps_rule(
+      "a plan moves no other money",
+      are_own_pledges or moves_only_what_was_planned(before, after),
+    )
+    proved require kept_other_money
+
+    kept_spending = tx.keeps_rule(
+      "a plan changes nobody's total for any year",
+      are_own_pledges or keeps_every_total(before, after),
+    )
+    proved require kept_spending
+
+    kept_no_gap =
+      tx.keeps_rule("a plan leaves no gap", are_own_pledges or completes_the_plans_applicant(after))
+    proved require kept_no_gap
 
     kept_answers = tx.keeps_rule(
       "a plan's moves are fixed, and nobody answers for anyone else",
@@ -190,8 +222,10 @@ pub State is saved_state.Stored {
     )
     proved require kept_releases
 
-    kept_plans =
-      checks.keeps_rule("every open plan could be carried out", plans_are_possible(before, after))
+    kept_plans = checks.keeps_rule(
+      "every open plan could be carried out",
+      lapses.stale_plans(after).is_empty(),
+    )
     proved require kept_plans
   }
 }

@@ -289,10 +289,9 @@ fn with_plan() -> State {
 // `verdict` ends a stale plan before the rules see it, as a real change does. So this asks the
 // rule.
 fn keeps_plan_possible(make_edit: fn(edit State)) -> Bool {
-  before = with_plan()
-  var after = copy before
-  make_edit(edit after)
-  plans_are_possible(before, after)
+  var db = with_plan()
+  make_edit(edit db)
+  lapses.stale_plans(db).is_empty()
 }
 
 test "every open plan could be carried out" {
@@ -331,19 +330,26 @@ test "another's pledge only changes when a plan's last professor makes just its 
   expect verdict_from(before, each(ann(), admin()), db => finish_plan(edit db)).contains(rule)
 
   // Each of these is one more pledge of Ann's that's left at the wrong amount.
-  (id, year, amount) =
-    each<(Text, Int, Dollars)>(("kai", 2027, 0), ("ines", 2027, 41), ("kai", 2028, 1))
+  (id, year, amount, broken) = each<(Text, Int, Dollars, Text)>(
+    ("kai", 2027, 0, "all of its money"),
+    ("ines", 2027, 41, "nobody's total"),
+    ("kai", 2028, 1, "no other money"),
+  )
   expect verdict_from(before, bo(), db => {
     finish_plan(edit db)
     db.set_pledge(id, ann(), year, amount)
-  }).contains(rule)
+  }).contains(broken)
 
   // Bo moves Ann's money, and keeps his own where it was.
   expect verdict_from(before, bo(), db => {
     finish_plan(edit db)
     db.set_pledge("ines", bo(), 2027, 0)
     db.set_pledge("kai", bo(), 2027, 100)
-  }).contains(rule)
+  }).contains("all of its money")
+
+  var dearer = copy before
+  dearer.applicants.put("ines", costing(101))
+  expect verdict_from(dearer, bo(), db => finish_plan(edit db)).contains("no gap")
 
   var withdrawn = copy before
   _ = withdrawn.plans.update("ines", plan => plan.set_answer(ann(), false))

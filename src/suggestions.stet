@@ -9,7 +9,7 @@ import ./access { Viewer }
 import ./history
 import ./plan { Plan }
 import ./pledges
-import ./state { NoKey, PledgeKey, State }
+import ./state { NoKey, PledgeKey, State, has_same_totals, pledge_at }
 import ./studentship { Studentship, is_short }
 import ./tied_up { Move, is_tied_up, moves_to_complete, total_in, within_reach }
 
@@ -53,6 +53,8 @@ fn suggest(target: Studentship, outlook: Outlook, user: User) -> Suggestion? {
       step.move.to_id == suggestion.applicant_id and is_tied_up(step.move, outlook.everyone)
     }
   }
+
+  claim if result is some(suggestion) { heeds(suggestion, outlook.noes) }
 
   viewer = Viewer.of(user)
   plan = outlook.plans.get(target.id)
@@ -109,12 +111,16 @@ const page_size = 10
 export query list(user: User, db: State, with_unbacked: Bool, page: Size) -> SuggestionPage {
   // Each may draw on every pledge, so a reply with them all would grow as the season's square.
   claim if succeeds { result.suggestions.size <= 10 }
+  claim if succeeds {
+    every it in result.suggestions { heeds(it, access.noes(db, user)) }
+  }
 
   suggest_page(Outlook(db, user), user, with_unbacked, page)
 }
 
 fn suggest_page(outlook: Outlook, user: User, with_unbacked: Bool, page: Size) -> SuggestionPage {
   claim result.suggestions.size <= page_size
+  claim every it in result.suggestions { heeds(it, outlook.noes) }
 
   targets = within_reach(outlook.everyone, outlook.noes)
     .filter(it => with_unbacked or not it.backers.is_empty() or outlook.plans.has(it.id))
@@ -136,6 +142,7 @@ fn awaiting_page(outlook: Outlook, user: User, page: Size) -> SuggestionPage {
 
 fn page_of(targets: [Studentship], outlook: Outlook, user: User, page: Size) -> SuggestionPage {
   claim result.suggestions.size <= page_size
+  claim every it in result.suggestions { heeds(it, outlook.noes) }
 
   start = min(page * page_size, targets.size)
   end = min(start + page_size, targets.size)
@@ -149,6 +156,8 @@ fn page_of(targets: [Studentship], outlook: Outlook, user: User, page: Size) -> 
 }
 
 export query one(user: User, db: State, applicant_id: Text) -> Suggestion? {
+  claim if succeeds and result is some(suggestion) { heeds(suggestion, access.noes(db, user)) }
+
   suggest_for_one(Outlook(db, user), user, applicant_id)
 }
 
@@ -179,6 +188,10 @@ export mutation make_move(user: User, edit db: State, edit tx: Tx, seen: Seen<Mo
 
   for done, part in move.parts {
     invariant has_same_totals(db, old db)
+    invariant db.differs_only_in_pledges(old db, viewer.id, move.from_id, move.to_id)
+    invariant done == 0
+      or (viewer.role is :professor and is_open(db, move.from_id) and is_open(db, move.to_id))
+    invariant done > 0 or identical(db, old db)
     invariant every key: PledgeKey {
       pledge_at(db, key) == pledge_at(old db, key) + gain_at(key, move, move.parts[..done])
     }
@@ -208,19 +221,19 @@ pub fn current_moves(db: State, user: User, to_id: Str) -> List<Move>? {
   moves_to_complete(try outlook.find(to_id), outlook.everyone, outlook.noes)
 }
 
-// No money has appeared or gone, or passed to another year or another professor.
-spec fn has_same_totals(db: State, before: State) -> Bool {
-  every id: Text {
-    every year: Int { db.spent(id, year) == before.spent(id, year) }
-  }
-}
-
-spec fn pledge_at(db: State, key: PledgeKey) -> Int { db.pledges.row(key)?.amount else 0 }
-
 // How much these parts of a move add to one pledge.
 spec fn gain_at(key: PledgeKey, move: Move, parts: [Part]) -> Int {
   (applicant_id, professor_id, year) = key
   if professor_id != move.professor_id { return 0 }
   if applicant_id == move.from_id { return -total_in(parts, year) }
   if applicant_id == move.to_id { total_in(parts, year) } else { 0 }
+}
+
+spec fn is_open(db: State, id: Str) -> Bool { db.applicants.row(id)?.stage is some(:open) }
+
+// It asks for no move that has been said no to. `State.invariants` says the same of an open plan.
+spec fn heeds(suggestion: Suggestion, noes: Set<NoKey>) -> Bool {
+  suggestion.plan is not none or every step in suggestion.steps {
+    not noes.has((suggestion.applicant_id, step.move.professor_id, step.move.from_id))
+  }
 }

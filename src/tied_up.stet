@@ -34,6 +34,11 @@ pub fn moves_to_complete(
     every move in moves { is_tied_up(move, everyone) }
   }
 
+  // Nobody is asked for a move that they've said no to.
+  claim if result is some(moves) {
+    every move in moves { not noes.has((target.id, move.professor_id, move.from_id)) }
+  }
+
   // Each year is left covered, and gets not a dollar more than it lacked.
   claim if result is some(moves) {
     every cover in target.covers {
@@ -52,6 +57,7 @@ pub fn moves_to_complete(
   var moves = List<Move>()
   for position, source in sources {
     invariant every move in moves { is_tied_up(move, everyone) }
+    invariant every move in moves { not noes.has((target.id, move.professor_id, move.from_id)) }
     invariant every i in 0..moved.size {
       moves.sum(move => move.amount_in(target.covers[i].year)) == moved[i][..position].sum()
     }
@@ -97,6 +103,9 @@ fn Source.move_to(self, to_id: Str, parts: [Part]) -> Move {
 // An applicant who is fully covered or has an offer is never drawn on.
 fn sources_for(target: Studentship, everyone: [Studentship], noes: Set<NoKey>) -> List<Source> {
   claim every source in result { is_sound(source, target, everyone) }
+  claim every it in result {
+    not noes.has((target.id, it.backer.professor_id, it.holder.id))
+  }
 
   var sources = List<Source>()
   for holder in everyone {

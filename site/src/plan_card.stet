@@ -42,7 +42,11 @@ pub view PlanCard(suggestion: Suggestion, plan: OpenPlan) {
     <footer class="row">
       <div class="row parties">
         for party in plan.parties {
-          <span class="status" class.success={party.has_agreed} class.warning={not party.has_agreed}>
+          <span
+            class="status"
+            class.success={party.has_agreed}
+            class.warning={not party.has_agreed}
+          >
             if party.has_agreed { "{party.name} has agreed" } else { "{party.name} is awaited" }
           </span>
         }
@@ -107,7 +111,10 @@ view AgreeDialog(suggestion: Suggestion, others_awaited: [Text], on.agree, on.cl
 }
 
 pub fn what_agreeing_does(others_awaited: [Text]) -> Text {
-  if others_awaited.is_empty() { return "Yours is the last agreement, so the money moves at once." }
+  if others_awaited.is_empty() {
+    return "Yours is the last agreement, so the money moves at once."
+  }
+
   others = "{locale.list(others_awaited)} {if others_awaited.size == 1 { "has" } else { "have" }}"
   "Yours isn't the last agreement. The money moves as soon as {others} agreed too, and you can withdraw until then."
 }

@@ -54,7 +54,11 @@ view SuggestedMoves(suggestion: Suggestion) {
     </ul>
     if suggestion.may_propose {
       <footer class="row">
-        <button class="end" aria-label="Propose as a plan for {suggestion.name}" on.click={propose()}>
+        <button
+          class="end"
+          aria-label="Propose as a plan for {suggestion.name}"
+          on.click={propose()}
+        >
           <Icon name={icons.handshake}/>"Propose as a plan"
         </button>
       </footer>
