@@ -47,13 +47,14 @@ The ticket on plans is silent on these. Each has the answer that the app gives t
 - Pledges are chosen in that order until every gap is closed. Then, from the last to the first, each is left out if the others still chosen, taken in full, would close every gap. The amounts come from those that remain, in the same order. That isn't always the fewest moves possible.
 - A move goes ahead if the professor's own part is as they saw it, even if the rest of its suggestion has changed.
 - A professor who is named in a suggestion, or an administrator, can propose it as a plan. That's refused if any of its moves has changed since it was shown. A professor who proposes has agreed, so a plan with only their moves is carried out at once.
+- A proposal sends the moves that were shown, so one with thousands of them can be refused as too large, at the server's limit of 2 MB for a request.
 - A professor agrees to all of their moves at once, and can withdraw that while the plan is open. Their answer is refused if they have given another since the plan was shown, even one that was then undone. The proposer or an administrator can cancel a plan.
 - A plan lapses as soon as its applicant is out of the running, one of its professors has left, an applicant whom it draws on is no longer half-funded, a pledge holds less for some year than it would take, or some year's gap isn't exactly what it would move. Nothing else makes it lapse. The history gives the first of those reasons that's true, under the name of whoever made the change.
 - A professor can say no to a move of theirs that's suggested or planned at that moment, whatever its amounts have become. That ends the applicant's open plan if it draws on that pledge. The no lasts until they take it back or either applicant is deleted, and never stops them pledging by hand.
 - Proposals, answers, noes and endings are in the history of the applicant who would get the money. A plan's moves are in both applicants' histories, each under the name of the professor whose money it was.
 - An open plan takes the place of its applicant's suggestion, and is counted with the suggestions. Plans come first, even for applicants with no pledges. A professor is told on every screen how many await them, unless none does. No mail is sent.
 - Comments have no limit, since members are invited and can be disabled.
-- Suggestions are listed ten at a time, and a history fifty entries at a time.
+- Suggestions and plans are listed ten at a time, and a history fifty entries at a time.
 - Suggestions for applicants with no pledges are left out of the list until they're asked for. They always show on that applicant's own screen.
 - A decline, even after an acceptance, or closing an application, releases its pledges. Reopening it doesn't bring them back. Taking an offer back keeps them.
 - A decline for someone who has accepted, and whose first year has begun, has to give the last year that was paid. That's "None" or one of their years that has begun, and any other year is refused. No other decline needs an answer.

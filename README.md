@@ -1,6 +1,6 @@
 # Studentships
 
-A marine science department's applicant list, where professors pledge parts of their grants until a promising student is funded for every year. It shows each applicant's gaps year by year, and points out money that's tied up in half-funded applicants and would complete another. A professor can move their part of that in one step. The administrator enters applicants, costs and funds, and records offers and replies.
+A marine science department's applicant list, where professors pledge parts of their grants until a promising student is funded for every year. It shows each applicant's gaps year by year, and points out money that's tied up in half-funded applicants and would complete another. A professor can move their part of that in one step, say no to it, or propose the whole as a plan, which moves everyone's money together once they have all agreed. The administrator enters applicants, costs and funds, and records offers and replies.
 
 [SPEC.md](SPEC.md) is the brief, and [NOTES.md](NOTES.md) has the rules and the open questions.
 
@@ -19,15 +19,18 @@ These are proved for every change that the server can make, and are checked agai
 - An offer that stands has every one of its years covered by that year's pledges.
 - While an offer stands, its years, costs and pledges don't change.
 - A professor's pledges for a year never exceed their funds for it, whether a pledge rises or the funds are cut. Only a professor has funds, so one who has pledges can't be promoted or removed.
-- A professor changes only their own pledges. An administrator can only release one, and only if its applicant is out of the running or its professor has left.
+- A professor changes only their own pledges, unless they give a plan its last agreement. An administrator can only release one, and only if its applicant is out of the running or its professor has left.
+- A change to another professor's pledge ends a plan that all of its other professors had agreed to. It takes all that the plan would and nothing else, leaves the plan's applicant with no gap, and changes nobody's total for any year.
+- An open plan's moves never change. Nobody agrees or withdraws for anyone else, and only its own professor says a no or takes it back, unless one of its applicants is deleted.
+- No open plan has any of the reasons to lapse, or draws on a pledge whose professor has said no to moving it to that applicant.
 - Only an administrator changes applicants, offers, funds or the list of people, and a reply is only recorded for an offer that stands.
 - Money is only pledged for one of its applicant's years, and an applicant who is out of the running holds none.
-- An applicant's history is only added to, in the author's own name, until that applicant is deleted. Only one who is out of the running can be deleted.
+- An applicant's history is only added to, in the author's own name, until that applicant is deleted. Only one who is out of the running can be deleted. A plan's move is saved in the name of whoever agreed last, and shown under the professor whose money it was.
 - A change of an applicant's name adds an entry to their history, with the old name and the new. Renames from before this rule aren't there.
 
-It's also proved that an invitation changes nobody who is already on the list of people, and that one reply has at most fifty entries of a history, or ten suggestions.
+It's also proved that an invitation changes nobody who is already on the list of people, and that one reply has at most fifty entries of a history, or ten suggestions and plans.
 
-The rules above are proved of changes. When a new release starts, the rows that are already saved are only checked, against the rules on totals, funds, years and offers.
+The rules above are proved of changes. When a new release starts, the rows that are already saved are only checked, against the rules on totals, funds, years, offers and open plans.
 
 These are proved of the call that records a decision:
 
@@ -39,28 +42,37 @@ These are proved of suggestions and moves:
 - The planner draws only on other applicants who are half-funded, and on professors who haven't left. What a move takes for a year is no more than its professor pledged to that applicant for that same year. Together, its moves close each gap exactly. Reading each professor's amounts from the saved rows, and listing the moves on a screen, are only tested.
 - Given each year's gap and the pledges that could be moved, it finds amounts just when every year has enough. That it's given every such pledge, and that the list leaves out nobody whom it could complete, are only tested, and so is which pledge it prefers.
 - Those amounts never draw on a pledge that the others which are drawn on, taken in full, could do without. That a suggestion lists just those pledges is only tested, and so is which one is left out when there's a choice.
+- No suggestion that's sent to a screen asks for a move that its professor has said no to.
 - Following a move leaves every professor's total for every year as it was. It shifts just the amounts that were shown, changes no other pledge, and only takes from an applicant who has a gap and no offer at that moment.
+
+These are proved of plans:
+
+- The step that saves an agreement carries out the plan just when all of its other professors have agreed, and otherwise changes no pledge. It then makes every move and no other, leaves no gap and keeps everyone's totals. That holds for a plan with one professor too. It checks once more, on every call, that the plan can be carried out. The compiler checks that only agreeing and proposing can carry one out.
+- The step that ends plans after each change picks just those that have one of the reasons to lapse, or that someone has said no to, and leaves the rest as they were.
+- An agreement or a withdrawal is only taken for the open plan whose id it gives, from one of its professors.
+
+That a plan saves the moves which were shown and shows the moves which it saved is only tested. So are who may propose and cancel, the counts of plans that await someone, and what the history says, including the reason for a lapse.
 
 These are proved of the privacy of funds:
 
-- Another professor's funds make no difference to what a professor is sent by any of the nine queries that they can call, even as a refusal. Nothing checks that a new query is given such a proof. Nor do they affect whether one year of a pledge is refused, in what words, or what it saves.
+- Another professor's funds make no difference to what a professor is sent by any of the twelve queries that they can call, even as a refusal. Nothing checks that a new query is given such a proof. Nor do they affect whether one year of a pledge is refused, in what words, or what it saves.
 - The compiler checks that the only code which reads an amount of funds is three of those queries, that step of a pledge, the administrator's table of funds and record of a decision, and the rules.
 
-That leaves out how long a reply takes, and a call that panics. It trusts sign-in to say who is asking. A whole pledge or move, which takes that step for several years, is only tested for leaks. Pledges are open, so anyone can tell that a professor has at least what they've pledged.
+That leaves out how long a reply takes, and a call that panics. It trusts sign-in to say who is asking. A whole pledge or move, which takes that step for several years, is only tested for leaks, and so are the calls that change plans and noes, which read no funds. Pledges are open, so anyone can tell that a professor has at least what they've pledged.
 
 ## What's only checked or tested
 Each change is checked for one more rule, which isn't proved: that the list of people matches the accounts, in who is on it, their roles and who has left. The proofs above go by that list when they say that someone is a professor, or has left.
 
 The rest is tested:
 
-- **That the server accepts what it should.** It's compared with a plain model on generated seasons, with three applicants who start in different years. Those have pledges, funds, changes of years and costs, offers and replies, declines in a year that was paid, closing and deleting, suggested moves, promotions, and professors who leave and have their pledges released. Every gap, pledge and suggestion is compared after each step.
+- **That the server accepts what it should.** It's compared with a plain model on generated seasons, with three applicants who start in different years. Those have pledges, funds, changes of years and costs, offers and replies, declines in a year that was paid, closing and deleting, suggested moves, plans and their answers, noes, promotions, and professors who leave and have their pledges released. Every gap, pledge, suggestion, plan and no is compared after each step.
 - **That a form of yearly amounts is saved as it was sent,** or refused, and that no decision is taken from a screen that has missed another.
 - **That no route gives funds away,** on five pairs of scenes that differ only in one professor's funds.
 - **That long text fits.** The signed-in screens and the dialogs that show entered text are measured in Chromium at 390 and 1,280 pixels, with the longest names and texts that are allowed.
-- Who can call what, reply dates, the figures and bars on the screens, races, stale screens, late and lost calls, restarts, and a season of 600 applicants on the built server, with a flood of comments and of token pledges.
+- Who can call what, reply dates, the figures and bars on the screens, races, stale screens, late and lost calls, restarts, and a season of 600 applicants on the built server, with a flood of comments, of token pledges and of open plans.
 
 ## The code
-- src/ is the server. Start with state.stet and rules.stet for the data and its rules, access.stet for who may do what, tied_up.stet for the suggestions, and privacy.stet for the proofs about funds.
+- src/ is the server. Start with state.stet and rules.stet for the data and its rules, access.stet for who may do what, tied_up.stet for the suggestions, plans.stet and lapses.stet for plans, and privacy.stet for the proofs about funds.
 - site/ is the page, and share/ is what both of them use.
 - The page uses Stet's look, data tables, dialogs, menus, tabs, toasts and tooltips. The bars are drawn by hand, since there's no part for charts. Pledges and funds are edited in forms and not in the data table's grid, since all of their years are saved or refused together.
 
