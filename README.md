@@ -20,7 +20,7 @@ These are proved for every change that the server can make, and are checked agai
 - While an offer stands, its years, costs and pledges don't change.
 - A professor's pledges for a year never exceed their funds for it, whether a pledge rises or the funds are cut. Only a professor has funds, so one who has pledges can't be promoted or removed.
 - A professor changes only their own pledges, unless they give a plan its last agreement. An administrator can only release one, and only if its applicant is out of the running or its professor has left.
-- A change to another professor's pledge ends a plan that all of its other professors had agreed to. It takes all that the plan would and nothing else, leaves the plan's applicant with no gap, and changes nobody's total for any year.
+- If a professor changes a colleague's pledge, that change ends a plan which awaited them, and which all of its other professors had agreed to. It takes all that the plan would and nothing else, leaves the plan's applicant with no gap, and changes nobody's total for any year.
 - An open plan's moves never change. Nobody agrees or withdraws for anyone else, and only its own professor says a no or takes it back, unless one of its applicants is deleted.
 - No open plan has any of the reasons to lapse, or draws on a pledge whose professor has said no to moving it to that applicant.
 - Only an administrator changes applicants, offers, funds or the list of people, and a reply is only recorded for an offer that stands.
@@ -49,7 +49,7 @@ These are proved of plans:
 
 - The step that saves an agreement carries out the plan just when all of its other professors have agreed, and otherwise changes no pledge. It then makes every move and no other, leaves no gap and keeps everyone's totals. That holds for a plan with one professor too. It checks once more, on every call, that the plan can be carried out. The compiler checks that only agreeing and proposing can carry one out.
 - The step that ends plans after each change picks just those that have one of the reasons to lapse, or that someone has said no to, and leaves the rest as they were.
-- An agreement or a withdrawal is only taken for the open plan whose id it gives, from one of its professors.
+- The check that comes before an agreement or a withdrawal only passes for the open plan whose id is given, and for one of its professors.
 
 That a plan saves the moves which were shown and shows the moves which it saved is only tested. So are who may propose and cancel, the counts of plans that await someone, and what the history says, including the reason for a lapse.
 
