@@ -1,10 +1,7 @@
 # Notes
 
 ## Open questions
-The ticket on plans is silent on these. Each has the answer that the app gives today.
-
-- **Should an agreement be refused if it has become the last one while it was on its way?** It isn't, so two professors who agree at the same moment carry the plan out. The dialog follows the others' answers while it's open, and warns that the money moves as soon as they have all agreed.
-- **Should an open plan offer "Move my pledge" too?** It doesn't, since it takes the suggestion's place. A professor can still pledge by hand, or follow a move from a screen that still shows the suggestion, and the plan then lapses.
+- **Should a change to a year's cost reach someone whose offer stands?** It doesn't. The ticket excepts only those who have declined or are closed, but an offer's costs never change while it stands, and that rule comes first. So anyone with an offer out or accepted keeps their cost, the preview names them, and the others change. If such an offer is taken back later, their cost is still the old one, and has to be edited by hand.
 
 ## Rules that always hold
 
@@ -29,6 +26,10 @@ The ticket on plans is silent on these. Each has the answer that the app gives t
 - An applicant's history, with its comments, is never rewritten.
 - Every change of an applicant's name is in their history, with the old name and the new. Renaming is allowed, even while an offer stands.
 
+### Changing a year's cost for everyone
+- The change is saved whole or not at all, and changes just the costs that its preview showed, by just that amount.
+- It changes no other year's cost, no pledge and nobody's funds.
+
 ### Plans, and saying no
 - A plan moves all of its money or none. It moves only while every one of its professors agrees to exactly those moves, leaves its applicant with no gap, and changes nobody's total for any year.
 - Every open plan could be carried out right now, just as it's shown.
@@ -38,6 +39,8 @@ The ticket on plans is silent on these. Each has the answer that the app gives t
 
 ## Other rules
 - A studentship runs for two to eight years, chosen for each applicant, and each year has a cost of its own.
+- An administrator can raise or lower one year's cost by a whole-dollar amount, for everyone who has that year, is in the running and has no standing offer. A preview comes first, with each old and new cost, and marks who would stop being ready for an offer or become ready. Each of them gets the usual history entry, and open plans lapse as they do after any change of costs.
+- That change is refused if the amount is zero, if nobody would change, or if a new cost would be under $1 or over $10,000,000, which names one such applicant. It's also refused if it would now change other applicants than its preview showed, or start from other costs for that year. A preview stays as it was made, so a pledge since then can leave a mark out of date, and doesn't stop the save.
 - Funds are entered for each academic year, and what's left of one doesn't carry into the next.
 - An offer may have years that are over, since that's how current students are entered. So the applicant's form offers the seven years before this one as a first year.
 - An applicant is *half-funded* if they have some pledge, some gap and no offer, whatever the fraction.
@@ -49,6 +52,8 @@ The ticket on plans is silent on these. Each has the answer that the app gives t
 - A professor who is named in a suggestion, or an administrator, can propose it as a plan. That's refused if any of its moves has changed since it was shown. A professor who proposes has agreed, so a plan with only their moves is carried out at once.
 - A proposal sends the moves that were shown, so one with thousands of them can be refused as too large, at the server's limit of 2 MB for a request.
 - A professor agrees to all of their moves at once, and can withdraw that while the plan is open. Their answer is refused if they have given another since the plan was shown, even one that was then undone. The proposer or an administrator can cancel a plan.
+- An agreement isn't refused for having become the last one while it was on its way, so two professors who agree at the same moment carry the plan out. The dialog follows the others' answers while it's open, and warns that the money moves as soon as they have all agreed.
+- An open plan doesn't offer "Move my pledge". A professor can still pledge by hand, or follow a move from a screen that still shows the suggestion, and the plan then lapses.
 - A plan lapses as soon as its applicant is out of the running, one of its professors has left, an applicant whom it draws on is no longer half-funded, a pledge holds less for some year than it would take, or some year's gap isn't exactly what it would move. Nothing else makes it lapse. The history gives the first of those reasons that's true, under the name of whoever made the change.
 - A professor can say no to a move of theirs that's suggested or planned at that moment, whatever its amounts have become. That ends the applicant's open plan if it draws on that pledge. The no lasts until they take it back or either applicant is deleted, and never stops them pledging by hand.
 - Proposals, answers, noes and endings are in the history of the applicant who would get the money. A plan's moves are in both applicants' histories, each under the name of the professor whose money it was.
@@ -60,7 +65,7 @@ The ticket on plans is silent on these. Each has the answer that the app gives t
 - A decline for someone who has accepted, and whose first year has begun, has to give the last year that was paid. That's "None" or one of their years that has begun, and any other year is refused. No other decline needs an answer.
 - For each year up to and including that one, each backer's funds fall by their whole pledge, surplus included, even if they have left. A part-paid year counts as paid, and the administrator can correct the funds afterwards. Reopening doesn't restore them. The history gives the answer, and nobody's funds.
 - An accepted offer can be taken back, since that's how a pledge is handed over. If any of its years has begun, the confirmation names them, and warns that money already paid will be unlocked. If that student then leaves without accepting again, nothing asks what was paid, and the administrator lowers the funds by hand.
-- A decision about an applicant or an account is refused if another has been recorded since it was shown, even one that was then undone. Forms and suggested moves only compare their values, so they don't notice a change that was undone.
+- A decision about an applicant or an account is refused if another has been recorded since it was shown, even one that was then undone. Forms, suggested moves and a change to a year's cost only compare their values, so they don't notice a change that was undone.
 - A reply date can't be set in the past. It has passed once that day has ended everywhere on Earth, which is at noon UTC on the next.
 - A pledge or a professor's funds is saved whole or not at all. An amount for a year that has been dropped since the form was opened has to be cleared first.
 - A year that has pledges can't be dropped from a studentship, so a deferral waits for those to be withdrawn.
@@ -70,6 +75,7 @@ The ticket on plans is silent on these. Each has the answer that the app gives t
 - A professor who has pledges can't be made an administrator, and making anyone else one erases their funds.
 - An address can't be invited twice. "Invite again" only sends a new link, and not to a disabled account. Withdrawing an invitation erases any funds that were entered for it.
 - Entered text wraps on every screen, with or without spaces. Only a person's name is ever shortened, in the top bar and on a year's bar, and an applicant's own screen has all of their text.
+- At 390 by 800 pixels, the list shows its figures, its banners, and its first applicant's name and yearly gaps without scrolling.
 - Amounts are whole US dollars, up to $10,000,000 each. An academic year begins on September 1, by UTC.
 - Funds can be entered for this academic year, the next six, and any other that an applicant in the running needs. That goes for a past year that was marked as paid too, which reopening the student brings back.
 - The app records offers and doesn't send them. Its only mail is invitations and password resets.
