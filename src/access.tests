@@ -4,6 +4,7 @@ import server/scenarios { TestClient, anonymous }
 import server/two_worlds
 import ./account { signed_in }
 import ./applicants { details_for, enter }
+import ./costs { change_cost, previewed }
 import ./funds { funds_edit, set_funds }
 import ./history { latest }
 import ./main { play }
@@ -38,7 +39,7 @@ test "each route keeps users apart" {
 }
 
 // These only work once, so the test above can't send them again as someone else.
-test "only an administrator who is signed in sets funds, disables, decides, releases or deletes" {
+test "only an administrator who is signed in sets funds or costs, disables, decides, releases or deletes" {
   play(() => {
     (admin, (ann, ann_id), (bo, _)) = (signed_in("admin"), professor("ann", [50]), invited("bo"))
     (signed_out, _) = invited("cy", :administrator)
@@ -52,6 +53,7 @@ test "only an administrator who is signed in sets funds, disables, decides, rele
     noor = enter(admin, "Noor", [90, 90])
     pledge(ann, noor, [50])
     expect_only_for(admin, others, Server.funds.set(ann_id, funds_edit(admin, ann_id, [60])))
+    expect_only_for(admin, others, Server.costs.change(previewed(admin, 2027, 5)))
     expect_only_for(admin, others, Server.people.set_disabled(listed(admin, ann_id), true))
     expect_only_for(
       admin,
@@ -113,6 +115,7 @@ fn set_up_users(name: Str) -> Customer {
       "/_calls/applicants/details",
       "/_calls/applicants/latest_terms",
       "/_calls/applicants/update",
+      "/_calls/costs/*",
       "/_calls/funds/*",
       "/_calls/offers/*",
     ],
@@ -154,8 +157,9 @@ pub fn plan_together(admin: TestClient, backer: TestClient, colleague: TestClien
 
 fn release_and_delete(admin: TestClient, name: Str) {
   ((backer, backer_id), noor) = (professor(name, [50]), enter(admin, "Noor", [90, 90]))
-  dearer = Edit.of(details_for("Noor", [90, 90]), details_for("Noor", [90, 95]))
+  dearer = Edit.of(details_for("Noor", [90, 90]), details_for("Noor", [90, 95, 95]))
   _ = admin.send(Server.applicants.update(noor, dearer))
+  change_cost(admin, 2029, 5)  // Only Noor has this year, so both set-ups send the same.
   pledge(backer, noor, [50])
   change_disabled(admin, backer_id, true)
   admin.send(Server.offers.release_pledge(Seen.of(shown(admin, noor)), backer_id))

@@ -27,6 +27,12 @@ pub fn Terms.parts(self) -> List<Part> {
 
 pub fn Terms.has_year(self, year: Int) -> Bool { @first_year <= year < @first_year + @costs.size }
 
+pub fn Terms.cost_in(self, year: Int) -> Cost {
+  require @has_year(year)
+
+  @costs[year - @first_year]
+}
+
 // `revision` counts the decisions, so that a stage that's returned to doesn't pass for the old one.
 pub data Applicant { profile: Profile, terms: Terms, stage: Stage = :open, revision: Int = 0 }
 

@@ -5,6 +5,7 @@ import ./account
 import ./account_mail
 import ./applicants
 import ./board
+import ./costs
 import ./funds
 import ./history
 import ./noes
@@ -29,6 +30,7 @@ pub fn add(edit router: backend.Router) {
   account.add_routes(edit router)
   applicants.add_routes(edit router)
   board.add_routes(edit router)
+  costs.add_routes(edit router)
   funds.add_routes(edit router)
   history.add_routes(edit router)
   noes.add_routes(edit router)

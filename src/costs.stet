@@ -1,0 +1,116 @@
+// Raises or lowers one year's cost for everyone, after a preview.
+import calls { Seen }
+import fields
+import server/backend { Staff, Tx }
+import ../share/cover { is_fully_covered }
+import ../share/money { dollars }
+import ../share/years { year_name }
+import ./applicant { Applicant, Cost, Terms }
+import ./history
+import ./state { State }
+
+// All that a save depends on, so it leaves out names and pledges. `amount` is negative for a cut.
+pub data CostChange { year: Int, amount: Int, old_costs: List<(Text, Cost)> }  // by applicant
+
+pub type Readiness = unchanged | lost | gained
+
+pub data Repriced { key id: Text, name: Text, old_cost: Int, new_cost: Int, readiness: Readiness }
+
+pub Repriced is fields.Fields
+
+// `locked` names those who have the year, but keep their cost because their offer stands.
+pub data Preview { change: CostChange, rows: List<Repriced>, locked: List<Text> }
+
+export query preview(_: Staff, db: State, year: Int, amount: Int) -> Preview {
+  updates = updates_for(db, year, amount)
+  Preview {
+    change: change_of(updates, year, amount),
+    rows: updates.map(update => row_of(db, update, year)),
+    locked: locked_names(db, year),
+  }
+}
+
+export mutation change(_: Staff, edit db: State, edit tx: Tx, seen: Seen<CostChange>) {
+  (year, amount) = (seen.value.year, seen.value.amount)
+  updates = updates_for(db, year, amount)
+  seen.check_unchanged(
+    change_of(updates, year, amount),
+    message: "The applicants or their costs have changed since this preview, so nothing was saved. Preview it again.",
+  )
+
+  for update in updates {
+    db.applicants.put(update.id, Applicant { ..update.saved, terms: update.terms })
+    history.note(edit db, edit tx, update.id, :costed(update.terms.parts()))
+  }
+}
+
+// An applicant as they're saved, and the terms that they would get.
+data Update { id: Text, saved: Applicant, terms: Terms }
+
+// Only those with no offer can change, since an offer's costs are fixed while it stands.
+fn updates_for(db: State, year: Int, amount: Int) -> List<Update> {
+  if amount == 0 {
+    fail calls.invalid("The amount is $0, so no cost would change.")
+  }
+
+  updates = db.applicants.all()
+    .to_list()
+    .filter(((_, saved)) => saved.stage is :open and saved.terms.has_year(year))
+    .map(((id, saved)) => Update { id, saved, terms: new_terms(saved, year, amount) })
+  if updates.is_empty() { fail calls.invalid(why_nobody(db, year)) }
+  updates
+}
+
+fn new_terms(saved: Applicant, year: Int, amount: Int) -> Terms {
+  old_cost = saved.terms.cost_in(year)
+  cost = add_to(old_cost, amount) else {
+    limit = if amount < 0 { "under $1" } else { "over $10,000,000" }
+    costs = "{saved.profile.name} costs {dollars(old_cost)} in {year_name(year)}"
+    fail calls.invalid("{costs}, and that would take it {limit}.")
+  }
+
+  var costs = copy saved.terms.costs
+  costs[year - saved.terms.first_year] = cost
+  Terms { ..saved.terms, costs }
+}
+
+fn add_to(cost: Cost, amount: Int) -> Cost? { Cost.of(try amount.checked_add(cost)) }
+
+fn why_nobody(db: State, year: Int) -> Text {
+  if locked_names(db, year).is_empty() {
+    "Nobody would change, since nobody in the running has {year_name(year)}."
+  } else {
+    "Nobody would change, since everyone in the running who has {year_name(year)} has an offer that stands."
+  }
+}
+
+fn locked_names(db: State, year: Int) -> List<Text> {
+  db.applicants.all()
+    .values()
+    .filter(saved => saved.stage.has_standing_offer() and saved.terms.has_year(year))
+    .map(saved => copy saved.profile.name)
+}
+
+fn change_of(updates: [Update], year: Int, amount: Int) -> CostChange {
+  old_costs = updates.map(update => (copy update.id, update.saved.terms.cost_in(year)))
+  CostChange { year, amount, old_costs }
+}
+
+fn row_of(db: State, update: Update, year: Int) -> Repriced {
+  Update { id, saved, terms } = update
+  is_ready = is_fully_covered(db.covers(id, saved.terms))
+  will_be_ready = is_fully_covered(db.covers(id, terms))
+  Repriced {
+    id,
+    name: saved.profile.name,
+    old_cost: saved.terms.cost_in(year),
+    new_cost: terms.cost_in(year),
+    readiness: if is_ready == will_be_ready {
+      :unchanged
+    } else if is_ready {
+      :lost
+    } else {
+      :gained
+    },
+  }
+}
