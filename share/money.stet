@@ -15,14 +15,16 @@ pub Typed is Shown {
 pub Typed is FromText {
   misfit = "must be whole dollars, from 0 to 10,000,000"
 
-  fn read(text: Str) -> Typed? {
-    number = text.trim().strip_prefix("$") else text.trim()
-    amount = try Dollars.of(try number.replace(",", "").parse_digits(10))
+  fn read(text: Str) -> Typed? { Typed { dollars: try Dollars.of(try read_dollars(text)) } }
+}
 
-    // A comma in any other place may be a decimal mark, and "480,50" mustn't become 48,050.
-    if number.has(',') and number != amount.with_commas() { return none }
-    Typed { dollars: amount }
-  }
+pub fn read_dollars(text: Str) -> Int? {
+  number = text.trim().strip_prefix("$") else text.trim()
+  amount = try number.replace(",", "").parse_digits(10)
+
+  // A comma in any other place may be a decimal mark, and "480,50" mustn't become 48,050.
+  if number.has(',') and number != amount.with_commas() { return none }
+  amount
 }
 
 expect dollars(0) == "$0"

@@ -1,11 +1,12 @@
 // Raises or lowers one year's cost for everyone, after a preview.
 import calls { Seen }
 import fields
-import server/backend { Staff, Tx }
+import server/backend { Now, Staff, Tx }
 import ../share/cover { is_fully_covered }
 import ../share/money { dollars }
 import ../share/years { year_name }
 import ./applicant { Applicant, Cost, Terms }
+import ./funds { planning_years }
 import ./history
 import ./state { State }
 
@@ -20,6 +21,9 @@ pub Repriced is fields.Fields
 
 // `locked` names those who have the year, but keep their cost because their offer stands.
 pub data Preview { change: CostChange, rows: List<Repriced>, locked: List<Text> }
+
+// The years to choose from.
+export query years(_: Staff, db: State, now: Now) -> List<Int> { planning_years(db, now) }
 
 export query preview(_: Staff, db: State, year: Int, amount: Int) -> Preview {
   updates = updates_for(db, year, amount)

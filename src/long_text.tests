@@ -4,6 +4,7 @@ import test_tabs { BrowserTab, css }
 import server/scenarios { TestClient }
 import ./account { signed_in }
 import ./applicant { Cost, Profile }
+import ./costs_screen { ask_for }
 import ./department { Faculty, Student, current_student, enter, two_rivals }
 import ./applicants { Details }
 import ./main { play }
@@ -167,6 +168,13 @@ test "every screen and dialog fits its window, whatever has been entered" {
     expect_dialog_fits(office, ["Make an offer"])
     expect_dialog_fits(office, [css(".leaver button")])
     office.click("Edit")
+    expect_fits(office)
+    office.visit("/applicants/costs")
+    ask_for(office, "2027–28", "Raise", "9,000,000")
+    expect office.count(css("tbody tr")) == 4 and office.count(css(".locked")) == 1
+    expect_fits(office)
+    ask_for(office, "2027–28", "Raise", "10,000,000")
+    expect office.count(css(".form-error")) == 1
     expect_fits(office)
     office.visit("/funds")
     expect_dialog_fits(office, ["Edit funds of {long("Ann", filler, 100).trim()}"])

@@ -7,6 +7,7 @@ import ./account_screen
 import ./applicant_editor
 import ./applicant_screen
 import ./board_screen
+import ./costs_screen
 import ./funds_screen
 import ./people_screen
 import ./portfolio_screen

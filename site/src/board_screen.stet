@@ -37,9 +37,12 @@ view BoardScreen(edit show: Group = :running) at "/" in Shell {
       <p>"An offer can go out once every year is covered."</p>
     </hgroup>
     if @me.role is :administrator {
-      <a class="button primary" href="/applicants/new">
-        <Icon name={icons.plus}/>"Add an applicant"
-      </a>
+      <div class="row">
+        <a class="button" href="/applicants/costs">"Change a year's cost"</a>
+        <a class="button primary" href="/applicants/new">
+          <Icon name={icons.plus}/>"Add an applicant"
+        </a>
+      </div>
     }
   </header>
   <Totals everyone={@everyone}/>
