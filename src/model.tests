@@ -8,14 +8,21 @@ pub type Whom = Int where 0 <= it <= 2
 pub type Tiny = Int where 0 <= it <= 3
 pub type Plenty = Int where 0 <= it <= 6
 pub type Price = Int where 1 <= it <= 3
+pub type Rise = Int where -2 <= it <= 2
+pub type Year = Int where 0 <= it <= 3
 pub type Start = Int where 0 <= it <= 1
 
 // If the third price is 0, it runs for two years.
-pub data Course { start: Start, prices: (Price, Price, Tiny) }
+pub data Course { start: Start, prices: [Int; 3] }
 
-pub fn Course.costs(self) -> List<Int> {
-  [Int(@prices.0), Int(@prices.1), Int(@prices.2)].filter(price => price > 0)
+// A course as it's entered. Raises can take its prices higher than these.
+pub data Outline { start: Start, prices: (Price, Price, Tiny) }
+
+pub fn Outline.course(self) -> Course {
+  Course { start: @start, prices: [@prices.0, @prices.1, @prices.2] }
 }
+
+pub fn Course.costs(self) -> List<Int> { @prices.filter(price => price > 0) }
 
 pub fn Course.years(self) -> List<Int> { List.filled_by(@costs().size, i => @start + i) }
 
@@ -40,7 +47,8 @@ pub data Shift { who: Who, from: Whom, to: Whom, amounts: [Tiny; 4] }
 pub type Step =
   | pledge(who: Who, to: Whom, amounts: [Tiny; 3])
   | fund(who: Who, amounts: [Plenty; 4])
-  | set_course(of: Whom, course: Course)
+  | set_course(of: Whom, outline: Outline)
+  | change_cost(year: Year, by: Rise)
   | record(of: Whom, news: News)
   | delete(Whom)
   | set_left(who: Who, has_left: Bool)
@@ -90,12 +98,12 @@ pub fn Model.new() -> Model {
   Model {
     professors: [Professor {}, Professor {}],
     candidates: [
-      Candidate { course: Course { start: 0, prices: (1, 1, 0) }, pledges: [[1, 1, 0, 0], [0; 4]] },
+      Candidate { course: Course { start: 0, prices: [1, 1, 0] }, pledges: [[1, 1, 0, 0], [0; 4]] },
       Candidate {
-        course: Course { start: 0, prices: (1, 2, 2) },
+        course: Course { start: 0, prices: [1, 2, 2] },
         pledges: [[0, 1, 0, 0], [1, 0, 1, 0]],
       },
-      Candidate { course: Course { start: 1, prices: (2, 2, 0) }, pledges: [[0; 4], [0, 1, 1, 0]] },
+      Candidate { course: Course { start: 1, prices: [2, 2, 0] }, pledges: [[0; 4], [0, 1, 1, 0]] },
     ],
   }
 }
@@ -113,7 +121,8 @@ pub fn Model.after(self, step: Step) -> Model {
       if @professors[who].is_promoted { fail Refusal.invalid }
       for year in 0..4 { next.professors[who].funds[year] = amounts[year] }
     }
-    :set_course(of, course) => next.candidates[of].set_course(course)
+    :set_course(of, outline) => next.candidates[of].set_course(outline.course())
+    :change_cost(year, by) => next.change_cost(year, by)
     :record(of, news) => {
       next.candidates[of].record(news)
       if news is :drop_out(some(last)) {
@@ -172,6 +181,21 @@ fn Model.is_lawful(self) -> Bool {
 
 pub fn Model.spent(self, who: Int, year: Int) -> Int {
   @candidates.sum(it => it.pledges[who][year])
+}
+
+// Whom a change to that year's cost reaches. NOTES.md leaves out those whose offer stands.
+pub fn Model.repriced(self, year: Year) -> List<Int> {
+  [0, 1, 2].filter(of => @candidates[of].standing is :open and @candidates[of].course.cost(year) > 0)
+}
+
+fn Model.change_cost(edit self, year: Year, by: Rise) {
+  whom = @repriced(year)
+  if by == 0 or whom.is_empty() { fail Refusal.invalid }
+  for of in whom {
+    edit course = @candidates[of].course
+    if course.cost(year) + by < 1 { fail Refusal.invalid }
+    course.prices[year - course.start] += by
+  }
 }
 
 fn Model.move(edit self, shift: Shift) {

@@ -11,8 +11,9 @@ import ../share/year_entry { Part, YearEntry }
 import ./account { signed_in }
 import ./applicant { Cost }
 import ./applicants { Details, details_for }
+import ./costs { CostChange, Readiness }
 import ./main { play }
-import ./model { Candidate, Course, Model, News, Shift, Step, Who, Whom }
+import ./model { Candidate, Course, Model, News, Outline, Rise, Shift, Step, Who, Whom, Year }
 import ./noes { No }
 import ./offers { day, offer, shown }
 import ./people { change_disabled, change_role }
@@ -98,7 +99,8 @@ test "each step that an applicant's stage decides is tried at every stage" {
     :record(0, :close),
     :record(0, :reopen),
     :pledge(1, 0, [1, 0, 0]),
-    :set_course(0, Course { start: 0, prices: (1, 1, 1) }),
+    :set_course(0, Outline { start: 0, prices: (1, 1, 1) }),
+    :change_cost(0, 1),
     :release(0, 0),
     :delete(0),
   )
@@ -115,7 +117,7 @@ test "each step that an applicant's stage decides is tried at every stage" {
 // A generated season may get few of its steps accepted, so these make sure of each kind.
 test "a season in which applicants are deferred, closed and deleted" {
   (deferred, longer) =
-    (Course { start: 1, prices: (2, 2, 0) }, Course { start: 0, prices: (1, 1, 1) })
+    (Outline { start: 1, prices: (2, 2, 0) }, Outline { start: 0, prices: (1, 1, 1) })
   expect_season([
     (:set_course(1, deferred), "invalid"),
     (:pledge(1, 1, [0, 1, 2]), "saved"),
@@ -234,6 +236,25 @@ test "a season in which plans are proposed, answered, turned down and carried ou
   ])
 }
 
+test "a season in which a year's cost is changed for everyone" {
+  expect_season([
+    (:change_cost(1, 0), "invalid"),
+    (:change_cost(3, 1), "invalid"),
+    (:change_cost(1, -1), "invalid"),
+    (:propose(none, 2), "saved"),
+    (:change_cost(0, 2), "saved"),
+    (:change_cost(0, -2), "saved"),
+    (:record(0, :offer), "saved"),
+    (:change_cost(1, -1), "saved"),
+    (:answer(0, 2, true), "invalid"),
+    (:change_cost(2, -1), "saved"),
+    (:record(1, :close), "saved"),
+    (:change_cost(0, 1), "invalid"),
+    (:change_cost(2, 2), "saved"),
+    (:record(2, :offer), "invalid"),
+  ])
+}
+
 // The second applicant's plan is the second professor's alone, and the third's needs them both.
 test "two open plans meet any steps, and those that are left can be carried out" (
   steps: [Step; 4],
@@ -324,9 +345,19 @@ fn Season.send(edit self, step: Step) {
       now = funds_form(amounts.map(it => Int(it)))
       _ = @admin.send(Server.funds.set(@professors[who].1, Edit.of(was, now)))
     }
-    :set_course(of, course) => {
-      change = Edit.of(details_of(@model.candidates[of].course), details_of(course))
+    :set_course(of, outline) => {
+      change = Edit.of(details_of(@model.candidates[of].course), details_of(outline.course()))
       _ = @admin.send(Server.applicants.update(@ids[of], change))
+    }
+    :change_cost(year, by) => {
+      @expect_preview(year, by)
+      old_costs = @model.repriced(year)
+        .map(of => (copy @ids[of], Cost(@model.candidates[of].course.cost(year))))
+      @admin.send(Server.costs.change(Seen.of(CostChange {
+        year: year_zero + year,
+        amount: by,
+        old_costs,
+      })))
     }
     :record(of, news) => @admin.send(Server.offers.decide(Seen.of(@expected(of)), decision(news)))
     :delete(of) => @admin.send(Server.applicants.delete(Seen.of(@expected(of))))
@@ -355,6 +386,28 @@ fn Season.send(edit self, step: Step) {
     :take_back_no(who, from, to) =>
       @client(who).send(Server.noes.take_back(Seen.of(@no(who, from, to))))
   }
+}
+
+// The preview has to show what the model does on saving, and be refused when that is.
+fn Season.expect_preview(self, year: Year, by: Rise) {
+  preview = Server.costs.preview(year_zero + year, by)
+  next = @model.after(:change_cost(year, by)) catch _ {
+    expect @admin.send(preview) fails e and e.kind is :invalid
+    return
+  }
+
+  expect @admin.send(preview).rows.map(it => (copy it.id, it.old_cost, it.new_cost, it.readiness))
+    == @model.repriced(year).map(of => {
+      (before, after) = (@model.candidates[of], next.candidates[of])
+      mark = readiness(before.whole_gap() == 0, after.whole_gap() == 0)
+      (copy @ids[of], before.course.cost(year), after.course.cost(year), mark)
+    })
+}
+
+table readiness(was_ready: Bool, is_ready: Bool) -> Readiness {
+  true  | false => :lost
+  false | true  => :gained
+  _     | _     => :unchanged
 }
 
 fn Season.client(self, by: Who?) -> TestClient {
