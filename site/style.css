@@ -38,6 +38,21 @@ td .person { padding-block: 0.15rem }
 .callout { display: flex; flex-wrap: wrap; align-items: center; gap: 0.75rem; padding: 0.9rem 1.25rem; border-radius: var(--radius); background: var(--deep-water); color: white }
 .callout > p { flex: 1 1 14rem; max-width: none; margin: 0 }
 
+/* On a phone, all that's above the list is drawn small, so that its first applicant is in view. */
+@media (max-width: 40rem) {
+  main:has(.board) { padding-top: 0.75rem }
+  main:has(.board) > * { margin-block: 0 0.6rem }
+  main:has(.board) > header { gap: 0.5rem }
+  main:has(.board) > .stack { --gap: 0.25rem; padding-top: 0 }
+  main:has(.board) > .awaiting { padding-block: 0.4rem }
+  main:has(.board) > .stats { grid-template-columns: repeat(4, auto); gap: 0.6rem }
+  main:has(.board) > .stats > div { gap: 0; padding-block: 0.4rem 0 }
+  main:has(.board) > .stats :is(dt, dd + dd) { font-size: 0.8rem }
+  main:has(.board) > .stats dt + dd { font-size: 1.25rem }
+  .callout { flex-wrap: nowrap; padding: 0.5rem 0.75rem; font-size: 0.9rem; line-height: 1.35 }
+  .callout > svg { display: none }
+}
+
 /* A suggestion's card, and a plan's */
 .suggestion { display: grid; gap: 0.25rem; padding-bottom: 0.5rem; border-color: var(--ring) }
 .suggestion h3 { display: flex; align-items: center; gap: 0.5rem; margin: 0; font-size: 1.05rem }

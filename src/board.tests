@@ -1,9 +1,15 @@
+import calls { Edit }
 import test_tabs { BrowserTab, css }
 import server/scenarios { anonymous, wait }
+import ../share/money { Dollars }
 import ./account { signed_in }
-import ./department { marine_science }
+import ./applicant { Cost, Profile }
+import ./applicants { Details }
+import ./department { Faculty, enter, marine_science, two_rivals }
 import ./main { play }
 import ./offers { day, offer, record }
+import ./plans { propose_for }
+import ./pledges { pledge, professor }
 
 with scenarios, test_tabs
 
@@ -62,5 +68,64 @@ test "replies move applicants to their own tabs, and a late one is pointed out" 
     expect tab.texts(css(".row-link")) == ["Noor Rahman"]
     tab.click("Closed (1)")
     expect tab.texts(css(".row-link")) == ["Kai Mahoe"] and tab.texts(css(".gap")) == ["–"]
+  })
+}
+
+// Ann has a plan awaiting her, an offer is overdue, and over $10,000,000 is tied up. The first
+// applicant has eight years and a long research interest, and both she and Ines have long names.
+pub fn crowded_list() -> Faculty {
+  faculty = two_rivals()
+  Faculty { admin, ines, .. } = faculty
+  propose_for(admin, ines)
+  details = admin.send(Server.applicants.details(ines))
+  renamed = Details {
+    ..details,
+    profile: Profile { name: "Ines Albuquerque de Vasconcelos Duarte" },
+  }
+
+  _ = admin.send(Server.applicants.update(ines, Edit.of(details, renamed)))
+
+  profile = Profile {
+    name: "María Fernanda de los Ángeles Quintero-Villalobos",
+    research: "Larval dispersal and the genetic connectivity of cold-water corals in the Atlantic",
+  }
+
+  maria = enter(admin, profile, List.filled(8, Cost(48_000)))
+  [noor, vik] =
+    ["Noor", "Vik"].map(name => { enter(admin, Profile { name }, [100, 100, 100]) }) else never
+  (eve, _) = professor("Eve", List.filled(8, Dollars(9_000_000)))
+  pledge(eve, maria, List.filled(8, Dollars(48_000)))
+  pledge(eve, noor, [100, 100, 100])
+  pledge(eve, vik, [6_000_000, 6_000_000])
+  record(admin, noor, :offer(day("2027-03-01")))
+  wait(48h)
+  faculty
+}
+
+test "a phone shows the figures, the banners and the first applicant's gaps without scrolling" {
+  is_crowded = each(false, true)
+  play(() => {
+    Faculty { admin, ann, ines, .. } = if is_crowded { crowded_list() } else { two_rivals() }
+    if not is_crowded { propose_for(admin, ines) }
+    for (who, banners) in [(admin, 1), (ann, 2)] {
+      tab = who.open_tab("/")
+      tab.resize(390, 800)
+      bottom_bar = tab.bounding_box(css(".shell nav"))
+      for (parts, count) in [
+        (".awaiting, .callout", banners),
+        (".stats > div", 4),
+        (".board tbody tr:first-child .row-link", 1),
+        (".board tbody tr:first-child .gauge", if is_crowded { 8 } else { 2 }),
+      ] {
+        boxes = tab.bounding_boxes(css(parts))
+        expect boxes.size == count
+        expect boxes.all(
+          box => box.height > 0.0 and 0.0 < box.y and box.y + box.height <= bottom_bar.y
+        )
+      }
+
+      expect bottom_bar.y + bottom_bar.height <= 800.0
+      expect not tab.overflows_horizontally(css("html, .stats, .stats > div, .callout"))
+    }
   })
 }

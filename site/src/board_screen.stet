@@ -34,7 +34,7 @@ view BoardScreen(edit show: Group = :running) at "/" in Shell {
   <header>
     <hgroup>
       <h1>"Applicants"</h1>
-      <p>"An offer can go out once every year is covered."</p>
+      <p class="wide-only">"An offer can go out once every year is covered."</p>
     </hgroup>
     if @me.role is :administrator {
       <div class="row">
