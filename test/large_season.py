@@ -142,3 +142,15 @@ with server():
         was_last = timed(backer, "plans/agree", seen=first["plan"]["ballot"])
     assert was_last and reader.call("applicants/one", id=first["applicant_id"])["studentship"]["status"] == "ready"
     assert reader.call("plans/count_awaiting") < awaited
+
+    # One step raises a year's cost for everyone, which ends every plan that's left.
+    preview = timed(office, "costs/preview", year=FIRST_YEAR, amount=1_500)
+    assert [(it["old_cost"], it["new_cost"]) for it in preview["rows"]] == [(COST, COST + 1_500)] * APPLICANTS
+    assert [it["id"] for it in preview["rows"] if it["readiness"] == "lost"] == [first["applicant_id"]]
+    timed(office, "costs/change", seen=preview["change"])
+
+with server():
+    reader = signed_in("professor0@example.com")
+    raised = [COST + 1_500] + [COST] * (len(YEARS) - 1)
+    assert [[cover["cost"] for cover in it["covers"]] for it in reader.call("board/list")] == [raised] * APPLICANTS
+    assert reader.call("plans/count_awaiting") == 0
