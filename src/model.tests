@@ -185,7 +185,9 @@ pub fn Model.spent(self, who: Int, year: Int) -> Int {
 
 // Whom a change to that year's cost reaches. NOTES.md leaves out those whose offer stands.
 pub fn Model.repriced(self, year: Year) -> List<Int> {
-  [0, 1, 2].filter(of => @candidates[of].standing is :open and @candidates[of].course.cost(year) > 0)
+  [0, 1, 2].filter(
+    of => @candidates[of].standing is :open and @candidates[of].course.cost(year) > 0
+  )
 }
 
 fn Model.change_cost(edit self, year: Year, by: Rise) {

@@ -51,6 +51,11 @@ pub type State {
 
 pub State is store.Tables
 
+// This is for costs.stet. Every pledge, total and professor's funds is as it was.
+pub spec fn State.differs_only_in_applicants(self, other: State) -> Bool {
+  identical(self, State { ..other, applicants: @applicants, history: @history })
+}
+
 pub const database = saved_state.Database<State>.new()
 
 // Users sign in with an email address that they've shown is theirs. Their session is in a cookie.
