@@ -1,6 +1,6 @@
 # Studentships
 
-A marine science department's applicant list, where professors pledge parts of their grants until a promising student is funded for every year. It shows each applicant's gaps year by year, and points out money that's tied up in half-funded applicants and would complete another. A professor can move their part of that in one step, say no to it, or propose the whole as a plan, which moves everyone's money together once they have all agreed. The administrator enters applicants, costs and funds, and records offers and replies.
+A marine science department's applicant list, where professors pledge parts of their grants until a promising student is funded for every year. It shows each applicant's gaps year by year, and points out money that's tied up in half-funded applicants and would complete another. A professor can move their part of that in one step, say no to it, or propose the whole as a plan, which moves everyone's money together once they have all agreed. The administrator enters applicants, costs and funds, and records offers and replies. They can also raise or lower one year's cost in a step, for everyone in the running who has no offer.
 
 [SPEC.md](SPEC.md) is the brief, and [NOTES.md](NOTES.md) has the rules and the open questions.
 
@@ -37,6 +37,14 @@ These are proved of the call that records a decision:
 - A decline never changes anyone's free money for a year that it marks as paid, and no decision changes anyone's funds for any other year. For a paid year, each backer's funds fall by just their pledge to that student.
 - Someone who has accepted, and whose first year has begun, can't be recorded as declining without an answer about what was paid. A year is only taken as that answer if it's one of theirs and has begun. Working out the academic year from the date is only tested, and so is what the dialogs and the history show.
 
+These are proved of changing a year's cost for everyone:
+
+- A preview's rows have just the applicants and old costs of the change that it hands back to be saved, and each new cost is the old one plus the amount.
+- A save that's refused changes nothing. One that succeeds takes each of those costs from what was shown, by just that amount. It changes no other year's cost, nothing else about those applicants, no other applicant, no pledge and nobody's funds. Open plans then lapse, as after any change.
+- A save only succeeds if it covers everyone who has that year and is in the running with no offer, and nobody else.
+
+That a good change is accepted, and that an amount of zero or a change to nobody is refused, are only tested. So are the marks for who stops being ready or becomes ready, the history entries, the words of a refusal, and that the screen saves the preview which it shows.
+
 These are proved of suggestions and moves:
 
 - The planner draws only on other applicants who are half-funded, and on professors who haven't left. What a move takes for a year is no more than its professor pledged to that applicant for that same year. Together, its moves close each gap exactly. Reading each professor's amounts from the saved rows, and listing the moves on a screen, are only tested.
@@ -65,14 +73,15 @@ Each change is checked for one more rule, which isn't proved: that the list of p
 
 The rest is tested:
 
-- **That the server accepts what it should.** It's compared with a plain model on generated seasons, with three applicants who start in different years. Those have pledges, funds, changes of years and costs, offers and replies, declines in a year that was paid, closing and deleting, suggested moves, plans and their answers, noes, promotions, and professors who leave and have their pledges released. Every gap, pledge, suggestion, plan and no is compared after each step.
+- **That the server accepts what it should.** It's compared with a plain model on generated seasons, with three applicants who start in different years. Those have pledges, funds, changes of years and costs, changes to one year's cost for everyone with their previews, offers and replies, declines in a year that was paid, closing and deleting, suggested moves, plans and their answers, noes, promotions, and professors who leave and have their pledges released. Every gap, pledge, suggestion, plan and no is compared after each step.
 - **That a form of yearly amounts is saved as it was sent,** or refused, and that no decision is taken from a screen that has missed another.
 - **That no route gives funds away,** on five pairs of scenes that differ only in one professor's funds.
 - **That long text fits.** The signed-in screens and the dialogs that show entered text are measured in Chromium at 390 and 1,280 pixels, with the longest names and texts that are allowed.
-- Who can call what, reply dates, the figures and bars on the screens, races, stale screens, late and lost calls, restarts, and a season of 600 applicants on the built server, with a flood of comments, of token pledges and of open plans.
+- **That a phone shows the first applicant.** The list is measured in Chromium at 390 by 800 pixels, with both banners, long names and eight years.
+- Who can call what, reply dates, the figures and bars on the screens, races, stale screens, late and lost calls, restarts, and a season of 600 applicants on the built server, with a flood of comments, of token pledges and of open plans, and a raise for all of them.
 
 ## The code
-- src/ is the server. Start with state.stet and rules.stet for the data and its rules, access.stet for who may do what, tied_up.stet for the suggestions, plans.stet and lapses.stet for plans, and privacy.stet for the proofs about funds.
+- src/ is the server. Start with state.stet and rules.stet for the data and its rules, access.stet for who may do what, tied_up.stet for the suggestions, plans.stet and lapses.stet for plans, costs.stet for changing a year's cost, and privacy.stet for the proofs about funds.
 - site/ is the page, and share/ is what both of them use.
 - The page uses Stet's look, data tables, dialogs, menus, tabs, toasts and tooltips. The bars are drawn by hand, since there's no part for charts. Pledges and funds are edited in forms and not in the data table's grid, since all of their years are saved or refused together.
 

@@ -51,7 +51,7 @@ pub type State {
 
 pub State is store.Tables
 
-// This is for costs.stet. Every pledge, total and professor's funds is as it was.
+// This is for costs.stet. An applicant's history counts as part of them.
 pub spec fn State.differs_only_in_applicants(self, other: State) -> Bool {
   identical(self, State { ..other, applicants: @applicants, history: @history })
 }
