@@ -14,59 +14,63 @@ Open http://127.0.0.1:8081 and sign in. Invite the professors under People, ente
 `stet prove` checks the proofs, and `stet test --scripts` runs the tests, which need Chromium and Python 3.
 
 ## What's proved
+An offer *stands* until it's declined or taken back, so an accepted one stands too. An applicant is *out of the running* once they have declined or their application is closed.
+
 These are proved for every change that the server can make, and are checked again as each one is saved:
 
-- An offer that stands has every one of its years covered by that year's pledges.
+- An offer that stands has every one of its years covered by that year's pledges. That goes by the applicant's recorded costs, which can be out of date: a change to a year's cost skips anyone who has an offer or is out of the running, and doesn't catch up with them later.
 - While an offer stands, its years, costs and pledges don't change.
 - A professor's pledges for a year never exceed their funds for it, whether a pledge rises or the funds are cut. Only a professor has funds, so one who has pledges can't be promoted or removed.
-- A professor changes only their own pledges, unless they give a plan its last agreement. An administrator can only release one, and only if its applicant is out of the running or its professor has left.
-- If a professor changes a colleague's pledge, that change ends a plan which awaited them, and which all of its other professors had agreed to. It takes all that the plan would and nothing else, leaves the plan's applicant with no gap, and changes nobody's total for any year.
-- An open plan's moves never change. Nobody agrees or withdraws for anyone else, and only its own professor says a no or takes it back, unless one of its applicants is deleted.
-- No open plan has any of the reasons to lapse, or draws on a pledge whose professor has said no to moving it to that applicant.
+- A professor only changes a colleague's pledge by carrying out a plan that all of its other professors have agreed to. That ends the plan, takes just the money that it named, leaves the plan's applicant with no gap, and changes nobody's total for any year.
+- An administrator can't make or edit a pledge. They can release one, but only if its applicant is out of the running or its professor has left, which means that their account is disabled.
+- An open plan's moves never change. Nobody agrees, withdraws, says no or takes a no back for anyone else. Deleting an applicant can remove the noes that name them.
+- No plan stays open if it has one of the reasons to lapse that NOTES.md lists, or if it asks for a move that its professor has said no to.
 - Only an administrator changes applicants, offers, funds or the list of people, and a reply is only recorded for an offer that stands.
 - Money is only pledged for one of its applicant's years, and an applicant who is out of the running holds none.
-- An applicant's history is only added to, in the author's own name, until that applicant is deleted. Only one who is out of the running can be deleted. A plan's move is saved in the name of whoever agreed last, and shown under the professor whose money it was.
+- An applicant's history is only added to, in the author's own name, until that applicant is deleted. Only one who is out of the running can be deleted. A plan's move is saved in the name of whoever agreed last. That it's shown under the professor whose money it was is only tested.
 - A change of an applicant's name adds an entry to their history, with the old name and the new. Renames from before this rule aren't there.
 
-It's also proved that an invitation changes nobody who is already on the list of people, and that one reply has at most fifty entries of a history, or ten suggestions and plans.
+It's also proved that an invitation changes nobody who is already on the list of people, and that a screen is sent at most fifty entries of a history at a time, or ten suggestions and plans.
 
-The rules above are proved of changes. When a new release starts, the rows that are already saved are only checked, against the rules on totals, funds, years, offers and open plans.
+Those proofs cover changes, and not what was saved before. When a new release starts, it checks the saved data against the rules on totals, funds, years, offers and open plans.
 
-These are proved of the call that records a decision:
+These are proved of recording an offer, a reply or any other decision:
 
 - A decline never changes anyone's free money for a year that it marks as paid, and no decision changes anyone's funds for any other year. For a paid year, each backer's funds fall by just their pledge to that student.
-- Someone who has accepted, and whose first year has begun, can't be recorded as declining without an answer about what was paid. A year is only taken as that answer if it's one of theirs and has begun. Working out the academic year from the date is only tested, and so is what the dialogs and the history show.
+- Someone who has accepted, and whose first year has begun, can't be recorded as declining without an answer about what was paid. A year is only taken as that answer if it's one of theirs and has begun.
+
+That only protects paid money while the acceptance stands. If the offer is taken back and the student leaves without accepting again, nothing asks what was paid, and all of their pledges become free. Working out the academic year from the date is only tested, and so is what the dialogs and the history show.
 
 These are proved of changing a year's cost for everyone:
 
-- A preview's rows have just the applicants and old costs of the change that it hands back to be saved, and each new cost is the old one plus the amount.
-- A save that's refused changes nothing. One that succeeds takes each of those costs from what was shown, by just that amount. It changes no other year's cost, nothing else about those applicants, no other applicant, no pledge and nobody's funds. Open plans then lapse, as after any change.
+- A preview lists just the applicants and old costs that saving it would change, and each new cost is the old one plus the amount.
+- A save that's refused changes nothing. One that succeeds starts from the old costs that were shown, and changes each by just that amount. Apart from adding to histories, it changes nothing else: no other year's cost, no other applicant, no pledge and nobody's funds. Any open plan that no longer fits then lapses.
 - A save only succeeds if it covers everyone who has that year and is in the running with no offer, and nobody else.
 
 That a good change is accepted, and that an amount of zero or a change to nobody is refused, are only tested. So are the marks for who stops being ready or becomes ready, the history entries, the words of a refusal, and that the screen saves the preview which it shows.
 
 These are proved of suggestions and moves:
 
-- The planner draws only on other applicants who are half-funded, and on professors who haven't left. What a move takes for a year is no more than its professor pledged to that applicant for that same year. Together, its moves close each gap exactly. Reading each professor's amounts from the saved rows, and listing the moves on a screen, are only tested.
-- Given each year's gap and the pledges that could be moved, it finds amounts just when every year has enough. That it's given every such pledge, and that the list leaves out nobody whom it could complete, are only tested, and so is which pledge it prefers.
-- Those amounts never draw on a pledge that the others which are drawn on, taken in full, could do without. That a suggestion lists just those pledges is only tested, and so is which one is left out when there's a choice.
+- A suggestion draws only on other applicants who are half-funded, and on professors who haven't left. What a move takes for a year is no more than its professor pledged to that applicant for that same year. Together, its moves close each gap exactly. Looking up what each professor has pledged and whether they have left, and listing the moves on a screen, are only tested.
+- Amounts to move are found just when the pledges that are considered have enough for every year's gap. That every movable pledge is considered, that the list leaves out nobody who could be completed, and which pledge is preferred, are only tested.
+- Every pledge that those amounts come from is needed: the rest of them, even taken in full, would leave a gap. That a suggestion lists just those pledges is only tested, and so is which one is left out when there's a choice.
 - No suggestion that's sent to a screen asks for a move that its professor has said no to.
 - Following a move leaves every professor's total for every year as it was. It shifts just the amounts that were shown, changes no other pledge, and only takes from an applicant who has a gap and no offer at that moment.
 
 These are proved of plans:
 
 - The step that saves an agreement carries out the plan just when all of its other professors have agreed, and otherwise changes no pledge. It then makes every move and no other, leaves no gap and keeps everyone's totals. That holds for a plan with one professor too. It checks once more, on every call, that the plan can be carried out. The compiler checks that only agreeing and proposing can carry one out.
-- The step that ends plans after each change picks just those that have one of the reasons to lapse, or that someone has said no to, and leaves the rest as they were.
-- The check that comes before an agreement or a withdrawal only passes for the open plan whose id is given, and for one of its professors.
+- The check that follows each change ends just the plans that have a reason to lapse, or that someone has said no to. It leaves the others as they were.
+- The check before an agreement or a withdrawal only lets through one of the plan's professors, and only for the very plan that they were shown, while it's still open.
 
 That a plan saves the moves which were shown and shows the moves which it saved is only tested. So are who may propose and cancel, the counts of plans that await someone, and what the history says, including the reason for a lapse.
 
 These are proved of the privacy of funds:
 
-- Another professor's funds make no difference to what a professor is sent by any of the twelve queries that they can call, even as a refusal. Nothing checks that a new query is given such a proof. Nor do they affect whether one year of a pledge is refused, in what words, or what it saves.
-- The compiler checks that the only code which reads an amount of funds is three of those queries, that step of a pledge, the administrator's table of funds and record of a decision, and the rules.
+- Another professor's funds make no difference to what a professor is sent by any of the twelve queries that they can call, even as a refusal. Nor do they affect the step that saves one year of a pledge: whether it's refused, in what words, or what it saves.
+- The compiler checks that the only code which reads an amount of funds is three of those queries, that step of a pledge, the administrator's table and form for funds, the recording of a decision, and the rules.
 
-That leaves out how long a reply takes, and a call that panics. It trusts sign-in to say who is asking. A whole pledge or move, which takes that step for several years, is only tested for leaks, and so are the calls that change plans and noes, which read no funds. Pledges are open, so anyone can tell that a professor has at least what they've pledged.
+That leaves out how long a call takes, and a call that panics. Nothing checks that a new query is given such a proof. The proofs trust sign-in to say who is asking. A whole pledge or move, which takes that step for several years, is only tested for leaks, and so are the calls that change plans and noes, which read no funds. Pledges are open, so anyone can tell that a professor has at least what they've pledged.
 
 ## What's only checked or tested
 Each change is checked for one more rule, which isn't proved: that the list of people matches the accounts, in who is on it, their roles and who has left. The proofs above go by that list when they say that someone is a professor, or has left.
