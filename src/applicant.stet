@@ -34,7 +34,20 @@ pub fn Terms.cost_in(self, year: Int) -> Cost {
 }
 
 // `revision` counts the decisions, so that a stage that's returned to doesn't pass for the old one.
-pub data Applicant { profile: Profile, terms: Terms, stage: Stage = :open, revision: Int = 0 }
+// `was_student` says whether they were one just before the latest decision.
+pub data Applicant {
+  profile: Profile,
+  terms: Terms,
+  stage: Stage = :open,
+  revision: Int = 0,
+  was_student: Bool = false,
+}
+
+// Someone is a student from their acceptance until they're next out of the running, whatever
+// becomes of the offer.
+pub fn Applicant.is_student(self) -> Bool {
+  @stage is :accepted or (@was_student and not @stage.is_out())
+}
 
 // The years for which they may have been paid. Nobody is paid until they have accepted.
 pub fn Applicant.years_begun(self, now: Moment) -> List<Int> {

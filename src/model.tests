@@ -82,6 +82,7 @@ pub data Candidate {
   course: Course,
   pledges: [[Int; 4]; 2],
   standing: Standing = :open,
+  is_student: Bool = false,
   decisions: Int = 0,
   pact: Pact? = none,
   noes: List<(Who, Whom)> = [],
@@ -357,13 +358,13 @@ fn Candidate.set_course(edit self, course: Course) {
 }
 
 fn Candidate.record(edit self, news: News) {
-  is_student = @standing is :accepted and @course.start == 0
+  may_be_paid = @standing is :accepted and @course.start == 0
   @standing = match news {
     :offer if @standing is :open => :offered
     :accept if @standing is :offered => :accepted
-    :decline if @standing is :offered | :accepted and not is_student => :declined
+    :decline if @standing is :offered | :accepted and not may_be_paid => :declined
     :drop_out(none) if @standing is :offered | :accepted => :declined
-    :drop_out(some(0)) if is_student => :declined
+    :drop_out(some(0)) if may_be_paid => :declined
     :take_back if @standing is :offered | :accepted => :open
     :close if @standing is :open => :closed
     :reopen if @standing is :declined | :closed => :open
@@ -371,7 +372,11 @@ fn Candidate.record(edit self, news: News) {
   }
 
   @decisions += 1
-  if news is :decline | :drop_out(_) | :close { @pledges = [[0; 4]; 2] }
+  if news is :accept { @is_student = true }
+  if @standing is :declined | :closed {
+    @is_student = false
+    @pledges = [[0; 4]; 2]
+  }
 }
 
 fn Candidate.delete(edit self) {

@@ -67,7 +67,13 @@ export mutation decide(
 
   if decision is :offer(_) { check_covered(db.covers(id, saved.terms)) }
   check_paid_year(saved, decision, tx.now)
-  db.applicants.put(id, Applicant { ..saved, stage, revision: saved.revision + 1 })
+  db.applicants.put(id, Applicant {
+    ..saved,
+    stage,
+    revision: saved.revision + 1,
+    was_student: saved.is_student(),
+  })
+
   if decision is :drop_out(some(last)) {
     settle_pledges(edit db, Viewer.of_staff(staff), id, last)
   } else if stage.is_out() {

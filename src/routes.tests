@@ -40,7 +40,7 @@ type Reply = agree | withdraw | say_no | say_no_and_relent
 
 type PathNumber = Int where 0 <= it < paths.size
 
-// The ways from open to each stage.
+// The ways from open to each stage, for an applicant and for a student.
 const paths: List<List<News>> = [
   [],
   [:offer],
@@ -48,6 +48,8 @@ const paths: List<List<News>> = [
   [:offer, :decline],
   [:offer, :accept, :drop_out(0)],
   [:close],
+  [:offer, :accept, :take_back],
+  [:offer, :accept, :take_back, :offer],
 ]
 
 type Turns = List<Turn> where it.size <= 24
@@ -500,6 +502,7 @@ fn Season.expected(self, of: Int) -> Studentship {
     name: "A",
     stage,
     status,
+    is_student: candidate.is_student,
     covers,
     backers,
     revision: candidate.decisions,

@@ -99,6 +99,14 @@ fn replies_follow_offers(before: State, after: State) -> Bool {
   })
 }
 
+fn students_follow_stages(before: State, after: State) -> Bool {
+  after.applicants.all_changes(before.applicants, (_, old_row, row) => {
+    saved = row else return true
+    stays_one = old_row?.is_student() == true and not saved.stage.is_out()
+    saved.is_student() == (saved.stage is :accepted or stays_one)
+  })
+}
+
 fn deletes_only_those_out(before: State, after: State) -> Bool {
   after.applicants.all_changes(before.applicants, (_, old_row, row) => {
     row is not none or old_row?.stage is some(:declined | :closed)

@@ -166,6 +166,12 @@ pub State is saved_state.Stored {
     kept_replies = tx.keeps_rule("a reply follows an offer", replies_follow_offers(before, after))
     proved require kept_replies
 
+    kept_students = tx.keeps_rule(
+      "someone is a student from their acceptance until they're out of the running",
+      students_follow_stages(before, after),
+    )
+    proved require kept_students
+
     kept_applicants = tx.keeps_rule(
       "only someone who is out of the running is deleted",
       deletes_only_those_out(before, after),

@@ -220,6 +220,26 @@ test "a reply follows an offer" {
     .contains("follows an offer")
 }
 
+fn set_was_student(edit db: State, was_student: Bool) {
+  _ = db.applicants.update("ines", row => { row.was_student = was_student })
+}
+
+test "someone is a student from their acceptance until they're out of the running" {
+  (accepted, rule) = (backed(100, stage: :accepted), "is a student from")
+  var taken_back = backed(100)
+  set_was_student(edit taken_back, true)
+  expect verdict_from(accepted, admin(), db => { db = copy taken_back }) == "allowed"
+  expect verdict_from(accepted, admin(), db => move_to(edit db, :open)).contains(rule)
+  expect verdict_from(taken_back, admin(), db => set_was_student(edit db, false)).contains(rule)
+  expect verdict(admin(), db => set_was_student(edit db, true)).contains(rule)
+
+  // Reopening an application doesn't make them one again.
+  var closed = copy taken_back
+  closed.release_pledges("ines")
+  move_to(edit closed, :closed)
+  expect verdict_from(closed, admin(), db => move_to(edit db, :open)).contains(rule)
+}
+
 test "someone who is out of the running holds no money" {
   expect verdict(admin(), db => move_to(edit db, :closed)).contains("holds no money")
   expect verdict_from(backed(100, stage: offered()), admin(), db => move_to(edit db, :declined))

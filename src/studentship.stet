@@ -18,13 +18,14 @@ pub data Studentship {
   name: Text,
   stage: Stage,
   status: Status,
+  is_student: Bool,
   covers: List<Cover>,
   backers: List<Backer>,
   revision: Int,
 }
 
 pub fn Studentship.new(db: State, id: Str, saved: Applicant) -> Studentship {
-  claim result.id == id
+  claim result.id == id and result.is_student == saved.is_student()
   claim (result.status is :half_funded | :unfunded)
     == (saved.stage is :open and has_gap(db, id, saved.terms))
 
@@ -35,6 +36,7 @@ pub fn Studentship.new(db: State, id: Str, saved: Applicant) -> Studentship {
     name: saved.profile.name,
     stage: saved.stage,
     status: status_of(saved.stage, covers),
+    is_student: saved.is_student(),
     covers,
     backers: backers.sorted_by(it => it.name[..]),
     revision: saved.revision,

@@ -26,6 +26,7 @@ fn applicant(
     name: id,
     stage,
     status: status_of(stage, covers),
+    is_student: stage is :accepted,
     covers,
     backers,
     revision: 0,
