@@ -10,7 +10,7 @@ import ./plan { Plan }
 import ./roles
 import ./roles { Role }
 import ./state { NoKey, State }
-import ./studentship { Studentship, is_short }
+import ./studentship { Studentship, is_short, is_student }
 import ./tied_up { Move }
 
 // Who is asking. Only this module can make one, so a query can't ask as someone else.
@@ -34,6 +34,8 @@ pub fn studentships(db: State, user: User) -> List<Studentship> {
   claim every it in result {
     if it.status is :half_funded { is_short(db, it.id) }
   }
+
+  claim every it in result { it.is_student == is_student(db, it.id) }
 
   applicants(db, user).map(((id, saved)) => Studentship(db, id, saved))
 }

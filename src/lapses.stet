@@ -6,7 +6,7 @@ import ../share/status { status_of }
 import ./event { Entry }
 import ./plan { Ending, Lapse, Plan }
 import ./state { State, pledge_at }
-import ./studentship { is_short }
+import ./studentship { is_short, is_student }
 
 // The applicants whose plans have to end, and why.
 pub fn stale_plans(db: State) -> List<(Text, Ending)> {
@@ -161,6 +161,7 @@ spec fn is_possible(db: State, id: Str, plan: Plan) -> Bool {
       key.0 != id
         and is_short(db, key.0)
         and has_some_pledge(db, key.0)
+        and not is_student(db, key.0)
         and db.people.row(key.1)?.has_left == false
         and amount <= pledge_at(db, key)
         and saved.terms.has_year(key.2)

@@ -264,7 +264,7 @@ fn Model.say_no(edit self, who: Who, from: Whom, to: Whom) {
   if is_planned { @candidates[to].pact = none }
 }
 
-// The ticket's four reasons, in its order.
+// The reasons that NOTES.md gives.
 fn Model.has_lapsed(self, to: Whom) -> Bool {
   target = @candidates[to]
   shifts = target.pact?.shifts else return false
@@ -275,6 +275,7 @@ fn Model.has_lapsed(self, to: Whom) -> Bool {
       holder = @candidates[it.from]
       years.any(year => holder.pledges[it.who][year] < it.amounts[year])
         or not holder.is_half_funded()
+        or holder.is_student
         or @professors[it.who].has_left
     })
 }
@@ -322,6 +323,7 @@ fn Model.movable(self, to: Whom) -> List<(Whom, Who)> {
   var found = List<(Whom, Who)>()
   for from, holder in @candidates {
     if from == to or holder.standing is not :open or holder.whole_gap() == 0 { continue }
+    if holder.is_student { continue }
     for who, professor in @professors {
       has_said_no = @candidates[to].noes.has((who, from))
       if not professor.has_left and not has_said_no { found.push((from, who)) }

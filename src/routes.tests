@@ -215,6 +215,20 @@ test "a season in which one student drops out, and another declines before their
   ])
 }
 
+test "a season in which a student who is short is completed, and is never drawn on" {
+  expect_season([
+    (:record(0, :offer), "saved"),
+    (:record(0, :accept), "saved"),
+    (:record(0, :take_back), "saved"),
+    (:pledge(0, 0, [0, 1, 0]), "saved"),
+    (:pledge(0, 1, [0, 0, 0]), "saved"),
+    (:move(Shift { who: 0, from: 0, to: 2, amounts: [0, 1, 0, 0] }), "invalid"),
+    (:propose(none, 2), "invalid"),
+    (:propose(1, 0), "saved"),
+    (:record(0, :offer), "saved"),
+  ])
+}
+
 test "a season in which plans are proposed, answered, turned down and carried out" {
   expect_season([
     (:propose(none, 0), "invalid"),

@@ -145,6 +145,12 @@ pub State is saved_state.Stored {
       tx.keeps_rule("a plan leaves no gap", are_own_pledges or completes_the_plans_applicant(after))
     proved require kept_no_gap
 
+    kept_pay = tx.keeps_rule(
+      "a plan takes nothing from a student",
+      are_own_pledges or spares_students(before, after),
+    )
+    proved require kept_pay
+
     kept_answers = tx.keeps_rule(
       "a plan's moves are fixed, and nobody answers for anyone else",
       changes_only_own_answers(before, after, tx),

@@ -220,8 +220,8 @@ test "a reply follows an offer" {
     .contains("follows an offer")
 }
 
-fn set_was_student(edit db: State, was_student: Bool) {
-  _ = db.applicants.update("ines", row => { row.was_student = was_student })
+fn set_was_student(edit db: State, was_student: Bool, id: Str = "ines") {
+  _ = db.applicants.update(id, row => { row.was_student = was_student })
 }
 
 test "someone is a student from their acceptance until they're out of the running" {
@@ -321,6 +321,8 @@ test "every open plan could be carried out" {
   expect keeps_plan_possible(db => db.noes.put(("kai", bo(), "ines"), "1"))
   expect not keeps_plan_possible(db => db.noes.put(("ines", bo(), "kai"), "1"))
   expect not keeps_plan_possible(db => db.applicants.put("ines", costing(101)))
+  expect keeps_plan_possible(db => set_was_student(edit db, true))
+  expect not keeps_plan_possible(db => set_was_student(edit db, true, id: "kai"))
   expect not keeps_plan_possible(db => {
     _ = db.people.update(bo(), person => { person.has_left = true })
   })
@@ -374,6 +376,14 @@ test "another's pledge only changes when a plan's last professor makes just its 
   var withdrawn = copy before
   _ = withdrawn.plans.update("ines", plan => plan.set_answer(ann(), false))
   expect verdict_from(withdrawn, bo(), db => finish_plan(edit db)).contains(rule)
+}
+
+test "a plan takes nothing from a student, and may complete one" {
+  var before = with_shared_plan()
+  set_was_student(edit before, true)
+  expect verdict_from(before, bo(), db => finish_plan(edit db)) == "allowed"
+  set_was_student(edit before, true, id: "kai")
+  expect verdict_from(before, bo(), db => finish_plan(edit db)).contains("from a student")
 }
 
 fn edit_plan(user_id: Str, make_edit: fn(edit Plan)) -> Text {

@@ -194,17 +194,20 @@ proof fn total_of_one_year(parts: [Part], at: Int) {
   claim total_in(parts, parts[at].year) == parts[at].amount
 }
 
-// The move draws on a half-funded applicant, and on a professor who hasn't left. For each year, it
-// takes no more than they've pledged to that applicant for that same year.
+// The move draws on a half-funded applicant who isn't a student, and on a professor who hasn't
+// left. For each year, it takes no more than they've pledged to that applicant for that same year.
 pub spec fn is_tied_up(move: Move, everyone: [Studentship]) -> Bool {
   opaque
 
   any holder in everyone {
-    holder.id == move.from_id and holder.status is :half_funded and any backer in holder.backers {
-      backer.professor_id == move.professor_id
-        and not backer.has_left
-        and every part in move.parts { has_pledged(holder, backer, part.year, part.amount) }
-    }
+    holder.id == move.from_id
+      and holder.status is :half_funded
+      and not holder.is_student
+      and any backer in holder.backers {
+        backer.professor_id == move.professor_id
+          and not backer.has_left
+          and every part in move.parts { has_pledged(holder, backer, part.year, part.amount) }
+      }
   }
 }
 
@@ -219,6 +222,7 @@ spec fn is_sound(source: Source, target: Studentship, everyone: [Studentship]) -
   everyone.has(holder)
     and holder.backers.has(backer)
     and holder.status is :half_funded
+    and not holder.is_student
     and holder.id != target.id
     and not backer.has_left
     and amounts.size == target.covers.size

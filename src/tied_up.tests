@@ -8,6 +8,7 @@ fn applicant(
   pledges: [(Str, [Size; 3])],
   first_year: Int = 2027,
   stage: Stage = :open,
+  was_student: Bool = false,
 ) -> Studentship {
   backers = pledges.map(((name, amounts)) => Backer {
     professor_id: name,
@@ -26,7 +27,7 @@ fn applicant(
     name: id,
     stage,
     status: status_of(stage, covers),
-    is_student: stage is :accepted,
+    is_student: was_student or stage is :accepted,
     covers,
     backers,
     revision: 0,
@@ -94,19 +95,27 @@ test "a no only keeps that professor's pledge to that applicant from the one tha
 }
 
 type Small = Size where it <= 90
-data Drawn { starts_late: Bool, is_offered: Bool, ann: [Small; 3], bo: [Small; 3] }
+
+data Drawn {
+  starts_late: Bool,
+  is_offered: Bool,
+  is_student: Bool,
+  ann: [Small; 3],
+  bo: [Small; 3],
+}
 
 test "moves are found whenever the money is there, close every gap exactly, and are all needed" (
   drawn: List<Drawn>,
   said: List<(u8, Bool, u8)>,
 ) {
   everyone = List.filled_by(drawn.size, i => {
-    Drawn { starts_late, is_offered, ann, bo } = drawn[i]
+    Drawn { starts_late, is_offered, is_student, ann, bo } = drawn[i]
     applicant(
       "{i}",
       [("ann", [ann[0], ann[1], ann[2]]), ("bo", [bo[0], bo[1], bo[2]])],
       first_year: if starts_late { 2028 } else { 2027 },
       stage: if is_offered { :accepted } else { :open },
+      was_student: is_student,
     )
   })
 
@@ -118,7 +127,7 @@ test "moves are found whenever the money is there, close every gap exactly, and 
   }
 
   for target in everyone {
-    others = everyone.filter(it => it.id != target.id and is_short(it))
+    others = everyone.filter(it => it.id != target.id and is_short(it) and not it.is_student)
     is_possible = is_short(target) and target.covers.all(cover => {
       cover.pledged + others.sum(other => offered_in(other, cover.year, target.id, noes))
         >= cover.cost
