@@ -20,6 +20,8 @@
 - A professor's pledges for a year never come to more than their funds for that year. So funds can't be cut below what's pledged.
 - Money is only pledged to an applicant who is still in the running, for one of that applicant's years.
 - A suggested move takes only from a half-funded applicant, and leaves its professor's total for each year as it was.
+- Someone is a *student* from their acceptance until they're next out of the running, whatever becomes of the offer.
+- No suggestion or plan takes money from a student. One may still complete a student.
 - No suggestion lists a pledge that its other pledges could do without. A pledge here is one professor's to one applicant, over all years.
 - A reply is only recorded for an offer that was made.
 - Recording a decline never changes anyone's free money for a year that was marked as paid, and never changes their funds for any other year.
@@ -43,9 +45,9 @@
 - That change is refused if the amount is zero, if nobody would change, or if a new cost would be under $1 or over $10,000,000, which names one such applicant. It's also refused if it would now change other applicants than its preview showed, or start from other costs for that year. A preview stays as it was made, so a pledge since then can leave a mark out of date, and doesn't stop the save.
 - Funds are entered for each academic year, and what's left of one doesn't carry into the next.
 - An offer may have years that are over, since that's how current students are entered. So the applicant's form offers the seven years before this one as a first year.
-- An applicant is *half-funded* if they have some pledge, some gap and no offer, whatever the fraction.
+- An applicant is *half-funded* if they have some pledge, some gap and no offer, whatever the fraction. So is a student whose offer has been taken back, and the list's figures count them. Their professors can then change their pledges by hand.
 - A year may be pledged more than it costs. The surplus is shown, still counts against the professor's funds, and is locked with the rest by an offer.
-- A suggestion draws only on half-funded applicants, and only appears if their pledges would close every gap. It leaves out unpledged funds, which are private, the pledges of professors who have left, and any whose professor has said no to moving it to that applicant. Each professor is told separately whom their own free funds would complete.
+- A suggestion draws only on half-funded applicants who aren't students, and only appears if their pledges would close every gap. It leaves out unpledged funds, which are private, the pledges of professors who have left, and any whose professor has said no to moving it to that applicant. Each professor is told separately whom their own free funds would complete.
 - A suggestion prefers one pledge that's enough by itself, then professors who already back the applicant, and then the money of whoever is furthest from an offer. A tie goes to the applicant who was entered first, and then by the professor's name.
 - Pledges are chosen in that order until every gap is closed. Then, from the last to the first, each is left out if the others still chosen, taken in full, would close every gap. The amounts come from those that remain, in the same order. That isn't always the fewest moves possible.
 - A move goes ahead if the professor's own part is as they saw it, even if the rest of its suggestion has changed.
@@ -54,7 +56,7 @@
 - A professor agrees to all of their moves at once, and can withdraw that while the plan is open. Their answer is refused if they have given another since the plan was shown, even one that was then undone. The proposer or an administrator can cancel a plan.
 - An agreement isn't refused for having become the last one while it was on its way, so two professors who agree at the same moment carry the plan out. The dialog follows the others' answers while it's open, and warns that the money moves as soon as they have all agreed.
 - An open plan doesn't offer "Move my pledge". A professor can still pledge by hand, or follow a move from a screen that still shows the suggestion, and the plan then lapses.
-- A plan lapses as soon as its applicant is out of the running, one of its professors has left, an applicant whom it draws on is no longer half-funded, a pledge holds less for some year than it would take, or some year's gap isn't exactly what it would move. Nothing else makes it lapse. The history gives the first of those reasons that's true, under the name of whoever made the change.
+- A plan lapses as soon as its applicant is out of the running, one of its professors has left, an applicant whom it draws on is no longer half-funded or is a student, a pledge holds less for some year than it would take, or some year's gap isn't exactly what it would move. Nothing else makes it lapse. The history gives the first of those reasons that's true, under the name of whoever made the change.
 - A professor can say no to a move of theirs that's suggested or planned at that moment, whatever its amounts have become. That ends the applicant's open plan if it draws on that pledge. The no lasts until they take it back or either applicant is deleted, and never stops them pledging by hand.
 - Proposals, answers, noes and endings are in the history of the applicant who would get the money. A plan's moves are in both applicants' histories, each under the name of the professor whose money it was.
 - An open plan takes the place of its applicant's suggestion, and is counted with the suggestions. Plans come first, even for applicants with no pledges. A professor is told on every screen how many await them, unless none does. No mail is sent.

@@ -10,7 +10,7 @@ import ./plan { Plan }
 import ./roles
 import ./roles { Role }
 import ./state { NoKey, State }
-import ./studentship { Studentship, is_short, is_student }
+import ./studentship { Studentship, is_short }
 import ./tied_up { Move }
 
 // Who is asking. Only this module can make one, so a query can't ask as someone else.
@@ -35,7 +35,7 @@ pub fn studentships(db: State, user: User) -> List<Studentship> {
     if it.status is :half_funded { is_short(db, it.id) }
   }
 
-  claim every it in result { it.is_student == is_student(db, it.id) }
+  claim every it in result { it.is_student == db.is_student(it.id) }
 
   applicants(db, user).map(((id, saved)) => Studentship(db, id, saved))
 }

@@ -117,6 +117,7 @@ fn describe_lapse(db: State, lapse: Lapse) -> Text {
     :out_of_the_running => "this applicant was out of the running"
     :professor_left(id) => "{account.name_of(db, id)} had left"
     :not_half_funded(id) => "{name_of(db, id)} was no longer half-funded"
+    :draws_on_student(id) => "it would have taken money from {name_of(db, id)}, who was a student"
     :pledge_too_small(from_id, professor_id, year) => {
       pledge = "{account.name_of(db, professor_id)}'s pledge to {name_of(db, from_id)}"
       "{pledge} held too little for {year_name(year)}"

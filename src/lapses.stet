@@ -6,7 +6,7 @@ import ../share/status { status_of }
 import ./event { Entry }
 import ./plan { Ending, Lapse, Plan }
 import ./state { State, pledge_at }
-import ./studentship { is_short, is_student }
+import ./studentship { is_short }
 
 // The applicants whose plans have to end, and why.
 pub fn stale_plans(db: State) -> List<(Text, Ending)> {
@@ -90,10 +90,11 @@ fn lapse_of(db: State, id: Str, plan: Plan) -> Lapse? {
   for from_id in plan.source_ids() {
     if from_id == id { panic("a plan only draws on other applicants") }
     if not is_half_funded(db, from_id) { return :not_half_funded(from_id) }
+    if db.is_student(from_id) { return :draws_on_student(from_id) }
   }
 
   prove every key, _ in plan.takes {
-    key.0 != id and is_short(db, key.0) and has_some_pledge(db, key.0)
+    key.0 != id and is_short(db, key.0) and has_some_pledge(db, key.0) and not db.is_student(key.0)
   }
 
   for (from_id, professor_id, year), amount in plan.takes {
@@ -161,7 +162,7 @@ spec fn is_possible(db: State, id: Str, plan: Plan) -> Bool {
       key.0 != id
         and is_short(db, key.0)
         and has_some_pledge(db, key.0)
-        and not is_student(db, key.0)
+        and not db.is_student(key.0)
         and db.people.row(key.1)?.has_left == false
         and amount <= pledge_at(db, key)
         and saved.terms.has_year(key.2)

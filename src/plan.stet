@@ -68,6 +68,7 @@ pub type Lapse =
   | out_of_the_running
   | professor_left(professor_id: Text)
   | not_half_funded(from_id: Text)
+  | draws_on_student(from_id: Text)
   | pledge_too_small(from_id: Text, professor_id: Text, year: Int)
   | gap_changed(year: Int)
 

@@ -20,10 +20,6 @@ fn stage_of(db: State, applicant_id: Str) -> Stage {
   db.applicants.get(applicant_id)?.stage else :closed
 }
 
-fn is_student(db: State, applicant_id: Str) -> Bool {
-  db.applicants.get(applicant_id)?.is_student() == true
-}
-
 fn changes_only_own_pledges(before: State, after: State, tx: saved_state.Tx) -> Bool {
   after.pledges.all_changes(before.pledges, ((applicant_id, professor_id, _), _, pledge) => {
     if tx.role >= Role.administrator.rank {
@@ -68,7 +64,7 @@ fn completes_the_plans_applicant(db: State) -> Bool {
 
 fn spares_students(before: State, after: State) -> Bool {
   plan = before.plans.get(after.last_carried_out) else return false
-  plan.takes.all((key, _) => not is_student(before, key.0))
+  plan.takes.all((key, _) => not before.is_student(key.0))
 }
 
 fn pledge_in(db: State, key: PledgeKey) -> Int { db.pledges.get(key)?.amount else 0 }

@@ -51,6 +51,10 @@ pub type State {
 
 pub State is store.Tables
 
+pub fn State.is_student(self, applicant_id: Str) -> Bool {
+  @applicants.get(applicant_id)?.is_student() == true
+}
+
 // This is for costs.stet. An applicant's history counts as part of them.
 pub spec fn State.differs_only_in_applicants(self, other: State) -> Bool {
   identical(self, State { ..other, applicants: @applicants, history: @history })

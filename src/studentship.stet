@@ -54,8 +54,6 @@ pub spec fn is_short(db: State, id: Str) -> Bool {
   db.applicants.row(id) is some(saved) and saved.stage is :open and has_gap(db, id, saved.terms)
 }
 
-pub spec fn is_student(db: State, id: Str) -> Bool { db.applicants.row(id)?.is_student() == true }
-
 spec fn has_gap(db: State, id: Str, terms: Terms) -> Bool {
   any i in 0..terms.costs.size { db.raised(id, terms.first_year + i) < terms.costs[i] }
 }

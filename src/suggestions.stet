@@ -10,7 +10,7 @@ import ./history
 import ./plan { Plan }
 import ./pledges
 import ./state { NoKey, PledgeKey, State, has_same_totals, pledge_at }
-import ./studentship { Studentship, is_short, is_student }
+import ./studentship { Studentship, is_short }
 import ./tied_up { Move, is_tied_up, moves_to_complete, total_in, within_reach }
 
 // `from_gap` is what the applicant who would lose the money lacks now.
@@ -179,7 +179,7 @@ export mutation make_move(user: User, edit db: State, edit tx: Tx, seen: Seen<Mo
 
   // Nobody who was ready for an offer loses money, and nor does a student.
   claim if succeeds { is_short(old db, seen.value.from_id) }
-  claim if succeeds { not is_student(old db, seen.value.from_id) }
+  claim if succeeds { not (old db).is_student(seen.value.from_id) }
 
   viewer = Viewer.making(tx)
   access.check_owns_pledge(viewer, seen.value.professor_id)
@@ -209,7 +209,7 @@ export mutation make_move(user: User, edit db: State, edit tx: Tx, seen: Seen<Mo
 
 fn current_move(db: State, user: User, seen: Move) -> Move? {
   claim if result is some(move) { move.from_id != move.to_id and is_short(db, move.from_id) }
-  claim if result is some(move) { not is_student(db, move.from_id) }
+  claim if result is some(move) { not db.is_student(move.from_id) }
 
   moves = try current_moves(db, user, seen.to_id)
   copy try moves.first_where(

@@ -100,7 +100,11 @@ fn Source.move_to(self, to_id: Str, parts: [Part]) -> Move {
   }
 }
 
-// An applicant who is fully covered or has an offer is never drawn on.
+// Nobody is drawn on who is fully covered or has an offer. Nor is a student, whose pay it would be.
+fn may_draw_on(holder: Studentship) -> Bool {
+  holder.status is :half_funded and not holder.is_student
+}
+
 fn sources_for(target: Studentship, everyone: [Studentship], noes: Set<NoKey>) -> List<Source> {
   claim every source in result { is_sound(source, target, everyone) }
   claim every it in result {
@@ -109,7 +113,7 @@ fn sources_for(target: Studentship, everyone: [Studentship], noes: Set<NoKey>) -
 
   var sources = List<Source>()
   for holder in everyone {
-    if holder.status is not :half_funded or holder.id == target.id { continue }
+    if not may_draw_on(holder) or holder.id == target.id { continue }
     for backer in holder.backers {
       if backer.has_left { continue }  // They couldn't sign in to move it.
       if noes.has((target.id, backer.professor_id, holder.id)) { continue }
@@ -147,7 +151,7 @@ fn withheld_by(noes: Set<NoKey>, everyone: [Studentship]) -> Map<(Text, Int), In
   for (to_id, professor_id, from_id) in noes {
     holder = everyone[positions.get(from_id) else panic("a no is deleted with its applicants")]
     backer = holder.backers.first_where(it => it.professor_id == professor_id) else continue
-    if holder.status is not :half_funded or backer.has_left { continue }
+    if not may_draw_on(holder) or backer.has_left { continue }
     for i, cover in holder.covers {
       withheld.get_or_insert((to_id, cover.year), 0) += backer.amounts[i]
     }
@@ -157,7 +161,7 @@ fn withheld_by(noes: Set<NoKey>, everyone: [Studentship]) -> Map<(Text, Int), In
 }
 
 fn movable_from(holder: Studentship, year: Int) -> Int {
-  if holder.status is not :half_funded { return 0 }
+  if not may_draw_on(holder) { return 0 }
   present = holder.backers.filter(backer => not backer.has_left)
   present.sum(backer => Int(amount_in(holder, backer, year)))
 }
