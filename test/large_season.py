@@ -1,62 +1,14 @@
 #!/usr/bin/env python3
 """Runs a very large department's season through the built server, and then restarts it."""
-import contextlib
-import http.cookiejar
 import json
-import os
-import re
-import subprocess
 import time
-import urllib.request
-import uuid
+
+from built_server import PASSWORD, Person, logged, server, signed_in
 
 PROFESSORS, APPLICANTS, COST = 20, 600, 50_000
 MAX_REPLY = 3_000_000  # An open screen asks again after every change that anyone makes.
-PASSWORD = "a-long-test-password"
 FIRST_YEAR = time.gmtime().tm_year + 1
 YEARS = range(FIRST_YEAR, FIRST_YEAR + 5)
-URL = os.environ["URL"]
-
-
-class Person:
-    def __init__(self):
-        cookies = urllib.request.HTTPCookieProcessor(http.cookiejar.CookieJar())
-        self.opener = urllib.request.build_opener(cookies, urllib.request.ProxyHandler({}))
-
-    def call(self, route, **arguments):
-        headers = {"content-type": "application/json", "origin": URL, "idempotency-key": str(uuid.uuid4())}
-        request = urllib.request.Request(f"{URL}/_calls/{route}", json.dumps(arguments).encode(), headers)
-        return json.load(self.opener.open(request, timeout=60))
-
-
-def signed_in(email):
-    person = Person()
-    person.call("account/sign_in", email=email, password=PASSWORD)
-    return person
-
-
-def logged(pattern, count):
-    """Waits until the server's log has that many matches, and returns the last."""
-    for _ in range(1200):
-        with open("log") as log:
-            found = re.findall(pattern, log.read())
-        if len(found) >= count:
-            return found[-1]
-        time.sleep(0.05)
-    raise TimeoutError(pattern)
-
-
-@contextlib.contextmanager
-def server():
-    settings = {"ADMIN_EMAIL": "admin@example.com", "ADMIN_PASSWORD": PASSWORD, "SMTP": "log"}
-    with open("log", "w") as log:
-        process = subprocess.Popen([os.environ["PROGRAM"]], env=os.environ | settings, stdout=log, stderr=log)
-    try:
-        logged("ready ", 1)
-        yield
-    finally:
-        process.kill()
-        process.wait()
 
 
 def setting(entries, amount):
