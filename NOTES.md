@@ -57,6 +57,7 @@
 - An agreement isn't refused for having become the last one while it was on its way, so two professors who agree at the same moment carry the plan out. The dialog follows the others' answers while it's open, and warns that the money moves as soon as they have all agreed.
 - An open plan doesn't offer "Move my pledge". A professor can still pledge by hand, or follow a move from a screen that still shows the suggestion, and the plan then lapses.
 - A plan lapses as soon as its applicant is out of the running, one of its professors has left, an applicant whom it draws on is no longer half-funded or is a student, a pledge holds less for some year than it would take, or some year's gap isn't exactly what it would move. Nothing else makes it lapse. The history gives the first of those reasons that's true, under the name of whoever made the change.
+- Students in data from earlier releases are found from their histories as the server starts. A plan that draws on one lapses then, under the name "The app". Years that an earlier release had already released aren't brought back.
 - A professor can say no to a move of theirs that's suggested or planned at that moment, whatever its amounts have become. That ends the applicant's open plan if it draws on that pledge. The no lasts until they take it back or either applicant is deleted, and never stops them pledging by hand.
 - Proposals, answers, noes and endings are in the history of the applicant who would get the money. A plan's moves are in both applicants' histories, each under the name of the professor whose money it was.
 - An open plan takes the place of its applicant's suggestion, and is counted with the suggestions. Plans come first, even for applicants with no pledges. A professor is told on every screen how many await them, unless none does. No mail is sent.

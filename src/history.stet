@@ -40,17 +40,22 @@ export query list(user: User, db: State, applicant_id: Text, cursor: Text) -> Hi
     ..describe(db, entry.event),
     id,
     at: entry.at,
-    author: account.name_of(db, shown_author(entry)),
+    author: shown_author(db, entry),
   })
 
   HistoryPage { happenings, older: page.next }
 }
 
 // A plan's moves are saved by whoever agreed last, but each is the deed of its own professor.
-fn shown_author(entry: Entry) -> Text {
+// A change that's made as the server starts is nobody's.
+fn shown_author(db: State, entry: Entry) -> Text {
   match entry.event {
-    :plan_moved_here(professor_id, _, _) | :plan_moved_away(professor_id, _, _) => professor_id
-    else => entry.author_id
+    :plan_moved_here(id, _, _) | :plan_moved_away(id, _, _) => account.name_of(db, id)
+    else => if entry.author_id.is_empty() {
+      "The app"
+    } else {
+      account.name_of(db, entry.author_id)
+    }
   }
 }
 

@@ -3,8 +3,17 @@
 part of state
 
 fn leaves_records_alone(before: State, after: State) -> Bool {
-  after.applicants.all_changes(before.applicants, (_, _, _) => false)
-    and after.funds.all_changes(before.funds, (_, _, _) => false)
+  after.applicants.all_changes(
+    before.applicants,
+    (id, _, _) => only_marks_student(before, after, id),
+  ) and after.funds.all_changes(before.funds, (_, _, _) => false)
+}
+
+// A start may write in an applicant's row what their history already says, and nothing else.
+fn only_marks_student(before: State, after: State, id: Str) -> Bool {
+  saved = before.applicants.get(id) else return false
+  after.applicants.get(id) == Applicant { ..saved, was_student: true }
+    and earlier_students.is_unmarked(before, id)
 }
 
 // Nothing says which accounts a change has disabled, so this reads them all. A department is small.
@@ -105,10 +114,11 @@ fn replies_follow_offers(before: State, after: State) -> Bool {
 }
 
 fn students_follow_stages(before: State, after: State) -> Bool {
-  after.applicants.all_changes(before.applicants, (_, old_row, row) => {
+  after.applicants.all_changes(before.applicants, (id, old_row, row) => {
     saved = row else return true
     stays_one = old_row?.is_student() == true and not saved.stage.is_out()
     saved.is_student() == (saved.stage is :accepted or stays_one)
+      or only_marks_student(before, after, id)
   })
 }
 

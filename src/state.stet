@@ -12,6 +12,7 @@ import ../share/cover { Cover }
 import ../share/money { Dollars }
 import ../share/stage { Stage }
 import ./applicant { Applicant, Name, Terms }
+import ./earlier_students
 import ./event { Entry, Event }
 import ./lapses
 import ./plan { Plan }

@@ -4,6 +4,8 @@ import clock
 import time
 import ./applicant { Profile, Terms }
 
+pub fn empty_state() -> State { State {} }
+
 fn costing(cost: applicant.Cost, first_year: Int = 2027) -> Applicant {
   Applicant { profile: Profile { name: "Ines" }, terms: Terms { first_year, costs: [cost, cost] } }
 }
@@ -238,6 +240,17 @@ test "someone is a student from their acceptance until they're out of the runnin
   closed.release_pledges("ines")
   move_to(edit closed, :closed)
   expect verdict_from(closed, admin(), db => move_to(edit db, :open)).contains(rule)
+}
+
+test "a student from an earlier release can be marked as one, with no other change" {
+  var before = department()
+  expect verdict_from(before, "", db => set_was_student(edit db, true)).contains("applicants or")
+  entry = Entry { at: Moment.epoch(), author_id: admin(), event: :decided(:accept) }
+  before.history.put(("ines", "1"), entry)
+  expect verdict_from(before, "", db => set_was_student(edit db, true)) == "allowed"
+  cheaper = Applicant { ..costing(99), was_student: true }
+  expect verdict_from(before, each<Text>("", bo()), db => db.applicants.put("ines", cheaper))
+    .contains("applicants or")
 }
 
 test "someone who is out of the running holds no money" {
