@@ -2,11 +2,12 @@
 // take the offer back, as when a pledge is handed over.
 import calls { Seen }
 import server/scenarios { TestClient, kill, start }
+import ../share/stage { Decision }
 import ../share/year_entry { Part }
 import ./applicants { enter }
 import ./department { Student, current_student }
 import ./main { play }
-import ./offers { record, shown }
+import ./offers { offer, record, shown }
 import ./people { change_disabled, id_of }
 import ./pledges { pledged }
 import ./tied_up { Move }
@@ -60,5 +61,20 @@ test "no suggestion, move or plan gives a student's pay to someone else" {
 
     expect pledged(bob, ines) == [10_000, 12_000, 10_000]
     expect shown(bob, ines).status is :half_funded
+  })
+}
+
+test "a student whose offer was taken back isn't closed or declined without an answer" {
+  (steps, last) = each<(List<Decision>, Decision)>(([], :close), ([offer()], :decline))
+  play(() => {
+    Student { admin, ann, ines, .. } = current_student()
+    record(admin, ines, :take_back)
+    for step in steps { record(admin, ines, step) }
+
+    before = shown(admin, ines)
+    expect record(admin, ines, last) fails e
+      and e.message == "Ines's first year has begun, so choose the last year that was paid."
+    expect shown(admin, ines) == before
+    expect ann.send(Server.pledges.mine(enter_uma(admin))).limits == [20_000, 20_000]
   })
 }
