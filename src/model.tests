@@ -360,15 +360,15 @@ fn Candidate.set_course(edit self, course: Course) {
 }
 
 fn Candidate.record(edit self, news: News) {
-  may_be_paid = @standing is :accepted and @course.start == 0
+  may_be_paid = @is_student and @course.start == 0
   @standing = match news {
     :offer if @standing is :open => :offered
     :accept if @standing is :offered => :accepted
     :decline if @standing is :offered | :accepted and not may_be_paid => :declined
     :drop_out(none) if @standing is :offered | :accepted => :declined
-    :drop_out(some(0)) if may_be_paid => :declined
+    :drop_out(some(0)) if @standing is :offered | :accepted and may_be_paid => :declined
     :take_back if @standing is :offered | :accepted => :open
-    :close if @standing is :open => :closed
+    :close if @standing is :open and not may_be_paid => :closed
     :reopen if @standing is :declined | :closed => :open
     else => fail @refusal()
   }

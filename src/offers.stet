@@ -181,10 +181,10 @@ spec fn free(db: State, professor_id: Str, year: Int) -> Int {
   db.funds_of(professor_id, year) - db.spent(professor_id, year)
 }
 
-// They have accepted, and this is one of their years that has begun.
+// They're a student, and this is one of their years that has begun.
 spec fn may_be_paid(db: State, id: Str, year: Int, now: Moment) -> Bool {
   db.applicants.row(id) is some(saved)
-    and saved.stage is :accepted
+    and saved.is_student()
     and saved.terms.has_year(year)
     and year <= academic_year(now)
 }

@@ -122,6 +122,20 @@ fn students_follow_stages(before: State, after: State) -> Bool {
   })
 }
 
+fn records_what_was_paid(before: State, after: State, tx: saved_state.Tx) -> Bool {
+  after.applicants.all_changes(before.applicants, (id, old_row, _) => {
+    previous = old_row else return true
+    has_begun = previous.is_student() and previous.terms.first_year <= academic_year(tx.now)
+    not has_begun or not stage_of(after, id).is_out() or adds_answer(before, after, id)
+  })
+}
+
+fn adds_answer(before: State, after: State, id: Str) -> Bool {
+  not after.history.all_changes(before.history, ((applicant_id, _), _, entry) => {
+    applicant_id != id or entry?.event is not some(:decided(:drop_out(_)))
+  })
+}
+
 fn deletes_only_those_out(before: State, after: State) -> Bool {
   after.applicants.all_changes(before.applicants, (_, old_row, row) => {
     row is not none or old_row?.stage is some(:declined | :closed)

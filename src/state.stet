@@ -11,6 +11,7 @@ import server/store
 import ../share/cover { Cover }
 import ../share/money { Dollars }
 import ../share/stage { Stage }
+import ../share/years { academic_year }
 import ./applicant { Applicant, Name, Terms }
 import ./earlier_students
 import ./event { Entry, Event }
@@ -182,6 +183,12 @@ pub State is saved_state.Stored {
       students_follow_stages(before, after),
     )
     proved require kept_students
+
+    kept_payments = tx.keeps_rule(
+      "a student who may have been paid only goes out with an answer about that",
+      records_what_was_paid(before, after, tx),
+    )
+    proved require kept_payments
 
     kept_applicants = tx.keeps_rule(
       "only someone who is out of the running is deleted",

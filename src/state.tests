@@ -2,6 +2,7 @@
 // rule were weakened or removed.
 import clock
 import time
+import ../share/stage { Decision }
 import ./applicant { Profile, Terms }
 
 pub fn empty_state() -> State { State {} }
@@ -37,9 +38,12 @@ fn verdict(user_id: Str, make_edit: fn(edit State)) -> Text {
   verdict_from(department(), user_id, make_edit)
 }
 
+// That's the academic year 2026–27, so Ines's first hasn't begun.
+fn in_2026() -> Moment { time.parse("2027-03-01T09:00:00Z") else never }
+
 fn judge(user_id: Str, before: State, after: State, take accounts: members.Members) -> Text {
   role = if user_id == admin() { Role.administrator } else { Role.professor }
-  var tx = saved_state.fake_tx(user_id, Moment.epoch(), role.rank)
+  var tx = saved_state.fake_tx(user_id, in_2026(), role.rank)
   tx.members = accounts
   saved_state.run_rules(before, after, edit tx)
   tx.broken_rule.map(broken => Text("{broken.text()}")) else "allowed"
@@ -251,6 +255,29 @@ test "a student from an earlier release can be marked as one, with no other chan
   cheaper = Applicant { ..costing(99), was_student: true }
   expect verdict_from(before, each<Text>("", bo()), db => db.applicants.put("ines", cheaper))
     .contains("applicants or")
+}
+
+fn close_ines(edit db: State, noted_under: Str, decision: Decision) {
+  move_to(edit db, :closed)
+  db.history.put((noted_under, "1"), Entry {
+    at: in_2026(),
+    author_id: admin(),
+    event: :decided(decision),
+  })
+}
+
+test "a student who may have been paid only goes out with an answer about that" {
+  var before = department()
+  before.release_pledges("ines")
+  set_was_student(edit before, true)
+  expect verdict_from(before, admin(), db => close_ines(edit db, "ines", :close)) == "allowed"
+
+  before.applicants.put("ines", Applicant { ..costing(100, first_year: 2026), was_student: true })
+  expect verdict_from(before, admin(), db => close_ines(edit db, "ines", :drop_out(none)))
+    == "allowed"
+  (id, wrong) = each<(Text, Decision)>(("ines", :close), ("kai", :drop_out(none)))
+  expect verdict_from(before, admin(), db => close_ines(edit db, id, wrong))
+    .contains("with an answer")
 }
 
 test "someone who is out of the running holds no money" {
