@@ -24,7 +24,8 @@
 - No suggestion or plan takes money from a student. One may still complete a student.
 - No suggestion lists a pledge that its other pledges could do without. A pledge here is one professor's to one applicant, over all years.
 - A reply is only recorded for an offer that was made.
-- Recording a decline never changes anyone's free money for a year that was marked as paid, and never changes their funds for any other year.
+- A student whose first year has begun never goes out of the running without an answer about what was paid.
+- Recording a decline or closing an application never changes anyone's free money for a year that was marked as paid, and never changes their funds for any other year.
 - An applicant's history, with its comments, is never rewritten.
 - Every change of an applicant's name is in their history, with the old name and the new. Renaming is allowed, even while an offer stands.
 
@@ -65,9 +66,9 @@
 - Suggestions and plans are listed ten at a time, and a history fifty entries at a time.
 - Suggestions for applicants with no pledges are left out of the list until they're asked for. They always show on that applicant's own screen.
 - A decline, even after an acceptance, or closing an application, releases its pledges. Reopening it doesn't bring them back. Taking an offer back keeps them.
-- A decline for someone who has accepted, and whose first year has begun, has to give the last year that was paid. That's "None" or one of their years that has begun, and any other year is refused. No other decline needs an answer.
-- For each year up to and including that one, each backer's funds fall by their whole pledge, surplus included, even if they have left. A part-paid year counts as paid, and the administrator can correct the funds afterwards. Reopening doesn't restore them. The history gives the answer, and nobody's funds.
-- An accepted offer can be taken back, since that's how a pledge is handed over. If any of its years has begun, the confirmation names them, and warns that money already paid will be unlocked. If that student then leaves without accepting again, nothing asks what was paid, and the administrator lowers the funds by hand.
+- Closing the application of a student whose first year has begun, or recording their decline, has to give the last year that was paid. That's "None" or one of their years that has begun, and any other year is refused. Nobody else needs an answer.
+- For each year up to and including that one, each backer's funds fall by their whole pledge at that moment, surplus included, even if they have left. A part-paid year counts as paid, and the administrator can correct the funds afterwards. Reopening doesn't restore them. The history gives the answer, and nobody's funds.
+- An accepted offer can be taken back, since that's how a pledge is handed over. If any of a student's years has begun, the confirmation names them, and warns that money already paid will be unlocked. That goes for a later offer to them too.
 - A decision about an applicant or an account is refused if another has been recorded since it was shown, even one that was then undone. Forms, suggested moves and a change to a year's cost only compare their values, so they don't notice a change that was undone.
 - A reply date can't be set in the past. It has passed once that day has ended everywhere on Earth, which is at noon UTC on the next.
 - A pledge or a professor's funds is saved whole or not at all. An amount for a year that has been dropped since the form was opened has to be cleared first.

@@ -8,6 +8,7 @@ pub fn Stage.has_standing_offer(self) -> Bool { self is :offered(_) | :accepted 
 pub fn Stage.is_out(self) -> Bool { self is :declined | :closed }
 
 // `drop_out` is a decline that gives the last year that was paid, or none if nothing was.
+// `close_student` closes an application with the same answer.
 pub type Decision =
   | offer(reply_by: Date)
   | move_date(reply_by: Date)
@@ -16,7 +17,16 @@ pub type Decision =
   | drop_out(paid_through: Int?)
   | take_back
   | close
+  | close_student(paid_through: Int?)
   | reopen
+
+// Returns none unless the decision marks some year as paid.
+pub fn Decision.paid_through(self) -> Int? {
+  match self {
+    :drop_out(year) | :close_student(year) => year
+    else => none
+  }
+}
 
 // Returns none if the decision makes no sense at this stage.
 pub fn Stage.after(self, decision: Decision) -> Stage? {
@@ -30,7 +40,7 @@ pub fn Stage.after(self, decision: Decision) -> Stage? {
     (:offered(_), :accept) => some(:accepted)
     (:offered(_) | :accepted, :decline | :drop_out(_)) => some(:declined)
     (:offered(_) | :accepted, :take_back) => some(:open)
-    (:open, :close) => some(:closed)
+    (:open, :close | :close_student(_)) => some(:closed)
     (:declined | :closed, :reopen) => some(:open)
     else => none
   }

@@ -49,8 +49,8 @@ pub fn Applicant.is_student(self) -> Bool {
   @stage is :accepted or (@was_student and not @stage.is_out())
 }
 
-// The years for which they may have been paid. Nobody is paid until they have accepted.
+// The years for which they may have been paid. Only a student is paid.
 pub fn Applicant.years_begun(self, now: Moment) -> List<Int> {
-  if @stage is not :accepted { return [] }
+  if not @is_student() { return [] }
   @terms.years().filter(year => year <= academic_year(now))
 }

@@ -1,15 +1,18 @@
 // Someone is a student from their acceptance until they're next out of the running. These scenes
 // take the offer back, as when a pledge is handed over.
 import calls { Seen }
+import tasks
+import test_tabs { css }
 import server/scenarios { TestClient, kill, start }
 import ../share/stage { Decision }
 import ../share/year_entry { Part }
 import ./applicants { enter }
 import ./department { Student, current_student }
+import ./history { latest }
 import ./main { play }
-import ./offers { offer, record, shown }
+import ./offers { offer, own_funds, record, shown }
 import ./people { change_disabled, id_of }
-import ./pledges { pledged }
+import ./pledges { pledge, pledge_edit, pledged }
 import ./tied_up { Move }
 import ./suggestions
 import ./plans
@@ -76,5 +79,97 @@ test "a student whose offer was taken back isn't closed or declined without an a
       and e.message == "Ines's first year has begun, so choose the last year that was paid."
     expect shown(admin, ines) == before
     expect ann.send(Server.pledges.mine(enter_uma(admin))).limits == [20_000, 20_000]
+  })
+}
+
+test "closing a student asks what was paid, as a later decline does, and only once" with test_tabs {
+  (is_offered_again, button, answer, status, deed) = each(
+    (
+      false,
+      "Close application",
+      "Close it",
+      "Closed",
+      "closed the application, which released any pledges, and recorded",
+    ),
+    (
+      true,
+      "Record decline",
+      "Yes, declined",
+      "Declined",
+      "recorded that the offer was declined, which released its pledges, and",
+    ),
+  )
+
+  play(() => {
+    Student { admin, ann, bob, ines } = current_student()
+    record(admin, ines, :take_back)
+    if is_offered_again { record(admin, ines, offer()) }
+
+    too_late: Decision = if is_offered_again { :drop_out(2027) } else { :close_student(2027) }
+    expect record(admin, ines, too_late) fails e
+      and e.message == "Ines can't have been paid for 2027–28."
+
+    tab = admin.open_tab("/applicants/{ines}")
+    tab.click(button)
+    expect tab.texts(css("dialog label")) == ["None", "2025–26", "2026–27"]
+      and tab.is_disabled(answer)
+    tab.click("2026–27")
+    expect tab.texts(css(".effects p"))[..2]
+      == ["Ann's funds will fall by $60,000.", "Bob's funds will fall by $22,000."]
+    tab.click(answer)
+    expect tab.texts(css(".standing .badge, .standing p")) == [
+      status,
+      "Any pledges have gone back to their professors, except for years that were paid.",
+    ]
+    expect latest(ann, ines, 1)
+      == ["Department office {deed} that the student was paid through 2026–27"]
+
+    // A year that's over is only shown while an applicant needs it.
+    _ = enter(admin, "Kai", [1, 1], first_year: 2025)
+    expect own_funds(ann) == [20_000, 20_000, 50_000] and own_funds(bob) == [40_000, 38_000, 50_000]
+
+    tab.click("Reopen application")
+    tab.click("Close application")
+    expect not tab.has_text(css("dialog"), "paid")
+    tab.click("Close it")
+    expect shown(ann, ines).stage is :closed
+    expect own_funds(ann) == [20_000, 20_000, 50_000] and own_funds(bob) == [40_000, 38_000, 50_000]
+  })
+}
+
+test "what a student was paid goes by the pledges at the moment that they're closed" {
+  (paid_through, of_ann, said) = each<(Int?, List<Int>, Text)>(
+    (2026, [20_000, 45_000, 50_000], "the student was paid through 2026–27"),
+    (none, [50_000, 50_000, 50_000], "no year was paid"),
+  )
+
+  play(() => {
+    Student { admin, ann, ines, .. } = current_student()
+    record(admin, ines, :take_back)
+    pledge(ann, ines, [30_000, 5_000], first_year: 2025)
+    record(admin, ines, :close_student(paid_through))
+    expect latest(ann, ines, 1)[0].ends_with("and recorded that {said}")
+    record(admin, ines, :reopen)
+    expect own_funds(ann) == of_ann
+  })
+}
+
+test "when closing a student races with a withdrawal, the funds fall by just what was shown" {
+  play(() => {
+    simulate(only: [], () => {
+      Student { admin, ann, ines, .. } = current_student()
+      record(admin, ines, :take_back)
+      closing = Server.offers.decide(Seen.of(shown(admin, ines)), :close_student(2026))
+      withdrawing = Server.pledges.set(ines, pledge_edit(ann, ines, []))
+      statuses = tasks.map_index(3, i => if i < 2 {
+        admin.post_call(closing).status()
+      } else {
+        ann.post_call(withdrawing).status()
+      })
+
+      expect statuses.count(it => it == 200) == 1
+      expect own_funds(ann)
+        == if statuses[2] == 200 { [50_000, 50_000, 50_000] } else { [20_000, 50_000] }
+    })
   })
 }

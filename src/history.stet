@@ -133,19 +133,25 @@ fn describe_lapse(db: State, lapse: Lapse) -> Text {
 
 fn describe_decision(decision: Decision) -> Happening {
   declined = "recorded that the offer was declined, which released its pledges"
+  closed = "closed the application, which released any pledges"
   match decision {
     :offer(reply_by) => Happening { deed: "recorded an offer", reply_by }
     :move_date(reply_by) => Happening { deed: "changed the reply date", reply_by }
     :accept => Happening { deed: "recorded that the offer was accepted" }
     :decline => Happening { deed: declined }
-    :drop_out(none) => Happening { deed: "{declined}, and that no year was paid" }
-    :drop_out(some(year)) => Happening {
-      deed: "{declined}, and that the student was paid through {year_name(year)}",
-    }
+    :drop_out(year) => Happening { deed: "{declined}, and that {describe_payment(year)}" }
     :take_back => Happening { deed: "took back the offer" }
-    :close => Happening { deed: "closed the application, which released any pledges" }
+    :close => Happening { deed: closed }
+    :close_student(year) => Happening {
+      deed: "{closed}, and recorded that {describe_payment(year)}",
+    }
     :reopen => Happening { deed: "reopened the application" }
   }
+}
+
+fn describe_payment(paid_through: Int?) -> Text {
+  year = paid_through else return "no year was paid"
+  "the student was paid through {year_name(year)}"
 }
 
 pub fn name_of(db: State, applicant_id: Str) -> Text {

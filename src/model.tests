@@ -29,7 +29,8 @@ pub fn Course.years(self) -> List<Int> { List.filled_by(@costs().size, i => @sta
 // A year that isn't one of theirs costs nothing.
 pub fn Course.cost(self, year: Int) -> Int { @costs().get(year - @start) else 0 }
 
-// A `drop_out` is a decline that comes with an answer, which is a year or "None".
+// A `drop_out` is a decline that comes with an answer, which is a year or "None". A
+// `close_student` is a closing that does.
 pub type News =
   | offer
   | accept
@@ -37,6 +38,7 @@ pub type News =
   | drop_out(paid_through: Start?)
   | take_back
   | close
+  | close_student(paid_through: Start?)
   | reopen
 
 // A move of one professor's money, with an amount for each year.
@@ -126,7 +128,7 @@ pub fn Model.after(self, step: Step) -> Model {
     :change_cost(year, by) => next.change_cost(year, by)
     :record(of, news) => {
       next.candidates[of].record(news)
-      if news is :drop_out(some(last)) {
+      if news is :drop_out(some(last)) | :close_student(some(last)) {
         for who, amounts in @candidates[of].pledges {
           for year in 0..=last { next.professors[who].funds[year] -= amounts[year] }
         }
@@ -369,6 +371,8 @@ fn Candidate.record(edit self, news: News) {
     :drop_out(some(0)) if @standing is :offered | :accepted and may_be_paid => :declined
     :take_back if @standing is :offered | :accepted => :open
     :close if @standing is :open and not may_be_paid => :closed
+    :close_student(none) if @standing is :open => :closed
+    :close_student(some(0)) if @standing is :open and may_be_paid => :closed
     :reopen if @standing is :declined | :closed => :open
     else => fail @refusal()
   }

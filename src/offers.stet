@@ -49,11 +49,11 @@ export mutation decide(
   // Nobody who may have been paid goes out of the running without that being answered, and only a
   // year that they may have been paid for is taken as the answer.
   claim if succeeds and db.applicants.row(seen.value.id)?.stage.is_out() == true {
-    decision is :drop_out(_)
+    decision is :drop_out(_) | :close_student(_)
       or every year: Int { not may_be_paid(old db, seen.value.id, year, old tx.now) }
   }
 
-  claim if succeeds and decision is :drop_out(some(year)) {
+  claim if succeeds and decision is :drop_out(some(year)) | :close_student(some(year)) {
     may_be_paid(old db, seen.value.id, year, old tx.now)
   }
 
@@ -74,7 +74,7 @@ export mutation decide(
     was_student: saved.is_student(),
   })
 
-  if decision is :drop_out(some(last)) {
+  if decision.paid_through() is some(last) {
     settle_pledges(edit db, Viewer.of_staff(staff), id, last)
   } else if stage.is_out() {
     db.release_pledges(id)
@@ -111,11 +111,11 @@ fn check_covered(covers: [Cover]) {
 
 fn check_paid_year(saved: Applicant, decision: Decision, now: Moment) {
   (name, choices) = (saved.profile.name, saved.years_begun(now))
-  if decision is :decline and not choices.is_empty() {
+  if decision is :decline | :close and not choices.is_empty() {
     fail calls.invalid("{name}'s first year has begun, so choose the last year that was paid.")
   }
 
-  if decision is :drop_out(some(year)) and not choices.has(year) {
+  if decision.paid_through() is some(year) and not choices.has(year) {
     fail calls.invalid("{name} can't have been paid for {year_name(year)}.")
   }
 }
@@ -174,7 +174,7 @@ fn why_not(saved: Applicant) -> Text {
 // ## For the claims
 
 spec fn marks_as_paid(decision: Decision, year: Int) -> Bool {
-  decision is :drop_out(some(last)) and year <= last
+  decision is :drop_out(some(last)) | :close_student(some(last)) and year <= last
 }
 
 spec fn free(db: State, professor_id: Str, year: Int) -> Int {

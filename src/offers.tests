@@ -108,7 +108,7 @@ test "a decline that doesn't say what a student was paid frees none of their mon
 }
 
 // A professor's funds for each year that has any.
-fn own_funds(who: TestClient) -> List<Int> {
+pub fn own_funds(who: TestClient) -> List<Int> {
   who.send(Server.portfolio.mine()).years.map(it => it.funds)
 }
 

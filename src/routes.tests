@@ -50,6 +50,7 @@ const paths: List<List<News>> = [
   [:close],
   [:offer, :accept, :take_back],
   [:offer, :accept, :take_back, :offer],
+  [:offer, :accept, :take_back, :close_student(0)],
 ]
 
 type Turns = List<Turn> where it.size <= 24
@@ -99,6 +100,9 @@ test "each step that an applicant's stage decides is tried at every stage" {
     :record(0, :drop_out(1)),
     :record(0, :take_back),
     :record(0, :close),
+    :record(0, :close_student(none)),
+    :record(0, :close_student(0)),
+    :record(0, :close_student(1)),
     :record(0, :reopen),
     :pledge(1, 0, [1, 0, 0]),
     :set_course(0, Outline { start: 0, prices: (1, 1, 1) }),
@@ -557,11 +561,12 @@ fn details_of(course: Course) -> Details {
 }
 
 table decision(news: News) -> Decision {
-  :offer          => offer()
-  :accept         => :accept
-  :decline        => :decline
-  :drop_out(year) => :drop_out(year.map(it => year_zero + it))
-  :take_back      => :take_back
-  :close          => :close
-  :reopen         => :reopen
+  :offer               => offer()
+  :accept              => :accept
+  :decline             => :decline
+  :drop_out(year)      => :drop_out(year.map(it => year_zero + it))
+  :take_back           => :take_back
+  :close               => :close
+  :close_student(year) => :close_student(year.map(it => year_zero + it))
+  :reopen              => :reopen
 }

@@ -132,7 +132,7 @@ fn records_what_was_paid(before: State, after: State, tx: saved_state.Tx) -> Boo
 
 fn adds_answer(before: State, after: State, id: Str) -> Bool {
   not after.history.all_changes(before.history, ((applicant_id, _), _, entry) => {
-    applicant_id != id or entry?.event is not some(:decided(:drop_out(_)))
+    applicant_id != id or entry?.event is not some(:decided(:drop_out(_) | :close_student(_)))
   })
 }
 

@@ -273,9 +273,9 @@ test "a student who may have been paid only goes out with an answer about that" 
   expect verdict_from(before, admin(), db => close_ines(edit db, "ines", :close)) == "allowed"
 
   before.applicants.put("ines", Applicant { ..costing(100, first_year: 2026), was_student: true })
-  expect verdict_from(before, admin(), db => close_ines(edit db, "ines", :drop_out(none)))
+  expect verdict_from(before, admin(), db => close_ines(edit db, "ines", :close_student(none)))
     == "allowed"
-  (id, wrong) = each<(Text, Decision)>(("ines", :close), ("kai", :drop_out(none)))
+  (id, wrong) = each<(Text, Decision)>(("ines", :close), ("kai", :close_student(none)))
   expect verdict_from(before, admin(), db => close_ines(edit db, id, wrong))
     .contains("with an answer")
 }

@@ -7,6 +7,7 @@ entered Uma, and proposed the suggestion for her as a plan, which takes Bob's mo
 """
 import pathlib
 import subprocess
+import urllib.error
 
 from built_server import server, signed_in
 
@@ -28,3 +29,9 @@ for start in ("first", "second"):
 
         studentship = office.call("applicants/one", id=ines)["studentship"]
         assert [(it["name"], it["amounts"]) for it in studentship["backers"]] == [("Bob", [10_000, 12_000, 10_000])]
+
+        try:
+            office.call("offers/decide", seen=studentship, decision="close")
+            raise AssertionError("Ines was closed, and nothing asked what was paid")
+        except urllib.error.HTTPError as refusal:
+            assert b"choose the last year that was paid" in refusal.read()

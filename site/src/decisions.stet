@@ -18,11 +18,13 @@ pub view DecisionButtons(studentship: Studentship, years_begun: [Int]) {
   live shown = calls.deciding_on(studentship)
   var is_asking_date = false
   var is_asking_paid_year = false
+  var is_closing = false
 
   action decide(decision: Decision) {
     skip if running
 
-    if decision is :decline and not years_begun.is_empty() {
+    if decision is :decline | :close and not years_begun.is_empty() {
+      @is_closing = decision is :close
       @is_asking_paid_year = true
     } else if await confirm(decision, studentship, years_begun) {
       await Server.offers.decide(@shown.seen, decision)
@@ -79,6 +81,7 @@ pub view DecisionButtons(studentship: Studentship, years_begun: [Int]) {
     <DropOutDialog
       studentship={studentship}
       years_begun={years_begun}
+      is_closing={@is_closing}
       on.decide={
         await Server.offers.decide(@shown.seen, value)
         @is_asking_paid_year = false
@@ -98,7 +101,7 @@ fn confirm(decision: Decision, studentship: Studentship, years_begun: [Int]) -> 
       await dialog.confirm("Take back {name}'s offer?", detail: unlocked, accept: "Take it back")
     :decline => await confirm_loss("Has {name} declined?", freed, "Yes, declined")
     :close => await confirm_loss("Close {name}'s application?", freed, "Close it")
-    :offer(_) | :move_date(_) | :drop_out(_) | :reopen => true
+    :offer(_) | :move_date(_) | :drop_out(_) | :close_student(_) | :reopen => true
   }
 }
 

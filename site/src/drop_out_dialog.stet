@@ -1,4 +1,5 @@
-// Records the decline of a student who may have been paid, and shows what that does to the funds.
+// Records the decline of a student who may have been paid, or closes their application, and shows
+// what that does to the funds.
 import widgets/dialog
 import ../../share/cover { total_pledged }
 import ../../share/money { dollars }
@@ -11,31 +12,47 @@ import ./amounts { Parts }
 pub view DropOutDialog(
   studentship: Studentship,
   years_begun: [Int],
+  is_closing: Bool,
   on.decide: Decision,
   on.close,
 ) {
   var answer: Decision? = none
 
-  <dialog.Dialog aria-label="Decline" on.close={on.close()}>
-    <h2>"Has {studentship.name} declined?"</h2>
+  fn choose(year: Int?) {
+    @answer = if is_closing { Decision.close_student(year) } else { Decision.drop_out(year) }
+  }
+
+  <dialog.Dialog
+    aria-label={if is_closing { "Close application" } else { "Decline" }}
+    on.close={on.close()}
+  >
+    <h2>
+      if is_closing {
+        "Close {studentship.name}'s application?"
+      } else {
+        "Has {studentship.name} declined?"
+      }
+    </h2>
     // An answer from an earlier visit isn't put back, since each has to be chosen afresh.
     <form data-never-store="" on.submit={if @answer is some(answer) { await on.decide(answer) }}>
       <fieldset>
         <legend>"What's the last year that was paid?"</legend>
-        <Choice on.change={@answer = :drop_out(none)}>"None"</Choice>
+        <Choice on.change={choose(none)}>"None"</Choice>
         for year in years_begun key year {
-          <Choice on.change={@answer = :drop_out(year)}>{year_name(year)}</Choice>
+          <Choice on.change={choose(year)}>{year_name(year)}</Choice>
         }
         <small class="muted">
           "A part-paid year counts as paid, and you can correct the funds afterwards."
         </small>
       </fieldset>
-      if @answer is some(:drop_out(paid_through)) {
-        <Effects studentship={studentship} paid_through={paid_through}/>
+      if @answer is some(answer) {
+        <Effects studentship={studentship} paid_through={answer.paid_through()}/>
       }
       <footer>
         <button type="button" on.click={on.close()}>"Cancel"</button>
-        <button class="primary danger" disabled={@answer is none}>"Yes, declined"</button>
+        <button class="primary danger" disabled={@answer is none}>
+          if is_closing { "Close it" } else { "Yes, declined" }
+        </button>
       </footer>
     </form>
   </dialog.Dialog>

@@ -30,7 +30,7 @@ fn explain(studentship: Studentship) -> Text {
     :offered(day) => "Their reply is due by {locale.date(day)}. The pledges are locked."
     :accepted =>
       "{dollars(total_cost(covers))} is promised over {covers.size} years. The pledges are locked."
-    :declined => "Any pledges have gone back to their professors, except for years that were paid."
-    :closed => "Any pledges have gone back to their professors."
+    :declined | :closed =>
+      "Any pledges have gone back to their professors, except for years that were paid."
   }
 }
