@@ -12,7 +12,7 @@ import ./history { latest }
 import ./main { play }
 import ./offers { offer, own_funds, record, shown }
 import ./people { change_disabled, id_of }
-import ./pledges { pledge, pledge_edit, pledged }
+import ./pledges { pledge, pledge_edit, pledged, professor }
 import ./tied_up { Move }
 import ./suggestions
 import ./plans
@@ -171,5 +171,30 @@ test "when closing a student races with a withdrawal, the funds fall by just wha
       expect own_funds(ann)
         == if statuses[2] == 200 { [50_000, 50_000, 50_000] } else { [20_000, 50_000] }
     })
+  })
+}
+
+fn gaps(who: TestClient, id: Str) -> List<Int> {
+  shown(who, id).covers.map(cover => Int(cover.gap()))
+}
+
+fn hire_cy() -> TestClient {
+  professor("Cy", [50_000, 50_000, 50_000], first_year: 2025).0
+}
+
+test "a handover needs no new money for a year that's over" {
+  play(() => {
+    Student { admin, ines, .. } = handover()
+    if each(false, true) {
+      kill()
+      start([])
+    }
+
+    expect gaps(admin, ines) == [0, 28_000, 30_000]
+    expect shown(admin, ines).backers[0].amounts == [30_000, 0, 0]
+    pledge(hire_cy(), ines, [28_000, 30_000], first_year: 2026)
+    expect shown(admin, ines).status is :ready
+    expect release(admin, "Ann", ines) fails e and e.kind is :not_found
+    record(admin, ines, offer())
   })
 }
