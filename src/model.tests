@@ -2,7 +2,7 @@
 // of the server's code, so that the two can't share a mistake.
 
 // There are two professors, three applicants and four years, which are counted from 0. Amounts are
-// tiny, so that limits are hit. Year 0 is under way, and the others haven't begun.
+// tiny, so that limits are hit. Year 0 is under way at first, and a step can begin year 1.
 pub type Who = Int where 0 <= it <= 1
 pub type Whom = Int where 0 <= it <= 2
 pub type Tiny = Int where 0 <= it <= 3
@@ -62,6 +62,7 @@ pub type Step =
   | cancel(by: Who?, to: Whom)
   | say_no(who: Who, from: Whom, to: Whom)
   | take_back_no(who: Who, from: Whom, to: Whom)
+  | begin_year_one
 
 pub type Refusal = invalid | not_found | forbidden | signed_out | changed_elsewhere
 pub type Standing = open | offered | accepted | declined | closed | deleted
@@ -94,7 +95,7 @@ pub fn Candidate.raised(self, year: Int) -> Int { @pledges[0][year] + @pledges[1
 pub fn Candidate.gap(self, year: Int) -> Int { max(0, @course.cost(year) - @raised(year)) }
 pub fn Candidate.whole_gap(self) -> Int { @course.years().sum(year => @gap(year)) }
 
-pub data Model { professors: List<Professor>, candidates: List<Candidate> }
+pub data Model { professors: List<Professor>, candidates: List<Candidate>, this_year: Start = 0 }
 
 // The first applicant is ready for an offer. The others are half-funded, and start a year apart.
 pub fn Model.new() -> Model {
@@ -122,12 +123,14 @@ pub fn Model.after(self, step: Step) -> Model {
     }
     :fund(who, amounts) => {
       if @professors[who].is_promoted { fail Refusal.invalid }
-      for year in 0..4 { next.professors[who].funds[year] = amounts[year] }
+      for year in @funds_years().filter(it => it < 4) {
+        next.professors[who].funds[year] = amounts[year]
+      }
     }
     :set_course(of, outline) => next.candidates[of].set_course(outline.course())
     :change_cost(year, by) => next.change_cost(year, by)
     :record(of, news) => {
-      next.candidates[of].record(news)
+      next.candidates[of].record(news, @this_year)
       if news is :drop_out(some(last)) | :close_student(some(last)) {
         for who, amounts in @candidates[of].pledges {
           for year in 0..=last { next.professors[who].funds[year] -= amounts[year] }
@@ -145,7 +148,7 @@ pub fn Model.after(self, step: Step) -> Model {
     }
     :release(who, from) => {
       if not @professors[who].has_left { fail Refusal.forbidden }
-      next.candidates[from].release(who)
+      next.candidates[from].release(who, @this_year)
     }
     :move(shift) => next.move(shift)
     :propose(by, to) => next.propose(by, to)
@@ -157,6 +160,7 @@ pub fn Model.after(self, step: Step) -> Model {
       if not @candidates[to].noes.has((who, from)) { fail Refusal.invalid }
       next.candidates[to].noes.retain(no => no != (who, from))
     }
+    :begin_year_one => next.this_year = 1
   }
 
   if not next.is_lawful() { fail Refusal.invalid }
@@ -184,6 +188,13 @@ fn Model.is_lawful(self) -> Bool {
 
 pub fn Model.spent(self, who: Int, year: Int) -> Int {
   @candidates.sum(it => it.pledges[who][year])
+}
+
+// The years that funds can be entered for. One that's over is only there while someone needs it.
+pub fn Model.funds_years(self) -> List<Int> {
+  is_needed = @candidates.any(it => it.standing is :open | :offered and it.course.start == 0)
+  first = if is_needed { 0 } else { @this_year }
+  List.filled_by(@this_year + 7 - first, i => first + i)
 }
 
 // Whom a change to that year's cost reaches. NOTES.md leaves out those whose offer stands.
@@ -349,10 +360,11 @@ fn Candidate.pledge(edit self, who: Who, amounts: [Tiny; 3]) {
   for i, year in @course.years() { @pledges[who][year] = amounts[i] }
 }
 
-fn Candidate.release(edit self, who: Who) {
+fn Candidate.release(edit self, who: Who, this_year: Start) {
   if @standing is not :open { fail @refusal() }
-  if @pledges[who].sum() == 0 { fail Refusal.not_found }
-  @pledges[who] = [0; 4]
+  first = if @is_student { this_year } else { 0 }
+  if @pledges[who][first..].sum() == 0 { fail Refusal.not_found }
+  for year in first..4 { @pledges[who][year] = 0 }
 }
 
 fn Candidate.set_course(edit self, course: Course) {
@@ -361,18 +373,18 @@ fn Candidate.set_course(edit self, course: Course) {
   @course = course
 }
 
-fn Candidate.record(edit self, news: News) {
-  may_be_paid = @is_student and @course.start == 0
+fn Candidate.record(edit self, news: News, this_year: Start) {
+  payable = @course.years().filter(year => @is_student and year <= this_year)
   @standing = match news {
     :offer if @standing is :open => :offered
     :accept if @standing is :offered => :accepted
-    :decline if @standing is :offered | :accepted and not may_be_paid => :declined
+    :decline if @standing is :offered | :accepted and payable.is_empty() => :declined
     :drop_out(none) if @standing is :offered | :accepted => :declined
-    :drop_out(some(0)) if @standing is :offered | :accepted and may_be_paid => :declined
+    :drop_out(some(year)) if @standing is :offered | :accepted and payable.has(year) => :declined
     :take_back if @standing is :offered | :accepted => :open
-    :close if @standing is :open and not may_be_paid => :closed
+    :close if @standing is :open and payable.is_empty() => :closed
     :close_student(none) if @standing is :open => :closed
-    :close_student(some(0)) if @standing is :open and may_be_paid => :closed
+    :close_student(some(year)) if @standing is :open and payable.has(year) => :closed
     :reopen if @standing is :declined | :closed => :open
     else => fail @refusal()
   }

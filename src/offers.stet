@@ -9,7 +9,7 @@ import ./access
 import ./access { Viewer }
 import ./applicant { Applicant }
 import ./history
-import ./state { PledgeKey, State }
+import ./state { PledgeKey, State, pledge_at }
 import ./studentship { Studentship }
 
 // `seen` has the costs and pledges that the administrator was looking at, so nothing is decided on
@@ -91,6 +91,20 @@ export mutation release_pledge(
   seen: Seen<Studentship>,
   professor_id: Text,
 ) {
+  // That pledge goes for each of their years, except a student's that are over. No other changes.
+  claim if succeeds {
+    every key: PledgeKey {
+      pledge_at(db, key)
+        == if key.0 == seen.value.id
+            and key.1 == professor_id
+            and may_release(old db, key.0, key.2, old tx.now) {
+              0
+            } else {
+              pledge_at(old db, key)
+            }
+    }
+  }
+
   id = seen.value.id
   saved = access.applicant_to_release(db, id, professor_id)
   seen.check_unchanged(Studentship(db, id, saved))
@@ -187,4 +201,10 @@ spec fn may_be_paid(db: State, id: Str, year: Int, now: Moment) -> Bool {
     and saved.is_student()
     and saved.terms.has_year(year)
     and year <= academic_year(now)
+}
+
+spec fn may_release(db: State, id: Str, year: Int, now: Moment) -> Bool {
+  db.applicants.row(id) is some(saved)
+    and saved.terms.has_year(year)
+    and not (saved.is_student() and year < academic_year(now))
 }

@@ -2,7 +2,7 @@
 // agree on which steps are refused and how, and after each step on every applicant, every
 // suggestion, plan and no, and all funds.
 import calls { Edit, Seen }
-import server/scenarios { TestClient }
+import server/scenarios { TestClient, wait }
 import ../share/cover { Cover }
 import ../share/money { Dollars }
 import ../share/stage { Decision, Stage }
@@ -15,7 +15,7 @@ import ./costs { CostChange, Readiness }
 import ./main { play }
 import ./model { Candidate, Course, Model, News, Outline, Rise, Shift, Step, Who, Whom, Year }
 import ./noes { No }
-import ./offers { day, offer, shown }
+import ./offers { day, shown }
 import ./people { change_disabled, change_role }
 import ./plans { plan_for }
 import ./pledges { pledge, pledged, professor }
@@ -90,7 +90,8 @@ fn steps_of(turn: Turn, now: Model) -> List<Step> {
 }
 
 test "each step that an applicant's stage decides is tried at every stage" {
-  path = paths[each(0..paths.size)]
+  set_time_limit(5m)
+  (path, is_year_one) = (paths[each(0..paths.size)], each(false, true))
   step = each<Step>(
     :record(0, :offer),
     :record(0, :accept),
@@ -115,6 +116,7 @@ test "each step that an applicant's stage decides is tried at every stage" {
     var season = Season()
     for news in path { expect season.play(:record(0, news)) == "saved" }
 
+    if is_year_one { expect season.play(:begin_year_one) == "saved" }
     expect season.play(:set_left(0, true)) == "saved"
     _ = season.play(step)
   })
@@ -305,6 +307,7 @@ fn expect_season(script: [(Step, Str)]) {
 // ## Playing a season
 
 const year_zero = 2026
+const reply_by = "2028-04-15"
 const professor_names: List<Text> = ["ann", "bo"]
 
 // `model` is what the server should be holding now.
@@ -361,8 +364,8 @@ fn Season.send(edit self, step: Step) {
       _ = @professors[who].0.send(Server.pledges.set(@ids[to], Edit.of(was, now)))
     }
     :fund(who, amounts) => {
-      was = funds_form(@model.professors[who].funds)
-      now = funds_form(amounts.map(it => Int(it)))
+      was = @funds_form(@model.professors[who].funds)
+      now = @funds_form(amounts.map(it => Int(it)))
       _ = @admin.send(Server.funds.set(@professors[who].1, Edit.of(was, now)))
     }
     :set_course(of, outline) => {
@@ -405,6 +408,16 @@ fn Season.send(edit self, step: Step) {
     :say_no(who, from, to) => @client(who).send(Server.noes.say(@ids[to], @ids[from], none))
     :take_back_no(who, from, to) =>
       @client(who).send(Server.noes.take_back(Seen.of(@no(who, from, to))))
+    :begin_year_one => if @model.this_year == 0 { @wait_for_september() }
+  }
+}
+
+// Everyone's session has ended by then.
+fn Season.wait_for_september(edit self) {
+  wait(24h * 184)
+  @admin = signed_in("admin")
+  for who, name in professor_names {
+    if not @model.professors[who].has_left { @professors[who].0 = signed_in(name) }
   }
 }
 
@@ -492,7 +505,9 @@ fn Season.expect_like_model(self) {
     if modeled.is_promoted { continue }
     years = theirs.flat_map(it => it.years.filter(one => 0 <= one.year - year_zero < 4))
     expect years.map(it => (it.funds, it.spent))
-      == List.filled_by(4, year => (modeled.funds[year], @model.spent(who, year)))
+      == @model.funds_years()
+        .filter(year => year < 4)
+        .map(year => (modeled.funds[year], @model.spent(who, year)))
   }
 }
 
@@ -544,16 +559,16 @@ fn stage_and_status(candidate: Candidate) -> (Stage, Status) {
     :open if candidate.whole_gap() == 0 => (:open, :ready)
     :open if candidate.pledges == [[0; 4]; 2] => (:open, :unfunded)
     :open => (:open, :half_funded)
-    :offered => (:offered(day("2027-04-15")), :offered)
+    :offered => (:offered(day(reply_by)), :offered)
     :accepted => (:accepted, :accepted)
     :declined => (:declined, :declined)
     :closed | :deleted => (:closed, :closed)
   }
 }
 
-// The form has seven years, and begins with the model's first.
-fn funds_form(amounts: [Int]) -> List<YearEntry> {
-  List.filled_by(7, i => YearEntry(year_zero + i, amounts.get(i) else 0))
+// The form goes on past the model's last year.
+fn Season.funds_form(self, amounts: [Int]) -> List<YearEntry> {
+  @model.funds_years().map(year => YearEntry(year_zero + year, amounts.get(year) else 0))
 }
 
 fn details_of(course: Course) -> Details {
@@ -561,7 +576,7 @@ fn details_of(course: Course) -> Details {
 }
 
 table decision(news: News) -> Decision {
-  :offer               => offer()
+  :offer               => :offer(day(reply_by))
   :accept              => :accept
   :decline             => :decline
   :drop_out(year)      => :drop_out(year.map(it => year_zero + it))

@@ -136,6 +136,13 @@ fn adds_answer(before: State, after: State, id: Str) -> Bool {
   })
 }
 
+// Someone who goes out of the running is no longer a student, and has all of theirs settled.
+fn keeps_students_past_years(before: State, after: State, tx: saved_state.Tx) -> Bool {
+  after.pledges.all_changes(before.pledges, ((applicant_id, _, year), _, _) => {
+    year >= academic_year(tx.now) or not after.is_student(applicant_id)
+  })
+}
+
 fn deletes_only_those_out(before: State, after: State) -> Bool {
   after.applicants.all_changes(before.applicants, (_, old_row, row) => {
     row is not none or old_row?.stage is some(:declined | :closed)

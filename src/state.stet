@@ -190,6 +190,12 @@ pub State is saved_state.Stored {
     )
     proved require kept_payments
 
+    kept_past_years = tx.keeps_rule(
+      "an administrator releases no year of a student's that's over",
+      not is_administrator or keeps_students_past_years(before, after, tx),
+    )
+    proved require kept_past_years
+
     kept_applicants = tx.keeps_rule(
       "only someone who is out of the running is deleted",
       deletes_only_those_out(before, after),

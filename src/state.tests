@@ -128,6 +128,22 @@ test "an administrator can release the pledge of someone who has left, but not c
     .contains("their own")
 }
 
+test "an administrator releases no year of a student's that's over" {
+  var before = department()
+  before.release_pledges("ines")
+  before.applicants.put("ines", costing(100, first_year: 2025))
+  for year in 2025..=2026 {
+    before.funds.put((ann(), year), Private(ann(), Dollars(150)))
+    before.set_pledge("ines", ann(), year, 60)
+  }
+
+  _ = before.people.update(ann(), person => { person.has_left = true })
+  expect verdict_from(before, admin(), db => db.release_pledges("ines")) == "allowed"
+  set_was_student(edit before, true)
+  expect verdict_from(before, admin(), db => db.release_pledges("ines")).contains("that's over")
+  expect verdict_from(before, admin(), db => db.set_pledge("ines", ann(), 2026, 0)) == "allowed"
+}
+
 test "a no is only said or taken back by its professor, or goes with an applicant" {
   var before = department()
   before.applicants.put("kai", Applicant { ..costing(100), stage: :closed })
