@@ -26,6 +26,7 @@
 - A reply is only recorded for an offer that was made.
 - A student whose first year has begun never goes out of the running without an answer about what was paid.
 - Recording a decline or closing an application never changes anyone's free money for a year that was marked as paid, and never changes their funds for any other year.
+- Releasing a departed professor's pledge never changes a student's years that are over.
 - An applicant's history, with its comments, is never rewritten.
 - Every change of an applicant's name is in their history, with the old name and the new. Renaming is allowed, even while an offer stands.
 
@@ -75,6 +76,7 @@
 - A year that has pledges can't be dropped from a studentship, so a deferral waits for those to be withdrawn.
 - Only an applicant who has declined, or whose application is closed, can be deleted. Their history and comments go with them. The server's files can hold those for another day, and backups keep them.
 - A professor whose account is disabled counts as having left. Their pledges still count, and are marked, and an administrator can release any that no offer rests on.
+- Such a release keeps a student's years that are over, and both its confirmation and the history name them. If only those are left, there's nothing to release and no warning, and the table of pledges just marks the professor in gray. For anyone else, every year is released.
 - Leaving is easy to undo, since a mistaken click must be mendable. So an administrator can disable a professor, release such a pledge, and enable them again. The release stays in the applicant's history.
 - A professor who has pledges can't be made an administrator, and making anyone else one erases their funds.
 - An address can't be invited twice. "Invite again" only sends a new link, and not to a disabled account. Withdrawing an invitation erases any funds that were entered for it.

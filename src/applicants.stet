@@ -7,7 +7,7 @@ import ./access
 import ./applicant { Applicant, Cost, FirstYear, Profile, Terms }
 import ./history
 import ./state { State }
-import ./studentship { Studentship }
+import ./studentship { Leaver, Studentship }
 
 // What the administrator enters.
 pub data Details { profile: Profile, terms: TypedTerms }
@@ -33,15 +33,18 @@ pub data Dossier {
   studentship: Studentship,
   is_overdue: Bool,
   years_begun: List<Int>,
+  leavers: List<Leaver>,
 }
 
 export query one(_user: User, db: State, now: Now, id: Text) -> Dossier {
   saved = access.applicant(db, id)
+  studentship = Studentship(db, id, saved)
   Dossier {
     profile: saved.profile,
-    studentship: Studentship(db, id, saved),
+    studentship,
     is_overdue: saved.stage.is_overdue(now),
     years_begun: saved.years_begun(now),
+    leavers: studentship.leavers(now),
   }
 }
 

@@ -15,6 +15,7 @@ pub type Event =
   | moved_here(from_id: Text, parts: List<Part>)
   | moved_away(to_id: Text, parts: List<Part>)
   | released(professor_id: Text)
+  | released_rest(professor_id: Text, kept_years: List<Int>)
   | decided(Decision)
   | commented(Comment)
   | said_no(from_id: Text)

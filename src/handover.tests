@@ -6,6 +6,7 @@ import test_tabs { css }
 import server/scenarios { TestClient, kill, start }
 import ../share/stage { Decision }
 import ../share/year_entry { Part }
+import ./account { signed_in }
 import ./applicants { enter }
 import ./department { Student, current_student }
 import ./history { latest }
@@ -192,9 +193,95 @@ test "a handover needs no new money for a year that's over" {
 
     expect gaps(admin, ines) == [0, 28_000, 30_000]
     expect shown(admin, ines).backers[0].amounts == [30_000, 0, 0]
+    expect latest(admin, ines, 1)
+      == ["Department office released the pledge of Ann, who had left, and kept it for 2025–26"]
     pledge(hire_cy(), ines, [28_000, 30_000], first_year: 2026)
     expect shown(admin, ines).status is :ready
     expect release(admin, "Ann", ines) fails e and e.kind is :not_found
     record(admin, ines, offer())
+  })
+}
+
+test "a release says what it will keep, and nothing then warns of the years that were kept"
+    with test_tabs {
+  play(() => {
+    Student { admin, bob, ines, .. } = current_student()
+    change_disabled(admin, id_of(admin, "Ann"), true)
+    record(admin, ines, :take_back)
+    tab = admin.open_tab("/applicants/{ines}")
+    expect tab.texts(css(".leaver span, .pledges .danger"))
+      == ["Ann has left, and their pledge still counts.", "Has left"]
+    tab.click("Release Ann's pledge")
+    expect tab.has_text(
+      css("dialog"),
+      "Years that are over have been paid, so it's kept for 2025–26.",
+    )
+    tab.click("Release it")
+    expect tab.texts(css(".outcome > *")) == ["Covered", "$28,000 short", "$30,000 short"]
+
+    pledge(hire_cy(), ines, [28_000, 30_000], first_year: 2026)
+    tab.reload()
+    tab.click("Make an offer")
+    for screen in [tab, bob.open_tab("/applicants/{ines}")] {
+      expect screen.count(css(".alert, .danger")) == 0 and not screen.screen().contains("Release")
+    }
+
+    tab.type("Reply by", "2027-04-15")
+    tab.click("Record offer")
+    expect tab.texts(css(".standing .badge")) == ["Offer out"]
+  })
+}
+
+test "a year that was kept is settled with the rest when the student is closed" {
+  play(() => {
+    Student { admin, ines, .. } = handover()
+    record(admin, ines, :close_student(2025))
+    record(admin, ines, :reopen)
+    change_disabled(admin, id_of(admin, "Ann"), false)
+    expect own_funds(signed_in("Ann")) == [20_000, 50_000, 50_000]
+  })
+}
+
+// Each move of the suggestion for an applicant.
+fn advice(who: TestClient, id: Str) -> List<Text> {
+  steps = who.send(Server.suggestions.one(id))?.steps else []
+  steps.map(step => {
+    Move { professor, from, parts, .. } = step.move
+    "{professor} from {from}: {parts.map(part => Text("{part.amount}")).join(" ")}"
+  })
+}
+
+test "a suggestion may complete a student, and draws on others in their place" {
+  play(() => {
+    Student { admin, ines, .. } = handover()
+    (cy, uma) = (hire_cy(), enter_uma(admin))
+    kai = enter(admin, "Kai", [40_000, 40_000], first_year: 2026)
+    pledge(cy, kai, [28_000, 30_000], first_year: 2026)
+    expect advice(cy, ines) == ["Cy from Kai: 28000 30000"]
+    expect advice(cy, uma) == ["Cy from Kai: 12000 10000"]
+    expect advice(cy, kai).is_empty()
+    expect cy.send(Server.suggestions.list(true, 0)).suggestions.map(it => copy it.name)
+      == ["Uma", "Ines"]
+  })
+}
+
+test "someone whose offer is taken back before they reply has every year released, and isn't asked"
+    with test_tabs {
+  play(() => {
+    admin = signed_in("admin")
+    vik = enter(admin, "Vik", [40_000, 40_000, 40_000], first_year: 2025)
+    pledge(hire_cy(), vik, [40_000, 40_000, 40_000], first_year: 2025)
+    record(admin, vik, offer())
+    record(admin, vik, :take_back)
+    change_disabled(admin, id_of(admin, "Cy"), true)
+    release(admin, "Cy", vik)
+    expect gaps(admin, vik) == [40_000, 40_000, 40_000]
+    expect latest(admin, vik, 1) == ["Department office released the pledge of Cy, who had left"]
+
+    tab = admin.open_tab("/applicants/{vik}")
+    tab.click("Close application")
+    expect not tab.has_text(css("dialog"), "paid")
+    tab.click("Close it")
+    expect shown(admin, vik).stage is :closed
   })
 }

@@ -81,8 +81,9 @@ fn describe(db: State, event: Event) -> Happening {
     :pledged(parts) => Happening { deed: "set their pledge", parts }
     :moved_here(id, parts) => Happening { deed: "moved money here from {name_of(db, id)}", parts }
     :moved_away(id, parts) => Happening { deed: "moved money to {name_of(db, id)}", parts }
-    :released(id) => Happening {
-      deed: "released the pledge of {account.name_of(db, id)}, who had left",
+    :released(id) => Happening { deed: describe_release(db, id) }
+    :released_rest(id, kept_years) => Happening {
+      deed: "{describe_release(db, id)}, and kept it for {kept_years.map(year_name).join(", ")}",
     }
     :decided(decision) => describe_decision(decision)
     :commented(comment) => Happening { deed: "commented", comment }
@@ -106,6 +107,10 @@ fn describe(db: State, event: Event) -> Happening {
     }
     :plan_ended(ending) => Happening { deed: describe_ending(db, ending) }
   }
+}
+
+fn describe_release(db: State, professor_id: Str) -> Text {
+  "released the pledge of {account.name_of(db, professor_id)}, who had left"
 }
 
 fn describe_ending(db: State, ending: Ending) -> Text {

@@ -180,6 +180,15 @@ test "every screen and dialog fits its window, whatever has been entered" {
     expect_dialog_fits(office, ["Edit funds of {long("Ann", filler, 100).trim()}"])
     office.visit("/people")
     expect_dialog_fits(office, ["Change {long("Dee", filler, 100).trim()}", "Rename"])
+
+    office.visit("/applicants/{ines}")
+    office.click("Take back offer")
+    office.click("Take it back")
+    expect_dialog_fits(office, ["Close application", "2026–27"])
+    office.click(css(".leaver button"))
+    expect_fits(office)
+    office.click("Release it")
+    expect_fits(office)
   })
 }
 

@@ -8,6 +8,7 @@ import ../share/years { academic_year, year_name }
 import ./access
 import ./access { Viewer }
 import ./applicant { Applicant }
+import ./event { Event }
 import ./history
 import ./state { PledgeKey, State, pledge_at }
 import ./studentship { Studentship }
@@ -107,11 +108,23 @@ export mutation release_pledge(
 
   id = seen.value.id
   saved = access.applicant_to_release(db, id, professor_id)
-  seen.check_unchanged(Studentship(db, id, saved))
-  if not db.backer_ids(id).has(professor_id) { fail calls.not_found("There's no such pledge.") }
-  for year in saved.terms.years() { db.set_pledge(id, professor_id, year, 0) }
+  studentship = Studentship(db, id, saved)
+  seen.check_unchanged(studentship)
+  leavers = studentship.leavers(tx.now)
+  kept = leavers.first_where(it => it.professor_id == professor_id)?.kept_years
+    else fail calls.not_found("There's no such pledge to release.")
 
-  history.note(edit db, edit tx, id, :released(professor_id))
+  for year in saved.terms.years() {
+    if not studentship.keeps_year(year, tx.now) { db.set_pledge(id, professor_id, year, 0) }
+  }
+
+  event: Event = if kept.is_empty() {
+    :released(professor_id)
+  } else {
+    :released_rest(professor_id, kept)
+  }
+
+  history.note(edit db, edit tx, id, event)
 }
 
 fn check_covered(covers: [Cover]) {

@@ -3,6 +3,7 @@ import fields
 import ../share/cover { Cover }
 import ../share/stage { Stage }
 import ../share/status { Status, status_of }
+import ../share/years { academic_year }
 import ./applicant { Applicant, Terms }
 import ./state { State }
 
@@ -47,6 +48,33 @@ fn backer(db: State, id: Str, saved: Applicant, professor_id: Str) -> Backer {
   person = db.people.get(professor_id) else panic("someone who has pledged is never removed")
   amounts = saved.terms.years().map(year => Size(db.pledged(id, professor_id, year)))
   Backer { professor_id, name: person.name, amounts, has_left: person.has_left }
+}
+
+// A student's years that are over have been paid, so releasing a pledge leaves them.
+pub fn Studentship.keeps_year(self, year: Int, now: Moment) -> Bool {
+  @is_student and year < academic_year(now)
+}
+
+// A backer who has left. Releasing their pledge would keep it for `kept_years`.
+pub data Leaver { key professor_id: Text, name: Text, kept_years: List<Int> }
+
+// This leaves out anyone with nothing to release.
+pub fn Studentship.leavers(self, now: Moment) -> List<Leaver> {
+  @backers.filter(it => it.has_left).filter_map(it => @leaver(it, now))
+}
+
+fn Studentship.leaver(self, it: Backer, now: Moment) -> Leaver? {
+  var kept_years = List<Int>(), has_more = false
+  for i, cover in @covers {
+    if it.amounts[i] == 0 { continue }
+    if @keeps_year(cover.year, now) { kept_years.push(cover.year) } else { has_more = true }
+  }
+
+  if has_more {
+    Leaver { professor_id: it.professor_id, name: it.name, kept_years }
+  } else {
+    none
+  }
 }
 
 // By the saved rows, this applicant is in the running with no offer, and some year has a gap.

@@ -42,7 +42,11 @@ view ApplicantScreen(id: Text, edit cursor: Text = "") at "/applicants/{id}" in 
   if not @profile.summary.is_blank() { <p class="summary">{@profile.summary}</p> }
   <Standing studentship={@studentship} is_overdue={@dossier.is_overdue}>
     if @me.role is :administrator {
-      <DecisionButtons studentship={@studentship} years_begun={@dossier.years_begun}/>
+      <DecisionButtons
+        studentship={@studentship}
+        years_begun={@dossier.years_begun}
+        leavers={@dossier.leavers}
+      />
     } else if @studentship.stage is :open {
       <button class="primary" on.click={@is_pledging = true}>
         <Icon name={icons.hand_coins}/>
@@ -50,10 +54,10 @@ view ApplicantScreen(id: Text, edit cursor: Text = "") at "/applicants/{id}" in 
       </button>
     }
   </Standing>
-  for backer in @studentship.backers if backer.has_left and @studentship.stage is :open {
+  for leaver in @dossier.leavers if @studentship.stage is :open {
     <LeaverNotice
       studentship={@studentship}
-      backer={backer}
+      leaver={leaver}
       may_release={@me.role is :administrator}
     />
   }
@@ -73,7 +77,7 @@ view ApplicantScreen(id: Text, edit cursor: Text = "") at "/applicants/{id}" in 
   if not @studentship.backers.is_empty() {
     <section>
       <h2>"Pledges"</h2>
-      <PledgeTable studentship={@studentship}/>
+      <PledgeTable studentship={@studentship} leavers={@dossier.leavers}/>
     </section>
   }
   <section>

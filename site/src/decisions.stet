@@ -10,11 +10,11 @@ import ../../share/stage { Decision }
 import ../../share/years { year_name }
 import ../../src/applicants
 import ../../src/offers
-import ../../src/studentship { Studentship }
+import ../../src/studentship { Leaver, Studentship }
 import ./drop_out_dialog { DropOutDialog }
 import ./layout { Field }
 
-pub view DecisionButtons(studentship: Studentship, years_begun: [Int]) {
+pub view DecisionButtons(studentship: Studentship, years_begun: [Int], leavers: [Leaver]) {
   live shown = calls.deciding_on(studentship)
   var is_asking_date = false
   var is_asking_paid_year = false
@@ -70,6 +70,7 @@ pub view DecisionButtons(studentship: Studentship, years_begun: [Int]) {
   if @is_asking_date {
     <OfferDialog
       studentship={studentship}
+      leavers={leavers}
       on.decide={
         await Server.offers.decide(@shown.seen, value)
         @is_asking_date = false
@@ -121,7 +122,7 @@ fn confirm_loss(question: Str, detail: Str, accept: Str) -> Bool {
 }
 
 // Asks for the reply date, of a new offer or of one that's out.
-view OfferDialog(studentship: Studentship, on.decide: Decision, on.close) {
+view OfferDialog(studentship: Studentship, leavers: [Leaver], on.decide: Decision, on.close) {
   live is_new = studentship.stage is :open
   live cost = dollars(total_cost(studentship.covers))
 
@@ -133,8 +134,8 @@ view OfferDialog(studentship: Studentship, on.decide: Decision, on.close) {
     <h2>"Offer to {studentship.name}"</h2>
     <form on.submit={await send(form)}>
       <p>"It promises {@cost} over {studentship.covers.size} years, and locks the pledges."</p>
-      for backer in studentship.backers if backer.has_left {
-        <p class="alert danger">"It rests on a pledge from {backer.name}, who has left."</p>
+      for leaver in leavers {
+        <p class="alert danger">"It rests on a pledge from {leaver.name}, who has left."</p>
       }
       <Field label="Reply by" name="reply_by" type="date" required/>
       <footer>

@@ -1,11 +1,11 @@
 // Who has pledged what to one applicant.
 import extra/data_table
 import ../../share/money { dollars }
-import ../../src/studentship { Backer, Studentship }
+import ../../src/studentship { Backer, Leaver, Studentship }
 import ./year_bars { hue_of }
 import ./amounts { Amount, year_column }
 
-pub view PledgeTable(studentship: Studentship) {
+pub view PledgeTable(studentship: Studentship, leavers: [Leaver]) {
   live columns = [data_table.column("name", "Professor", sortable: false, cell_class: "wrap")]
     + studentship.covers.map(cover => year_column(cover.year))
     + [data_table.column("total", "Total", numeric: true, has_data: false)]
@@ -14,7 +14,7 @@ pub view PledgeTable(studentship: Studentship) {
   <data_table.Table table={@table} label="Pledges" class="pledges">
     view cell(backer, field) {
       match field {
-        "name" => <BackerName backer={backer} studentship={studentship}/>
+        "name" => <BackerName backer={backer} studentship={studentship} leavers={leavers}/>
         "total" => <b>{dollars(backer.amounts.sum(amount => Int(amount)))}</b>
         else => for i, cover in studentship.covers if "{cover.year}" == field {
           <Amount amount={backer.amounts.get(i) else 0}/>
@@ -25,12 +25,15 @@ pub view PledgeTable(studentship: Studentship) {
   if @table.page_count > 1 { <data_table.Footer table={@table}/> }
 }
 
-view BackerName(backer: Backer, studentship: Studentship) {
+view BackerName(backer: Backer, studentship: Studentship, leavers: [Leaver]) {
+  live is_at_risk = leavers.any(it => it.professor_id == backer.professor_id)
   live position = studentship.backers.find_where(it => it.professor_id == backer.professor_id)
 
   <span class="person">
     <span class="swatch backer-{hue_of(@position else 0)}"></span>
     {backer.name}
-    if backer.has_left { <span class="badge danger">"Has left"</span> }
+    if backer.has_left {
+      <span class="badge {if @is_at_risk { "danger" } else { "muted" }}">"Has left"</span>
+    }
   </span>
 }
