@@ -1,10 +1,13 @@
 import test_tabs { css }
 import server/scenarios { TestClient, anonymous }
+import ../share/stage { Decision }
 import ./account { signed_in }
 import ./applicant { Name }
+import ./costs { change_cost }
 import ./main { play }
-import ./offers { record, shown }
+import ./offers { offer, record, shown }
 import ./people { invited }
+import ./pledges { pledge, professor }
 import ./board
 
 with scenarios
@@ -127,5 +130,28 @@ test "an applicant can be deleted, with their history, only once they're out of 
     expect ann.send(Server.history.list(ines, "")).happenings.is_empty()
     expect ann.send(Server.history.list(kai, "")).happenings.size == 1
     expect ann.open_tab("/applicants/{ines}").is_visible("That applicant isn't on the list.")
+  })
+}
+
+// What "Add an applicant" fills in for 2027–28 and 2028–29.
+fn starting_costs(admin: TestClient) -> List<Text> {
+  tab = admin.open_tab("/applicants/new")
+  ["2027–28", "2028–29"].map(year => tab.value(year))
+}
+
+test "a new applicant's form has a raise that passed over the one who was entered last"
+    with test_tabs {
+  news = each<Decision>(:close, offer())
+  play(() => {
+    admin = signed_in("admin")
+    (uma, zed) = (enter(admin, "Uma", [40_000, 40_000]), enter(admin, "Zed", [40_000, 40_000]))
+    pledge(professor("Ann", [40_000, 40_000]).0, zed, [40_000, 40_000])
+    record(admin, zed, news)
+    change_cost(admin, 2028, 1_500)
+    expect starting_costs(admin) == ["40,000", "41,500"]
+
+    // With nobody left whom a raise reaches, it starts from Zed.
+    record(admin, uma, :close)
+    expect starting_costs(admin) == ["40,000", "40,000"]
   })
 }
