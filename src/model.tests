@@ -204,6 +204,13 @@ pub fn Model.repriced(self, year: Year) -> List<Int> {
   )
 }
 
+// What a new applicant's form starts from. The candidates are in the order that they were entered.
+pub fn Model.template(self) -> Course? {
+  reached = @candidates.filter(it => it.standing is :open)
+  listed = @candidates.filter(it => it.standing is not :deleted)
+  (reached.last() else try listed.last()).course
+}
+
 fn Model.change_cost(edit self, year: Year, by: Rise) {
   whom = @repriced(year)
   if by == 0 or whom.is_empty() { fail Refusal.invalid }

@@ -1,6 +1,6 @@
 // Plays admissions seasons against the server and against the model in model.tests. The two have to
 // agree on which steps are refused and how, and after each step on every applicant, every
-// suggestion, plan and no, and all funds.
+// suggestion, plan and no, all funds, and the costs that a new applicant would start from.
 import calls { Edit, Seen }
 import server/scenarios { TestClient, wait }
 import ../share/cover { Cover }
@@ -487,6 +487,9 @@ fn Season.expect_like_model(self) {
         == candidate.course.years().map(year => amounts[year])
     }
   }
+
+  expect @admin.send(Server.applicants.latest_terms())
+    == @model.template().map(course => copy details_of(course).terms)
 
   advised = [0, 1, 2].filter(of => not @model.shown_for(of).is_empty())
   listed = @admin.send(Server.suggestions.list(true, 0)).suggestions
