@@ -45,6 +45,7 @@
 - A studentship runs for two to eight years, chosen for each applicant, and each year has a cost of its own.
 - An administrator can raise or lower one year's cost by a whole-dollar amount, for everyone who has that year, is in the running and has no standing offer. A preview comes first, with each old and new cost, and marks who would stop being ready for an offer or become ready. Each of them gets the usual history entry, and open plans lapse as they do after any change of costs.
 - That change is refused if the amount is zero, if nobody would change, or if a new cost would be under $1 or over $10,000,000, which names one such applicant. It's also refused if it would now change other applicants than its preview showed, or start from other costs for that year. A preview stays as it was made, so a pledge since then can leave a mark out of date, and doesn't stop the save.
+- A new applicant's form starts from the costs of the last-entered applicant who is in the running with no standing offer, or if there's none, from those of the last entered.
 - Funds are entered for each academic year, and what's left of one doesn't carry into the next.
 - An offer may have years that are over, since that's how current students are entered. So the applicant's form offers the seven years before this one as a first year.
 - An applicant is *half-funded* if they have some pledge, some gap and no offer, whatever the fraction. So is a student whose offer has been taken back, and the list's figures count them. Their professors can then change their pledges by hand.

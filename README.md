@@ -2,6 +2,8 @@
 
 A marine science department's applicant list, where professors pledge parts of their grants until a promising student is funded for every year. It shows each applicant's gaps year by year, and points out money that's tied up in half-funded applicants and would complete another. A professor can move their part of that in one step, say no to it, or propose the whole as a plan, which moves everyone's money together once they have all agreed. The administrator enters applicants, costs and funds, and records offers and replies. They can also raise or lower one year's cost in a step, for everyone in the running who has no offer.
 
+The app keeps no standard cost, so it can't always know the right one for a new applicant. Their form copies the last-entered applicant who is in the running with no standing offer, or if there's none, the last entered. Those costs miss any change that was made while that applicant had an offer or was out of the running, or after the form was begun. They also go by position, so they move to other academic years if the first year differs. Check them before saving.
+
 [SPEC.md](SPEC.md) is the brief, and [NOTES.md](NOTES.md) has the rules and the open questions.
 
 ## Starting it

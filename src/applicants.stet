@@ -50,8 +50,13 @@ export query one(_user: User, db: State, now: Now, id: Text) -> Dossier {
 
 export query details(_: Staff, db: State, id: Text) -> Details { Details(access.applicant(db, id)) }
 
-// Most applicants cost the same, so a new one's form starts from the one who was entered last.
+// Most applicants cost the same, so a new one's form starts from the one who was entered last. A
+// change to a year's cost skips those who have an offer or are out, so they're a last resort.
 export query latest_terms(_: Staff, db: State) -> TypedTerms? {
+  for row in db.applicants.all().reversed() {
+    if row.value().stage is :open { return Details(row.value()).terms }
+  }
+
   db.applicants.all().reversed().limit(1).values().first().map(latest => Details(latest).terms)
 }
 
