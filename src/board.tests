@@ -2,7 +2,7 @@ import calls { Edit }
 import test_tabs { BrowserTab, css }
 import server/scenarios { anonymous, wait }
 import ../share/money { Dollars }
-import ./account { signed_in }
+import ./account { sign_in_by_form, signed_in }
 import ./applicant { Cost, Profile }
 import ./applicants { Details }
 import ./department { Faculty, enter, marine_science, two_rivals }
@@ -127,5 +127,39 @@ test "a phone shows the figures, the banners and the first applicant's gaps with
       expect bottom_bar.y + bottom_bar.height <= 800.0
       expect not tab.overflows_horizontally(css("html, .stats, .stats > div, .callout"))
     }
+  })
+}
+
+// Opens the list in a browser that's set to that language.
+fn list_in(language: Str, width: Int) -> BrowserTab {
+  tab = test_tabs.open_blank_tab()
+  tab.set_language(language)
+  tab.resize(width, 800)
+  tab.visit("/")
+  sign_in_by_form(tab, "admin", "a-password")
+  tab
+}
+
+// No year's figure or bar touches that of another.
+fn expect_gaps_apart(tab: BrowserTab) {
+  expect not tab.overflows_horizontally(css(".gauge"))
+  for parts in [".lack", ".track"] {
+    boxes = tab.bounding_boxes(css(parts))
+    for i in 1..boxes.size {
+      (left, right) = (boxes[i - 1], boxes[i])
+      expect right.y > left.y or right.x - (left.x + left.width) >= 2.0
+    }
+  }
+}
+
+test "the yearly gaps read the same in any kind of English, and stay apart" {
+  set_time_limit(5m)
+  (language, width) = (each("en-US", "en-AU", "en-CA", "en-GB"), each(390, 1280))
+  play(() => {
+    _ = enter(signed_in("admin"), Profile { name: "Mia" }, [48_000, 49_000, 50_000, 51_000, 52_000])
+    tab = list_in(language, width)
+    expect tab.texts(css(".lack")) == ["$48K", "$49K", "$50K", "$51K", "$52K"]
+    expect tab.count(css(".track")) == 5
+    expect_gaps_apart(tab)
   })
 }
