@@ -13,6 +13,8 @@ limits src/main.stet
 // The sites that the page may load from or send to. It checks each address against this as it runs (stet doc NEEDS, Pages).
 limits site
   may connect to self
+  // Money is written the same way in every language, by share/money.stet.
+  nobody may use locale.money, locale.money_minor, locale.compact
 
 ui site/
 shared share/  // Both the server and the page may import these files, so anyone can read them.

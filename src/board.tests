@@ -163,3 +163,23 @@ test "the yearly gaps read the same in any kind of English, and stay apart" {
     expect_gaps_apart(tab)
   })
 }
+
+test "gaps of every length read the same in other languages too, and stay apart" {
+  set_time_limit(5m)
+  (language, width) = each<(Text, Int)>(("en-IN", 390), ("en-ZA", 1280), ("de-DE", 1280))
+  gaps: List<(Cost, Text)> = [
+    (888, "$888"), (8_800, "$8.8K"), (88_000, "$88K"), (888_000, "$888K"), (8_800_000, "$8.8M"),
+    (10_000_000, "$10M"),
+  ]
+
+  play(() => {
+    admin = signed_in("admin")
+    for (cost, _) in gaps {
+      _ = enter(admin, Profile { name: "Mia" }, List.filled(8, cost))
+    }
+
+    tab = list_in(language, width)
+    expect tab.texts(css(".lack")) == gaps.flat_map(((_, text)) => List.filled(8, text))
+    expect_gaps_apart(tab)
+  })
+}
