@@ -83,6 +83,7 @@
 - An address can't be invited twice. "Invite again" only sends a new link, and not to a disabled account. Withdrawing an invitation erases any funds that were entered for it.
 - Entered text wraps on every screen, with or without spaces. Only a person's name is ever shortened, in the top bar and on a year's bar, and an applicant's own screen has all of their text.
 - At 390 by 800 pixels, the list shows its figures, its banners, and its first applicant's name and yearly gaps without scrolling. Entered text isn't shortened for that, so a name and a research interest that take more than about seven lines can still push the gaps down.
+- Money is written the same way in every language, as "$48,000". The list's yearly gaps are rounded to the nearest, as "$48K" or "$1.5K", and each is clear of the next.
 - Amounts are whole US dollars, up to $10,000,000 each. An academic year begins on September 1, by UTC.
 - Funds can be entered for this academic year, the next six, and any other that an applicant in the running needs. That goes for a past year that was marked as paid too, which reopening the student brings back.
 - The app records offers and doesn't send them. Its only mail is invitations and password resets.

@@ -1,7 +1,6 @@
 // A small gauge for each of an applicant's years, with what it lacks.
-import locale
 import ../../share/cover { Cover }
-import ../../share/money { dollars }
+import ../../share/money { dollars, short_dollars }
 import ../../share/years { year_name }
 import ./amounts { percent }
 
@@ -14,7 +13,7 @@ pub view GapStrip(covers: [Cover]) {
           <span style.width="{percent(min(cover.pledged, cover.cost), cover.cost)}%"></span>
         </span>
         <span class="lack">
-          if cover.gap() > 0 { "{locale.money(cover.gap(), "USD", compact: true)}" } else { "✓" }
+          if cover.gap() > 0 { "{short_dollars(cover.gap())}" } else { "✓" }
         </span>
       </div>
     }
