@@ -114,7 +114,18 @@ export mutation release_pledge(
   kept = leavers.first_where(it => it.professor_id == professor_id)?.kept_years
     else fail calls.not_found("There's no such pledge to release.")
 
-  for year in saved.terms.years() {
+  for done, year in saved.terms.years() {
+    invariant every key: PledgeKey {
+      if key.0 == id
+          and key.1 == professor_id
+          and key.2 < saved.terms.first_year + done
+          and may_release(old db, id, key.2, tx.now) {
+        db.pledges.row(key) is none
+      } else {
+        identical(db.pledges.row(key), (old db).pledges.row(key))
+      }
+    }
+
     if not studentship.keeps_year(year, tx.now) { db.set_pledge(id, professor_id, year, 0) }
   }
 
@@ -137,6 +148,14 @@ fn check_covered(covers: [Cover]) {
 }
 
 fn check_paid_year(saved: Applicant, decision: Decision, now: Moment) {
+  claim if succeeds and decision is :decline | :close {
+    not saved.is_student() or saved.terms.first_year > academic_year(now)
+  }
+
+  claim if succeeds and decision.paid_through() is some(year) {
+    saved.is_student() and saved.terms.has_year(year) and year <= academic_year(now)
+  }
+
   (name, choices) = (saved.profile.name, saved.years_begun(now))
   if decision is :decline | :close and not choices.is_empty() {
     fail calls.invalid("{name}'s first year has begun, so choose the last year that was paid.")
