@@ -1,7 +1,7 @@
 # Notes
 
 ## Open questions
-- **Should a change to a year's cost reach someone whose offer stands?** It doesn't. The ticket excepts only those who have declined or are closed, but an offer's costs never change while it stands, and that rule comes first. So anyone with an offer out or accepted keeps their cost, the preview names them, and the others change. If such an offer is taken back later, their cost is still the old one, and has to be edited by hand.
+None.
 
 ## Rules that always hold
 
@@ -32,6 +32,7 @@
 
 ### Changing a year's cost for everyone
 - The change is saved whole or not at all, and changes just the costs that its preview showed, by just that amount.
+- It never reaches someone whose offer stands, and doesn't catch up with them later.
 - It changes no other year's cost, no pledge and nobody's funds.
 
 ### Plans, and saying no
@@ -43,14 +44,14 @@
 
 ## Other rules
 - A studentship runs for two to eight years, chosen for each applicant, and each year has a cost of its own.
-- An administrator can raise or lower one year's cost by a whole-dollar amount, for everyone who has that year, is in the running and has no standing offer. A preview comes first, with each old and new cost, and marks who would stop being ready for an offer or become ready. Each of them gets the usual history entry, and open plans lapse as they do after any change of costs.
+- An administrator can raise or lower one year's cost by a whole-dollar amount, for everyone who has that year, is in the running and has no standing offer. A preview comes first, with each old and new cost, marks who would stop being ready for an offer or become ready, and names those whose offer keeps their cost as it is. Each of them gets the usual history entry, and open plans lapse as they do after any change of costs.
 - That change is refused if the amount is zero, if nobody would change, or if a new cost would be under $1 or over $10,000,000, which names one such applicant. It's also refused if it would now change other applicants than its preview showed, or start from other costs for that year. A preview stays as it was made, so a pledge since then can leave a mark out of date, and doesn't stop the save.
 - A new applicant's form starts from the costs of the last-entered applicant who is in the running with no standing offer, or if there's none, from those of the last entered.
 - Funds are entered for each academic year, and what's left of one doesn't carry into the next.
 - An offer may have years that are over, since that's how current students are entered. So the applicant's form offers the seven years before this one as a first year.
 - An applicant is *half-funded* if they have some pledge, some gap and no offer, whatever the fraction. So is a student whose offer has been taken back, and the list's figures count them. Their professors can then change their pledges by hand.
 - A year may be pledged more than it costs. The surplus is shown, still counts against the professor's funds, and is locked with the rest by an offer.
-- A suggestion draws only on half-funded applicants who aren't students, and only appears if their pledges would close every gap. It leaves out unpledged funds, which are private, the pledges of professors who have left, and any whose professor has said no to moving it to that applicant. Each professor is told separately whom their own free funds would complete.
+- A suggestion draws only on half-funded applicants who aren't students, and only appears if their pledges would close every gap. It leaves out unpledged funds, which are private, the pledges of professors who have left, and any whose professor has said no to moving it to that applicant. Each professor is told separately which half-funded applicants their own free funds would complete, and never of one with no pledges.
 - A suggestion prefers one pledge that's enough by itself, then professors who already back the applicant, and then the money of whoever is furthest from an offer. A tie goes to the applicant who was entered first, and then by the professor's name.
 - Pledges are chosen in that order until every gap is closed. Then, from the last to the first, each is left out if the others still chosen, taken in full, would close every gap. The amounts come from those that remain, in the same order. That isn't always the fewest moves possible.
 - A move goes ahead if the professor's own part is as they saw it, even if the rest of its suggestion has changed.
