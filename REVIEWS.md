@@ -1,4 +1,5 @@
 # Reviews
+The owner has answered every question below. NOTES.md has the rules that changed, and for the rest, the behavior that's described here stands.
 
 ## 2027-01-09, at 2ab3195
 A second review, of what the one below didn't try. **It found one small bug, in how the list is drawn.** None was found in money, access or saved data.
