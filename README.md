@@ -43,7 +43,7 @@ These are proved of recording an offer, a reply or any other decision:
 - A student whose first year has begun can't be closed or recorded as declining without an answer about what was paid. A year is only taken as that answer if it's one of theirs and has begun.
 - Releasing a departed professor's pledge removes it for each of the applicant's years, apart from a student's years that are over, and changes no other pledge.
 
-Paid money goes by the pledges at that moment. While a student has no offer, a professor can still lower their own pledge by hand, even for a year that was paid, and that money is then free. Working out the academic year from the date is only tested. So are that a good answer or release is accepted, that a release with nothing left is refused, and what the warnings, the dialogs and the history show.
+Paid money goes by the pledges at that moment. While a student has no offer, a professor can still lower their own pledge by hand, even for a year that was paid, and a release includes the year that's under way. That money is then free, unless the administrator lowers the funds. Working out the academic year from the date is only tested. So are that a good answer or release is accepted, that a release with nothing left is refused, and what the warnings, the dialogs and the history show.
 
 These are proved of changing a year's cost for everyone:
 
