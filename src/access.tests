@@ -2,18 +2,20 @@ import calls { Edit, ExportCall, Seen }
 import server/access_test { Customer }
 import server/scenarios { TestClient, anonymous }
 import server/two_worlds
-import ./account { signed_in }
-import ./applicants { details_for, enter }
-import ./costs { change_cost, previewed }
-import ./funds { funds_edit, set_funds }
-import ./history { latest }
+import ../share/money { Dollars }
+import ./applicants
+import ./costs
+import ./funds
+import ./helpers {
+  address_of, agree_to, cancel_plan, change_cost, change_disabled, change_role, details_for, enter,
+  first_move, funds_edit, id_of, invited, latest, listed, offer, pledge, pledge_edit, previewed,
+  professor, propose_for, record, say_no, set_funds, shown, signed_in, take_back_no, withdraw_from,
+}
 import ./main { play }
-import ./noes { say_no, take_back_no }
-import ./offers { offer, record, shown }
-import ./people { change_disabled, change_role, invited, listed, meddle_with_an_invitee }
-import ./plans { agree_to, cancel_plan, propose_for, withdraw_from }
-import ./pledges { pledge, professor }
-import ./suggestions { first_move }
+import ./offers
+import ./people
+import ./pledges
+import ./suggestions
 
 with scenarios
 
@@ -91,6 +93,52 @@ test "only an administrator can tell what someone's email address is" {
   })
 }
 
+test "a professor can't tell what another's funds are" {
+  set_time_limit(5m)
+
+  // Ann's funds differ in whether she could complete Noor, by a dollar, or in a year that nobody
+  // needs.
+  other_funds = each<List<Dollars>>([900, 900], [51], [50, 0, 0, 0, 7])
+  two_worlds.run(play, worlds => {
+    (admin, (ann, ann_id), (bo, bo_id)) = (signed_in("admin"), invited("ann"), invited("bo"))
+    set_funds(admin, bo_id, [200, 200])
+    _ = worlds.secretly_either(
+      owner: admin,
+      outsiders: [bo, anonymous()],
+      () => admin.post_call(Server.funds.set(ann_id, funds_edit(admin, ann_id, [50]))),
+      () => admin.post_call(Server.funds.set(ann_id, funds_edit(admin, ann_id, other_funds))),
+    )
+
+    meddle_with_an_invitee(admin, bo)
+    plan_together(admin, bo, ann)
+    pledge(ann, enter(admin, "Noor", [90, 90]), [40])
+    _ = pledge_and_move(admin, bo)
+  })
+}
+
+test "a professor can't tell whether another has any funds, even from a refusal or once they've left" {
+  set_time_limit(5m)
+  has_left = each(false, true)
+  two_worlds.run(play, worlds => {
+    (admin, (_, ann_id), (bo, _)) =
+      (signed_in("admin"), invited("ann"), professor("bo", [200, 200]))
+    change = funds_edit(admin, ann_id, [900, 900])
+    _ = worlds.secretly(
+      owner: admin,
+      outsiders: [bo, anonymous()],
+      () => admin.post_call(Server.funds.set(ann_id, change)),
+    )
+
+    meddle_with_an_invitee(admin, bo)
+    _ = try_a_plan(admin, bo, professor("di", [10]).0)
+    change_disabled(admin, ann_id, has_left)
+    noor = enter(admin, "Noor", [300, 300], first_year: 2028)
+    expect bo.post_call(Server.pledges.set(noor, pledge_edit(bo, noor, [0, 201]))).status() == 400
+    expect bo.post_call(Server.applicants.delete(calls.Seen.of(shown(bo, noor)))).status() == 403
+    record(admin, pledge_and_move(admin, bo), offer())
+  })
+}
+
 // This is called for each of two professors, on one server. It also sends each call that the tests
 // above couldn't make up.
 fn set_up_users(name: Str) -> Customer {
@@ -123,8 +171,18 @@ fn set_up_users(name: Str) -> Customer {
   }
 }
 
+// Has a professor send the calls about a person that the tests for leaks can't make up.
+fn meddle_with_an_invitee(admin: TestClient, professor: TestClient) {
+  admin.send(Server.people.invite("cy", address_of("cy"), :professor))
+  cy = listed(admin, id_of(admin, "cy"))
+  expect professor.post_call(Server.people.invite_again(cy.value.id)).status() == 403
+  expect professor.post_call(Server.people.set_role(cy, :administrator)).status() == 403
+  expect professor.post_call(Server.people.set_disabled(cy, true)).status() == 403
+  expect professor.post_call(Server.people.withdraw(cy)).status() == 403
+}
+
 // Returns the applicant whom the move completes.
-pub fn pledge_and_move(admin: TestClient, backer: TestClient) -> Text {
+fn pledge_and_move(admin: TestClient, backer: TestClient) -> Text {
   (ines, kai) = (enter(admin, "Ines", [100, 100]), enter(admin, "Kai", [100, 100]))
   pledge(backer, ines, [70, 60])
   pledge(backer, kai, [50, 60])
@@ -136,7 +194,7 @@ pub fn pledge_and_move(admin: TestClient, backer: TestClient) -> Text {
 
 // The backer sends each call about a plan that also has the colleague's money. Returns its
 // applicant, once it has been canceled.
-pub fn try_a_plan(admin: TestClient, backer: TestClient, colleague: TestClient) -> Text {
+fn try_a_plan(admin: TestClient, backer: TestClient, colleague: TestClient) -> Text {
   (uma, vik) = (enter(admin, "Uma", [30, 30]), enter(admin, "Vik", [900, 900]))
   pledge(backer, vik, [20, 30])
   pledge(colleague, vik, [10])
@@ -149,7 +207,7 @@ pub fn try_a_plan(admin: TestClient, backer: TestClient, colleague: TestClient) 
 }
 
 // The backer's agreement moves the colleague's money.
-pub fn plan_together(admin: TestClient, backer: TestClient, colleague: TestClient) {
+fn plan_together(admin: TestClient, backer: TestClient, colleague: TestClient) {
   uma = try_a_plan(admin, backer, colleague)
   propose_for(colleague, uma)
   expect agree_to(backer, uma) and latest(backer, uma, 1)[0].ends_with("carried out")

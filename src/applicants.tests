@@ -1,25 +1,14 @@
 import test_tabs { css }
 import server/scenarios { TestClient, anonymous }
 import ../share/stage { Decision }
-import ./account { signed_in }
 import ./applicant { Name }
-import ./costs { change_cost }
-import ./main { play }
-import ./offers { offer, record, shown }
-import ./people { invited }
-import ./pledges { pledge, professor }
 import ./board
+import ./helpers {
+  change_cost, details_for, enter, invited, offer, pledge, professor, record, shown, signed_in,
+}
+import ./main { play }
 
 with scenarios
-
-pub fn details_for(name: Name, costs: List<Cost>, first_year: Int = 2027) -> Details {
-  Details(Applicant { profile: Profile { name }, terms: Terms { first_year, costs } })
-}
-
-// Returns the new applicant's id.
-pub fn enter(admin: TestClient, name: Name, costs: List<Cost>, first_year: Int = 2027) -> Text {
-  admin.send(Server.applicants.add(details_for(name, costs, first_year: first_year)))
-}
 
 test "the administrator enters an applicant, and the next form starts from their costs"
     with test_tabs {

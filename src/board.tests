@@ -2,22 +2,15 @@ import calls { Edit }
 import test_tabs { BrowserTab, css }
 import server/scenarios { anonymous, wait }
 import ../share/money { Dollars }
-import ./account { sign_in_by_form, signed_in }
 import ./applicant { Cost, Profile }
 import ./applicants { Details }
-import ./department { Faculty, enter, marine_science, two_rivals }
+import ./department { Faculty, enter_profile, marine_science, two_rivals }
+import ./helpers {
+  day, fullness, pledge, professor, propose_for, record, sign_in_by_form, signed_in,
+}
 import ./main { play }
-import ./offers { day, offer, record }
-import ./plans { propose_for }
-import ./pledges { pledge, professor }
 
 with scenarios, test_tabs
-
-// How much of the bar at a position is filled, in percent.
-pub fn fullness(tab: BrowserTab, bars: Str, fills: Str, position: Int) -> Int {
-  (bar, fill) = (tab.bounding_boxes(css(bars))[position], tab.bounding_boxes(css(fills))[position])
-  (fill.width / bar.width * 100.0).round().to_int_clamped(0, 1_000)
-}
 
 test "a new department has no applicants, and a visitor can't ask for them" {
   play(() => {
@@ -73,7 +66,7 @@ test "replies move applicants to their own tabs, and a late one is pointed out" 
 
 // Ann has a plan awaiting her, an offer is overdue, and over $10,000,000 is tied up. The first
 // applicant has eight years and a long research interest, and both she and Ines have long names.
-pub fn crowded_list() -> Faculty {
+fn crowded_list() -> Faculty {
   faculty = two_rivals()
   Faculty { admin, ines, .. } = faculty
   propose_for(admin, ines)
@@ -90,9 +83,11 @@ pub fn crowded_list() -> Faculty {
     research: "Larval dispersal and the genetic connectivity of cold-water corals in the Atlantic",
   }
 
-  maria = enter(admin, profile, List.filled(8, Cost(48_000)))
-  [noor, vik] =
-    ["Noor", "Vik"].map(name => { enter(admin, Profile { name }, [100, 100, 100]) }) else never
+  maria = enter_profile(admin, profile, List.filled(8, Cost(48_000)))
+  [noor, vik] = ["Noor", "Vik"].map(name => {
+    enter_profile(admin, Profile { name }, [100, 100, 100])
+  }) else never
+
   (eve, _) = professor("Eve", List.filled(8, Dollars(9_000_000)))
   pledge(eve, maria, List.filled(8, Dollars(48_000)))
   pledge(eve, noor, [100, 100, 100])
@@ -156,7 +151,9 @@ test "the yearly gaps read the same in any kind of English, and stay apart" {
   set_time_limit(5m)
   (language, width) = (each("en-US", "en-AU", "en-CA", "en-GB"), each(390, 1280))
   play(() => {
-    _ = enter(signed_in("admin"), Profile { name: "Mia" }, [48_000, 49_000, 50_000, 51_000, 52_000])
+    _ = enter_profile(signed_in("admin"), Profile { name: "Mia" }, [
+      48_000, 49_000, 50_000, 51_000, 52_000,
+    ])
     tab = list_in(language, width)
     expect tab.texts(css(".lack")) == ["$48K", "$49K", "$50K", "$51K", "$52K"]
     expect tab.count(css(".track")) == 5
@@ -175,7 +172,7 @@ test "gaps of every length read the same in other languages too, and stay apart"
   play(() => {
     admin = signed_in("admin")
     for (cost, _) in gaps {
-      _ = enter(admin, Profile { name: "Mia" }, List.filled(8, cost))
+      _ = enter_profile(admin, Profile { name: "Mia" }, List.filled(8, cost))
     }
 
     tab = list_in(language, width)

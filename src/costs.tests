@@ -1,71 +1,17 @@
 import calls { Edit }
 import tasks
 import server/scenarios { TestClient, kill, start }
-import ./account { signed_in }
 import ./applicant { Name }
-import ./applicants { details_for, enter }
-import ./department { Faculty, two_rivals }
-import ./history { latest }
-import ./main { play }
-import ./offers { offer, record, shown }
-import ./people { invited }
-import ./plans { plan_for, propose_for }
-import ./pledges { pledge, professor }
+import ./applicants
+import ./department { Faculty, Intake, costs_with, first_costs, intake, raised_costs, two_rivals }
 import ./funds
+import ./helpers {
+  change_cost, details_for, enter, invited, latest, offer, plan_for, pledge, previewed, propose_for,
+  record, shown,
+}
+import ./main { play }
 
 with scenarios
-
-pub fn previewed(admin: TestClient, year: Int, amount: Int) -> Seen<CostChange> {
-  Seen.of(admin.send(Server.costs.preview(year, amount)).change)
-}
-
-pub fn change_cost(admin: TestClient, year: Int, amount: Int) {
-  admin.send(Server.costs.change(previewed(admin, year, amount)))
-}
-
-pub data Intake {
-  admin: TestClient,
-  ann: TestClient,
-  bob: TestClient,
-  ines: Text,
-  uma: Text,
-  tomas: Text,
-  kai: Text,
-  noor: Text,
-}
-
-// Ines and Uma are ready, and Uma has $2,000 to spare in 2028–29. Tomás is closed, Kai is
-// half-funded, and only Noor doesn't have that year.
-pub fn intake() -> Intake {
-  admin = signed_in("admin")
-  [ann, bob] =
-    ["Ann", "Bob"].map(name => { professor(name, [900_000, 900_000, 900_000]).0 }) else never
-
-  [ines, uma, tomas] =
-    ["Ines", "Uma", "Tomás"].map(name => { enter(admin, name, [40_000, 40_000]) }) else never
-
-  kai = enter(admin, "Kai", [42_000, 42_000], first_year: 2028)
-  noor = enter(admin, "Noor", [30_000, 30_000], first_year: 2029)
-  pledge(ann, ines, [40_000, 40_000])
-  pledge(ann, uma, [40_000, 42_000])
-  pledge(bob, kai, [10_000, 10_000], first_year: 2028)
-  record(admin, tomas, :close)
-  Intake { admin, ann, bob, ines, uma, tomas, kai, noor }
-}
-
-fn Intake.ids(self) -> List<Text> { [@ines, @uma, @tomas, @kai, @noor] }
-
-pub fn Intake.costs(self) -> List<List<Int>> {
-  @ids().map(id => shown(@admin, id).covers.map(cover => Int(cover.cost)))
-}
-
-// Everyone's costs, given those of Ines, Uma and Kai for 2028–29.
-pub fn costs_with(ines: Int, uma: Int, kai: Int) -> List<List<Int>> {
-  [[40_000, ines], [40_000, uma], [40_000, 40_000], [kai, 42_000], [30_000, 30_000]]
-}
-
-pub const first_costs = costs_with(40_000, 40_000, 42_000)
-pub const raised_costs = costs_with(41_500, 41_500, 43_500)
 
 fn Intake.history_sizes(self) -> List<Int> {
   @ids().map(id => Int(@admin.send(Server.history.list(id, "")).happenings.size))

@@ -1,19 +1,11 @@
 // The screen on which an administrator changes a year's cost.
 import test_tabs { BrowserTab, css, wait }
 import server/scenarios
-import ./costs { change_cost, costs_with, first_costs, intake, raised_costs }
+import ./department { costs_with, first_costs, intake, raised_costs }
+import ./helpers { ask_for, change_cost, offer, pledge, record }
 import ./main { play }
-import ./offers { offer, record }
-import ./pledges { pledge }
 
 with scenarios, test_tabs
-
-pub fn ask_for(tab: BrowserTab, year: Str, direction: Str, amount: Str) {
-  tab.type("Academic year", year)
-  tab.type("Raise or lower", direction)
-  tab.type("Amount", amount)
-  tab.click("Preview")
-}
 
 fn rows(tab: BrowserTab) -> List<Text> {
   tab.texts(css(".preview td")).chunks(4).map(cells => cells.join(", "))

@@ -1,11 +1,9 @@
 // A department partway through admissions, for scenes and for screenshots with `stet eval`.
 import server/scenarios { TestClient }
-import ./account { signed_in }
 import ./applicant { Applicant, Cost, Profile, Terms }
 import ./applicants
 import ./applicants { Details }
-import ./offers { offer, record }
-import ./pledges { pledge, professor }
+import ./helpers { enter, offer, pledge, professor, record, shown, signed_in }
 
 pub data Department {
   admin: TestClient,
@@ -18,7 +16,7 @@ pub data Department {
   tomas: Text,
 }
 
-pub fn enter(admin: TestClient, profile: Profile, costs: List<Cost>) -> Text {
+pub fn enter_profile(admin: TestClient, profile: Profile, costs: List<Cost>) -> Text {
   terms = Terms { first_year: 2027, costs }
   admin.send(Server.applicants.add(Details(Applicant { profile, terms })))
 }
@@ -32,7 +30,7 @@ pub fn marine_science() -> Department {
   (tanaka, _) = professor("Mei Tanaka", [40_000, 40_000, 45_000, 45_000, 30_000])
   costs: List<Cost> = [48_000, 49_000, 50_000, 51_000, 52_000]
 
-  ines = enter(
+  ines = enter_profile(
     admin,
     Profile {
       name: "Ines Duarte",
@@ -42,10 +40,16 @@ pub fn marine_science() -> Department {
     },
     costs,
   )
-  kai = enter(admin, Profile { name: "Kai Mahoe", research: "Coral larval dispersal" }, costs)
-  noor =
-    enter(admin, Profile { name: "Noor Rahman", research: "Mangrove carbon" }, [42_000, 43_000])
-  tomas = enter(admin, Profile { name: "Tomás Vega", research: "Deep-sea acoustics" }, costs)
+  kai = enter_profile(
+    admin,
+    Profile { name: "Kai Mahoe", research: "Coral larval dispersal" },
+    costs,
+  )
+  noor = enter_profile(admin, Profile { name: "Noor Rahman", research: "Mangrove carbon" }, [
+    42_000, 43_000,
+  ])
+  tomas =
+    enter_profile(admin, Profile { name: "Tomás Vega", research: "Deep-sea acoustics" }, costs)
 
   pledge(okafor, ines, [30_000, 30_000, 30_000, 20_000, 10_000])
   pledge(lindqvist, ines, [24_000, 19_000, 20_000, 31_000, 24_000])
@@ -62,7 +66,7 @@ pub data Student { admin: TestClient, ann: TestClient, bob: TestClient, ines: Te
 // each have $50,000 a year, and Bob's pledge for this year includes a surplus.
 pub fn current_student() -> Student {
   admin = signed_in("admin")
-  ines = applicants.enter(admin, "Ines", [40_000, 40_000, 40_000], first_year: 2025)
+  ines = enter(admin, "Ines", [40_000, 40_000, 40_000], first_year: 2025)
   (ann, _) = professor("Ann", [50_000, 50_000, 50_000], first_year: 2025)
   (bob, _) = professor("Bob", [50_000, 50_000, 50_000], first_year: 2025)
   pledge(ann, ines, [30_000, 30_000, 30_000], first_year: 2025)
@@ -86,8 +90,9 @@ pub data Faculty {
 // and Bob for $4,000, and the one for Kai asks Dee for $22,000.
 pub fn two_rivals() -> Faculty {
   admin = signed_in("admin")
-  [ines, kai] =
-    ["Ines", "Kai"].map(name => { enter(admin, Profile { name }, [40_000, 40_000]) }) else never
+  [ines, kai] = ["Ines", "Kai"].map(name => {
+    enter_profile(admin, Profile { name }, [40_000, 40_000])
+  }) else never
 
   [ann, bob, cy, dee] =
     ["Ann", "Bob", "Cy", "Dee"].map(name => { professor(name, [90_000, 90_000]).0 }) else never
@@ -98,3 +103,47 @@ pub fn two_rivals() -> Faculty {
   pledge(cy, kai, [5_000, 5_000])
   Faculty { admin, ann, bob, cy, dee, ines, kai }
 }
+
+pub data Intake {
+  admin: TestClient,
+  ann: TestClient,
+  bob: TestClient,
+  ines: Text,
+  uma: Text,
+  tomas: Text,
+  kai: Text,
+  noor: Text,
+}
+
+// Ines and Uma are ready, and Uma has $2,000 to spare in 2028–29. Tomás is closed, Kai is
+// half-funded, and only Noor doesn't have that year.
+pub fn intake() -> Intake {
+  admin = signed_in("admin")
+  [ann, bob] =
+    ["Ann", "Bob"].map(name => { professor(name, [900_000, 900_000, 900_000]).0 }) else never
+
+  [ines, uma, tomas] =
+    ["Ines", "Uma", "Tomás"].map(name => { enter(admin, name, [40_000, 40_000]) }) else never
+
+  kai = enter(admin, "Kai", [42_000, 42_000], first_year: 2028)
+  noor = enter(admin, "Noor", [30_000, 30_000], first_year: 2029)
+  pledge(ann, ines, [40_000, 40_000])
+  pledge(ann, uma, [40_000, 42_000])
+  pledge(bob, kai, [10_000, 10_000], first_year: 2028)
+  record(admin, tomas, :close)
+  Intake { admin, ann, bob, ines, uma, tomas, kai, noor }
+}
+
+pub fn Intake.ids(self) -> List<Text> { [@ines, @uma, @tomas, @kai, @noor] }
+
+pub fn Intake.costs(self) -> List<List<Int>> {
+  @ids().map(id => shown(@admin, id).covers.map(cover => Int(cover.cost)))
+}
+
+// Everyone's costs, given those of Ines, Uma and Kai for 2028–29.
+pub fn costs_with(ines: Int, uma: Int, kai: Int) -> List<List<Int>> {
+  [[40_000, ines], [40_000, uma], [40_000, 40_000], [kai, 42_000], [30_000, 30_000]]
+}
+
+pub const first_costs = costs_with(40_000, 40_000, 42_000)
+pub const raised_costs = costs_with(41_500, 41_500, 43_500)

@@ -6,17 +6,17 @@ import test_tabs { css }
 import server/scenarios { TestClient, kill, start }
 import ../share/stage { Decision }
 import ../share/year_entry { Part }
-import ./account { signed_in }
-import ./applicants { enter }
 import ./department { Student, current_student }
-import ./history { latest }
+import ./helpers {
+  change_disabled, enter, id_of, latest, offer, own_funds, pledge, pledge_edit, pledged, professor,
+  record, shown, signed_in,
+}
 import ./main { play }
-import ./offers { offer, own_funds, record, shown }
-import ./people { change_disabled, id_of }
-import ./pledges { pledge, pledge_edit, pledged, professor }
-import ./tied_up { Move }
-import ./suggestions
+import ./offers
 import ./plans
+import ./pledges
+import ./suggestions
+import ./tied_up { Move }
 
 with scenarios
 

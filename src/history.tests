@@ -1,20 +1,13 @@
 import calls
 import test_tabs { css }
 import server/scenarios { TestClient, wait }
-import ./account { signed_in }
-import ./applicants { details_for, enter }
+import ./applicants
 import ./department { Student, current_student, marine_science }
+import ./helpers { details_for, enter, first_move, offer, pledge, professor, record, signed_in }
 import ./main { play }
-import ./offers { offer, record }
-import ./pledges { pledge, professor }
-import ./suggestions { first_move }
+import ./suggestions
 
 with scenarios
-
-// The newest entries of an applicant's history, as they read on the screen.
-pub fn latest(who: TestClient, id: Str, count: Size) -> List<Text> {
-  who.send(Server.history.list(id, "")).happenings[..count].map(it => "{it.author} {it.deed}")
-}
 
 test "the history says who did what, newest first" with test_tabs {
   play(() => {

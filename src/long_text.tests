@@ -2,17 +2,15 @@
 import calls { Edit }
 import test_tabs { BrowserTab, css }
 import server/scenarios { TestClient }
-import ./account { signed_in }
 import ./applicant { Cost, Profile }
-import ./costs_screen { ask_for }
-import ./department { Faculty, Student, current_student, enter, two_rivals }
 import ./applicants { Details }
-import ./main { play }
-import ./noes { say_no }
-import ./people { change_disabled, id_of }
-import ./plans { agree_to, propose_for }
-import ./pledges { pledge, professor }
+import ./department { Faculty, Student, current_student, enter_profile, two_rivals }
+import ./helpers {
+  agree_to, ask_for, change_disabled, id_of, pledge, professor, propose_for, say_no, signed_in,
+}
 import ./history
+import ./main { play }
+import ./people
 
 with scenarios, test_tabs
 
@@ -20,9 +18,10 @@ test "a long name or link hides nobody's years, and stays on a phone's screen" {
   play(() => {
     (admin, (ann, _)) = (signed_in("admin"), professor("ann", [900, 900, 900, 900, 900]))
     (name, link) = ("n".repeat(100), "https://example.org/{"k".repeat(180)}")
-    first = enter(admin, Profile { name, research: link }, [90, 90, 90, 90, 90])
-    second =
-      enter(admin, Profile { name: "Kai", research: "Kelp dies.".repeat(20) }, [90, 90, 90, 90, 90])
+    first = enter_profile(admin, Profile { name, research: link }, [90, 90, 90, 90, 90])
+    second = enter_profile(admin, Profile { name: "Kai", research: "Kelp dies.".repeat(20) }, [
+      90, 90, 90, 90, 90,
+    ])
     pledge(ann, first, [90, 90, 90, 90, 50])
     pledge(ann, second, [90, 90, 90, 90, 50])
 
@@ -61,15 +60,15 @@ fn lengthen_profile(admin: TestClient, id: Str, filler: Str) {
 
 // Ines is a student, Kai and Noor could complete each other, Tomas is ready for an offer, Uma needs
 // eight years, and Bob has left. Every name and text is as long as it may be.
-pub data Wordy { admin: TestClient, ann: TestClient, ines: Text, kai: Text, tomas: Text }
+data Wordy { admin: TestClient, ann: TestClient, ines: Text, kai: Text, tomas: Text }
 
-pub fn wordy_department(filler: Str) -> Wordy {
+fn wordy_department(filler: Str) -> Wordy {
   Student { admin, ann, bob, ines } = current_student()
   lengthen_profile(admin, ines, filler)
 
   (cy, _) = professor("Cy", [900_000, 900_000, 900_000, 900_000, 900_000])
   [kai, noor, tomas] = ["Kai", "Noor", "Tomas"].map(name => {
-    enter(admin, long_profile(name, filler), [48_000, 48_000, 48_000, 48_000, 48_000])
+    enter_profile(admin, long_profile(name, filler), [48_000, 48_000, 48_000, 48_000, 48_000])
   }) else never
 
   for id in [kai, noor] {
@@ -79,7 +78,7 @@ pub fn wordy_department(filler: Str) -> Wordy {
 
   pledge(cy, tomas, [48_000, 48_000, 48_000, 48_000, 48_000])
   pledge(bob, tomas, [1_000])
-  _ = enter(admin, long_profile("Uma", filler), List.filled(8, Cost(48_000)))
+  _ = enter_profile(admin, long_profile("Uma", filler), List.filled(8, Cost(48_000)))
   ann.send(Server.history.comment(kai, long("", filler, 2_000)))
 
   admin.send(

@@ -1,6 +1,6 @@
 // Scenes run the real main on a simulated network, disk and clock.
 import server/scenarios
-import ./department { current_student, marine_science, two_rivals }  // so that stet eval has them
+import ./department { current_student, intake, marine_science, two_rivals }  // for stet eval
 
 // Starts the server and runs a scene. Put any settings that the server needs here, as in "LIMIT=5".
 pub fn play(scene: fn()) {

@@ -1,31 +1,14 @@
 import test_tabs { css }
 import server/scenarios { TestClient }
-import ./applicants { enter }
+import ./applicants
 import ./department { Faculty, two_rivals }
-import ./history { latest }
+import ./helpers {
+  asked_for, cancel_plan, enter, first_move, latest, noes_to, own_no, plan_for, pledge, pledged,
+  propose_for, record, say_no, shown, take_back_no,
+}
 import ./main { play }
-import ./offers { record, shown }
-import ./plans { cancel_plan, plan_for, propose_for }
-import ./pledges { pledge, pledged }
-import ./suggestions { asked_for, first_move }
 
 with scenarios
-
-pub fn say_no(who: TestClient, to_id: Str, from_id: Str) {
-  who.send(Server.noes.say(to_id, from_id, plan_for(who, to_id)?.ballot.plan_id))
-}
-
-fn own_no(who: TestClient, to_id: Str) -> Seen<No> {
-  Seen.of(who.send(Server.noes.list(to_id)).first_where(it => it.is_own) else panic("none is said"))
-}
-
-pub fn take_back_no(who: TestClient, to_id: Str) {
-  who.send(Server.noes.take_back(own_no(who, to_id)))
-}
-
-pub fn noes_to(who: TestClient, id: Str) -> List<Text> {
-  who.send(Server.noes.list(id)).map(it => "{it.professor} from {it.from}")
-}
 
 test "a no leaves a pledge out of one applicant's suggestions, and doesn't stop a pledge by hand" {
   play(() => {

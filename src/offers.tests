@@ -1,27 +1,16 @@
 import tasks
 import test_tabs { css }
-import time { Date }
 import server/scenarios { TestClient, kill, start, wait }
-import ./account { signed_in }
-import ./applicants { details_for, enter }
+import ./applicants
 import ./department { Student, current_student }
+import ./helpers {
+  change_disabled, day, details_for, enter, offer, own_funds, pledge, pledge_edit, pledged,
+  professor, record, shown, signed_in,
+}
 import ./main { play }
-import ./pledges { pledge, pledge_edit, pledged, professor }
-import ./people { change_disabled }
-import ./portfolio
+import ./pledges
 
 with scenarios
-
-pub fn day(text: Str) -> Date { Date.parse(text) else panic("not a date") }
-pub fn offer() -> Decision { :offer(day("2027-04-15")) }
-
-pub fn shown(who: TestClient, id: Str) -> Studentship {
-  copy who.send(Server.applicants.one(id)).studentship
-}
-
-pub fn record(who: TestClient, id: Str, decision: Decision) {
-  who.send(Server.offers.decide(Seen.of(shown(who, id)), decision))
-}
 
 // Returns the administrator, Ann, and Ines, whose two years take all of Ann's funds.
 fn fully_funded() -> (TestClient, TestClient, Text) {
@@ -105,11 +94,6 @@ test "a decline that doesn't say what a student was paid frees none of their mon
     kai = enter(admin, "Kai", [40_000, 40_000], first_year: 2026)
     expect ann.send(Server.pledges.mine(kai)).limits == [20_000, 20_000]
   })
-}
-
-// A professor's funds for each year that has any.
-pub fn own_funds(who: TestClient) -> List<Int> {
-  who.send(Server.portfolio.mine()).years.map(it => it.funds)
 }
 
 test "a drop-out lowers each backer's funds by their whole pledge for the years that were paid" {

@@ -1,50 +1,16 @@
 import tasks
 import test_tabs { css }
 import server/scenarios { TestClient, anonymous, checkpoint }
-import ./account { address_of, mailed_code, signed_in }
-import ./funds { set_funds }
+import ./account
+import ./helpers {
+  address_of, change_disabled, change_role, id_of, invited, listed, mailed_code, set_funds,
+  signed_in,
+}
 import ./main { play }
 import ./people
+import ./portfolio
 import ./reset
 import ./roles { Role }
-import ./portfolio
-
-// Returns someone whom the admin has invited, and their account's id.
-pub fn invited(name: Str, role: Role = :professor) -> (TestClient, Text) {
-  (admin, since) = (signed_in("admin"), checkpoint())
-  admin.send(Server.people.invite(name, address_of(name), role))
-  anonymous().send(Server.reset.set_password(mailed_code(name, since), "a-password"))
-  (signed_in(name), id_of(admin, name))
-}
-
-pub fn id_of(staff: TestClient, name: Str) -> Text {
-  everyone = staff.send(Server.people.list())
-  copy (everyone.first_where(it => it.email == address_of(name)) else panic("not listed")).id
-}
-
-pub fn listed(staff: TestClient, id: Str) -> Seen<Account> {
-  everyone = staff.send(Server.people.list())
-  person = everyone.first_where(it => it.id == id) else panic("not listed")
-  Seen.of(Account { id, revision: person.revision })
-}
-
-pub fn change_role(staff: TestClient, id: Str, role: Role) {
-  staff.send(Server.people.set_role(listed(staff, id), role))
-}
-
-pub fn change_disabled(staff: TestClient, id: Str, is_disabled: Bool) {
-  staff.send(Server.people.set_disabled(listed(staff, id), is_disabled))
-}
-
-// Has a professor send the calls about a person that the tests for leaks can't make up.
-pub fn meddle_with_an_invitee(admin: TestClient, professor: TestClient) {
-  admin.send(Server.people.invite("cy", address_of("cy"), :professor))
-  cy = listed(admin, id_of(admin, "cy"))
-  expect professor.post_call(Server.people.invite_again(cy.value.id)).status() == 403
-  expect professor.post_call(Server.people.set_role(cy, :administrator)).status() == 403
-  expect professor.post_call(Server.people.set_disabled(cy, true)).status() == 403
-  expect professor.post_call(Server.people.withdraw(cy)).status() == 403
-}
 
 test "an administrator invites another, demotes them, and disables them" with scenarios, test_tabs {
   play(() => {

@@ -2,12 +2,9 @@
 import test_tabs { BrowserTab, becomes_true, css }
 import server/scenarios
 import ./applicant { Name }
-import ./applicants { enter }
 import ./department { Faculty, two_rivals }
+import ./helpers { agree_to, asked_for, cancel_plan, enter, plan_for, pledge, pledged, propose_for }
 import ./main { play }
-import ./plans { agree_to, cancel_plan, plan_for, propose_for }
-import ./pledges { pledge, pledged }
-import ./suggestions { asked_for }
 
 with scenarios, test_tabs
 

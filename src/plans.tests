@@ -2,43 +2,18 @@ import calls { Edit, ExportCall }
 import tasks
 import server/scenarios { TestClient, kill, start }
 import ./applicant { Cost }
-import ./applicants { details_for, enter }
+import ./applicants
 import ./department { Faculty, two_rivals }
-import ./funds { set_funds }
-import ./history { latest }
+import ./helpers {
+  agree_to, asked_for, ballot, cancel_plan, change_disabled, details_for, enter, first_move, id_of,
+  latest, plan_for, pledge, pledged, propose_for, record, seen_moves, set_funds, shown,
+  withdraw_from,
+}
 import ./main { play }
-import ./offers { record, shown }
-import ./people { change_disabled, id_of }
-import ./pledges { pledge, pledged }
-import ./suggestions { OpenPlan, asked_for, first_move }
+import ./people
+import ./suggestions { OpenPlan }
 
 with scenarios
-
-pub fn seen_moves(who: TestClient, id: Str) -> Seen<List<Move>> {
-  suggestion = who.send(Server.suggestions.one(id)) else panic("nothing is suggested")
-  Seen.of(suggestion.steps.map(step => copy step.move))
-}
-
-pub fn propose_for(who: TestClient, id: Str) {
-  _ = who.send(Server.plans.propose(id, seen_moves(who, id)))
-}
-
-pub fn plan_for(who: TestClient, id: Str) -> OpenPlan? {
-  who.send(Server.suggestions.one(id))?.plan
-}
-
-fn ballot(who: TestClient, id: Str) -> Seen<Ballot> {
-  Seen.of(plan_for(who, id)?.ballot else panic("there's no plan"))
-}
-
-// Returns whether that carried it out.
-pub fn agree_to(who: TestClient, id: Str) -> Bool { who.send(Server.plans.agree(ballot(who, id))) }
-
-pub fn withdraw_from(who: TestClient, id: Str) { who.send(Server.plans.withdraw(ballot(who, id))) }
-
-pub fn cancel_plan(who: TestClient, id: Str) {
-  who.send(Server.plans.cancel(id, ballot(who, id).value.plan_id))
-}
 
 // How many plans await Ann, Bob, Cy and Dee.
 fn awaited(faculty: Faculty) -> List<Int> {

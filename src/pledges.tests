@@ -1,38 +1,15 @@
 import tasks
 import server/scenarios { TestClient, anonymous, kill, start }
-import ./account { signed_in }
 import ./applicant { Name }
-import ./applicants { details_for, enter }
-import ./funds { from_year, funds_edit, set_funds }
+import ./applicants
+import ./funds
+import ./helpers {
+  change_role, details_for, enter, funds_edit, pledge, pledge_edit, pledged, professor, set_funds,
+  signed_in,
+}
 import ./main { play }
-import ./people { change_role, invited }
 
 with scenarios
-
-// Returns a professor who has these funds from `first_year` on, and their id.
-pub fn professor(name: Str, funds: [Dollars], first_year: Int = 2027) -> (TestClient, Text) {
-  (client, id) = invited(name)
-  set_funds(signed_in("admin"), id, funds, first_year: first_year)
-  (client, id)
-}
-
-pub fn pledge_edit(
-  who: TestClient,
-  id: Str,
-  amounts: [Dollars],
-  first_year: Int = 2027,
-) -> Edit<List<YearEntry>> {
-  entries = who.send(Server.pledges.mine(id)).entries
-  Edit.of(entries, from_year(first_year, entries, amounts))
-}
-
-pub fn pledge(who: TestClient, id: Str, amounts: [Dollars], first_year: Int = 2027) {
-  _ = who.send(Server.pledges.set(id, pledge_edit(who, id, amounts, first_year: first_year)))
-}
-
-pub fn pledged(who: TestClient, id: Str) -> List<Int> {
-  who.send(Server.pledges.mine(id)).entries.map(entry => Int(entry.amount()))
-}
 
 test "a professor can pledge all of a year's funds, over several applicants, and no more" {
   play(() => {

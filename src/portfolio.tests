@@ -1,11 +1,8 @@
 import test_tabs { css }
 import server/scenarios { wait }
-import ./account { signed_in }
-import ./board { fullness }
 import ./department { marine_science }
+import ./helpers { fullness, invited, offer, record, signed_in }
 import ./main { play }
-import ./offers { offer, record }
-import ./people { invited }
 
 with scenarios, test_tabs
 

@@ -8,17 +8,16 @@ import ../share/money { Dollars }
 import ../share/stage { Decision, Stage }
 import ../share/status { Status }
 import ../share/year_entry { Part, YearEntry }
-import ./account { signed_in }
 import ./applicant { Cost }
-import ./applicants { Details, details_for }
+import ./applicants { Details }
 import ./costs { CostChange, Readiness }
+import ./helpers {
+  change_disabled, change_role, day, details_for, plan_for, pledge, pledged, professor, shown,
+  signed_in,
+}
 import ./main { play }
 import ./model { Candidate, Course, Model, News, Outline, Rise, Shift, Step, Who, Whom, Year }
 import ./noes { No }
-import ./offers { day, shown }
-import ./people { change_disabled, change_role }
-import ./plans { plan_for }
-import ./pledges { pledge, pledged, professor }
 import ./roles { Role }
 import ./studentship { Backer, Studentship }
 import ./suggestions { Ballot }

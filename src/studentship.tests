@@ -2,10 +2,9 @@
 import calls
 import test_tabs { css }
 import server/scenarios
-import ./account { signed_in }
-import ./applicants { details_for, enter }
+import ./applicants
+import ./helpers { details_for, enter, pledge, pledged, professor, signed_in }
 import ./main { play }
-import ./pledges { pledge, pledged, professor }
 
 with scenarios, test_tabs
 

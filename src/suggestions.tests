@@ -1,20 +1,14 @@
 import tasks
 import test_tabs { css }
 import server/scenarios { TestClient }
-import ./account { signed_in }
 import ./applicant { Name }
-import ./applicants { enter }
 import ./department { marine_science }
+import ./helpers {
+  describe, enter, first_move, offer, pledge, pledged, professor, record, shown, signed_in,
+}
 import ./main { play }
-import ./offers { offer, record, shown }
-import ./pledges { pledge, pledged, professor }
 
 with scenarios
-
-pub fn first_move(who: TestClient, id: Str) -> Seen<Move> {
-  suggestion = who.send(Server.suggestions.one(id)) else panic("nothing is suggested")
-  Seen.of(suggestion.steps[0].move)
-}
 
 test "a professor is shown their tied-up money, moves it, and completes an applicant"
     with test_tabs {
@@ -154,14 +148,4 @@ test "a suggestion leaves out a pledge that the others can do without, trying th
 
     expect shown(backers[0], ines).status is :ready
   })
-}
-
-// The moves that are shown for an applicant, as in "Ann 6000 6000, Bob 4000 4000".
-pub fn asked_for(who: TestClient, id: Str) -> Text {
-  steps = who.send(Server.suggestions.one(id))?.steps else []
-  steps.map(it => describe(it.move)).join(", ")
-}
-
-fn describe(move: Move) -> Text {
-  "{move.professor} {move.parts.map(part => Text("{part.amount}")).join(" ")}"
 }

@@ -1,0 +1,249 @@
+// The steps that scenes are written with. department.tests has whole departments to start from.
+//
+// A list of amounts is for `first_year` and the years that follow. Scenes begin in the year
+// 2026–27, so that's 2027–28 unless it's given.
+import calls { Edit, Seen }
+import test_tabs { BrowserTab, css }
+import time { Date }
+import server/scenarios {
+  Checkpoint, TestClient, anonymous, as_user, becomes_true, checkpoint, last_as_reply,
+}
+import ../share/money { Dollars }
+import ../share/stage { Decision }
+import ../share/year_entry { YearEntry }
+import ./account
+import ./applicant { Applicant, Cost, Name, Profile, Terms }
+import ./applicants { Details }
+import ./costs { CostChange }
+import ./funds
+import ./history
+import ./noes { No }
+import ./offers
+import ./people { Account }
+import ./plans
+import ./pledges
+import ./portfolio
+import ./reset
+import ./roles { Role }
+import ./studentship { Studentship }
+import ./suggestions { Ballot, OpenPlan }
+import ./tied_up { Move }
+
+// ## People
+
+pub fn address_of(name: Str) -> Text { "{name.lower_ascii().replace(" ", ".")}@example.com" }
+
+// Returns the code in the newest mail to them, which starts with a link that ends in it.
+pub fn mailed_code(name: Str, since: Checkpoint) -> Text {
+  to_them: Text = "MAIL {address_of(name)}"
+  expect becomes_true(20s, () => not since.outgoing_calls(to_them).is_empty())
+  line = copy last_as_reply(since.outgoing_calls(to_them)).body.lines()[0]
+  Text(line.cut('#').1 else line)
+}
+
+// The settings in `play` add an administrator, who is `signed_in("admin")`.
+pub fn signed_in(name: Str) -> TestClient {
+  signing_in = Server.account.sign_in(address_of(name), "a-password")
+  as_user(name.replace(" ", "-")).with_login(anonymous().post_call(signing_in))
+}
+
+// Returns someone whom the admin has invited, and their account's id.
+pub fn invited(name: Str, role: Role = :professor) -> (TestClient, Text) {
+  (admin, since) = (signed_in("admin"), checkpoint())
+  admin.send(Server.people.invite(name, address_of(name), role))
+  anonymous().send(Server.reset.set_password(mailed_code(name, since), "a-password"))
+  (signed_in(name), id_of(admin, name))
+}
+
+pub fn id_of(staff: TestClient, name: Str) -> Text {
+  everyone = staff.send(Server.people.list())
+  copy (everyone.first_where(it => it.email == address_of(name)) else panic("not listed")).id
+}
+
+pub fn listed(staff: TestClient, id: Str) -> Seen<Account> {
+  everyone = staff.send(Server.people.list())
+  person = everyone.first_where(it => it.id == id) else panic("not listed")
+  Seen.of(Account { id, revision: person.revision })
+}
+
+pub fn change_role(staff: TestClient, id: Str, role: Role) {
+  staff.send(Server.people.set_role(listed(staff, id), role))
+}
+
+pub fn change_disabled(staff: TestClient, id: Str, is_disabled: Bool) {
+  staff.send(Server.people.set_disabled(listed(staff, id), is_disabled))
+}
+
+// ## Funds
+
+// Returns a professor who has these funds from `first_year` on, and their id.
+pub fn professor(name: Str, funds: [Dollars], first_year: Int = 2027) -> (TestClient, Text) {
+  (client, id) = invited(name)
+  set_funds(signed_in("admin"), id, funds, first_year: first_year)
+  (client, id)
+}
+
+pub fn set_funds(admin: TestClient, professor_id: Str, amounts: [Dollars], first_year: Int = 2027) {
+  change = funds_edit(admin, professor_id, amounts, first_year: first_year)
+  _ = admin.send(Server.funds.set(professor_id, change))
+}
+
+pub fn funds_edit(
+  admin: TestClient,
+  professor_id: Str,
+  amounts: [Dollars],
+  first_year: Int = 2027,
+) -> Edit<List<YearEntry>> {
+  everyone = admin.send(Server.funds.list()).professors
+  theirs = everyone.first_where(it => it.professor_id == professor_id) else panic("not listed")
+  Edit.of(theirs.entries, from_year(first_year, theirs.entries, amounts))
+}
+
+fn from_year(first_year: Int, entries: [YearEntry], amounts: [Dollars]) -> List<YearEntry> {
+  entries.map(entry => YearEntry(entry.year, amounts.get(entry.year - first_year) else 0))
+}
+
+// A professor's funds for each year that has any.
+pub fn own_funds(who: TestClient) -> List<Int> {
+  who.send(Server.portfolio.mine()).years.map(it => it.funds)
+}
+
+// ## Applicants
+
+// Returns the new applicant's id.
+pub fn enter(admin: TestClient, name: Name, costs: List<Cost>, first_year: Int = 2027) -> Text {
+  admin.send(Server.applicants.add(details_for(name, costs, first_year: first_year)))
+}
+
+pub fn details_for(name: Name, costs: List<Cost>, first_year: Int = 2027) -> Details {
+  Details(Applicant { profile: Profile { name }, terms: Terms { first_year, costs } })
+}
+
+pub fn shown(who: TestClient, id: Str) -> Studentship {
+  copy who.send(Server.applicants.one(id)).studentship
+}
+
+// The newest entries of an applicant's history, as they read on the screen.
+pub fn latest(who: TestClient, id: Str, count: Size) -> List<Text> {
+  who.send(Server.history.list(id, "")).happenings[..count].map(it => "{it.author} {it.deed}")
+}
+
+pub fn change_cost(admin: TestClient, year: Int, amount: Int) {
+  admin.send(Server.costs.change(previewed(admin, year, amount)))
+}
+
+pub fn previewed(admin: TestClient, year: Int, amount: Int) -> Seen<CostChange> {
+  Seen.of(admin.send(Server.costs.preview(year, amount)).change)
+}
+
+// ## Pledges
+
+pub fn pledge(who: TestClient, id: Str, amounts: [Dollars], first_year: Int = 2027) {
+  _ = who.send(Server.pledges.set(id, pledge_edit(who, id, amounts, first_year: first_year)))
+}
+
+pub fn pledge_edit(
+  who: TestClient,
+  id: Str,
+  amounts: [Dollars],
+  first_year: Int = 2027,
+) -> Edit<List<YearEntry>> {
+  entries = who.send(Server.pledges.mine(id)).entries
+  Edit.of(entries, from_year(first_year, entries, amounts))
+}
+
+pub fn pledged(who: TestClient, id: Str) -> List<Int> {
+  who.send(Server.pledges.mine(id)).entries.map(entry => Int(entry.amount()))
+}
+
+// ## Offers and replies
+
+pub fn record(who: TestClient, id: Str, decision: Decision) {
+  who.send(Server.offers.decide(Seen.of(shown(who, id)), decision))
+}
+
+pub fn offer() -> Decision { :offer(day("2027-04-15")) }
+
+pub fn day(text: Str) -> Date { Date.parse(text) else panic("not a date") }
+
+// ## Suggestions
+
+// The moves that are shown for an applicant, as in "Ann 6000 6000, Bob 4000 4000".
+pub fn asked_for(who: TestClient, id: Str) -> Text {
+  steps = who.send(Server.suggestions.one(id))?.steps else []
+  steps.map(it => describe(it.move)).join(", ")
+}
+
+pub fn describe(move: Move) -> Text {
+  "{move.professor} {move.parts.map(part => Text("{part.amount}")).join(" ")}"
+}
+
+pub fn first_move(who: TestClient, id: Str) -> Seen<Move> {
+  suggestion = who.send(Server.suggestions.one(id)) else panic("nothing is suggested")
+  Seen.of(suggestion.steps[0].move)
+}
+
+pub fn seen_moves(who: TestClient, id: Str) -> Seen<List<Move>> {
+  suggestion = who.send(Server.suggestions.one(id)) else panic("nothing is suggested")
+  Seen.of(suggestion.steps.map(step => copy step.move))
+}
+
+// ## Plans and noes
+
+pub fn propose_for(who: TestClient, id: Str) {
+  _ = who.send(Server.plans.propose(id, seen_moves(who, id)))
+}
+
+pub fn plan_for(who: TestClient, id: Str) -> OpenPlan? {
+  who.send(Server.suggestions.one(id))?.plan
+}
+
+pub fn ballot(who: TestClient, id: Str) -> Seen<Ballot> {
+  Seen.of(plan_for(who, id)?.ballot else panic("there's no plan"))
+}
+
+// Returns whether that carried it out.
+pub fn agree_to(who: TestClient, id: Str) -> Bool { who.send(Server.plans.agree(ballot(who, id))) }
+
+pub fn withdraw_from(who: TestClient, id: Str) { who.send(Server.plans.withdraw(ballot(who, id))) }
+
+pub fn cancel_plan(who: TestClient, id: Str) {
+  who.send(Server.plans.cancel(id, ballot(who, id).value.plan_id))
+}
+
+pub fn say_no(who: TestClient, to_id: Str, from_id: Str) {
+  who.send(Server.noes.say(to_id, from_id, plan_for(who, to_id)?.ballot.plan_id))
+}
+
+pub fn own_no(who: TestClient, to_id: Str) -> Seen<No> {
+  Seen.of(who.send(Server.noes.list(to_id)).first_where(it => it.is_own) else panic("none is said"))
+}
+
+pub fn take_back_no(who: TestClient, to_id: Str) {
+  who.send(Server.noes.take_back(own_no(who, to_id)))
+}
+
+pub fn noes_to(who: TestClient, id: Str) -> List<Text> {
+  who.send(Server.noes.list(id)).map(it => "{it.professor} from {it.from}")
+}
+
+// ## The page
+
+pub fn sign_in_by_form(tab: BrowserTab, name: Str, password: Str) {
+  tab.type("Email", address_of(name))
+  tab.type("Password", password)
+  tab.click("Sign in")
+}
+
+pub fn ask_for(tab: BrowserTab, year: Str, direction: Str, amount: Str) {
+  tab.type("Academic year", year)
+  tab.type("Raise or lower", direction)
+  tab.type("Amount", amount)
+  tab.click("Preview")
+}
+
+// How much of the bar at a position is filled, in percent.
+pub fn fullness(tab: BrowserTab, bars: Str, fills: Str, position: Int) -> Int {
+  (bar, fill) = (tab.bounding_boxes(css(bars))[position], tab.bounding_boxes(css(fills))[position])
+  (fill.width / bar.width * 100.0).round().to_int_clamped(0, 1_000)
+}
