@@ -1,4 +1,4 @@
-import calls { Edit, ExportCall, Seen }
+import calls { ExportCall, Seen }
 import server/access_test { Customer }
 import server/scenarios { TestClient, anonymous }
 import server/two_worlds
@@ -7,9 +7,10 @@ import ./applicants
 import ./costs
 import ./funds
 import ./helpers {
-  address_of, agree_to, cancel_plan, change_cost, change_disabled, change_role, details_for, enter,
-  first_move, funds_edit, id_of, invited, latest, listed, offer, pledge, pledge_edit, previewed,
-  professor, propose_for, record, say_no, set_funds, shown, signed_in, take_back_no, withdraw_from,
+  address_of, agree_to, cancel_plan, change_cost, change_disabled, change_role, delete_applicant,
+  edit_applicant, enter, first_move, funds_edit, id_of, invited, latest, offer, pledge, pledge_edit,
+  previewed, professor, propose_for, record, say_no, seen_account, set_funds, shown, signed_in,
+  take_back_no, withdraw_from,
 }
 import ./main { play }
 import ./offers
@@ -56,7 +57,7 @@ test "only an administrator who is signed in sets funds or costs, disables, deci
     pledge(ann, noor, [50])
     expect_only_for(admin, others, Server.funds.set(ann_id, funds_edit(admin, ann_id, [60])))
     expect_only_for(admin, others, Server.costs.change(previewed(admin, 2027, 5)))
-    expect_only_for(admin, others, Server.people.set_disabled(listed(admin, ann_id), true))
+    expect_only_for(admin, others, Server.people.set_disabled(seen_account(admin, ann_id), true))
     expect_only_for(
       admin,
       others,
@@ -174,7 +175,7 @@ fn set_up_users(name: Str) -> Customer {
 // Has a professor send the calls about a person that the tests for leaks can't make up.
 fn meddle_with_an_invitee(admin: TestClient, professor: TestClient) {
   admin.send(Server.people.invite("cy", address_of("cy"), :professor))
-  cy = listed(admin, id_of(admin, "cy"))
+  cy = seen_account(admin, id_of(admin, "cy"))
   expect professor.post_call(Server.people.invite_again(cy.value.id)).status() == 403
   expect professor.post_call(Server.people.set_role(cy, :administrator)).status() == 403
   expect professor.post_call(Server.people.set_disabled(cy, true)).status() == 403
@@ -215,14 +216,13 @@ fn plan_together(admin: TestClient, backer: TestClient, colleague: TestClient) {
 
 fn release_and_delete(admin: TestClient, name: Str) {
   ((backer, backer_id), noor) = (professor(name, [50]), enter(admin, "Noor", [90, 90]))
-  dearer = Edit.of(details_for("Noor", [90, 90]), details_for("Noor", [90, 95, 95]))
-  _ = admin.send(Server.applicants.update(noor, dearer))
+  edit_applicant(admin, noor, costs: [90, 95, 95])
   change_cost(admin, 2029, 5)  // Only Noor has this year, so both set-ups send the same.
   pledge(backer, noor, [50])
   change_disabled(admin, backer_id, true)
   admin.send(Server.offers.release_pledge(Seen.of(shown(admin, noor)), backer_id))
   record(admin, noor, :close)
-  admin.send(Server.applicants.delete(Seen.of(shown(admin, noor))))
+  delete_applicant(admin, noor)
 }
 
 const all_but_signing_in =

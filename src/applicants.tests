@@ -1,10 +1,11 @@
 import test_tabs { css }
-import server/scenarios { TestClient, anonymous }
+import server/scenarios { TestClient }
 import ../share/stage { Decision }
 import ./applicant { Name }
 import ./board
 import ./helpers {
-  change_cost, details_for, enter, invited, offer, pledge, professor, record, shown, signed_in,
+  change_cost, delete_applicant, details_for, enter, invited, offer, pledge, professor, record,
+  signed_in,
 }
 import ./main { play }
 
@@ -106,11 +107,10 @@ test "an applicant can be deleted, with their history, only once they're out of 
   play(() => {
     (admin, (ann, _)) = (signed_in("admin"), invited("ann"))
     (ines, kai) = (enter(admin, "Ines", [100, 100]), enter(admin, "Kai", [100, 100]))
-    expect admin.send(Server.applicants.delete(Seen.of(shown(admin, ines)))) fails e
+    expect delete_applicant(admin, ines) fails e
       and e.message.starts_with("Only someone who has declined")
     record(admin, ines, :close)
-    expect ann.send(Server.applicants.delete(Seen.of(shown(ann, ines)))) fails e
-      and e.kind is :forbidden
+    expect delete_applicant(ann, ines) fails e and e.kind is :forbidden
 
     tab = admin.open_tab("/applicants/{ines}")
     tab.click("Delete")

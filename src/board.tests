@@ -1,12 +1,12 @@
-import calls { Edit }
+import calls
 import test_tabs { BrowserTab, css }
 import server/scenarios { anonymous, wait }
 import ../share/money { Dollars }
 import ./applicant { Cost, Profile }
-import ./applicants { Details }
-import ./department { Faculty, enter_profile, marine_science, two_rivals }
+import ./department { Faculty, marine_science, two_rivals }
 import ./helpers {
-  day, fullness, pledge, professor, propose_for, record, sign_in_by_form, signed_in,
+  day, edit_applicant, enter, fullness, pledge, professor, propose_for, record, sign_in_by_form,
+  signed_in,
 }
 import ./main { play }
 
@@ -70,23 +70,15 @@ fn crowded_list() -> Faculty {
   faculty = two_rivals()
   Faculty { admin, ines, .. } = faculty
   propose_for(admin, ines)
-  details = admin.send(Server.applicants.details(ines))
-  renamed = Details {
-    ..details,
-    profile: Profile { name: "Ines Albuquerque de Vasconcelos Duarte" },
-  }
-
-  _ = admin.send(Server.applicants.update(ines, Edit.of(details, renamed)))
-
-  profile = Profile {
-    name: "María Fernanda de los Ángeles Quintero-Villalobos",
+  edit_applicant(admin, ines, profile: Profile { name: "Ines Albuquerque de Vasconcelos Duarte" })
+  maria = enter(
+    admin,
+    "María Fernanda de los Ángeles Quintero-Villalobos",
+    List.filled(8, Cost(48_000)),
     research: "Larval dispersal and the genetic connectivity of cold-water corals in the Atlantic",
-  }
+  )
 
-  maria = enter_profile(admin, profile, List.filled(8, Cost(48_000)))
-  [noor, vik] = ["Noor", "Vik"].map(name => {
-    enter_profile(admin, Profile { name }, [100, 100, 100])
-  }) else never
+  [noor, vik] = ["Noor", "Vik"].map(name => { enter(admin, name, [100, 100, 100]) }) else never
 
   (eve, _) = professor("Eve", List.filled(8, Dollars(9_000_000)))
   pledge(eve, maria, List.filled(8, Dollars(48_000)))
@@ -151,9 +143,7 @@ test "the yearly gaps read the same in any kind of English, and stay apart" {
   set_time_limit(5m)
   (language, width) = (each("en-US", "en-AU", "en-CA", "en-GB"), each(390, 1280))
   play(() => {
-    _ = enter_profile(signed_in("admin"), Profile { name: "Mia" }, [
-      48_000, 49_000, 50_000, 51_000, 52_000,
-    ])
+    _ = enter(signed_in("admin"), "Mia", [48_000, 49_000, 50_000, 51_000, 52_000])
     tab = list_in(language, width)
     expect tab.texts(css(".lack")) == ["$48K", "$49K", "$50K", "$51K", "$52K"]
     expect tab.count(css(".track")) == 5
@@ -171,9 +161,7 @@ test "gaps of every length read the same in other languages too, and stay apart"
 
   play(() => {
     admin = signed_in("admin")
-    for (cost, _) in gaps {
-      _ = enter_profile(admin, Profile { name: "Mia" }, List.filled(8, cost))
-    }
+    for (cost, _) in gaps { _ = enter(admin, "Mia", List.filled(8, cost)) }
 
     tab = list_in(language, width)
     expect tab.texts(css(".lack")) == gaps.flat_map(((_, text)) => List.filled(8, text))

@@ -1,13 +1,12 @@
-import calls { Edit }
+import calls
 import tasks
-import server/scenarios { TestClient, kill, start }
-import ./applicant { Name }
-import ./applicants
+import server/scenarios { kill, start }
+import ./applicant { Profile }
 import ./department { Faculty, Intake, costs_with, first_costs, intake, raised_costs, two_rivals }
 import ./funds
 import ./helpers {
-  change_cost, details_for, enter, invited, latest, offer, plan_for, pledge, previewed, propose_for,
-  record, shown,
+  change_cost, edit_applicant, enter, invited, latest, offer, plan_for, pledge, previewed,
+  propose_for, record, shown,
 }
 import ./main { play }
 
@@ -28,12 +27,6 @@ fn Intake.expect_refused(self, year: Int, amount: Int, why: Str) {
   made_up = CostChange { ..previewed(@admin, 2028, 1).value, year, amount }
   expect @admin.send(Server.costs.change(Seen.of(made_up))) fails e and e.message == why
   expect @costs() == first_costs
-}
-
-fn edit_applicant(admin: TestClient, id: Str, name: Name, costs: List<Cost>, first_year: Int) {
-  details = details_for(name, costs, first_year: first_year)
-  change = Edit.of(admin.send(Server.applicants.details(id)), details)
-  _ = admin.send(Server.applicants.update(id, change))
 }
 
 test "a raise is previewed, and then changes that year for those in the running who have it" {
@@ -142,7 +135,7 @@ test "a preview can't be saved once it would change other applicants, or start f
     Intake { admin, ines, tomas, kai, .. } = dept
     seen = previewed(admin, 2028, 1_500)
     match spoiler {
-      :dearer => edit_applicant(admin, kai, "Kai", [42_001, 42_000], 2028)
+      :dearer => edit_applicant(admin, kai, costs: [42_001, 42_000])
       :reopened => record(admin, tomas, :reopen)
       :entered => _ = enter(admin, "Vik", [40_000, 40_000])
       :closed => record(admin, kai, :close)
@@ -165,8 +158,8 @@ test "a preview can still be saved after changes to other costs, names and pledg
     dept = intake()
     Intake { admin, ann, bob, ines, kai, noor, .. } = dept
     seen = previewed(admin, 2028, 1_500)
-    edit_applicant(admin, noor, "Noor", [31_000, 31_000], 2029)
-    edit_applicant(admin, kai, "Kai Mahoe", [42_000, 44_000], 2028)
+    edit_applicant(admin, noor, costs: [31_000, 31_000])
+    edit_applicant(admin, kai, profile: Profile { name: "Kai Mahoe" }, costs: [42_000, 44_000])
     pledge(bob, kai, [11_000, 11_000], first_year: 2028)
     pledge(ann, ines, [40_000, 41_500])
     admin.send(Server.costs.change(seen))

@@ -1,8 +1,6 @@
 // A department partway through admissions, for scenes and for screenshots with `stet eval`.
 import server/scenarios { TestClient }
-import ./applicant { Applicant, Cost, Profile, Terms }
-import ./applicants
-import ./applicants { Details }
+import ./applicant { Cost }
 import ./helpers { enter, offer, pledge, professor, record, shown, signed_in }
 
 pub data Department {
@@ -16,11 +14,6 @@ pub data Department {
   tomas: Text,
 }
 
-pub fn enter_profile(admin: TestClient, profile: Profile, costs: List<Cost>) -> Text {
-  terms = Terms { first_year: 2027, costs }
-  admin.send(Server.applicants.add(Details(Applicant { profile, terms })))
-}
-
 // Ines is $18,000 short in her last year, Kai is far from funded, Noor is ready for an offer, and
 // nobody has pledged to Tomás.
 pub fn marine_science() -> Department {
@@ -30,26 +23,17 @@ pub fn marine_science() -> Department {
   (tanaka, _) = professor("Mei Tanaka", [40_000, 40_000, 45_000, 45_000, 30_000])
   costs: List<Cost> = [48_000, 49_000, 50_000, 51_000, 52_000]
 
-  ines = enter_profile(
+  ines = enter(
     admin,
-    Profile {
-      name: "Ines Duarte",
-      research: "Kelp forest recovery",
-      background: "MSc, University of the Algarve",
-      summary: "Two seasons of dive surveys, and a first-author paper on urchin barrens.",
-    },
+    "Ines Duarte",
     costs,
+    research: "Kelp forest recovery",
+    background: "MSc, University of the Algarve",
+    summary: "Two seasons of dive surveys, and a first-author paper on urchin barrens.",
   )
-  kai = enter_profile(
-    admin,
-    Profile { name: "Kai Mahoe", research: "Coral larval dispersal" },
-    costs,
-  )
-  noor = enter_profile(admin, Profile { name: "Noor Rahman", research: "Mangrove carbon" }, [
-    42_000, 43_000,
-  ])
-  tomas =
-    enter_profile(admin, Profile { name: "Tomás Vega", research: "Deep-sea acoustics" }, costs)
+  kai = enter(admin, "Kai Mahoe", costs, research: "Coral larval dispersal")
+  noor = enter(admin, "Noor Rahman", [42_000, 43_000], research: "Mangrove carbon")
+  tomas = enter(admin, "Tomás Vega", costs, research: "Deep-sea acoustics")
 
   pledge(okafor, ines, [30_000, 30_000, 30_000, 20_000, 10_000])
   pledge(lindqvist, ines, [24_000, 19_000, 20_000, 31_000, 24_000])
@@ -90,9 +74,7 @@ pub data Faculty {
 // and Bob for $4,000, and the one for Kai asks Dee for $22,000.
 pub fn two_rivals() -> Faculty {
   admin = signed_in("admin")
-  [ines, kai] = ["Ines", "Kai"].map(name => {
-    enter_profile(admin, Profile { name }, [40_000, 40_000])
-  }) else never
+  [ines, kai] = ["Ines", "Kai"].map(name => { enter(admin, name, [40_000, 40_000]) }) else never
 
   [ann, bob, cy, dee] =
     ["Ann", "Bob", "Cy", "Dee"].map(name => { professor(name, [90_000, 90_000]).0 }) else never

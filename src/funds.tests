@@ -1,5 +1,5 @@
 import test_tabs { css }
-import server/scenarios { TestClient, anonymous }
+import server/scenarios
 import ./helpers { funds_edit, invited, signed_in }
 import ./main { play }
 import ./portfolio

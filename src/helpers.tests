@@ -12,7 +12,7 @@ import ../share/money { Dollars }
 import ../share/stage { Decision }
 import ../share/year_entry { YearEntry }
 import ./account
-import ./applicant { Applicant, Cost, Name, Profile, Terms }
+import ./applicant { Applicant, Cost, Line, Name, Paragraph, Profile, Terms }
 import ./applicants { Details }
 import ./costs { CostChange }
 import ./funds
@@ -60,18 +60,18 @@ pub fn id_of(staff: TestClient, name: Str) -> Text {
   copy (everyone.first_where(it => it.email == address_of(name)) else panic("not listed")).id
 }
 
-pub fn listed(staff: TestClient, id: Str) -> Seen<Account> {
+pub fn seen_account(staff: TestClient, id: Str) -> Seen<Account> {
   everyone = staff.send(Server.people.list())
   person = everyone.first_where(it => it.id == id) else panic("not listed")
   Seen.of(Account { id, revision: person.revision })
 }
 
 pub fn change_role(staff: TestClient, id: Str, role: Role) {
-  staff.send(Server.people.set_role(listed(staff, id), role))
+  staff.send(Server.people.set_role(seen_account(staff, id), role))
 }
 
 pub fn change_disabled(staff: TestClient, id: Str, is_disabled: Bool) {
-  staff.send(Server.people.set_disabled(listed(staff, id), is_disabled))
+  staff.send(Server.people.set_disabled(seen_account(staff, id), is_disabled))
 }
 
 // ## Funds
@@ -111,8 +111,40 @@ pub fn own_funds(who: TestClient) -> List<Int> {
 // ## Applicants
 
 // Returns the new applicant's id.
-pub fn enter(admin: TestClient, name: Name, costs: List<Cost>, first_year: Int = 2027) -> Text {
-  admin.send(Server.applicants.add(details_for(name, costs, first_year: first_year)))
+pub fn enter(
+  admin: TestClient,
+  name: Name,
+  costs: List<Cost>,
+  first_year: Int = 2027,
+  research: Line = "",
+  background: Line = "",
+  summary: Paragraph = "",
+) -> Text {
+  details = details_for(name, costs, first_year: first_year)
+  profile = Profile { name, research, background, summary }
+  admin.send(Server.applicants.add(Details { ..details, profile }))
+}
+
+// Changes what's given, and leaves the rest as it is.
+pub fn edit_applicant(
+  admin: TestClient,
+  id: Str,
+  profile: Profile? = none,
+  costs: List<Cost>? = none,
+  first_year: Int? = none,
+) {
+  was = admin.send(Server.applicants.details(id))
+  terms = Terms {
+    first_year: first_year else was.terms.first_year,
+    costs: costs else was.terms.costs.map(it => Cost(it.dollars)),
+  }
+
+  now = Details(Applicant { profile: profile else was.profile, terms })
+  _ = admin.send(Server.applicants.update(id, Edit.of(was, now)))
+}
+
+pub fn delete_applicant(who: TestClient, id: Str) {
+  who.send(Server.applicants.delete(Seen.of(shown(who, id))))
 }
 
 pub fn details_for(name: Name, costs: List<Cost>, first_year: Int = 2027) -> Details {

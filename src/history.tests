@@ -1,6 +1,6 @@
 import calls
 import test_tabs { css }
-import server/scenarios { TestClient, wait }
+import server/scenarios { wait }
 import ./applicants
 import ./department { Student, current_student, marine_science }
 import ./helpers { details_for, enter, first_move, offer, pledge, professor, record, signed_in }

@@ -3,10 +3,10 @@ import calls { Edit }
 import test_tabs { BrowserTab, css }
 import server/scenarios { TestClient }
 import ./applicant { Cost, Profile }
-import ./applicants { Details }
-import ./department { Faculty, Student, current_student, enter_profile, two_rivals }
+import ./department { Faculty, Student, current_student, two_rivals }
 import ./helpers {
-  agree_to, ask_for, change_disabled, id_of, pledge, professor, propose_for, say_no, signed_in,
+  agree_to, ask_for, change_disabled, edit_applicant, enter, id_of, pledge, professor, propose_for,
+  say_no, signed_in,
 }
 import ./history
 import ./main { play }
@@ -18,10 +18,8 @@ test "a long name or link hides nobody's years, and stays on a phone's screen" {
   play(() => {
     (admin, (ann, _)) = (signed_in("admin"), professor("ann", [900, 900, 900, 900, 900]))
     (name, link) = ("n".repeat(100), "https://example.org/{"k".repeat(180)}")
-    first = enter_profile(admin, Profile { name, research: link }, [90, 90, 90, 90, 90])
-    second = enter_profile(admin, Profile { name: "Kai", research: "Kelp dies.".repeat(20) }, [
-      90, 90, 90, 90, 90,
-    ])
+    first = enter(admin, name, [90, 90, 90, 90, 90], research: link)
+    second = enter(admin, "Kai", [90, 90, 90, 90, 90], research: "Kelp dies.".repeat(20))
     pledge(ann, first, [90, 90, 90, 90, 50])
     pledge(ann, second, [90, 90, 90, 90, 50])
 
@@ -52,10 +50,10 @@ fn long_profile(name: Str, filler: Str) -> Profile {
   }
 }
 
-fn lengthen_profile(admin: TestClient, id: Str, filler: Str) {
-  details = admin.send(Server.applicants.details(id))
-  renamed = Details { ..details, profile: long_profile(details.profile.name, filler) }
-  _ = admin.send(Server.applicants.update(id, Edit.of(details, renamed)))
+fn enter_at_length(admin: TestClient, start: Str, filler: Str, years: Size) -> Text {
+  Profile { name, research, background, summary } = long_profile(start, filler)
+  costs = List.filled(years, Cost(48_000))
+  enter(admin, name, costs, research: research, background: background, summary: summary)
 }
 
 // Ines is a student, Kai and Noor could complete each other, Tomas is ready for an offer, Uma needs
@@ -64,12 +62,11 @@ data Wordy { admin: TestClient, ann: TestClient, ines: Text, kai: Text, tomas: T
 
 fn wordy_department(filler: Str) -> Wordy {
   Student { admin, ann, bob, ines } = current_student()
-  lengthen_profile(admin, ines, filler)
+  edit_applicant(admin, ines, profile: long_profile("Ines", filler))
 
   (cy, _) = professor("Cy", [900_000, 900_000, 900_000, 900_000, 900_000])
-  [kai, noor, tomas] = ["Kai", "Noor", "Tomas"].map(name => {
-    enter_profile(admin, long_profile(name, filler), [48_000, 48_000, 48_000, 48_000, 48_000])
-  }) else never
+  [kai, noor, tomas] =
+    ["Kai", "Noor", "Tomas"].map(name => { enter_at_length(admin, name, filler, 5) }) else never
 
   for id in [kai, noor] {
     pledge(cy, id, [40_000, 48_000, 48_000, 48_000, 48_000])
@@ -78,7 +75,7 @@ fn wordy_department(filler: Str) -> Wordy {
 
   pledge(cy, tomas, [48_000, 48_000, 48_000, 48_000, 48_000])
   pledge(bob, tomas, [1_000])
-  _ = enter_profile(admin, long_profile("Uma", filler), List.filled(8, Cost(48_000)))
+  _ = enter_at_length(admin, "Uma", filler, 8)
   ann.send(Server.history.comment(kai, long("", filler, 2_000)))
 
   admin.send(
@@ -196,8 +193,8 @@ test "plans, noes and their dialogs fit their window too" {
   (filler, width) = (each("W", "Kelp beds "), each(390, 1280))
   play(() => {
     Faculty { admin, ann, bob, cy, ines, kai, .. } = two_rivals()
-    for id in [ines, kai] { lengthen_profile(admin, id, filler) }
-
+    edit_applicant(admin, ines, profile: long_profile("Ines", filler))
+    edit_applicant(admin, kai, profile: long_profile("Kai", filler))
     say_no(bob, ines, kai)
     lengthen_peoples_names(admin, filler)
     tab = ann.open_tab("/applicants/{ines}")

@@ -1,10 +1,9 @@
 import test_tabs { css }
-import server/scenarios { TestClient }
-import ./applicants
+import server/scenarios
 import ./department { Faculty, two_rivals }
 import ./helpers {
-  asked_for, cancel_plan, enter, first_move, latest, noes_to, own_no, plan_for, pledge, pledged,
-  propose_for, record, say_no, shown, take_back_no,
+  asked_for, cancel_plan, delete_applicant, enter, first_move, latest, noes_to, own_no, plan_for,
+  pledge, pledged, propose_for, record, say_no, take_back_no,
 }
 import ./main { play }
 
@@ -61,7 +60,7 @@ test "a no outlasts closing either application, and goes when either is deleted"
     record(admin, ines, :close)
     expect noes_to(ann, ines) == ["Ann from Kai"] and noes_to(ann, kai) == ["Dee from Ines"]
 
-    admin.send(Server.applicants.delete(Seen.of(shown(admin, ines))))
+    delete_applicant(admin, ines)
     expect noes_to(ann, ines).is_empty() and noes_to(ann, kai).is_empty()
     expect noes_to(ann, noor) == ["Ann from Kai"] and asked_for(ann, noor) == "Bob 6000 6000"
     expect latest(ann, kai, 1) == ["Dee said no to moving their money here from another applicant"]

@@ -1,10 +1,11 @@
 import tasks
 import test_tabs { css }
 import server/scenarios { TestClient, kill, start, wait }
+import ./applicant { Profile }
 import ./applicants
 import ./department { Student, current_student }
 import ./helpers {
-  change_disabled, day, details_for, enter, offer, own_funds, pledge, pledge_edit, pledged,
+  change_disabled, day, edit_applicant, enter, offer, own_funds, pledge, pledge_edit, pledged,
   professor, record, shown, signed_in,
 }
 import ./main { play }
@@ -47,12 +48,9 @@ test "an offer locks its pledges and costs, past its date, a restart and its acc
         and e.message == "Ines has an offer, so their pledges can't change while it stands."
     }
 
-    first = details_for("Ines", [100, 100])
-    dearer = Server.applicants.update(ines, calls.Edit.of(first, details_for("Ines", [100, 101])))
-    expect admin.send(dearer) fails e and e.message.contains("while their offer stands")
-    _ = admin.send(Server.applicants.update(ines, calls.Edit.of(first, details_for("Inês", [
-      100, 100,
-    ]))))
+    expect edit_applicant(admin, ines, costs: [100, 101]) fails e
+      and e.message.contains("while their offer stands")
+    edit_applicant(admin, ines, profile: Profile { name: "Inês" })
   })
 }
 

@@ -1,9 +1,9 @@
 import tasks
 import test_tabs { css }
-import server/scenarios { TestClient, anonymous, checkpoint }
+import server/scenarios { anonymous, checkpoint }
 import ./account
 import ./helpers {
-  address_of, change_disabled, change_role, id_of, invited, listed, mailed_code, set_funds,
+  address_of, change_disabled, change_role, id_of, invited, mailed_code, seen_account, set_funds,
   signed_in,
 }
 import ./main { play }
@@ -40,9 +40,9 @@ test "a professor can't invite anyone, give a role or disable an account" with s
     inviting = Server.people.invite("cy", "cy@example.com", :professor)
     expect ann.send(inviting) fails e and e.kind is :forbidden
     admin = signed_in("admin")
-    promoting = Server.people.set_role(listed(admin, ann_id), :administrator)
+    promoting = Server.people.set_role(seen_account(admin, ann_id), :administrator)
     expect ann.send(promoting) fails e and e.kind is :forbidden
-    disabling = Server.people.set_disabled(listed(admin, bo_id), true)
+    disabling = Server.people.set_disabled(seen_account(admin, bo_id), true)
     expect ann.send(disabling) fails e and e.kind is :forbidden
   })
 }
@@ -183,7 +183,7 @@ test "a list of people that's read during a change is the one from before it, or
   play(() => {
     admin = signed_in("admin")
     admin.send(Server.people.invite("ann", address_of("ann"), :professor))
-    (before, ann) = (admin.send(Server.people.list()), listed(admin, id_of(admin, "ann")))
+    (before, ann) = (admin.send(Server.people.list()), seen_account(admin, id_of(admin, "ann")))
     change = each(
       Server.people.withdraw(ann),
       Server.people.invite("bo", address_of("bo"), :administrator),

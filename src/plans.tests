@@ -2,16 +2,15 @@ import calls { Edit, ExportCall }
 import tasks
 import server/scenarios { TestClient, kill, start }
 import ./applicant { Cost }
-import ./applicants
 import ./department { Faculty, two_rivals }
 import ./helpers {
-  agree_to, asked_for, ballot, cancel_plan, change_disabled, details_for, enter, first_move, id_of,
-  latest, plan_for, pledge, pledged, propose_for, record, seen_moves, set_funds, shown,
+  agree_to, asked_for, ballot, cancel_plan, change_disabled, edit_applicant, enter, first_move,
+  id_of, latest, plan_for, pledge, pledged, propose_for, record, seen_moves, set_funds, shown,
   withdraw_from,
 }
 import ./main { play }
 import ./people
-import ./suggestions { OpenPlan }
+import ./suggestions
 
 with scenarios
 
@@ -152,15 +151,15 @@ test "open plans are listed first, even for an applicant who has no pledges" {
   play(() => {
     Faculty { admin, ines, kai, .. } = two_rivals()
     noor = enter(admin, "Noor", [35_000, 35_000])
-    expect listed(admin) == [ines, kai]
+    expect suggested_ids(admin) == [ines, kai]
     propose_for(admin, noor)
-    expect listed(admin) == [noor, ines, kai]
+    expect suggested_ids(admin) == [noor, ines, kai]
     propose_for(admin, kai)
-    expect listed(admin) == [kai, noor, ines]
+    expect suggested_ids(admin) == [kai, noor, ines]
   })
 }
 
-fn listed(who: TestClient) -> List<Text> {
+fn suggested_ids(who: TestClient) -> List<Text> {
   who.send(Server.suggestions.list(false, 0)).suggestions.map(it => copy it.applicant_id)
 }
 
@@ -191,19 +190,13 @@ fn upset(faculty: Faculty, kind: Upset, is_undoing: Bool) {
   extra = if is_undoing { 0 } else { 1 }
   match kind {
     :pledge_to_ines => pledge(dee, ines, [30_000, 30_000 + extra])
-    :cost_of_ines => set_terms(admin, ines, [40_000 + extra, 40_000])
+    :cost_of_ines => edit_applicant(admin, ines, costs: [40_000 + extra, 40_000])
     :pledge_to_kai => pledge(ann, kai, [6_000 - extra, 6_000 - extra])
     :complete_kai => pledge(cy, kai, if is_undoing { [5_000, 5_000] } else { [27_000, 27_000] })
     :close_kai => record(admin, kai, if is_undoing { :reopen } else { :close })
     :close_ines => record(admin, ines, if is_undoing { :reopen } else { :close })
     :ann_leaves => change_disabled(admin, id_of(admin, "Ann"), not is_undoing)
   }
-}
-
-fn set_terms(admin: TestClient, id: Str, costs: List<Cost>, first_year: Int = 2027) {
-  was = admin.send(Server.applicants.details(id))
-  now = details_for(was.profile.name, costs, first_year: first_year)
-  _ = admin.send(Server.applicants.update(id, Edit.of(was, now)))
 }
 
 test "a plan lapses as soon as it couldn't be carried out, says why, and doesn't come back" {
@@ -227,12 +220,12 @@ test "a plan lapses if its applicant gains a year, or loses one" {
   (costs, year) = each<(List<Cost>, Text)>(([900, 900, 900, 1], "2030–31"), ([900, 900], "2029–30"))
   play(() => {
     Faculty { admin, ann, kai, .. } = two_rivals()
-    set_terms(admin, kai, [40_000, 40_000, 40_000])
+    edit_applicant(admin, kai, costs: [40_000, 40_000, 40_000])
     set_funds(admin, id_of(admin, "Ann"), [6_000, 6_000, 6_000])
     pledge(ann, kai, [6_000, 6_000, 6_000])
     noor = enter(admin, "Noor", [900, 900, 900])
     propose_for(admin, noor)
-    set_terms(admin, noor, costs)
+    edit_applicant(admin, noor, costs: costs)
     expect latest(ann, noor, 1)[0].ends_with("the gap for {year} had changed")
   })
 }

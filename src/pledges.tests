@@ -1,11 +1,10 @@
 import tasks
-import server/scenarios { TestClient, anonymous, kill, start }
+import server/scenarios { anonymous, kill, start }
 import ./applicant { Name }
-import ./applicants
 import ./funds
 import ./helpers {
-  change_role, details_for, enter, funds_edit, pledge, pledge_edit, pledged, professor, set_funds,
-  signed_in,
+  change_role, edit_applicant, enter, funds_edit, pledge, pledge_edit, pledged, professor,
+  set_funds, signed_in,
 }
 import ./main { play }
 
@@ -59,9 +58,7 @@ test "funds can't be cut below what's pledged, and a pledged year can't be dropp
       and e.message == "ann has pledged $60 for 2027–28, so their funds can't be less than that."
     set_funds(admin, ann_id, [60])
 
-    deferred =
-      Edit.of(details_for("Ines", [90, 90]), details_for("Ines", [90, 90], first_year: 2028))
-    expect admin.send(Server.applicants.update(ines, deferred)) fails e
+    expect edit_applicant(admin, ines, first_year: 2028) fails e
       and e.message.starts_with("$60 is pledged for 2027–28")
     expect change_role(admin, ann_id, :administrator) fails e
       and e.message.starts_with("ann has pledges")

@@ -1,9 +1,7 @@
 // An applicant's screen, read back as a professor would.
-import calls
 import test_tabs { css }
 import server/scenarios
-import ./applicants
-import ./helpers { details_for, enter, pledge, pledged, professor, signed_in }
+import ./helpers { edit_applicant, enter, pledge, pledged, professor, signed_in }
 import ./main { play }
 
 with scenarios, test_tabs
@@ -82,10 +80,7 @@ test "a pledge for a year that has just been dropped isn't reported as saved" {
     tab.type("2027–28", "60")
     tab.type("2028–29", "70")
 
-    deferred = details_for("Ines", [100, 100], first_year: 2028)
-    _ = admin.send(
-      Server.applicants.update(ines, calls.Edit.of(details_for("Ines", [100, 100]), deferred))
-    )
+    edit_applicant(admin, ines, first_year: 2028)
     test_tabs.wait(20s)
     tab.click("Save pledge")
     tab.click("Keep mine")
