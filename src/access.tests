@@ -9,8 +9,8 @@ import ./funds
 import ./helpers {
   address_of, agree_to, cancel_plan, change_cost, change_disabled, change_role, delete_applicant,
   edit_applicant, enter, first_move, funds_edit, id_of, invited, latest, offer, pledge, pledge_edit,
-  previewed, professor, propose_for, record, say_no, seen_account, set_funds, shown, signed_in,
-  take_back_no, withdraw_from,
+  previewed, professor, propose_for, record, release, say_no, seen_account, set_funds, shown,
+  signed_in, take_back_no, withdraw_from,
 }
 import ./main { play }
 import ./offers
@@ -220,7 +220,7 @@ fn release_and_delete(admin: TestClient, name: Str) {
   change_cost(admin, 2029, 5)  // Only Noor has this year, so both set-ups send the same.
   pledge(backer, noor, [50])
   change_disabled(admin, backer_id, true)
-  admin.send(Server.offers.release_pledge(Seen.of(shown(admin, noor)), backer_id))
+  release(admin, name, noor)
   record(admin, noor, :close)
   delete_applicant(admin, noor)
 }

@@ -6,7 +6,7 @@ import ./department { Faculty, Intake, costs_with, first_costs, intake, raised_c
 import ./funds
 import ./helpers {
   change_cost, edit_applicant, enter, invited, latest, offer, plan_for, pledge, previewed,
-  propose_for, record, shown,
+  propose_for, race, record, shown,
 }
 import ./main { play }
 
@@ -116,8 +116,8 @@ test "of two administrators who save the same raise at the same moment, one is r
     simulate(only: [], () => {
       dept = intake()
       admins = [dept.admin, invited("Cy", :administrator).0]
-      raises = admins.map(who => Server.costs.change(previewed(who, 2028, 1_500)))
-      statuses = tasks.map_index(2, i => admins[i].post_call(raises[i]).status())
+      statuses =
+        race(admins.map(who => who.new_call(Server.costs.change(previewed(who, 2028, 1_500)))))
       expect statuses.sorted() == [200, 400] and dept.costs() == raised_costs
       author = if statuses[0] == 200 { "Department office" } else { "Cy" }
       expect latest(dept.admin, dept.ines, 2)

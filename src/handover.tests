@@ -8,8 +8,8 @@ import ../share/stage { Decision }
 import ../share/year_entry { Part }
 import ./department { Student, current_student }
 import ./helpers {
-  change_disabled, enter, id_of, latest, offer, own_funds, pledge, pledge_edit, pledged, professor,
-  record, shown, signed_in,
+  asked_for, change_disabled, enter, gaps, id_of, latest, offer, own_funds, pledge, pledge_edit,
+  pledged, professor, race, record, release, shown, signed_in,
 }
 import ./main { play }
 import ./offers
@@ -19,10 +19,6 @@ import ./suggestions
 import ./tied_up { Move }
 
 with scenarios
-
-fn release(admin: TestClient, name: Str, id: Str) {
-  admin.send(Server.offers.release_pledge(Seen.of(shown(admin, id)), id_of(admin, name)))
-}
 
 // Ann has left, Ines's offer has been taken back, and Ann's pledge has been released.
 fn handover() -> Student {
@@ -162,21 +158,12 @@ test "when closing a student races with a withdrawal, the funds fall by just wha
       record(admin, ines, :take_back)
       closing = Server.offers.decide(Seen.of(shown(admin, ines)), :close_student(2026))
       withdrawing = Server.pledges.set(ines, pledge_edit(ann, ines, []))
-      statuses = tasks.map_index(3, i => if i < 2 {
-        admin.post_call(closing).status()
-      } else {
-        ann.post_call(withdrawing).status()
-      })
-
+      statuses = race([admin.new_call(closing), admin.new_call(closing), ann.new_call(withdrawing)])
       expect statuses.count(it => it == 200) == 1
       expect own_funds(ann)
         == if statuses[2] == 200 { [50_000, 50_000, 50_000] } else { [20_000, 50_000] }
     })
   })
-}
-
-fn gaps(who: TestClient, id: Str) -> List<Int> {
-  shown(who, id).covers.map(cover => Int(cover.gap()))
 }
 
 fn hire_cy() -> TestClient {
@@ -242,24 +229,15 @@ test "a year that was kept is settled with the rest when the student is closed" 
   })
 }
 
-// Each move of the suggestion for an applicant.
-fn advice(who: TestClient, id: Str) -> List<Text> {
-  steps = who.send(Server.suggestions.one(id))?.steps else []
-  steps.map(step => {
-    Move { professor, from, parts, .. } = step.move
-    "{professor} from {from}: {parts.map(part => Text("{part.amount}")).join(" ")}"
-  })
-}
-
 test "a suggestion may complete a student, and draws on others in their place" {
   play(() => {
     Student { admin, ines, .. } = handover()
     (cy, uma) = (hire_cy(), enter_uma(admin))
     kai = enter(admin, "Kai", [40_000, 40_000], first_year: 2026)
     pledge(cy, kai, [28_000, 30_000], first_year: 2026)
-    expect advice(cy, ines) == ["Cy from Kai: 28000 30000"]
-    expect advice(cy, uma) == ["Cy from Kai: 12000 10000"]
-    expect advice(cy, kai).is_empty()
+    expect asked_for(cy, ines) == ["Cy from Kai: 28000 30000"]
+    expect asked_for(cy, uma) == ["Cy from Kai: 12000 10000"]
+    expect asked_for(cy, kai).is_empty()
     expect cy.send(Server.suggestions.list(true, 0)).suggestions.map(it => copy it.name)
       == ["Uma", "Ines"]
   })

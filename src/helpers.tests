@@ -3,10 +3,11 @@
 // A list of amounts is for `first_year` and the years that follow. Scenes begin in the year
 // 2026–27, so that's 2027–28 unless it's given.
 import calls { Edit, Seen }
+import tasks
 import test_tabs { BrowserTab, css }
 import time { Date }
 import server/scenarios {
-  Checkpoint, TestClient, anonymous, as_user, becomes_true, checkpoint, last_as_reply,
+  Call, Checkpoint, TestClient, anonymous, as_user, becomes_true, checkpoint, last_as_reply,
 }
 import ../share/money { Dollars }
 import ../share/stage { Decision }
@@ -155,6 +156,10 @@ pub fn shown(who: TestClient, id: Str) -> Studentship {
   copy who.send(Server.applicants.one(id)).studentship
 }
 
+pub fn gaps(who: TestClient, id: Str) -> List<Int> {
+  shown(who, id).covers.map(cover => Int(cover.gap()))
+}
+
 // The newest entries of an applicant's history, as they read on the screen.
 pub fn latest(who: TestClient, id: Str, count: Size) -> List<Text> {
   who.send(Server.history.list(id, "")).happenings[..count].map(it => "{it.author} {it.deed}")
@@ -188,6 +193,11 @@ pub fn pledged(who: TestClient, id: Str) -> List<Int> {
   who.send(Server.pledges.mine(id)).entries.map(entry => Int(entry.amount()))
 }
 
+// Releases the pledge of a professor who has left.
+pub fn release(admin: TestClient, name: Str, id: Str) {
+  admin.send(Server.offers.release_pledge(Seen.of(shown(admin, id)), id_of(admin, name)))
+}
+
 // ## Offers and replies
 
 pub fn record(who: TestClient, id: Str, decision: Decision) {
@@ -200,14 +210,13 @@ pub fn day(text: Str) -> Date { Date.parse(text) else panic("not a date") }
 
 // ## Suggestions
 
-// The moves that are shown for an applicant, as in "Ann 6000 6000, Bob 4000 4000".
-pub fn asked_for(who: TestClient, id: Str) -> Text {
+// The moves that are shown for an applicant, each as in "Ann from Kai: 6000 6000".
+pub fn asked_for(who: TestClient, id: Str) -> List<Text> {
   steps = who.send(Server.suggestions.one(id))?.steps else []
-  steps.map(it => describe(it.move)).join(", ")
-}
-
-pub fn describe(move: Move) -> Text {
-  "{move.professor} {move.parts.map(part => Text("{part.amount}")).join(" ")}"
+  steps.map(step => {
+    Move { professor: name, from, parts, .. } = step.move
+    "{name} from {from}: {parts.map(part => Text("{part.amount}")).join(" ")}"
+  })
 }
 
 pub fn first_move(who: TestClient, id: Str) -> Seen<Move> {
@@ -257,6 +266,14 @@ pub fn take_back_no(who: TestClient, to_id: Str) {
 
 pub fn noes_to(who: TestClient, id: Str) -> List<Text> {
   who.send(Server.noes.list(id)).map(it => "{it.professor} from {it.from}")
+}
+
+// ## Races
+
+// Sends the calls at the same moment, and returns the status of each. Make them with `new_call`,
+// and call this inside `simulate`, which varies their order.
+pub fn race(racing: [Call]) -> List<Int> {
+  tasks.map_index(racing.size, i => Int(racing[i].send().status()))
 }
 
 // ## The page

@@ -14,17 +14,17 @@ test "a no leaves a pledge out of one applicant's suggestions, and doesn't stop 
     Faculty { admin, ann, bob, ines, kai, .. } = two_rivals()
     old_move = first_move(ann, ines)
     say_no(ann, ines, kai)
-    expect asked_for(bob, ines) == "Bob 7000 7000, Cy 3000 3000"
+    expect asked_for(bob, ines) == ["Bob from Kai: 7000 7000", "Cy from Kai: 3000 3000"]
     expect ann.send(Server.suggestions.make_move(old_move)) fails e and e.kind is :invalid
-    expect asked_for(bob, enter(admin, "Noor", [6_000, 6_000])) == "Ann 6000 6000"
+    expect asked_for(bob, enter(admin, "Noor", [6_000, 6_000])) == ["Ann from Kai: 6000 6000"]
 
     pledge(ann, kai, [])
     pledge(ann, ines, [1_000, 1_000])
     pledge(ann, kai, [9_000, 9_000])
     expect pledged(ann, ines) == [1_000, 1_000] and noes_to(bob, ines) == ["Ann from Kai"]
-    expect asked_for(bob, ines) == "Bob 7000 7000, Cy 2000 2000"
+    expect asked_for(bob, ines) == ["Bob from Kai: 7000 7000", "Cy from Kai: 2000 2000"]
     take_back_no(ann, ines)
-    expect asked_for(bob, ines) == "Ann 9000 9000"
+    expect asked_for(bob, ines) == ["Ann from Kai: 9000 9000"]
     expect latest(bob, ines, 3) == [
       "Ann took back their no to moving money here from Kai",
       "Ann set their pledge",
@@ -62,7 +62,8 @@ test "a no outlasts closing either application, and goes when either is deleted"
 
     delete_applicant(admin, ines)
     expect noes_to(ann, ines).is_empty() and noes_to(ann, kai).is_empty()
-    expect noes_to(ann, noor) == ["Ann from Kai"] and asked_for(ann, noor) == "Bob 6000 6000"
+    expect noes_to(ann, noor) == ["Ann from Kai"]
+      and asked_for(ann, noor) == ["Bob from Kai: 6000 6000"]
     expect latest(ann, kai, 1) == ["Dee said no to moving their money here from another applicant"]
   })
 }
@@ -75,19 +76,22 @@ test "a no ends a plan, and other money is suggested until there's none" {
     expect plan_for(ann, ines) is none and pledged(ann, kai) == [6_000, 6_000]
     expect latest(ann, ines, 2)
       == ["Bob ended the plan by saying no", "Bob said no to moving their money here from Kai"]
-    expect asked_for(ann, ines) == "Ann 6000 6000, Cy 4000 4000"
+    expect asked_for(ann, ines) == ["Ann from Kai: 6000 6000", "Cy from Kai: 4000 4000"]
 
     say_no(cy, ines, kai)
     for amount in [7_000, 8_000] {
       pledge(bob, kai, [amount, amount])
       found = ann.send(Server.suggestions.list(true, 0))
-      expect asked_for(ann, ines) == "" and found.total == 1 and found.suggestions[0].name == "Kai"
+      expect asked_for(ann, ines).is_empty()
+        and found.total == 1
+        and found.suggestions[0].name == "Kai"
     }
 
     expect noes_to(ann, ines) == ["Bob from Kai", "Cy from Kai"]
     expect admin.send(Server.noes.take_back(own_no(bob, ines))) fails e and e.kind is :forbidden
     take_back_no(bob, ines)
-    expect asked_for(ann, ines) == "Ann 6000 6000, Bob 4000 4000" and plan_for(ann, ines) is none
+    expect asked_for(ann, ines) == ["Ann from Kai: 6000 6000", "Bob from Kai: 4000 4000"]
+      and plan_for(ann, ines) is none
   })
 }
 
@@ -106,7 +110,7 @@ test "a no from an old screen only ends a plan that draws on that pledge" {
     pledge(ann, kai, [10_000, 10_000])
     expect plan_for(ann, ines) is not none
     bob.send(Server.noes.say(ines, kai, none))
-    expect plan_for(ann, ines) is none and asked_for(ann, ines) == "Ann 10000 10000"
+    expect plan_for(ann, ines) is none and asked_for(ann, ines) == ["Ann from Kai: 10000 10000"]
   })
 }
 

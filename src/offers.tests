@@ -6,7 +6,7 @@ import ./applicants
 import ./department { Student, current_student }
 import ./helpers {
   change_disabled, day, edit_applicant, enter, offer, own_funds, pledge, pledge_edit, pledged,
-  professor, record, shown, signed_in,
+  professor, race, record, release, shown, signed_in,
 }
 import ./main { play }
 import ./pledges
@@ -179,12 +179,8 @@ test "when two drop-outs race with a pledge, the funds fall once and nothing tha
       kai = enter(admin, "Kai", [40_000, 40_000], first_year: 2026)
       declining = Server.offers.decide(Seen.of(shown(admin, ines)), :drop_out(2026))
       pledging = Server.pledges.set(kai, pledge_edit(ann, kai, [20_001], first_year: 2026))
-      statuses = tasks.map_index(3, i => if i < 2 {
-        admin.post_call(declining).status()
-      } else {
-        ann.post_call(pledging).status()
-      })
-
+      statuses =
+        race([admin.new_call(declining), admin.new_call(declining), ann.new_call(pledging)])
       expect statuses[..2].count(it => it == 200) == 1 and statuses[2] == 400
       expect own_funds(ann) == [20_000, 50_000] and pledged(ann, kai) == [0, 0]
     })
@@ -254,13 +250,8 @@ test "when an offer and a withdrawal race, exactly one of them is saved" {
       (admin, ann, ines) = fully_funded()
       offering = Server.offers.decide(Seen.of(shown(admin, ines)), offer())
       withdrawing = Server.pledges.set(ines, pledge_edit(ann, ines, []))
-      replies = tasks.map_index(2, i => if i == 0 {
-        admin.post_call(offering)
-      } else {
-        ann.post_call(withdrawing)
-      })
-
-      expect replies.count(reply => reply.status() == 200) == 1
+      statuses = race([admin.new_call(offering), ann.new_call(withdrawing)])
+      expect statuses.count(it => it == 200) == 1
       expect shown(ann, ines).stage.has_standing_offer() == (pledged(ann, ines) == [100, 100])
     })
   })
@@ -273,14 +264,9 @@ test "when a pledge races with closing the application, no money is left with so
       ines = enter(admin, "Ines", [100, 100])
       closing = Server.offers.decide(Seen.of(shown(admin, ines)), :close)
       pledging = Server.pledges.set(ines, pledge_edit(ann, ines, [60]))
-      replies = tasks.map_index(2, i => if i == 0 {
-        admin.post_call(closing)
-      } else {
-        ann.post_call(pledging)
-      })
-
+      statuses = race([admin.new_call(closing), ann.new_call(pledging)])
       is_closed = shown(ann, ines).stage is :closed
-      expect replies.map(reply => reply.status()) == if is_closed { [200, 400] } else { [400, 200] }
+      expect statuses == if is_closed { [200, 400] } else { [400, 200] }
       expect pledged(ann, ines) == if is_closed { [0, 0] } else { [60, 0] }
     })
   })
@@ -471,13 +457,11 @@ test "only once a professor has left can the administrator release their pledge"
   play(() => {
     (admin, _, ines) = fully_funded()
     ann_id = copy shown(admin, ines).backers[0].professor_id
-    expect admin.send(Server.offers.release_pledge(Seen.of(shown(admin, ines)), ann_id)) fails e
-      and e.kind is :forbidden
+    expect release(admin, "ann", ines) fails e and e.kind is :forbidden
 
     record(admin, ines, offer())
     change_disabled(admin, ann_id, true)
-    expect admin.send(Server.offers.release_pledge(Seen.of(shown(admin, ines)), ann_id)) fails e
-      and e.message.contains("while it stands")
+    expect release(admin, "ann", ines) fails e and e.message.contains("while it stands")
 
     record(admin, ines, :take_back)
     releasing = Server.offers.release_pledge(Seen.of(shown(admin, ines)), ann_id)

@@ -80,7 +80,8 @@ test "a professor agrees, withdraws, agrees again and says no, and the administr
     tab.click("Say no to moving from Kai to Ines")
     expect tab.has_text(css("dialog"), "That ends the plan.")
     tab.click("Yes, say no")
-    expect tab.count(css(".plan")) == 0 and asked_for(ann, ines) == "Bob 7000 7000, Cy 3000 3000"
+    expect tab.count(css(".plan")) == 0
+      and asked_for(ann, ines) == ["Bob from Kai: 7000 7000", "Cy from Kai: 3000 3000"]
   })
 }
 

@@ -1,11 +1,11 @@
-import calls { Edit, ExportCall }
+import calls { Edit }
 import tasks
 import server/scenarios { TestClient, kill, start }
 import ./applicant { Cost }
 import ./department { Faculty, two_rivals }
 import ./helpers {
   agree_to, asked_for, ballot, cancel_plan, change_disabled, edit_applicant, enter, first_move,
-  id_of, latest, plan_for, pledge, pledged, propose_for, record, seen_moves, set_funds, shown,
+  id_of, latest, plan_for, pledge, pledged, propose_for, race, record, seen_moves, set_funds, shown,
   withdraw_from,
 }
 import ./main { play }
@@ -107,7 +107,7 @@ test "a plan with one professor is carried out as they propose it, and may make 
     propose_for(ann, ines)
     noor = enter(admin, "Noor", [cost, cost])
     pledge(bob, noor, [1_000, 1_000])
-    expect asked_for(bob, noor) == "Bob {cost - 1_000} {cost - 1_000}"
+    expect asked_for(bob, noor) == ["Bob from Kai: {cost - 1_000} {cost - 1_000}"]
     expect bob.send(Server.plans.propose(noor, seen_moves(bob, noor)))
     expect shown(bob, noor).status is :ready and pledged(bob, kai) == [8_000 - cost, 8_000 - cost]
     expect (plan_for(bob, ines) is not none) == (cost == 4_000)
@@ -239,7 +239,7 @@ test "a plan keeps its moves when a better suggestion comes, and when names chan
     _ = admin.send(Server.people.rename(id_of(admin, "Ann"), Edit.of("Ann", "Zoe")))
     change_disabled(admin, id_of(admin, "Cy"), true)
     expect plan_for(bob, ines) is not none
-      and asked_for(bob, ines) == "Zoe 6000 6000, Bob 4000 4000"
+      and asked_for(bob, ines) == ["Zoe from Kai: 6000 6000", "Bob from Kai: 4000 4000"]
     expect agree_to(bob, ines) and shown(bob, ines).status is :ready
     expect pledged(ann, ines) == [6_000, 6_000] and pledged(bob, ines) == [4_000, 4_000]
   })
@@ -251,16 +251,11 @@ test "a suggested move can still be made alone, and the plan then lapses" {
     move = first_move(ann, ines)
     propose_for(admin, ines)
     ann.send(Server.suggestions.make_move(move))
-    expect plan_for(ann, ines) is none and asked_for(ann, ines) == "Bob 4000 4000"
+    expect plan_for(ann, ines) is none and asked_for(ann, ines) == ["Bob from Kai: 4000 4000"]
   })
 }
 
 // ## Races
-
-// Sends the calls at the same moment, and returns which were saved.
-fn race(calls: [(TestClient, ExportCall<Bool>)]) -> List<Bool> {
-  tasks.map_index(calls.size, i => calls[i].0.post_call(calls[i].1).status() == 200)
-}
 
 test "of two plans that draw on each other's applicants, one is carried out and the other lapses" {
   play(() => {
@@ -270,9 +265,9 @@ test "of two plans that draw on each other's applicants, one is carried out and 
       propose_for(ann, ines)
       propose_for(admin, kai)
       saved = race([
-        (bob, Server.plans.agree(ballot(bob, ines))),
-        (dee, Server.plans.agree(ballot(dee, kai))),
-      ])
+        bob.new_call(Server.plans.agree(ballot(bob, ines))),
+        dee.new_call(Server.plans.agree(ballot(dee, kai))),
+      ]).map(status => status == 200)
 
       with_kai_ready: List<Text> = [
         "Dee 8000 8000",
@@ -291,8 +286,8 @@ test "two professors who agree at the same moment carry out their plan once" {
       faculty = two_rivals()
       Faculty { admin, ann, bob, ines, .. } = faculty
       propose_for(admin, ines)
-      expect race([ann, bob].map(who => (copy who, Server.plans.agree(ballot(who, ines)))))
-        == [true, true]
+      expect race([ann, bob].map(who => who.new_call(Server.plans.agree(ballot(who, ines)))))
+        == [200, 200]
       expect ledger(faculty) == with_ines_ready
     })
   })
@@ -304,15 +299,13 @@ test "a withdrawal that races the last agreement either stops the plan or is ref
       faculty = two_rivals()
       Faculty { ann, bob, ines, .. } = faculty
       propose_for(ann, ines)
-      (hers, his) = (ballot(ann, ines), ballot(bob, ines))
-      replies = tasks.map_index(2, i => if i == 0 {
-        ann.post_call(Server.plans.withdraw(hers))
-      } else {
-        bob.post_call(Server.plans.agree(his))
-      })
+      statuses = race([
+        ann.new_call(Server.plans.withdraw(ballot(ann, ines))),
+        bob.new_call(Server.plans.agree(ballot(bob, ines))),
+      ])
 
-      expect replies[1].status() == 200
-      expect ledger(faculty) == if replies[0].status() == 200 { at_first } else { with_ines_ready }
+      expect statuses[1] == 200
+      expect ledger(faculty) == if statuses[0] == 200 { at_first } else { with_ines_ready }
     })
   })
 }

@@ -3,7 +3,7 @@ import server/scenarios { anonymous, kill, start }
 import ./applicant { Name }
 import ./funds
 import ./helpers {
-  change_role, edit_applicant, enter, funds_edit, pledge, pledge_edit, pledged, professor,
+  change_role, edit_applicant, enter, funds_edit, pledge, pledge_edit, pledged, professor, race,
   set_funds, signed_in,
 }
 import ./main { play }
@@ -72,13 +72,8 @@ test "when pledges and a cut in funds race, the funds still cover what's pledged
       ids = ["Ines", "Kai", "Noor"].map(name => enter(admin, Name(name), [90, 90]))
       pledging = ids.map(id => Server.pledges.set(id, pledge_edit(ann, id, [40])))
       cutting = Server.funds.set(ann_id, funds_edit(admin, ann_id, [50]))
-      replies = tasks.map_index(4, i => if i < 3 {
-        ann.post_call(pledging[i])
-      } else {
-        admin.post_call(cutting)
-      })
-
-      was_cut = replies[3].status() == 200
+      statuses = race(pledging.map(it => ann.new_call(it)) + [admin.new_call(cutting)])
+      was_cut = statuses[3] == 200
       expect ids.sum(id => pledged(ann, id)[0]) == if was_cut { 40 } else { 80 }
     })
   })

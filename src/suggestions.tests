@@ -4,7 +4,7 @@ import server/scenarios { TestClient }
 import ./applicant { Name }
 import ./department { marine_science }
 import ./helpers {
-  describe, enter, first_move, offer, pledge, pledged, professor, record, shown, signed_in,
+  asked_for, enter, first_move, offer, pledge, pledged, professor, race, record, shown, signed_in,
 }
 import ./main { play }
 
@@ -110,8 +110,8 @@ test "of two opposite moves at once, one is made, and no money appears or goes" 
     simulate(only: [], () => {
       (ann, ines, kai) = rivals()
       moves = [first_move(ann, ines), first_move(ann, kai)]
-      replies = tasks.map_index(2, i => ann.post_call(Server.suggestions.make_move(moves[i])))
-      expect replies.count(reply => reply.status() == 200) == 1
+      statuses = race(moves.map(move => ann.new_call(Server.suggestions.make_move(move))))
+      expect statuses.count(it => it == 200) == 1
       expect [pledged(ann, ines), pledged(ann, kai)].sorted() == [[20, 20], [100, 100]]
     })
   })
@@ -130,18 +130,27 @@ fn kais_backers(amounts: [List<Dollars>]) -> (List<TestClient>, Text) {
 }
 
 test "a suggestion leaves out a pledge that the others can do without, trying the last first" {
-  (amounts, asked) = each<(List<List<Dollars>>, Text)>(
-    ([[500, 500], [6_000, 6_000], [7_000, 7_000]], "Bob 6000 6000, Cy 4000 4000"),
-    ([[3_000, 3_000], [4_000, 4_000], [8_000, 8_000]], "Ann 3000 3000, Cy 7000 7000"),
-    ([[10_000, 0], [6_000, 6_000], [4_000, 4_000]], "Bob 6000 6000, Cy 4000 4000"),
+  (amounts, asked) = each<(List<List<Dollars>>, List<Text>)>(
+    (
+      [[500, 500], [6_000, 6_000], [7_000, 7_000]],
+      ["Bob from Kai: 6000 6000", "Cy from Kai: 4000 4000"],
+    ),
+    (
+      [[3_000, 3_000], [4_000, 4_000], [8_000, 8_000]],
+      ["Ann from Kai: 3000 3000", "Cy from Kai: 7000 7000"],
+    ),
+    (
+      [[10_000, 0], [6_000, 6_000], [4_000, 4_000]],
+      ["Bob from Kai: 6000 6000", "Cy from Kai: 4000 4000"],
+    ),
   )
 
   play(() => {
     (backers, ines) = kais_backers(amounts)
-    steps = backers[0].send(Server.suggestions.one(ines))?.steps else []
-    expect steps.map(it => describe(it.move)).join(", ") == asked
+    expect asked_for(backers[0], ines) == asked
 
     // Each goes by the screen from before either had moved.
+    steps = backers[0].send(Server.suggestions.one(ines))?.steps else []
     for step in each(steps, steps.reversed()) {
       signed_in(step.move.professor).send(Server.suggestions.make_move(Seen.of(step.move)))
     }
