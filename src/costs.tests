@@ -1,5 +1,4 @@
 import calls
-import tasks
 import server/scenarios { kill, start }
 import ./applicant { Profile }
 import ./department { Faculty, Intake, costs_with, first_costs, intake, raised_costs, two_rivals }

@@ -44,6 +44,14 @@ pub fn marine_science() -> Department {
   Department { admin, okafor, lindqvist, tanaka, ines, kai, noor, tomas }
 }
 
+// Returns the administrator, Ann, and Ines, whose two years take all of Ann's funds.
+pub fn fully_funded() -> (TestClient, TestClient, Text) {
+  (admin, (ann, _)) = (signed_in("admin"), professor("ann", [100, 100]))
+  ines = enter(admin, "Ines", [100, 100])
+  pledge(ann, ines, [100, 100])
+  (admin, ann, ines)
+}
+
 pub data Student { admin: TestClient, ann: TestClient, bob: TestClient, ines: Text }
 
 // Ines has accepted, and is in the second of her three years, which run from 2025–26. Ann and Bob

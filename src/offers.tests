@@ -1,25 +1,16 @@
-import tasks
 import test_tabs { css }
-import server/scenarios { TestClient, kill, start, wait }
+import server/scenarios { kill, start, wait }
 import ./applicant { Profile }
 import ./applicants
-import ./department { Student, current_student }
+import ./department { fully_funded }
 import ./helpers {
-  change_disabled, day, edit_applicant, enter, offer, own_funds, pledge, pledge_edit, pledged,
-  professor, race, record, release, shown, signed_in,
+  change_disabled, day, edit_applicant, enter, offer, pledge, pledge_edit, pledged, professor, race,
+  record, release, shown, signed_in,
 }
 import ./main { play }
 import ./pledges
 
 with scenarios
-
-// Returns the administrator, Ann, and Ines, whose two years take all of Ann's funds.
-fn fully_funded() -> (TestClient, TestClient, Text) {
-  (admin, (ann, _)) = (signed_in("admin"), professor("ann", [100, 100]))
-  ines = enter(admin, "Ines", [100, 100])
-  pledge(ann, ines, [100, 100])
-  (admin, ann, ines)
-}
 
 test "one dollar short in one year stops an offer, whatever the surplus in another" {
   play(() => {
@@ -80,110 +71,6 @@ test "declining or closing gives the money back, and reopening doesn't spend it 
     record(admin, ines, :reopen)
     expect pledged(ann, ines) == [0, 0]
     expect record(admin, ines, offer()) fails _
-  })
-}
-
-test "a decline that doesn't say what a student was paid frees none of their money" {
-  play(() => {
-    Student { admin, ann, ines, .. } = current_student()
-    before = shown(admin, ines)
-    expect record(admin, ines, :decline) fails e and e.kind is :invalid
-    expect shown(admin, ines) == before
-    kai = enter(admin, "Kai", [40_000, 40_000], first_year: 2026)
-    expect ann.send(Server.pledges.mine(kai)).limits == [20_000, 20_000]
-  })
-}
-
-test "a drop-out lowers each backer's funds by their whole pledge for the years that were paid" {
-  (paid_through, of_ann, of_bob, said) = each<(Int?, List<Int>, List<Int>, Text)>(
-    (
-      2026,
-      [20_000, 20_000, 50_000],
-      [40_000, 38_000, 50_000],
-      "the student was paid through 2026–27",
-    ),
-    (
-      2025,
-      [20_000, 50_000, 50_000],
-      [40_000, 50_000, 50_000],
-      "the student was paid through 2025–26",
-    ),
-    (none, [50_000, 50_000, 50_000], [50_000, 50_000, 50_000], "no year was paid"),
-  )
-
-  play(() => {
-    Student { admin, ann, bob, ines } = current_student()
-
-    // A year that's over is only shown while an applicant needs it.
-    _ = enter(admin, "Kai", [1, 1], first_year: 2025)
-    record(admin, ines, :drop_out(paid_through))
-    expect own_funds(ann) == of_ann and own_funds(bob) == of_bob
-    expect shown(ann, ines).stage is :declined and shown(ann, ines).backers.is_empty()
-    entry = copy ann.send(Server.history.list(ines, "")).happenings[0]
-    expect entry.parts.is_empty()
-    expect entry.deed
-      == "recorded that the offer was declined, which released its pledges, and that {said}"
-
-    record(admin, ines, :reopen)
-    kill()
-    start([])
-    expect own_funds(ann) == of_ann and own_funds(bob) == of_bob
-  })
-}
-
-test "money that a student was paid can't be pledged again" {
-  play(() => {
-    Student { admin, ann, ines, .. } = current_student()
-    record(admin, ines, :drop_out(2026))
-    kai = enter(admin, "Kai", [40_000, 40_000], first_year: 2026)
-    expect pledge(ann, kai, [20_001], first_year: 2026) fails e
-      and e.message == "You have $20,000 to give in 2026–27, so you can't pledge $20,001."
-    pledge(ann, kai, [20_000, 50_000], first_year: 2026)
-  })
-}
-
-test "a year can't have been paid unless it's the student's and has begun" {
-  play(() => {
-    Student { admin, ann, ines, .. } = current_student()
-    before = shown(admin, ines)
-    for year in [2027, 2024, Int.max_value(), Int.min_value()] {
-      expect record(admin, ines, :drop_out(year)) fails e
-        and e.message == "Ines can't have been paid for {year_name(year)}."
-    }
-
-    expect shown(admin, ines) == before and own_funds(ann) == [50_000, 50_000]
-  })
-}
-
-test "a decline needs an answer from the day that the first year begins" {
-  play(() => {
-    (admin, _, ines) = fully_funded()
-    record(admin, ines, offer())
-    record(admin, ines, :accept)
-
-    // That's just after 09:00 UTC on August 31, and then on September 1.
-    wait(24h * 183)
-    expect record(signed_in("admin"), ines, :drop_out(2027)) fails e and e.kind is :invalid
-    wait(24h)
-    expect record(signed_in("admin"), ines, :decline) fails e
-      and e.message == "Ines's first year has begun, so choose the last year that was paid."
-    record(signed_in("admin"), ines, :drop_out(2027))
-    expect own_funds(signed_in("ann")) == [100]
-  })
-}
-
-test "when two drop-outs race with a pledge, the funds fall once and nothing that was paid is pledged" {
-  play(() => {
-    simulate(only: [], () => {
-      Student { admin, ann, ines, .. } = current_student()
-      kai = enter(admin, "Kai", [40_000, 40_000], first_year: 2026)
-      declining = Server.offers.decide(Seen.of(shown(admin, ines)), :drop_out(2026))
-      pledging = Server.pledges.set(kai, pledge_edit(ann, kai, [20_001], first_year: 2026))
-      statuses =
-        race([admin.new_call(declining), admin.new_call(declining), ann.new_call(pledging)])
-      expect statuses[..2].count(it => it == 200) == 1 and statuses[2] == 400
-      expect own_funds(ann) == [20_000, 50_000] and pledged(ann, kai) == [0, 0]
-    })
   })
 }
 
@@ -327,99 +214,6 @@ test "an offer promises the cost and not the surplus, and can be taken back or d
     tab.click(button)
     tab.click(answer)
     expect tab.texts(css(".standing .badge")) == [status]
-  })
-}
-
-test "a student's decline asks for the last year that was paid, and shows whose funds will fall"
-    with test_tabs {
-  play(() => {
-    Student { admin, ann, bob, ines } = current_student()
-    tab = admin.open_tab("/applicants/{ines}")
-    tab.click("Record decline")
-    tab.click("2025–26")
-    tab.click("Cancel")
-    tab.click("Record decline")
-    choices = tab.texts(css("dialog label"))
-    expect choices == ["None", "2025–26", "2026–27"] and not choices.any(it => tab.is_checked(it))
-    expect tab.is_disabled("Yes, declined") and tab.count(css(".effects")) == 0
-
-    tab.click("None")
-    expect tab.texts(css(".effects p")) == [
-      "Nobody's funds will fall.",
-      "Every pledge is released, and the $122,000 that wasn't paid goes back to the professors.",
-    ]
-    tab.click("2025–26")
-    expect tab.texts(css(".effects .badge")) == ["$30,000 in 2025–26", "$10,000 in 2025–26"]
-    tab.click("2026–27")
-    expect tab.texts(css(".effects p, .effects .badge")) == [
-      "Ann's funds will fall by $60,000.",
-      "$30,000 in 2025–26",
-      "$30,000 in 2026–27",
-      "Bob's funds will fall by $22,000.",
-      "$10,000 in 2025–26",
-      "$12,000 in 2026–27",
-      "Every pledge is released, and the $40,000 that wasn't paid goes back to the professors.",
-    ]
-
-    tab.set_network(each(:ok, :lost_reply(1)))
-    tab.click("Yes, declined")
-    expect test_tabs.becomes_true(45s, () => tab.count(css("dialog")) == 0)
-    expect tab.texts(css(".deed"))[0].ends_with("was paid through 2026–27")
-    tab.click("Reopen application")
-    expect own_funds(ann) == [20_000, 20_000, 50_000] and own_funds(bob) == [40_000, 38_000, 50_000]
-  })
-}
-
-test "taking back a student's offer warns of the years that have begun" with test_tabs {
-  play(() => {
-    Student { admin, ann, ines, .. } = current_student()
-    tab = admin.open_tab("/applicants/{ines}")
-    tab.click("Take back offer")
-    expect tab.has_text(
-      css("dialog"),
-      "Any money that has already been paid for 2025–26 and 2026–27 will be unlocked too.",
-    )
-    tab.click("Take it back")
-    expect pledged(ann, ines) == [30_000, 30_000, 30_000]
-    expect own_funds(ann) == [50_000, 50_000, 50_000]
-  })
-}
-
-test "nothing is said of payment before an acceptance, or before the first year" with test_tabs {
-  (first_year, has_accepted) = each((2027, true), (2026, false))
-  play(() => {
-    (admin, (ann, _)) = (signed_in("admin"), professor("ann", [100, 100], first_year: first_year))
-    noor = enter(admin, "Noor", [100, 100], first_year: first_year)
-    pledge(ann, noor, [100, 100], first_year: first_year)
-    record(admin, noor, offer())
-    if has_accepted { record(admin, noor, :accept) }
-
-    tab = admin.open_tab("/applicants/{noor}")
-    tab.click("Take back offer")
-    expect not tab.has_text(css("dialog"), "paid")
-    tab.click("Cancel")
-    tab.click("Record decline")
-    expect not tab.has_text(css("dialog"), "paid")
-    tab.click("Yes, declined")
-    expect shown(ann, noor).stage is :declined and own_funds(ann) == [100, 100]
-  })
-}
-
-test "a screen from before the first year began goes on to ask what was paid" with test_tabs {
-  play(() => {
-    (admin, _, ines) = fully_funded()
-    record(admin, ines, offer())
-    record(admin, ines, :accept)
-
-    // That's ten minutes before September 1.
-    wait(24h * 183 + 14h + 50m)
-    tab = signed_in("admin").open_tab("/applicants/{ines}")
-    tab.click("Record decline")
-    test_tabs.wait(11m)
-    tab.click("Yes, declined")
-    expect tab.is_visible("Ines's first year has begun, so choose the last year that was paid.")
-    tab.click("Record decline")
-    expect tab.texts(css("dialog label")) == ["None", "2027–28"]
   })
 }
 

@@ -1,5 +1,4 @@
 import calls { Edit }
-import tasks
 import server/scenarios { TestClient, kill, start }
 import ./applicant { Cost }
 import ./department { Faculty, two_rivals }

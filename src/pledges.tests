@@ -1,4 +1,3 @@
-import tasks
 import server/scenarios { anonymous, kill, start }
 import ./applicant { Name }
 import ./funds
