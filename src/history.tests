@@ -3,7 +3,10 @@ import test_tabs { css }
 import server/scenarios { wait }
 import ./applicants
 import ./department { Student, current_student, marine_science }
-import ./helpers { details_for, enter, first_move, offer, pledge, professor, record, signed_in }
+import ./helpers {
+  delete_applicant, details_for, enter, first_move, latest, offer, pledge, pledged, professor,
+  record, signed_in,
+}
 import ./main { play }
 import ./suggestions
 
@@ -44,6 +47,25 @@ test "saving a pledge as it was adds nothing, and a withdrawal is named as one" 
     expect ann.send(Server.history.list(ines, "")).happenings.map(it => copy it.deed)
       == ["withdrew their pledge", "set their pledge", "entered this applicant"]
     expect ann.send(Server.history.comment("nobody", "Hello")) fails e and e.kind is :not_found
+  })
+}
+
+test "money that was moved stays where it is when the applicant who had it is deleted" {
+  play(() => {
+    admin = signed_in("admin")
+    (ines, kai) = (enter(admin, "Ines", [40_000, 40_000]), enter(admin, "Kai", [40_000, 40_000]))
+    ((ann, _), (bob, _)) = (professor("Ann", [50_000, 50_000]), professor("Bob", [50_000, 50_000]))
+    pledge(ann, ines, [30_000, 30_000])
+    pledge(bob, kai, [15_000, 15_000])
+    bob.send(Server.suggestions.make_move(first_move(bob, ines)))
+    record(admin, ines, offer())
+
+    record(admin, kai, :close)
+    delete_applicant(admin, kai)
+    expect pledged(ann, ines) == [30_000, 30_000] and pledged(bob, ines) == [10_000, 10_000]
+    expect latest(ann, ines, 2)[1] == "Bob moved money here from another applicant"
+    expect ann.send(Server.history.list(ines, "")).happenings[1].parts
+      == [Part { year: 2027, amount: 10_000 }, Part { year: 2028, amount: 10_000 }]
   })
 }
 

@@ -5,10 +5,12 @@ import server/scenarios { TestClient, kill, start, wait }
 import ../share/stage { Decision }
 import ../share/year_entry { Part }
 import ../share/years { year_name }
+import ./applicants
+import ./costs
 import ./department { Student, current_student, fully_funded }
 import ./helpers {
-  asked_for, change_disabled, enter, gaps, id_of, latest, offer, own_funds, pledge, pledge_edit,
-  pledged, professor, race, record, release, shown, signed_in,
+  asked_for, change_cost, change_disabled, change_role, enter, gaps, id_of, latest, offer,
+  own_funds, pledge, pledge_edit, pledged, professor, race, record, release, shown, signed_in,
 }
 import ./history
 import ./main { play }
@@ -35,6 +37,16 @@ fn enter_uma(admin: TestClient) -> Text { enter(admin, "Uma", [12_000, 10_000], 
 
 fn hire_cy() -> TestClient {
   professor("Cy", [50_000, 50_000, 50_000], first_year: 2025).0
+}
+
+// Takes someone whose years are covered to their acceptance, and then takes the offer back.
+fn accept_and_take_back(admin: TestClient, id: Str) {
+  for decision in [offer(), :accept, :take_back] { record(admin, id, decision) }
+}
+
+// Those who have left, and still have something to release.
+fn warned_of(admin: TestClient, id: Str) -> List<Text> {
+  admin.send(Server.applicants.one(id)).leavers.map(it => copy it.name)
 }
 
 // ## When the last year that was paid has to be given
@@ -391,6 +403,78 @@ test "a release says what it will keep, and nothing then warns of the years that
   })
 }
 
+test "a release keeps just the years that are over and that its own professor pledged" {
+  play(() => {
+    admin = signed_in("admin")
+    ola = enter(admin, "Ola", [40_000, 40_000, 40_000, 40_000], first_year: 2024)
+    (ann, ann_id) = professor("Ann", [50_000, 50_000, 50_000, 50_000], first_year: 2024)
+    (bob, bob_id) = professor("Bob", [50_000, 50_000, 50_000, 50_000], first_year: 2024)
+    pledge(ann, ola, [40_000, 40_000, 10_000, 10_000], first_year: 2024)
+    pledge(bob, ola, [30_000, 30_000], first_year: 2026)
+    accept_and_take_back(admin, ola)
+    for id in [ann_id, bob_id] { change_disabled(admin, id, true) }
+
+    release(admin, "Ann", ola)
+    expect latest(admin, ola, 1) == [
+      "Department office released the pledge of Ann, who had left, and kept it for 2024–25, 2025–26",
+    ]
+    expect gaps(admin, ola) == [0, 0, 10_000, 10_000] and warned_of(admin, ola) == ["Bob"]
+
+    release(admin, "Bob", ola)
+    expect latest(admin, ola, 1) == ["Department office released the pledge of Bob, who had left"]
+    expect gaps(admin, ola) == [0, 0, 40_000, 40_000] and warned_of(admin, ola).is_empty()
+    expect change_role(admin, ann_id, :administrator) fails e
+      and e.message == "Ann has pledges, so has to stay a professor."
+  })
+}
+
+test "a student whose first year hasn't begun keeps no year and isn't asked, but isn't drawn on"
+    with test_tabs {
+  play(() => {
+    admin = signed_in("admin")
+    (pia, uma) = (enter(admin, "Pia", [40_000, 40_000]), enter(admin, "Uma", [10_000, 10_000]))
+    (ann, ann_id) = professor("Ann", [50_000, 50_000])
+    (bob, _) = professor("Bob", [50_000, 50_000])
+    pledge(ann, pia, [30_000, 30_000])
+    pledge(bob, pia, [10_000, 10_000])
+    accept_and_take_back(admin, pia)
+    change_disabled(admin, ann_id, true)
+    release(admin, "Ann", pia)
+    expect gaps(admin, pia) == [30_000, 30_000] and asked_for(bob, uma).is_empty()
+
+    tab = admin.open_tab("/applicants/{pia}")
+    tab.click("Close application")
+    expect not tab.has_text(css("dialog"), "paid")
+    tab.click("Close it")
+    expect shown(admin, pia).stage is :closed and own_funds(bob) == [50_000, 50_000]
+  })
+}
+
+test "a student whose years are all over has nothing to release, and is asked about just those"
+    with test_tabs {
+  play(() => {
+    admin = signed_in("admin")
+    rex = enter(admin, "Rex", [40_000, 40_000], first_year: 2023)
+    (ann, ann_id) = professor("Ann", [50_000, 50_000], first_year: 2023)
+    pledge(ann, rex, [40_000, 40_000], first_year: 2023)
+    accept_and_take_back(admin, rex)
+    change_disabled(admin, ann_id, true)
+    expect warned_of(admin, rex).is_empty()
+    expect release(admin, "Ann", rex) fails e and e.message == "There's no such pledge to release."
+    expect record(admin, rex, :close_student(2025)) fails e
+      and e.message == "Rex can't have been paid for 2025–26."
+
+    tab = admin.open_tab("/applicants/{rex}")
+    tab.click("Close application")
+    expect tab.texts(css("dialog label")) == ["None", "2023–24", "2024–25"]
+    tab.click("2023–24")
+    tab.click("Close it")
+    record(admin, rex, :reopen)
+    change_disabled(admin, ann_id, false)
+    expect own_funds(signed_in("Ann")) == [10_000, 50_000]
+  })
+}
+
 test "a year that was kept is settled with the rest when the student is closed" {
   play(() => {
     Student { admin, ines, .. } = handover()
@@ -466,5 +550,22 @@ test "a suggestion may complete a student, and draws on others in their place" {
     expect asked_for(cy, kai).is_empty()
     expect cy.send(Server.suggestions.list(true, 0)).suggestions.map(it => copy it.name)
       == ["Uma", "Ines"]
+  })
+}
+
+test "a student whom a raise leaves half-funded still isn't drawn on, or closed without an answer" {
+  play(() => {
+    Student { admin, ines, .. } = current_student()
+    preview = Server.costs.preview(2027, 1_500)
+    expect admin.send(preview) fails e and e.message.starts_with("Nobody would change")
+    record(admin, ines, :take_back)
+    expect admin.send(preview).rows.map(it => (it.old_cost, it.new_cost, it.readiness))
+      == [(40_000, 41_500, :lost)]
+
+    change_cost(admin, 2027, 1_500)
+    expect shown(admin, ines).status is :half_funded and gaps(admin, ines) == [0, 0, 1_500]
+    expect asked_for(admin, enter(admin, "Uma", [10_000, 10_000], first_year: 2026)).is_empty()
+    expect record(admin, ines, :close) fails e
+      and e.message == "Ines's first year has begun, so choose the last year that was paid."
   })
 }
