@@ -5,12 +5,12 @@ import ./roles
 import ./roles { Role }
 import ./state { database, State }
 
-pub fn name_of(db: State, user_id: Str) -> Text { db.people.get(user_id)?.name else "" }
+pub fn person_name(db: State, user_id: Str) -> Text { db.people.get(user_id)?.name else "" }
 
 pub data Me { id: Text, name: Text, role: Role }
 
 export query me(user: User, db: State) -> Me {
-  Me { id: user.id, name: name_of(db, user.id), role: roles.with_rank(user.role) }
+  Me { id: user.id, name: person_name(db, user.id), role: roles.with_rank(user.role) }
 }
 
 export mutation sign_in(edit session: Session, email: Text, password: Password) by anyone {

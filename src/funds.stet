@@ -43,7 +43,7 @@ pub fn planning_years(db: State, now: Moment) -> List<Int> {
 fn budget(db: State, viewer: access.Viewer, professor_id: Str, years: [Int]) -> Budget {
   Budget {
     professor_id,
-    name: account.name_of(db, professor_id),
+    name: account.person_name(db, professor_id),
     years: years.map(year => BudgetYear {
       year,
       funds: access.funds(db, viewer, professor_id, year),
@@ -82,7 +82,8 @@ export mutation set(
 fn check_covers_pledges(db: State, professor_id: Str, year: Int, amount: Dollars) {
   spent = db.spent(professor_id, year)
   if amount >= spent { return }
-  pledged = "{account.name_of(db, professor_id)} has pledged {dollars(spent)} for {year_name(year)}"
+  pledged =
+    "{account.person_name(db, professor_id)} has pledged {dollars(spent)} for {year_name(year)}"
   fail calls.invalid("{pledged}, so their funds can't be less than that.")
 }
 
@@ -90,7 +91,7 @@ fn check_covers_pledges(db: State, professor_id: Str, year: Int, amount: Dollars
 pub fn remove_all(edit db: State, professor_id: Str) {
   db.erase_funds(professor_id) catch state.StillPledged(_) {
     fail calls.invalid(
-      "{account.name_of(db, professor_id)} has pledges, so has to stay a professor."
+      "{account.person_name(db, professor_id)} has pledges, so has to stay a professor."
     )
   }
 }

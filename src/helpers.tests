@@ -20,6 +20,7 @@ import ./funds
 import ./history
 import ./noes { No }
 import ./offers
+import ./open_plan { Ballot, OpenPlan }
 import ./people { Account }
 import ./plans
 import ./pledges
@@ -27,7 +28,7 @@ import ./portfolio
 import ./reset
 import ./roles { Role }
 import ./studentship { Studentship }
-import ./suggestions { Ballot, OpenPlan }
+import ./suggestions
 import ./tied_up { Move }
 
 // ## People

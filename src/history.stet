@@ -5,7 +5,7 @@ import ../share/stage { Decision }
 import ../share/year_entry { Part }
 import ../share/years { year_name }
 import ./access
-import ./account
+import ./account { person_name }
 import ./event { Comment, Entry, Event }
 import ./plan { Ending, Lapse }
 import ./state { State }
@@ -50,12 +50,8 @@ export query list(user: User, db: State, applicant_id: Text, cursor: Text) -> Hi
 // A change that's made as the server starts is nobody's.
 fn shown_author(db: State, entry: Entry) -> Text {
   match entry.event {
-    :plan_moved_here(id, _, _) | :plan_moved_away(id, _, _) => account.name_of(db, id)
-    else => if entry.author_id.is_empty() {
-      "The app"
-    } else {
-      account.name_of(db, entry.author_id)
-    }
+    :plan_moved_here(id, _, _) | :plan_moved_away(id, _, _) => person_name(db, id)
+    else => if entry.author_id.is_empty() { "The app" } else { person_name(db, entry.author_id) }
   }
 }
 
@@ -79,30 +75,35 @@ fn describe(db: State, event: Event) -> Happening {
     :costed(parts) => Happening { deed: "changed the costs", parts }
     :pledged(parts) if parts.is_empty() => Happening { deed: "withdrew their pledge" }
     :pledged(parts) => Happening { deed: "set their pledge", parts }
-    :moved_here(id, parts) => Happening { deed: "moved money here from {name_of(db, id)}", parts }
-    :moved_away(id, parts) => Happening { deed: "moved money to {name_of(db, id)}", parts }
+    :moved_here(id, parts) => Happening {
+      deed: "moved money here from {applicant_name(db, id)}",
+      parts,
+    }
+    :moved_away(id, parts) => Happening { deed: "moved money to {applicant_name(db, id)}", parts }
     :released(id) => Happening { deed: describe_release(db, id) }
     :released_rest(id, kept_years) => Happening {
       deed: "{describe_release(db, id)}, and kept it for {kept_years.map(year_name).join(", ")}",
     }
     :decided(decision) => describe_decision(decision)
     :commented(comment) => Happening { deed: "commented", comment }
-    :said_no(id) => Happening { deed: "said no to moving their money here from {name_of(db, id)}" }
+    :said_no(id) => Happening {
+      deed: "said no to moving their money here from {applicant_name(db, id)}",
+    }
     :took_back_no(id) => Happening {
-      deed: "took back their no to moving money here from {name_of(db, id)}",
+      deed: "took back their no to moving money here from {applicant_name(db, id)}",
     }
     :proposed(ids, parts) => {
-      names = ids.map(id => account.name_of(db, id)).join(", ")
+      names = ids.map(id => person_name(db, id)).join(", ")
       Happening { deed: "proposed a plan to move money here, which asks {names}", parts }
     }
     :agreed => Happening { deed: "agreed to the plan" }
     :withdrew_agreement => Happening { deed: "withdrew their agreement to the plan" }
     :plan_moved_here(_, id, parts) => Happening {
-      deed: "moved their money here from {name_of(db, id)}, as part of a plan",
+      deed: "moved their money here from {applicant_name(db, id)}, as part of a plan",
       parts,
     }
     :plan_moved_away(_, id, parts) => Happening {
-      deed: "moved their money to {name_of(db, id)}, as part of a plan",
+      deed: "moved their money to {applicant_name(db, id)}, as part of a plan",
       parts,
     }
     :plan_ended(ending) => Happening { deed: describe_ending(db, ending) }
@@ -110,7 +111,7 @@ fn describe(db: State, event: Event) -> Happening {
 }
 
 fn describe_release(db: State, professor_id: Str) -> Text {
-  "released the pledge of {account.name_of(db, professor_id)}, who had left"
+  "released the pledge of {person_name(db, professor_id)}, who had left"
 }
 
 fn describe_ending(db: State, ending: Ending) -> Text {
@@ -125,11 +126,12 @@ fn describe_ending(db: State, ending: Ending) -> Text {
 fn describe_lapse(db: State, lapse: Lapse) -> Text {
   match lapse {
     :out_of_the_running => "this applicant was out of the running"
-    :professor_left(id) => "{account.name_of(db, id)} had left"
-    :not_half_funded(id) => "{name_of(db, id)} was no longer half-funded"
-    :draws_on_student(id) => "it would have taken money from {name_of(db, id)}, who was a student"
+    :professor_left(id) => "{person_name(db, id)} had left"
+    :not_half_funded(id) => "{applicant_name(db, id)} was no longer half-funded"
+    :draws_on_student(id) =>
+      "it would have taken money from {applicant_name(db, id)}, who was a student"
     :pledge_too_small(from_id, professor_id, year) => {
-      pledge = "{account.name_of(db, professor_id)}'s pledge to {name_of(db, from_id)}"
+      pledge = "{person_name(db, professor_id)}'s pledge to {applicant_name(db, from_id)}"
       "{pledge} held too little for {year_name(year)}"
     }
     :gap_changed(year) => "the gap for {year_name(year)} had changed"
@@ -159,7 +161,8 @@ fn describe_payment(paid_through: Int?) -> Text {
   "the student was paid through {year_name(year)}"
 }
 
-pub fn name_of(db: State, applicant_id: Str) -> Text {
+// An entry can outlast an applicant whom it names.
+pub fn applicant_name(db: State, applicant_id: Str) -> Text {
   db.applicants.get(applicant_id)?.profile.name else "another applicant"
 }
 

@@ -154,7 +154,9 @@ pub spec fn may_stay_open(db: State, id: Str, plan: Plan) -> Bool {
     and every key, _ in plan.takes { db.noes.row((id, key.1, key.0)) is none }
 }
 
-// None of the ticket's reasons for a lapse is true.
+// The plan could be carried out as it stands. Its applicant is in the running with no offer, it
+// only takes what's pledged to other half-funded applicants who aren't students, none of its
+// professors has left, and it closes each year's gap exactly.
 spec fn is_possible(db: State, id: Str, plan: Plan) -> Bool {
   db.applicants.row(id) is some(saved)
     and saved.stage is :open

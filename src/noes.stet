@@ -25,9 +25,9 @@ export query list(user: User, db: State, applicant_id: Text) -> List<No> {
   said.map((((to_id, professor_id, from_id), id)) => No {
     id,
     professor_id,
-    professor: account.name_of(db, professor_id),
+    professor: account.person_name(db, professor_id),
     from_id,
-    from: history.name_of(db, from_id),
+    from: history.applicant_name(db, from_id),
     to_id,
     is_own: professor_id == user.id,
   })

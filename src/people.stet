@@ -12,7 +12,7 @@ import ./account_mail
 import ./applicant { Name }
 import ./funds
 import ./roles { Role }
-import ./state { database, State }
+import ./state { database, Person, State }
 
 // If the role went to whoever joined first, a stranger could take over a new server. If no
 // administrator can sign in, a new ADMIN_EMAIL adds another, who can then disable the old ones.
@@ -25,7 +25,7 @@ pub fn add_first_admin() {
     (draft, admin) => {
       // The library promises this, but the proof of `State.rules` can't see that.
       if draft.tx.role < Role.administrator.rank { panic("this change is the new administrator's") }
-      draft.state.people.insert(admin.id, state.Person {
+      draft.state.people.insert(admin.id, Person {
         name: "Department office",
         role: :administrator,
       })
@@ -33,7 +33,8 @@ pub fn add_first_admin() {
   )
 }
 
-pub data Person {
+// A row of the People screen, which joins a saved `Person` with their account.
+pub data ListedPerson {
   key id: Text,
   name: Name,
   email: Text,
@@ -44,16 +45,16 @@ pub data Person {
   revision: Int,
 }
 
-pub Person is fields.Fields
+pub ListedPerson is fields.Fields
 
 // A change can come between these two reads, so an account may be that of an invitation which has
 // just been withdrawn.
-export query list(staff: Staff) -> List<Person> {
+export query list(staff: Staff) -> List<ListedPerson> {
   accounts = database.members().list().items
   db = database.state()
   accounts.filter_map(member => {
     saved = try db.people.get(member.id)
-    Person {
+    ListedPerson {
       id: member.id,
       name: saved.name,
       email: member.name,
@@ -91,7 +92,7 @@ Invitation is backend.Change {
     }
 
     members.set_role(edit tx, member.id, @role.rank, members.as_staff(staff), database)
-    db.people.insert(member.id, state.Person { name: @name, role: @role })
+    db.people.insert(member.id, Person { name: @name, role: @role })
   }
 }
 
@@ -135,7 +136,7 @@ export mutation withdraw(staff: Staff, edit db: State, edit tx: Tx, seen: Seen<A
 export mutation rename(_: Staff, edit db: State, id: Text, change: Edit<Name>) -> Name {
   person = db.people.get(id) else fail no_account()
   name = change.over(person.name)
-  db.people.put(id, state.Person { ..person, name })
+  db.people.put(id, Person { ..person, name })
   name
 }
 

@@ -7,9 +7,10 @@ import ./access { Viewer }
 import ./event { Event }
 import ./history
 import ./lapses { ending_of }
+import ./open_plan { Ballot }
 import ./plan { Ending, Plan }
 import ./state { PledgeKey, State, has_made_moves, has_same_totals }
-import ./suggestions { Ballot }
+import ./suggestions
 import ./tied_up { Move }
 
 // Fixes the moves that are suggested for an applicant, if they're still as they were seen. Returns

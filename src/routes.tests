@@ -18,9 +18,10 @@ import ./helpers {
 import ./main { play }
 import ./model { Candidate, Course, Model, News, Outline, Rise, Shift, Step, Who, Whom, Year }
 import ./noes { No }
+import ./open_plan { Ballot }
 import ./roles { Role }
 import ./studentship { Backer, Studentship }
-import ./suggestions { Ballot }
+import ./suggestions
 import ./tied_up { Move }
 
 with scenarios

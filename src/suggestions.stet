@@ -7,6 +7,7 @@ import ../share/year_entry { Part }
 import ./access
 import ./access { Viewer }
 import ./history
+import ./open_plan { OpenPlan }
 import ./plan { Plan }
 import ./pledges
 import ./state { NoKey, PledgeKey, State, has_same_totals, pledge_at }
@@ -15,14 +16,6 @@ import ./tied_up { Move, is_tied_up, moves_to_complete, total_in, within_reach }
 
 // `from_gap` is what the applicant who would lose the money lacks now.
 pub data Step { move: Move, from_gap: Int, is_own: Bool }
-
-// What a professor's answer is given on. `revision` counts their own answers, since a colleague's
-// shouldn't get theirs refused.
-pub data Ballot { applicant_id: Text, plan_id: Text, revision: Int }
-
-pub data Party { key professor_id: Text, name: Text, has_agreed: Bool, is_own: Bool }
-
-pub data OpenPlan { ballot: Ballot, parties: List<Party>, may_cancel: Bool }
 
 // If the applicant has an open plan, `steps` has its moves in place of those that are suggested.
 pub data Suggestion {
@@ -73,21 +66,7 @@ fn suggest(target: Studentship, outlook: Outlook, user: User) -> Suggestion? {
       Step { move, from_gap: total_gap(holder.covers), is_own: move.professor_id == user.id }
     }),
     may_propose: plan is none and access.may_propose(viewer, moves),
-    plan: plan.map(it => show_plan(it, target.id, moves, viewer)),
-  }
-}
-
-fn show_plan(plan: Plan, applicant_id: Str, moves: [Move], viewer: Viewer) -> OpenPlan {
-  names = Map.of(moves, move => (copy move.professor_id, copy move.professor))
-  OpenPlan {
-    ballot: Ballot { applicant_id, plan_id: plan.id, revision: plan.answer_of(viewer.id).revision },
-    parties: names.map((professor_id, name) => Party {
-      professor_id,
-      name,
-      has_agreed: plan.answer_of(professor_id).agrees,
-      is_own: professor_id == viewer.id,
-    }),
-    may_cancel: access.may_cancel(viewer, plan),
+    plan: plan.map(it => OpenPlan(it, target.id, moves, viewer)),
   }
 }
 

@@ -2,7 +2,7 @@
 import editing { Draft }
 import widgets/dialog
 import widgets/toasts
-import ../../src/people { Person }
+import ../../src/people { ListedPerson }
 import ../../src/roles { Role }
 import ./layout { Field }
 
@@ -35,7 +35,7 @@ pub view InviteDialog(on.close) {
   </dialog.Dialog>
 }
 
-pub view RenameDialog(person: Person, on.close) {
+pub view RenameDialog(person: ListedPerson, on.close) {
   var draft = Draft.of(person.name)
 
   <dialog.Dialog aria-label="Rename" on.close={on.close()}>

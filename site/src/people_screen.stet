@@ -5,7 +5,7 @@ import extra/data_table
 import widgets/dialog
 import widgets/menus
 import widgets/toasts
-import ../../src/people { Account, Person }
+import ../../src/people { Account, ListedPerson }
 import ../../src/roles { Role }
 import ./layout { PersonName, Shell }
 import ./people_dialogs { InviteDialog, RenameDialog }
@@ -53,7 +53,7 @@ view PeopleScreen() at "/people" in Shell {
   }
 }
 
-view AccountStatus(person: Person) {
+view AccountStatus(person: ListedPerson) {
   if person.is_disabled {
     <span class="status danger">"Disabled"</span>
   } else if person.is_invited {
@@ -63,7 +63,7 @@ view AccountStatus(person: Person) {
   }
 }
 
-view PersonMenu(person: Person, on.rename) {
+view PersonMenu(person: ListedPerson, on.rename) {
   live shown = calls.deciding_on(Account { id: person.id, revision: person.revision })
 
   action give_role(role: Role) {

@@ -5,8 +5,9 @@ import locale
 import widgets/dialog
 import widgets/toasts
 import ../../share/money { dollars }
+import ../../src/open_plan { OpenPlan }
 import ../../src/plans
-import ../../src/suggestions { OpenPlan, Suggestion }
+import ../../src/suggestions { Suggestion }
 import ./amounts { Parts }
 import ./move_row { MoveRow, total_of }
 
