@@ -52,9 +52,8 @@ fn funds_year(professor_id: Str, own: [Studentship], budget: BudgetYear) -> Fund
 }
 
 fn pledged(studentship: Studentship, professor_id: Str, year: Int) -> Int {
-  backer = studentship.backers.first_where(it => it.professor_id == professor_id) else return 0
-  position = studentship.covers.find_where(cover => cover.year == year) else return 0
-  backer.amounts[position]
+  backer = studentship.backer(professor_id) else return 0
+  studentship.amount_from(backer, year)
 }
 
 pub data Chance { key id: Text, name: Text, gap: Int }

@@ -3,6 +3,7 @@
 // suggestion, plan and no, all funds, and the costs that a new applicant would start from.
 import calls { Edit, Seen }
 import server/scenarios { TestClient, wait }
+import ../share/backer { Backer }
 import ../share/cover { Cover }
 import ../share/money { Dollars }
 import ../share/stage { Decision, Stage }
@@ -20,7 +21,7 @@ import ./model { Candidate, Course, Model, News, Outline, Rise, Shift, Step, Who
 import ./noes { No }
 import ./open_plan { Ballot }
 import ./roles { Role }
-import ./studentship { Backer, Studentship }
+import ./studentship { Studentship }
 import ./suggestions
 import ./tied_up { Move }
 

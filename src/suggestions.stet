@@ -73,8 +73,7 @@ fn suggest(target: Studentship, outlook: Outlook, user: User) -> Suggestion? {
 fn moves_of(plan: Plan, to_id: Str, outlook: Outlook) -> List<Move> {
   plan.parts_by_pledge().map(((from_id, professor_id), parts) => {
     holder = outlook.find(from_id) else panic("an open plan only draws on the half-funded")
-    backer = holder.backers.first_where(it => it.professor_id == professor_id)
-      else panic("an open plan's pledges hold what it takes")
+    backer = holder.backer(professor_id) else panic("an open plan's pledges hold what it takes")
     Move { professor_id, professor: backer.name, from_id, from: holder.name, to_id, parts }
   })
 }
@@ -119,6 +118,7 @@ fn awaiting_page(outlook: Outlook, user: User, page: Size) -> SuggestionPage {
   page_of(targets.sorted_by(it => total_gap(it.covers)), outlook, user, page)
 }
 
+// Each target has an open plan or is `within_reach`, so each has moves to show.
 fn page_of(targets: [Studentship], outlook: Outlook, user: User, page: Size) -> SuggestionPage {
   claim result.suggestions.size <= page_size
   claim every it in result.suggestions { heeds(it, outlook.noes) }

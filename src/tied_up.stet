@@ -1,9 +1,10 @@
 // Finds money that's tied up in half-funded applicants, and that would complete another.
+import ../share/backer { Backer }
 import ../share/cover { total_gap }
 import ../share/year_entry { Part }
 import ./gap_filling { Shortfall, fill_every_year }
 import ./state { NoKey }
-import ./studentship { Backer, Studentship }
+import ./studentship { Studentship, has_pledged }
 
 // What one professor would move from one applicant to another. Money stays in its own year.
 pub data Move {
@@ -100,9 +101,11 @@ fn Source.move_to(self, to_id: Str, parts: [Part]) -> Move {
   }
 }
 
-// Nobody is drawn on who is fully covered or has an offer. Nor is a student, whose pay it would be.
-fn may_draw_on(holder: Studentship) -> Bool {
-  holder.status is :half_funded and not holder.is_student
+// Whether a pledge may be drawn on at all. `sources_for` and `within_reach` have to agree on that,
+// so only this decides it. Nothing is taken from someone who is fully covered or has an offer, or
+// from a student, whose pay it would be. A professor who has left couldn't sign in to move theirs.
+fn may_move(holder: Studentship, backer: Backer) -> Bool {
+  holder.status is :half_funded and not holder.is_student and not backer.has_left
 }
 
 fn sources_for(target: Studentship, everyone: [Studentship], noes: Set<NoKey>) -> List<Source> {
@@ -113,11 +116,11 @@ fn sources_for(target: Studentship, everyone: [Studentship], noes: Set<NoKey>) -
 
   var sources = List<Source>()
   for holder in everyone {
-    if not may_draw_on(holder) or holder.id == target.id { continue }
+    if holder.id == target.id { continue }
     for backer in holder.backers {
-      if backer.has_left { continue }  // They couldn't sign in to move it.
+      if not may_move(holder, backer) { continue }
       if noes.has((target.id, backer.professor_id, holder.id)) { continue }
-      amounts = target.covers.map(cover => amount_in(holder, backer, cover.year))
+      amounts = target.covers.map(cover => holder.amount_from(backer, cover.year))
       sources.push(Source { backer, holder, amounts })
     }
   }
@@ -150,8 +153,8 @@ fn withheld_by(noes: Set<NoKey>, everyone: [Studentship]) -> Map<(Text, Int), In
   var withheld = Map<(Text, Int), Int>()
   for (to_id, professor_id, from_id) in noes {
     holder = everyone[positions.get(from_id) else panic("a no is deleted with its applicants")]
-    backer = holder.backers.first_where(it => it.professor_id == professor_id) else continue
-    if not may_draw_on(holder) or backer.has_left { continue }
+    backer = holder.backer(professor_id) else continue
+    if not may_move(holder, backer) { continue }
     for i, cover in holder.covers {
       withheld.get_or_insert((to_id, cover.year), 0) += backer.amounts[i]
     }
@@ -161,17 +164,11 @@ fn withheld_by(noes: Set<NoKey>, everyone: [Studentship]) -> Map<(Text, Int), In
 }
 
 fn movable_from(holder: Studentship, year: Int) -> Int {
-  if not may_draw_on(holder) { return 0 }
-  present = holder.backers.filter(backer => not backer.has_left)
-  present.sum(backer => Int(amount_in(holder, backer, year)))
-}
-
-// Two applicants may start in different years, so this goes by the year and not by its position.
-fn amount_in(holder: Studentship, backer: Backer, year: Int) -> Size {
-  claim has_pledged(holder, backer, year, result)
-
-  position = holder.covers.find_where(cover => cover.year == year) else return 0
-  backer.amounts[position]
+  holder.backers.sum(backer => if may_move(holder, backer) {
+    Int(holder.amount_from(backer, year))
+  } else {
+    0
+  })
 }
 
 // The lowest is asked first. Best of all is a pledge that's enough by itself, since only one person
@@ -212,12 +209,6 @@ pub spec fn is_tied_up(move: Move, everyone: [Studentship]) -> Bool {
           and not backer.has_left
           and every part in move.parts { has_pledged(holder, backer, part.year, part.amount) }
       }
-  }
-}
-
-spec fn has_pledged(holder: Studentship, backer: Backer, year: Int, amount: Int) -> Bool {
-  amount == 0 or any i in 0..min(holder.covers.size, backer.amounts.size) {
-    holder.covers[i].year == year and amount <= backer.amounts[i]
   }
 }
 

@@ -1,12 +1,13 @@
 // Records the decline of a student who may have been paid, or closes their application, and shows
 // what that does to the funds.
 import widgets/dialog
+import ../../share/backer { Backer }
 import ../../share/cover { total_pledged }
 import ../../share/money { dollars }
 import ../../share/stage { Decision }
 import ../../share/year_entry { Part }
 import ../../share/years { year_name }
-import ../../src/studentship { Backer, Studentship }
+import ../../src/studentship { Studentship }
 import ./amounts { Parts }
 
 pub view DropOutDialog(

@@ -1,7 +1,8 @@
 // Who has pledged what to one applicant.
 import extra/data_table
+import ../../share/backer { Backer }
 import ../../share/money { dollars }
-import ../../src/studentship { Backer, Leaver, Studentship }
+import ../../src/studentship { Leaver, Studentship }
 import ./year_bars { hue_of }
 import ./amounts { Amount, year_column }
 
@@ -15,7 +16,7 @@ pub view PledgeTable(studentship: Studentship, leavers: [Leaver]) {
     view cell(backer, field) {
       match field {
         "name" => <BackerName backer={backer} studentship={studentship} leavers={leavers}/>
-        "total" => <b>{dollars(backer.amounts.sum(amount => Int(amount)))}</b>
+        "total" => <b>{dollars(backer.total())}</b>
         else => for i, cover in studentship.covers if "{cover.year}" == field {
           <Amount amount={backer.amounts.get(i) else 0}/>
         }

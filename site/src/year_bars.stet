@@ -1,9 +1,10 @@
 // A bar for each of a studentship's years, with a piece for each pledge and a hole for the gap.
 import icons { Icon }
+import ../../share/backer { Backer }
 import ../../share/cover { Cover }
 import ../../share/money { dollars }
 import ../../share/years { year_name }
-import ../../src/studentship { Backer, Studentship }
+import ../../src/studentship { Studentship }
 import ./amounts { percent }
 
 // The look has six hues, so a seventh backer shares the first one's.
