@@ -2,7 +2,7 @@
 import ../share/money { Dollars }
 import ../share/stage { Stage }
 import ../share/year_entry { Part }
-import ../share/years { academic_year, max_years, min_years }
+import ../share/years { max_years, min_years }
 
 pub type Name = Text
   where not it.is_blank() and it.char_count() <= 100, "Enter a name of up to 100 characters."
@@ -34,7 +34,10 @@ pub fn Terms.cost_in(self, year: Int) -> Cost {
 }
 
 // `revision` counts the decisions, so that a stage that's returned to doesn't pass for the old one.
-// `was_student` says whether they were one just before the latest decision.
+//
+// Ask `is_student`, and never `was_student`, which is one decision behind. It says whether they
+// were a student just before the latest, so it's still false once they have accepted, and still
+// true once they have gone out of the running. In both cases the stage has the answer.
 pub data Applicant {
   profile: Profile,
   terms: Terms,
@@ -49,8 +52,7 @@ pub fn Applicant.is_student(self) -> Bool {
   @stage is :accepted or (@was_student and not @stage.is_out())
 }
 
-// The years for which they may have been paid. Only a student is paid.
-pub fn Applicant.years_begun(self, now: Moment) -> List<Int> {
-  if not @is_student() { return [] }
-  @terms.years().filter(year => year <= academic_year(now))
+// The applicant after a decision that takes them to that stage.
+pub fn Applicant.at_stage(self, stage: Stage) -> Applicant {
+  Applicant { ..self, stage, revision: @revision + 1, was_student: @is_student() }
 }

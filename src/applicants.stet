@@ -6,8 +6,9 @@ import ../share/years { max_years, min_years, year_name }
 import ./access
 import ./applicant { Applicant, Cost, FirstYear, Profile, Terms }
 import ./history
+import ./payments { Leaver, leavers, years_maybe_paid }
 import ./state { State }
-import ./studentship { Leaver, Studentship }
+import ./studentship { Studentship }
 
 // What the administrator enters.
 pub data Details { profile: Profile, terms: TypedTerms }
@@ -27,7 +28,7 @@ fn TypedTerms.to_terms(self) -> Terms {
   Terms { first_year: @first_year, costs: @costs.map(cost => Cost(cost.dollars)) }
 }
 
-// `years_begun` has those for which they may have been paid.
+// `years_begun` is `years_maybe_paid`, under the name that pages have always been sent.
 pub data Dossier {
   profile: Profile,
   studentship: Studentship,
@@ -43,8 +44,8 @@ export query one(_user: User, db: State, now: Now, id: Text) -> Dossier {
     profile: saved.profile,
     studentship,
     is_overdue: saved.stage.is_overdue(now),
-    years_begun: saved.years_begun(now),
-    leavers: studentship.leavers(now),
+    years_begun: years_maybe_paid(saved, now),
+    leavers: leavers(db, saved, studentship, now),
   }
 }
 

@@ -7,6 +7,10 @@ pub type Comment = Text
   where not it.is_blank() and it.char_count() <= 2_000, "Write a comment of up to 2,000 characters."
 
 // `pledged` has the whole of the new pledge, so it's empty for one that was withdrawn.
+//
+// `released` and `released_rest` are the same deed, and `released` is one that kept no year.
+// Histories were saved with it before a release could keep any, and they're never rewritten, so the
+// kept years were given a case of their own.
 pub type Event =
   | entered
   | renamed(old_name: Text, new_name: Text)

@@ -70,6 +70,13 @@ pub fn State.release_pledges(edit self, applicant_id: Str) {
       if key.0 == applicant_id and @pledges.row(key) is not none { keys[done..].has(key) }
     }
 
+    invariant every who: Text {
+      every when: Int {
+        @spent(who, when) - (old self).spent(who, when)
+          == @pledged(applicant_id, who, when) - (old self).pledged(applicant_id, who, when)
+      }
+    }
+
     @set_pledge(applicant_id, professor_id, year, 0)
   }
 }

@@ -2,7 +2,7 @@
 import calls { Seen }
 import server/backend { Staff, Tx }
 import ../share/cover { Cover }
-import ../share/money { Dollars, dollars }
+import ../share/money { dollars }
 import ../share/stage { Decision, has_passed }
 import ../share/years { academic_year, year_name }
 import ./access
@@ -10,6 +10,8 @@ import ./access { Viewer }
 import ./applicant { Applicant }
 import ./event { Event }
 import ./history
+import ./payments
+import ./payments { Release }
 import ./state { PledgeKey, State, pledge_at }
 import ./studentship { Studentship }
 
@@ -67,20 +69,13 @@ export mutation decide(
   }
 
   if decision is :offer(_) { check_covered(db.covers(id, saved.terms)) }
-  check_paid_year(saved, decision, tx.now)
-  db.applicants.put(id, Applicant {
-    ..saved,
-    stage,
-    revision: saved.revision + 1,
-    was_student: saved.is_student(),
-  })
-
+  payments.check_paid_year(saved, decision, tx.now)
+  db.applicants.put(id, saved.at_stage(stage))
   if decision.paid_through() is some(last) {
-    settle_pledges(edit db, Viewer.of_staff(staff), id, last)
-  } else if stage.is_out() {
-    db.release_pledges(id)
+    payments.deduct_from_funds(edit db, Viewer.of_staff(staff), id, last)
   }
 
+  if stage.is_out() { db.release_pledges(id) }
   history.note(edit db, edit tx, id, :decided(decision))
 }
 
@@ -108,31 +103,26 @@ export mutation release_pledge(
 
   id = seen.value.id
   saved = access.applicant_to_release(db, id, professor_id)
-  studentship = Studentship(db, id, saved)
-  seen.check_unchanged(studentship)
-  leavers = studentship.leavers(tx.now)
-  kept = leavers.first_where(it => it.professor_id == professor_id)?.kept_years
+  seen.check_unchanged(Studentship(db, id, saved))
+  Release { kept_years, freed_years } = payments.release_of(db, id, saved, professor_id, tx.now)
     else fail calls.not_found("There's no such pledge to release.")
 
-  for done, year in saved.terms.years() {
+  for done, year in freed_years {
     invariant every key: PledgeKey {
-      if key.0 == id
-          and key.1 == professor_id
-          and key.2 < saved.terms.first_year + done
-          and may_release(old db, id, key.2, tx.now) {
+      if key.0 == id and key.1 == professor_id and freed_years[..done].has(key.2) {
         db.pledges.row(key) is none
       } else {
         identical(db.pledges.row(key), (old db).pledges.row(key))
       }
     }
 
-    if not studentship.keeps_year(year, tx.now) { db.set_pledge(id, professor_id, year, 0) }
+    db.set_pledge(id, professor_id, year, 0)
   }
 
-  event: Event = if kept.is_empty() {
+  event: Event = if kept_years.is_empty() {
     :released(professor_id)
   } else {
-    :released_rest(professor_id, kept)
+    :released_rest(professor_id, kept_years)
   }
 
   history.note(edit db, edit tx, id, event)
@@ -145,65 +135,6 @@ fn check_covered(covers: [Cover]) {
   fail calls.invalid(
     "An offer needs every year covered, and {year_name(short.year)} is {dollars(short.gap())} short."
   )
-}
-
-fn check_paid_year(saved: Applicant, decision: Decision, now: Moment) {
-  claim if succeeds and decision is :decline | :close {
-    not saved.is_student() or saved.terms.first_year > academic_year(now)
-  }
-
-  claim if succeeds and decision.paid_through() is some(year) {
-    saved.is_student() and saved.terms.has_year(year) and year <= academic_year(now)
-  }
-
-  (name, choices) = (saved.profile.name, saved.years_begun(now))
-  if decision is :decline | :close and not choices.is_empty() {
-    fail calls.invalid("{name}'s first year has begun, so choose the last year that was paid.")
-  }
-
-  if decision.paid_through() is some(year) and not choices.has(year) {
-    fail calls.invalid("{name} can't have been paid for {year_name(year)}.")
-  }
-}
-
-// Releases every pledge, and takes those for the years that were paid out of their professors'
-// funds.
-fn settle_pledges(edit db: State, viewer: Viewer, id: Str, paid_through: Int) {
-  claim if succeeds { db.pledges.count_in(:under(id)) == 0 }
-
-  keys = db.pledges.keys_in(:under(id))
-  for done, (_, professor_id, year) in keys {
-    invariant every key: PledgeKey {
-      if key.0 == id and db.pledges.row(key) is not none { keys[done..].has(key) }
-    }
-
-    invariant every who: Text {
-      every when: Int {
-        db.funds_of(who, when) - (old db).funds_of(who, when)
-          == if when > paid_through {
-            0
-          } else {
-            db.pledged(id, who, when) - (old db).pledged(id, who, when)
-          }
-      }
-    }
-
-    invariant every who: Text {
-      every when: Int {
-        db.spent(who, when) - (old db).spent(who, when)
-          == db.pledged(id, who, when) - (old db).pledged(id, who, when)
-      }
-    }
-
-    if year <= paid_through {
-      access.check_is_professor(db, professor_id)
-      funds = access.funds(db, viewer, professor_id, year)
-      if funds < db.spent(professor_id, year) { panic("pledges never exceed funds") }
-      db.set_funds(professor_id, year, Dollars(funds - db.pledged(id, professor_id, year)))
-    }
-
-    db.set_pledge(id, professor_id, year, 0)
-  }
 }
 
 fn why_not(saved: Applicant) -> Text {

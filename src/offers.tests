@@ -1,5 +1,6 @@
 import test_tabs { css }
 import server/scenarios { kill, start, wait }
+import ../share/money { Dollars }
 import ./applicant { Profile }
 import ./applicants
 import ./department { fully_funded }

@@ -3,7 +3,6 @@ import ../share/backer { Backer }
 import ../share/cover { Cover }
 import ../share/stage { Stage }
 import ../share/status { Status, status_of }
-import ../share/years { academic_year }
 import ./applicant { Applicant, Terms }
 import ./state { State }
 
@@ -53,33 +52,6 @@ pub fn Studentship.amount_from(self, backer: Backer, year: Int) -> Size {
 
   position = @covers.find_where(cover => cover.year == year) else return 0
   backer.amounts[position]
-}
-
-// A student's years that are over have been paid, so releasing a pledge leaves them.
-pub fn Studentship.keeps_year(self, year: Int, now: Moment) -> Bool {
-  @is_student and year < academic_year(now)
-}
-
-// A backer who has left. Releasing their pledge would keep it for `kept_years`.
-pub data Leaver { key professor_id: Text, name: Text, kept_years: List<Int> }
-
-// This leaves out anyone with nothing to release.
-pub fn Studentship.leavers(self, now: Moment) -> List<Leaver> {
-  @backers.filter(it => it.has_left).filter_map(it => @leaver(it, now))
-}
-
-fn Studentship.leaver(self, it: Backer, now: Moment) -> Leaver? {
-  var kept_years = List<Int>(), has_more = false
-  for i, cover in @covers {
-    if it.amounts[i] == 0 { continue }
-    if @keeps_year(cover.year, now) { kept_years.push(cover.year) } else { has_more = true }
-  }
-
-  if has_more {
-    Leaver { professor_id: it.professor_id, name: it.name, kept_years }
-  } else {
-    none
-  }
 }
 
 // ## For the claims

@@ -10,7 +10,8 @@ import ../../share/stage { Decision }
 import ../../share/years { year_name }
 import ../../src/applicants
 import ../../src/offers
-import ../../src/studentship { Leaver, Studentship }
+import ../../src/payments { Leaver }
+import ../../src/studentship { Studentship }
 import ./drop_out_dialog { DropOutDialog }
 import ./layout { Field }
 

@@ -4,7 +4,8 @@ import locale
 import widgets/dialog
 import ../../share/years { year_name }
 import ../../src/offers
-import ../../src/studentship { Leaver, Studentship }
+import ../../src/payments { Leaver }
+import ../../src/studentship { Studentship }
 
 pub view LeaverNotice(studentship: Studentship, leaver: Leaver, may_release: Bool) {
   live shown = calls.deciding_on(studentship)

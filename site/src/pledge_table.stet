@@ -2,7 +2,8 @@
 import extra/data_table
 import ../../share/backer { Backer }
 import ../../share/money { dollars }
-import ../../src/studentship { Leaver, Studentship }
+import ../../src/payments { Leaver }
+import ../../src/studentship { Studentship }
 import ./year_bars { hue_of }
 import ./amounts { Amount, year_column }
 
