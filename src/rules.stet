@@ -1,12 +1,18 @@
-// The tests behind `State.rules` and `State.invariants`. All but one read only the rows that
-// changed.
+// The tests behind `State.rules` and `State.invariants`, under the same headings. All but one read
+// only the rows that changed.
 part of state
 
-fn leaves_records_alone(before: State, after: State) -> Bool {
+// ## Who changes the department's records
+
+fn leaves_funds_alone(before: State, after: State) -> Bool {
+  after.funds.all_changes(before.funds, (_, _, _) => false)
+}
+
+fn at_most_marks_students(before: State, after: State) -> Bool {
   after.applicants.all_changes(
     before.applicants,
     (id, _, _) => only_marks_student(before, after, id),
-  ) and after.funds.all_changes(before.funds, (_, _, _) => false)
+  )
 }
 
 // A start may write in an applicant's row what their history already says, and nothing else.
@@ -25,15 +31,14 @@ fn people_match_accounts(db: State, tx: saved_state.Tx) -> Bool {
   })
 }
 
-fn stage_of(db: State, applicant_id: Str) -> Stage {
-  db.applicants.get(applicant_id)?.stage else :closed
-}
+// ## Moving someone else's money
 
-fn changes_only_own_pledges(before: State, after: State, tx: saved_state.Tx) -> Bool {
+// A professor changes their own pledges, and an administrator only releases.
+fn changes_only_own_pledges_or_releases(before: State, after: State, tx: saved_state.Tx) -> Bool {
   after.pledges.all_changes(before.pledges, ((applicant_id, professor_id, _), _, pledge) => {
     if tx.role >= Role.administrator.rank {
       has_left = after.people.get(professor_id)?.has_left == true
-      pledge is none and (has_left or stage_of(after, applicant_id).is_out())
+      pledge is none and (has_left or stage_or_closed(after, applicant_id).is_out())
     } else {
       professor_id == tx.user_id and (pledge?.professor_id else tx.user_id) == tx.user_id
     }
@@ -78,6 +83,8 @@ fn spares_students(before: State, after: State) -> Bool {
 
 fn pledge_in(db: State, key: PledgeKey) -> Int { db.pledges.get(key)?.amount else 0 }
 
+// ## Answers to plans, and noes
+
 fn changes_only_own_answers(before: State, after: State, tx: saved_state.Tx) -> Bool {
   after.plans.all_changes(before.plans, (_, old_plan, new_plan) => {
     plan = new_plan else return true
@@ -96,9 +103,11 @@ fn changes_only_own_noes(before: State, after: State, tx: saved_state.Tx) -> Boo
   })
 }
 
+// ## Offers and replies
+
 fn leaves_offers_alone(before: State, after: State) -> Bool {
   after.pledges.all_changes(before.pledges, ((applicant_id, _, _), _, _) => {
-    not stage_of(after, applicant_id).has_standing_offer()
+    not stage_or_closed(after, applicant_id).has_standing_offer()
   })
     and after.applicants.all_changes(before.applicants, (_, old_row, row) => {
       previous = old_row else return true
@@ -108,10 +117,12 @@ fn leaves_offers_alone(before: State, after: State) -> Bool {
 
 fn replies_follow_offers(before: State, after: State) -> Bool {
   after.applicants.all_changes(before.applicants, (id, _, _) => {
-    (previous, stage) = (stage_of(before, id), stage_of(after, id))
+    (previous, stage) = (stage_or_closed(before, id), stage_or_closed(after, id))
     stage is not :accepted | :declined or stage == previous or previous.has_standing_offer()
   })
 }
+
+// ## Students, and what they were paid
 
 fn students_follow_stages(before: State, after: State) -> Bool {
   after.applicants.all_changes(before.applicants, (id, old_row, row) => {
@@ -126,13 +137,11 @@ fn records_what_was_paid(before: State, after: State, tx: saved_state.Tx) -> Boo
   after.applicants.all_changes(before.applicants, (id, old_row, _) => {
     previous = old_row else return true
     has_begun = previous.is_student() and previous.terms.first_year <= academic_year(tx.now)
-    not has_begun or not stage_of(after, id).is_out() or adds_answer(before, after, id)
-  })
-}
-
-fn adds_answer(before: State, after: State, id: Str) -> Bool {
-  not after.history.all_changes(before.history, ((applicant_id, _), _, entry) => {
-    applicant_id != id or entry?.event is not some(:decided(:drop_out(_) | :close_student(_)))
+    not has_begun
+      or not stage_or_closed(after, id).is_out()
+      or adds_event(before, after, id, event => {
+        event is :decided(:drop_out(_) | :close_student(_))
+      })
   })
 }
 
@@ -142,6 +151,8 @@ fn keeps_students_past_years(before: State, after: State, tx: saved_state.Tx) ->
     year >= academic_year(tx.now) or not after.is_student(applicant_id)
   })
 }
+
+// ## Keeping applicants and their histories
 
 fn deletes_only_those_out(before: State, after: State) -> Bool {
   after.applicants.all_changes(before.applicants, (_, old_row, row) => {
@@ -160,47 +171,12 @@ fn records_new_names(before: State, after: State) -> Bool {
   after.applicants.all_changes(before.applicants, (id, old_row, row) => {
     old_name = old_row?.profile.name else return true
     new_name = row?.profile.name else return true
-    old_name == new_name or adds_event(before, after, id, :renamed(old_name, new_name))
+    old_name == new_name
+      or adds_event(before, after, id, event => event == :renamed(old_name, new_name))
   })
 }
 
-fn adds_event(before: State, after: State, id: Str, event: Event) -> Bool {
-  not after.history.all_changes(before.history, ((applicant_id, _), _, entry) => {
-    applicant_id != id or entry?.event != event
-  })
-}
-
-// This could be broken by a new offer, by raising a cost, or by lowering a pledge. It works the
-// answer out for itself, so that it doesn't share a mistake with the code that makes offers.
-fn offers_are_covered(before: State, after: State) -> Bool {
-  after.applicants.all_changes(before.applicants, (id, old_row, row) => {
-    Applicant { terms, stage, .. } = row else return true
-    stood_already = old_row is some(it) and it.stage.has_standing_offer() and it.terms == terms
-    not stage.has_standing_offer() or stood_already or has_every_year(after, id, terms)
-  })
-    and after.raised_totals.all_changes(before.raised_totals, ((id, _), old_total, total) => {
-      (total else 0) >= (old_total else 0) or not stage_of(after, id).has_standing_offer()
-    })
-}
-
-fn has_every_year(db: State, id: Str, terms: Terms) -> Bool {
-  for i, cost in terms.costs {
-    if db.raised(id, terms.first_year + i) < cost { return false }
-  }
-
-  true
-}
-
-// This could be broken by a pledge to someone who is out, or by going out while holding one.
-fn frees_money_of_those_out(before: State, after: State) -> Bool {
-  after.pledges.all_changes(before.pledges, ((id, _, _), _, pledge) => {
-    pledge is none or not stage_of(after, id).is_out()
-  })
-    and after.applicants.all_changes(before.applicants, (id, old_row, _) => {
-      was_out = old_row?.stage.is_out() == true
-      was_out or not stage_of(after, id).is_out() or after.pledges.count_under(id) == 0
-    })
-}
+// ## The ledger adds up
 
 // The totals go by a pledge's fields, and the other rules by its key, so the two have to agree.
 fn pledges_match_keys(before: State, after: State) -> Bool {
@@ -230,6 +206,8 @@ fn totals_add_up(before: State, after: State) -> Bool {
       total: total => total,
     )
 }
+
+// ## Pledges stay within funds
 
 fn pledges_rise_within_funds(before: State, after: State) -> Bool {
   after.spent_totals.all_changes(before.spent_totals, (key, old_total, total) => {
@@ -264,6 +242,8 @@ fn amount_of(stored: Private<Dollars>?, professor_id: Str) -> Dollars {
   }
 }
 
+// ## Pledges and plans fit their applicants
+
 // This could be broken by a new pledge, or by changing an applicant's years.
 fn pledges_fit_their_years(before: State, after: State) -> Bool {
   after.raised_totals.all_changes(before.raised_totals, ((id, year), old_total, total) => {
@@ -274,4 +254,52 @@ fn pledges_fit_their_years(before: State, after: State) -> Bool {
       previous.terms.years()
         .all(year => row?.terms.has_year(year) == true or after.raised(id, year) == 0)
     })
+}
+
+// This could be broken by a new offer, by raising a cost, or by lowering a pledge. It works the
+// answer out for itself, so that it doesn't share a mistake with the code that makes offers.
+fn offers_are_covered(before: State, after: State) -> Bool {
+  after.applicants.all_changes(before.applicants, (id, old_row, row) => {
+    Applicant { terms, stage, .. } = row else return true
+    stood_already = old_row is some(it) and it.stage.has_standing_offer() and it.terms == terms
+    not stage.has_standing_offer() or stood_already or has_every_year(after, id, terms)
+  })
+    and after.raised_totals.all_changes(before.raised_totals, ((id, _), old_total, total) => {
+      (total else 0) >= (old_total else 0) or not stage_or_closed(after, id).has_standing_offer()
+    })
+}
+
+// This could be broken by a pledge to someone who is out, or by going out while holding one.
+fn frees_money_of_those_out(before: State, after: State) -> Bool {
+  after.pledges.all_changes(before.pledges, ((id, _, _), _, pledge) => {
+    pledge is none or not stage_or_closed(after, id).is_out()
+  })
+    and after.applicants.all_changes(before.applicants, (id, old_row, _) => {
+      was_out = old_row?.stage.is_out() == true
+      was_out or not stage_or_closed(after, id).is_out() or after.pledges.count_under(id) == 0
+    })
+}
+
+// ## For several of the rules
+
+fn has_every_year(db: State, id: Str, terms: Terms) -> Bool {
+  for i, cost in terms.costs {
+    if db.raised(id, terms.first_year + i) < cost { return false }
+  }
+
+  true
+}
+
+// Someone who has been deleted, or not yet entered, counts as closed. The same is true of both:
+// they have no offer, and may hold no money.
+fn stage_or_closed(db: State, applicant_id: Str) -> Stage {
+  db.applicants.get(applicant_id)?.stage else :closed
+}
+
+// This change adds such an event to the applicant's history, so one from earlier won't do. A table
+// only has `all_changes`, so "some change does" has to be asked as "not all of them fail to".
+fn adds_event(before: State, after: State, id: Str, is_wanted: fn(Event) -> Bool) -> Bool {
+  not after.history.all_changes(before.history, ((applicant_id, _), _, entry) => {
+    not (applicant_id == id and entry is some(added) and is_wanted(added.event))
+  })
 }

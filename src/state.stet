@@ -107,6 +107,8 @@ pub State is saved_state.Stored {
 
     is_administrator = tx.role >= Role.administrator.rank
 
+    // ## Who changes the department's records
+
     kept_people = tx.keeps_rule(
       "only an administrator changes who is in the department",
       is_administrator or people.all_changes(before.people, (_, _, _) => false),
@@ -118,44 +120,44 @@ pub State is saved_state.Stored {
 
     kept_records = tx.keeps_rule(
       "only an administrator changes applicants or funds",
-      is_administrator or leaves_records_alone(before, after),
+      is_administrator
+        or (leaves_funds_alone(before, after) and at_most_marks_students(before, after)),
     )
     proved require kept_records
 
-    are_own_pledges = changes_only_own_pledges(before, after, tx)
-    kept_own_pledges = tx.keeps_rule(
-      "professors change only their own pledges, except by a plan's last agreement",
-      are_own_pledges or gives_last_agreement(before, after, tx),
-    )
-    proved require kept_own_pledges
+    // ## Moving someone else's money
 
-    kept_whole_plans = tx.keeps_rule(
-      "a plan moves all of its money",
-      are_own_pledges or takes_all_that_was_planned(before, after),
-    )
-    proved require kept_whole_plans
+    // Unless it's a release, a change to someone else's pledge has to carry out a plan, exactly.
+    if not changes_only_own_pledges_or_releases(before, after, tx) {
+      kept_own_pledges = tx.keeps_rule(
+        "professors change only their own pledges, except by a plan's last agreement",
+        gives_last_agreement(before, after, tx),
+      )
+      proved require kept_own_pledges
 
-    kept_other_money = tx.keeps_rule(
-      "a plan moves no other money",
-      are_own_pledges or moves_only_what_was_planned(before, after),
-    )
-    proved require kept_other_money
+      kept_whole_plans =
+        tx.keeps_rule("a plan moves all of its money", takes_all_that_was_planned(before, after))
+      proved require kept_whole_plans
 
-    kept_spending = tx.keeps_rule(
-      "a plan changes nobody's total for any year",
-      are_own_pledges or keeps_every_total(before, after),
-    )
-    proved require kept_spending
+      kept_other_money =
+        tx.keeps_rule("a plan moves no other money", moves_only_what_was_planned(before, after))
+      proved require kept_other_money
 
-    kept_no_gap =
-      tx.keeps_rule("a plan leaves no gap", are_own_pledges or completes_the_plans_applicant(after))
-    proved require kept_no_gap
+      kept_spending = tx.keeps_rule(
+        "a plan changes nobody's total for any year",
+        keeps_every_total(before, after),
+      )
+      proved require kept_spending
 
-    kept_pay = tx.keeps_rule(
-      "a plan takes nothing from a student",
-      are_own_pledges or spares_students(before, after),
-    )
-    proved require kept_pay
+      kept_no_gap = tx.keeps_rule("a plan leaves no gap", completes_the_plans_applicant(after))
+      proved require kept_no_gap
+
+      kept_pay =
+        tx.keeps_rule("a plan takes nothing from a student", spares_students(before, after))
+      proved require kept_pay
+    }
+
+    // ## Answers to plans, and noes
 
     kept_answers = tx.keeps_rule(
       "a plan's moves are fixed, and nobody answers for anyone else",
@@ -169,6 +171,8 @@ pub State is saved_state.Stored {
     )
     proved require kept_noes
 
+    // ## Offers and replies
+
     kept_offers = tx.keeps_rule(
       "an offer's pledges and costs don't change while it stands",
       leaves_offers_alone(before, after),
@@ -177,6 +181,8 @@ pub State is saved_state.Stored {
 
     kept_replies = tx.keeps_rule("a reply follows an offer", replies_follow_offers(before, after))
     proved require kept_replies
+
+    // ## Students, and what they were paid
 
     kept_students = tx.keeps_rule(
       "someone is a student from their acceptance until they're out of the running",
@@ -195,6 +201,8 @@ pub State is saved_state.Stored {
       not is_administrator or keeps_students_past_years(before, after, tx),
     )
     proved require kept_past_years
+
+    // ## Keeping applicants and their histories
 
     kept_applicants = tx.keeps_rule(
       "only someone who is out of the running is deleted",
@@ -217,6 +225,8 @@ pub State is saved_state.Stored {
 
   // These run after every change too, and a new release tests them on the rows that it starts with.
   fn invariants(before: State, after: State, edit checks: saved_state.Checks) {
+    // ## The ledger adds up
+
     kept_keys =
       checks.keeps_rule("a pledge is saved under its own key", pledges_match_keys(before, after))
     proved require kept_keys
@@ -224,6 +234,8 @@ pub State is saved_state.Stored {
     kept_totals =
       checks.keeps_rule("each total is the sum of its pledges", totals_add_up(before, after))
     proved require kept_totals
+
+    // ## Pledges stay within funds
 
     kept_limits = checks.keeps_rule(
       "nobody's pledges exceed their funds",
@@ -240,6 +252,8 @@ pub State is saved_state.Stored {
     kept_professors =
       checks.keeps_rule("only a professor has funds", only_professors_have_funds(before, after))
     proved require kept_professors
+
+    // ## Pledges and plans fit their applicants
 
     kept_years = checks.keeps_rule(
       "a pledge is for one of its applicant's years",
