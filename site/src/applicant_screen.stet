@@ -44,7 +44,7 @@ view ApplicantScreen(id: Text, edit cursor: Text = "") at "/applicants/{id}" in 
     if @me.role is :administrator {
       <DecisionButtons
         studentship={@studentship}
-        years_begun={@dossier.years_begun}
+        years_maybe_paid={@dossier.years_begun}
         leavers={@dossier.leavers}
       />
     } else if @studentship.stage is :open {

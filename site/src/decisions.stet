@@ -12,24 +12,32 @@ import ../../src/applicants
 import ../../src/offers
 import ../../src/payments { Leaver }
 import ../../src/studentship { Studentship }
-import ./drop_out_dialog { DropOutDialog }
 import ./layout { Field }
+import ./paid_year_dialog { PaidYearDialog }
 
-pub view DecisionButtons(studentship: Studentship, years_begun: [Int], leavers: [Leaver]) {
+// What a dialog has to ask before a decision can be sent.
+type Question = reply_date | paid_year(is_closing: Bool)
+
+pub view DecisionButtons(studentship: Studentship, years_maybe_paid: [Int], leavers: [Leaver]) {
   live shown = calls.deciding_on(studentship)
-  var is_asking_date = false
-  var is_asking_paid_year = false
-  var is_closing = false
+  var question: Question? = none
 
   action decide(decision: Decision) {
     skip if running
 
-    if decision is :decline | :close and not years_begun.is_empty() {
-      @is_closing = decision is :close
-      @is_asking_paid_year = true
-    } else if await confirm(decision, studentship, years_begun) {
+    if decision is :decline | :close and not years_maybe_paid.is_empty() {
+      @question = :paid_year(decision is :close)
+    } else if await confirm(decision, studentship, years_maybe_paid) {
       await Server.offers.decide(@shown.seen, decision)
     }
+  }
+
+  fn answer(decision: Decision) {
+    asked = copy @question
+    await Server.offers.decide(@shown.seen, decision)
+
+    // If the reply was slow, they may have canceled and gone on to another question.
+    if @question == asked { @question = none }
   }
 
   action delete() {
@@ -46,7 +54,7 @@ pub view DecisionButtons(studentship: Studentship, years_begun: [Int], leavers: 
         <button
           class="primary"
           disabled={studentship.status is not :ready}
-          on.click={@is_asking_date = true}
+          on.click={@question = :reply_date}
         >
           "Make an offer"
         </button>
@@ -55,7 +63,7 @@ pub view DecisionButtons(studentship: Studentship, years_begun: [Int], leavers: 
       :offered(_) => {
         <button class="primary" on.click={decide(:accept)}>"Record acceptance"</button>
         <button on.click={decide(:decline)}>"Record decline"</button>
-        <button class="ghost" on.click={@is_asking_date = true}>"Change reply date"</button>
+        <button class="ghost" on.click={@question = :reply_date}>"Change reply date"</button>
         <button class="ghost" on.click={decide(:take_back)}>"Take back offer"</button>
       }
       :accepted => {
@@ -68,35 +76,28 @@ pub view DecisionButtons(studentship: Studentship, years_begun: [Int], leavers: 
       }
     }
   </div>
-  if @is_asking_date {
-    <OfferDialog
+  match @question {
+    some(:reply_date) => <OfferDialog
       studentship={studentship}
       leavers={leavers}
-      on.decide={
-        await Server.offers.decide(@shown.seen, value)
-        @is_asking_date = false
-      }
-      on.close={@is_asking_date = false}
+      on.decide={await answer(value)}
+      on.close={@question = none}
     />
-  }
-  if @is_asking_paid_year {
-    <DropOutDialog
+    some(:paid_year(is_closing)) => <PaidYearDialog
       studentship={studentship}
-      years_begun={years_begun}
-      is_closing={@is_closing}
-      on.decide={
-        await Server.offers.decide(@shown.seen, value)
-        @is_asking_paid_year = false
-      }
-      on.close={@is_asking_paid_year = false}
+      years_maybe_paid={years_maybe_paid}
+      is_closing={is_closing}
+      on.decide={await answer(value)}
+      on.close={@question = none}
     />
+    none => {}
   }
 }
 
-fn confirm(decision: Decision, studentship: Studentship, years_begun: [Int]) -> Bool {
+fn confirm(decision: Decision, studentship: Studentship, years_maybe_paid: [Int]) -> Bool {
   (name, pledged) = (studentship.name, dollars(total_pledged(studentship.covers)))
   freed = "The {pledged} that's pledged goes back to the professors, and only they can restore it."
-  (locked, unlocked) = ("The pledges stay locked.", describe_unlocking(years_begun))
+  (locked, unlocked) = ("The pledges stay locked.", describe_unlocking(years_maybe_paid))
   match decision {
     :accept => await dialog.confirm("Has {name} accepted?", detail: locked, accept: "Yes, accepted")
     :take_back =>
@@ -107,10 +108,10 @@ fn confirm(decision: Decision, studentship: Studentship, years_begun: [Int]) -> 
   }
 }
 
-fn describe_unlocking(years_begun: [Int]) -> Text {
+fn describe_unlocking(years_maybe_paid: [Int]) -> Text {
   unlocked = "The pledges stay, and can be changed again."
-  if years_begun.is_empty() { return unlocked }
-  years = locale.list(years_begun.map(year_name))
+  if years_maybe_paid.is_empty() { return unlocked }
+  years = locale.list(years_maybe_paid.map(year_name))
   "{unlocked} Any money that has already been paid for {years} will be unlocked too."
 }
 

@@ -1,5 +1,5 @@
-// Records the decline of a student who may have been paid, or closes their application, and shows
-// what that does to the funds.
+// Asks for the last year that a student was paid, as they decline or their application is closed,
+// and shows what the answer does to the funds.
 import widgets/dialog
 import ../../share/backer { Backer }
 import ../../share/cover { total_pledged }
@@ -10,9 +10,9 @@ import ../../share/years { year_name }
 import ../../src/studentship { Studentship }
 import ./amounts { Parts }
 
-pub view DropOutDialog(
+pub view PaidYearDialog(
   studentship: Studentship,
-  years_begun: [Int],
+  years_maybe_paid: [Int],
   is_closing: Bool,
   on.decide: Decision,
   on.close,
@@ -39,7 +39,7 @@ pub view DropOutDialog(
       <fieldset>
         <legend>"What's the last year that was paid?"</legend>
         <Choice on.change={choose(none)}>"None"</Choice>
-        for year in years_begun key year {
+        for year in years_maybe_paid key year {
           <Choice on.change={choose(year)}>{year_name(year)}</Choice>
         }
         <small class="muted">
