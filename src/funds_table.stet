@@ -55,6 +55,15 @@ pub spec fn State.new_funds_cover_pledges(self, before: State, professor_id: Str
   }
 }
 
+// This is for the proof of a loop that sets funds just before an applicant's pledges are released.
+pub spec fn State.new_funds_cover_other_pledges(self, before: State, applicant_id: Str) -> Bool {
+  every key: (Text, Int) {
+    identical(@funds.row(key), before.funds.row(key))
+      or @spent(key.0, key.1) - @pledged(applicant_id, key.0, key.1)
+        <= amount_of(@funds.row(key), key.0)
+  }
+}
+
 // This is for privacy.stet.
 pub spec fn State.differs_only_in_funds(self, other: State) -> Bool {
   identical(self, State { ..other, funds: @funds })

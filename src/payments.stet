@@ -7,7 +7,7 @@ import ../share/years { academic_year, year_name }
 import ./access
 import ./access { Viewer }
 import ./applicant { Applicant }
-import ./state { State }
+import ./state { State, pledge_at }
 import ./studentship { Studentship }
 
 // ## Going out of the running
@@ -42,6 +42,7 @@ pub fn check_paid_year(saved: Applicant, decision: Decision, now: Moment) {
 pub fn deduct_from_funds(edit db: State, viewer: Viewer, id: Str, paid_through: Int) {
   keys = db.pledges.keys_in(:under(id))
   for done, (_, professor_id, year) in keys {
+    invariant db.new_funds_cover_other_pledges(old db, id)
     invariant every who: Text {
       every when: Int {
         if when <= paid_through and keys[..done].has((id, who, when)) {
@@ -74,18 +75,28 @@ pub fn release_of(
   professor_id: Str,
   now: Moment,
 ) -> Release? {
-  years = saved.terms.years().filter(year => db.pledged(id, professor_id, year) > 0)
-  release = Release {
-    kept_years: years.filter(year => is_kept(saved, year, now)),
-    freed_years: years.filter(year => not is_kept(saved, year, now)),
+  claim if result is some(release) {
+    every year: Int {
+      release.freed_years.has(year) == is_freed(db, id, saved, professor_id, year, now)
+    }
   }
 
-  if release.freed_years.is_empty() { none } else { release }
-}
+  var kept_years = List<Int>(), freed_years = List<Int>()
+  for done, year in saved.terms.years() {
+    invariant every other: Int {
+      freed_years.has(other)
+        == (other < saved.terms.first_year + done
+          and is_freed(db, id, saved, professor_id, other, now))
+    }
 
-// A student's years that are over have been paid.
-fn is_kept(saved: Applicant, year: Int, now: Moment) -> Bool {
-  saved.is_student() and year < academic_year(now)
+    if db.pledged(id, professor_id, year) == 0 { continue }
+
+    // A student's years that are over have been paid.
+    is_paid = saved.is_student() and year < academic_year(now)
+    if is_paid { kept_years.push(year) } else { freed_years.push(year) }
+  }
+
+  if freed_years.is_empty() { none } else { Release { kept_years, freed_years } }
 }
 
 // A backer who has left, and has something to release.
@@ -96,4 +107,19 @@ pub fn leavers(db: State, saved: Applicant, studentship: Studentship, now: Momen
     release = try release_of(db, studentship.id, saved, it.professor_id, now)
     Leaver { professor_id: it.professor_id, name: it.name, kept_years: release.kept_years }
   })
+}
+
+// ## For the claims
+
+spec fn is_freed(
+  db: State,
+  id: Str,
+  saved: Applicant,
+  professor_id: Str,
+  year: Int,
+  now: Moment,
+) -> Bool {
+  saved.terms.has_year(year)
+    and pledge_at(db, (id, professor_id, year)) > 0
+    and not (saved.is_student() and year < academic_year(now))
 }
