@@ -53,9 +53,6 @@ An offer *stands* until it's declined or taken back, so an accepted or overdue o
 - A reply date can't be set in the past. It has passed once that day has ended everywhere on Earth, which is at noon UTC on the next. The offer is then marked overdue.
 - Taking an offer back keeps its pledges. If any of a student's years has begun, the confirmation names them, and warns that money already paid will be unlocked. That goes for a later offer to them too.
 - Only a student whose first year has begun is asked what was paid. A part-paid year counts as paid, and the administrator can correct the funds afterwards. The history gives the answer, and nobody's funds.
-- Reopening an application doesn't restore the funds that were marked as paid.
-- An accepted offer can be taken back, since that's how a pledge is handed over.
-- Years that an earlier release of the app had already released aren't brought back.
 - A decision about an applicant or an account is refused if another has been recorded since it was shown, even one that was then undone. Forms, suggested moves and a change to a year's cost only compare their values, so they don't notice a change that was undone.
 
 ### Suggestions
@@ -79,8 +76,6 @@ An offer *stands* until it's declined or taken back, so an accepted or overdue o
 - Making someone an administrator, or withdrawing their invitation, erases any funds that were entered for them.
 - An address can't be invited twice. "Invite again" only sends a new link, and not to a disabled account.
 - Comments have no limit, since members are invited and can be disabled.
-- An administrator can disable a professor, release their pledge, and enable them again.
-- The app records offers and doesn't send them. Its only mail is invitations and password resets.
 
 ### The screens
 - Suggestions and plans are listed ten at a time, and a history fifty entries at a time.

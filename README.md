@@ -1,106 +1,89 @@
 # Studentships
 
-A marine science department's applicant list, where professors pledge parts of their grants until a promising student is funded for every year. It shows each applicant's gaps year by year, and points out money that's tied up in half-funded applicants and would complete another. A professor can move their part of that in one step, say no to it, or propose the whole as a plan, which moves everyone's money together once they have all agreed. The administrator enters applicants, costs and funds, and records offers and replies. They can also raise or lower one year's cost in a step, for everyone in the running who has no offer.
+This is a web app for a department that pays its graduate students from professors' funds. An applicant can only be made an offer once every year of their studentship is covered, so professors pledge amounts, year by year, to the applicants they want. An administrator enters the applicants, their costs and each professor's funds, and records offers and replies.
 
-The app keeps no standard cost, so it can't always know the right one for a new applicant. Their form copies the last-entered applicant who is in the running with no standing offer, or if there's none, the last entered. Those costs miss any change that was made while that applicant had an offer or was out of the running, or after the form was begun. They also go by position, so they move to other academic years if the first year differs. Check them before saving.
+The app shows each applicant's gaps, and points out money that's tied up in one half-funded applicant and would complete another. A professor can move their part of it, say no, or propose the whole as a plan, which moves everyone's money together once they have all agreed. The administrator can also raise or lower one year's cost for everyone in the running who has no offer.
 
-[SPEC.md](SPEC.md) is the brief, and [NOTES.md](NOTES.md) has the rules and the open questions.
+[SPEC.md](SPEC.md) is the brief, and [NOTES.md](NOTES.md) has the exact rules and what their terms mean.
 
-## Starting it
-It's written in Stet, and needs Node 22.15 or later to run like this:
+## From an empty app to an offer
+In this example, Ann and Bob each back an applicant, and neither applicant has enough. The years are those of a department that's admitting during 2026–27, so in a later year, use the first two that the applicant's form shows.
 
-    ADMIN_EMAIL=you@example.com ADMIN_PASSWORD='a long password' stet run --watch
+The app is written in Stet, and needs Node 22.15 or later. Start it from this folder:
 
-Open http://127.0.0.1:8081 and sign in. Invite the professors under People, enter what they have under Funds, and add the applicants. `stet run` prints each invitation's link in place of mailing it. The server also starts with no settings, but nobody can sign in until it has an administrator. Any administrator can demote or disable another.
+    ADMIN_EMAIL=you@example.com ADMIN_PASSWORD='a long password' stet run
 
-`stet prove` checks the proofs, and `stet test --scripts` runs the tests, which need Chromium and Python 3.
+1. Open http://127.0.0.1:8080 and sign in with that address and password. You're now the administrator.
+2. Under **People**, use **Invite someone** for Ann at ann@example.com, and for Bob at bob@example.com. No mail is set up, so their links are printed in the terminal.
+3. Under **Funds**, press the pencil beside each of them, and save 50,000 for both 2027–28 and 2028–29.
+4. Under **Applicants**, press **Add an applicant** and name her Ines. Press **Remove the last year** three times, enter 40,000 for both years that are left, and press **Add to the list**. Then add Kai, whose form starts with the same costs.
+5. Open Ann's link, set a password of at least eight characters, press **Sign in with it**, and sign in as her. Open Ines, press **Make a pledge**, and save 30,000 for each year.
+6. Do the same with Bob's link, but pledge 15,000 for each year to Kai.
+7. Still as Bob, open **Tied-up money**. It has a suggestion for each applicant:
+
+       Moving $20,000 would complete Ines
+       You could move $20,000 from Kai, who is $50,000 short
+       $10,000 in 2027–28   $10,000 in 2028–29
+
+       Moving $50,000 would complete Kai
+       Ann could move $50,000 from Ines, who is $20,000 short
+       $25,000 in 2027–28   $25,000 in 2028–29
+
+8. Press **Move my pledge**, and then **Move it**. Ines is now ready for an offer. Kai is $35,000 short in each year, and has no suggestion, since nothing is taken from someone who is fully covered.
+9. Sign out, and sign in as the administrator again. Open Ines, press **Make an offer**, choose a reply date that's still to come, and press **Record offer**. Her pledges are now locked.
+
+Ctrl-C stops the server. What you entered stays in the folder data/.
+
+## Limits
+- The app records offers and doesn't send them. Its only mail is invitations and password resets. If the mail relay rejects an invitation, only the server's log says so.
+- There's no standard cost. A new applicant's form copies the last-entered applicant who is in the running with no standing offer, or if there's none, the last entered. Those costs miss any change that was made while that applicant had an offer or was out of the running, or after the form was begun. Costs also go by position, so they move to other academic years if you change the first year. Check them before saving.
+- A change to a year's cost skips anyone who has an offer or is out of the running, and nothing points that out later, so a new offer to them can rest on the old cost. Its preview doesn't name the plans that it will end.
+- To hand over a pledge to a student who has accepted, the administrator takes their offer back. Paid money can then become free in two ways. While a student has no offer, a professor can still lower their own pledge by hand, even for a year that was paid, and a release includes the year that's under way. That money is then free, unless the administrator lowers the funds.
+- Reopening a student's application doesn't restore the funds that were marked as paid, so those have to be put back by hand.
+- An administrator can disable a professor, release their pledge, and enable them again. Only the applicant's history shows that.
+- The Funds screen can't tell two professors of one name apart, even if one has left. An address can't be changed, so inviting someone at a new one makes such a pair. Renaming a professor isn't recorded, and changes the name on everything that they have done.
+- The list rounds each year's gap, so $18,499 shows as "$18K", and pledging that much leaves a gap. At 320 pixels wide, it has to be scrolled sideways to show a fifth year.
+- When two professors' pledges tie for a suggestion, capitals come first, so Zhang is asked before de Vries.
 
 ## What's proved
-An offer *stands* until it's declined or taken back, so an accepted one stands too. An applicant is *out of the running* once they have declined or their application is closed. Someone is a *student* from their acceptance until they're next out of the running, whatever becomes of the offer.
+These hold for every change that the server can make, and are checked again as each one is saved:
 
-These are proved for every change that the server can make, and are checked again as each one is saved:
+- An offer that stands has every year of its recorded costs covered, and its years, costs and pledges don't change. A reply is only recorded for such an offer.
+- A professor's pledges never exceed their funds for a year. Money is only pledged to an applicant in the running, for one of their years.
+- A professor only changes a colleague's pledge by giving the last agreement to a plan. The plan then moves just what it named, takes nothing from a student, leaves no gap and changes nobody's yearly total. Nobody answers or says no for anyone else, and no plan stays open once it couldn't be carried out.
+- An administrator can't make or edit a pledge. They can only release one whose applicant is out of the running or whose professor has left. A student's years that are over are only released as that student goes out of the running.
+- A student stays one until they go out of the running. If their first year has begun, that needs an answer about what was paid.
+- Only an administrator changes applicants, offers, funds or people, except that someone can be marked as a student if their history shows it.
+- An applicant's history is only added to, in the author's own name, and has each change of their name. It goes when they're deleted, which needs them to be out of the running.
 
-- An offer that stands has every one of its years covered by that year's pledges. That goes by the applicant's recorded costs, which can be out of date: a change to a year's cost skips anyone who has an offer or is out of the running, and doesn't catch up with them later.
-- While an offer stands, its years, costs and pledges don't change.
-- A professor's pledges for a year never exceed their funds for it, whether a pledge rises or the funds are cut. Only a professor has funds, so one who has pledges can't be promoted or removed.
-- A professor only changes a colleague's pledge by carrying out a plan that all of its other professors have agreed to. That ends the plan, takes just the money that it named, takes none from a student, leaves the plan's applicant with no gap, and changes nobody's total for any year.
-- An administrator can't make or edit a pledge. They can release one, but only if its applicant is out of the running or its professor has left, which means that their account is disabled. They can't release a student's years that are over, except as that student goes out of the running.
-- A student stays one until they're out of the running. If their first year has begun, the change that takes them out adds an answer about what was paid to their history.
-- An open plan's moves never change. Nobody agrees, withdraws, says no or takes a no back for anyone else. Deleting an applicant can remove the noes that name them.
-- No plan stays open if it has one of the reasons to lapse that NOTES.md lists, or if it asks for a move that its professor has said no to.
-- Only an administrator changes applicants, offers, funds or the list of people, and a reply is only recorded for an offer that stands. The one exception is that someone can be marked as a student if their history shows that they are, which the server does as it starts.
-- Money is only pledged for one of its applicant's years, and an applicant who is out of the running holds none.
-- An applicant's history is only added to, in the author's own name, until that applicant is deleted. Only one who is out of the running can be deleted. A plan's move is saved in the name of whoever agreed last. That it's shown under the professor whose money it was is only tested.
-- A change of an applicant's name adds an entry to their history, with the old name and the new. Renames from before this rule aren't there.
+These are proved of particular jobs:
 
-It's also proved that an invitation changes nobody who is already on the list of people, and that a screen is sent at most fifty entries of a history at a time, or ten suggestions and plans.
+- Marking a student's year as paid takes just each backer's pledge out of their funds, so that it doesn't come back as free. Releasing a departed professor's pledge removes it for every year but a student's that are over, and changes no other pledge.
+- A change to a year's cost is saved whole or not at all, and changes just the costs that its preview listed, by just that amount.
+- A suggestion closes each gap exactly. It only takes what's pledged for the same year to half-funded applicants who aren't students, and never asks a professor who has left or has said no. Following a move shifts just the amounts that were shown. Looking up the pledges and who has left, and listing the moves on a screen, are only tested.
+- Another professor's funds make no difference to what a professor is sent by any of the twelve queries that they can call, or to the step that saves one year of a pledge. That leaves out how long a call takes and a call that panics, and nothing checks that a new query is given such a proof. Pledges are open, so anyone can tell that a professor has at least what they've pledged.
 
-Those proofs cover changes, and not what was saved before. When a new release starts, it checks the saved data against the rules on totals, funds, years, offers and open plans. It also finds the students in an earlier release's data from their histories. That it finds just the right ones is only tested, and the proofs about students go by what it found.
+The proofs trust sign-in to say who is asking, and the list of people to say who is a professor or has left. That the list matches the accounts is checked on every change, and isn't proved. The proofs also cover changes, and not what an earlier release saved. A new release checks that data's totals, funds, years, offers and open plans as it starts.
 
-These are proved of recording an offer, a reply or any other decision:
+## What's only tested
+- The server is compared with a plain model on generated seasons. That tests that it accepts what it should, that it finds every suggestion and prefers the right pledges, and that it works out the academic year from the date.
+- Scenes run the real page against the real server. They test what the screens, warnings and histories say, who may call what, the example above, races, stale screens, lost calls and restarts. They also test that no other call gives a professor's funds away.
+- Chromium measures that the longest text fits at 390 and 1,280 pixels, and that the list's gaps can be read in several languages.
+- Scripts run the built server on a season of 600 applicants, and on an earlier release's data, whose students it has to find.
 
-- A decline or a closing never changes anyone's free money for a year that it marks as paid, and no decision changes anyone's funds for any other year. For a paid year, each backer's funds fall by just their pledge to that student.
-- A student whose first year has begun can't be closed or recorded as declining without an answer about what was paid. A year is only taken as that answer if it's one of theirs and has begun.
-- Releasing a departed professor's pledge removes it for each of the applicant's years, apart from a student's years that are over, and changes no other pledge.
-
-Paid money goes by the pledges at that moment. While a student has no offer, a professor can still lower their own pledge by hand, even for a year that was paid, and a release includes the year that's under way. That money is then free, unless the administrator lowers the funds. Working out the academic year from the date is only tested. So are that a good answer or release is accepted, that a release with nothing left is refused, and what the warnings, the dialogs and the history show.
-
-These are proved of changing a year's cost for everyone:
-
-- A preview lists just the applicants and old costs that saving it would change, and each new cost is the old one plus the amount.
-- A save that's refused changes nothing. One that succeeds starts from the old costs that were shown, and changes each by just that amount. Apart from adding to histories, it changes nothing else: no other year's cost, no other applicant, no pledge and nobody's funds. Any open plan that no longer fits then lapses.
-- A save only succeeds if it covers everyone who has that year and is in the running with no offer, and nobody else.
-
-That a good change is accepted, and that an amount of zero or a change to nobody is refused, are only tested. So are the marks for who stops being ready or becomes ready, the history entries, the words of a refusal, and that the screen saves the preview which it shows.
-
-These are proved of suggestions and moves:
-
-- A suggestion draws only on other applicants who are half-funded and aren't students, and on professors who haven't left. What a move takes for a year is no more than its professor pledged to that applicant for that same year. Together, its moves close each gap exactly. Looking up what each professor has pledged and whether they have left, and listing the moves on a screen, are only tested.
-- Amounts to move are found just when the pledges that are considered have enough for every year's gap. That every movable pledge is considered, that the list leaves out nobody who could be completed, and which pledge is preferred, are only tested.
-- Every pledge that those amounts come from is needed: the rest of them, even taken in full, would leave a gap. That a suggestion lists just those pledges is only tested, and so is which one is left out when there's a choice.
-- No suggestion that's sent to a screen asks for a move that its professor has said no to.
-- Following a move leaves every professor's total for every year as it was. It shifts just the amounts that were shown, changes no other pledge, and only takes from an applicant who has a gap and no offer at that moment, and isn't a student.
-
-These are proved of plans:
-
-- The step that saves an agreement carries out the plan just when all of its other professors have agreed, and otherwise changes no pledge. It then makes every move and no other, leaves no gap and keeps everyone's totals. That holds for a plan with one professor too. It checks once more, on every call, that the plan can be carried out. The compiler checks that only agreeing and proposing can carry one out.
-- The check that follows each change ends just the plans that have a reason to lapse, or that someone has said no to. It leaves the others as they were.
-- The check before an agreement or a withdrawal only lets through one of the plan's professors, and only for the very plan that they were shown, while it's still open.
-
-That a plan saves the moves which were shown and shows the moves which it saved is only tested. So are who may propose and cancel, the counts of plans that await someone, and what the history says, including the reason for a lapse.
-
-These are proved of the privacy of funds:
-
-- Another professor's funds make no difference to what a professor is sent by any of the twelve queries that they can call, even as a refusal. Nor do they affect the step that saves one year of a pledge: whether it's refused, in what words, or what it saves.
-- The compiler checks that the only code which reads an amount of funds is three of those queries, that step of a pledge, the administrator's table and form for funds, the recording of a decision, and the rules.
-
-That leaves out how long a call takes, and a call that panics. Nothing checks that a new query is given such a proof. The proofs trust sign-in to say who is asking. A whole pledge or move, which takes that step for several years, is only tested for leaks, and so are the calls that change plans and noes, which read no funds. Pledges are open, so anyone can tell that a professor has at least what they've pledged.
-
-## What's only checked or tested
-Each change is checked for one more rule, which isn't proved: that the list of people matches the accounts, in who is on it, their roles and who has left. The proofs above go by that list when they say that someone is a professor, or has left.
-
-The rest is tested:
-
-- **That the server accepts what it should.** It's compared with a plain model on generated seasons, with three applicants who start in different years. Those have pledges, funds, changes of years and costs, changes to one year's cost for everyone with their previews, offers and replies, students whose offers are taken back, declines and closings in a year that was paid, deleting, September 1 passing, suggested moves, plans and their answers, noes, promotions, and professors who leave and have their pledges released. Every gap, pledge, suggestion, plan and no is compared after each step, and so are the costs that a new applicant's form would start from.
-- **That a form of yearly amounts is saved as it was sent,** or refused, and that no decision is taken from a screen that has missed another.
-- **That no route gives funds away,** on five pairs of scenes that differ only in one professor's funds.
-- **That long text fits.** The signed-in screens and the dialogs that show entered text are measured in Chromium at 390 and 1,280 pixels, with the longest names and texts that are allowed.
-- **That a phone shows the first applicant.** The list is measured in Chromium at 390 by 800 pixels, with both banners, long names and eight years.
-- **That the list's gaps can be read.** They're measured in Chromium in seven settings of its language, with gaps from $888 to $10M. The compiler checks that the page doesn't use the library's formats for money, which follow that language.
-- **That an earlier release's data opens,** on the built server, where a saved plan that draws on a student lapses.
-- Who can call what, reply dates, the figures and bars on the screens, races, stale screens, late and lost calls, restarts, and a season of 600 applicants on the built server, with a flood of comments, of token pledges and of open plans, and a raise for all of them.
+`stet prove` checks the proofs, and `stet test --scripts` runs the tests, which need Chromium and Python 3. The Docker image, the backups and the verifying of a release that are described below haven't been tried.
 
 ## The code
-- src/ is the server. Start with state.stet and rules.stet for the data and its rules, access.stet for who may do what, tied_up.stet for the suggestions, plans.stet and lapses.stet for plans, offers.stet for decisions and releases, costs.stet for changing a year's cost, and privacy.stet for the proofs about funds.
-- site/ is the page, and share/ is what both of them use.
-- The page uses Stet's look, data tables, dialogs, menus, tabs, toasts and tooltips. The bars are drawn by hand, since there's no part for charts. Pledges and funds are edited in forms and not in the data table's grid, since all of their years are saved or refused together.
+The server is in src/, the page is in site/, and share/ has what both use. Start with src/state.stet, which has the data and its rules. [AGENTS.md](AGENTS.md) says where the rest is, and what to keep in mind when changing it.
+
+The page uses Stet's look, data tables, dialogs, menus, tabs, toasts and tooltips. The bars are drawn by hand, since there's no part for charts. Pledges and funds are edited in forms and not in the data table's grid, since all of their years are saved or refused together.
 
 ## Putting it online
 For a hosting service, run `stet release --verify --target x86_64-linux-gnu` and then `stet deploy docker`, which adds a Dockerfile and out/backup. Ship everything in out/, and give it these settings. `stet doc DEPLOY BACKUPS` has the rest.
 - HOST=0.0.0.0 serves other machines, and PORT is 8080 by default. HOSTS lists the names that people call it by, separated by commas, such as studentships.example.edu or a router's nas.lan or nas.fritz.box. The server refuses any other, apart from an address or a local name such as localhost.
 - STET_BEHIND_PROXY=https says that a proxy in front of it handles TLS. With no proxy, as on a local network, set it to `none`. Passwords and cookies then travel unencrypted.
 - DATA is the folder that it saves in, which has to be on a disk that lasts. After the first start, set DATA_THERE=1, so that it won't start empty if that disk is missing. Back it up with `out/backup --from FOLDER --to NEW_FOLDER`, and never with cp.
-- ADMIN_EMAIL and ADMIN_PASSWORD add an administrator. Use an address that's yours, since its mail can reset the password. If no administrator can sign in, a new address adds another.
+- ADMIN_EMAIL and ADMIN_PASSWORD add an administrator, and nobody can sign in until there is one. Any administrator can demote or disable another. Use an address that's yours, since its mail can reset the password. If no administrator can sign in, a new address adds another.
 - SMTP is the mail relay's HOST:PORT, and SMTP_LOGIN is user:password@HOST if it needs a login. MAIL_FROM is the sender's address, and SITE_URL is where a mail's links lead.
 
-Take a backup before you upgrade from a release that didn't record who is a student, since that release may refuse the data afterwards.
+Take a backup before you upgrade from a release that didn't record who is a student, since that release may refuse the data afterwards. The server finds those students from their histories as it starts, and any plan that draws on one lapses. It doesn't bring back years that the earlier release had already released.

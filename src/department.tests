@@ -1,4 +1,4 @@
-// A department partway through admissions, for scenes and for screenshots with `stet eval`.
+// Departments partway through admissions, for scenes and for screenshots with `stet eval`.
 import server/scenarios { TestClient }
 import ./applicant { Cost }
 import ./helpers { enter, offer, pledge, professor, record, shown, signed_in }
