@@ -36,8 +36,9 @@ pub fn Terms.cost_in(self, year: Int) -> Cost {
 // `revision` counts the decisions, so that a stage that's returned to doesn't pass for the old one.
 //
 // Ask `is_student`, and never `was_student`, which is one decision behind. It says whether they
-// were a student just before the latest, so it's still false once they have accepted, and still
-// true once they have gone out of the running. In both cases the stage has the answer.
+// were a student just before the latest, so it's false of a student who has just accepted, and true
+// of someone who has just gone out of the running. In both cases the stage has the answer. It only
+// matters once an accepted offer has been taken back, which the stage doesn't show.
 pub data Applicant {
   profile: Profile,
   terms: Terms,
