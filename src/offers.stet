@@ -75,7 +75,15 @@ export mutation decide(
     payments.deduct_from_funds(edit db, Viewer.of_staff(staff), id, last)
   }
 
-  if stage.is_out() { db.release_pledges(id) }
+  if stage.is_out() {
+    db.release_pledges(id)
+    prove every who: Text {
+      every year: Int {
+        db.spent(who, year) == (old db).spent(who, year) - (old db).pledged(id, who, year)
+      }
+    }
+  }
+
   history.note(edit db, edit tx, id, :decided(decision))
 }
 
